@@ -1,0 +1,85 @@
+// The shop's export: each order as it stands today, after any changes.
+import json { Json }
+import time { Date }
+import ./money { Amount, Money }
+
+pub type Id = Text where not it.is_blank(), "can't be blank"
+pub type Quantity = Int where 1 <= it <= 1_000_000
+pub type Country = Text where is_code(it, 2), "must be two capital letters"
+pub type Currency = Text where is_code(it, 3), "must be three capital letters"
+
+fn is_code(text: Str, size: Int) -> Bool {
+  text.size == size and text.bytes.all(letter => letter is 'A'..='Z')
+}
+
+pub data Export { orders: List<Order> }
+pub Export is Json
+
+pub data Order {
+  id: Id,
+  currency: Currency,
+  addresses: List<DatedAddress> = [],
+  lines: List<Line> = [],
+  delivery_charge: Amount = 0,
+  shipments: List<Shipment> = [],
+  payments: List<Payment>,
+  refunds: List<Refund> = [],
+}
+
+pub data Address {
+  country: Country,
+  region: Text? = none,
+  postal_code: Text? = none,
+  city: Text? = none,
+  street: Text? = none,
+  name: Text? = none,
+}
+
+// The order's delivery address from this date until the next change.
+pub data DatedAddress { date: Date, address: Address }
+
+pub data Line {
+  id: Id,
+  sku: Text,
+  name: Text,
+  quantity: Quantity,
+  unit_price: Amount,  // after discounts, with tax
+  tax_class: Id = "standard",
+} where Amount.of(unit_price * quantity) is not none, "a line must come to less than 1000000000"
+
+pub data Shipment { id: Id, date: Date, items: List<Item>, address: Address? = none }
+  where not items.is_empty(), "a shipment needs items"
+
+pub data Item { line: Id, quantity: Quantity }
+pub data Payment { amount: Amount }
+pub data Refund { id: Id, date: Date, amount: Amount }
+
+pub data RepeatedOrder { id: Text }
+
+RepeatedOrder is Shown {
+  fn text(self) -> LogLine { "order {@id} appears twice" }
+}
+
+// An unknown field is refused, since skipping a misspelled "refunds" would lose money.
+pub fn parse(source: [u8]) -> List<Order> {
+  export = json.decode_strict<Export>(source)
+  if first_repeated(export.orders.map(order => order.id)) is some(id) { fail RepeatedOrder { id } }
+  export.orders
+}
+
+pub fn first_repeated(ids: [Text]) -> Text? {
+  var seen = Set<Text>()
+  for id in ids {
+    if not seen.add(id) { return id }
+  }
+
+  none
+}
+
+pub fn Order.money_kept(self) -> Money {
+  claim result == @payments.sum(payment => payment.amount) - @refunds.sum(refund => refund.amount)
+
+  paid: Money = @payments.sum(payment => payment.amount)
+  refunded: Money = @refunds.sum(refund => refund.amount)
+  paid - refunded
+}
