@@ -6,3 +6,29 @@ pub type Money = Decimal(2)
 pub type Amount = Money where 0 <= it < 1_000_000_000, "must be 0 to 999999999.99"
 
 pub const zero: Money = 0
+
+pub type Percent = Decimal(4) where 0 <= it <= 100, "must be 0 to 100"
+
+// Returns `part / whole` of an amount, to the nearest cent.
+pub fn share(amount: Money, part: Int, whole: Int) -> Money {
+  require amount >= 0 and 0 <= part <= whole and whole > 0
+  claim 0 <= result <= amount
+  claim if part == whole { result == amount }
+  claim 2 * (result.units * whole - amount.units * part).abs() <= whole
+
+  amount.mul_div(part, whole, :half_up) else panic("a share is at most the whole")
+}
+
+// Returns the tax that a price includes.
+pub fn tax_within(gross: Money, rate: Percent) -> Money {
+  require gross >= 0
+  claim 0 <= result <= gross
+
+  hundred: Percent = 100
+  share(gross, rate.units, hundred.units + rate.units)
+}
+
+expect tax_within(119, 19) == 19
+expect tax_within(10, 8.875) == 0.82
+expect tax_within(0.03, 20) == 0.01  // Half a cent rounds up.
+expect tax_within(5, 0) == 0
