@@ -83,3 +83,13 @@ pub fn Order.money_kept(self) -> Money {
   refunded: Money = @refunds.sum(refund => refund.amount)
   paid - refunded
 }
+
+// Where each line's id is in `lines`.
+pub fn Order.line_positions(self) -> Map<Text, Int> {
+  var positions = Map<Text, Int>()
+  for at, line in @lines { positions[line.id] = at }
+  positions
+}
+
+// Nothing can be issued for this order until someone corrects it. Other orders carry on.
+pub data Held { reason: Text }

@@ -1,0 +1,35 @@
+// The documents that the tax system accepts. Each copies what it needs from its order, so that a
+// later change to the order can't affect it.
+import json { Json }
+import time { Date }
+import ./money { Money, Percent }
+import ./orders { Address, Quantity }
+
+pub type Document = sale(Sale)
+pub Document is Json { tag = :member("type") }
+
+pub data Sale {
+  number: Text,
+  date: Date,
+  order: Text,
+  shipment: Text,
+  currency: Text,
+  destination: Address,
+  lines: List<SaleLine>,
+}
+
+pub data SaleLine {
+  number: Int,    // counted from 1
+  goods: Goods?,  // none for a share of the delivery charge
+  description: Text,
+  quantity: Quantity,
+  unit_price: money.Amount,
+  tax_percent: Percent,
+  net: Money,
+  tax: Money,
+  gross: Money,
+} where gross == unit_price * quantity and 0 <= tax <= gross and net == gross - tax
+
+pub data Goods { line: Text, sku: Text }
+
+pub fn Sale.gross(self) -> Money { @lines.sum(line => line.gross) }

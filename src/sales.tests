@@ -1,0 +1,48 @@
+import ./shop { converted, day, line, move_to, paid_order, ship }
+
+fn summary(sale: Sale) -> Text {
+  lines = sale.lines.map(each => {
+    "{each.quantity} {each.description} {each.net}+{each.tax} at {each.tax_percent.text().without_trailing_zeros()}"
+  })
+
+  "{sale.number} {sale.date} {sale.destination.country}: {lines.join(", ")}"
+}
+
+fn sales_of(ledger: Ledger) -> List<Text> { ledger.sales.map(summary) }
+
+test "each shipment is a sale, with the address and the rates of its own day" {
+  var order = paid_order([line("mug", 3, 11.90), line("book", 1, 10.70)])
+  ship(edit order, 25, [("mug", 1)])
+  ship(edit order, 2, [("mug", 1), ("book", 1)])
+  ship(edit order, 20, [("mug", 1)])
+  move_to(edit order, 25, "FR")
+  expect sales_of(converted(order)) == [
+    "A-S1 2026-03-02 DE: 1 mug 10.00+1.90 at 19, 1 book 10.00+0.70 at 7",
+    "A-S2 2026-03-20 DE: 1 mug 9.52+2.38 at 25",
+    "A-S3 2026-03-25 FR: 1 mug 9.92+1.98 at 20",
+  ]
+}
+
+test "a shipment's own address comes before the order's" {
+  var order = paid_order([line("mug", 1, 12)])
+  ship(edit order, 2, [("mug", 1)])
+  order.shipments[0].address = Address { country: "FR" }
+  expect sales_of(converted(order)) == ["A-S1 2026-03-02 FR: 1 mug 10.00+2.00 at 20"]
+}
+
+test "a shipment with no address or no rate holds the order" {
+  var order = paid_order([line("mug", 1, 12)])
+  ship(edit order, 2, [("mug", 1)])
+  move_to(edit order, 2, "IT")
+  expect converted(order) fails Held { reason: "no standard tax rate for IT on 2026-03-02" }
+  order.addresses = []
+  move_to(edit order, 3, "DE")
+  expect converted(order) fails Held { reason: "shipment P1 has no address on 2026-03-02" }
+}
+
+test "a shipment is sold once" {
+  var order = paid_order([line("mug", 2, 12)])
+  ship(edit order, 2, [("mug", 1)])
+  first = converted(order)
+  expect sales_of(converted(order, first)) == sales_of(first)
+}

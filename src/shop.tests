@@ -1,0 +1,54 @@
+// Builds orders for the tests. Every date is a day of March 2026.
+import time { Date }
+import ./convert
+import ./ledger { Ledger }
+import ./money { Amount }
+import ./orders { Address, DatedAddress, Item, Line, Order, Payment, Quantity, Shipment }
+import ./rates { Rates }
+
+pub fn day(number: Int) -> Date { Date.of(2026, 3, number) else panic("March has that day") }
+
+// Germany's standard rate changes on day 20.
+pub fn tax_rates() -> Rates {
+  rates.parse("""
+    country,region,tax_class,from,percent
+    DE,,standard,2020-01-01,19
+    DE,,standard,2026-03-20,25
+    DE,,books,2020-01-01,7
+    FR,,standard,2020-01-01,20
+    FR,,books,2020-01-01,5.5
+    """) catch _ {
+    panic("the table is valid")
+  }
+}
+
+pub fn line(id: Str, quantity: Quantity, unit_price: Amount) -> Line {
+  tax_class = if id == "book" { "books" } else { "standard" }
+  Line { id, sku: "SKU-{id}", name: id, quantity, unit_price, tax_class }
+}
+
+// An order to Germany that's paid in full, and not yet shipped.
+pub fn paid_order(lines: [Line], delivery_charge: Amount = 0) -> Order {
+  amount = lines.sum(each => each.unit_price * each.quantity) + delivery_charge
+  Order {
+    id: "A",
+    currency: "EUR",
+    addresses: [DatedAddress { date: day(1), address: Address { country: "DE" } }],
+    lines: copy lines,
+    delivery_charge,
+    payments: [Payment { amount }],
+  }
+}
+
+pub fn ship(edit order: Order, on: Int, units: [(Str, Int)]) {
+  items = units.map(((id, quantity)) => Item { line: id, quantity })
+  order.shipments.push(Shipment { id: "P{order.shipments.size + 1}", date: day(on), items })
+}
+
+pub fn move_to(edit order: Order, on: Int, country: Str) {
+  order.addresses.push(DatedAddress { date: day(on), address: Address { country } })
+}
+
+pub fn converted(order: Order, ledger: Ledger = Ledger.new()) -> Ledger {
+  convert.update(order, tax_rates(), ledger)
+}
