@@ -32,4 +32,8 @@ pub data SaleLine {
 
 pub data Goods { line: Text, sku: Text }
 
+pub fn Sale.delivery(self) -> Money {
+  @lines.sum(line => if line.goods is none { line.gross } else { 0 })
+}
+
 pub fn Sale.gross(self) -> Money { @lines.sum(line => line.gross) }

@@ -19,6 +19,31 @@ pub fn share(amount: Money, part: Int, whole: Int) -> Money {
   amount.mul_div(part, whole, :half_up) else panic("a share is at most the whole")
 }
 
+// Divides an amount by weight. Each share is taken from what the earlier ones left, so the later
+// shares come out the same if they're worked out on another day.
+pub fn divide(amount: Money, weights: [Size]) -> List<Money> {
+  require amount >= 0 and weights.sum() > 0
+  claim result.size == weights.size and result.sum() == amount
+  claim every at, each in result { each >= 0 and (weights[at] > 0 or each == 0) }
+
+  var shares = List<Money>(), left = amount, weight_left: Int = weights.sum()
+  for at, weight in weights {
+    invariant shares.size == at and left >= 0 and shares.sum() + left == amount
+    invariant weight_left == weights[at..].sum() and (weight_left > 0 or left == 0)
+    invariant every done, each in shares { each >= 0 and (weights[done] > 0 or each == 0) }
+
+    next = if weight == 0 { zero } else { share(left, weight, weight_left) }
+    shares.push(next)
+    left -= next
+    weight_left -= weight
+  }
+
+  shares
+}
+
+expect divide(1, [1, 1, 1]) == [0.33, 0.34, 0.33]
+expect divide(5, [0, 80, 20, 0]) == [0, 4, 1, 0]
+
 // Returns the tax that a price includes.
 pub fn tax_within(gross: Money, rate: Percent) -> Money {
   require gross >= 0

@@ -22,6 +22,7 @@ pub data Order {
   lines: List<Line> = [],
   delivery_charge: Amount = 0,
   shipments: List<Shipment> = [],
+  more_to_ship: Bool = false,
   payments: List<Payment>,
   refunds: List<Refund> = [],
 }

@@ -2,9 +2,10 @@
 import time { Date }
 import ./documents { Goods, Sale, SaleLine }
 import ./ledger { Ledger }
-import ./money { Amount, Percent }
+import ./money { Amount, Money, Percent }
 import ./orders { Address, Held, Line, Order, Quantity, Shipment }
 import ./rates { Rates }
+import ./unsold { Unsold }
 
 // Some units of an order's line.
 data Portion { line: read Line, quantity: Quantity }
@@ -14,9 +15,14 @@ pub fn issue(order: Order, rates: Rates, edit ledger: Ledger) {
   documented = Set.of(ledger.sales.map(sale => sale.shipment))
   shipments =
     order.shipments.filter(each => not documented.has(each.id)).sorted_by(each => each.date)
+  if shipments.is_empty() { return }
+
   parcels = parcels_of(order, shipments)
+  shares = delivery_shares(order, ledger, parcels)
   for at, shipment in shipments {
     destination = destination_of(order, shipment)
+    var lines = goods_lines(parcels[at], rates, destination, shipment.date)
+    add_delivery(edit lines, parcels[at], shares[at])
     ledger.add_sale(Sale {
       number: "{order.id}-S{ledger.sales.size + 1}",
       date: shipment.date,
@@ -24,7 +30,7 @@ pub fn issue(order: Order, rates: Rates, edit ledger: Ledger) {
       shipment: shipment.id,
       currency: order.currency,
       destination,
-      lines: goods_lines(parcels[at], rates, destination, shipment.date),
+      lines,
     })
   }
 }
@@ -62,6 +68,44 @@ fn goods_lines(
   }
 
   lines
+}
+
+// Divides what's left of the delivery charge among new parcels. If more is to be shipped, those
+// goods keep a share too, which comes last.
+fn delivery_shares(order: Order, ledger: Ledger, parcels: [List<Portion>]) -> List<Money> {
+  var left = Unsold.of(order, ledger), groups = copy parcels
+  if order.more_to_ship {
+    for parcel in parcels {
+      for portion in parcel { left.remove(portion.line.id, portion.quantity) }
+    }
+
+    groups.push(order.lines.filter_map(line => {
+      Portion { line, quantity: try Quantity.of(left.units_of(line.id)) }
+    }))
+  }
+
+  money.divide(left.delivery, weights_of(groups))
+}
+
+// Delivery is taxed like the goods that it carried, so it takes a line for each of their rates.
+// `lines` has one line for each portion of the parcel.
+fn add_delivery(edit lines: List<SaleLine>, parcel: [Portion], delivery: Money) {
+  var by_rate = Map<Percent, List<Portion>>()
+  for at, portion in parcel {
+    by_rate.get_or_insert(lines[at].tax_percent, []).push(portion)
+  }
+
+  shares = money.divide(delivery, weights_of(by_rate.values()))
+  for at, rate in by_rate.keys() {
+    if shares[at] > 0 { add_line(edit lines, none, "Delivery", 1, shares[at], rate) }
+  }
+}
+
+// Goods bear delivery by their value, or by their number if they're all free.
+fn weights_of(groups: [List<Portion>]) -> List<Size> {
+  values = groups.map(group => Size(group.sum(each => each.line.unit_price.units * each.quantity)))
+  if values.any(value => value > 0) { return values }
+  groups.map(group => Size(group.sum(each => each.quantity)))
 }
 
 fn add_line(

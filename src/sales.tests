@@ -46,3 +46,35 @@ test "a shipment is sold once" {
   first = converted(order)
   expect sales_of(converted(order, first)) == sales_of(first)
 }
+
+fn deliveries(ledger: Ledger) -> List<Money> { ledger.sales.map(sale => sale.delivery()) }
+
+test "delivery is divided among the shipments by value, and within each by rate" {
+  var order = paid_order([line("mug", 2, 30), line("book", 1, 20)], 8)
+  ship(edit order, 2, [("mug", 1), ("book", 1)])
+  ship(edit order, 3, [("mug", 1)])
+  expect sales_of(converted(order)) == [
+    "A-S1 2026-03-02 DE: 1 mug 25.21+4.79 at 19, 1 book 18.69+1.31 at 7, "
+      + "1 Delivery 2.52+0.48 at 19, 1 Delivery 1.87+0.13 at 7",
+    "A-S2 2026-03-03 DE: 1 mug 25.21+4.79 at 19, 1 Delivery 2.52+0.48 at 19",
+  ]
+}
+
+test "free goods share delivery by their number" {
+  var order = paid_order([line("sample", 3, 0)], 1)
+  ship(edit order, 2, [("sample", 1)])
+  ship(edit order, 3, [("sample", 2)])
+  expect deliveries(converted(order)) == [0.33, 0.67]
+}
+
+test "goods that weren't shipped keep a share only if more is to be shipped" {
+  var order = paid_order([line("mug", 1, 80), line("cup", 1, 20)], 5)
+  ship(edit order, 2, [("mug", 1)])
+  expect deliveries(converted(order)) == [5]
+
+  order.more_to_ship = true
+  first = converted(order)
+  expect deliveries(first) == [4]
+  ship(edit order, 3, [("cup", 1)])
+  expect deliveries(converted(order, first)) == [4, 1]
+}
