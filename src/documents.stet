@@ -5,7 +5,7 @@ import time { Date }
 import ./money { Money, Percent }
 import ./orders { Address, Quantity }
 
-pub type Document = sale(Sale)
+pub type Document = sale(Sale) | credit(Credit)
 pub Document is Json { tag = :member("type") }
 
 pub data Sale {
@@ -31,6 +31,31 @@ pub data SaleLine {
 } where gross == unit_price * quantity and 0 <= tax <= gross and net == gross - tax
 
 pub data Goods { line: Text, sku: Text }
+
+pub data Credit {
+  number: Text,
+  date: Date,
+  order: Text,
+  sale: Text,
+  cause: Cause,
+  currency: Text,
+  destination: Address,
+  lines: List<CreditLine>,
+}
+
+// The export's id for what led to a credit.
+pub type Cause = refund(Text) | exchange(Text)
+
+pub data CreditLine {
+  sale_line: Int,
+  goods: Goods?,
+  description: Text,
+  quantity: Quantity,
+  tax_percent: Percent,
+  net: Money,
+  tax: Money,
+  gross: Money,
+}
 
 pub fn Sale.delivery(self) -> Money {
   @lines.sum(line => if line.goods is none { line.gross } else { 0 })

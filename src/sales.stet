@@ -12,7 +12,7 @@ data Portion { line: read Line, quantity: Quantity }
 
 // Adds a sale for each shipment that has none yet, in the order they were shipped.
 pub fn issue(order: Order, rates: Rates, edit ledger: Ledger) {
-  documented = Set.of(ledger.sales.map(sale => sale.shipment))
+  documented = Set.of(ledger.accounts.map(account => account.sale.shipment))
   shipments =
     order.shipments.filter(each => not documented.has(each.id)).sorted_by(each => each.date)
   if shipments.is_empty() { return }
@@ -24,7 +24,7 @@ pub fn issue(order: Order, rates: Rates, edit ledger: Ledger) {
     var lines = goods_lines(parcels[at], rates, destination, shipment.date)
     add_delivery(edit lines, parcels[at], shares[at])
     ledger.add_sale(Sale {
-      number: "{order.id}-S{ledger.sales.size + 1}",
+      number: "{order.id}-S{ledger.accounts.size + 1}",
       date: shipment.date,
       order: order.id,
       shipment: shipment.id,

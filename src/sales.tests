@@ -8,7 +8,7 @@ fn summary(sale: Sale) -> Text {
   "{sale.number} {sale.date} {sale.destination.country}: {lines.join(", ")}"
 }
 
-fn sales_of(ledger: Ledger) -> List<Text> { ledger.sales.map(summary) }
+fn sales_of(ledger: Ledger) -> List<Text> { ledger.accounts.map(account => summary(account.sale)) }
 
 test "each shipment is a sale, with the address and the rates of its own day" {
   var order = paid_order([line("mug", 3, 11.90), line("book", 1, 10.70)])
@@ -47,7 +47,9 @@ test "a shipment is sold once" {
   expect sales_of(converted(order, first)) == sales_of(first)
 }
 
-fn deliveries(ledger: Ledger) -> List<Money> { ledger.sales.map(sale => sale.delivery()) }
+fn deliveries(ledger: Ledger) -> List<Money> {
+  ledger.accounts.map(account => account.sale.delivery())
+}
 
 test "delivery is divided among the shipments by value, and within each by rate" {
   var order = paid_order([line("mug", 2, 30), line("book", 1, 20)], 8)

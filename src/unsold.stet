@@ -7,14 +7,14 @@ pub type Unsold { units: Map<Text, Int>, pub readonly delivery: Money }
 
 // An order can be cut down after its sales were issued, so nothing here goes below zero.
 pub fn Unsold.of(order: Order, ledger: Ledger) -> Unsold {
-  charged = ledger.sales.sum(sale => sale.delivery())
+  charged = ledger.accounts.sum(account => account.sale.delivery())
   var unsold = Unsold {
     units: Map.of(order.lines, line => (line.id, Int(line.quantity))),
     delivery: if charged < order.delivery_charge { order.delivery_charge - charged } else { 0 },
   }
 
-  for sale in ledger.sales {
-    for line in sale.lines {
+  for account in ledger.accounts {
+    for line in account.sale.lines {
       if line.goods is some(goods) { unsold.remove(goods.line, line.quantity) }
     }
   }
