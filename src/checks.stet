@@ -1,11 +1,18 @@
 // Finds the mistakes in an order that would make its documents wrong.
-import ./orders { Held, Order }
+import ./orders { Held, Order, Returned }
 
 pub fn check_order(order: Order) {
   check_unique("line", order.lines.map(line => line.id))
   check_unique("shipment", order.shipments.map(shipment => shipment.id))
+  check_unique("exchange", order.exchanges.map(exchange => exchange.id))
   check_unique("refund", order.refunds.map(refund => refund.id))
+  check_shipments(order)
+  for exchange in order.exchanges {
+    check_returned(order, "exchange {exchange.id}", exchange.returned)
+  }
+}
 
+fn check_shipments(order: Order) {
   var left = Map.of(order.lines, line => (line.id, Int(line.quantity)))
   for shipment in order.shipments {
     for item in shipment.items {
@@ -17,6 +24,32 @@ pub fn check_order(order: Order) {
       }
     }
   }
+}
+
+fn check_returned(order: Order, source: Str, items: [Returned]) {
+  for at, item in items {
+    line = order.lines.first_where(each => each.id == item.line)
+      else fail Held { reason: "{source} names the unknown line {item.line}" }
+    if item.quantity > line.quantity {
+      fail Held { reason: "{source} returns more of line {item.line} than was ordered" }
+    }
+
+    if item.shipment is some(id) and not was_shipped_in(order, id, item.line) {
+      fail Held { reason: "{source} names shipment {id}, which doesn't have line {item.line}" }
+    }
+
+    if items[..at].any(earlier => overlaps(earlier, item)) {
+      fail Held { reason: "{source} names line {item.line} twice" }
+    }
+  }
+}
+
+fn was_shipped_in(order: Order, shipment: Str, line: Str) -> Bool {
+  order.shipments.any(each => each.id == shipment and each.items.any(item => item.line == line))
+}
+
+fn overlaps(a: Returned, b: Returned) -> Bool {
+  a.line == b.line and (a.shipment is none or b.shipment is none or a.shipment == b.shipment)
 }
 
 fn check_unique(kind: Str, ids: [Text]) {

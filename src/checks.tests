@@ -1,4 +1,4 @@
-import ./shop { line, paid_order, ship }
+import ./shop { exchange, line, paid_order, ship }
 
 test "a shipment has to fit the order's lines" {
   var order = paid_order([line("mug", 2, 12)])
@@ -13,4 +13,22 @@ test "a shipment has to fit the order's lines" {
 test "an id can't be used twice" {
   order = paid_order([line("mug", 1, 12), line("mug", 1, 9)])
   expect check_order(order) fails Held { reason: "line mug appears twice" }
+}
+
+test "an exchange has to name goods that the order has, once each" {
+  var order = paid_order([line("mug", 2, 12)])
+  ship(edit order, 2, [("mug", 2)])
+  exchange(edit order, 3, "mug", line("cup", 1, 12))
+  mug = Returned { line: "mug", quantity: 1 }
+  cases: List<(List<Returned>, Str)> = [
+    ([Returned { ..mug, line: "jug" }], "names the unknown line jug"),
+    ([Returned { ..mug, quantity: 3 }], "returns more of line mug than was ordered"),
+    ([Returned { ..mug, shipment: "P9" }], "names shipment P9, which doesn't have line mug"),
+    ([mug, Returned { ..mug, shipment: "P1" }], "names line mug twice"),
+  ]
+
+  for (returned, reason) in cases {
+    order.exchanges[0].returned = returned
+    expect check_order(order) fails Held(held) and held.reason == "exchange X1 {reason}"
+  }
 }

@@ -1,5 +1,6 @@
 // Brings one order's ledger up to date with the export.
 import ./checks
+import ./exchanges
 import ./ledger { Ledger }
 import ./orders { Order }
 import ./rates { Rates }
@@ -9,5 +10,10 @@ import ./sales
 pub fn update(order: Order, rates: Rates, take ledger: Ledger) -> Ledger {
   checks.check_order(order)
   sales.issue(order, rates, edit ledger)
+  settled = ledger.settled()
+  for exchange in order.exchanges.sorted_by(each => each.date) {
+    if not settled.has(:exchange(exchange.id)) { _ = exchanges.settle(exchange, edit ledger) }
+  }
+
   ledger
 }

@@ -62,3 +62,5 @@ pub fn Sale.delivery(self) -> Money {
 }
 
 pub fn Sale.gross(self) -> Money { @lines.sum(line => line.gross) }
+
+pub fn Credit.gross(self) -> Money { @lines.sum(line => line.gross) }

@@ -23,6 +23,7 @@ pub data Order {
   delivery_charge: Amount = 0,
   shipments: List<Shipment> = [],
   more_to_ship: Bool = false,
+  exchanges: List<Exchange> = [],
   payments: List<Payment>,
   refunds: List<Refund> = [],
 }
@@ -46,12 +47,18 @@ pub data Line {
   quantity: Quantity,
   unit_price: Amount,  // after discounts, with tax
   tax_class: Id = "standard",
+  is_replacement: Bool = false,  // added by an exchange
 } where Amount.of(unit_price * quantity) is not none, "a line must come to less than 1000000000"
 
 pub data Shipment { id: Id, date: Date, items: List<Item>, address: Address? = none }
   where not items.is_empty(), "a shipment needs items"
 
 pub data Item { line: Id, quantity: Quantity }
+
+pub data Exchange { id: Id, date: Date, returned: List<Returned> }
+  where not returned.is_empty(), "an exchange needs returned items"
+
+pub data Returned { line: Id, quantity: Quantity, shipment: Id? = none }
 pub data Payment { amount: Amount }
 pub data Refund { id: Id, date: Date, amount: Amount }
 

@@ -101,9 +101,14 @@ fn add_delivery(edit lines: List<SaleLine>, parcel: [Portion], delivery: Money) 
   }
 }
 
-// Goods bear delivery by their value, or by their number if they're all free.
+// The charge was for the goods as first ordered, so replacements bear none of it.
+fn Portion.weight(self) -> Int {
+  if @line.is_replacement { 0 } else { @line.unit_price.units * @quantity }
+}
+
+// Goods bear delivery by their value, or by their number if none has a value.
 fn weights_of(groups: [List<Portion>]) -> List<Size> {
-  values = groups.map(group => Size(group.sum(each => each.line.unit_price.units * each.quantity)))
+  values = groups.map(group => Size(group.sum(each => each.weight())))
   if values.any(value => value > 0) { return values }
   groups.map(group => Size(group.sum(each => each.quantity)))
 }

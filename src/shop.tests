@@ -49,6 +49,31 @@ pub fn move_to(edit order: Order, on: Int, country: Str) {
   order.addresses.push(DatedAddress { date: day(on), address: Address { country } })
 }
 
+// Returns one unit of a line, and adds its replacement to the order.
+pub fn exchange(edit order: Order, on: Int, returned: Str, replacement: Line) {
+  order.lines.push(Line { ..replacement, is_replacement: true })
+  order.exchanges.push(orders.Exchange {
+    id: "X{order.exchanges.size + 1}",
+    date: day(on),
+    returned: [orders.Returned { line: returned, quantity: 1 }],
+  })
+}
+
+pub fn credits_of(ledger: Ledger) -> List<Text> {
+  ledger.accounts.flat_map(account => account.credits).map(credit => {
+    cause = match credit.cause {
+      :refund(id) | :exchange(id) => id
+    }
+
+    lines = credit.lines.map(each => {
+      rate = each.tax_percent.text().without_trailing_zeros()
+      "{each.quantity} {each.description} {each.gross} at {rate}"
+    })
+
+    "{cause} {credit.sale} {credit.destination.country}: {lines.join(", ")}"
+  })
+}
+
 pub fn converted(order: Order, ledger: Ledger = Ledger.new()) -> Ledger {
   convert.update(order, tax_rates(), ledger)
 }

@@ -1,0 +1,35 @@
+// Credits the goods that came back in an exchange. Their replacements are lines of the order, which
+// are sold when they're shipped.
+import ./doubts { Doubt }
+import ./ledger { Ledger, Units }
+import ./lots { Lot }
+import ./orders { Exchange, Returned }
+
+// Credits all of the exchange's goods, or else none of them and says why.
+pub fn settle(exchange: Exchange, edit ledger: Ledger) -> Doubt? {
+  available = lots.on(exchange.date, ledger, line => {
+    exchange.returned.any(item => item.line == line and item.shipment is not none)
+  })
+
+  var picked = List<Units>()
+  for item in exchange.returned {
+    matching =
+      available.filter(lot => lot.goods.line == item.line and lot.shipment == item.shipment)
+    picked.append(pick(item, matching, ledger) catch doubt { return doubt })
+  }
+
+  ledger.credit(exchange.date, :exchange(exchange.id), picked)
+  none
+}
+
+fn pick(item: Returned, matching: [Lot], ledger: Ledger) -> List<Units> {
+  total = matching.sum(lot => lot.count())
+  if total < item.quantity {
+    detail = "{item.quantity} of line {item.line} came back, but {total} can be credited"
+    fail Doubt { reason: :no_explanation, details: [detail] }
+  }
+
+  if matching is [only] { return only.pick(item.quantity) }
+  if total == item.quantity { return matching.flat_map(lot => lot.sources) }
+  fail Doubt { reason: :several_explanations, details: matching.map(lot => lot.describe(ledger)) }
+}

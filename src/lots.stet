@@ -1,0 +1,68 @@
+// Groups the sold units that can still be credited.
+import time { Date }
+import ./documents { Goods }
+import ./ledger { Ledger, Units }
+import ./money { Money, Percent }
+import ./orders { Address }
+
+// Units of one order line that were sold at one price and rate to one destination. It makes no
+// difference to the tax which of them is credited, so they count as one explanation.
+pub data Lot {
+  goods: Goods,
+  unit_price: Money,
+  tax_percent: Percent,
+  destination: Address,
+  shipment: Text?,            // none unless the line's shipments are kept apart
+  sources: List<Units> = [],  // the latest sale first
+}
+
+// Returns what was sold by that date and hasn't been credited. `is_apart` says which order lines
+// have a lot for each shipment.
+pub fn on(date: Date, ledger: Ledger, is_apart: fn(Str) -> Bool) -> List<Lot> {
+  var sources = Map<Lot, List<Units>>()
+  for at, account in ledger.accounts {
+    sale = account.sale
+    if sale.date > date { continue }
+    for line_at, line in sale.lines {
+      goods = line.goods else continue
+      count = account.units_left[line_at]
+      if count == 0 { continue }
+      lot = Lot {
+        goods,
+        unit_price: line.unit_price,
+        tax_percent: line.tax_percent,
+        destination: sale.destination,
+        shipment: if is_apart(goods.line) { sale.shipment } else { none },
+      }
+
+      sources.get_or_insert(lot, []).push(Units { account: at, line: line_at, count })
+    }
+  }
+
+  sources.map((lot, units) => {
+    by_date = units.sorted_by(each => ledger.accounts[each.account].sale.date)
+    Lot { ..lot, sources: by_date.reversed() }
+  })
+}
+
+pub fn Lot.count(self) -> Int { @sources.sum(units => units.count) }
+
+// Takes from the latest sale first, since an earlier refund can only concern the earlier ones.
+pub fn Lot.pick(self, count: Int) -> List<Units> {
+  require 0 <= count <= @count()
+
+  var picked = List<Units>(), needed = count
+  for units in @sources {
+    if needed == 0 { break }
+    taken = min(units.count, needed)
+    picked.push(Units { ..units, count: taken })
+    needed -= taken
+  }
+
+  picked
+}
+
+pub fn Lot.describe(self, ledger: Ledger) -> Text {
+  sales = @sources.reversed().map(units => ledger.accounts[units.account].sale.number)
+  "{@goods.sku} (line {@goods.line}, {sales.join(" or ")}, to {@destination.country})"
+}
