@@ -1,19 +1,47 @@
 // Brings one order's ledger up to date with the export.
 import ./checks
+import ./documents { Cause }
+import ./doubts { Doubt }
 import ./exchanges
 import ./ledger { Ledger }
 import ./orders { Order }
 import ./rates { Rates }
+import ./refunds
 import ./sales
 
+pub data Updated { ledger: Ledger, doubts: Map<Cause, Doubt> }
+
 // Returns the ledger with whatever was missing from it, or fails if the order has to be held.
-pub fn update(order: Order, rates: Rates, take ledger: Ledger) -> Ledger {
+pub fn update(order: Order, rates: Rates, take ledger: Ledger) -> Updated {
   checks.check_order(order)
   sales.issue(order, rates, edit ledger)
+
+  // What one refund takes can leave another with a single explanation, so this goes round until a
+  // pass settles nothing.
+  loop {
+    settled_before = ledger.settled().size
+    doubts = settle_each(order, edit ledger)
+    if doubts.is_empty() or ledger.settled().size == settled_before {
+      return Updated { ledger, doubts }
+    }
+  }
+}
+
+// Exchanges go first, since they say what came back and a refund doesn't.
+fn settle_each(order: Order, edit ledger: Ledger) -> Map<Cause, Doubt> {
   settled = ledger.settled()
+  var doubts = Map<Cause, Doubt>()
   for exchange in order.exchanges.sorted_by(each => each.date) {
-    if not settled.has(:exchange(exchange.id)) { _ = exchanges.settle(exchange, edit ledger) }
+    cause = Cause.exchange(exchange.id)
+    if settled.has(cause) { continue }
+    if exchanges.settle(exchange, edit ledger) is some(doubt) { doubts[cause] = doubt }
   }
 
-  ledger
+  for refund in order.refunds.sorted_by(each => each.date) {
+    cause = Cause.refund(refund.id)
+    if settled.has(cause) or refund.amount == 0 { continue }
+    if refunds.settle(order, refund, edit ledger) is some(doubt) { doubts[cause] = doubt }
+  }
+
+  doubts
 }

@@ -3,7 +3,7 @@
 import json { Json }
 import time { Date }
 import ./money { Money, Percent }
-import ./orders { Address, Quantity }
+import ./orders { Address, Item, Quantity }
 
 pub type Document = sale(Sale) | credit(Credit)
 pub Document is Json { tag = :member("type") }
@@ -55,6 +55,17 @@ pub data CreditLine {
   net: Money,
   tax: Money,
   gross: Money,
+}
+
+// The part of a refund that paid back money which was never on a sale. It's no tax document, but
+// it's recorded so that the same money isn't paid back twice.
+pub data Repayment {
+  order: Text,
+  refund: Text,
+  date: Date,
+  amount: Money = 0,
+  unshipped: List<Item> = [],
+  delivery: Money = 0,  // how much of the amount was delivery
 }
 
 pub fn Sale.delivery(self) -> Money {

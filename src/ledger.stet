@@ -1,14 +1,21 @@
 // All that has been documented for one order. It can only be added to.
 import time { Date }
 import ./account { Account }
-import ./documents { Cause, Sale }
+import ./documents { Cause, Repayment, Sale }
 import ./money { Money }
 
-pub type Ledger { pub readonly accounts: List<Account> = [] }
+pub type Ledger {
+  pub readonly accounts: List<Account> = [],
+  pub readonly repayments: List<Repayment> = [],
+}
 
 pub fn Ledger.new() -> Ledger { Ledger {} }
 
 pub fn Ledger.add_sale(edit self, take sale: Sale) { @accounts.push(Account.new(sale)) }
+
+pub fn Ledger.add_repayment(edit self, take repayment: Repayment) { @repayments.push(repayment) }
+
+pub fn Ledger.sold(self) -> Money { @accounts.sum(account => account.sale.gross()) }
 
 // Some units of one line of one sale, by their positions.
 pub data Units { account: Int, line: Int, count: Int }
@@ -30,6 +37,10 @@ pub fn Ledger.settled(self) -> Map<Cause, Money> {
   var totals = Map<Cause, Money>()
   for account in @accounts {
     for credit in account.credits { totals.get_or_insert(credit.cause, 0) += credit.gross() }
+  }
+
+  for repayment in @repayments {
+    totals.get_or_insert(:refund(repayment.refund), 0) += repayment.amount
   }
 
   totals

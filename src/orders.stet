@@ -84,12 +84,13 @@ pub fn first_repeated(ids: [Text]) -> Text? {
   none
 }
 
+pub fn Order.paid(self) -> Money { @payments.sum(payment => payment.amount) }
+
 pub fn Order.money_kept(self) -> Money {
   claim result == @payments.sum(payment => payment.amount) - @refunds.sum(refund => refund.amount)
 
-  paid: Money = @payments.sum(payment => payment.amount)
   refunded: Money = @refunds.sum(refund => refund.amount)
-  paid - refunded
+  @paid() - refunded
 }
 
 // Where each line's id is in `lines`.

@@ -1,6 +1,7 @@
 // Builds orders for the tests. Every date is a day of March 2026.
 import time { Date }
 import ./convert
+import ./documents { Cause }
 import ./ledger { Ledger }
 import ./money { Amount }
 import ./orders { Address, DatedAddress, Item, Line, Order, Payment, Quantity, Shipment }
@@ -59,21 +60,33 @@ pub fn exchange(edit order: Order, on: Int, returned: Str, replacement: Line) {
   })
 }
 
+pub fn refund(edit order: Order, on: Int, amount: Amount) {
+  order.refunds.push(orders.Refund { id: "R{order.refunds.size + 1}", date: day(on), amount })
+}
+
 pub fn credits_of(ledger: Ledger) -> List<Text> {
   ledger.accounts.flat_map(account => account.credits).map(credit => {
-    cause = match credit.cause {
-      :refund(id) | :exchange(id) => id
-    }
-
     lines = credit.lines.map(each => {
       rate = each.tax_percent.text().without_trailing_zeros()
       "{each.quantity} {each.description} {each.gross} at {rate}"
     })
 
-    "{cause} {credit.sale} {credit.destination.country}: {lines.join(", ")}"
+    "{id_of(credit.cause)} {credit.sale} {credit.destination.country}: {lines.join(", ")}"
   })
 }
 
 pub fn converted(order: Order, ledger: Ledger = Ledger.new()) -> Ledger {
-  convert.update(order, tax_rates(), ledger)
+  convert.update(order, tax_rates(), ledger).ledger
+}
+
+pub fn doubts_of(order: Order) -> List<Text> {
+  convert.update(order, tax_rates(), Ledger.new()).doubts.map((cause, doubt) => {
+    "{id_of(cause)} {doubt.reason.name}: {doubt.details.join(" | ")}"
+  })
+}
+
+fn id_of(cause: Cause) -> Text {
+  match cause {
+    :refund(id) | :exchange(id) => id
+  }
 }

@@ -1,13 +1,14 @@
-// The part of an order that is on no sale yet.
+// The part of an order that is on no sale, and hasn't been paid back.
 import ./ledger { Ledger }
 import ./money { Money }
-import ./orders { Order }
+import ./orders { Exchange, Order }
 
 pub type Unsold { units: Map<Text, Int>, pub readonly delivery: Money }
 
 // An order can be cut down after its sales were issued, so nothing here goes below zero.
 pub fn Unsold.of(order: Order, ledger: Ledger) -> Unsold {
   charged = ledger.accounts.sum(account => account.sale.delivery())
+    + ledger.repayments.sum(repayment => repayment.delivery)
   var unsold = Unsold {
     units: Map.of(order.lines, line => (line.id, Int(line.quantity))),
     delivery: if charged < order.delivery_charge { order.delivery_charge - charged } else { 0 },
@@ -19,6 +20,10 @@ pub fn Unsold.of(order: Order, ledger: Ledger) -> Unsold {
     }
   }
 
+  for repayment in ledger.repayments {
+    for item in repayment.unshipped { unsold.remove(item.line, item.quantity) }
+  }
+
   unsold
 }
 
@@ -27,3 +32,25 @@ pub fn Unsold.remove(edit self, line: Str, quantity: Int) {
 }
 
 pub fn Unsold.units_of(self, line: Str) -> Int { @units.get(line) else 0 }
+
+pub fn Unsold.value(self, order: Order) -> Money {
+  order.lines.sum(line => line.unit_price * @units_of(line.id)) + @delivery
+}
+
+// Returns what the customer has paid beyond the price of the order, as after an exchange for
+// something cheaper, and hasn't had back. It's negative if they've paid too little.
+pub fn overpaid(order: Order, ledger: Ledger) -> Money {
+  settled = ledger.settled()
+  exchanged =
+    order.exchanges.sum(each => settled.get(:exchange(each.id)) else value_of(each, order))
+  repaid = ledger.repayments.sum(repayment => repayment.amount)
+  order.paid() + exchanged - repaid - ledger.sold() - Unsold.of(order, ledger).value(order)
+}
+
+// What an exchange that has no credit yet is worth, at the order's prices.
+pub fn value_of(exchange: Exchange, order: Order) -> Money {
+  exchange.returned.sum(item => {
+    line = order.lines.first_where(each => each.id == item.line) else panic("the order was checked")
+    line.unit_price * item.quantity
+  })
+}

@@ -1,0 +1,102 @@
+import ./shop {
+  converted, credits_of, doubts_of, exchange, line, move_to, paid_order, refund, ship,
+}
+
+fn shipped_order() -> Order {
+  var order = paid_order([line("mug", 2, 12), line("cup", 1, 12), line("book", 1, 7)], 4.30)
+  ship(edit order, 2, [("mug", 2), ("cup", 1), ("book", 1)])
+  order
+}
+
+test "a refund that only one thing explains is a credit, with the sale's destination and rate" {
+  var order = shipped_order()
+  move_to(edit order, 10, "FR")
+  refund(edit order, 25, 11.30)
+  expect credits_of(converted(order))
+    == ["R1 A-S1 DE: 1 book 7.00 at 7, 1 Delivery 3.60 at 19, 1 Delivery 0.70 at 7"]
+}
+
+test "a refund across two shipments is a credit against each" {
+  var order = paid_order([line("mug", 1, 12), line("cup", 1, 9)])
+  ship(edit order, 2, [("mug", 1)])
+  move_to(edit order, 3, "FR")
+  ship(edit order, 4, [("cup", 1)])
+  refund(edit order, 9, 21)
+  expect credits_of(converted(order))
+    == ["R1 A-S1 DE: 1 mug 12.00 at 19", "R1 A-S2 FR: 1 cup 9.00 at 20"]
+}
+
+test "refunds with several explanations or none are left in doubt" {
+  var order = shipped_order()
+  refund(edit order, 9, 12)
+  refund(edit order, 9, 5)
+  expect credits_of(converted(order)).is_empty()
+  expect doubts_of(order) == [
+    "R1 several_explanations: 1 x SKU-cup (line cup, A-S1, to DE) 12.00 | "
+      + "1 x SKU-mug (line mug, A-S1, to DE) 12.00",
+    "R2 no_explanation: ",
+  ]
+}
+
+test "the same goods in two destinations are two explanations, once both were shipped" {
+  var order = paid_order([line("mug", 2, 12)])
+  ship(edit order, 2, [("mug", 1)])
+  move_to(edit order, 3, "FR")
+  ship(edit order, 6, [("mug", 1)])
+  refund(edit order, 6, 12)
+  expect doubts_of(order)[0].starts_with("R1 several_explanations")
+  order.refunds[0].date = shop.day(5)
+  expect credits_of(converted(order)) == ["R1 A-S1 DE: 1 mug 12.00 at 19"]
+}
+
+test "goods aren't refunded twice" {
+  var order = shipped_order()
+  refund(edit order, 9, 7)
+  refund(edit order, 8, 7)
+  expect credits_of(converted(order)) == ["R2 A-S1 DE: 1 book 7.00 at 7"]
+  expect doubts_of(order) == ["R1 no_explanation: "]
+}
+
+test "a later refund can rule out an explanation of an earlier one" {
+  var order = paid_order([line("mug", 1, 10), line("cup", 1, 4), line("jug", 1, 6)])
+  ship(edit order, 2, [("mug", 1), ("cup", 1), ("jug", 1)])
+  refund(edit order, 8, 10)
+  refund(edit order, 9, 4)
+  expect credits_of(converted(order))
+    == ["R2 A-S1 DE: 1 cup 4.00 at 19", "R1 A-S1 DE: 1 mug 10.00 at 19"]
+}
+
+test "a refund for goods that were never shipped needs no credit" {
+  var order = paid_order([line("mug", 1, 12)], 4)
+  refund(edit order, 2, 16)
+  ledger = converted(order)
+  expect ledger.accounts.is_empty()
+  expect ledger.repayments.map(each => (each.amount, each.delivery)) == [(16, 4)]
+}
+
+test "shipped goods aren't credited for what may be an unshipped or removed line" {
+  var order = paid_order([line("mug", 1, 12), line("cup", 1, 12)])
+  ship(edit order, 2, [("mug", 1)])
+  refund(edit order, 3, 12)
+  if each(true, false) { order.lines.truncate(1) }
+  expect doubts_of(order)[0].starts_with("R1 several_explanations")
+}
+
+test "the difference after an exchange for something cheaper isn't credited again" {
+  var order = paid_order([line("mug", 1, 12)])
+  ship(edit order, 2, [("mug", 1)])
+  exchange(edit order, 5, "mug", line("cup", 1, 9))
+  ship(edit order, 6, [("cup", 1)])
+  refund(edit order, 7, 2)
+  refund(edit order, 8, 1)
+  refund(edit order, 9, 1)
+  expect credits_of(converted(order)) == ["X1 A-S1 DE: 1 mug 12.00 at 19"]
+  expect doubts_of(order) == ["R3 no_explanation: "]
+}
+
+test "one explanation from an unfinished search is still a doubt" {
+  found = Found { ways: [[1]], is_complete: false }
+  all = [Candidate { part: :overpayment, unit_price: 5, count: 1 }]
+  expect only_way(found) is none
+  expect doubt_about(found, all, Ledger.new()).reason == :too_many_combinations
+}
