@@ -1,0 +1,28 @@
+fn named(text: Str) -> List<Text> {
+  goods = [("mug", "M-10", "Mug"), ("lid", "M-100", "Mug lid"), ("bowl", "2", "Müsli bowl")]
+  named_lines(text, goods.map(((id, sku, name)) => Line {
+    id,
+    sku,
+    name,
+    quantity: 1,
+    unit_price: 1,
+  }))
+}
+
+test "goods are named by SKU or by name, in any case" {
+  expect named("m-10 arrived chipped") == ["mug"]
+  expect named("Returned: MÜSLI BOWL, 2 mugs.") == ["mug", "bowl"]
+}
+
+test "part of a word or a name is no match" {
+  expect named(each("", "smug", "mugshot", "M-1", "the bowl", "2 items")).is_empty()
+}
+
+test "the longer of two overlapping names wins" {
+  expect named("mug lid cracked") == ["lid"]
+  expect named("mug and mug lid") == ["mug", "lid"]
+}
+
+test "a text that may say what didn't come back names nothing" {
+  expect named(each("kept the mug", "all but the mug", "The mug isn't coming back")).is_empty()
+}
