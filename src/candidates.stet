@@ -16,9 +16,24 @@ pub type Part =
 
 pub data Candidate { part: Part, unit_price: Money, count: Int }
 
-// Free goods are left out, since no amount says anything about them.
-pub fn for_refund(order: Order, refund: Refund, ledger: Ledger) -> List<Candidate> {
-  var all = lots.on(refund.date, ledger, _ => false).map(lot => {
+// The order's line, if this is goods of any kind.
+pub fn Candidate.line(self) -> Str? {
+  match @part {
+    :goods(lot) => lot.goods.line
+    :unshipped(line) => line.id
+    :delivery(_) | :unsold_delivery | :overpayment => none
+  }
+}
+
+// Free goods are left out, since no amount says anything about them. `is_apart` says which lines
+// have a candidate for each shipment.
+pub fn for_refund(
+  order: Order,
+  refund: Refund,
+  ledger: Ledger,
+  is_apart: fn(Str) -> Bool,
+) -> List<Candidate> {
+  var all = lots.on(refund.date, ledger, is_apart).map(lot => {
     Candidate { part: :goods(lot), unit_price: lot.unit_price, count: lot.count() }
   })
 

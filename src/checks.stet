@@ -1,5 +1,5 @@
 // Finds the mistakes in an order that would make its documents wrong.
-import ./orders { Held, Order, Returned }
+import ./orders { Held, Note, Order, Returned }
 
 pub fn check_order(order: Order) {
   check_unique("line", order.lines.map(line => line.id))
@@ -9,6 +9,22 @@ pub fn check_order(order: Order) {
   check_shipments(order)
   for exchange in order.exchanges {
     check_returned(order, "exchange {exchange.id}", exchange.returned)
+  }
+
+  for note in order.return_notes { check_note(order, note) }
+}
+
+fn check_note(order: Order, note: Note) {
+  source = "the note of {note.date}"
+  if note.refund is some(id) and not order.refunds.any(refund => refund.id == id) {
+    fail Held { reason: "{source} names the unknown refund {id}" }
+  }
+
+  if note.items is some(items) { check_returned(order, source, items) }
+  for id in note.delivery_of else [] {
+    if not order.shipments.any(shipment => shipment.id == id) {
+      fail Held { reason: "{source} names the unknown shipment {id}" }
+    }
   }
 }
 

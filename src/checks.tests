@@ -32,3 +32,19 @@ test "an exchange has to name goods that the order has, once each" {
     expect check_order(order) fails Held(held) and held.reason == "exchange X1 {reason}"
   }
 }
+
+test "a note has to name what the order has" {
+  var order = paid_order([line("mug", 1, 12)])
+  shop.refund(edit order, 2, 12)
+  note = Note { date: shop.day(2), refund: "R1" }
+  order.return_notes = [
+    each(
+      Note { ..note, refund: "R2" },
+      Note { ..note, items: [Returned { line: "jug", quantity: 1 }] },
+      Note { ..note, delivery_of: ["P1"] },
+    ),
+  ]
+
+  expect check_order(order) fails Held(held)
+    and held.reason.starts_with("the note of 2026-03-02 names the unknown")
+}

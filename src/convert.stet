@@ -4,6 +4,7 @@ import ./documents { Cause }
 import ./doubts { Doubt }
 import ./exchanges
 import ./ledger { Ledger }
+import ./notes { Notes }
 import ./orders { Order }
 import ./rates { Rates }
 import ./refunds
@@ -15,20 +16,21 @@ pub data Updated { ledger: Ledger, doubts: Map<Cause, Doubt> }
 pub fn update(order: Order, rates: Rates, take ledger: Ledger) -> Updated {
   checks.check_order(order)
   sales.issue(order, rates, edit ledger)
+  notes = Notes.of(order)
 
   // What one refund takes can leave another with a single explanation, so this goes round until a
   // pass settles nothing.
   loop {
     settled_before = ledger.settled().size
-    doubts = settle_each(order, edit ledger)
+    doubts = settle_each(order, notes, edit ledger)
     if doubts.is_empty() or ledger.settled().size == settled_before {
       return Updated { ledger, doubts }
     }
   }
 }
 
-// Exchanges go first, since they say what came back and a refund doesn't.
-fn settle_each(order: Order, edit ledger: Ledger) -> Map<Cause, Doubt> {
+// Those that say what came back go first: exchanges, and then refunds that have their own note.
+fn settle_each(order: Order, notes: Notes, edit ledger: Ledger) -> Map<Cause, Doubt> {
   settled = ledger.settled()
   var doubts = Map<Cause, Doubt>()
   for exchange in order.exchanges.sorted_by(each => each.date) {
@@ -37,10 +39,11 @@ fn settle_each(order: Order, edit ledger: Ledger) -> Map<Cause, Doubt> {
     if exchanges.settle(exchange, edit ledger) is some(doubt) { doubts[cause] = doubt }
   }
 
-  for refund in order.refunds.sorted_by(each => each.date) {
+  noted = Set.of(order.return_notes.filter_map(note => note.refund))
+  for refund in order.refunds.sorted_by(each => (not noted.has(each.id), each.date)) {
     cause = Cause.refund(refund.id)
     if settled.has(cause) or refund.amount == 0 { continue }
-    if refunds.settle(order, refund, edit ledger) is some(doubt) { doubts[cause] = doubt }
+    if refunds.settle(order, refund, notes, edit ledger) is some(doubt) { doubts[cause] = doubt }
   }
 
   doubts

@@ -26,6 +26,7 @@ pub data Order {
   exchanges: List<Exchange> = [],
   payments: List<Payment>,
   refunds: List<Refund> = [],
+  return_notes: List<Note> = [],
 }
 
 pub data Address {
@@ -61,6 +62,15 @@ pub data Exchange { id: Id, date: Date, returned: List<Returned> }
 pub data Returned { line: Id, quantity: Quantity, shipment: Id? = none }
 pub data Payment { amount: Amount }
 pub data Refund { id: Id, date: Date, amount: Amount }
+
+// A note is loose unless it names its refund.
+pub data Note {
+  date: Date,
+  refund: Id? = none,
+  text: Text = "",
+  items: List<Returned>? = none,
+  delivery_of: List<Id>? = none,  // the shipments whose delivery was refunded
+} where delivery_of is none or refund is not none, "a note with delivery_of has to name its refund"
 
 pub data RepeatedOrder { id: Text }
 

@@ -2,6 +2,7 @@
 import ./candidates { Candidate }
 import ./doubts { Doubt }
 import ./ledger { Ledger }
+import ./notes { Clues, Notes }
 import ./orders { Order, Refund }
 import ./search { Found, Piece }
 
@@ -9,20 +10,38 @@ const most_shown = 5
 const limits = search.Limits { ways: most_shown + 1, steps: 5_000_000 }
 
 // Documents the refund if it has exactly one explanation, or else says why not.
-pub fn settle(order: Order, refund: Refund, edit ledger: Ledger) -> Doubt? {
+pub fn settle(order: Order, refund: Refund, return_notes: Notes, edit ledger: Ledger) -> Doubt? {
   require refund.amount > 0
   claim if result is not none { identical(ledger, old ledger) }
 
-  all = candidates.for_refund(order, refund, ledger)
-  found = explain(refund, all)
-  counts = only_way(found) else return doubt_about(found, all, ledger)
-  candidates.document(order, refund, all, counts, edit ledger)
-  none
+  clues = return_notes.clues(order, refund, ledger)
+  (all, found) = explain(order, refund, clues, ledger)
+  if only_way(found) is some(counts) {
+    candidates.document(order, refund, all, counts, edit ledger)
+    return none
+  }
+
+  var doubt = doubt_about(found, all, ledger)
+  if doubt.reason is :no_explanation and clues.says_anything() {
+    doubt.details = ruled_out(order, refund, ledger)
+  }
+
+  doubt
 }
 
-fn explain(refund: Refund, all: [Candidate]) -> Found {
+fn explain(order: Order, refund: Refund, clues: Clues, ledger: Ledger) -> (List<Candidate>, Found) {
+  possible = candidates.for_refund(order, refund, ledger, line => clues.names_shipments(line))
+  all = clues.narrow(possible, ledger)
   pieces = all.map(each => Piece { cents: each.unit_price.units, count: each.count })
-  search.find(pieces, refund.amount.units, limits, _ => true)
+  found = search.find(pieces, refund.amount.units, limits, counts => clues.allow(all, counts))
+  (all, found)
+}
+
+// What the prices alone would suggest, in case it's the note that's wrong.
+fn ruled_out(order: Order, refund: Refund, ledger: Ledger) -> List<Text> {
+  (all, found) = explain(order, refund, notes.no_clues, ledger)
+  shown = found.ways.first_items(most_shown)
+  shown.map(way => "the notes rule out {candidates.describe(all, way, ledger)}")
 }
 
 // One way isn't enough if the search stopped early, since there may be another.

@@ -1,0 +1,92 @@
+import ./shop {
+  converted, credits_of, day, doubts_of, exchange, line, move_to, paid_order, refund, ship,
+}
+
+// A mug costs the same as the cup.
+fn tied_prices() -> Order {
+  var order = paid_order([line("mug", 2, 12), line("cup", 1, 12), line("book", 1, 7)])
+  ship(edit order, 2, [("mug", 2), ("cup", 1), ("book", 1)])
+  order
+}
+
+fn one(id: Str) -> Returned { Returned { line: id, quantity: 1 } }
+
+test "a note breaks a tie between prices" {
+  var order = tied_prices()
+  refund(edit order, 9, 12)
+  order.return_notes.push(
+    each(
+      Note { date: day(9), text: "Cup arrived chipped" },
+      Note { date: day(8), items: [one("cup")], text: "was packed with a mug" },
+      Note { date: day(20), refund: "R1", text: "sku-cup" },
+      Note { date: day(20), refund: "R1", items: [one("cup")] },
+    )
+  )
+
+  expect credits_of(converted(order)) == ["R1 A-S1 DE: 1 cup 12.00 at 19"]
+}
+
+test "a loose note says nothing about an earlier refund" {
+  var order = tied_prices()
+  refund(edit order, 9, 12)
+  order.return_notes.push(Note { date: day(10), text: "cup" })
+  expect doubts_of(order)[0].starts_with("R1 several_explanations")
+}
+
+test "a loose note is used up by a refund or an exchange" {
+  var order = tied_prices()
+  order.return_notes.push(
+    each(Note { date: day(3), text: "mug" }, Note { date: day(3), items: [one("mug")] })
+  )
+  if each(true, false) {
+    refund(edit order, 4, 12)
+  } else {
+    exchange(edit order, 4, "mug", line("jug", 1, 50))
+  }
+
+  refund(edit order, 9, 12)
+  expect credits_of(converted(order)).size == 1
+  expect doubts_of(order)[0].contains("several_explanations")
+}
+
+test "a price that contradicts the note isn't credited" {
+  var order = tied_prices()
+  refund(edit order, 9, 7)
+  order.return_notes.push(Note { date: day(8), refund: each(none, some("R1")), text: "cup" })
+  expect doubts_of(order)
+    == ["R1 no_explanation: the notes rule out 1 x SKU-book (line book, A-S1, to DE) 7.00"]
+}
+
+test "a note can say which destination goods came back from, and caps their number" {
+  var order = paid_order([line("mug", 2, 12)])
+  ship(edit order, 2, [("mug", 1)])
+  move_to(edit order, 3, "FR")
+  ship(edit order, 4, [("mug", 1)])
+  refund(edit order, 9, 12)
+  item = Returned { ..one("mug"), shipment: "P1" }
+  order.return_notes.push(Note { date: day(8), refund: each(none, some("R1")), items: [item] })
+  expect credits_of(converted(order)) == ["R1 A-S1 DE: 1 mug 12.00 at 19"]
+
+  order.refunds[0].amount = 24
+  order.return_notes[0].items = [one("mug")]
+  expect doubts_of(order)[0].starts_with("R1 no_explanation")
+}
+
+test "a note that names its refund can choose between goods and deliveries" {
+  var order = paid_order([line("mug", 1, 5), line("cup", 1, 5), line("gift", 1, 0)], 10)
+  ship(edit order, 2, [("mug", 1), ("gift", 1)])
+  ship(edit order, 3, [("cup", 1)])
+  refund(edit order, 9, 5)
+  order.return_notes = [Note { date: day(9), refund: "R1", delivery_of: ["P2"] }]
+  expect credits_of(converted(order)) == ["R1 A-S2 DE: 1 Delivery 5.00 at 19"]
+  order.return_notes = [Note { date: day(9), refund: "R1", items: [one("mug"), one("gift")] }]
+  expect credits_of(converted(order)) == ["R1 A-S1 DE: 1 mug 5.00 at 19"]
+}
+
+test "a refund with its own note has first call on the goods" {
+  var order = tied_prices()
+  refund(edit order, 8, 7)
+  refund(edit order, 9, 7)
+  order.return_notes.push(Note { date: day(9), refund: "R2", text: "book" })
+  expect credits_of(converted(order)) == ["R2 A-S1 DE: 1 book 7.00 at 7"]
+}
