@@ -3,6 +3,7 @@ import ./checks
 import ./documents { Cause }
 import ./doubts { Doubt }
 import ./exchanges
+import ./history
 import ./ledger { Ledger }
 import ./notes { Notes }
 import ./orders { Order }
@@ -15,6 +16,7 @@ pub data Updated { ledger: Ledger, doubts: Map<Cause, Doubt> }
 // Returns the ledger with whatever was missing from it, or fails if the order has to be held.
 pub fn update(order: Order, rates: Rates, take ledger: Ledger) -> Updated {
   checks.check_order(order)
+  history.check_against(order, ledger)
   sales.issue(order, rates, edit ledger)
   notes = Notes.of(order)
 

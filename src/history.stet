@@ -1,0 +1,54 @@
+// Checks that an order still has all that was documented for it. If a shipment or a refund came
+// back under another id, it would otherwise be documented twice. Addresses, prices, names and dates
+// may change freely, since documents don't follow them.
+import ./documents { Cause, Sale }
+import ./ledger { Ledger }
+import ./orders { Exchange, Held, Order }
+
+pub fn check_against(order: Order, ledger: Ledger) {
+  for account in ledger.accounts { check_sale(order, account.sale) }
+  for cause, amount in ledger.settled() {
+    match cause {
+      :refund(id) => if not order.refunds.any(each => each.id == id and each.amount == amount) {
+        fail Held { reason: "refund {id} was documented as {amount}, and is now changed or gone" }
+      }
+      :exchange(id) => if not order.exchanges.any(
+        each => each.id == id and is_as_credited(each, ledger)
+      ) {
+        fail Held { reason: "exchange {id} was credited, and is now changed or gone" }
+      }
+    }
+  }
+}
+
+fn check_sale(order: Order, sale: Sale) {
+  if sale.currency != order.currency {
+    fail Held { reason: "sale {sale.number} is in {sale.currency}, not {order.currency}" }
+  }
+
+  sold = sale.lines.filter_map(line => ((try line.goods).line, Int(line.quantity)))
+  is_there = order.shipments.any(shipment => {
+    shipment.id == sale.shipment
+      and by_line(shipment.items.map(item => (item.line, Int(item.quantity)))) == by_line(sold)
+  })
+
+  if not is_there {
+    fail Held {
+      reason: "shipment {sale.shipment} is on sale {sale.number}, and is now changed or gone",
+    }
+  }
+}
+
+fn is_as_credited(exchange: Exchange, ledger: Ledger) -> Bool {
+  cause = Cause.exchange(exchange.id)
+  credits = ledger.accounts.flat_map(account => account.credits.filter(each => each.cause == cause))
+  lines = credits.flat_map(credit => credit.lines)
+  credited = lines.filter_map(line => ((try line.goods).line, Int(line.quantity)))
+  by_line(credited) == by_line(exchange.returned.map(item => (item.line, Int(item.quantity))))
+}
+
+fn by_line(units: [(Text, Int)]) -> Map<Text, Int> {
+  var totals = Map<Text, Int>()
+  for (line, quantity) in units { totals.get_or_insert(line, 0) += quantity }
+  totals
+}
