@@ -10,6 +10,20 @@ import ./orders { Order }
 import ./rates { Rates }
 import ./refunds
 import ./sales
+import ./statements { Statement }
+
+pub data Converted { ledger: Ledger, statement: Statement }
+
+pub fn convert(order: Order, rates: Rates, ledger: Ledger) -> Converted {
+  claim statements.balances(result.statement, order, result.ledger)
+
+  updated = update(order, rates, ledger) catch held {
+    return Converted { ledger, statement: statements.of_held(order, ledger, held.reason) }
+  }
+
+  statement = statements.of_converted(order, updated.ledger, updated.doubts)
+  Converted { ledger: updated.ledger, statement }
+}
 
 pub data Updated { ledger: Ledger, doubts: Map<Cause, Doubt> }
 

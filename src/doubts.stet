@@ -1,5 +1,11 @@
 // Why an amount couldn't be documented.
 
-pub type Reason = several_explanations | no_explanation | too_many_combinations
+pub type Reason =
+  | several_explanations
+  | no_explanation
+  | too_many_combinations
+  | not_shipped
+  | payment_difference
+  | order_held
 
 pub data Doubt { reason: Reason, details: List<Text> }

@@ -17,6 +17,10 @@ pub fn Ledger.add_repayment(edit self, take repayment: Repayment) { @repayments.
 
 pub fn Ledger.sold(self) -> Money { @accounts.sum(account => account.sale.gross()) }
 
+pub fn Ledger.credited(self) -> Money {
+  @accounts.sum(account => account.credits.sum(credit => credit.gross()))
+}
+
 // Some units of one line of one sale, by their positions.
 pub data Units { account: Int, line: Int, count: Int }
 

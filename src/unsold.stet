@@ -37,6 +37,20 @@ pub fn Unsold.value(self, order: Order) -> Money {
   order.lines.sum(line => line.unit_price * @units_of(line.id)) + @delivery
 }
 
+pub fn Unsold.describe(self, order: Order) -> List<Text> {
+  var parts = order.lines.filter_map(line => {
+    count = @units_of(line.id)
+    if count > 0 {
+      "{count} x {line.sku} (line {line.id}) {line.unit_price * count}"
+    } else {
+      none
+    }
+  })
+
+  if @delivery > 0 { parts.push("delivery {@delivery}") }
+  parts
+}
+
 // Returns what the customer has paid beyond the price of the order, as after an exchange for
 // something cheaper, and hasn't had back. It's negative if they've paid too little.
 pub fn overpaid(order: Order, ledger: Ledger) -> Money {

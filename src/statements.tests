@@ -1,0 +1,39 @@
+import ./convert
+import ./shop { exchange, line, move_to, paid_order, refund, ship }
+
+fn figures(order: Order) -> Text {
+  statement = convert.convert(order, shop.tax_rates(), Ledger.new()).statement
+  unresolved = statement.unresolved.map(each => " + {each.amount} {each.reason.name}").join("")
+  "{statement.sales} - {statement.credits}{unresolved} = {statement.kept}"
+}
+
+test "each amount with no document is listed with its reason" {
+  var order = paid_order([line("mug", 2, 12), line("book", 1, 7)], 3.10)
+  ship(edit order, 2, [("mug", 2)])
+  refund(edit order, 3, 12)
+  refund(edit order, 3, 1)
+  refund(edit order, 3, 0)
+  order.payments[0].amount = 34
+  order.more_to_ship = true
+  expect figures(order)
+    == "26.40 - 12.00 + -1.00 no_explanation + 7.70 not_shipped + -0.10 payment_difference = 21.00"
+}
+
+test "an exchange in doubt is listed, and the refund of its difference isn't" {
+  var order = paid_order([line("mug", 2, 12)])
+  ship(edit order, 2, [("mug", 1)])
+  move_to(edit order, 3, "FR")
+  ship(edit order, 4, [("mug", 1)])
+  exchange(edit order, 5, "mug", line("cup", 1, 8))
+  ship(edit order, 6, [("cup", 1)])
+  refund(edit order, 7, 4)
+  expect figures(order) == "32.00 - 0.00 + -12.00 several_explanations = 20.00"
+}
+
+test "an order that's held gets no document, even for a good shipment" {
+  var order = paid_order([line("mug", 2, 12)])
+  ship(edit order, 2, [("mug", 1)])
+  move_to(edit order, 3, "IT")
+  ship(edit order, 4, [("mug", 1)])
+  expect figures(order) == "0.00 - 0.00 + 24.00 order_held = 24.00"
+}
