@@ -1,12 +1,8 @@
 // The documents that the tax system accepts. Each copies what it needs from its order, so that a
 // later change to the order can't affect it.
-import json { Json }
 import time { Date }
 import ./money { Money, Percent }
 import ./orders { Address, Item, Quantity }
-
-pub type Document = sale(Sale) | credit(Credit)
-pub Document is Json { tag = :member("type") }
 
 pub data Sale {
   number: Text,
@@ -16,7 +12,7 @@ pub data Sale {
   currency: Text,
   destination: Address,
   lines: List<SaleLine>,
-}
+} where every at, line in lines { line.number == at + 1 }
 
 pub data SaleLine {
   number: Int,    // counted from 1

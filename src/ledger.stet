@@ -1,7 +1,7 @@
 // All that has been documented for one order. It can only be added to.
 import time { Date }
 import ./account { Account }
-import ./documents { Cause, Repayment, Sale }
+import ./documents { Cause, Credit, Repayment, Sale }
 import ./money { Money }
 
 pub type Ledger {
@@ -34,6 +34,20 @@ pub fn Ledger.credit(edit self, date: Date, cause: Cause, units: [Units]) {
   }
 
   for at, by_line in counts { @accounts[at].credit(date, cause, by_line) }
+}
+
+// Issues a saved credit again. Returns false if it doesn't fit its sale, or comes out differently.
+pub fn Ledger.replay_credit(edit self, saved: Credit) -> Bool {
+  edit account = @accounts.first_where(each => each.sale.number == saved.sale) else return false
+  var units = List.filled(account.sale.lines.size, 0)
+  for line in saved.lines {
+    if not (1 <= line.sale_line <= units.size) { return false }
+    units[line.sale_line - 1] = line.quantity
+  }
+
+  if not account.can_credit(saved.date, units) { return false }
+  account.credit(saved.date, saved.cause, units)
+  account.credits.last() == saved
 }
 
 // Returns how much has been documented for each refund and exchange.

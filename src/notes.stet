@@ -125,7 +125,7 @@ pub fn Clues.narrow(self, all: [Candidate], ledger: Ledger) -> List<Candidate> {
 
 fn Clues.most_of(self, candidate: Candidate, ledger: Ledger) -> Int {
   if candidate.part is :delivery(account) and @delivery_of is some(shipments) {
-    return if shipments.has(ledger.accounts[account].sale.shipment) { 1 } else { 0 }
+    return if shipments.any(id => id == ledger.accounts[account].sale.shipment) { 1 } else { 0 }
   }
 
   match @goods {

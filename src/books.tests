@@ -1,0 +1,48 @@
+import ./shop { line, paid_order, refund, ship, tax_rates }
+
+fn refunded_order() -> Order {
+  var order = paid_order([line("mug", 2, 12), line("cup", 1, 5)])
+  ship(edit order, 2, [("mug", 2)])
+  refund(edit order, 3, 17)
+  order
+}
+
+fn posted(order: Order, journal: [u8] = []) -> Books {
+  var books = read(journal)
+  books.post(order, tax_rates())
+  books
+}
+
+test "the journal reads back, and posting the same order again adds nothing" {
+  first = posted(refunded_order())
+  expect (first.new_sales, first.new_credits) == (1, 1)
+  again = posted(refunded_order(), first.journal)
+  expect again == Books { ..first, new_sales: 0, new_credits: 0 }
+}
+
+test "a later export only adds to the documents" {
+  var order = refunded_order()
+  first = posted(order)
+  refund(edit order, 4, 12)
+  second = posted(order, first.journal)
+  expect (second.new_sales, second.new_credits) == (0, 1)
+  expect second.documents.starts_with(first.documents)
+  expect read(second.journal).statements.values().map(each => each.credits) == [24]
+}
+
+test "a journal that was damaged is refused" {
+  journal = posted(refunded_order()).journal.utf8_lossy()
+  [sale, credit, ..] = journal.lines() else panic("it has a sale and a credit")
+  expect read(sale) fails Damaged { line_number: 1, .. }
+  expect read("{credit}\n") fails Damaged { line_number: 1, .. }
+  second = each(
+    "{sale}",
+    "\{}",
+    credit.replace(`"DE"`, `"FR"`),
+    credit.replace(`"quantity":1`, `"quantity":3`),
+    credit.replace(`"sale_line":1`, `"sale_line":9`),
+    credit.replace("12.00", "13.00"),
+  )
+
+  expect read("{sale}\n{second}\n") fails Damaged { line_number: 2, .. }
+}
