@@ -1,18 +1,136 @@
 // These tests run the real main on a simulated machine.
-import server/scenarios { CommandResult, run_command, write_file }
-
-fn with_tool(scene: fn()) {
-  export = `{"orders":[{"id":"1","currency":"EUR","payments":[{"amount":5}]}]}`
-  scenarios.run(main, autostart: false, files: [("orders.json", export)], scene)
+import server/scenarios {
+  CommandResult, check_all_or_nothing, check_concurrent, read_file, run_command, write_file,
 }
 
-test "an export is read, or refused with the reason" with scenarios {
+const example: [u8] = embed "../examples/orders.json"
+const example_rates: [u8] = embed "../examples/rates.csv"
+
+const first_run = "orders.json --rates rates.csv --books books"
+const later_run = "later.json --rates rates.csv --books books"
+
+// Order 1003 alone, with a note for its first refund and the second one reversed.
+fn later_export() -> Text {
+  text = example.utf8_lossy()
+  start = text.find_bytes(`"id": "1003"`) else panic("the example has that order")
+  note = `"return_notes": [{"date": "2026-03-20", "refund": "R1", "text": "atlas"}], "payments"`
+  `{"orders": [{`
+    + text[start..].replace(`"payments"`, note).replace("5.00", "0").replace("FR", "DE")
+}
+
+fn with_tool(scene: fn()) {
+  later = later_export()
+  files: [(Str, [u8])] = [
+    ("orders.json", example),
+    ("later.json", later),
+    ("empty.json", `{"orders": []}`),
+    ("rates.csv", example_rates),
+  ]
+
+  scenarios.run(main, autostart: false, files: files, scene)
+}
+
+fn text_of(path: Str) -> Text { read_file(path) else panic("{path} is missing") }
+
+fn refusal(exit_code: u8, message: Str) -> CommandResult {
+  CommandResult { exit_code, stderr: "taxdocs: {message}\n" }
+}
+
+test "the example is converted, and a second run changes nothing" with scenarios {
   with_tool(() => {
-    expect run_command("orders.json") == CommandResult { stdout: "1 5.00\n" }
-    expect run_command("x")
-      == CommandResult { exit_code: 2, stderr: "taxdocs: \"x\": no such file or folder\n" }
+    expect run_command(first_run) == CommandResult {
+      exit_code: 1,
+      stdout: "5 new sales, 2 new credits, 2 unresolved amounts\n",
+    }
+
+    expect text_of("books/balances.csv").replace(`"`, "").lines() == [
+      "order,currency,sales,credits,unresolved,kept",
+      "1001,EUR,54.00,12.00,0.00,42.00",
+      "1002,EUR,160.00,90.00,0.00,70.00",
+      "1003,EUR,48.00,0.00,-29.00,19.00",
+    ]
+
+    expect text_of("books/unresolved.csv").replace(`"`, "").lines() == [
+      "order,kind,id,date,currency,amount,reason,details",
+      "1003,refund,R1,2026-03-15,EUR,-24.00,several_explanations,"
+        + "1 x ATLAS (line 2, 1003-S1, to FR) 24.00 | 2 x MUG-B (line 1, 1003-S1, to FR) 24.00",
+      "1003,refund,R2,2026-03-16,EUR,-5.00,no_explanation,",
+    ]
+
+    journal = text_of("books/journal.jsonl")
+    expect run_command(first_run).stdout == "0 new sales, 0 new credits, 2 unresolved amounts\n"
+    expect text_of("books/journal.jsonl") == journal
+  })
+}
+
+test "a later export adds a credit at the old destination and rate, and keeps other orders"
+    with scenarios {
+  with_tool(() => {
+    _ = run_command(first_run)
+    before = text_of("books/documents.jsonl")
+    write_file("rates.csv", "country,region,tax_class,from,percent\n")
+    expect run_command(later_run)
+      == CommandResult { stdout: "0 new sales, 1 new credit, 0 unresolved amounts\n" }
+    expect text_of("books/documents.jsonl")
+      == before
+        + `{"type":"credit","number":"1003-S1-C1","date":"2026-03-15","order":"1003",`
+        + `"sale":"1003-S1","cause":{"refund":"R1"},"currency":"EUR",`
+        + `"destination":{"country":"FR","city":"Nice"},"lines":[{"sale_line":2,`
+        + `"goods":{"line":"2","sku":"ATLAS"},"description":"Atlas","quantity":1,`
+        + `"tax_percent":5.5000,"net":22.75,"tax":1.25,"gross":24.00}]}`
+        + "\n"
+    expect text_of("books/balances.csv").lines().size == 4
+  })
+}
+
+test "bad input is refused before anything is written" with scenarios {
+  with_tool(() => {
+    expect run_command("x --rates rates.csv --books books")
+      == refusal(2, `"x": no such file or folder`)
     write_file("bad.json", `{"orders":[{"id":"1"}]}`)
-    expect run_command("bad.json").stderr
-      == "taxdocs: bad.json: \"orders[0].currency\": is needed\n"
+    expect run_command("bad.json --rates rates.csv --books books")
+      == refusal(2, `bad.json: "orders[0].currency": is needed`)
+    expect run_command("orders.json --rates bad.json --books books").exit_code == 2
+    expect read_file("books/journal.jsonl") is none
+
+    write_file("balances.csv", example_rates)
+    expect run_command("orders.json --rates balances.csv --books .")
+      == refusal(2, "an input is one of the files in the books' folder")
+  })
+}
+
+test "books that were altered are refused, and left as they are" with scenarios {
+  path = each("books/documents.jsonl", "books/journal.jsonl")
+  with_tool(() => {
+    _ = run_command(first_run)
+    altered = text_of(path).replace("Nice", "Metz")
+    write_file(path, altered)
+    expect run_command(later_run) == refusal(
+      3,
+      "documents.jsonl doesn't match journal.jsonl, so restore the one that was changed",
+    )
+    expect text_of(path) == altered
+  })
+}
+
+test "a lost journal doesn't lead to the documents being issued again" with scenarios {
+  with_tool(() => {
+    _ = run_command(first_run)
+    write_file("books/journal.jsonl", "")
+    expect run_command(first_run).exit_code == 3
+  })
+}
+
+test "two runs at once act as if one ran after the other" with scenarios {
+  (first, second) = each((first_run, later_run), (later_run, first_run), (first_run, first_run))
+  with_tool(() => check_concurrent(first, second))
+}
+
+test "whatever fails, the journal is the old one or the new one" with scenarios {
+  with_tool(() => {
+    _ = run_command(first_run)
+
+    // An empty export makes the other files from the journal, and counts what's unresolved.
+    check_all_or_nothing(later_run, reads: ["empty.json --rates rates.csv --books books"])
   })
 }
