@@ -1,4 +1,5 @@
 // What an order's return notes say about each of its refunds.
+import time { Date }
 import ./candidates { Candidate }
 import ./ledger { Ledger }
 import ./orders { Id, Note, Order, Refund, Returned }
@@ -46,9 +47,7 @@ pub fn Notes.clues(self, order: Order, refund: Refund, ledger: Ledger) -> Clues 
   } else if not named.is_empty() {
     Goods.one_or_more_of(named)
   } else {
-    loose = @all.filter(each => each.note.refund is none and each.note.date <= refund.date)
-    waiting = still_waiting(loose, refund, ledger)
-    if waiting.is_empty() { Goods.any } else { Goods.at_most(waiting) }
+    @loose_goods(order, refund, ledger)
   }
 
   Clues { goods, delivery_of }
@@ -68,39 +67,100 @@ fn totals(items: [Returned]) -> Map<Subject, Int> {
   counts
 }
 
-// Returns the goods that loose notes say came back, and that no credit has covered. A text gives no
-// quantity, so it's used up by the first credit for anything that it names.
-fn still_waiting(loose: [ReadNote], refund: Refund, ledger: Ledger) -> Map<Subject, Int> {
-  var credited = Map<Subject, Int>(), creditable = Set<Subject>()
+// It isn't always clear whether a loose note has had its refund. It may have been written after the
+// credit, or belong to a refund that's in doubt. So the notes limit a refund only if one of them is
+// surely waiting, and then they allow all that may be.
+fn Notes.loose_goods(self, order: Order, refund: Refund, ledger: Ledger) -> Goods {
+  loose = @all.filter(each => each.note.refund is none and each.note.date <= refund.date)
+  if loose.is_empty() { return :any }
+
+  settled = ledger.settled()
+  in_doubt = order.refunds.filter(other => {
+    other.date < refund.date and other.amount > 0 and not settled.has(:refund(other.id))
+  })
+
+  unclaimed = loose.filter(each => in_doubt.all(other => other.date < each.note.date))
+  record = Record.of(ledger, refund.date)
+  if record.surely_waiting(unclaimed) { :at_most(record.maybe_waiting(loose)) } else { :any }
+}
+
+// The credits so far, and what's left to credit, both by line and by line and shipment.
+data Record { credited: Map<Subject, List<(Date, Int)>>, creditable: Set<Subject> }
+
+fn Record.of(ledger: Ledger, date: Date) -> Record {
+  var record = Record { credited: Map(), creditable: Set() }
   for account in ledger.accounts {
-    for at, line in account.sale.lines {
-      goods = line.goods else continue
-      left = account.units_left[at]
-      for shipment in [none, some(account.sale.shipment)] {
-        subject = Subject { line: goods.line, shipment }
-        if left < line.quantity { credited.get_or_insert(subject, 0) += line.quantity - left }
-        if left > 0 and line.unit_price > 0 and account.sale.date <= refund.date {
-          _ = creditable.add(subject)
+    sale = account.sale
+    for shipment in [none, some(sale.shipment)] {
+      for line in sale.lines {
+        goods = line.goods else continue
+        if account.units_left[line.number - 1] > 0 and line.unit_price > 0 and sale.date <= date {
+          _ = record.creditable.add(Subject { line: goods.line, shipment })
+        }
+      }
+
+      for credit in account.credits {
+        for line in credit.lines {
+          subject = Subject { line: (line.goods else continue).line, shipment }
+          record.credited.get_or_insert(subject, []).push((credit.date, line.quantity))
         }
       }
     }
   }
 
-  var waiting = totals(items_of(loose))
-  for subject, count in credited {
-    if edit waiting.get(subject) is some(noted) { noted -= count }
-  }
+  record
+}
 
-  itemized = Set.of(items_of(loose).map(item => item.line))
-  for each in loose {
-    if each.named.any(line => credited.has(Subject { line, shipment: none })) { continue }
-    for line in each.named.filter(line => not itemized.has(line)) {
-      waiting[Subject { line, shipment: none }] = unlimited
+fn Record.units_credited(self, subject: Subject, counts: fn(Date) -> Bool) -> Int {
+  credits = @credited.get(subject) else return 0
+  credits.sum(((date, quantity)) => if counts(date) { quantity } else { 0 })
+}
+
+fn whole_line(line: Str) -> Subject { Subject { line, shipment: none } }
+
+// Here a credit of any date uses a note up. A text gives no quantity, so one credit is enough.
+fn Record.surely_waiting(self, notes: [ReadNote]) -> Bool {
+  has_items = totals(items_of(notes)).any((subject, count) => {
+    @creditable.has(subject) and count > @units_credited(subject, _ => true)
+  })
+
+  has_items or notes.any(each => {
+    each.named.any(line => @creditable.has(whole_line(line)))
+      and not each.named.any(line => @credited.has(whole_line(line)))
+  })
+}
+
+// Here only a credit that came after a note uses it up.
+fn Record.maybe_waiting(self, notes: [ReadNote]) -> Map<Subject, Int> {
+  var waiting = Map<Subject, Int>()
+  for subject, total in totals(items_of(notes)) {
+    // Of the units noted from any day on, no more are done with than were credited since then.
+    for start in notes.filter(each => units_noted(each, subject) > 0).map(each => each.note.date) {
+      noted = total
+        - notes.sum(each => if each.note.date < start { units_noted(each, subject) } else { 0 })
+      left = noted - @units_credited(subject, date => date >= start)
+      if left > (waiting.get(subject) else 0) { waiting[subject] = left }
     }
   }
 
-  waiting.retain((subject, count) => count > 0 and creditable.has(subject))
+  for each in notes {
+    for line in each.named {
+      if @units_credited(whole_line(line), date => date >= each.note.date) > 0 { continue }
+      waiting.retain((subject, _) => subject.line != line)
+      waiting[whole_line(line)] = unlimited
+    }
+  }
+
   waiting
+}
+
+fn units_noted(each: ReadNote, subject: Subject) -> Int {
+  items = each.note.items else return 0
+  items.sum(item => {
+    is_match =
+      item.line == subject.line and (subject.shipment is none or subject.shipment == item.shipment)
+    if is_match { Int(item.quantity) } else { 0 }
+  })
 }
 
 pub fn Clues.says_anything(self) -> Bool { self != no_clues }

@@ -90,3 +90,27 @@ test "a refund with its own note has first call on the goods" {
   order.return_notes.push(Note { date: day(9), refund: "R2", text: "book" })
   expect credits_of(converted(order)) == ["R2 A-S1 DE: 1 book 7.00 at 7"]
 }
+
+test "a loose note that may belong to a refund in doubt doesn't decide a later one" {
+  var order = tied_prices()
+  order.return_notes.push(Note { date: day(3), text: "cup" })
+  refund(edit order, 4, 10)
+  refund(edit order, 9, 12)
+  expect credits_of(converted(order)).is_empty()
+}
+
+test "a loose note that may have followed its credit doesn't decide a later refund" {
+  var order = tied_prices()
+  exchange(edit order, 3, "mug", line("jug", 1, 50))
+  order.return_notes.push(Note { date: day(4), items: [one("mug")] })
+  refund(edit order, 9, 12)
+  expect doubts_of(order)[0].starts_with("R1 several_explanations")
+}
+
+test "an earlier credit doesn't rule out part of a new note" {
+  var order = tied_prices()
+  exchange(edit order, 3, "mug", line("jug", 1, 50))
+  order.return_notes.push(Note { date: day(8), items: [one("mug"), one("book")] })
+  refund(edit order, 9, 19)
+  expect credits_of(converted(order)).last() == "R1 A-S1 DE: 1 mug 12.00 at 19, 1 book 7.00 at 7"
+}
