@@ -81,7 +81,11 @@ fn Notes.loose_goods(self, order: Order, refund: Refund, ledger: Ledger) -> Good
 
   unclaimed = loose.filter(each => in_doubt.all(other => other.date < each.note.date))
   record = Record.of(ledger, refund.date)
-  if record.surely_waiting(unclaimed) { :at_most(record.maybe_waiting(loose)) } else { :any }
+  if record.surely_waiting(unclaimed) {
+    :at_most(record.maybe_waiting(loose, refund.date))
+  } else {
+    :any
+  }
 }
 
 // The credits so far, and what's left to credit, both by line and by line and shipment.
@@ -130,22 +134,22 @@ fn Record.surely_waiting(self, notes: [ReadNote]) -> Bool {
   })
 }
 
-// Here only a credit that came after a note uses it up.
-fn Record.maybe_waiting(self, notes: [ReadNote]) -> Map<Subject, Int> {
+// Here a note is only used up by a credit that came between it and the refund.
+fn Record.maybe_waiting(self, notes: [ReadNote], until: Date) -> Map<Subject, Int> {
   var waiting = Map<Subject, Int>()
   for subject, total in totals(items_of(notes)) {
     // Of the units noted from any day on, no more are done with than were credited since then.
     for start in notes.filter(each => units_noted(each, subject) > 0).map(each => each.note.date) {
       noted = total
         - notes.sum(each => if each.note.date < start { units_noted(each, subject) } else { 0 })
-      left = noted - @units_credited(subject, date => date >= start)
+      left = noted - @units_credited(subject, date => start <= date <= until)
       if left > (waiting.get(subject) else 0) { waiting[subject] = left }
     }
   }
 
   for each in notes {
     for line in each.named {
-      if @units_credited(whole_line(line), date => date >= each.note.date) > 0 { continue }
+      if @units_credited(whole_line(line), date => each.note.date <= date <= until) > 0 { continue }
       waiting.retain((subject, _) => subject.line != line)
       waiting[whole_line(line)] = unlimited
     }

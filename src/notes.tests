@@ -114,3 +114,14 @@ test "an earlier credit doesn't rule out part of a new note" {
   refund(edit order, 9, 19)
   expect credits_of(converted(order)).last() == "R1 A-S1 DE: 1 mug 12.00 at 19, 1 book 7.00 at 7"
 }
+
+test "a later exchange doesn't use up the note of an earlier refund" {
+  var order = tied_prices()
+  order.lines.push(line("plate", 1, 12))
+  order.return_notes.push(Note { date: day(3), items: [one("mug"), one("book")] })
+  refund(edit order, 3, 19)
+  exchange(edit order, 9, "mug", line("jug", 1, 50))
+
+  // It may be for the mug or for the plate that wasn't shipped.
+  expect doubts_of(order)[0].starts_with("R1 several_explanations")
+}
