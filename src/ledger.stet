@@ -33,6 +33,7 @@ pub fn Ledger.credit(edit self, date: Date, cause: Cause, units: [Units]) {
     by_line[each.line] += each.count
   }
 
+  // allow(slow-guard): checking that the units are there costs no more than crediting them.
   for at, by_line in counts { @accounts[at].credit(date, cause, by_line) }
 }
 
