@@ -5,8 +5,10 @@ SPEC.md names no formats and no tax regime. These were decided here, and the tax
 
 1. **Do prices include tax?** Assumed yes: a price is what the customer paid for one unit, after discounts.
 2. **Which day sets a sale's destination and rate?** The day of its shipment.
-3. **What is a goodwill or part refund?** It matches no whole units, so it's listed, and never credited.
+3. **What is a goodwill or part refund?** It matches no whole units, so it's listed, and never credited. But one that happens to equal a price can't be told from a return, and is credited unless a note rules that out.
 4. **Is delivery taxed like the goods it carried?** Assumed yes.
+5. **What about delivery that was kept back for goods that are then cancelled?** It has no shipment, so it gets no sale. It stays listed as `not_shipped` unless it's refunded.
+6. **Are there currencies without cents?** Assumed not: every amount is divided and rounded to two decimals.
 
 ## Rules that must always hold
 1. On each order, sales minus credits plus unresolved amounts equal the money kept, to the cent.
@@ -15,3 +17,32 @@ SPEC.md names no formats and no tax regime. These were decided here, and the tax
 4. A document that has been written never changes, and nothing is documented twice.
 5. A refund is credited only if it has exactly one explanation. Any other is listed, and never guessed at.
 6. The shares of a delivery charge add up to that charge.
+
+## Other rules
+**Documents**
+- Numbers count within the order: `1001-S2` is its second sale, and `1001-S2-C1` that sale's first credit.
+- A sale has its shipment's date, and a credit its refund's or exchange's. A refund that spans sales is a credit against each.
+- An address change applies to a shipment on the same day. Of two changes on one day, the one listed last counts.
+- Tax is rounded half up on each sale line. A line that's credited in parts gives back exactly that tax in the end.
+- Delivery is divided by the goods' value, among shipments and then among tax rates. Replacements count as having no value. If nothing has any, it's divided by the number of units.
+
+**Refunds and exchanges**
+- Only sales up to a refund's or an exchange's date can explain it.
+- Units of one line with the same price, rate and destination are one explanation. The latest sale is credited first.
+- Exchanges are settled first, then refunds that have their own note, and then the rest by date. Those in doubt are tried again with what's left.
+- An exchange is credited whole or not at all. A refund never credits free goods, and a refund of 0 is ignored.
+- An overpayment may be paid back in parts, but a refund that covers anything else covers all of it.
+- At most five explanations are shown. A search gives up after five million steps.
+- An unresolved amount has the sign of its effect on the money kept, so a refund's is negative.
+
+**Return notes**
+- If a note names its refund, its `items` are exactly the sold goods refunded (`[]` for none), and `delivery_of` exactly the deliveries. Its text allows only the goods that it names, and needs at least one.
+- A loose note, which names no refund, limits the sold goods of refunds on or after its date, until its goods are credited. It decides nothing if it may have had its refund already.
+- A text names nothing if it has a word such as "not", "kept" or "except". Those words and plurals are English only. A SKU under three characters isn't looked for.
+- If the notes rule out all that the prices allow, the refund has no explanation.
+- A note that arrives after its refund was documented doesn't change that.
+
+**Refusals**
+- An order is held if it repeats an id, names something that it doesn't have, ships more than was ordered, or lacks an address or a rate.
+- It's also held if its currency changes, or if a documented shipment, exchange or refund is gone or has other quantities or another amount. Addresses, prices, names and dates may change, and the documents stay as they are.
+- The whole export is refused if it's malformed, repeats an order, or has a quantity over a million, or an amount or a line total of a billion or more.
