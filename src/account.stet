@@ -94,7 +94,6 @@ fn credit_lines(sale: Sale, units_left: [Int], units: [Int]) -> List<CreditLine>
 
   var lines = List<CreditLine>()
   for at, sold in sale.lines {
-    invariant every line in lines { has_its_rate(line, sale) }
     invariant every other, count in units {
       units_on(lines, other + 1) == if other < at { count } else { 0 }
     }

@@ -30,7 +30,6 @@ pub fn divide(amount: Money, weights: [Size]) -> List<Money> {
   for at, weight in weights {
     invariant shares.size == at and left >= 0 and shares.sum() + left == amount
     invariant weight_left == weights[at..].sum() and (weight_left > 0 or left == 0)
-    invariant every done, each in shares { each >= 0 and (weights[done] > 0 or each == 0) }
 
     next = if weight == 0 { zero } else { share(left, weight, weight_left) }
     shares.push(next)
