@@ -1,0 +1,169 @@
+// Plays out a history of an order, in which it's known what each shipment and refund really was.
+import time { Date }
+import ./books
+import ./money { Money }
+import ./orders {
+  Address, DatedAddress, Exchange, Item, Line, Note, Order, Payment, Refund, Returned, Shipment,
+}
+import ./shop
+import ./written { Written }
+
+pub table Product | cents: Int | ordered: Int {
+  mug             | 1200       | 4
+  cup             | 1200       | 2
+  book            | 700        | 3
+  jug             | 500        | 2
+}
+
+pub type Place = germany | france
+pub type Noting = no_note | loose_text | loose_items | tied_text | tied_items
+pub type Pick = Int where 0 <= it < 11
+
+pub type Step =
+  | ship(Pick, Pick?)
+  | move_to(Place)
+  | give_back(Pick, Pick?, Noting)
+  | cancel(Pick)
+  | exchange(Pick, Product)
+  | goodwill
+  | run
+
+pub type Steps = List<Step> where it.size <= 30
+pub type Cents = Int where 0 <= it <= 1500
+
+// One unit that the customer has.
+pub data Unit { line: Text, cents: Int, country: Text, percent: Text }
+
+pub data Story {
+  order: Order,
+  today: Date,
+  country: Text = "DE",
+  to_ship: List<(Text, Product)>,
+  held: List<Unit> = [],
+  truth: Map<Text, List<Text>> = Map(),  // the units in each shipment, refund and exchange
+  journal: List<u8> = [],
+  documents: List<u8> = [],
+}
+
+fn Unit.label(self) -> Text { written.label_of(@line, @cents, @country, @percent) }
+
+fn percent_for(product: Product, country: Str, date: Date) -> Text {
+  if country == "FR" {
+    return if product is :book { "5.5000" } else { "20.0000" }
+  }
+
+  if product is :book { "7.0000" } else if date < shop.day(20) { "19.0000" } else { "25.0000" }
+}
+
+fn line_of(id: Str, product: Product, quantity: Int) -> Line {
+  Line {
+    ..shop.line(product.name, quantity, Money.units(product.cents)),
+    id,
+    name: id,
+    sku: "#{id}",
+  }
+}
+
+fn new_story(delivery: Cents) -> Story {
+  lines = Product.all.map(product => line_of(product.name, product, product.ordered))
+  Story {
+    order: Order { ..shop.paid_order(lines, Money.units(delivery)), more_to_ship: true },
+    today: shop.day(10),
+    to_ship: Product.all.flat_map(
+      product => List.filled(product.ordered, ("{product.name}", product))
+    ),
+  }
+}
+
+fn draw<T: Copy + Owned>(edit from: List<T>, first: Pick, second: Pick? = none) -> List<T> {
+  var drawn = List<T>()
+  for pick in [some(first), second] {
+    if pick is some(at) and from.size > 0 { drawn.push(from.remove(at % from.size)) }
+  }
+
+  drawn
+}
+
+fn Story.ship(edit self, units: [(Text, Product)]) {
+  if units.is_empty() { return }
+  items = units.map(((line, _)) => Item { line, quantity: 1 })
+  @order.shipments.push(Shipment { id: "P{@today}", date: @today, items })
+  for (line, product) in units {
+    percent = percent_for(product, @country, @today)
+    unit = Unit { line, cents: product.cents, country: @country, percent }
+    @truth.get_or_insert("P{@today}", []).push(unit.label())
+    @held.push(unit)
+  }
+}
+
+fn Story.refund(edit self, cents: Int, units: [Unit]) {
+  @order.refunds.push(Refund { id: "{@today}", date: @today, amount: Money.units(cents) })
+  @truth["{@today}"] = units.map(unit => unit.label())
+}
+
+fn Story.give_back(edit self, units: [Unit], noting: Noting) {
+  if units.is_empty() { return }
+  @refund(units.sum(unit => unit.cents), units)
+  by_line = units.group_by(unit => copy unit.line)
+  var note = Note { date: @today }
+  if noting is :tied_text | :tied_items { note.refund = "{@today}" }
+  match noting {
+    :no_note => return
+    :loose_text | :tied_text => note.text = by_line.keys().join(" and ")
+    :loose_items | :tied_items => {
+      note.items = by_line.map((line, same) => Returned { line, quantity: same.size })
+    }
+  }
+
+  @order.return_notes.push(note)
+}
+
+fn Story.exchange(edit self, unit: Unit, product: Product) {
+  id = "new{@order.lines.size}"
+  @order.lines.push(Line { ..line_of(id, product, 1), is_replacement: true })
+  @to_ship.push((id, product))
+  returned = Returned { line: unit.line, quantity: 1 }
+  @order.exchanges.push(Exchange { id: "X{@today}", date: @today, returned: [returned] })
+  @truth["X{@today}"] = [unit.label()]
+  extra = product.cents - unit.cents
+  if extra > 0 { @order.payments.push(Payment { amount: Money.units(extra) }) }
+  if extra < 0 { @refund(-extra, []) }
+}
+
+fn Story.play(edit self, step: Step) {
+  @today = @today.plus_days(1) else panic("a story is short")
+  match step {
+    :ship(first, second) => @ship(draw(edit @to_ship, first, second))
+    :move_to(place) => {
+      @country = if place is :france { "FR" } else { "DE" }
+      @order.addresses.push(DatedAddress { date: @today, address: Address { country: @country } })
+    }
+    :give_back(first, second, noting) => @give_back(draw(edit @held, first, second), noting)
+    :cancel(pick) => for (_, product) in draw(edit @to_ship, pick) { @refund(product.cents, []) }
+    :exchange(pick, product) => for unit in draw(edit @held, pick) { @exchange(unit, product) }
+    :goodwill => @refund(1, [])
+    :run => @run()
+  }
+}
+
+fn Story.run(edit self) {
+  var saved = books.read(@journal)
+  saved.post(@order, shop.tax_rates())
+  expect saved.documents.starts_with(@documents)
+  @journal = saved.journal
+  @documents = saved.documents
+
+  var again = books.read(@journal)
+  again.post(@order, shop.tax_rates())
+  expect again.journal == @journal
+}
+
+pub fn Story.written(self) -> Written { written.read(@documents, @journal) }
+
+pub fn played(delivery: Cents, steps: [Step]) -> Story {
+  var story = new_story(delivery)
+  for _ in 0..3 { story.play(:ship(0, 3)) }
+  for step in steps { story.play(step) }
+  story.run()
+  story
+}
