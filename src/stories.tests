@@ -16,7 +16,11 @@ fn audit_sales(story: Story, books: Written) {
   }
 
   expect books.sold.all(row => has_nearest_tax(row))
-  expect books.deliveries().sum(row => row.gross) <= story.order.delivery_charge.units
+  kept_back = story.order.delivery_charge.units
+    - books.deliveries().sum(row => row.gross)
+    - books.repaid.sum(each => each.delivery)
+  expect kept_back >= 0
+  if story.is_delivery_due { expect kept_back == 0 }
 }
 
 fn has_nearest_tax(row: Row) -> Bool {

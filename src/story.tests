@@ -6,7 +6,7 @@ import ./orders {
   Address, DatedAddress, Exchange, Item, Line, Note, Order, Payment, Refund, Returned, Shipment,
 }
 import ./shop
-import ./written { Written }
+import ./written { Row, Written }
 
 pub table Product | cents: Int | ordered: Int {
   mug             | 1200       | 4
@@ -21,8 +21,11 @@ pub type Pick = Int where 0 <= it < 11
 
 pub type Step =
   | ship(Pick, Pick?)
+  | ship_line(Pick)  // all that's left of it, as one item
+  | set_more_to_ship(Bool)
   | move_to(Place)
   | give_back(Pick, Pick?, Noting)
+  | refund_delivery(shipment: Pick, goods: Pick?, Noting)
   | cancel(Pick)
   | exchange(Pick, Product)
   | goodwill
@@ -41,6 +44,9 @@ pub data Story {
   to_ship: List<(Text, Product)>,
   held: List<Unit> = [],
   truth: Map<Text, List<Text>> = Map(),  // the units in each shipment, refund and exchange
+  is_delivery_due: Bool = false,  // whether all of the charge should be sold or repaid by now
+  deliveries_refunded: Set<Text> = Set(),
+  shipments_sold: Int = 0,
   journal: List<u8> = [],
   documents: List<u8> = [],
 }
@@ -84,9 +90,14 @@ fn draw<T: Copy + Owned>(edit from: List<T>, first: Pick, second: Pick? = none) 
   drawn
 }
 
-fn Story.ship(edit self, units: [(Text, Product)]) {
+fn Story.ship(edit self, units: [(Text, Product)], is_one_item: Bool = false) {
   if units.is_empty() { return }
-  items = units.map(((line, _)) => Item { line, quantity: 1 })
+  items: List<Item> = if is_one_item {
+    [Item { line: units[0].0, quantity: units.size }]
+  } else {
+    units.map(((line, _)) => Item { line, quantity: 1 })
+  }
+
   @order.shipments.push(Shipment { id: "P{@today}", date: @today, items })
   for (line, product) in units {
     percent = percent_for(product, @country, @today)
@@ -96,17 +107,31 @@ fn Story.ship(edit self, units: [(Text, Product)]) {
   }
 }
 
+fn Story.ship_line(edit self, pick: Pick) {
+  if @to_ship.is_empty() { return }
+  chosen = copy @to_ship[pick % @to_ship.size]
+  units = @to_ship.filter(unit => unit == chosen)
+  @to_ship.retain(unit => unit != chosen)
+  @ship(units, is_one_item: true)
+}
+
 fn Story.refund(edit self, cents: Int, units: [Unit]) {
   @order.refunds.push(Refund { id: "{@today}", date: @today, amount: Money.units(cents) })
   @truth["{@today}"] = units.map(unit => unit.label())
 }
 
-fn Story.give_back(edit self, units: [Unit], noting: Noting) {
-  if units.is_empty() { return }
-  @refund(units.sum(unit => unit.cents), units)
+// `delivery` has the rows of one sale's delivery, if that's refunded too.
+fn Story.give_back(edit self, units: [Unit], noting: Noting, delivery: [Row] = []) {
+  if units.is_empty() and delivery.is_empty() { return }
+  @refund(units.sum(unit => unit.cents) + delivery.sum(row => row.gross), units)
+  @truth.get_or_insert("{@today}", []).append(delivery.map(row => row.label()))
   by_line = units.group_by(unit => copy unit.line)
   var note = Note { date: @today }
   if noting is :tied_text | :tied_items { note.refund = "{@today}" }
+  if noting is :tied_items {
+    note.delivery_of = delivery.first_items(1).map(row => row.source)
+  }
+
   match noting {
     :no_note => return
     :loose_text | :tied_text => note.text = by_line.keys().join(" and ")
@@ -116,6 +141,16 @@ fn Story.give_back(edit self, units: [Unit], noting: Noting) {
   }
 
   @order.return_notes.push(note)
+}
+
+// The shop reads the amount from the sale, so that has to have been issued.
+fn Story.refund_delivery(edit self, pick: Pick, goods: Pick?, noting: Noting) {
+  at = pick % @order.shipments.size
+  if at >= @shipments_sold { @run() }
+  id = copy @order.shipments[at].id
+  if not @deliveries_refunded.add(id) { return }
+  units = if goods is some(unit) { draw(edit @held, unit) } else { [] }
+  @give_back(units, noting, @written().deliveries().filter(row => row.source == id))
 }
 
 fn Story.exchange(edit self, unit: Unit, product: Product) {
@@ -134,11 +169,14 @@ fn Story.play(edit self, step: Step) {
   @today = @today.plus_days(1) else panic("a story is short")
   match step {
     :ship(first, second) => @ship(draw(edit @to_ship, first, second))
+    :ship_line(pick) => @ship_line(pick)
+    :set_more_to_ship(is_on) => @order.more_to_ship = is_on
     :move_to(place) => {
       @country = if place is :france { "FR" } else { "DE" }
       @order.addresses.push(DatedAddress { date: @today, address: Address { country: @country } })
     }
     :give_back(first, second, noting) => @give_back(draw(edit @held, first, second), noting)
+    :refund_delivery(shipment, goods, noting) => @refund_delivery(shipment, goods, noting)
     :cancel(pick) => for (_, product) in draw(edit @to_ship, pick) { @refund(product.cents, []) }
     :exchange(pick, product) => for unit in draw(edit @held, pick) { @exchange(unit, product) }
     :goodwill => @refund(1, [])
@@ -147,6 +185,9 @@ fn Story.play(edit self, step: Step) {
 }
 
 fn Story.run(edit self) {
+  if @shipments_sold < @order.shipments.size and not @order.more_to_ship { @is_delivery_due = true }
+  @shipments_sold = @order.shipments.size
+
   var saved = books.read(@journal)
   saved.post(@order, shop.tax_rates())
   expect saved.documents.starts_with(@documents)

@@ -18,7 +18,7 @@ pub data Row {
   gross: Int,
 }
 
-pub data Repaid { refund: Text, amount: Int }
+pub data Repaid { refund: Text, amount: Int, delivery: Int }
 pub data Listed { source: Text?, amount: Int, reason: Text }
 
 pub data Written {
@@ -63,6 +63,7 @@ pub fn read(documents: [u8], journal: [u8]) -> Written {
       written.repaid.push(Repaid {
         refund: entry.at("refund").text(),
         amount: cents_of(entry.at("amount")),
+        delivery: cents_of(entry.at("delivery")),
       })
     } else if kind == "statement" {
       written.listed = entry.at("unresolved").list(f: each => Listed {
