@@ -9,6 +9,7 @@ SPEC.md names no formats and no tax regime. These were decided here, and the tax
 4. **Is delivery taxed like the goods it carried?** Assumed yes.
 5. **What about delivery that was kept back for goods that are then cancelled?** It has no shipment, so it gets no sale. It stays listed as `not_shipped` unless it's refunded.
 6. **Are there currencies without cents?** Assumed not: every amount is divided and rounded to two decimals.
+7. **Can the price of unshipped goods change after some were cancelled?** Assumed not, until that refund is documented. Unshipped goods are known only at the export's price, so the refund would lose its real explanation, and could be credited to sold goods that cost the same.
 
 ## Rules that must always hold
 1. On each order, sales minus credits plus unresolved amounts equal the money kept, to the cent.
@@ -30,13 +31,14 @@ SPEC.md names no formats and no tax regime. These were decided here, and the tax
 - Only sales up to a refund's or an exchange's date can explain it.
 - Units of one line with the same price, rate and destination are one explanation. The latest sale is credited first.
 - Exchanges are settled first, then refunds that have their own note, and then the rest by date. Those in doubt are tried again with what's left.
+- Sold goods count at the price on their sale, even if the order's has been overwritten. An exchange in doubt is listed at the highest price that its goods were sold for.
 - An exchange is credited whole or not at all. A refund never credits free goods, and a refund of 0 is ignored.
 - An overpayment may be paid back in parts, but a refund that covers anything else covers all of it.
 - At most five explanations are shown. A search gives up after five million steps.
 - An unresolved amount has the sign of its effect on the money kept, so a refund's is negative.
 
 **Return notes**
-- If a note names its refund, its `items` are exactly the sold goods refunded (`[]` for none), and `delivery_of` exactly the deliveries. Its text allows only the goods that it names, and needs at least one.
+- If a note names its refund, its `items` are exactly the sold goods refunded (`[]` for none), apart from any that may have been sold free, and `delivery_of` exactly the deliveries. Its text allows only the goods that it names, and needs at least one.
 - A loose note, which names no refund, limits the sold goods of refunds on or after its date, until its goods are credited. It decides nothing if it may have had its refund already.
 - A text names nothing if it has a word such as "not", "kept" or "except". Those words and plurals are English only. A SKU under three characters isn't looked for.
 - If the notes rule out all that the prices allow, the refund has no explanation.

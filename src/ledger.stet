@@ -1,7 +1,7 @@
 // All that has been documented for one order. It can only be added to.
 import time { Date }
 import ./account { Account }
-import ./documents { Cause, Credit, Repayment, Sale }
+import ./documents { Cause, Credit, Repayment, Sale, SaleLine }
 import ./money { Money }
 
 pub type Ledger {
@@ -19,6 +19,14 @@ pub fn Ledger.sold(self) -> Money { @accounts.sum(account => account.sale.gross(
 
 pub fn Ledger.credited(self) -> Money {
   @accounts.sum(account => account.credits.sum(credit => credit.gross()))
+}
+
+// The sale lines for one of the order's lines, in one shipment or in all of them.
+pub fn Ledger.lines_sold(self, order_line: Str, shipment: Text?) -> List<SaleLine> {
+  @accounts.flat_map(account => {
+    is_named = shipment is none or shipment == account.sale.shipment
+    account.sale.lines.filter(line => is_named and line.goods?.line == order_line)
+  })
 }
 
 // Some units of one line of one sale, by their positions.

@@ -3,6 +3,7 @@ import time { Date }
 import ./candidates { Candidate }
 import ./ledger { Ledger }
 import ./orders { Id, Note, Order, Refund, Returned }
+import ./unsold
 import ./wording
 
 // A note, with the lines that its text names. The text is only read if it has no list of items.
@@ -15,9 +16,8 @@ data Subject { line: Text, shipment: Text? }
 // Which sold goods a refund may cover.
 type Goods =
   | any
-  | exactly(Map<Subject, Int>)
   | one_or_more_of(List<Text>)
-  | at_most(Map<Subject, Int>)
+  | between(least: Map<Subject, Int>, most: Map<Subject, Int>)
 
 pub type Clues { goods: Goods, delivery_of: List<Id>? }
 
@@ -42,8 +42,7 @@ pub fn Notes.clues(self, order: Order, refund: Refund, ledger: Ledger) -> Clues 
 
   named = tied.flat_map(each => each.named)
   goods = if tied.any(each => each.note.items is not none) {
-    is_free = Map.of(order.lines, line => (line.id, line.unit_price == 0))
-    Goods.exactly(totals(items_of(tied).filter(item => is_free.get(item.line) == false)))
+    listed_goods(items_of(tied), order, ledger)
   } else if not named.is_empty() {
     Goods.one_or_more_of(named)
   } else {
@@ -51,6 +50,18 @@ pub fn Notes.clues(self, order: Order, refund: Refund, ledger: Ledger) -> Clues 
   }
 
   Clues { goods, delivery_of }
+}
+
+// A refund covers just these items, apart from any that may have been sold free.
+fn listed_goods(items: [Returned], order: Order, ledger: Ledger) -> Goods {
+  most = totals(items.filter(item => unsold.price_of(item, order, ledger) > 0))
+  var least = copy most
+  for subject, count in most {
+    free = ledger.lines_sold(subject.line, subject.shipment).filter(line => line.unit_price == 0)
+    least[subject] = count - free.sum(line => line.quantity)
+  }
+
+  :between(least, most)
 }
 
 fn items_of(notes: [ReadNote]) -> List<Returned> { notes.flat_map(each => each.note.items else []) }
@@ -82,7 +93,7 @@ fn Notes.loose_goods(self, order: Order, refund: Refund, ledger: Ledger) -> Good
   unclaimed = loose.filter(each => in_doubt.all(other => other.date < each.note.date))
   record = Record.of(ledger, refund.date)
   if record.surely_waiting(unclaimed) {
-    :at_most(record.maybe_waiting(loose, refund.date))
+    :between(Map(), record.maybe_waiting(loose, refund.date))
   } else {
     :any
   }
@@ -172,9 +183,8 @@ pub fn Clues.says_anything(self) -> Bool { self != no_clues }
 // Whether the notes say which shipments this line came back from.
 pub fn Clues.names_shipments(self, line: Str) -> Bool {
   match @goods {
-    :exactly(counts) | :at_most(counts) => {
-      counts.any((subject, _) => subject.line == line and subject.shipment is not none)
-    }
+    :between(_, most) =>
+      most.any((subject, _) => subject.line == line and subject.shipment is not none)
     :any | :one_or_more_of(_) => false
   }
 }
@@ -197,9 +207,9 @@ fn Clues.most_of(self, candidate: Candidate, ledger: Ledger) -> Int {
     :one_or_more_of(lines) => {
       if candidate.line() is some(line) and not lines.has(line) { 0 } else { unlimited }
     }
-    :exactly(counts) | :at_most(counts) => {
+    :between(_, most) => {
       :goods(lot) = candidate.part else return unlimited
-      counts.get(Subject { line: lot.goods.line, shipment: lot.shipment }) else 0
+      most.get(Subject { line: lot.goods.line, shipment: lot.shipment }) else 0
     }
   }
 }
@@ -222,9 +232,10 @@ pub fn Clues.allow(self, narrowed: [Candidate], counts: [Int]) -> Bool {
   if @delivery_of is some(shipments) and deliveries != Set.of(shipments).size { return false }
   match @goods {
     :any => true
-    :exactly(noted) => chosen == noted
     :one_or_more_of(_) => has_goods
-    :at_most(noted) =>
-      chosen.all((subject, count) => noted.get(subject) is some(most) and count <= most)
+    :between(least, most) => {
+      least.all((subject, count) => count <= (chosen.get(subject) else 0))
+        and chosen.all((subject, count) => count <= (most.get(subject) else 0))
+    }
   }
 }

@@ -89,7 +89,7 @@ fn explained_amounts(order: Order, ledger: Ledger, doubts: Map<Cause, Doubt>) ->
   for exchange in order.exchanges {
     cause = Cause.exchange(exchange.id)
     doubt = doubts.get(cause) else continue
-    amounts.push(in_doubt(cause, exchange.date, unsold.value_of(exchange, order), doubt))
+    amounts.push(in_doubt(cause, exchange.date, unsold.value_of(exchange, order, ledger), doubt))
   }
 
   for refund in order.refunds {

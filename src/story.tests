@@ -15,7 +15,19 @@ pub table Product | cents: Int | ordered: Int {
   jug             | 500        | 2
 }
 
-pub type Place = germany | france
+// What a price is overwritten with. Each but the first is also some product's.
+pub table Price | cents: Int {
+  free          | 0
+  low           | 500
+  middle        | 700
+  high          | 1200
+}
+
+pub table Place | country: Str {
+  germany       | "DE"
+  france        | "FR"
+}
+
 pub type Noting = no_note | loose_text | loose_items | tied_text | tied_items
 pub type Pick = Int where 0 <= it < 11
 
@@ -28,6 +40,8 @@ pub type Step =
   | refund_delivery(shipment: Pick, goods: Pick?, Noting)
   | cancel(Pick)
   | exchange(Pick, Product)
+  | overwrite_address(Place)
+  | overwrite_price(Pick, Price)
   | goodwill
   | run
 
@@ -45,6 +59,8 @@ pub data Story {
   held: List<Unit> = [],
   truth: Map<Text, List<Text>> = Map(),  // the units in each shipment, refund and exchange
   is_delivery_due: Bool = false,  // whether all of the charge should be sold or repaid by now
+  cancelled: Map<Text, Text> = Map(),  // the line that each such refund was for
+  is_misleading: Bool = false,  // whether the export no longer shows what some refund was for
   deliveries_refunded: Set<Text> = Set(),
   shipments_sold: Int = 0,
   journal: List<u8> = [],
@@ -90,6 +106,11 @@ fn draw<T: Copy + Owned>(edit from: List<T>, first: Pick, second: Pick? = none) 
   drawn
 }
 
+fn Story.price_of(self, id: Str) -> Int {
+  (@order.lines.first_where(line => line.id == id)
+    else panic("no line is removed")).unit_price.units
+}
+
 fn Story.ship(edit self, units: [(Text, Product)], is_one_item: Bool = false) {
   if units.is_empty() { return }
   items: List<Item> = if is_one_item {
@@ -101,7 +122,7 @@ fn Story.ship(edit self, units: [(Text, Product)], is_one_item: Bool = false) {
   @order.shipments.push(Shipment { id: "P{@today}", date: @today, items })
   for (line, product) in units {
     percent = percent_for(product, @country, @today)
-    unit = Unit { line, cents: product.cents, country: @country, percent }
+    unit = Unit { line, cents: @price_of(line), country: @country, percent }
     @truth.get_or_insert("P{@today}", []).push(unit.label())
     @held.push(unit)
   }
@@ -117,7 +138,7 @@ fn Story.ship_line(edit self, pick: Pick) {
 
 fn Story.refund(edit self, cents: Int, units: [Unit]) {
   @order.refunds.push(Refund { id: "{@today}", date: @today, amount: Money.units(cents) })
-  @truth["{@today}"] = units.map(unit => unit.label())
+  @truth["{@today}"] = units.filter(unit => unit.cents > 0).map(unit => unit.label())
 }
 
 // `delivery` has the rows of one sale's delivery, if that's refunded too.
@@ -160,7 +181,35 @@ fn Story.exchange(edit self, unit: Unit, product: Product) {
   returned = Returned { line: unit.line, quantity: 1 }
   @order.exchanges.push(Exchange { id: "X{@today}", date: @today, returned: [returned] })
   @truth["X{@today}"] = [unit.label()]
-  extra = product.cents - unit.cents
+  @charge(product.cents - unit.cents)
+}
+
+fn Story.cancel(edit self, line: Str) {
+  @charge(-@price_of(line))
+  @cancelled["{@today}"] = line
+}
+
+// What's overwritten before any run has seen it is lost, so these two let a run see the shipments.
+fn Story.overwrite_address(edit self, place: Place) {
+  if @shipments_sold < @order.shipments.size { @run() }
+  @country = place.country
+  for edit change in @order.addresses { change.address.country = place.country }
+}
+
+// The customer pays the new price for the units that are still to come.
+fn Story.overwrite_price(edit self, at: Int, cents: Int) {
+  if @shipments_sold < @order.shipments.size { @run() }
+  id = copy @order.lines[at].id
+  repaid = @written().repaid.map(each => each.refund)
+  if @cancelled.any((refund, line) => line == id and not repaid.has(refund)) {
+    @is_misleading = true
+  }
+
+  @charge((cents - @price_of(id)) * @to_ship.count(((line, _)) => line == id))
+  @order.lines[at].unit_price = Money.units(cents)
+}
+
+fn Story.charge(edit self, extra: Int) {
   if extra > 0 { @order.payments.push(Payment { amount: Money.units(extra) }) }
   if extra < 0 { @refund(-extra, []) }
 }
@@ -172,13 +221,15 @@ fn Story.play(edit self, step: Step) {
     :ship_line(pick) => @ship_line(pick)
     :set_more_to_ship(is_on) => @order.more_to_ship = is_on
     :move_to(place) => {
-      @country = if place is :france { "FR" } else { "DE" }
+      @country = place.country
       @order.addresses.push(DatedAddress { date: @today, address: Address { country: @country } })
     }
     :give_back(first, second, noting) => @give_back(draw(edit @held, first, second), noting)
     :refund_delivery(shipment, goods, noting) => @refund_delivery(shipment, goods, noting)
-    :cancel(pick) => for (_, product) in draw(edit @to_ship, pick) { @refund(product.cents, []) }
+    :cancel(pick) => for (line, _) in draw(edit @to_ship, pick) { @cancel(line) }
     :exchange(pick, product) => for unit in draw(edit @held, pick) { @exchange(unit, product) }
+    :overwrite_address(place) => @overwrite_address(place)
+    :overwrite_price(pick, price) => @overwrite_price(pick % @order.lines.size, price.cents)
     :goodwill => @refund(1, [])
     :run => @run()
   }

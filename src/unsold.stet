@@ -1,7 +1,7 @@
 // The part of an order that is on no sale, and hasn't been paid back.
 import ./ledger { Ledger }
 import ./money { Money }
-import ./orders { Exchange, Order }
+import ./orders { Exchange, Order, Returned }
 
 pub type Unsold { units: Map<Text, Int>, pub readonly delivery: Money }
 
@@ -56,15 +56,22 @@ pub fn Unsold.describe(self, order: Order) -> List<Text> {
 pub fn overpaid(order: Order, ledger: Ledger) -> Money {
   settled = ledger.settled()
   exchanged =
-    order.exchanges.sum(each => settled.get(:exchange(each.id)) else value_of(each, order))
+    order.exchanges.sum(each => settled.get(:exchange(each.id)) else value_of(each, order, ledger))
   repaid = ledger.repayments.sum(repayment => repayment.amount)
   order.paid() + exchanged - repaid - ledger.sold() - Unsold.of(order, ledger).value(order)
 }
 
-// What an exchange that has no credit yet is worth, at the order's prices.
-pub fn value_of(exchange: Exchange, order: Order) -> Money {
-  exchange.returned.sum(item => {
-    line = order.lines.first_where(each => each.id == item.line) else panic("the order was checked")
-    line.unit_price * item.quantity
-  })
+// What an exchange that has no credit yet is worth.
+pub fn value_of(exchange: Exchange, order: Order, ledger: Ledger) -> Money {
+  exchange.returned.sum(item => price_of(item, order, ledger) * item.quantity)
+}
+
+// Returns what the goods were sold for, since the order's price may have been overwritten. Of
+// several prices it takes the highest, as a lower one could hide the overpayment that a refund is
+// for. Goods that are on no sale have the order's price.
+pub fn price_of(item: Returned, order: Order, ledger: Ledger) -> Money {
+  prices = ledger.lines_sold(item.line, item.shipment).map(line => line.unit_price)
+  if prices.max() is some(highest) { return highest }
+  line = order.lines.first_where(each => each.id == item.line) else panic("the order was checked")
+  line.unit_price
 }
