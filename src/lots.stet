@@ -1,6 +1,6 @@
 // Groups the sold units that can still be credited.
 import time { Date }
-import ./documents { Goods }
+import ./documents { Goods, Sale, SaleLine }
 import ./ledger { Ledger, Units }
 import ./money { Money, Percent }
 import ./orders { Address }
@@ -27,14 +27,7 @@ pub fn on(date: Date, ledger: Ledger, is_apart: fn(Str) -> Bool) -> List<Lot> {
       goods = line.goods else continue
       count = account.units_left[line_at]
       if count == 0 { continue }
-      lot = Lot {
-        goods,
-        unit_price: line.unit_price,
-        tax_percent: line.tax_percent,
-        destination: sale.destination,
-        shipment: if is_apart(goods.line) { sale.shipment } else { none },
-      }
-
+      lot = lot_of(sale, line, goods, is_apart(goods.line))
       sources.get_or_insert(lot, []).push(Units { account: at, line: line_at, count })
     }
   }
@@ -43,6 +36,31 @@ pub fn on(date: Date, ledger: Ledger, is_apart: fn(Str) -> Bool) -> List<Lot> {
     by_date = units.sorted_by(each => ledger.accounts[each.account].sale.date)
     Lot { ..lot, sources: by_date.reversed() }
   })
+}
+
+fn lot_of(sale: Sale, line: SaleLine, goods: Goods, is_apart: Bool) -> Lot {
+  Lot {
+    goods,
+    unit_price: line.unit_price,
+    tax_percent: line.tax_percent,
+    destination: sale.destination,
+    shipment: if is_apart { sale.shipment } else { none },
+  }
+}
+
+// Returns the order lines that were credited from a lot with several sales. Such a credit may be on
+// another sale than the one that its goods came back from.
+pub fn pooled_lines(ledger: Ledger) -> Set<Text> {
+  var sales = Map<Lot, Set<Int>>(), credited = Set<Lot>()
+  for at, account in ledger.accounts {
+    for line_at, line in account.sale.lines {
+      lot = lot_of(account.sale, line, line.goods else continue, is_apart: false)
+      _ = sales.get_or_insert(lot, Set()).add(at)
+      if account.units_left[line_at] < line.quantity { _ = credited.add(lot) }
+    }
+  }
+
+  Set.of(credited.filter_map(lot => if sales[lot].size > 1 { lot.goods.line } else { none }))
 }
 
 pub fn Lot.count(self) -> Int { @sources.sum(units => units.count) }

@@ -2,6 +2,7 @@
 import time { Date }
 import ./candidates { Candidate }
 import ./ledger { Ledger }
+import ./lots
 import ./orders { Id, Note, Order, Refund, Returned }
 import ./unsold
 import ./wording
@@ -82,8 +83,9 @@ fn totals(items: [Returned]) -> Map<Subject, Int> {
 // credit, or belong to a refund that's in doubt. So the notes limit a refund only if one of them is
 // surely waiting, and then they allow all that may be.
 fn Notes.loose_goods(self, order: Order, refund: Refund, ledger: Ledger) -> Goods {
-  loose = @all.filter(each => each.note.refund is none and each.note.date <= refund.date)
+  var loose = @all.filter(each => each.note.refund is none and each.note.date <= refund.date)
   if loose.is_empty() { return :any }
+  forget_shipments(edit loose, lots.pooled_lines(ledger))
 
   settled = ledger.settled()
   in_doubt = order.refunds.filter(other => {
@@ -96,6 +98,16 @@ fn Notes.loose_goods(self, order: Order, refund: Refund, ledger: Ledger) -> Good
     :between(Map(), record.maybe_waiting(loose, refund.date))
   } else {
     :any
+  }
+}
+
+// The credits on these lines don't show which shipment's units are left, so neither can a note.
+fn forget_shipments(edit notes: List<ReadNote>, lines: Set<Text>) {
+  for edit each in notes {
+    edit items = each.note.items else continue
+    for edit item in items {
+      if lines.has(item.line) { item.shipment = none }
+    }
   }
 }
 

@@ -125,3 +125,18 @@ test "a later exchange doesn't use up the note of an earlier refund" {
   // It may be for the mug or for the plate that wasn't shipped.
   expect doubts_of(order)[0].starts_with("R1 several_explanations")
 }
+
+test "a loose note's goods aren't ruled out by a credit that took their shipment's like goods" {
+  var order = paid_order([line("mug", 2, 12), line("book", 1, 7)])
+  ship(edit order, 2, [("mug", 1)])
+  ship(edit order, 3, [("mug", 1), ("book", 1)])
+  exchange(edit order, 4, "mug", line("jug", 1, 50))
+  refund(edit order, 9, 19)
+  items = [Returned { ..one("mug"), shipment: "P2" }, one("book")]
+  order.return_notes.push(Note { date: day(9), items })
+  expect credits_of(converted(order)).has("R1 A-S1 DE: 1 mug 12.00 at 19")
+
+  // Without that mug, the book and a plate would seem to be the only explanation.
+  order.lines.push(line("plate", 1, 12))
+  expect doubts_of(order)[0].starts_with("R1 several_explanations")
+}

@@ -28,7 +28,9 @@ pub table Place | country: Str {
   france        | "FR"
 }
 
-pub type Noting = no_note | loose_text | loose_items | tied_text | tied_items
+// What a return note says, and whether it names its refund.
+pub type Detail = text | items | shipments
+pub type Noting = no_note | loose(Detail) | tied(Detail)
 pub type Pick = Int where 0 <= it < 11
 
 pub type Step =
@@ -39,7 +41,7 @@ pub type Step =
   | give_back(Pick, Pick?, Noting)
   | refund_delivery(shipment: Pick, goods: Pick?, Noting)
   | cancel(Pick)
-  | exchange(Pick, Product)
+  | exchange(Pick, Product, names_shipment: Bool)
   | overwrite_address(Place)
   | overwrite_price(Pick, Price)
   | goodwill
@@ -49,7 +51,7 @@ pub type Steps = List<Step> where it.size <= 30
 pub type Cents = Int where 0 <= it <= 1500
 
 // One unit that the customer has.
-pub data Unit { line: Text, cents: Int, country: Text, percent: Text }
+pub data Unit { line: Text, shipment: Text, cents: Int, country: Text, percent: Text }
 
 pub data Story {
   order: Order,
@@ -68,6 +70,10 @@ pub data Story {
 }
 
 fn Unit.label(self) -> Text { written.label_of(@line, @cents, @country, @percent) }
+
+fn Unit.returned(self, names_shipment: Bool) -> Returned {
+  Returned { line: @line, quantity: 1, shipment: if names_shipment { @shipment } else { none } }
+}
 
 fn percent_for(product: Product, country: Str, date: Date) -> Text {
   if country == "FR" {
@@ -122,7 +128,7 @@ fn Story.ship(edit self, units: [(Text, Product)], is_one_item: Bool = false) {
   @order.shipments.push(Shipment { id: "P{@today}", date: @today, items })
   for (line, product) in units {
     percent = percent_for(product, @country, @today)
-    unit = Unit { line, cents: @price_of(line), country: @country, percent }
+    unit = Unit { line, shipment: "P{@today}", cents: @price_of(line), country: @country, percent }
     @truth.get_or_insert("P{@today}", []).push(unit.label())
     @held.push(unit)
   }
@@ -146,22 +152,27 @@ fn Story.give_back(edit self, units: [Unit], noting: Noting, delivery: [Row] = [
   if units.is_empty() and delivery.is_empty() { return }
   @refund(units.sum(unit => unit.cents) + delivery.sum(row => row.gross), units)
   @truth.get_or_insert("{@today}", []).append(delivery.map(row => row.label()))
-  by_line = units.group_by(unit => copy unit.line)
-  var note = Note { date: @today }
-  if noting is :tied_text | :tied_items { note.refund = "{@today}" }
-  if noting is :tied_items {
-    note.delivery_of = delivery.first_items(1).map(row => row.source)
-  }
-
   match noting {
-    :no_note => return
-    :loose_text | :tied_text => note.text = by_line.keys().join(" and ")
-    :loose_items | :tied_items => {
-      note.items = by_line.map((line, same) => Returned { line, quantity: same.size })
+    :no_note => {}
+    :loose(detail) => @order.return_notes.push(note_of(@today, units, detail))
+    :tied(detail) => {
+      var note = Note { ..note_of(@today, units, detail), refund: "{@today}" }
+      if detail is not :text {
+        note.delivery_of = delivery.first_items(1).map(row => row.source)
+      }
+
+      @order.return_notes.push(note)
     }
   }
+}
 
-  @order.return_notes.push(note)
+fn note_of(date: Date, units: [Unit], detail: Detail) -> Note {
+  if detail is :text {
+    return Note { date, text: units.group_by(unit => copy unit.line).keys().join(" and ") }
+  }
+
+  alike = units.group_by(unit => unit.returned(names_shipment: detail is :shipments))
+  Note { date, items: alike.map((item, same) => Returned { ..item, quantity: same.size }) }
 }
 
 // The shop reads the amount from the sale, so that has to have been issued.
@@ -174,11 +185,11 @@ fn Story.refund_delivery(edit self, pick: Pick, goods: Pick?, noting: Noting) {
   @give_back(units, noting, @written().deliveries().filter(row => row.source == id))
 }
 
-fn Story.exchange(edit self, unit: Unit, product: Product) {
+fn Story.exchange(edit self, unit: Unit, product: Product, names_shipment: Bool) {
   id = "new{@order.lines.size}"
   @order.lines.push(Line { ..line_of(id, product, 1), is_replacement: true })
   @to_ship.push((id, product))
-  returned = Returned { line: unit.line, quantity: 1 }
+  returned = unit.returned(names_shipment)
   @order.exchanges.push(Exchange { id: "X{@today}", date: @today, returned: [returned] })
   @truth["X{@today}"] = [unit.label()]
   @charge(product.cents - unit.cents)
@@ -227,7 +238,9 @@ fn Story.play(edit self, step: Step) {
     :give_back(first, second, noting) => @give_back(draw(edit @held, first, second), noting)
     :refund_delivery(shipment, goods, noting) => @refund_delivery(shipment, goods, noting)
     :cancel(pick) => for (line, _) in draw(edit @to_ship, pick) { @cancel(line) }
-    :exchange(pick, product) => for unit in draw(edit @held, pick) { @exchange(unit, product) }
+    :exchange(pick, product, names_shipment) => for unit in draw(edit @held, pick) {
+      @exchange(unit, product, names_shipment)
+    }
     :overwrite_address(place) => @overwrite_address(place)
     :overwrite_price(pick, price) => @overwrite_price(pick % @order.lines.size, price.cents)
     :goodwill => @refund(1, [])
