@@ -111,18 +111,21 @@ fn forget_shipments(edit notes: List<ReadNote>, lines: Set<Text>) {
   }
 }
 
-// The credits so far, and what's left to credit, both by line and by line and shipment.
+// The credits so far, and what's left to credit, both by line and by line and shipment. Goods that
+// were also sold free don't count as creditable, since no credit would use up a note for those.
 data Record { credited: Map<Subject, List<(Date, Int)>>, creditable: Set<Subject> }
 
 fn Record.of(ledger: Ledger, date: Date) -> Record {
-  var record = Record { credited: Map(), creditable: Set() }
+  var record = Record { credited: Map(), creditable: Set() }, free = Set<Subject>()
   for account in ledger.accounts {
     sale = account.sale
     for shipment in [none, some(sale.shipment)] {
       for line in sale.lines {
         goods = line.goods else continue
-        if account.units_left[line.number - 1] > 0 and line.unit_price > 0 and sale.date <= date {
-          _ = record.creditable.add(Subject { line: goods.line, shipment })
+        subject = Subject { line: goods.line, shipment }
+        if line.unit_price == 0 { _ = free.add(subject) }
+        if account.units_left[line.number - 1] > 0 and sale.date <= date {
+          _ = record.creditable.add(subject)
         }
       }
 
@@ -135,6 +138,7 @@ fn Record.of(ledger: Ledger, date: Date) -> Record {
     }
   }
 
+  record.creditable = record.creditable.difference(free)
   record
 }
 

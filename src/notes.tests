@@ -140,3 +140,15 @@ test "a loose note's goods aren't ruled out by a credit that took their shipment
   order.lines.push(line("plate", 1, 12))
   expect doubts_of(order)[0].starts_with("R1 several_explanations")
 }
+
+test "a loose note that may be for free goods doesn't decide a later refund" {
+  var order = paid_order([line("mug", 2, 12), line("cup", 1, 12)])
+  ship(edit order, 2, [("mug", 1), ("cup", 1)])
+  ledger = converted(order)
+  order.lines[0].unit_price = 0
+  order.payments[0].amount = 24
+  ship(edit order, 3, [("mug", 1)])
+  order.return_notes.push(Note { date: day(4), items: [one("mug")] })
+  refund(edit order, 9, 12)
+  expect credits_of(converted(order, ledger)).is_empty()
+}

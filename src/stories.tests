@@ -16,9 +16,7 @@ fn audit_sales(story: Story, books: Written) {
   }
 
   expect books.sold.all(row => has_nearest_tax(row))
-  kept_back = story.order.delivery_charge.units
-    - books.deliveries().sum(row => row.gross)
-    - books.repaid.sum(each => each.delivery)
+  kept_back = story.order.delivery_charge.units - books.delivery_documented()
   expect kept_back >= 0
   if story.is_delivery_due { expect kept_back == 0 }
 }
@@ -82,7 +80,7 @@ test "a credit is for the goods and destination that its refund was for" (
   delivery: Cents,
   steps: Steps,
 ) {
-  story = played(delivery, steps.filter(step => step is not :goodwill))
+  story = played(delivery, steps.filter(step => step is not :goodwill(_)))
   books = audited(story)
   if story.is_misleading { return }
   for source in books.credited.map(row => row.source) + books.repaid.map(each => each.refund) {

@@ -44,8 +44,12 @@ pub type Step =
   | exchange(Pick, Product, names_shipment: Bool)
   | overwrite_address(Place)
   | overwrite_price(Pick, Price)
-  | goodwill
+  | goodwill(Cents)
   | run
+
+pub fn Step.has_loose_note(self) -> Bool {
+  self is :give_back(_, _, :loose(_)) | :refund_delivery(_, _, :loose(_))
+}
 
 pub type Steps = List<Step> where it.size <= 30
 pub type Cents = Int where 0 <= it <= 1500
@@ -225,7 +229,7 @@ fn Story.charge(edit self, extra: Int) {
   if extra < 0 { @refund(-extra, []) }
 }
 
-fn Story.play(edit self, step: Step) {
+pub fn Story.play(edit self, step: Step) {
   @today = @today.plus_days(1) else panic("a story is short")
   match step {
     :ship(first, second) => @ship(draw(edit @to_ship, first, second))
@@ -243,12 +247,12 @@ fn Story.play(edit self, step: Step) {
     }
     :overwrite_address(place) => @overwrite_address(place)
     :overwrite_price(pick, price) => @overwrite_price(pick % @order.lines.size, price.cents)
-    :goodwill => @refund(1, [])
+    :goodwill(cents) => @refund(cents, [])
     :run => @run()
   }
 }
 
-fn Story.run(edit self) {
+pub fn Story.run(edit self) {
   if @shipments_sold < @order.shipments.size and not @order.more_to_ship { @is_delivery_due = true }
   @shipments_sold = @order.shipments.size
 

@@ -18,7 +18,7 @@ pub data Row {
   gross: Int,
 }
 
-pub data Repaid { refund: Text, amount: Int, delivery: Int }
+pub data Repaid { refund: Text, amount: Int, delivery: Int, unshipped: List<Text> }
 pub data Listed { source: Text?, amount: Int, reason: Text }
 
 pub data Written {
@@ -64,6 +64,7 @@ pub fn read(documents: [u8], journal: [u8]) -> Written {
         refund: entry.at("refund").text(),
         amount: cents_of(entry.at("amount")),
         delivery: cents_of(entry.at("delivery")),
+        unshipped: units_of(entry.at("unshipped")),
       })
     } else if kind == "statement" {
       written.listed = entry.at("unresolved").list(f: each => Listed {
@@ -79,6 +80,16 @@ pub fn read(documents: [u8], journal: [u8]) -> Written {
 
 fn id_of(cause: json.Node) -> Text? {
   cause.at("refund").opt_text() else cause.at("exchange").opt_text()
+}
+
+// A line's id for each unit.
+fn units_of(items: json.Node) -> List<Text> {
+  var lines = List<Text>()
+  for item in items.items() {
+    lines.grow_by(item.at("quantity").int(), item.at("line").text())
+  }
+
+  lines
 }
 
 fn cents_of(node: json.Node) -> Int {
@@ -104,3 +115,15 @@ pub fn Written.credits_against(self, sold: Row) -> List<Row> {
 
 // The rows of delivery on all sales.
 pub fn Written.deliveries(self) -> List<Row> { @sold.filter(row => row.line == "delivery") }
+
+pub fn Written.delivery_documented(self) -> Int {
+  @deliveries().sum(row => row.gross) + @repaid.sum(each => each.delivery)
+}
+
+pub fn Written.reason_for(self, source: Str) -> Text? {
+  @listed.first_where(each => each.source == source)?.reason
+}
+
+pub fn Written.total_listed(self, reason: Str) -> Int {
+  @listed.sum(each => if each.reason == reason { each.amount } else { 0 })
+}
