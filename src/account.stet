@@ -17,7 +17,16 @@ pub type Account {
   claim every at, line in @sale.lines {
     cents_credited(@credits, at + 1) + @units_left[at] * line.unit_price.units == line.gross.units
   }
-  // A credit has its sale's destination, currency and rates, and is never dated before it.
+  // Nor for more tax than it bore, which is all given back once no units are left.
+  claim every at, line in @sale.lines {
+    tax_credited(@credits, at + 1) <= line.tax.units
+      and (@units_left[at] > 0 or tax_credited(@credits, at + 1) == line.tax.units)
+  }
+  claim every at, line in @sale.lines {
+    tax_credited(@credits, at + 1) + tax_borne(line, @units_left[at]) == line.tax.units
+  }
+  // A credit has its sale's destination, currency, goods, prices and rates, and is never dated
+  // before it.
   claim every credit in @credits { follows(credit, @sale) }
 
 spec fn units_on(lines: [CreditLine], number: Int) -> Int {
@@ -28,6 +37,10 @@ spec fn cents_on(lines: [CreditLine], number: Int) -> Int {
   lines.sum(line => if line.sale_line == number { line.gross.units } else { 0 })
 }
 
+spec fn tax_cents_on(lines: [CreditLine], number: Int) -> Int {
+  lines.sum(line => if line.sale_line == number { line.tax.units } else { 0 })
+}
+
 spec fn units_credited(credits: [Credit], number: Int) -> Int {
   credits.sum(credit => units_on(credit.lines, number))
 }
@@ -36,17 +49,36 @@ spec fn cents_credited(credits: [Credit], number: Int) -> Int {
   credits.sum(credit => cents_on(credit.lines, number))
 }
 
-spec fn has_its_rate(line: CreditLine, sale: Sale) -> Bool {
-  1 <= line.sale_line <= sale.lines.size
-    and line.tax_percent == sale.lines[line.sale_line - 1].tax_percent
+spec fn tax_credited(credits: [Credit], number: Int) -> Int {
+  credits.sum(credit => tax_cents_on(credit.lines, number))
+}
+
+// The cents of a line's tax that fall on some of its units.
+spec fn tax_borne(line: SaleLine, units: Int) -> Int {
+  claim if units >= 0 { result >= 0 }
+  claim if units == 0 { result == 0 }
+  claim if units == line.quantity { result == line.tax.units }
+
+  money.rounded(line.tax.units * units, line.quantity)
+}
+
+spec fn mirrors_its_line(line: CreditLine, sale: Sale) -> Bool {
+  sold = sale.lines.get(line.sale_line - 1) else return false
+  line.goods == sold.goods
+    and line.description == sold.description
+    and line.tax_percent == sold.tax_percent
+    and line.gross.units == line.quantity * sold.unit_price.units
+    and 0 <= line.tax <= line.gross
+    and line.net.units == line.gross.units - line.tax.units
 }
 
 spec fn follows(credit: Credit, sale: Sale) -> Bool {
   credit.sale == sale.number
+    and credit.order == sale.order
     and credit.destination == sale.destination
     and credit.currency == sale.currency
     and credit.date >= sale.date
-    and every line in credit.lines { has_its_rate(line, sale) }
+    and every line in credit.lines { mirrors_its_line(line, sale) }
 }
 
 pub fn Account.new(take sale: Sale) -> Account {
@@ -86,10 +118,14 @@ pub fn Account.credit(edit self, date: Date, take cause: Cause, units: [Int]) {
 fn credit_lines(sale: Sale, units_left: [Int], units: [Int]) -> List<CreditLine> {
   require units.size == sale.lines.size and units_left.size == units.size
   require every at in 0..units.size { 0 <= units[at] <= units_left[at] }
-  claim every line in result { has_its_rate(line, sale) }
+  claim every line in result { mirrors_its_line(line, sale) }
   claim every at, count in units { units_on(result, at + 1) == count }
   claim every at, count in units {
     cents_on(result, at + 1) == count * sale.lines[at].unit_price.units
+  }
+
+  claim every at, count in units {
+    tax_cents_on(result, at + 1) == tax_drop(sale.lines[at], units_left[at], count)
   }
 
   var lines = List<CreditLine>()
@@ -103,7 +139,13 @@ fn credit_lines(sale: Sale, units_left: [Int], units: [Int]) -> List<CreditLine>
         == if other < at { count * sale.lines[other].unit_price.units } else { 0 }
     }
 
+    invariant every other, count in units {
+      tax_cents_on(lines, other + 1)
+        == if other < at { tax_drop(sale.lines[other], units_left[other], count) } else { 0 }
+    }
+
     if units[at] == 0 { continue }
+    proof tax_drop_is_within_price(sold, units_left[at], units[at])
     gross: Money = sold.unit_price * units[at]
     tax = tax_on(sold, units_left[at]) - tax_on(sold, units_left[at] - units[at])
     lines.push(CreditLine {
@@ -124,3 +166,12 @@ fn credit_lines(sale: Sale, units_left: [Int], units: [Int]) -> List<CreditLine>
 // A credit's tax is the drop in the tax on the units that are left. Rounding each credit by itself
 // could give back more tax than was charged.
 fn tax_on(line: SaleLine, units: Int) -> Money { money.share(line.tax, units, line.quantity) }
+
+spec fn tax_drop(line: SaleLine, left: Int, count: Int) -> Int {
+  tax_borne(line, left) - tax_borne(line, left - count)
+}
+
+proof fn tax_drop_is_within_price(line: SaleLine, left: Int, count: Int) {
+  require 0 <= count <= left
+  claim 0 <= tax_drop(line, left, count) <= count * line.unit_price.units
+}

@@ -9,12 +9,18 @@ pub const zero: Money = 0
 
 pub type Percent = Decimal(4) where 0 <= it <= 100, "must be 0 to 100"
 
+// A quotient, rounded half up.
+pub spec fn rounded(dividend: Int, divisor: Int) -> Int {
+  if divisor > 0 { (2 * dividend + divisor) / (2 * divisor) } else { 0 }
+}
+
 // Returns `part / whole` of an amount, to the nearest cent.
 pub fn share(amount: Money, part: Int, whole: Int) -> Money {
   require amount >= 0 and 0 <= part <= whole and whole > 0
   claim 0 <= result <= amount
   claim if part == whole { result == amount }
   claim 2 * (result.units * whole - amount.units * part).abs() <= whole
+  claim result.units == rounded(amount.units * part, whole)
 
   amount.mul_div(part, whole, :half_up) else panic("a share is at most the whole")
 }
@@ -47,6 +53,7 @@ expect divide(5, [0, 80, 20, 0]) == [0, 4, 1, 0]
 pub fn tax_within(gross: Money, rate: Percent) -> Money {
   require gross >= 0
   claim 0 <= result <= gross
+  claim result.units == rounded(gross.units * rate.units, 1_000_000 + rate.units)
 
   hundred: Percent = 100
   share(gross, rate.units, hundred.units + rate.units)
