@@ -81,6 +81,24 @@ spec fn follows(credit: Credit, sale: Sale) -> Bool {
     and every line in credit.lines { mirrors_its_line(line, sale) }
 }
 
+// The cents that are credited for one refund or exchange.
+pub spec fn Account.cents_for(self, cause: Cause) -> Int {
+  @credits.sum(credit => if credit.cause == cause {
+    credit.lines.sum(line => line.gross.units)
+  } else {
+    0
+  })
+}
+
+pub spec fn price_at(sale: Sale, at: Int) -> Int {
+  if 0 <= at < sale.lines.size { sale.lines[at].unit_price.units } else { 0 }
+}
+
+// The cents that a number of units for each line were sold for.
+pub spec fn worth(units: [Int], sale: Sale) -> Int {
+  range_list(0, units.size).sum(at => units[at] * price_at(sale, at))
+}
+
 pub fn Account.new(take sale: Sale) -> Account {
   claim result.sale == old sale and result.credits.is_empty()
 
@@ -100,6 +118,11 @@ pub fn Account.credit(edit self, date: Date, take cause: Cause, units: [Int]) {
   claim @sale == old @sale
   claim @credits.size == (old @credits).size + 1 and @credits[..@credits.size - 1] == old @credits
   claim every at, count in units { @units_left[at] == (old @units_left)[at] - count }
+  claim @credits[@credits.size - 1].cause == old cause
+  claim every other: Cause {
+    @cents_for(other)
+      == (old self).cents_for(other) + if other == old cause { worth(units, @sale) } else { 0 }
+  }
 
   @credits.push(Credit {
     number: "{@sale.number}-C{@credits.size + 1}",
@@ -119,6 +142,7 @@ fn credit_lines(sale: Sale, units_left: [Int], units: [Int]) -> List<CreditLine>
   require units.size == sale.lines.size and units_left.size == units.size
   require every at in 0..units.size { 0 <= units[at] <= units_left[at] }
   claim every line in result { mirrors_its_line(line, sale) }
+  claim result.sum(line => line.gross.units) == worth(units, sale)
   claim every at, count in units { units_on(result, at + 1) == count }
   claim every at, count in units {
     cents_on(result, at + 1) == count * sale.lines[at].unit_price.units
@@ -130,6 +154,8 @@ fn credit_lines(sale: Sale, units_left: [Int], units: [Int]) -> List<CreditLine>
 
   var lines = List<CreditLine>()
   for at, sold in sale.lines {
+    invariant lines.sum(line => line.gross.units)
+      == range_list(0, at).sum(other => units[other] * price_at(sale, other))
     invariant every other, count in units {
       units_on(lines, other + 1) == if other < at { count } else { 0 }
     }
@@ -174,4 +200,16 @@ spec fn tax_drop(line: SaleLine, left: Int, count: Int) -> Int {
 proof fn tax_drop_is_within_price(line: SaleLine, left: Int, count: Int) {
   require 0 <= count <= left
   claim 0 <= tax_drop(line, left, count) <= count * line.unit_price.units
+}
+
+pub proof fn worth_of_none(units: [Int], sale: Sale) {
+  require every count in units { count == 0 }
+  claim worth(units, sale) == 0
+}
+
+pub proof fn worth_of_more(units: [Int], sale: Sale, at: Int, count: Int) {
+  claim if 0 <= at < units.size {
+    worth(units.with_item_at(at, units[at] + count), sale)
+      == worth(units, sale) + count * price_at(sale, at)
+  }
 }

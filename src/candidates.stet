@@ -1,4 +1,5 @@
 // The things that a refund could be paying back.
+import ./account { Account }
 import ./documents { Repayment }
 import ./ledger { Ledger, Units }
 import ./lots { Lot }
@@ -25,6 +26,37 @@ pub fn Candidate.line(self) -> Str? {
   }
 }
 
+// Whether crediting it would give back just its price.
+spec fn Candidate.is_priced_in(self, ledger: Ledger) -> Bool {
+  match @part {
+    :goods(lot) =>
+      lots.are_priced(lot.sources, lot.unit_price, ledger) and lot.unit_price == @unit_price
+    :delivery(at) => @count <= 1
+      and 0 <= at < ledger.accounts.size
+      and delivery_worth(ledger.accounts[at]) == @unit_price.units
+    :unshipped(_) | :unsold_delivery | :overpayment => true
+  }
+}
+
+pub spec fn Candidate.is_payable(self, ledger: Ledger) -> Bool {
+  @unit_price > 0 and @is_priced_in(ledger)
+}
+
+spec fn delivery_worth(account: Account) -> Int {
+  range_list(0, account.sale.lines.size).sum(at => {
+    line = account.sale.lines[at]
+    if line.goods is none { account.units_left[at] * line.unit_price.units } else { 0 }
+  })
+}
+
+// Whether `counts` of each candidate are there to be refunded, and come to just the refund.
+pub spec fn make_up(all: [Candidate], counts: [Int], refund: Refund) -> Bool {
+  counts.size == all.size
+    and (every at in 0..all.size { 0 <= counts[at] <= all[at].count })
+    and range_list(0, all.size).sum(at => counts[at] * all[at].unit_price.units)
+      == refund.amount.units
+}
+
 // Free goods are left out, since no amount says anything about them. `is_apart` says which lines
 // have a candidate for each shipment.
 pub fn for_refund(
@@ -33,18 +65,25 @@ pub fn for_refund(
   ledger: Ledger,
   is_apart: fn(Str) -> Bool,
 ) -> List<Candidate> {
+  claim every candidate in result { candidate.is_payable(ledger) }
+
   var all = lots.on(refund.date, ledger, is_apart).map(lot => {
     Candidate { part: :goods(lot), unit_price: lot.unit_price, count: lot.count() }
   })
 
   for at, account in ledger.accounts {
+    invariant every candidate in all { candidate.is_priced_in(ledger) }
+
     if account.sale.date > refund.date { continue }
-    unit_price: Money = delivery_left(ledger, at).sum(units => account.sale.lines[units.line].gross)
+    unit_price: Money = delivery_left(ledger, at)
+      .sum(units => account.sale.lines[units.line].unit_price * units.count)
     all.push(Candidate { part: :delivery(at), unit_price, count: 1 })
   }
 
   left = Unsold.of(order, ledger)
   for line in order.lines {
+    invariant every candidate in all { candidate.is_priced_in(ledger) }
+
     count = left.units_of(line.id)
     all.push(Candidate { part: :unshipped(line), unit_price: line.unit_price, count })
   }
@@ -60,6 +99,9 @@ pub fn for_refund(
 }
 
 fn delivery_left(ledger: Ledger, at: Int) -> List<Units> {
+  claim ledger.worth(result) == delivery_worth(ledger.accounts[at])
+  claim every units in result { units.account == at }
+
   account = ledger.accounts[at]
   account.sale.lines.filter_map(line => {
     units = Units { account: at, line: line.number - 1, count: account.units_left[line.number - 1] }
@@ -75,14 +117,28 @@ pub fn document(
   counts: [Int],
   edit ledger: Ledger,
 ) {
+  proved require every candidate in all { candidate.is_payable(ledger) }
+  proved require make_up(all, counts, refund)
+  claim ledger.only_adds(:refund(refund.id), old ledger)
+  claim ledger.cents_for(:refund(refund.id))
+    == (old ledger).cents_for(:refund(refund.id)) + refund.amount.units
+
   var sold = List<Units>()
   var repayment = Repayment { order: order.id, refund: refund.id, date: refund.date }
   for at, candidate in all {
+    invariant repayment.refund == refund.id and repayment.amount >= 0
+    invariant ledger.worth(sold) + repayment.amount.units
+      == range_list(0, at).sum(done => counts[done] * all[done].unit_price.units)
+
     count = counts[at]
     if count == 0 { continue }
     amount = candidate.unit_price * count
     match candidate.part {
-      :goods(lot) => sold.append(lot.pick(count))
+      :goods(lot) => {
+        picked = lot.pick(count)
+        proof ledger.worth_at_one_price(picked, lot.unit_price.units)
+        sold.append(picked)
+      }
       :delivery(account) => sold.append(delivery_left(ledger, account))
       :unshipped(line) => {
         repayment.unshipped.push(Item { line: line.id, quantity: count })

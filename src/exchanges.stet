@@ -7,12 +7,21 @@ import ./orders { Exchange, Returned }
 
 // Credits all of the exchange's goods, or else none of them and says why.
 pub fn settle(exchange: Exchange, edit ledger: Ledger) -> Doubt? {
+  claim ledger.only_adds(:exchange(exchange.id), old ledger)
+  claim if result is none {
+    ledger.is_settled(:exchange(exchange.id))
+  } else {
+    identical(ledger, old ledger)
+  }
+
   available = lots.on(exchange.date, ledger, line => {
     exchange.returned.any(item => item.line == line and item.shipment is not none)
   })
 
   var picked = List<Units>()
-  for item in exchange.returned {
+  for at, item in exchange.returned {
+    invariant at == 0 or not picked.is_empty()
+
     matching =
       available.filter(lot => lot.goods.line == item.line and lot.shipment == item.shipment)
     picked.append(pick(item, matching, ledger) catch doubt { return doubt })
@@ -23,6 +32,9 @@ pub fn settle(exchange: Exchange, edit ledger: Ledger) -> Doubt? {
 }
 
 fn pick(item: Returned, matching: [Lot], ledger: Ledger) -> List<Units> {
+  proved require every lot in matching { lots.are_priced(lot.sources, lot.unit_price, ledger) }
+  claim if succeeds { result.sum(units => units.count) == item.quantity }
+
   total = matching.sum(lot => lot.count())
   if total < item.quantity {
     detail = "{item.quantity} of line {item.line} came back, but {total} can be credited"

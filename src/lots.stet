@@ -16,14 +16,25 @@ pub data Lot {
   sources: List<Units> = [],  // the latest sale first
 }
 
+// Whether all of these units were sold at that price.
+pub spec fn are_priced(all: [Units], price: Money, ledger: Ledger) -> Bool {
+  every units in all { units.count > 0 and ledger.price_of(units) == price.units }
+}
+
 // Returns what was sold by that date and hasn't been credited. `is_apart` says which order lines
 // have a lot for each shipment.
 pub fn on(date: Date, ledger: Ledger, is_apart: fn(Str) -> Bool) -> List<Lot> {
+  claim every lot in result { are_priced(lot.sources, lot.unit_price, ledger) }
+
   var sources = Map<Lot, List<Units>>()
   for at, account in ledger.accounts {
+    invariant every lot, units in sources { are_priced(units, lot.unit_price, ledger) }
+
     sale = account.sale
     if sale.date > date { continue }
     for line_at, line in sale.lines {
+      invariant every lot, units in sources { are_priced(units, lot.unit_price, ledger) }
+
       goods = line.goods else continue
       count = account.units_left[line_at]
       if count == 0 { continue }
@@ -68,9 +79,19 @@ pub fn Lot.count(self) -> Int { @sources.sum(units => units.count) }
 // Takes from the latest sale first, since an earlier refund can only concern the earlier ones.
 pub fn Lot.pick(self, count: Int) -> List<Units> {
   require 0 <= count <= @count()
+  proved require every units in @sources { units.count > 0 }
+  claim result.sum(units => units.count) == count
+  claim every picked in result {
+    any units in @sources {
+      picked.account == units.account and picked.line == units.line
+    }
+  }
 
   var picked = List<Units>(), needed = count
-  for units in @sources {
+  for at, units in @sources {
+    invariant picked.sum(each => each.count) + needed == count
+    invariant 0 <= needed <= @sources[at..].sum(each => each.count)
+
     if needed == 0 { break }
     taken = min(units.count, needed)
     picked.push(Units { ..units, count: taken })

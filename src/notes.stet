@@ -207,6 +207,10 @@ pub fn Clues.names_shipments(self, line: Str) -> Bool {
 
 // Leaves out what the notes rule out.
 pub fn Clues.narrow(self, all: [Candidate], ledger: Ledger) -> List<Candidate> {
+  claim if every candidate in all { candidate.is_payable(ledger) } {
+    every candidate in result { candidate.is_payable(ledger) }
+  }
+
   all.filter_map(candidate => {
     count = min(candidate.count, @most_of(candidate, ledger))
     if count > 0 { Candidate { ..candidate, count } } else { none }

@@ -13,6 +13,11 @@ const limits = search.Limits { ways: most_shown + 1, steps: 5_000_000 }
 pub fn settle(order: Order, refund: Refund, return_notes: Notes, edit ledger: Ledger) -> Doubt? {
   require refund.amount > 0
   claim if result is not none { identical(ledger, old ledger) }
+  claim ledger.only_adds(:refund(refund.id), old ledger)
+  claim if result is none {
+    ledger.cents_for(:refund(refund.id))
+      == (old ledger).cents_for(:refund(refund.id)) + refund.amount.units
+  }
 
   clues = return_notes.clues(order, refund, ledger)
   (all, found) = explain(order, refund, clues, ledger)
@@ -30,6 +35,9 @@ pub fn settle(order: Order, refund: Refund, return_notes: Notes, edit ledger: Le
 }
 
 fn explain(order: Order, refund: Refund, clues: Clues, ledger: Ledger) -> (List<Candidate>, Found) {
+  claim every candidate in result.0 { candidate.is_payable(ledger) }
+  claim every way in result.1.ways { candidates.make_up(result.0, way, refund) }
+
   possible = candidates.for_refund(order, refund, ledger, line => clues.names_shipments(line))
   all = clues.narrow(possible, ledger)
   pieces = all.map(each => Piece { cents: each.unit_price.units, count: each.count })

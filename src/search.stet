@@ -23,6 +23,8 @@ pub fn adds_up(pieces: [Piece], counts: [Int], target: Int) -> Bool {
 
 // Returns the ways to reach `target` that `allows` accepts.
 pub fn find(pieces: [Piece], target: Positive, limits: Limits, allows: fn([Int]) -> Bool) -> Found {
+  claim every way in result.ways { adds_up(pieces, way, target) }
+
   levels = levels_of(pieces, target)
   var ways = List<List<Int>>(), path = List<Choice>()
   var sums = 0, steps = 0
