@@ -1,7 +1,15 @@
 // Finds the mistakes in an order that would make its documents wrong.
 import ./orders { Held, Note, Order, Returned }
 
+pub spec fn has_unique_ids(order: Order) -> Bool {
+  order.shipments.all_distinct(shipment => shipment.id)
+    and order.exchanges.all_distinct(exchange => exchange.id)
+    and order.refunds.all_distinct(refund => refund.id)
+}
+
 pub fn check_order(order: Order) {
+  claim if succeeds { has_unique_ids(order) }
+
   check_unique("line", order.lines.map(line => line.id))
   check_unique("shipment", order.shipments.map(shipment => shipment.id))
   check_unique("exchange", order.exchanges.map(exchange => exchange.id))

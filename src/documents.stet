@@ -64,7 +64,13 @@ pub data Repayment {
   delivery: Money = 0,  // how much of the amount was delivery
 }
 
+pub spec fn delivery_in(lines: [SaleLine]) -> Int {
+  lines.sum(line => if line.goods is none { line.gross.units } else { 0 })
+}
+
 pub fn Sale.delivery(self) -> Money {
+  claim result.units == delivery_in(@lines)
+
   @lines.sum(line => if line.goods is none { line.gross } else { 0 })
 }
 

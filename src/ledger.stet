@@ -8,6 +8,18 @@ pub type Ledger {
   pub readonly accounts: List<Account> = [],
   pub readonly repayments: List<Repayment> = [],
 }
+  // No shipment is sold twice.
+  claim @accounts.all_distinct(account => account.sale.shipment)
+
+pub spec fn Ledger.has_sale_for(self, shipment: Str) -> Bool {
+  any account in @accounts { account.sale.shipment == shipment }
+}
+
+// The cents of delivery that are on sales, or were paid back without being sold.
+pub spec fn Ledger.delivery_cents(self) -> Int {
+  @accounts.sum(account => documents.delivery_in(account.sale.lines))
+    + @repayments.sum(each => each.delivery.units)
+}
 
 // Whether any credit or repayment is for this refund or exchange.
 pub spec fn Ledger.is_settled(self, cause: Cause) -> Bool {
@@ -37,16 +49,26 @@ pub spec fn Ledger.extends(self, earlier: Ledger) -> Bool {
 
 // Whether all that's new since then is for this refund or exchange.
 pub spec fn Ledger.only_adds(self, cause: Cause, earlier: Ledger) -> Bool {
-  @extends(earlier) and @accounts.size == earlier.accounts.size and every other: Cause {
-    other == cause
-      or (@is_settled(other) == earlier.is_settled(other)
-        and @cents_for(other) == earlier.cents_for(other))
-  }
+  @extends(earlier)
+    and @accounts.size == earlier.accounts.size
+    and every other: Cause { other == cause or @is_same_for(other, earlier) }
+}
+
+pub spec fn Ledger.is_same_for(self, cause: Cause, earlier: Ledger) -> Bool {
+  @is_settled(cause) == earlier.is_settled(cause) and @cents_for(cause) == earlier.cents_for(cause)
 }
 
 pub fn Ledger.new() -> Ledger { Ledger {} }
 
-pub fn Ledger.add_sale(edit self, take sale: Sale) { @accounts.push(Account.new(sale)) }
+pub fn Ledger.add_sale(edit self, take sale: Sale) {
+  proved require not @has_sale_for(sale.shipment)
+  claim @extends(old self) and every cause: Cause { @is_same_for(cause, old self) }
+  claim @accounts.size == (old @accounts).size + 1
+    and @accounts[@accounts.size - 1].sale == old sale
+  claim @delivery_cents() == (old self).delivery_cents() + documents.delivery_in((old sale).lines)
+
+  @accounts.push(Account.new(sale))
+}
 
 pub fn Ledger.add_repayment(edit self, take repayment: Repayment) {
   spec cause = Cause.refund((old repayment).refund)

@@ -86,6 +86,8 @@ pub fn parse(source: [u8]) -> List<Order> {
 }
 
 pub fn first_repeated(ids: [Text]) -> Text? {
+  claim (result is none) == ids.all_distinct(id => id)
+
   var seen = Set<Text>()
   for id in ids {
     if not seen.add(id) { return id }
@@ -105,6 +107,8 @@ pub fn Order.money_kept(self) -> Money {
 
 // Where each line's id is in `lines`.
 pub fn Order.line_positions(self) -> Map<Text, Int> {
+  claim every id, at in result { 0 <= at < @lines.size and @lines[at].id == id }
+
   var positions = Map<Text, Int>()
   for at, line in @lines { positions[line.id] = at }
   positions

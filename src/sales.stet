@@ -1,25 +1,73 @@
 // Issues a sale for each shipment.
 import time { Date }
-import ./documents { Goods, Sale, SaleLine }
+import ./checks
+import ./documents { Cause, Goods, Sale, SaleLine }
 import ./ledger { Ledger }
 import ./money { Amount, Money, Percent }
-import ./orders { Address, Held, Line, Order, Quantity, Shipment }
+import ./orders { Address, Held, Item, Line, Order, Quantity, Shipment }
 import ./rates { Rates }
 import ./unsold { Unsold }
 
 // Some units of an order's line.
 data Portion { line: read Line, quantity: Quantity }
 
+// Whether the sale has just the shipment's items, at the order's prices, and otherwise only
+// delivery.
+pub spec fn is_sale_of(sale: Sale, shipment: Shipment, order: Order) -> Bool {
+  sale.order == order.id
+    and sale.currency == order.currency
+    and sale.shipment == shipment.id
+    and sale.date == shipment.date
+    and sale.lines.size >= shipment.items.size
+    and (every at, item in shipment.items { sells(sale.lines[at], item, order) })
+    and every at in shipment.items.size..sale.lines.size { sale.lines[at].goods is none }
+}
+
+spec fn sells(sold: SaleLine, item: Item, order: Order) -> Bool {
+  sold.goods?.line == item.line
+    and sold.quantity == item.quantity
+    and any line in order.lines { line.id == item.line and line.unit_price == sold.unit_price }
+}
+
 // Adds a sale for each shipment that has none yet, in the order they were shipped.
 pub fn issue(order: Order, rates: Rates, edit ledger: Ledger) {
-  documented = Set.of(ledger.accounts.map(account => account.sale.shipment))
-  shipments =
-    order.shipments.filter(each => not documented.has(each.id)).sorted_by(each => each.date)
+  proved require checks.has_unique_ids(order)
+  claim ledger.extends(old ledger) and every cause: Cause { ledger.is_same_for(cause, old ledger) }
+  claim if succeeds {
+    every shipment in order.shipments { ledger.has_sale_for(shipment.id) }
+  }
+
+  claim every account in ledger.accounts[(old ledger).accounts.size..] {
+    any shipment in order.shipments { is_sale_of(account.sale, shipment, order) }
+  }
+
+  // The new sales bear no more than what was left of the delivery charge, and all of that unless
+  // more is to be shipped.
+  spec earlier = (old ledger).delivery_cents()
+  spec all = max(order.delivery_charge.units, earlier)
+  claim earlier <= ledger.delivery_cents() <= all
+  claim if succeeds
+      and ledger.accounts.size > (old ledger).accounts.size
+      and not order.more_to_ship {
+    ledger.delivery_cents() == all
+  }
+
+  shipments = without_sale(order, ledger)
   if shipments.is_empty() { return }
 
   parcels = parcels_of(order, shipments)
   shares = delivery_shares(order, ledger, parcels)
   for at, shipment in shipments {
+    invariant ledger.extends(old ledger)
+      and every cause: Cause { ledger.is_same_for(cause, old ledger) }
+    invariant ledger.accounts.size == (old ledger).accounts.size + at
+    invariant every done in 0..at {
+      is_sale_of(ledger.accounts[(old ledger).accounts.size + done].sale, shipments[done], order)
+    }
+
+    invariant every later in at..shipments.size { not ledger.has_sale_for(shipments[later].id) }
+    invariant ledger.delivery_cents() == (old ledger).delivery_cents() + shares[..at].sum().units
+
     destination = destination_of(order, shipment)
     var lines = goods_lines(parcels[at], rates, destination, shipment.date)
     add_delivery(edit lines, parcels[at], shares[at])
@@ -35,7 +83,33 @@ pub fn issue(order: Order, rates: Rates, edit ledger: Ledger) {
   }
 }
 
+fn without_sale(order: Order, ledger: Ledger) -> List<Shipment> {
+  proved require checks.has_unique_ids(order)
+  claim result.all_distinct(each => each.id)
+  claim every each in result {
+    order.shipments.has(each) and not ledger.has_sale_for(each.id)
+  }
+
+  claim every each in order.shipments { ledger.has_sale_for(each.id) or result.has(each) }
+
+  documented = Set.of(ledger.accounts.map(account => account.sale.shipment))
+  order.shipments.filter(each => not documented.has(each.id)).sorted_by(each => each.date)
+}
+
+spec fn holds(parcel: [Portion], items: [Item], order: Order) -> Bool {
+  parcel.size == items.size and every at, portion in parcel {
+    portion.line.id == items[at].line
+      and portion.quantity == items[at].quantity
+      and any line in order.lines {
+        line.id == portion.line.id and line.unit_price == portion.line.unit_price
+      }
+  }
+}
+
 fn parcels_of(order: Order, shipments: [Shipment]) -> List<List<Portion>> {
+  claim result.size == shipments.size
+  claim every at, parcel in result { holds(parcel, shipments[at].items, order) }
+
   positions = order.line_positions()
   shipments.map(shipment => shipment.items.map(item => {
     at = positions.get(item.line) else panic("the order was checked")
@@ -58,6 +132,18 @@ fn goods_lines(
   destination: Address,
   date: Date,
 ) -> List<SaleLine> {
+  claim if succeeds {
+    result.size == parcel.size and documents.delivery_in(result) == 0
+  }
+
+  claim if succeeds {
+    every at, portion in parcel {
+      result[at].goods?.line == portion.line.id
+        and result[at].quantity == portion.quantity
+        and result[at].unit_price == portion.line.unit_price
+    }
+  }
+
   var lines = List<SaleLine>()
   for portion in parcel {
     line = portion.line
@@ -73,6 +159,10 @@ fn goods_lines(
 // Divides what's left of the delivery charge among new parcels. If more is to be shipped, those
 // goods keep a share too, which comes last.
 fn delivery_shares(order: Order, ledger: Ledger, parcels: [List<Portion>]) -> List<Money> {
+  claim result.size == parcels.size + if order.more_to_ship { 1 } else { 0 }
+  claim result.sum().units == max(order.delivery_charge.units - ledger.delivery_cents(), 0)
+  claim every share in result { share >= 0 }
+
   var left = Unsold.of(order, ledger), groups = copy parcels
   if order.more_to_ship {
     for parcel in parcels {
@@ -90,6 +180,10 @@ fn delivery_shares(order: Order, ledger: Ledger, parcels: [List<Portion>]) -> Li
 // Delivery is taxed like the goods that it carried, so it takes a line for each of their rates.
 // `lines` has one line for each portion of the parcel.
 fn add_delivery(edit lines: List<SaleLine>, parcel: [Portion], delivery: Money) {
+  claim documents.delivery_in(lines) == documents.delivery_in(old lines) + delivery.units
+  claim (old lines).is_prefix_of(lines)
+  claim every at in (old lines).size..lines.size { lines[at].goods is none }
+
   var by_rate = Map<Percent, List<Portion>>()
   for at, portion in parcel {
     by_rate.get_or_insert(lines[at].tax_percent, []).push(portion)
@@ -97,6 +191,9 @@ fn add_delivery(edit lines: List<SaleLine>, parcel: [Portion], delivery: Money) 
 
   shares = money.divide(delivery, weights_of(by_rate.values()))
   for at, rate in by_rate.keys() {
+    invariant documents.delivery_in(lines)
+      == documents.delivery_in(old lines) + shares[..at].sum().units
+
     if shares[at] > 0 { add_line(edit lines, none, "Delivery", 1, shares[at], rate) }
   }
 }

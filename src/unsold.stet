@@ -7,6 +7,8 @@ pub type Unsold { units: Map<Text, Int>, pub readonly delivery: Money }
 
 // An order can be cut down after its sales were issued, so nothing here goes below zero.
 pub fn Unsold.of(order: Order, ledger: Ledger) -> Unsold {
+  claim result.delivery.units == max(order.delivery_charge.units - ledger.delivery_cents(), 0)
+
   charged = ledger.accounts.sum(account => account.sale.delivery())
     + ledger.repayments.sum(repayment => repayment.delivery)
   var unsold = Unsold {
