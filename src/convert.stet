@@ -14,8 +14,38 @@ import ./statements { Statement }
 
 pub data Converted { ledger: Ledger, statement: Statement }
 
+// Whether each shipment has a sale, and each refund and exchange is documented or listed, but not
+// both. Either way, a refund counts for just its amount.
+pub spec fn accounts_for_all(order: Order, ledger: Ledger, statement: Statement) -> Bool {
+  (every shipment in order.shipments { ledger.has_sale_for(shipment.id) })
+    and history.agrees(order, ledger)
+    and (every each in statement.unresolved { statements.has_its_amount(each, order) })
+    and every cause: Cause {
+      not is_owed(order, cause)
+        or statements.times_listed(statement.unresolved, cause)
+          == if ledger.is_settled(cause) { 0 } else { 1 }
+    }
+}
+
+// A refund of 0 needs no document.
+spec fn is_owed(order: Order, cause: Cause) -> Bool {
+  match cause {
+    :refund(id) => any each in order.refunds { each.id == id and each.amount > 0 }
+    :exchange(id) => any each in order.exchanges { each.id == id }
+  }
+}
+
+spec fn doubts_the_rest(order: Order, ledger: Ledger, doubts: Map<Cause, Doubt>) -> Bool {
+  every cause: Cause {
+    doubts.has(cause) == (is_owed(order, cause) and not ledger.is_settled(cause))
+  }
+}
+
 pub fn convert(order: Order, rates: Rates, ledger: Ledger) -> Converted {
   claim statements.balances(result.statement, order, result.ledger)
+  claim result.ledger.extends(ledger)
+  claim accounts_for_all(order, result.ledger, result.statement)
+    or (result.statement.is_held() and identical(result.ledger, ledger))
 
   updated = update(order, rates, ledger) catch held {
     return Converted { ledger, statement: statements.of_held(order, ledger, held.reason) }
@@ -29,6 +59,18 @@ pub data Updated { ledger: Ledger, doubts: Map<Cause, Doubt> }
 
 // Returns the ledger with whatever was missing from it, or fails if the order has to be held.
 pub fn update(order: Order, rates: Rates, take ledger: Ledger) -> Updated {
+  claim if succeeds {
+    checks.has_unique_ids(order) and result.ledger.extends(old ledger)
+  }
+
+  claim if succeeds {
+    every shipment in order.shipments { result.ledger.has_sale_for(shipment.id) }
+  }
+
+  claim if succeeds {
+    history.agrees(order, result.ledger) and doubts_the_rest(order, result.ledger, result.doubts)
+  }
+
   checks.check_order(order)
   history.check_against(order, ledger)
   sales.issue(order, rates, edit ledger)
@@ -36,7 +78,10 @@ pub fn update(order: Order, rates: Rates, take ledger: Ledger) -> Updated {
 
   // What one refund takes can leave another with a single explanation, so this goes round until a
   // pass settles nothing.
+  spec with_sales = ledger
   loop {
+    invariant ledger.extends(with_sales) and history.agrees(order, ledger)
+
     settled_before = ledger.settled().size
     doubts = settle_each(order, notes, edit ledger)
     if doubts.is_empty() or ledger.settled().size == settled_before {
@@ -47,16 +92,43 @@ pub fn update(order: Order, rates: Rates, take ledger: Ledger) -> Updated {
 
 // Those that say what came back go first: exchanges, and then refunds that have their own note.
 fn settle_each(order: Order, notes: Notes, edit ledger: Ledger) -> Map<Cause, Doubt> {
+  proved require checks.has_unique_ids(order) and history.agrees(order, ledger)
+  claim ledger.extends(old ledger) and ledger.accounts.size == (old ledger).accounts.size
+  claim history.agrees(order, ledger) and doubts_the_rest(order, ledger, result)
+
   settled = ledger.settled()
   var doubts = Map<Cause, Doubt>()
-  for exchange in order.exchanges.sorted_by(each => each.date) {
+  by_date = order.exchanges.sorted_by(each => each.date)
+  prove by_date.all_distinct(each => each.id)
+  for at, exchange in by_date {
+    invariant ledger.extends(old ledger) and ledger.accounts.size == (old ledger).accounts.size
+    invariant every other: Cause {
+      if other is :exchange(id) and any done in 0..at { by_date[done].id == id } {
+        doubts.has(other) != ledger.is_settled(other)
+      } else {
+        ledger.is_same_for(other, old ledger) and not doubts.has(other)
+      }
+    }
+
     cause = Cause.exchange(exchange.id)
     if settled.has(cause) { continue }
     if exchanges.settle(exchange, edit ledger) is some(doubt) { doubts[cause] = doubt }
   }
 
   noted = Set.of(order.return_notes.filter_map(note => note.refund))
-  for refund in order.refunds.sorted_by(each => (not noted.has(each.id), each.date)) {
+  in_turn = order.refunds.sorted_by(each => (not noted.has(each.id), each.date))
+  prove in_turn.all_distinct(each => each.id)
+  for at, refund in in_turn {
+    invariant ledger.extends(old ledger) and ledger.accounts.size == (old ledger).accounts.size
+    invariant history.agrees(order, ledger)
+    invariant every other: Cause {
+      if other is :refund(id) and not any done in 0..at { in_turn[done].id == id } {
+        ledger.is_same_for(other, old ledger) and not doubts.has(other)
+      } else {
+        doubts.has(other) == (is_owed(order, other) and not ledger.is_settled(other))
+      }
+    }
+
     cause = Cause.refund(refund.id)
     if settled.has(cause) or refund.amount == 0 { continue }
     if refunds.settle(order, refund, notes, edit ledger) is some(doubt) { doubts[cause] = doubt }

@@ -7,6 +7,7 @@ import ./orders { Exchange, Returned }
 
 // Credits all of the exchange's goods, or else none of them and says why.
 pub fn settle(exchange: Exchange, edit ledger: Ledger) -> Doubt? {
+  proved require not ledger.is_settled(:exchange(exchange.id))
   claim ledger.only_adds(:exchange(exchange.id), old ledger)
   claim if result is none {
     ledger.is_settled(:exchange(exchange.id))

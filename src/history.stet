@@ -1,11 +1,32 @@
 // Checks that an order still has all that was documented for it. If a shipment or a refund came
 // back under another id, it would otherwise be documented twice. Addresses, prices, names and dates
 // may change freely, since documents don't follow them.
+import ./checks
 import ./documents { Cause, Sale }
 import ./ledger { Ledger }
 import ./orders { Exchange, Held, Order }
 
+// Whether all credits and repayments are for the order's own refunds and exchanges, and a refund
+// that has any is covered exactly.
+pub spec fn agrees(order: Order, ledger: Ledger) -> Bool {
+  (every cause: Cause { not ledger.is_settled(cause) or has_cause(order, cause) })
+    and every refund in order.refunds {
+      not ledger.is_settled(:refund(refund.id))
+        or ledger.cents_for(:refund(refund.id)) == refund.amount.units
+    }
+}
+
+pub spec fn has_cause(order: Order, cause: Cause) -> Bool {
+  match cause {
+    :refund(id) => any each in order.refunds { each.id == id }
+    :exchange(id) => any each in order.exchanges { each.id == id }
+  }
+}
+
 pub fn check_against(order: Order, ledger: Ledger) {
+  proved require checks.has_unique_ids(order)
+  claim if succeeds { agrees(order, ledger) }
+
   for account in ledger.accounts { check_sale(order, account.sale) }
   for cause, amount in ledger.settled() {
     match cause {

@@ -30,6 +30,8 @@ pub spec fn Ledger.is_settled(self, cause: Cause) -> Bool {
 
 // What those credits and repayments come to.
 pub spec fn Ledger.cents_for(self, cause: Cause) -> Int {
+  claim @is_settled(cause) or result == 0
+
   @accounts.sum(account => account.cents_for(cause))
     + @repayments.sum(each => if cause is :refund(id) and id == each.refund {
       each.amount.units

@@ -12,12 +12,11 @@ const limits = search.Limits { ways: most_shown + 1, steps: 5_000_000 }
 // Documents the refund if it has exactly one explanation, or else says why not.
 pub fn settle(order: Order, refund: Refund, return_notes: Notes, edit ledger: Ledger) -> Doubt? {
   require refund.amount > 0
+  proved require not ledger.is_settled(:refund(refund.id))
   claim if result is not none { identical(ledger, old ledger) }
   claim ledger.only_adds(:refund(refund.id), old ledger)
-  claim if result is none {
-    ledger.cents_for(:refund(refund.id))
-      == (old ledger).cents_for(:refund(refund.id)) + refund.amount.units
-  }
+  claim if result is none { ledger.is_settled(:refund(refund.id)) }
+  claim if result is none { ledger.cents_for(:refund(refund.id)) == refund.amount.units }
 
   clues = return_notes.clues(order, refund, ledger)
   (all, found) = explain(order, refund, clues, ledger)

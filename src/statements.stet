@@ -1,7 +1,9 @@
 // Accounts for the money kept on an order: what's documented, and what isn't and why.
 import time { Date }
+import ./checks
 import ./documents { Cause }
 import ./doubts { Doubt, Reason }
+import ./history
 import ./ledger { Ledger }
 import ./money { Money }
 import ./orders { Order }
@@ -27,6 +29,8 @@ pub data Unresolved {
 
 pub fn Statement.unresolved_total(self) -> Money { @unresolved.sum(each => each.amount) }
 
+pub spec fn Statement.is_held(self) -> Bool { @unresolved is [only] and only.reason is :order_held }
+
 // Sales minus credits plus unresolved amounts equal payments minus refunds.
 pub spec fn balances(statement: Statement, order: Order, ledger: Ledger) -> Bool {
   statement.sales == ledger.accounts.sum(account => account.sale.lines.sum(line => line.gross))
@@ -39,8 +43,29 @@ pub spec fn balances(statement: Statement, order: Order, ledger: Ledger) -> Bool
       == statement.kept
 }
 
+pub spec fn times_listed(unresolved: [Unresolved], cause: Cause) -> Int {
+  unresolved.count(each => each.cause == cause)
+}
+
+// Whether the list has each refund and exchange that's in doubt once, a refund at its full amount,
+// and none of the others.
+pub spec fn lists(unresolved: [Unresolved], order: Order, doubts: Map<Cause, Doubt>) -> Bool {
+  (every cause: Cause {
+    times_listed(unresolved, cause)
+      == if doubts.has(cause) and history.has_cause(order, cause) { 1 } else { 0 }
+  }) and every each in unresolved { has_its_amount(each, order) }
+}
+
+pub spec fn has_its_amount(listed: Unresolved, order: Order) -> Bool {
+  every refund in order.refunds {
+    listed.cause != Cause.refund(refund.id) or listed.amount.units == -refund.amount.units
+  }
+}
+
 pub fn of_converted(order: Order, ledger: Ledger, doubts: Map<Cause, Doubt>) -> Statement {
+  proved require checks.has_unique_ids(order)
   claim balances(result, order, ledger)
+  claim lists(result.unresolved, order, doubts)
 
   var statement = bare_statement(order, ledger)
   statement.unresolved = explained_amounts(order, ledger, doubts)
@@ -64,6 +89,7 @@ pub fn of_converted(order: Order, ledger: Ledger, doubts: Map<Cause, Doubt>) -> 
 // All the money that has no document is unresolved.
 pub fn of_held(order: Order, ledger: Ledger, why: Str) -> Statement {
   claim balances(result, order, ledger)
+  claim result.is_held()
 
   var statement = bare_statement(order, ledger)
   amount = statement.remainder()
@@ -85,14 +111,43 @@ fn bare_statement(order: Order, ledger: Ledger) -> Statement {
 fn Statement.remainder(self) -> Money { @kept - (@sales - @credits + @unresolved_total()) }
 
 fn explained_amounts(order: Order, ledger: Ledger, doubts: Map<Cause, Doubt>) -> List<Unresolved> {
+  proved require checks.has_unique_ids(order)
+  claim lists(result, order, doubts)
+
   var amounts = List<Unresolved>()
-  for exchange in order.exchanges {
+  for at, exchange in order.exchanges {
+    invariant every each in amounts { has_its_amount(each, order) }
+    invariant every cause: Cause {
+      times_listed(amounts, cause)
+        == if doubts.has(cause)
+            and cause is :exchange(id)
+            and (any done in 0..at { order.exchanges[done].id == id }) {
+              1
+            } else {
+              0
+            }
+    }
+
     cause = Cause.exchange(exchange.id)
     doubt = doubts.get(cause) else continue
     amounts.push(in_doubt(cause, exchange.date, unsold.value_of(exchange, order, ledger), doubt))
   }
 
-  for refund in order.refunds {
+  spec of_exchanges = amounts
+  for at, refund in order.refunds {
+    invariant every each in amounts { has_its_amount(each, order) }
+    invariant every cause: Cause {
+      times_listed(amounts, cause)
+        == times_listed(of_exchanges, cause)
+          + if doubts.has(cause)
+              and cause is :refund(id)
+              and (any done in 0..at { order.refunds[done].id == id }) {
+                1
+              } else {
+                0
+              }
+    }
+
     cause = Cause.refund(refund.id)
     doubt = doubts.get(cause) else continue
     amounts.push(in_doubt(cause, refund.date, refund.amount, doubt))
