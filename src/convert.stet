@@ -10,7 +10,7 @@ import ./orders { Order }
 import ./rates { Rates }
 import ./refunds
 import ./sales
-import ./statements { Statement }
+import ./statements { Statement, doubts_the_rest, is_owed }
 
 pub data Converted { ledger: Ledger, statement: Statement }
 
@@ -25,20 +25,6 @@ pub spec fn accounts_for_all(order: Order, ledger: Ledger, statement: Statement)
         or statements.times_listed(statement.unresolved, cause)
           == if ledger.is_settled(cause) { 0 } else { 1 }
     }
-}
-
-// A refund of 0 needs no document.
-spec fn is_owed(order: Order, cause: Cause) -> Bool {
-  match cause {
-    :refund(id) => any each in order.refunds { each.id == id and each.amount > 0 }
-    :exchange(id) => any each in order.exchanges { each.id == id }
-  }
-}
-
-spec fn doubts_the_rest(order: Order, ledger: Ledger, doubts: Map<Cause, Doubt>) -> Bool {
-  every cause: Cause {
-    doubts.has(cause) == (is_owed(order, cause) and not ledger.is_settled(cause))
-  }
 }
 
 pub fn convert(order: Order, rates: Rates, ledger: Ledger) -> Converted {

@@ -73,3 +73,16 @@ fn by_line(units: [(Text, Int)]) -> Map<Text, Int> {
   for (line, quantity) in units { totals.get_or_insert(line, 0) += quantity }
   totals
 }
+
+// What the ledger has given back is what it has for the order's exchanges and refunds.
+pub proof fn all_is_for_its_causes(order: Order, ledger: Ledger) {
+  require checks.has_unique_ids(order) and agrees(order, ledger)
+  claim order.exchanges.sum(each => ledger.cents_for(:exchange(each.id)))
+      + order.refunds.sum(each => ledger.cents_for(:refund(each.id)))
+    == ledger.cents_credited() + ledger.cents_repaid()
+
+  ledger.adds_up_by_cause(
+    order.exchanges.map(each => Cause.exchange(each.id))
+      + order.refunds.map(each => Cause.refund(each.id))
+  )
+}

@@ -1,4 +1,6 @@
 // All that has been documented for one order. It can only be added to.
+part ledger_proofs
+
 import time { Date }
 import ./account { Account }
 import ./documents { Cause, Credit, Repayment, Sale, SaleLine }
@@ -14,6 +16,18 @@ pub type Ledger {
 pub spec fn Ledger.has_sale_for(self, shipment: Str) -> Bool {
   any account in @accounts { account.sale.shipment == shipment }
 }
+
+pub spec fn Ledger.cents_sold(self) -> Int {
+  @accounts.sum(account => account.sale.lines.sum(line => line.gross.units))
+}
+
+pub spec fn Ledger.cents_credited(self) -> Int {
+  @accounts.sum(
+    account => account.credits.sum(credit => credit.lines.sum(line => line.gross.units))
+  )
+}
+
+pub spec fn Ledger.cents_repaid(self) -> Int { @repayments.sum(each => each.amount.units) }
 
 // The cents of delivery that are on sales, or were paid back without being sold.
 pub spec fn Ledger.delivery_cents(self) -> Int {
@@ -80,9 +94,15 @@ pub fn Ledger.add_repayment(edit self, take repayment: Repayment) {
   @repayments.push(repayment)
 }
 
-pub fn Ledger.sold(self) -> Money { @accounts.sum(account => account.sale.gross()) }
+pub fn Ledger.sold(self) -> Money {
+  claim result.units == @cents_sold()
+
+  @accounts.sum(account => account.sale.gross())
+}
 
 pub fn Ledger.credited(self) -> Money {
+  claim result.units == @cents_credited()
+
   @accounts.sum(account => account.credits.sum(credit => credit.gross()))
 }
 

@@ -6,7 +6,7 @@ import ./doubts { Doubt, Reason }
 import ./history
 import ./ledger { Ledger }
 import ./money { Money }
-import ./orders { Order }
+import ./orders { Exchange, Order, Refund }
 import ./unsold { Unsold }
 
 pub data Statement {
@@ -33,14 +33,27 @@ pub spec fn Statement.is_held(self) -> Bool { @unresolved is [only] and only.rea
 
 // Sales minus credits plus unresolved amounts equal payments minus refunds.
 pub spec fn balances(statement: Statement, order: Order, ledger: Ledger) -> Bool {
-  statement.sales == ledger.accounts.sum(account => account.sale.lines.sum(line => line.gross))
-    and statement.credits == ledger.accounts.sum(
-      account => account.credits.sum(credit => credit.lines.sum(line => line.gross))
-    )
+  statement.sales.units == ledger.cents_sold()
+    and statement.credits.units == ledger.cents_credited()
     and statement.kept
       == order.payments.sum(each => each.amount) - order.refunds.sum(each => each.amount)
     and statement.sales - statement.credits + statement.unresolved.sum(each => each.amount)
       == statement.kept
+}
+
+// A refund of 0 needs no document.
+pub spec fn is_owed(order: Order, cause: Cause) -> Bool {
+  match cause {
+    :refund(id) => any each in order.refunds { each.id == id and each.amount > 0 }
+    :exchange(id) => any each in order.exchanges { each.id == id }
+  }
+}
+
+// Whether those in doubt are just those that are owed a document and have none.
+pub spec fn doubts_the_rest(order: Order, ledger: Ledger, doubts: Map<Cause, Doubt>) -> Bool {
+  every cause: Cause {
+    doubts.has(cause) == (is_owed(order, cause) and not ledger.is_settled(cause))
+  }
 }
 
 pub spec fn times_listed(unresolved: [Unresolved], cause: Cause) -> Int {
@@ -64,15 +77,23 @@ pub spec fn has_its_amount(listed: Unresolved, order: Order) -> Bool {
 
 pub fn of_converted(order: Order, ledger: Ledger, doubts: Map<Cause, Doubt>) -> Statement {
   proved require checks.has_unique_ids(order)
+  proved require history.agrees(order, ledger) and doubts_the_rest(order, ledger, doubts)
   claim balances(result, order, ledger)
   claim lists(result.unresolved, order, doubts)
 
   var statement = bare_statement(order, ledger)
   statement.unresolved = explained_amounts(order, ledger, doubts)
 
-  // The remainder is worked out in two ways, so that it can't hide a refund that went missing.
-  rest = statement.remainder()
-  if rest != unsold.overpaid(order, ledger) { panic("order {order.id} doesn't add up") }
+  // This is worked out from the payments and prices. Taking the remainder would balance any order,
+  // even one whose refund went missing.
+  rest = unsold.overpaid(order, ledger)
+  proof history.all_is_for_its_causes(order, ledger)
+  prove order.refunds.sum(each => each.amount.units)
+    == order.refunds.sum(each => ledger.cents_for(:refund(each.id)))
+      + refunds_in_doubt(order.refunds, doubts)
+  prove order.exchanges.sum(each => unsold.exchanged_cents(each, order, ledger))
+    == order.exchanges.sum(each => ledger.cents_for(:exchange(each.id)))
+      + exchanges_in_doubt(order.exchanges, order, ledger, doubts)
   if rest != 0 {
     detail =
       "the customer has paid {if rest > 0 { "more" } else { "less" }} than the order comes to"
@@ -110,9 +131,28 @@ fn bare_statement(order: Order, ledger: Ledger) -> Statement {
 
 fn Statement.remainder(self) -> Money { @kept - (@sales - @credits + @unresolved_total()) }
 
+spec fn refunds_in_doubt(refunds: [Refund], doubts: Map<Cause, Doubt>) -> Int {
+  refunds.sum(each => if doubts.has(:refund(each.id)) { each.amount.units } else { 0 })
+}
+
+spec fn exchanges_in_doubt(
+  exchanges: [Exchange],
+  order: Order,
+  ledger: Ledger,
+  doubts: Map<Cause, Doubt>,
+) -> Int {
+  exchanges.sum(each => {
+    if doubts.has(:exchange(each.id)) { unsold.value_of(each, order, ledger).units } else { 0 }
+  })
+}
+
 fn explained_amounts(order: Order, ledger: Ledger, doubts: Map<Cause, Doubt>) -> List<Unresolved> {
   proved require checks.has_unique_ids(order)
   claim lists(result, order, doubts)
+  claim result.sum(each => each.amount.units)
+    == Unsold.of(order, ledger).value(order).units
+      - exchanges_in_doubt(order.exchanges, order, ledger, doubts)
+      - refunds_in_doubt(order.refunds, doubts)
 
   var amounts = List<Unresolved>()
   for at, exchange in order.exchanges {
@@ -127,6 +167,9 @@ fn explained_amounts(order: Order, ledger: Ledger, doubts: Map<Cause, Doubt>) ->
               0
             }
     }
+
+    invariant amounts.sum(each => each.amount.units)
+      == -exchanges_in_doubt(order.exchanges[..at], order, ledger, doubts)
 
     cause = Cause.exchange(exchange.id)
     doubt = doubts.get(cause) else continue
@@ -148,6 +191,9 @@ fn explained_amounts(order: Order, ledger: Ledger, doubts: Map<Cause, Doubt>) ->
               }
     }
 
+    invariant amounts.sum(each => each.amount.units)
+      == of_exchanges.sum(each => each.amount.units) - refunds_in_doubt(order.refunds[..at], doubts)
+
     cause = Cause.refund(refund.id)
     doubt = doubts.get(cause) else continue
     amounts.push(in_doubt(cause, refund.date, refund.amount, doubt))
@@ -155,7 +201,7 @@ fn explained_amounts(order: Order, ledger: Ledger, doubts: Map<Cause, Doubt>) ->
 
   left = Unsold.of(order, ledger)
   amount = left.value(order)
-  if amount > 0 {
+  if amount != 0 {
     amounts.push(Unresolved { amount, reason: :not_shipped, details: left.describe(order) })
   }
 

@@ -1,4 +1,5 @@
 // The part of an order that is on no sale, and hasn't been paid back.
+import ./documents { Cause }
 import ./ledger { Ledger }
 import ./money { Money }
 import ./orders { Exchange, Order, Returned }
@@ -56,11 +57,33 @@ pub fn Unsold.describe(self, order: Order) -> List<Text> {
 // Returns what the customer has paid beyond the price of the order, as after an exchange for
 // something cheaper, and hasn't had back. It's negative if they've paid too little.
 pub fn overpaid(order: Order, ledger: Ledger) -> Money {
+  claim result.units
+    == order.payments.sum(each => each.amount.units)
+      + order.exchanges.sum(each => exchanged_cents(each, order, ledger))
+      - ledger.cents_repaid()
+      - ledger.cents_sold()
+      - Unsold.of(order, ledger).value(order).units
+
   settled = ledger.settled()
   exchanged =
     order.exchanges.sum(each => settled.get(:exchange(each.id)) else value_of(each, order, ledger))
+  prove every each in order.exchanges {
+    (settled.get(:exchange(each.id)) else value_of(each, order, ledger)).units
+      == exchanged_cents(each, order, ledger)
+  }
+
+  prove exchanged.units == order.exchanges.sum(each => exchanged_cents(each, order, ledger))
   repaid = ledger.repayments.sum(repayment => repayment.amount)
   order.paid() + exchanged - repaid - ledger.sold() - Unsold.of(order, ledger).value(order)
+}
+
+pub spec fn exchanged_cents(exchange: Exchange, order: Order, ledger: Ledger) -> Int {
+  cause = Cause.exchange(exchange.id)
+  if ledger.is_settled(cause) {
+    ledger.cents_for(cause)
+  } else {
+    value_of(exchange, order, ledger).units
+  }
 }
 
 // What an exchange that has no credit yet is worth.
