@@ -28,6 +28,8 @@ pub type Account {
   // A credit has its sale's destination, currency, goods, prices and rates, and is never dated
   // before it.
   claim every credit in @credits { follows(credit, @sale) }
+  // The credits are numbered in turn.
+  claim every at, credit in @credits { credit.number == "{@sale.number}-C{at + 1}" }
 
 spec fn units_on(lines: [CreditLine], number: Int) -> Int {
   lines.sum(line => if line.sale_line == number { line.quantity } else { 0 })

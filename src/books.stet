@@ -1,6 +1,7 @@
 // Everything that has been issued, for all orders. It's saved as a journal with one JSON entry on
 // each line, and read back by replaying that.
 import json { Json }
+import ./account { Account }
 import ./convert
 import ./documents { Credit, Repayment, Sale }
 import ./ledger { Ledger }
@@ -61,6 +62,7 @@ fn replay(
     :sale(sale) => {
       edit ledger = ledgers.get_or_insert(sale.order, Ledger.new())
       if ledger.accounts.any(account => account.sale.shipment == sale.shipment) { return false }
+      if sale.number != ledger.next_number(sale.order) { return false }
       ledger.add_sale(sale)
     }
     :credit(credit) => {
@@ -75,33 +77,111 @@ fn replay(
   true
 }
 
+spec fn Books.ledger_of(self, order: Str) -> Ledger { @ledgers.get(order) else Ledger.new() }
+
 // Issues whatever the order lacks, and brings its statement up to date.
 pub fn Books.post(edit self, order: Order, rates: Rates) {
+  spec earlier = (old self).ledger_of(order.id)
   claim @journal.starts_with(old @journal) and @documents.starts_with(old @documents)
+  claim @ledger_of(order.id).extends(earlier)
+  claim every other: Text {
+    other == order.id or @ledgers.get(other) == (old @ledgers).get(other)
+  }
+
+  claim @statements.get(order.id) is some(statement)
+    and statements.balances(statement, order, @ledger_of(order.id))
+    and (statement.is_held() or convert.accounts_for_all(order, @ledger_of(order.id), statement))
+
+  // The documents gain just the ledger's new ones, and the journal gains them too.
+  claim @documents
+    == old @documents + lines_of(documents_since(earlier, @ledger_of(order.id))).bytes
+  claim @journal.starts_with(old @journal + @documents[(old @documents).size..])
 
   before = @ledgers.get(order.id) else Ledger.new()
   after = convert.convert(order, rates, before)
-  var entries = entries_since(before, after.ledger)
-  if @statements.get(order.id) != after.statement { entries.push(:statement(after.statement)) }
+  issued = documents_since(before, after.ledger)
+  var records = after.ledger.repayments[before.repayments.size..].map(each => Entry.repayment(each))
+  if @statements.get(order.id) != after.statement { records.push(:statement(after.statement)) }
 
-  @journal.extend(lines_of(entries))
-  @documents.extend(lines_of(entries.filter(entry => entry is :sale(_) | :credit(_))))
-  @new_sales += entries.count(entry => entry is :sale(_))
-  @new_credits += entries.count(entry => entry is :credit(_))
+  text = lines_of(issued)
+  @documents.extend(text)
+  @journal.extend(text)
+  @journal.extend(lines_of(records))
+  @new_sales += issued.count(entry => entry is :sale(_))
+  @new_credits += issued.count(entry => entry is :credit(_))
   @ledgers[order.id] = after.ledger
   @statements[order.id] = after.statement
 }
 
-fn entries_since(before: Ledger, after: Ledger) -> List<Entry> {
-  var entries = List<Entry>()
-  for at, account in after.accounts {
-    if at >= before.accounts.size { entries.push(:sale(account.sale)) }
-    known = before.accounts.get(at)?.credits.size else 0
-    for credit in account.credits[known..] { entries.push(:credit(credit)) }
+// How often these accounts have the entry as a sale or a credit.
+spec fn times_in(accounts: [Account], entry: Entry) -> Int {
+  accounts.sum(account => times_in_account(account, entry))
+}
+
+spec fn times_in_account(account: Account, entry: Entry) -> Int {
+  match entry {
+    :sale(sale) => if identical(account.sale, sale) { 1 } else { 0 }
+    :credit(credit) => account.credits.count_of(credit)
+    :repayment(_) | :statement(_) => 0
+  }
+}
+
+fn documents_since(before: Ledger, after: Ledger) -> List<Entry> {
+  proved require after.extends(before)
+  claim every entry: Entry {
+    result.count_of(entry) == times_in(after.accounts, entry) - times_in(before.accounts, entry)
   }
 
-  for each in after.repayments[before.repayments.size..] { entries.push(:repayment(each)) }
+  var entries = List<Entry>()
+  for at, account in after.accounts {
+    invariant every entry: Entry {
+      entries.count_of(entry)
+        == times_in(after.accounts[..at], entry)
+          - times_in(before.accounts[..min(at, before.accounts.size)], entry)
+    }
+
+    if at >= before.accounts.size { entries.push(:sale(account.sale)) }
+    known = before.accounts.get(at)?.credits.size else 0
+    entries.append(account.credits[known..].map(credit => Entry.credit(credit)))
+  }
+
   entries
 }
 
-fn lines_of(entries: [Entry]) -> Text { entries.map(entry => "{json.encode(entry)}\n").join("") }
+// Whether the text has a line of JSON for each entry, in order, and nothing else.
+spec fn has_lines_for(text: [u8], entries: [Entry]) -> Bool {
+  lines = text.parts('\n')
+  (text.is_empty() or text[text.size - 1] == '\n')
+    and lines.size == entries.size + 1
+    and every at, entry in entries { json.spells(lines[at], entry) }
+}
+
+fn lines_of(entries: [Entry]) -> Text {
+  claim has_lines_for(result.bytes, entries)
+
+  var text = ""
+  for done, entry in entries {
+    invariant has_lines_for(text.bytes, entries[..done])
+
+    line = json.encode(entry)
+    proof one_more_line(text.bytes, line.bytes)
+    text.add(line)
+    text.push('\n')
+  }
+
+  text
+}
+
+proof fn one_more_line(text: [u8], line: [u8]) {
+  require text.is_empty() or text[text.size - 1] == '\n'
+  require not line.has('\n')
+
+  spec lines = text.parts('\n')
+  claim (text + line + ['\n']).parts('\n') == lines[..lines.size - 1] + [line, []]
+
+  parts_join(line, '\n', [])
+  if not text.is_empty() {
+    parts_join(text[..text.size - 1], '\n', [])
+    parts_join(text[..text.size - 1], '\n', line + ['\n'])
+  }
+}

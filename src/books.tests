@@ -1,4 +1,5 @@
 import ./shop { line, paid_order, refund, ship, tax_rates }
+import ./story
 
 fn refunded_order() -> Order {
   var order = paid_order([line("mug", 2, 12), line("cup", 1, 5)])
@@ -37,7 +38,10 @@ test "a journal that was damaged is refused" {
   expect read("{credit}\n") fails Damaged { line_number: 1, .. }
   second = each(
     "{sale}",
+    sale.replace("A-S1", "A-S2"),
+    sale.replace("P1", "P2"),
     "\{}",
+    credit.replace("A-S1", "A-S9"),
     credit.replace(`"DE"`, `"FR"`),
     credit.replace(`"quantity":1`, `"quantity":3`),
     credit.replace(`"sale_line":1`, `"sale_line":9`),
@@ -45,4 +49,15 @@ test "a journal that was damaged is refused" {
   )
 
   expect read("{sale}\n{second}\n") fails Damaged { line_number: 2, .. }
+}
+
+test "the journal of any history reads back as the books that wrote it" (
+  delivery: story.Cents,
+  steps: story.Steps,
+  later: story.Steps,
+) {
+  var history = story.played(delivery, steps)
+  for step in later { history.play(step) }
+  books = posted(history.order, history.journal)
+  expect read(books.journal) == Books { ..books, new_sales: 0, new_credits: 0 }
 }

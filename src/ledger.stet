@@ -12,6 +12,8 @@ pub type Ledger {
 }
   // No shipment is sold twice.
   claim @accounts.all_distinct(account => account.sale.shipment)
+  // The sales are numbered in turn.
+  claim every at, account in @accounts { account.sale.number == "{account.sale.order}-S{at + 1}" }
 
 pub spec fn Ledger.has_sale_for(self, shipment: Str) -> Bool {
   any account in @accounts { account.sale.shipment == shipment }
@@ -76,8 +78,11 @@ pub spec fn Ledger.is_same_for(self, cause: Cause, earlier: Ledger) -> Bool {
 
 pub fn Ledger.new() -> Ledger { Ledger {} }
 
+pub fn Ledger.next_number(self, order: Str) -> Text { "{order}-S{@accounts.size + 1}" }
+
 pub fn Ledger.add_sale(edit self, take sale: Sale) {
   proved require not @has_sale_for(sale.shipment)
+    and sale.number == "{sale.order}-S{@accounts.size + 1}"
   claim @extends(old self) and every cause: Cause { @is_same_for(cause, old self) }
   claim @accounts.size == (old @accounts).size + 1
     and @accounts[@accounts.size - 1].sale == old sale

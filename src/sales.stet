@@ -72,7 +72,7 @@ pub fn issue(order: Order, rates: Rates, edit ledger: Ledger) {
     var lines = goods_lines(parcels[at], rates, destination, shipment.date)
     add_delivery(edit lines, parcels[at], shares[at])
     ledger.add_sale(Sale {
-      number: "{order.id}-S{ledger.accounts.size + 1}",
+      number: ledger.next_number(order.id),
       date: shipment.date,
       order: order.id,
       shipment: shipment.id,
