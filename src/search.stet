@@ -1,6 +1,8 @@
 // Finds the ways to make up an amount from pieces of known prices. This is the subset sum problem,
 // so a search has a limit on its work, and says whether it got to the end.
 
+part search_proofs
+
 pub type Positive = Int where it > 0
 pub data Piece { cents: Positive, count: Positive }
 pub data Limits { ways: Positive, steps: Positive }
@@ -15,7 +17,15 @@ data Level { position: Int, piece: Piece, reach: Int, divisor: Int }
 // The counts that are being tried for one level, from the highest down to `lowest`.
 data Choice { left: Int, count: Int, lowest: Int, sums_before: Int }
 
-pub fn adds_up(pieces: [Piece], counts: [Int], target: Int) -> Bool {
+pub spec fn is_way(pieces: [Piece], counts: [Int], target: Int) -> Bool {
+  counts.size == pieces.size
+    and (every at in 0..pieces.size { 0 <= counts[at] <= pieces[at].count })
+    and range_list(0, pieces.size).sum(at => counts[at] * pieces[at].cents) == target
+}
+
+fn adds_up(pieces: [Piece], counts: [Int], target: Int) -> Bool {
+  claim result == is_way(pieces, counts, target)
+
   counts.size == pieces.size
     and (every at in 0..counts.size { 0 <= counts[at] <= pieces[at].count })
     and List.filled_by(counts.size, at => counts[at] * pieces[at].cents).sum() == target
@@ -23,7 +33,12 @@ pub fn adds_up(pieces: [Piece], counts: [Int], target: Int) -> Bool {
 
 // Returns the ways to reach `target` that `allows` accepts.
 pub fn find(pieces: [Piece], target: Positive, limits: Limits, allows: fn([Int]) -> Bool) -> Found {
-  claim every way in result.ways { adds_up(pieces, way, target) }
+  claim every way in result.ways { is_way(pieces, way, target) and allows(way) }
+  claim if result.is_complete {
+    every way: List<Int> {
+      if is_way(pieces, way, target) and allows(way) { result.ways.has(way) }
+    }
+  }
 
   levels = levels_of(pieces, target)
   var ways = List<List<Int>>(), path = List<Choice>()
@@ -34,6 +49,19 @@ pub fn find(pieces: [Piece], target: Positive, limits: Limits, allows: fn([Int])
   if first_choice(levels, 0, target, sums) is some(choice) { path.push(choice) }
 
   while path.size > 0 {
+    invariant is_chain(path, levels, sums)
+    invariant every way: List<Int> {
+      if is_way(pieces, way, target) {
+        avoids(way, dead_ends, levels) and is_not_passed(way, path, levels, sums)
+      }
+    }
+
+    invariant every way: List<Int> {
+      if is_way(pieces, way, target) and allows(way) {
+        ways.has(way) or is_ahead(way, path, levels)
+      }
+    }
+
     if ways.size == limits.ways or steps >= limits.steps {
       return Found { ways, is_complete: false }
     }
@@ -47,16 +75,35 @@ pub fn find(pieces: [Piece], target: Positive, limits: Limits, allows: fn([Int])
       continue
     }
 
+    spec untried = path
     path[depth].count -= 1
     left = path[depth].left - path[depth].count * levels[depth].piece.cents
+    spec tried = path
+    prove every way: List<Int> {
+      if is_ahead(way, untried, levels) {
+        is_ahead(way, path, levels) or is_reached(way, path, levels, left)
+      }
+    }
+
     if left == 0 {
       sums += 1
       steps += pieces.size
       counts = counts_of(path, levels, pieces.size)
       if not adds_up(pieces, counts, target) { panic("the search reached a wrong sum") }
+      prove every way: List<Int> {
+        if is_way(pieces, way, target) and is_reached(way, path, levels, left) { way == counts }
+      } by {
+        nothing_is_left(way, levels, path.size)
+      }
+
       if allows(counts) { ways.push(counts) }
     } else if first_choice(levels, depth + 1, left, sums) is some(choice) {
       if not dead_ends.has((depth + 1, left)) { path.push(choice) }
+      prove every way: List<Int> {
+        if is_way(pieces, way, target) and is_reached(way, tried, levels, left) {
+          is_ahead_at(depth + 1, way, path, levels)
+        }
+      }
     }
   }
 
@@ -65,13 +112,55 @@ pub fn find(pieces: [Piece], target: Positive, limits: Limits, allows: fn([Int])
 
 // The dearest pieces come first, since they leave the fewest choices.
 fn levels_of(pieces: [Piece], target: Int) -> List<Level> {
+  claim are_levels_of(result, pieces, target) and have_bounds(result)
+  claim every way: List<Int> {
+    if is_way(pieces, way, target) { fits(way, result) and rest(way, result, 0) == target }
+  }
+
   positions = List.filled_by(pieces.size, at => at).filter(at => pieces[at].cents <= target)
   var levels = List<Level>(), reach = 0, divisor = 0
-  for position in positions.sorted_by(at => pieces[at].cents) {
+  spec affordable = positions
+  by_price = positions.sorted_by(at => pieces[at].cents)
+  for done, position in by_price {
+    invariant levels.size == done and every at, level in levels {
+      level.position == by_price[at] and pieces.get(level.position) == level.piece
+    }
+
+    invariant divisor >= 0
+      and if done == 0 {
+        reach == 0 and divisor == 0
+      } else {
+        reach == levels[done - 1].reach and divisor == levels[done - 1].divisor
+      }
+
+    invariant every at, level in levels {
+      if at > 0 {
+        follows(level, levels[at - 1].reach, levels[at - 1].divisor)
+      } else {
+        follows(level, 0, 0)
+      }
+    }
+
     piece = pieces[position]
     reach += piece.cents * piece.count
     divisor = divisor.gcd(piece.cents)
     levels.push(Level { position, piece, reach, divisor })
+  }
+
+  prove by_price.all_distinct(at => at)
+  prove are_levels_of(levels, pieces, target)
+  prove are_levels_of(levels.reversed(), pieces, target)
+  prove every way: List<Int> {
+    if is_way(pieces, way, target) { rest(way, levels.reversed(), 0) == target }
+  } by {
+    prove every at in 0..pieces.size { pieces[at].cents <= target or way[at] == 0 } by {
+      dear_piece_is_unused(pieces, way, target, at)
+    }
+
+    prove affordable.sum(at => (way.get(at) else 0) * (pieces.get(at)?.cents else 0)) == target
+    prove by_price.sum(at => (way.get(at) else 0) * (pieces.get(at)?.cents else 0)) == target
+    prove levels.sum(level => count_at(way, level) * level.piece.cents) == target
+    rest_is_a_sum(way, levels.reversed(), 0)
   }
 
   levels.reversed()
@@ -79,6 +168,26 @@ fn levels_of(pieces: [Piece], target: Int) -> List<Level> {
 
 // Returns none if the pieces from this depth on plainly can't make `left`.
 fn first_choice(levels: [Level], depth: Int, left: Int, sums: Int) -> Choice? {
+  proved require have_bounds(levels) and depth >= 0
+  claim if result is some(choice) {
+    depth < levels.size and choice.left == left and choice.sums_before == sums
+  }
+
+  claim every way: List<Int> {
+    if fits(way, levels) and left != 0 and rest(way, levels, depth) == left {
+      result is some(choice) and choice.lowest <= count_at(way, levels[depth]) < choice.count
+    }
+  }
+
+  prove every way: List<Int> {
+    if fits(way, levels) {
+      is_within_bounds(way, levels, depth) and is_within_bounds(way, levels, depth + 1)
+    }
+  } by {
+    rest_is_within_bounds(way, levels, depth)
+    rest_is_within_bounds(way, levels, depth + 1)
+  }
+
   level = try levels.get(depth)
   if left > level.reach or left % level.divisor != 0 { return none }
 
@@ -91,6 +200,13 @@ fn first_choice(levels: [Level], depth: Int, left: Int, sums: Int) -> Choice? {
 }
 
 fn counts_of(path: [Choice], levels: [Level], size: Size) -> List<Int> {
+  proved require levels.all_distinct(level => level.position) and path.size <= levels.size
+  claim result.size == size
+  claim every depth, choice in path { count_at(result, levels[depth]) == choice.count }
+  claim every at in 0..size {
+    result[at] == 0 or any depth in 0..path.size { levels[depth].position == at }
+  }
+
   var counts = List.filled(size, 0)
   for depth, choice in path { counts[levels[depth].position] = choice.count }
   counts
