@@ -20,20 +20,17 @@ data Choice { left: Int, count: Int, lowest: Int, sums_before: Int }
 pub spec fn is_way(pieces: [Piece], counts: [Int], target: Int) -> Bool {
   counts.size == pieces.size
     and (every at in 0..pieces.size { 0 <= counts[at] <= pieces[at].count })
-    and range_list(0, pieces.size).sum(at => counts[at] * pieces[at].cents) == target
+    and cents_in(counts, pieces) == target
 }
 
-fn adds_up(pieces: [Piece], counts: [Int], target: Int) -> Bool {
-  claim result == is_way(pieces, counts, target)
-
-  counts.size == pieces.size
-    and (every at in 0..counts.size { 0 <= counts[at] <= pieces[at].count })
-    and List.filled_by(counts.size, at => counts[at] * pieces[at].cents).sum() == target
+pub spec fn cents_in(counts: [Int], pieces: [Piece]) -> Int {
+  range_list(0, pieces.size).sum(at => (counts.get(at) else 0) * pieces[at].cents)
 }
 
 // Returns the ways to reach `target` that `allows` accepts.
 pub fn find(pieces: [Piece], target: Positive, limits: Limits, allows: fn([Int]) -> Bool) -> Found {
   claim every way in result.ways { is_way(pieces, way, target) and allows(way) }
+  claim result.ways.all_distinct(way => way)
   claim if result.is_complete {
     every way: List<Int> {
       if is_way(pieces, way, target) and allows(way) { result.ways.has(way) }
@@ -41,6 +38,14 @@ pub fn find(pieces: [Piece], target: Positive, limits: Limits, allows: fn([Int])
   }
 
   levels = levels_of(pieces, target)
+  prove every way: List<Int> {
+    if is_way(pieces, way, target) {
+      is_affordable(way, pieces, target) and fits(way, levels) and rest(way, levels, 0) == target
+    }
+  } by {
+    way_is_affordable(way, pieces, target)
+  }
+
   var ways = List<List<Int>>(), path = List<Choice>()
   var sums = 0, steps = 0
 
@@ -49,7 +54,10 @@ pub fn find(pieces: [Piece], target: Positive, limits: Limits, allows: fn([Int])
   if first_choice(levels, 0, target, sums) is some(choice) { path.push(choice) }
 
   while path.size > 0 {
-    invariant is_chain(path, levels, sums)
+    invariant is_chain(path, levels, sums) and are_in_range(path, levels)
+    invariant path.is_empty()
+      or (path[0].left == target and every way in ways { is_behind(way, path, levels) })
+    invariant ways.all_distinct(way => way)
     invariant every way: List<Int> {
       if is_way(pieces, way, target) {
         avoids(way, dead_ends, levels) and is_not_passed(way, path, levels, sums)
@@ -85,11 +93,20 @@ pub fn find(pieces: [Piece], target: Positive, limits: Limits, allows: fn([Int])
       }
     }
 
+    prove every way in ways {
+      any above in 0..path.size {
+        is_behind_at(above, way, path, levels) and count_at(way, levels[above]) > path[above].count
+      }
+    }
+
     if left == 0 {
       sums += 1
       steps += pieces.size
       counts = counts_of(path, levels, pieces.size)
-      if not adds_up(pieces, counts, target) { panic("the search reached a wrong sum") }
+      proof makes_up_the_rest(counts, path, levels, sums, 0)
+      prove is_affordable(counts, pieces, target) and rest(counts, levels, 0) == target
+      prove is_way(pieces, counts, target)
+      prove not ways.has(counts) and is_behind_at(depth, counts, path, levels)
       prove every way: List<Int> {
         if is_way(pieces, way, target) and is_reached(way, path, levels, left) { way == counts }
       } by {
@@ -114,7 +131,7 @@ pub fn find(pieces: [Piece], target: Positive, limits: Limits, allows: fn([Int])
 fn levels_of(pieces: [Piece], target: Int) -> List<Level> {
   claim are_levels_of(result, pieces, target) and have_bounds(result)
   claim every way: List<Int> {
-    if is_way(pieces, way, target) { fits(way, result) and rest(way, result, 0) == target }
+    if is_affordable(way, pieces, target) { rest(way, result, 0) == cents_in(way, pieces) }
   }
 
   positions = List.filled_by(pieces.size, at => at).filter(at => pieces[at].cents <= target)
@@ -151,15 +168,15 @@ fn levels_of(pieces: [Piece], target: Int) -> List<Level> {
   prove are_levels_of(levels, pieces, target)
   prove are_levels_of(levels.reversed(), pieces, target)
   prove every way: List<Int> {
-    if is_way(pieces, way, target) { rest(way, levels.reversed(), 0) == target }
-  } by {
-    prove every at in 0..pieces.size { pieces[at].cents <= target or way[at] == 0 } by {
-      dear_piece_is_unused(pieces, way, target, at)
+    if is_affordable(way, pieces, target) {
+      rest(way, levels.reversed(), 0) == cents_in(way, pieces)
     }
-
-    prove affordable.sum(at => (way.get(at) else 0) * (pieces.get(at)?.cents else 0)) == target
-    prove by_price.sum(at => (way.get(at) else 0) * (pieces.get(at)?.cents else 0)) == target
-    prove levels.sum(level => count_at(way, level) * level.piece.cents) == target
+  } by {
+    prove affordable.sum(at => (way.get(at) else 0) * (pieces.get(at)?.cents else 0))
+      == cents_in(way, pieces)
+    prove by_price.sum(at => (way.get(at) else 0) * (pieces.get(at)?.cents else 0))
+      == cents_in(way, pieces)
+    prove levels.sum(level => count_at(way, level) * level.piece.cents) == cents_in(way, pieces)
     rest_is_a_sum(way, levels.reversed(), 0)
   }
 
@@ -170,7 +187,10 @@ fn levels_of(pieces: [Piece], target: Int) -> List<Level> {
 fn first_choice(levels: [Level], depth: Int, left: Int, sums: Int) -> Choice? {
   proved require have_bounds(levels) and depth >= 0
   claim if result is some(choice) {
-    depth < levels.size and choice.left == left and choice.sums_before == sums
+    depth < levels.size
+      and choice.left == left
+      and choice.sums_before == sums
+      and 0 <= choice.lowest < choice.count <= levels[depth].piece.count + 1
   }
 
   claim every way: List<Int> {

@@ -1,4 +1,4 @@
-// Why the search misses no way. Each fact is about any one way to reach the target.
+// Why the search finds each way once, and nothing else.
 part of search
 
 spec fn count_at(way: [Int], level: Level) -> Int { way.get(level.position) else 0 }
@@ -19,7 +19,9 @@ spec fn fits(way: [Int], levels: [Level]) -> Bool {
 // Each piece that isn't too dear has one level.
 spec fn are_levels_of(levels: [Level], pieces: [Piece], target: Int) -> Bool {
   levels.all_distinct(level => level.position)
-    and (every level in levels { pieces.get(level.position) == level.piece })
+    and (every level in levels {
+      pieces.get(level.position) == level.piece and level.piece.cents <= target
+    })
     and every at, piece in pieces {
       piece.cents > target or any level in levels { level.position == at }
     }
@@ -124,9 +126,53 @@ proof fn rest_is_a_sum(way: [Int], levels: [Level], depth: Int) {
   if depth < levels.size { rest_is_a_sum(way, levels, depth + 1) }
 }
 
-proof fn dear_piece_is_unused(pieces: [Piece], way: [Int], target: Int, at: Int) {
-  require is_way(pieces, way, target) and 0 <= at < pieces.size
-  claim pieces[at].cents <= target or way[at] == 0
+spec fn is_affordable(way: [Int], pieces: [Piece], target: Int) -> Bool {
+  way.size == pieces.size and every at, piece in pieces { piece.cents <= target or way[at] == 0 }
+}
 
-  prove way[at] * pieces[at].cents <= target
+proof fn way_is_affordable(way: [Int], pieces: [Piece], target: Int) {
+  require is_way(pieces, way, target)
+  claim is_affordable(way, pieces, target)
+
+  prove every at, piece in pieces { way[at] * piece.cents <= target }
+}
+
+// Only the last choice may be yet to try its first count.
+spec fn are_in_range(path: [Choice], levels: [Level]) -> Bool {
+  path.size <= levels.size and every depth, choice in path {
+    0
+      <= choice.lowest
+      <= choice.count
+      <= levels[depth].piece.count + if depth + 1 == path.size { 1 } else { 0 }
+  }
+}
+
+// The counts of a path that leaves nothing come to what each of its choices had left.
+proof fn makes_up_the_rest(way: [Int], path: [Choice], levels: [Level], sums: Int, depth: Int) {
+  require is_chain(path, levels, sums) and 0 <= depth < path.size
+  require path[path.size - 1].left == path[path.size - 1].count * levels[path.size - 1].piece.cents
+  require every at, level in levels {
+    count_at(way, level) == if at < path.size { path[at].count } else { 0 }
+  }
+
+  claim rest(way, levels, depth) == path[depth].left
+  decreases path.size - depth
+
+  if depth + 1 < path.size {
+    makes_up_the_rest(way, path, levels, sums, depth + 1)
+  } else {
+    rest_is_a_sum(way, levels, path.size)
+  }
+}
+
+// The search has gone past the way, so it won't find it again.
+spec fn is_behind(way: [Int], path: [Choice], levels: [Level]) -> Bool {
+  any depth in 0..path.size { is_behind_at(depth, way, path, levels) }
+}
+
+spec fn is_behind_at(depth: Int, way: [Int], path: [Choice], levels: [Level]) -> Bool {
+  0 <= depth < path.size <= levels.size
+    and (every above in 0..depth { path[above].count == count_at(way, levels[above]) })
+    and count_at(way, levels[depth])
+      >= path[depth].count + if depth + 1 == path.size { 0 } else { 1 }
 }
