@@ -10,6 +10,7 @@ SPEC.md names no formats and no tax regime. These were decided here, and the tax
 5. **What about delivery that was kept back for goods that are then cancelled?** It has no shipment, so it gets no sale. It stays listed as `not_shipped` unless it's refunded.
 6. **Are there currencies without cents?** Assumed not: every amount is divided and rounded to two decimals.
 7. **Can the price of unshipped goods change after some were cancelled?** Assumed not, until that refund is documented. Unshipped goods are known only at the export's price, so the refund would lose its real explanation, and could be credited to sold goods that cost the same.
+8. **Does a loose note belong to the next refund or exchange?** Assumed yes. If a shop notes one return and then first refunds another that has no note, that refund can be credited to the noted goods. A note that names its refund avoids this.
 
 ## Rules that must always hold
 1. On each order, sales minus credits plus unresolved amounts equal the money kept, to the cent.
@@ -39,7 +40,7 @@ SPEC.md names no formats and no tax regime. These were decided here, and the tax
 
 **Return notes**
 - If a note names its refund, its `items` are exactly the sold goods refunded (`[]` for none), apart from any that may have been sold free, and `delivery_of` exactly the deliveries. Its text allows only the goods that it names, and needs at least one.
-- A loose note, which names no refund, limits the sold goods of refunds on or after its date, until its goods are credited. It decides nothing if it may have had its refund already, or may be for free goods.
+- A loose note, which names no refund, limits the sold goods of refunds on or after its date, until its goods are credited. It decides nothing if it may have had its refund already, may belong to another refund of the same day, or may be for free goods.
 - Once a line is credited from like units in several sales, a loose note's `shipment` for it is ignored. If a refund's own note or an exchange names a shipment whose units were used up that way, it's listed until the shipment is left out.
 - A text names nothing if it has a word such as "not", "kept" or "except". Those words and plurals are English only. A SKU under three characters isn't looked for.
 - If the notes rule out all that the prices allow, the refund has no explanation.

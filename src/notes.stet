@@ -89,7 +89,10 @@ fn Notes.loose_goods(self, order: Order, refund: Refund, ledger: Ledger) -> Good
 
   settled = ledger.settled()
   in_doubt = order.refunds.filter(other => {
-    other.date < refund.date and other.amount > 0 and not settled.has(:refund(other.id))
+    other.id != refund.id
+      and other.date <= refund.date
+      and other.amount > 0
+      and not settled.has(:refund(other.id))
   })
 
   unclaimed = loose.filter(each => in_doubt.all(other => other.date < each.note.date))
@@ -161,7 +164,7 @@ fn Record.surely_waiting(self, notes: [ReadNote]) -> Bool {
   })
 }
 
-// Here a note is only used up by a credit that came between it and the refund.
+// Here a note is only used up by a credit that came between it and the refund's day.
 fn Record.maybe_waiting(self, notes: [ReadNote], until: Date) -> Map<Subject, Int> {
   var waiting = Map<Subject, Int>()
   for subject, total in totals(items_of(notes)) {
@@ -169,14 +172,14 @@ fn Record.maybe_waiting(self, notes: [ReadNote], until: Date) -> Map<Subject, In
     for start in notes.filter(each => units_noted(each, subject) > 0).map(each => each.note.date) {
       noted = total
         - notes.sum(each => if each.note.date < start { units_noted(each, subject) } else { 0 })
-      left = noted - @units_credited(subject, date => start <= date <= until)
+      left = noted - @units_credited(subject, date => start <= date < until)
       if left > (waiting.get(subject) else 0) { waiting[subject] = left }
     }
   }
 
   for each in notes {
     for line in each.named {
-      if @units_credited(whole_line(line), date => each.note.date <= date <= until) > 0 { continue }
+      if @units_credited(whole_line(line), date => each.note.date <= date < until) > 0 { continue }
       waiting.retain((subject, _) => subject.line != line)
       waiting[whole_line(line)] = unlimited
     }

@@ -152,3 +152,19 @@ test "a loose note that may be for free goods doesn't decide a later refund" {
   refund(edit order, 9, 12)
   expect credits_of(converted(order, ledger)).is_empty()
 }
+
+test "a loose note doesn't decide a refund while another of that day may be its own" {
+  var order = tied_prices()
+  order.return_notes.push(Note { date: day(9), items: [one("cup"), one("book")] })
+  refund(edit order, 9, 12)
+  refund(edit order, 9, 19)
+  expect credits_of(converted(order)).is_empty()
+}
+
+test "an exchange on a refund's own day doesn't use up that refund's note" {
+  var order = tied_prices()
+  exchange(edit order, 9, "mug", line("jug", 1, 50))
+  order.return_notes.push(Note { date: day(9), items: [one("mug"), one("cup")] })
+  refund(edit order, 9, 24)
+  expect credits_of(converted(order)).last() == "R1 A-S1 DE: 1 mug 12.00 at 19, 1 cup 12.00 at 19"
+}

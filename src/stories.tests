@@ -86,6 +86,15 @@ test "a credit is for the goods and destination that its refund was for" (
   for source in books.credited.map(row => row.source) + books.repaid.map(each => each.refund) {
     expect labels(books.credited, source) == story.truth[source].sorted()
   }
+
+  // What's listed as not shipped is what's to come, with any cancelled goods that are in doubt.
+  to_come = story.to_ship.sum(((line, _)) => story.price_of(line))
+  in_doubt = story.cancelled.map((refund, line) => {
+    if books.reason_for(refund) is none { 0 } else { story.price_of(line) }
+  })
+
+  kept_back = delivery - books.delivery_documented()
+  expect books.total_listed("not_shipped") == to_come + in_doubt.sum() + kept_back
 }
 
 test "running daily divides delivery as running once does" (delivery: Cents, picks: List<Pick>) {

@@ -45,6 +45,7 @@ pub type Step =
   | overwrite_address(Place)
   | overwrite_price(Pick, Price)
   | goodwill(Cents)
+  | set_clock_stopped(Bool)  // so that several things happen on one day
   | run
 
 pub fn Step.has_loose_note(self) -> Bool {
@@ -60,6 +61,8 @@ pub data Unit { line: Text, shipment: Text, cents: Int, country: Text, percent: 
 pub data Story {
   order: Order,
   today: Date,
+  is_clock_stopped: Bool = false,
+  steps: Int = 0,
   country: Text = "DE",
   to_ship: List<(Text, Product)>,
   held: List<Unit> = [],
@@ -116,7 +119,7 @@ fn draw<T: Copy + Owned>(edit from: List<T>, first: Pick, second: Pick? = none) 
   drawn
 }
 
-fn Story.price_of(self, id: Str) -> Int {
+pub fn Story.price_of(self, id: Str) -> Int {
   (@order.lines.first_where(line => line.id == id)
     else panic("no line is removed")).unit_price.units
 }
@@ -129,11 +132,11 @@ fn Story.ship(edit self, units: [(Text, Product)], is_one_item: Bool = false) {
     units.map(((line, _)) => Item { line, quantity: 1 })
   }
 
-  @order.shipments.push(Shipment { id: "P{@today}", date: @today, items })
+  @order.shipments.push(Shipment { id: "P{@steps}", date: @today, items })
   for (line, product) in units {
     percent = percent_for(product, @country, @today)
-    unit = Unit { line, shipment: "P{@today}", cents: @price_of(line), country: @country, percent }
-    @truth.get_or_insert("P{@today}", []).push(unit.label())
+    unit = Unit { line, shipment: "P{@steps}", cents: @price_of(line), country: @country, percent }
+    @truth.get_or_insert("P{@steps}", []).push(unit.label())
     @held.push(unit)
   }
 }
@@ -147,20 +150,20 @@ fn Story.ship_line(edit self, pick: Pick) {
 }
 
 fn Story.refund(edit self, cents: Int, units: [Unit]) {
-  @order.refunds.push(Refund { id: "{@today}", date: @today, amount: Money.units(cents) })
-  @truth["{@today}"] = units.filter(unit => unit.cents > 0).map(unit => unit.label())
+  @order.refunds.push(Refund { id: "R{@steps}", date: @today, amount: Money.units(cents) })
+  @truth["R{@steps}"] = units.filter(unit => unit.cents > 0).map(unit => unit.label())
 }
 
 // `delivery` has the rows of one sale's delivery, if that's refunded too.
 fn Story.give_back(edit self, units: [Unit], noting: Noting, delivery: [Row] = []) {
   if units.is_empty() and delivery.is_empty() { return }
   @refund(units.sum(unit => unit.cents) + delivery.sum(row => row.gross), units)
-  @truth.get_or_insert("{@today}", []).append(delivery.map(row => row.label()))
+  @truth.get_or_insert("R{@steps}", []).append(delivery.map(row => row.label()))
   match noting {
     :no_note => {}
     :loose(detail) => @order.return_notes.push(note_of(@today, units, detail))
     :tied(detail) => {
-      var note = Note { ..note_of(@today, units, detail), refund: "{@today}" }
+      var note = Note { ..note_of(@today, units, detail), refund: "R{@steps}" }
       if detail is not :text {
         note.delivery_of = delivery.first_items(1).map(row => row.source)
       }
@@ -194,14 +197,14 @@ fn Story.exchange(edit self, unit: Unit, product: Product, names_shipment: Bool)
   @order.lines.push(Line { ..line_of(id, product, 1), is_replacement: true })
   @to_ship.push((id, product))
   returned = unit.returned(names_shipment)
-  @order.exchanges.push(Exchange { id: "X{@today}", date: @today, returned: [returned] })
-  @truth["X{@today}"] = [unit.label()]
+  @order.exchanges.push(Exchange { id: "X{@steps}", date: @today, returned: [returned] })
+  @truth["X{@steps}"] = [unit.label()]
   @charge(product.cents - unit.cents)
 }
 
 fn Story.cancel(edit self, line: Str) {
   @charge(-@price_of(line))
-  @cancelled["{@today}"] = line
+  @cancelled["R{@steps}"] = line
 }
 
 // What's overwritten before any run has seen it is lost, so these two let a run see the shipments.
@@ -230,7 +233,13 @@ fn Story.charge(edit self, extra: Int) {
 }
 
 pub fn Story.play(edit self, step: Step) {
-  @today = @today.plus_days(1) else panic("a story is short")
+  @steps += 1
+
+  // A new address would apply to a shipment made earlier that day.
+  if not @is_clock_stopped or step is :move_to(_) {
+    @today = @today.plus_days(1) else panic("a story is short")
+  }
+
   match step {
     :ship(first, second) => @ship(draw(edit @to_ship, first, second))
     :ship_line(pick) => @ship_line(pick)
@@ -248,6 +257,7 @@ pub fn Story.play(edit self, step: Step) {
     :overwrite_address(place) => @overwrite_address(place)
     :overwrite_price(pick, price) => @overwrite_price(pick % @order.lines.size, price.cents)
     :goodwill(cents) => @refund(cents, [])
+    :set_clock_stopped(is_stopped) => @is_clock_stopped = is_stopped
     :run => @run()
   }
 }
