@@ -25,6 +25,7 @@ test "an exchange has to name goods that the order has, once each" {
     ([Returned { ..mug, quantity: 3 }], "returns more of line mug than was ordered"),
     ([Returned { ..mug, shipment: "P9" }], "names shipment P9, which doesn't have line mug"),
     ([mug, Returned { ..mug, shipment: "P1" }], "names line mug twice"),
+    ([Returned { ..mug, shipment: "P1" }, mug], "names line mug twice"),
   ]
 
   for (returned, reason) in cases {

@@ -52,3 +52,11 @@ test "all of a line can come back from two destinations, but only once both were
   order.exchanges[0].date = shop.day(3)
   expect credits_of(converted(order)).is_empty()
 }
+
+test "of two exchanges for the same goods, the earlier one is credited" {
+  var order = paid_order([line("mug", 1, 12)])
+  ship(edit order, 2, [("mug", 1)])
+  exchange(edit order, 9, "mug", line("cup", 1, 12))
+  exchange(edit order, 5, "mug", line("jug", 1, 12))
+  expect credits_of(converted(order)) == ["X2 A-S1 DE: 1 mug 12.00 at 19"]
+}

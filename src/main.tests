@@ -113,6 +113,58 @@ test "books that were altered are refused, and left as they are" with scenarios 
   })
 }
 
+test "a damaged journal is refused, even when it's the only file" with scenarios {
+  with_tool(() => {
+    write_file("journal.jsonl", `{"type":"sale"`)
+    expect run_command("orders.json --rates rates.csv --books .")
+      == refusal(3, "journal.jsonl is damaged at line 1: it's cut short")
+    expect read_file("documents.jsonl") is none
+  })
+}
+
+test "an exchange in doubt, an underpayment and a held order are each listed" with scenarios {
+  with_tool(() => {
+    write_file(
+      "odd.json",
+      example.utf8_lossy()
+        .replace(`"date": "2026-03-09", "returned"`, `"date": "2026-03-01", "returned"`)
+        .replace(`"amount": 54.00`, `"amount": 53.00`)
+        .replace(`"id": "R2"`, `"id": "R1"`),
+    )
+    _ = run_command("odd.json --rates rates.csv --books books")
+    expect text_of("books/unresolved.csv").replace(`"`, "").lines()[1..] == [
+      "1001,order,,,EUR,-1.00,payment_difference,the customer has paid less than the order comes to",
+      "1002,exchange,X1,2026-03-01,EUR,-90.00,no_explanation,"
+        + "1 of line 1 came back, but 0 can be credited",
+      "1003,order,,,EUR,19.00,order_held,refund R1 appears twice",
+    ]
+  })
+}
+
+test "one unresolved amount is enough to exit with 1" with scenarios {
+  with_tool(() => {
+    write_file("one.json", example.utf8_lossy().replace("5.00", "0"))
+    expect run_command("one.json --rates rates.csv --books books")
+      == CommandResult { exit_code: 1, stdout: "5 new sales, 2 new credits, 1 unresolved amount\n" }
+  })
+}
+
+test "the documents file has each of the journal's sales and credits once" with scenarios {
+  with_tool(() => {
+    for command in [first_run, later_run, first_run, later_run] {
+      _ = run_command(command)
+      documents = text_of("books/documents.jsonl").lines()
+      expect documents == text_of("books/journal.jsonl").lines().filter(line => {
+        line.starts_with(`{"type":"sale"`) or line.starts_with(`{"type":"credit"`)
+      })
+
+      expect documents.size == Set.of(documents).size
+    }
+
+    expect text_of("books/documents.jsonl").lines().size == 8
+  })
+}
+
 test "a lost journal doesn't lead to the documents being issued again" with scenarios {
   with_tool(() => {
     _ = run_command(first_run)

@@ -168,3 +168,31 @@ test "an exchange on a refund's own day doesn't use up that refund's note" {
   refund(edit order, 9, 24)
   expect credits_of(converted(order)).last() == "R1 A-S1 DE: 1 mug 12.00 at 19, 1 cup 12.00 at 19"
 }
+
+test "a loose note's shipment still counts after a credit that left no doubt of its sale" {
+  var order = paid_order([line("mug", 3, 12)])
+  ship(edit order, 2, [("mug", 2)])
+  refund(edit order, 2, 12)
+  move_to(edit order, 3, "FR")
+  ship(edit order, 4, [("mug", 1)])
+  refund(edit order, 9, 12)
+  order.return_notes.push(Note { date: day(8), items: [Returned { ..one("mug"), shipment: "P2" }] })
+  expect credits_of(converted(order)).last() == "R2 A-S2 FR: 1 mug 12.00 at 20"
+}
+
+test "a loose note for goods that hadn't been sold yet doesn't limit a refund" {
+  var order = paid_order([line("mug", 1, 12), line("book", 1, 7)])
+  ship(edit order, 2, [("book", 1)])
+  order.return_notes.push(Note { date: day(3), text: "mug" })
+  refund(edit order, 4, 7)
+  ship(edit order, 5, [("mug", 1)])
+  expect credits_of(converted(order)) == ["R1 A-S1 DE: 1 book 7.00 at 7"]
+}
+
+test "two notes may name the same delivery" {
+  var order = paid_order([line("mug", 1, 5)], 5)
+  ship(edit order, 2, [("mug", 1)])
+  refund(edit order, 9, 5)
+  order.return_notes = List.filled(2, Note { date: day(9), refund: "R1", delivery_of: ["P1"] })
+  expect credits_of(converted(order)) == ["R1 A-S1 DE: 1 Delivery 5.00 at 19"]
+}

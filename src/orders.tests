@@ -31,3 +31,8 @@ test "an order can't appear twice" {
   order = `{"id":"7","currency":"EUR","payments":[]}`
   expect parse(`{"orders":[` + "{order},{order}]}") fails RepeatedOrder { id: "7" }
 }
+
+test "a note can't name a delivery without naming its refund" {
+  note = `{"date":"2026-03-01","delivery_of":["P1"]}`
+  expect parse_one(`"payments":[],"return_notes":[` + note + "]") fails json.Error { .. }
+}

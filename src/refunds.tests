@@ -100,3 +100,36 @@ test "one explanation from an unfinished search is still a doubt" {
   expect only_way(found) is none
   expect doubt_about(found, all, Ledger.new()).reason == :too_many_combinations
 }
+
+test "a sale's delivery can be refunded from the day of the sale" {
+  var order = shipped_order()
+  refund(edit order, 2, 4.30)
+  expect credits_of(converted(order)) == ["R1 A-S1 DE: 1 Delivery 3.60 at 19, 1 Delivery 0.70 at 7"]
+  order.refunds[0].date = shop.day(1)
+  expect doubts_of(order) == ["R1 no_explanation: "]
+}
+
+test "two cities in one country are two destinations" {
+  var order = paid_order([line("mug", 2, 12)])
+  ship(edit order, 2, [("mug", 1)])
+  ship(edit order, 3, [("mug", 1)])
+  order.shipments[1].address = orders.Address { country: "DE", city: "Bonn" }
+  refund(edit order, 4, 12)
+  expect doubts_of(order)[0].starts_with("R1 several_explanations")
+}
+
+test "unshipped goods aren't paid back twice" {
+  var order = paid_order([line("mug", 2, 12)])
+  refund(edit order, 2, 24)
+  refund(edit order, 3, 12)
+  expect doubts_of(order) == ["R2 no_explanation: "]
+}
+
+test "the latest sale is credited first, even if an earlier shipment was exported after it" {
+  var order = paid_order([line("mug", 2, 12)])
+  ship(edit order, 5, [("mug", 1)])
+  ledger = converted(order)
+  ship(edit order, 2, [("mug", 1)])
+  refund(edit order, 6, 12)
+  expect credits_of(converted(order, ledger)) == ["R1 A-S1 DE: 1 mug 12.00 at 19"]
+}

@@ -23,6 +23,16 @@ test "each shipment is a sale, with the address and the rates of its own day" {
   ]
 }
 
+test "address changes count by date, and on one day by their place in the list" {
+  var order = paid_order([line("mug", 2, 12)])
+  ship(edit order, 3, [("mug", 1)])
+  ship(edit order, 6, [("mug", 1)])
+  move_to(edit order, 5, "FR")
+  move_to(edit order, 5, "DE")
+  move_to(edit order, 2, "FR")
+  expect converted(order).accounts.map(each => each.sale.destination.country) == ["FR", "DE"]
+}
+
 test "a shipment's own address comes before the order's" {
   var order = paid_order([line("mug", 1, 12)])
   ship(edit order, 2, [("mug", 1)])

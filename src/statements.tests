@@ -1,8 +1,8 @@
 import ./convert
 import ./shop { exchange, line, move_to, paid_order, refund, ship }
 
-fn figures(order: Order) -> Text {
-  statement = convert.convert(order, shop.tax_rates(), Ledger.new()).statement
+fn figures(order: Order, ledger: Ledger = Ledger.new()) -> Text {
+  statement = convert.convert(order, shop.tax_rates(), ledger).statement
   unresolved = statement.unresolved.map(each => " + {each.amount} {each.reason.name}").join("")
   "{statement.sales} - {statement.credits}{unresolved} = {statement.kept}"
 }
@@ -36,4 +36,19 @@ test "an order that's held gets no document, even for a good shipment" {
   move_to(edit order, 3, "IT")
   ship(edit order, 4, [("mug", 1)])
   expect figures(order) == "0.00 - 0.00 + 24.00 order_held = 24.00"
+}
+
+test "an exchange of goods that are on no sale is listed at the order's price" {
+  var order = paid_order([line("mug", 2, 12)])
+  exchange(edit order, 5, "mug", line("cup", 1, 24))
+  order.exchanges[0].returned[0].quantity = 2
+  expect figures(order) == "0.00 - 0.00 + -24.00 no_explanation + 48.00 not_shipped = 24.00"
+}
+
+test "goods that were paid back and then shipped after all are listed as underpaid" {
+  var order = paid_order([line("mug", 1, 12)])
+  refund(edit order, 2, 12)
+  ledger = shop.converted(order)
+  ship(edit order, 3, [("mug", 1)])
+  expect figures(order, ledger) == "12.00 - 0.00 + -12.00 payment_difference = 0.00"
 }
