@@ -160,9 +160,7 @@ fn lines_of(entries: [Entry]) -> Text {
   claim has_lines_for(result.bytes, entries)
 
   var text = ""
-  for done, entry in entries {
-    invariant has_lines_for(text.bytes, entries[..done])
-
+  for entry in entries {
     line = json.encode(entry)
     proof one_more_line(text.bytes, line.bytes)
     text.add(line)
@@ -179,9 +177,5 @@ proof fn one_more_line(text: [u8], line: [u8]) {
   spec lines = text.parts('\n')
   claim (text + line + ['\n']).parts('\n') == lines[..lines.size - 1] + [line, []]
 
-  parts_join(line, '\n', [])
-  if not text.is_empty() {
-    parts_join(text[..text.size - 1], '\n', [])
-    parts_join(text[..text.size - 1], '\n', line + ['\n'])
-  }
+  if not text.is_empty() { parts_join(text[..text.size - 1], '\n', []) }
 }

@@ -64,10 +64,7 @@ pub fn update(order: Order, rates: Rates, take ledger: Ledger) -> Updated {
 
   // What one refund takes can leave another with a single explanation, so this goes round until a
   // pass settles nothing.
-  spec with_sales = ledger
   loop {
-    invariant ledger.extends(with_sales) and history.agrees(order, ledger)
-
     settled_before = ledger.settled().size
     doubts = settle_each(order, notes, edit ledger)
     if doubts.is_empty() or ledger.settled().size == settled_before {

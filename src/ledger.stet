@@ -165,7 +165,6 @@ pub fn Ledger.credit(edit self, date: Date, cause: Cause, units: [Units]) {
 
   // allow(slow-guard): checking that the units are there costs no more than crediting them.
   for at, by_line in counts {
-    invariant @only_adds(cause, old self)
     invariant @cents_for(cause)
         + _rest.entry_list().sum(entry => (old self).worth_in(entry.key, entry.value))
       == (old self).cents_for(cause) + (old self).worth(units)

@@ -36,10 +36,7 @@ proof fn credits_add_up(credits: [Credit], causes: [Cause]) {
     0
   })) == credits.sum(credit => credit.lines.sum(line => line.gross.units))
 
-  if credits.last() is some(last) {
-    credits_add_up(credits[..credits.size - 1], causes)
-    counts_once(causes, last.cause, last.lines.sum(line => line.gross.units))
-  }
+  if credits.last() is some(last) { credits_add_up(credits[..credits.size - 1], causes) }
 }
 
 proof fn repayments_add_up(repayments: [Repayment], causes: [Cause]) {
@@ -53,12 +50,5 @@ proof fn repayments_add_up(repayments: [Repayment], causes: [Cause]) {
 
   if repayments.last() is some(last) {
     repayments_add_up(repayments[..repayments.size - 1], causes)
-    counts_once(causes, :refund(last.refund), last.amount.units)
   }
-}
-
-proof fn counts_once(causes: [Cause], wanted: Cause, cents: Int) {
-  require causes.all_distinct(cause => cause)
-  claim causes.sum(cause => if wanted == cause { cents } else { 0 })
-    == if causes.has(wanted) { cents } else { 0 }
 }

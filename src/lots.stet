@@ -33,8 +33,6 @@ pub fn on(date: Date, ledger: Ledger, is_apart: fn(Str) -> Bool) -> List<Lot> {
     sale = account.sale
     if sale.date > date { continue }
     for line_at, line in sale.lines {
-      invariant every lot, units in sources { are_priced(units, lot.unit_price, ledger) }
-
       goods = line.goods else continue
       count = account.units_left[line_at]
       if count == 0 { continue }

@@ -58,14 +58,11 @@ pub fn issue(order: Order, rates: Rates, edit ledger: Ledger) {
   parcels = parcels_of(order, shipments)
   shares = delivery_shares(order, ledger, parcels)
   for at, shipment in shipments {
-    invariant ledger.extends(old ledger)
-      and every cause: Cause { ledger.is_same_for(cause, old ledger) }
     invariant ledger.accounts.size == (old ledger).accounts.size + at
     invariant every done in 0..at {
       is_sale_of(ledger.accounts[(old ledger).accounts.size + done].sale, shipments[done], order)
     }
 
-    invariant every later in at..shipments.size { not ledger.has_sale_for(shipments[later].id) }
     invariant ledger.delivery_cents() == (old ledger).delivery_cents() + shares[..at].sum().units
 
     destination = destination_of(order, shipment)

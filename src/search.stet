@@ -205,7 +205,6 @@ fn first_choice(levels: [Level], depth: Int, left: Int, sums: Int) -> Choice? {
     }
   } by {
     rest_is_within_bounds(way, levels, depth)
-    rest_is_within_bounds(way, levels, depth + 1)
   }
 
   level = try levels.get(depth)

@@ -133,8 +133,6 @@ spec fn is_affordable(way: [Int], pieces: [Piece], target: Int) -> Bool {
 proof fn way_is_affordable(way: [Int], pieces: [Piece], target: Int) {
   require is_way(pieces, way, target)
   claim is_affordable(way, pieces, target)
-
-  prove every at, piece in pieces { way[at] * piece.cents <= target }
 }
 
 // Only the last choice may be yet to try its first count.

@@ -156,7 +156,6 @@ fn explained_amounts(order: Order, ledger: Ledger, doubts: Map<Cause, Doubt>) ->
 
   var amounts = List<Unresolved>()
   for at, exchange in order.exchanges {
-    invariant every each in amounts { has_its_amount(each, order) }
     invariant every cause: Cause {
       times_listed(amounts, cause)
         == if doubts.has(cause)

@@ -67,10 +67,6 @@ pub fn overpaid(order: Order, ledger: Ledger) -> Money {
   settled = ledger.settled()
   exchanged =
     order.exchanges.sum(each => settled.get(:exchange(each.id)) else value_of(each, order, ledger))
-  prove every each in order.exchanges {
-    (settled.get(:exchange(each.id)) else value_of(each, order, ledger)).units
-      == exchanged_cents(each, order, ledger)
-  }
 
   prove exchanged.units == order.exchanges.sum(each => exchanged_cents(each, order, ledger))
   repaid = ledger.repayments.sum(repayment => repayment.amount)
