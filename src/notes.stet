@@ -4,7 +4,6 @@ import ./candidates { Candidate }
 import ./ledger { Ledger }
 import ./lots
 import ./orders { Id, Note, Order, Refund, Returned }
-import ./unsold
 import ./wording
 
 // A note, with the lines that its text names. The text is only read if it has no list of items.
@@ -53,13 +52,34 @@ pub fn Notes.clues(self, order: Order, refund: Refund, ledger: Ledger) -> Clues 
   Clues { goods, delivery_of }
 }
 
-// A refund covers just these items, apart from any that may have been sold free.
+// A refund covers just these items, apart from any that may have been free. The order's price only
+// counts for a line that was never sold at a price, since it may have been overwritten.
 fn listed_goods(items: [Returned], order: Order, ledger: Ledger) -> Goods {
-  most = totals(items.filter(item => unsold.price_of(item, order, ledger) > 0))
+  var gifts = Set.of(order.lines.filter(line => line.unit_price == 0).map(line => line.id))
+  var sold_free = List<Returned>()
+  for account in ledger.accounts {
+    for line in account.sale.lines {
+      id = (line.goods else continue).line
+      if line.unit_price > 0 {
+        _ = gifts.swap_remove(id)
+      } else {
+        sold_free.push(Returned {
+          line: id,
+          quantity: line.quantity,
+          shipment: account.sale.shipment,
+        })
+      }
+    }
+  }
+
+  most = totals(items.filter(item => not gifts.has(item.line)))
   var least = copy most
-  for subject, count in most {
-    free = ledger.lines_sold(subject.line, subject.shipment).filter(line => line.unit_price == 0)
-    least[subject] = count - free.sum(line => line.quantity)
+  for item in sold_free {
+    for shipment in [none, item.shipment] {
+      if edit least.get(Subject { line: item.line, shipment }) is some(count) {
+        count -= item.quantity
+      }
+    }
   }
 
   :between(least, most)

@@ -196,3 +196,11 @@ test "two notes may name the same delivery" {
   order.return_notes = List.filled(2, Note { date: day(9), refund: "R1", delivery_of: ["P1"] })
   expect credits_of(converted(order)) == ["R1 A-S1 DE: 1 Delivery 5.00 at 19"]
 }
+
+test "a note may list a gift that was never shipped" {
+  var order = tied_prices()
+  order.lines.push(line("gift", 1, 0))
+  refund(edit order, 9, 12)
+  order.return_notes.push(Note { date: day(9), refund: "R1", items: [one("cup"), one("gift")] })
+  expect credits_of(converted(order)) == ["R1 A-S1 DE: 1 cup 12.00 at 19"]
+}

@@ -90,7 +90,7 @@ pub fn value_of(exchange: Exchange, order: Order, ledger: Ledger) -> Money {
 // Returns what the goods were sold for, since the order's price may have been overwritten. Of
 // several prices it takes the highest, as a lower one could hide the overpayment that a refund is
 // for. Goods that are on no sale have the order's price.
-pub fn price_of(item: Returned, order: Order, ledger: Ledger) -> Money {
+fn price_of(item: Returned, order: Order, ledger: Ledger) -> Money {
   prices = ledger.lines_sold(item.line, item.shipment).map(line => line.unit_price)
   if prices.max() is some(highest) { return highest }
   line = order.lines.first_where(each => each.id == item.line) else panic("the order was checked")
