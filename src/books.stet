@@ -126,6 +126,7 @@ spec fn times_in_account(account: Account, entry: Entry) -> Int {
   }
 }
 
+// Returns each sale and credit that's new, once, with a sale before its credits.
 fn documents_since(before: Ledger, after: Ledger) -> List<Entry> {
   proved require after.extends(before)
   claim every entry: Entry {

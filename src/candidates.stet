@@ -38,6 +38,7 @@ spec fn Candidate.is_priced_in(self, ledger: Ledger) -> Bool {
   }
 }
 
+// Whether a refund may cover it, at the price that it shows.
 pub spec fn Candidate.is_payable(self, ledger: Ledger) -> Bool {
   @unit_price > 0 and @is_priced_in(ledger)
 }

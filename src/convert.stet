@@ -84,6 +84,8 @@ fn settle_each(order: Order, notes: Notes, edit ledger: Ledger) -> Map<Cause, Do
   by_date = order.exchanges.sorted_by(each => each.date)
   prove by_date.all_distinct(each => each.id)
   for at, exchange in by_date {
+    // In both loops, one that has had its turn is documented or in doubt, and the rest are as
+    // before.
     invariant ledger.extends(old ledger) and ledger.accounts.size == (old ledger).accounts.size
     invariant every other: Cause {
       if other is :exchange(id) and any done in 0..at { by_date[done].id == id } {

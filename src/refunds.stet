@@ -50,6 +50,9 @@ pub fn settle(order: Order, refund: Refund, return_notes: Notes, edit ledger: Le
   clues = return_notes.clues(order, refund, ledger)
   (all, found) = explain(order, refund, clues, ledger)
   if only_way(found) is some(counts) {
+    // This and the step below name the explanations that the last claim asks for.
+    prove every other: List<Int> { explains(other, offered, refund, said) == (other == counts) }
+    prove has_one_explanation(offered, refund, said)
     candidates.document(order, refund, all, counts, edit ledger)
     return none
   }

@@ -54,6 +54,7 @@ pub fn find(pieces: [Piece], target: Positive, limits: Limits, allows: fn([Int])
   if first_choice(levels, 0, target, sums) is some(choice) { path.push(choice) }
 
   while path.size > 0 {
+    // The ways that were found are behind the search, and all the others are still ahead of it.
     invariant is_chain(path, levels, sums) and are_in_range(path, levels)
     invariant path.is_empty()
       or (path[0].left == target and every way in ways { is_behind(way, path, levels) })
@@ -87,6 +88,8 @@ pub fn find(pieces: [Piece], target: Positive, limits: Limits, allows: fn([Int])
     path[depth].count -= 1
     left = path[depth].left - path[depth].count * levels[depth].piece.cents
     spec tried = path
+
+    // Trying this count passes no way, and leaves those that were found strictly behind.
     prove every way: List<Int> {
       if is_ahead(way, untried, levels) {
         is_ahead(way, path, levels) or is_reached(way, path, levels, left)
