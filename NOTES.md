@@ -7,7 +7,7 @@ SPEC.md names no formats and no tax regime. These were decided here, and the tax
 2. **Which day sets a sale's destination and rate?** The day of its shipment.
 3. **What is a goodwill or part refund?** It matches no whole units, so it's listed, and never credited. But one that happens to equal a price can't be told from a return, and is credited unless a note rules that out.
 4. **Is delivery taxed like the goods it carried?** Assumed yes.
-5. **What about delivery that was kept back for goods that are then cancelled?** It has no shipment, so it gets no sale. It stays listed as `not_shipped` unless it's refunded.
+5. **What about delivery that was kept back for goods that are then cancelled?** It has no shipment, so it gets no sale. It stays listed as `not_shipped` unless it's refunded, or a later shipment takes it. Sales are issued before refunds are looked at, so such a shipment takes it even if the same export refunds it, and that refund then loses its real explanation.
 6. **Are there currencies without cents?** Assumed not: every amount is divided and rounded to two decimals.
 7. **Can the price of unshipped goods change after some were cancelled?** Assumed not, until that refund is documented. Unshipped goods are known only at the export's price, so the refund would lose its real explanation, and could be credited to sold goods that cost the same.
 8. **Does a loose note belong to the next refund or exchange?** Assumed yes. If a shop notes one return and then first refunds another that has no note, that refund can be credited to the noted goods. A note that names its refund avoids this.
@@ -48,5 +48,5 @@ SPEC.md names no formats and no tax regime. These were decided here, and the tax
 
 **Refusals**
 - An order is held if it repeats an id, names something that it doesn't have, ships more than was ordered, or lacks an address or a rate.
-- It's also held if its currency changes, or if a documented shipment, exchange or refund is gone or has other quantities or another amount. Addresses, prices, names and dates may change, and the documents stay as they are.
+- It's also held if its currency changes after a sale, or if a documented shipment, exchange or refund is gone or has other quantities or another amount. Addresses, prices, names and dates may change, and the documents stay as they are.
 - The whole export is refused if it's malformed, repeats an order, or has a quantity over a million, or an amount or a line total of a billion or more.

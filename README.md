@@ -64,23 +64,39 @@ Adding this to the example's order 1003 turns its refund R1 into a credit:
     "return_notes": [{"date": "2026-03-20", "refund": "R1", "items": [{"line": "2", "quantity": 1}]}],
 
 ## What's proved, checked and tested
-**Proved:**
-- Each order's sales minus credits plus unresolved amounts equal its payments minus its refunds. The
-  last unresolved amount is the remainder, so this doesn't show that the reasons are right.
-- A sale's line is never credited for more units or more money than it has.
-- A credit has its sale's destination, currency and tax rates, and isn't dated before it.
-- Converting an order only appends to the journal and the documents, and a refund that's left in doubt
-  changes no document.
-- Dividing an amount gives shares that add up to it. That the right delivery charge is divided, and
-  that the shares reach the sales, is only tested.
+**Proved,** for one order from its export to the text that's added to the books:
+- **The balance.** Sales minus credits plus unresolved amounts equal payments minus refunds. No amount
+  is a remainder, except that a held order's is all the money that has no document.
+- **Each refund and exchange** is documented or listed once, and never both, unless its order is held.
+  A refund's credits and repayment, or else its listed amount, come to just that refund. A refund of 0
+  needs neither. That an exchange is credited for the right goods is only tested.
+- **No guessing.** A refund is documented only if exactly one choice of its candidates adds up to it
+  and agrees with the notes. One that's listed with no explanation or several really has none or
+  several, and one with a single explanation is documented unless the search gave up. Which candidates
+  a refund has, what the notes mean, and that the credit is for the chosen goods are only tested.
+- **A credit** has its sale's destination and currency, and isn't dated before it. Each of its lines
+  has the goods, price and tax rate of its sale line. A line is never credited for more units, money or
+  tax than it had, and gives back all its tax with its last unit.
+- **Each shipment** has exactly one sale, unless its order is held. A new sale has the shipment's date
+  and items, at the order's prices. Its address, rates and tax amounts are only tested.
+- **Delivery.** New sales never bear more than what's left of the charge, and together bear all of
+  that unless `more_to_ship` is set. The size of each share is only tested.
+- **The documents** that an order had never change, and a held order gets no new ones. The text of
+  documents.jsonl gains a line of JSON for each new sale and credit, once, and nothing else. The
+  journal gains the same lines. Sales and credits are numbered in turn.
 
-**Checked on every run:** that each explanation adds up to its refund, that the remainder of an order
-that isn't held is just what was overpaid or underpaid, that each saved credit fits its sale, and that
+The proofs are about runs that finish. They don't say which orders are held or when a search gives up,
+and they stop short of reading the export, the rates and the journal, saving the files, and the two CSV
+lists.
+
+**Checked on every run:** that the units chosen for a credit are still there, that each saved sale is
+its shipment's first and has the next number, that each saved credit fits its sale, and that
 documents.jsonl agrees with the journal.
 
-**Only tested:** that the search finds every explanation, what the notes mean, the choice of address
-and rate, the tax amounts, that nothing is documented twice, reading and writing the files, and that
-crashes and simultaneous runs do no harm. Random order histories are compared with what really
-happened in them.
+**Only tested:** all that's named so above or that the proofs leave out, and that crashes and
+simultaneous runs do no harm. Random order histories, with prices and addresses overwritten between
+runs, are audited from the written text and compared with what really happened in them. What becomes
+of each refund is also compared with a slow model, which knows all but loose notes. NOTES.md's open
+questions 3, 5, 7 and 8 say where the export can mislead, and there a credit may be for the wrong goods.
 
 It works in memory. 200,000 orders (150 MB) take about 3 seconds and under 2 GB.
