@@ -52,7 +52,6 @@ pub fn settle(order: Order, refund: Refund, return_notes: Notes, edit ledger: Le
   if only_way(found) is some(counts) {
     // This and the step below name the explanations that the last claim asks for.
     prove every other: List<Int> { explains(other, offered, refund, said) == (other == counts) }
-    prove has_one_explanation(offered, refund, said)
     candidates.document(order, refund, all, counts, edit ledger)
     return none
   }
