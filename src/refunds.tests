@@ -133,3 +133,27 @@ test "the latest sale is credited first, even if an earlier shipment was exporte
   refund(edit order, 6, 12)
   expect credits_of(converted(order, ledger)) == ["R1 A-S1 DE: 1 mug 12.00 at 19"]
 }
+
+// The mug costs the same as the delivery, which is refunded between the two shipments.
+fn order_with_delivery_refunded() -> Order {
+  var order = paid_order([line("mug", 1, 10), line("vase", 1, 30)], 10)
+  ship(edit order, 2, [("mug", 1)])
+  refund(edit order, 4, 10)
+  ship(edit order, 6, [("vase", 1)])
+  order
+}
+
+test "a refund may be for delivery that a later shipment took" {
+  order = order_with_delivery_refunded()
+  expect credits_of(converted(order)).is_empty()
+  expect doubts_of(order)[0].starts_with("R1 several_explanations")
+}
+
+test "delivery that was refunded before its sale is credited on that sale's day" {
+  var order = order_with_delivery_refunded()
+  order.return_notes.push(orders.Note { date: shop.day(4), refund: "R1", items: [] })
+  ledger = converted(order)
+  expect credits_of(ledger)
+    == ["R1 A-S1 DE: 1 Delivery 2.50 at 19", "R1 A-S2 DE: 1 Delivery 7.50 at 19"]
+  expect ledger.accounts.map(each => each.credits[0].date) == [shop.day(4), shop.day(6)]
+}
