@@ -26,9 +26,14 @@ fn things_left(order: Order, refund: Refund, note: Note?, books: Written) -> Map
     left.get_or_insert(thing, 0) += row.quantity - credited
   }
 
+  var kept_back = order.delivery_charge.units - books.delivery_documented()
   for shipment, rows in books.deliveries().group_by(row => copy row.source) {
-    if rows[0].date <= refund.date and books.credits_against(rows[0]).is_empty() {
-      left[Thing { kind: :delivery, cents: rows.sum(row => row.gross), shipment }] = 1
+    if not books.credits_against(rows[0]).is_empty() { continue }
+    cents = rows.sum(row => row.gross)
+    if rows[0].date <= refund.date {
+      left[Thing { kind: :delivery, cents, shipment }] = 1
+    } else {
+      kept_back += cents
     }
   }
 
@@ -39,7 +44,6 @@ fn things_left(order: Order, refund: Refund, note: Note?, books: Written) -> Map
     left[thing] = line.quantity - gone
   }
 
-  kept_back = order.delivery_charge.units - books.delivery_documented()
   left[Thing { kind: :other, cents: kept_back, label: "delivery" }] = 1
   overpaid = min(books.total_listed("payment_difference"), refund.amount.units)
   left[Thing { kind: :other, cents: overpaid, label: "overpayment" }] = 1

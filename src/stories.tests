@@ -42,7 +42,12 @@ fn audit_credits(books: Written) {
 fn audit_causes(story: Story, books: Written) {
   for refund in story.order.refunds.filter(each => each.amount > 0) {
     credits = books.credited.filter(row => row.source == refund.id)
-    expect credits.all(row => row.date == refund.date)
+    expect credits.all(row => {
+      sold_on = books.sold.first_where(sold => sold.sale == row.sale)?.date else refund.date
+      row.date
+        == if row.line == "delivery" and sold_on > refund.date { sold_on } else { refund.date }
+    })
+
     documented = credits.sum(row => row.gross)
       + books.repaid.sum(each => if each.refund == refund.id { each.amount } else { 0 })
     listed = books.listed.filter(each => each.source == refund.id).map(each => -each.amount)
@@ -84,7 +89,7 @@ test "a credit is for the goods and destination that its refund was for" (
   books = audited(story)
   if story.is_misleading { return }
   for source in books.credited.map(row => row.source) + books.repaid.map(each => each.refund) {
-    expect labels(books.credited, source) == story.truth[source].sorted()
+    expect labels(books.credited, source) == story.truth_of(source)
   }
 
   // What's listed as not shipped is what's to come, with any cancelled goods that are in doubt.

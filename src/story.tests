@@ -40,6 +40,7 @@ pub type Step =
   | move_to(Place)
   | give_back(Pick, Pick?, Noting)
   | refund_delivery(shipment: Pick, goods: Pick?, Noting)
+  | waive_delivery  // all that hasn't been refunded, whether or not it's on a sale yet
   | cancel(Pick)
   | exchange(Pick, Product, names_shipment: Bool)
   | overwrite_address(Place)
@@ -71,6 +72,7 @@ pub data Story {
   cancelled: Map<Text, Text> = Map(),  // the line that each such refund was for
   is_misleading: Bool = false,  // whether the export no longer shows what some refund was for
   deliveries_refunded: Set<Text> = Set(),
+  waiver: Text? = none,  // the refund of all the other delivery
   shipments_sold: Int = 0,
   journal: List<u8> = [],
   documents: List<u8> = [],
@@ -184,12 +186,27 @@ fn note_of(date: Date, units: [Unit], detail: Detail) -> Note {
 
 // The shop reads the amount from the sale, so that has to have been issued.
 fn Story.refund_delivery(edit self, pick: Pick, goods: Pick?, noting: Noting) {
+  if @waiver is not none { return }
   at = pick % @order.shipments.size
   if at >= @shipments_sold { @run() }
   id = copy @order.shipments[at].id
   if not @deliveries_refunded.add(id) { return }
   units = if goods is some(unit) { draw(edit @held, unit) } else { [] }
   @give_back(units, noting, @written().deliveries().filter(row => row.source == id))
+}
+
+fn Story.waive_delivery(edit self) {
+  if @waiver is not none { return }
+  refunded = @written().deliveries().filter(row => @deliveries_refunded.has(row.source))
+  @refund(@order.delivery_charge.units - refunded.sum(row => row.gross), [])
+  @waiver = "R{@steps}"
+}
+
+// The labels of what a refund or an exchange should be credited for, sorted.
+pub fn Story.truth_of(self, source: Str) -> List<Text> {
+  if @waiver != source { return @truth[source].sorted() }
+  waived = @written().deliveries().filter(row => not @deliveries_refunded.has(row.source))
+  waived.map(row => row.label()).sorted()
 }
 
 fn Story.exchange(edit self, unit: Unit, product: Product, names_shipment: Bool) {
@@ -250,6 +267,7 @@ pub fn Story.play(edit self, step: Step) {
     }
     :give_back(first, second, noting) => @give_back(draw(edit @held, first, second), noting)
     :refund_delivery(shipment, goods, noting) => @refund_delivery(shipment, goods, noting)
+    :waive_delivery => @waive_delivery()
     :cancel(pick) => for (line, _) in draw(edit @to_ship, pick) { @cancel(line) }
     :exchange(pick, product, names_shipment) => for unit in draw(edit @held, pick) {
       @exchange(unit, product, names_shipment)
