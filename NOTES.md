@@ -7,7 +7,7 @@ SPEC.md names no formats and no tax regime. These were decided here, and the tax
 2. **Which day sets a sale's destination and rate?** The day of its shipment.
 3. **What is a goodwill or part refund?** It matches no whole units, so it's listed, and never credited. But one that happens to equal a price can't be told from a return, and is credited unless a note rules that out.
 4. **Is delivery taxed like the goods it carried?** Assumed yes.
-5. **What about delivery that was kept back for goods that are then cancelled?** It has no shipment, so it gets no sale. It stays listed as `not_shipped` unless it's refunded, or a later shipment takes it. Sales are issued before refunds are looked at, so such a shipment takes it even if the same export refunds it, and that refund then loses its real explanation.
+5. **What about delivery that was kept back for goods that are then cancelled?** It has no shipment, so it gets no sale. It stays listed as `not_shipped` unless it's refunded, or a later shipment takes it.
 6. **Are there currencies without cents?** Assumed not: every amount is divided and rounded to two decimals.
 7. **Can the price of unshipped goods change after some were cancelled?** Assumed not, until that refund is documented. Unshipped goods are known only at the export's price, so the refund would lose its real explanation, and could be credited to sold goods that cost the same.
 8. **Does a loose note belong to the next refund or exchange?** Assumed yes. If a shop notes one return and then first refunds another that has no note, that refund can be credited to the noted goods. A note that names its refund avoids this.
@@ -24,12 +24,13 @@ SPEC.md names no formats and no tax regime. These were decided here, and the tax
 **Documents**
 - Numbers count within the order: `1001-S2` is its second sale, and `1001-S2-C1` that sale's first credit.
 - A sale has its shipment's date, and a credit its refund's or exchange's. A refund that spans sales is a credit against each.
+- If a sale bears delivery that had already been refunded, the credit for that has the sale's date.
 - An address change applies to a shipment on the same day. Of two changes on one day, the one listed last counts.
 - Tax is rounded half up on each sale line. A line that's credited in parts gives back exactly that tax in the end.
 - Delivery is divided by the goods' value, among shipments and then among tax rates. Replacements count as having no value. If nothing has any, it's divided by the number of units.
 
 **Refunds and exchanges**
-- Only sales up to a refund's or an exchange's date can explain it.
+- Only goods sold up to a refund's or an exchange's date can explain it. The delivery of later sales counts with the delivery that's on no sale, as one amount, and `delivery_of` doesn't name it.
 - Units of one line with the same price, rate and destination are one explanation. The latest sale is credited first.
 - Exchanges are settled first, then refunds that have their own note, and then the rest by date. Those in doubt are tried again with what's left.
 - Sold goods count at the price on their sale, even if the order's has been overwritten. An exchange in doubt is listed at the highest price that its goods were sold for.

@@ -47,8 +47,8 @@ this table, `?` marks what's optional.
 An explanation adds up to the refund exactly. It may have whole units that were sold and not yet
 credited, and all of a sale's delivery, which become credits. It may also have unshipped goods,
 delivery that's on no sale, and an overpayment, as after an exchange for something cheaper. Those were
-never sold, so they need no credit. Return notes narrow the choice, by `items`, or else by a SKU or a
-whole name in `text`.
+never sold, so they need no credit, unless a later sale has taken that delivery. Return notes narrow
+the choice, by `items`, or else by a SKU or a whole name in `text`.
 
 | Reason in unresolved.csv | What to do |
 |-|-|
@@ -97,6 +97,6 @@ documents.jsonl agrees with the journal.
 simultaneous runs do no harm. Random order histories, with prices and addresses overwritten between
 runs, are audited from the written text and compared with what really happened in them. What becomes
 of each refund is also compared with a slow model, which knows all but loose notes. NOTES.md's open
-questions 3, 5, 7 and 8 say where the export can mislead, and there a credit may be for the wrong goods.
+questions 3, 7 and 8 say where the export can mislead, and there a credit may be for the wrong goods.
 
 It works in memory. 200,000 orders (150 MB) take about 3 seconds and under 2 GB.

@@ -7,13 +7,16 @@ import ./money { Money }
 import ./orders { Item, Line, Order, Refund }
 import ./unsold { Unsold }
 
-// Only the first two were sold, so only those lead to credits.
+// Only what was sold leads to credits.
 pub type Part =
   | goods(Lot)
   | delivery(account: Int)  // all of one sale's delivery
   | unshipped(Line)
-  | unsold_delivery
+  | unsold_delivery(KeptBack)
   | overpayment
+
+// The delivery that was on no sale on the refund's day. Later sales may have taken some of it.
+pub data KeptBack { sold_since: List<Units>, unsold: Money }
 
 pub data Candidate { part: Part, unit_price: Money, count: Int }
 
@@ -22,7 +25,7 @@ pub fn Candidate.line(self) -> Str? {
   match @part {
     :goods(lot) => lot.goods.line
     :unshipped(line) => line.id
-    :delivery(_) | :unsold_delivery | :overpayment => none
+    :delivery(_) | :unsold_delivery(_) | :overpayment => none
   }
 }
 
@@ -34,7 +37,10 @@ spec fn Candidate.is_priced_in(self, ledger: Ledger) -> Bool {
     :delivery(at) => @count <= 1
       and 0 <= at < ledger.accounts.size
       and delivery_worth(ledger.accounts[at]) == @unit_price.units
-    :unshipped(_) | :unsold_delivery | :overpayment => true
+    :unsold_delivery(kept) => @count <= 1
+      and kept.unsold >= 0
+      and ledger.worth(kept.sold_since) + kept.unsold.units == @unit_price.units
+    :unshipped(_) | :overpayment => true
   }
 }
 
@@ -72,16 +78,23 @@ pub fn for_refund(
     Candidate { part: :goods(lot), unit_price: lot.unit_price, count: lot.count() }
   })
 
+  left = Unsold.of(order, ledger)
+  var sold_since = List<Units>(), kept_back = left.delivery
   for at, account in ledger.accounts {
     invariant every candidate in all { candidate.is_priced_in(ledger) }
+    invariant ledger.worth(sold_since) + left.delivery.units == kept_back.units
 
-    if account.sale.date > refund.date { continue }
-    unit_price: Money = delivery_left(ledger, at)
-      .sum(units => account.sale.lines[units.line].unit_price * units.count)
-    all.push(Candidate { part: :delivery(at), unit_price, count: 1 })
+    delivery = delivery_left(ledger, at)
+    unit_price: Money =
+      delivery.sum(units => account.sale.lines[units.line].unit_price * units.count)
+    if account.sale.date <= refund.date {
+      all.push(Candidate { part: :delivery(at), unit_price, count: 1 })
+    } else {
+      sold_since.append(delivery)
+      kept_back += unit_price
+    }
   }
 
-  left = Unsold.of(order, ledger)
   for line in order.lines {
     invariant every candidate in all { candidate.is_priced_in(ledger) }
 
@@ -89,7 +102,8 @@ pub fn for_refund(
     all.push(Candidate { part: :unshipped(line), unit_price: line.unit_price, count })
   }
 
-  all.push(Candidate { part: :unsold_delivery, unit_price: left.delivery, count: 1 })
+  kept = KeptBack { sold_since, unsold: left.delivery }
+  all.push(Candidate { part: :unsold_delivery(kept), unit_price: kept_back, count: 1 })
 
   // An overpayment may be paid back in parts.
   overpaid = unsold.overpaid(order, ledger)
@@ -145,9 +159,10 @@ pub fn document(
         repayment.unshipped.push(Item { line: line.id, quantity: count })
         repayment.amount += amount
       }
-      :unsold_delivery => {
-        repayment.delivery = amount
-        repayment.amount += amount
+      :unsold_delivery(kept) => {
+        sold.extend(kept.sold_since)
+        repayment.delivery = kept.unsold
+        repayment.amount += kept.unsold
       }
       :overpayment => repayment.amount += amount
     }
@@ -169,7 +184,7 @@ pub fn describe(all: [Candidate], counts: [Int], ledger: Ledger) -> Text {
         "delivery of shipment {sale.shipment} ({sale.number})"
       }
       :unshipped(line) => "{count} x {line.sku} (line {line.id}, not shipped)"
-      :unsold_delivery => "delivery that's on no sale"
+      :unsold_delivery(_) => "delivery that was on no sale that day"
       :overpayment => "overpayment"
     }
 

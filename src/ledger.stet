@@ -140,7 +140,8 @@ pub proof fn Ledger.worth_at_one_price(self, units: [Units], cents: Int) {
   claim @worth(units) == units.sum(each => each.count) * cents
 }
 
-// Issues a credit against each sale that the units belong to.
+// Issues a credit against each sale that the units belong to. Delivery can be refunded before it's
+// sold, and then its credit has the sale's date.
 pub fn Ledger.credit(edit self, date: Date, cause: Cause, units: [Units]) {
   claim @only_adds(cause, old self)
   claim @cents_for(cause) == (old self).cents_for(cause) + (old self).worth(units)
@@ -170,7 +171,7 @@ pub fn Ledger.credit(edit self, date: Date, cause: Cause, units: [Units]) {
       == (old self).cents_for(cause) + (old self).worth(units)
     invariant @is_settled(cause) == ((old self).is_settled(cause) or _rest.size() < counts.size)
 
-    @accounts[at].credit(date, cause, by_line)
+    @accounts[at].credit(max(date, @accounts[at].sale.date), cause, by_line)
   }
 }
 

@@ -21,14 +21,22 @@ pub spec fn are_priced(all: [Units], price: Money, ledger: Ledger) -> Bool {
   every units in all { units.count > 0 and ledger.price_of(units) == price.units }
 }
 
+spec fn are_sold_by(all: [Units], date: Date, ledger: Ledger) -> Bool {
+  every units in all {
+    ledger.accounts.get(units.account) is some(account) and account.sale.date <= date
+  }
+}
+
 // Returns what was sold by that date and hasn't been credited. `is_apart` says which order lines
 // have a lot for each shipment.
 pub fn on(date: Date, ledger: Ledger, is_apart: fn(Str) -> Bool) -> List<Lot> {
   claim every lot in result { are_priced(lot.sources, lot.unit_price, ledger) }
+  claim every lot in result { are_sold_by(lot.sources, date, ledger) }
 
   var sources = Map<Lot, List<Units>>()
   for at, account in ledger.accounts {
     invariant every lot, units in sources { are_priced(units, lot.unit_price, ledger) }
+    invariant every _, units in sources { are_sold_by(units, date, ledger) }
 
     sale = account.sale
     if sale.date > date { continue }

@@ -101,12 +101,20 @@ test "one explanation from an unfinished search is still a doubt" {
   expect doubt_about(found, all, Ledger.new()).reason == :too_many_combinations
 }
 
-test "a sale's delivery can be refunded from the day of the sale" {
-  var order = shipped_order()
-  refund(edit order, 2, 4.30)
-  expect credits_of(converted(order)) == ["R1 A-S1 DE: 1 Delivery 3.60 at 19, 1 Delivery 0.70 at 7"]
+test "a sale's delivery can be refunded by itself from the day of the sale" {
+  var order = paid_order([line("mug", 1, 12), line("book", 1, 8)], 5)
+  ship(edit order, 2, [("mug", 1)])
+  ship(edit order, 3, [("book", 1)])
+  refund(edit order, 2, 3)
+  expect credits_of(converted(order)) == ["R1 A-S1 DE: 1 Delivery 3.00 at 19"]
   order.refunds[0].date = shop.day(1)
   expect doubts_of(order) == ["R1 no_explanation: "]
+}
+
+test "all of the delivery can be refunded before anything is shipped" {
+  var order = shipped_order()
+  refund(edit order, each(1, 2), 4.30)
+  expect credits_of(converted(order)) == ["R1 A-S1 DE: 1 Delivery 3.60 at 19, 1 Delivery 0.70 at 7"]
 }
 
 test "two cities in one country are two destinations" {
