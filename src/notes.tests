@@ -204,3 +204,43 @@ test "a note may list a gift that was never shipped" {
   order.return_notes.push(Note { date: day(9), refund: "R1", items: [one("cup"), one("gift")] })
   expect credits_of(converted(order)) == ["R1 A-S1 DE: 1 cup 12.00 at 19"]
 }
+
+test "a loose note that may belong to an exchange in doubt doesn't decide a refund" {
+  var order = paid_order([line("mug", 2, 12), line("book", 1, 24)])
+  ship(edit order, 2, [("mug", 1), ("book", 1)])
+  move_to(edit order, 3, "FR")
+  ship(edit order, 4, [("mug", 1)])
+  exchange(edit order, 5, "mug", line("jug", 1, 50))
+  order.return_notes.push(Note { date: day(each(5, 6)), text: "mug came back" })
+  refund(edit order, 20, 24)
+  expect credits_of(converted(order)).is_empty()
+}
+
+test "a loose note that may belong to a cancellation doesn't decide a later refund" {
+  var order = paid_order([line("mug", 2, 12), line("book", 2, 6)])
+  order.return_notes.push(
+    each(
+      Note { date: day(3), text: "one mug cancelled" },
+      Note { date: day(3), items: [one("mug")] },
+    )
+  )
+  refund(edit order, 3, 12)
+  ship(edit order, 5, [("mug", 1), ("book", 2)])
+
+  // The shop may have taken the cancelled mug off the order.
+  order.lines[0].quantity = each(2, 1)
+  refund(edit order, 20, 12)
+  expect credits_of(converted(order)).is_empty()
+}
+
+test "a loose note that may have followed a refund in doubt doesn't decide a later one" {
+  var order = tied_prices()
+  refund(edit order, 4, 12)
+  order.return_notes.push(Note { date: day(5), text: "cup" })
+  refund(edit order, 20, 12)
+  expect credits_of(converted(order)).is_empty()
+
+  // This is too little to be for the cup.
+  order.refunds[0].amount = 5
+  expect credits_of(converted(order)) == ["R2 A-S1 DE: 1 cup 12.00 at 19"]
+}
