@@ -107,16 +107,16 @@ test "a refund is documented just when the model finds one explanation" (
   steps: Steps,
   last: Step,
 ) {
-  var story = played(delivery, steps.filter(step => not step.has_loose_note()))
+  var story = played(delivery, steps.map(step => step.without_loose_note()))
   before = story.written()
   for refund in story.order.refunds {
     reason = before.reason_for(refund.id) else continue
     expect reason == expected_reason(story.order, refund, before)
   }
 
-  if last.has_loose_note() or last is :exchange(..) | :overwrite_price(..) { return }
+  if last is :exchange(..) | :overwrite_price(..) | :cancel(_, true, _) { return }
   refunds_before = story.order.refunds.size
-  story.play(last)
+  story.play(last.without_loose_note())
   story.run()
   for refund in story.order.refunds[refunds_before..].filter(each => each.amount > 0) {
     expect story.written().reason_for(refund.id) == expected_reason(story.order, refund, before)

@@ -30,7 +30,8 @@ pub table Place | country: Str {
 
 // What a return note says, and whether it names its refund.
 pub type Detail = text | items | shipments
-pub type Noting = no_note | loose(Detail) | tied(Detail)
+pub data Loose { detail: Detail, is_late: Bool }  // A late one is dated the next day.
+pub type Noting = no_note | loose(Loose) | tied(Detail)
 pub type Pick = Int where 0 <= it < 11
 
 pub type Step =
@@ -41,16 +42,22 @@ pub type Step =
   | give_back(Pick, Pick?, Noting)
   | refund_delivery(shipment: Pick, goods: Pick?, Noting)
   | waive_delivery  // all that hasn't been refunded, whether or not it's on a sale yet
-  | cancel(Pick)
-  | exchange(Pick, Product, names_shipment: Bool)
+  | cancel(Pick, cuts_line: Bool, Loose?)
+  | exchange(Pick, Product, names_shipment: Bool, Loose?)
   | overwrite_address(Place)
   | overwrite_price(Pick, Price)
   | goodwill(Cents)
   | set_clock_stopped(Bool)  // so that several things happen on one day
   | run
 
-pub fn Step.has_loose_note(self) -> Bool {
-  self is :give_back(_, _, :loose(_)) | :refund_delivery(_, _, :loose(_))
+pub fn Step.without_loose_note(self) -> Step {
+  match self {
+    :give_back(first, second, :loose(_)) => :give_back(first, second, :no_note)
+    :refund_delivery(shipment, goods, :loose(_)) => :refund_delivery(shipment, goods, :no_note)
+    :cancel(pick, cuts_line, _) => :cancel(pick, cuts_line, none)
+    :exchange(pick, product, names_shipment, _) => :exchange(pick, product, names_shipment, none)
+    else => self
+  }
 }
 
 pub type Steps = List<Step> where it.size <= 30
@@ -163,7 +170,7 @@ fn Story.give_back(edit self, units: [Unit], noting: Noting, delivery: [Row] = [
   @truth.get_or_insert("R{@steps}", []).append(delivery.map(row => row.label()))
   match noting {
     :no_note => {}
-    :loose(detail) => @order.return_notes.push(note_of(@today, units, detail))
+    :loose(loose) => @add_loose(note_of(@today, units, loose.detail), loose)
     :tied(detail) => {
       var note = Note { ..note_of(@today, units, detail), refund: "R{@steps}" }
       if detail is not :text {
@@ -173,6 +180,14 @@ fn Story.give_back(edit self, units: [Unit], noting: Noting, delivery: [Row] = [
       @order.return_notes.push(note)
     }
   }
+}
+
+fn Story.add_loose(edit self, take note: Note, loose: Loose) {
+  if loose.is_late {
+    note.date = note.date.plus_days(1) else panic("a story is short")
+  }
+
+  @order.return_notes.push(note)
 }
 
 fn note_of(date: Date, units: [Unit], detail: Detail) -> Note {
@@ -209,7 +224,7 @@ pub fn Story.truth_of(self, source: Str) -> List<Text> {
   waived.map(row => row.label()).sorted()
 }
 
-fn Story.exchange(edit self, unit: Unit, product: Product, names_shipment: Bool) {
+fn Story.exchange(edit self, unit: Unit, product: Product, names_shipment: Bool, note: Loose?) {
   id = "new{@order.lines.size}"
   @order.lines.push(Line { ..line_of(id, product, 1), is_replacement: true })
   @to_ship.push((id, product))
@@ -217,11 +232,21 @@ fn Story.exchange(edit self, unit: Unit, product: Product, names_shipment: Bool)
   @order.exchanges.push(Exchange { id: "X{@steps}", date: @today, returned: [returned] })
   @truth["X{@steps}"] = [unit.label()]
   @charge(product.cents - unit.cents)
+  if note is some(loose) { @add_loose(note_of(@today, [unit], loose.detail), loose) }
 }
 
-fn Story.cancel(edit self, line: Str) {
-  @charge(-@price_of(line))
-  @cancelled["R{@steps}"] = line
+// The shop may take the unit off the order, or leave it there.
+fn Story.cancel(edit self, id: Str, cuts_line: Bool, note: Loose?) {
+  cents = @price_of(id)
+  @charge(-cents)
+  if cents > 0 and note is some(loose) {
+    var said = Note { date: @today, text: id }
+    if loose.detail is not :text { said.items = [Returned { line: id, quantity: 1 }] }
+    @add_loose(said, loose)
+  }
+
+  edit line = @order.lines.first_where(each => each.id == id) else panic("no line is removed")
+  if cuts_line and line.quantity > 1 { line.quantity -= 1 } else { @cancelled["R{@steps}"] = id }
 }
 
 // What's overwritten before any run has seen it is lost, so these two let a run see the shipments.
@@ -268,9 +293,11 @@ pub fn Story.play(edit self, step: Step) {
     :give_back(first, second, noting) => @give_back(draw(edit @held, first, second), noting)
     :refund_delivery(shipment, goods, noting) => @refund_delivery(shipment, goods, noting)
     :waive_delivery => @waive_delivery()
-    :cancel(pick) => for (line, _) in draw(edit @to_ship, pick) { @cancel(line) }
-    :exchange(pick, product, names_shipment) => for unit in draw(edit @held, pick) {
-      @exchange(unit, product, names_shipment)
+    :cancel(pick, cuts_line, note) => for (line, _) in draw(edit @to_ship, pick) {
+      @cancel(line, cuts_line, note)
+    }
+    :exchange(pick, product, names_shipment, note) => for unit in draw(edit @held, pick) {
+      @exchange(unit, product, names_shipment, note)
     }
     :overwrite_address(place) => @overwrite_address(place)
     :overwrite_price(pick, price) => @overwrite_price(pick % @order.lines.size, price.cents)
