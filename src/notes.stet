@@ -3,6 +3,7 @@ import time { Date }
 import ./candidates { Candidate }
 import ./ledger { Ledger }
 import ./lots
+import ./money { Money }
 import ./orders { Id, Note, Order, Refund, Returned }
 import ./wording
 
@@ -100,8 +101,8 @@ fn totals(items: [Returned]) -> Map<Subject, Int> {
 }
 
 // It isn't always clear whether a loose note has had its refund. It may have been written after the
-// credit, or belong to a refund that's in doubt. So the notes limit a refund only if one of them is
-// surely waiting, and then they allow all that may be.
+// credit, or belong to something that left no credit. So the notes limit a refund only if one of
+// them is surely waiting, and then they allow all that may be.
 fn Notes.loose_goods(self, order: Order, refund: Refund, ledger: Ledger) -> Goods {
   var loose = @all.filter(each => each.note.refund is none and each.note.date <= refund.date)
   if loose.is_empty() { return :any }
@@ -115,13 +116,51 @@ fn Notes.loose_goods(self, order: Order, refund: Refund, ledger: Ledger) -> Good
       and not settled.has(:refund(other.id))
   })
 
-  unclaimed = loose.filter(each => in_doubt.all(other => other.date < each.note.date))
+  uncredited = uncredited_lines(order, in_doubt, ledger)
+  unclaimed = loose.filter(each => {
+    in_doubt.all(other => other.date < each.note.date)
+      and not each.lines().any(line => uncredited.has(line))
+  })
+
   record = Record.of(ledger, refund.date)
   if record.surely_waiting(unclaimed) {
     :between(Map(), record.maybe_waiting(loose, refund.date))
   } else {
     :any
   }
+}
+
+fn ReadNote.lines(self) -> List<Text> { @named + (@note.items else []).map(item => "{item.line}") }
+
+// Returns the lines that may have been given back with no credit to show it: in an exchange that's
+// in doubt, as cancelled goods, or for an amount that doesn't say what it was for.
+fn uncredited_lines(order: Order, in_doubt: [Refund], ledger: Ledger) -> Set<Text> {
+  var lines = Set<Text>(), amounts: List<Money> = in_doubt.map(refund => refund.amount)
+  settled = ledger.settled()
+  for exchange in order.exchanges {
+    if settled.has(:exchange(exchange.id)) { continue }
+    for item in exchange.returned { _ = lines.add(item.line) }
+  }
+
+  for repayment in ledger.repayments {
+    for item in repayment.unshipped { _ = lines.add(item.line) }
+
+    // Goods that are taken off the order leave an overpayment.
+    if repayment.unshipped.is_empty() { amounts.push(repayment.amount - repayment.delivery) }
+  }
+
+  largest = amounts.max() else return lines
+  for line in order.lines {
+    if line.unit_price <= largest { _ = lines.add(line.id) }
+  }
+
+  for account in ledger.accounts {
+    for line in account.sale.lines {
+      if line.goods is some(goods) and line.unit_price <= largest { _ = lines.add(goods.line) }
+    }
+  }
+
+  lines
 }
 
 // The credits on these lines don't show which shipment's units are left, so neither can a note.
