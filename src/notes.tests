@@ -244,3 +244,13 @@ test "a loose note that may have followed a refund in doubt doesn't decide a lat
   order.refunds[0].amount = 5
   expect credits_of(converted(order)) == ["R2 A-S1 DE: 1 cup 12.00 at 19"]
 }
+
+test "a note that lists a refund's goods resolves it, however much is still to be shipped" {
+  lines = List.filled_by(60, at => line("{at}", 2, Money.units(499 + at * 2311 % 3500)))
+  var order = paid_order(lines)
+  ship(edit order, 2, lines[..30].map(each => (each.id[..], 2)))
+  refund(edit order, 9, lines[..15].sum(each => each.unit_price))
+  items = lines[..15].map(each => one(each.id))
+  order.return_notes.push(Note { date: day(9), refund: "R1", items })
+  expect doubts_of(order) == []
+}
