@@ -1,3 +1,4 @@
+import random
 import ./shop {
   converted, credits_of, day, doubts_of, exchange, line, move_to, paid_order, refund, ship,
 }
@@ -253,4 +254,35 @@ test "a note that lists a refund's goods resolves it, however much is still to b
   items = lines[..15].map(each => one(each.id))
   order.return_notes.push(Note { date: day(9), refund: "R1", items })
   expect doubts_of(order) == []
+}
+
+test "on an order of any size, a note that lists all of a refund gets it credited" (seed: u64) {
+  var rng = random.new(seed)
+  lines =
+    List.filled_by(1 + rng.below(100), at => line("{at}", 3, Money.units(1 + rng.below(4000))))
+  var order = Order { ..paid_order(lines, Money.units(rng.below(9000))), more_to_ship: true }
+  var items = List<Returned>(), amount = money.zero
+  for sold in lines[..1 + rng.below(lines.size)] {
+    ship(edit order, 2, [(sold.id, 2)])
+    quantity = orders.Quantity.of(rng.below(3)) else continue
+    items.push(Returned { line: sold.id, quantity })
+    amount += sold.unit_price * quantity
+  }
+
+  ledger = converted(order)
+  var delivery_of = List<Id>()
+  for account in ledger.accounts {
+    if account.sale.delivery() == 0 or rng.below(4) > 0 { continue }
+    delivery_of.push(account.sale.shipment)
+    amount += account.sale.delivery()
+  }
+
+  refund(edit order, 9, amount)
+  order.return_notes.push(Note { date: day(9), refund: "R1", items, delivery_of })
+  credits = converted(order, ledger).accounts.flat_map(account => account.credits)
+  credited = credits.flat_map(credit => credit.lines)
+  expect credited.sum(each => each.gross) == amount
+  expect items == credited.filter_map(each => {
+    Returned { line: (try each.goods).line, quantity: each.quantity }
+  })
 }
