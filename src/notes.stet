@@ -268,15 +268,49 @@ pub fn Clues.names_shipments(self, line: Str) -> Bool {
 }
 
 // Leaves out what the notes rule out.
-pub fn Clues.narrow(self, all: [Candidate], ledger: Ledger) -> List<Candidate> {
+pub fn Clues.narrow(self, all: [Candidate], amount: Money, ledger: Ledger) -> List<Candidate> {
   claim if every candidate in all { candidate.is_payable(ledger) } {
     every candidate in result { candidate.is_payable(ledger) }
   }
 
+  allowed = capped(all, candidate => @most_of(candidate, ledger))
+
+  // The rest has to fit in what the noted things leave, or the search would spend its steps on it.
+  spare = amount - @least_cost(allowed)
+  capped(allowed, candidate => {
+    if @may_require(candidate) { unlimited } else { spare.units / candidate.unit_price.units }
+  })
+}
+
+fn capped(all: [Candidate], most: fn(Candidate) -> Int) -> List<Candidate> {
   all.filter_map(candidate => {
-    count = min(candidate.count, @most_of(candidate, ledger))
+    count = min(candidate.count, most(candidate))
     if count > 0 { Candidate { ..candidate, count } } else { none }
   })
+}
+
+// Whether this may be one of the things that the notes say a refund has to cover.
+fn Clues.may_require(self, candidate: Candidate) -> Bool {
+  candidate.part is :goods(_) or (candidate.part is :delivery(_) and @delivery_of is not none)
+}
+
+// The least that those things come to, among the allowed candidates.
+fn Clues.least_cost(self, allowed: [Candidate]) -> Money {
+  var needed = if @goods is :between(least, _) { copy least } else { Map<Subject, Int>() }
+  var cost = money.zero
+  for candidate in allowed.filter(each => @may_require(each)).sorted_by(each => each.unit_price) {
+    :goods(lot) = candidate.part else {
+      cost += candidate.unit_price
+      continue
+    }
+
+    edit count = needed.get(Subject { line: lot.goods.line, shipment: lot.shipment }) else continue
+    taken = count.clamp(0, candidate.count)
+    count -= taken
+    cost += candidate.unit_price * taken
+  }
+
+  cost
 }
 
 fn Clues.most_of(self, candidate: Candidate, ledger: Ledger) -> Int {

@@ -74,7 +74,7 @@ fn candidates_for(order: Order, refund: Refund, clues: Clues, ledger: Ledger) ->
   claim every candidate in result { candidate.is_payable(ledger) }
 
   possible = candidates.for_refund(order, refund, ledger, line => clues.names_shipments(line))
-  clues.narrow(possible, ledger)
+  clues.narrow(possible, refund.amount, ledger)
 }
 
 fn explain(order: Order, refund: Refund, clues: Clues, ledger: Ledger) -> (List<Candidate>, Found) {
