@@ -26,3 +26,7 @@ test "the longer of two overlapping names wins" {
 test "a text that may say what didn't come back names nothing" {
   expect named(each("kept the mug", "all but the mug", "The mug isn't coming back")).is_empty()
 }
+
+test "a negation counts without its apostrophe" {
+  expect named(each("didnt send the mug back", "cannot return the mug")).is_empty()
+}
