@@ -30,3 +30,29 @@ test "a text that may say what didn't come back names nothing" {
 test "a negation counts without its apostrophe" {
   expect named(each("didnt send the mug back", "cannot return the mug")).is_empty()
 }
+
+test "no spelling of a negative contraction names any goods" {
+  stem = each(
+    "aren",
+    "can",
+    "couldn",
+    "didn",
+    "doesn",
+    "don",
+    "hadn",
+    "hasn",
+    "haven",
+    "isn",
+    "shouldn",
+    "wasn",
+    "weren",
+    "won",
+    "wouldn",
+  )
+  text = "mug {stem}{each("'", "’", "‘", "´", "`", "ʼ", " ", "")}t come back"
+  expect named(each(text, text.upper_ascii())).is_empty()
+}
+
+test "a word that only ends like a contraction is no negation" {
+  expect named("{each("sent", "want", "dent in", "front of")} mug") == ["mug"]
+}
