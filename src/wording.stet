@@ -5,6 +5,13 @@ import ./orders { Line }
 // With one of these, the text may be naming what didn't come back, as in "kept the mug".
 const hedges: List<Text> = [
   "no", "not", "never", "keep", "keeps", "keeping", "kept", "except", "but", "instead", "without",
+  "cannot",
+]
+
+// With a "t", each of these is a negation, whatever was typed for its apostrophe.
+const negation_stems: List<Text> = [
+  "aren", "can", "couldn", "didn", "doesn", "don", "hadn", "hasn", "haven", "isn", "shouldn",
+  "wasn", "weren", "won", "wouldn",
 ]
 
 // A shorter SKU could be an ordinary word or a quantity.
@@ -37,7 +44,19 @@ fn words_of(text: Str) -> List<Text> {
 
 fn is_hedged(text: Str, words: [Text]) -> Bool {
   lower = text.lower_ascii()
-  lower.contains("n't") or lower.contains("n’t") or words.any(word => hedges.has(word))
+  if lower.contains("n't") or lower.contains("n’t") or lower.contains("nʼt") { return true }
+  for at, word in words {
+    if hedges.has(word) { return true }
+    stem = if word == "t" {
+      words.get(at - 1) else continue
+    } else {
+      word.strip_suffix("t") else continue
+    }
+
+    if negation_stems.has(stem) { return true }
+  }
+
+  false
 }
 
 fn mentions_of(line: Str, name: Str, words: [Text]) -> List<Mention> {
