@@ -90,3 +90,9 @@ test "goods that weren't shipped keep a share only if more is to be shipped" {
   ship(edit order, 3, [("cup", 1)])
   expect deliveries(converted(order, first)) == [4, 1]
 }
+
+test "delivery can be divided among over a million of the dearest lines" {
+  dearest = line("yacht", 1, 999_999_999.99)
+  parcel = List.filled(500_000, Portion { line: dearest, quantity: 1 })
+  expect money.divide(9, weights_of([parcel + parcel, parcel])) == [6, 3]
+}

@@ -52,3 +52,16 @@ test "goods that were paid back and then shipped after all are listed as underpa
   ship(edit order, 3, [("mug", 1)])
   expect figures(order, ledger) == "12.00 - 0.00 + -12.00 payment_difference = 0.00"
 }
+
+test "exchanges that are worth too much to add up hold just their order" {
+  var order = paid_order([line("yacht", 1, 999_999_999.99)])
+  ship(edit order, 2, [("yacht", 1)])
+  ledger = shop.converted(order)
+  order.lines[0] = line("yacht", 1_000_000, 0)
+  for _ in 0..100 {
+    exchange(edit order, 5, "yacht", line("cup{order.lines.size}", 1, 0))
+  }
+
+  for edit each in order.exchanges { each.returned[0].quantity = 1_000_000 }
+  expect figures(order, ledger) == "999999999.99 - 0.00 + 0.00 order_held = 999999999.99"
+}
