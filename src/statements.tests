@@ -65,3 +65,32 @@ test "exchanges that are worth too much to add up hold just their order" {
   for edit each in order.exchanges { each.returned[0].quantity = 1_000_000 }
   expect figures(order, ledger) == "999999999.99 - 0.00 + 0.00 order_held = 999999999.99"
 }
+
+// The balance is proved for a conversion that finishes, so this is about whether it does.
+test "no mix of the largest amounts and quantities stops a run" {
+  extremes: [(Int, Money)] = [(1, 999_999_999.99), (1_000_000, 999.99), (1_000_000, 0)]
+  (sold, price) = extremes[each(0..extremes.size)]
+  var order = paid_order([line("yacht", sold, price)])
+  order.delivery_charge = each(0, 999_999_999.99)
+  ship(edit order, 2, [("yacht", sold)])
+  ledger = shop.converted(order)
+
+  (quantity, new_price) = extremes[each(0..extremes.size)]
+  order.lines[0] = line("yacht", quantity, new_price)
+  returned: List<orders.Returned> = [orders.Returned { line: "yacht", quantity }]
+  has_exchanges = each(true, false)
+  has_notes = each(true, false)
+  for at in 0..100 {
+    refund(edit order, 6, 999_999_999.99)
+    if has_exchanges {
+      order.exchanges.push(orders.Exchange { id: "X{at}", date: shop.day(5), returned })
+    }
+
+    if has_notes {
+      order.return_notes.push(orders.Note { date: shop.day(6), refund: "R1", items: returned })
+    }
+  }
+
+  statement = convert.convert(order, shop.tax_rates(), ledger).statement
+  expect statement.remainder() == 0
+}
