@@ -11,6 +11,7 @@ import ./rates { Rates }
 import ./refunds
 import ./sales
 import ./statements { Statement, doubts_the_rest, is_owed }
+import ./unsold
 
 pub data Converted { ledger: Ledger, statement: Statement }
 
@@ -60,6 +61,7 @@ pub fn update(order: Order, rates: Rates, take ledger: Ledger) -> Updated {
   checks.check_order(order)
   history.check_against(order, ledger)
   sales.issue(order, rates, edit ledger)
+  unsold.check_exchange_values(order, ledger)
   notes = Notes.of(order)
 
   // What one refund takes can leave another with a single explanation, so this goes round until a

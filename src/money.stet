@@ -25,9 +25,11 @@ pub fn share(amount: Money, part: Int, whole: Int) -> Money {
   amount.mul_div(part, whole, :half_up) else panic("a share is at most the whole")
 }
 
+pub type Weight = Int where it >= 0
+
 // Divides an amount by weight. Each share is taken from what the earlier ones left, so the later
 // shares come out the same if they're worked out on another day.
-pub fn divide(amount: Money, weights: [Size]) -> List<Money> {
+pub fn divide(amount: Money, weights: [Weight]) -> List<Money> {
   require amount >= 0 and weights.sum() > 0
   claim result.size == weights.size and result.sum() == amount
   claim every at, each in result { each >= 0 and (weights[at] > 0 or each == 0) }

@@ -3,7 +3,7 @@ import time { Date }
 import ./checks
 import ./documents { Cause, Goods, Sale, SaleLine }
 import ./ledger { Ledger }
-import ./money { Amount, Money, Percent }
+import ./money { Amount, Money, Percent, Weight }
 import ./orders { Address, Held, Item, Line, Order, Quantity, Shipment }
 import ./rates { Rates }
 import ./unsold { Unsold }
@@ -201,10 +201,10 @@ fn Portion.weight(self) -> Int {
 }
 
 // Goods bear delivery by their value, or by their number if none has a value.
-fn weights_of(groups: [List<Portion>]) -> List<Size> {
-  values = groups.map(group => Size(group.sum(each => each.weight())))
+fn weights_of(groups: [List<Portion>]) -> List<Weight> {
+  values = groups.map(group => Weight(group.sum(each => each.weight())))
   if values.any(value => value > 0) { return values }
-  groups.map(group => Size(group.sum(each => each.quantity)))
+  groups.map(group => Weight(group.sum(each => each.quantity)))
 }
 
 fn add_line(

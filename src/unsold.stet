@@ -1,8 +1,8 @@
 // The part of an order that is on no sale, and hasn't been paid back.
 import ./documents { Cause }
 import ./ledger { Ledger }
-import ./money { Money }
-import ./orders { Exchange, Order, Returned }
+import ./money { Amount, Money }
+import ./orders { Exchange, Held, Order, Returned }
 
 pub type Unsold { units: Map<Text, Int>, pub readonly delivery: Money }
 
@@ -85,6 +85,20 @@ pub spec fn exchanged_cents(exchange: Exchange, order: Order, ledger: Ledger) ->
 // What an exchange that has no credit yet is worth.
 pub fn value_of(exchange: Exchange, order: Order, ledger: Ledger) -> Money {
   exchange.returned.sum(item => price_of(item, order, ledger) * item.quantity)
+}
+
+// An old price times a new quantity can pass the limit on a line's total, which keeps sums in
+// range.
+pub fn check_exchange_values(order: Order, ledger: Ledger) {
+  settled = ledger.settled()
+  for exchange in order.exchanges {
+    if settled.has(:exchange(exchange.id)) { continue }
+    for item in exchange.returned {
+      if Amount.of(price_of(item, order, ledger) * item.quantity) is none {
+        fail Held { reason: "exchange {exchange.id} values line {item.line} at a billion or more" }
+      }
+    }
+  }
 }
 
 // Returns what the goods were sold for, since the order's price may have been overwritten. Of
