@@ -234,6 +234,17 @@ test "a loose note that may belong to a cancellation doesn't decide a later refu
   expect credits_of(converted(order)).is_empty()
 }
 
+test "a note for goods that were taken off the order stays used up when their price rises" {
+  var order = paid_order([line("mug", 1, 12), line("cup", 2, 5)])
+  refund(edit order, 3, 5)
+  order.return_notes.push(Note { date: day(each(3, 4)), text: "one cup cancelled" })
+  order.lines[1] = line("cup", 1, 12)
+  order.payments.push(orders.Payment { amount: 7 })
+  ship(edit order, 5, [("mug", 1), ("cup", 1)])
+  refund(edit order, 20, 12)
+  expect credits_of(converted(order)).is_empty()
+}
+
 test "a loose note that may have followed a refund in doubt doesn't decide a later one" {
   var order = tied_prices()
   refund(edit order, 4, 12)
