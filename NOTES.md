@@ -42,7 +42,7 @@ SPEC.md names no formats and no tax regime. These were decided here, and the tax
 **Return notes**
 - If a note names its refund, its `items` are exactly the sold goods refunded (`[]` for none), apart from any that may have been sold free, and `delivery_of` exactly the deliveries. Its text allows only the goods that it names, and needs at least one.
 - A loose note, which names no refund, limits the sold goods of refunds on or after its date, until its goods are credited. It decides nothing if it may have had its refund already, may belong to another refund of the same day, or may be for free goods.
-- Nor does it decide if it names goods that were cancelled, are in an exchange in doubt, or cost no more than an earlier refund that's in doubt or paid back an overpayment.
+- Nor does it decide if it names goods that were cancelled or are in an exchange in doubt, or if an earlier refund is in doubt or paid back an overpayment.
 - Once a line is credited from like units in several sales, a loose note's `shipment` for it is ignored. If a refund's own note or an exchange names a shipment whose units were used up that way, it's listed until the shipment is left out.
 - A text names nothing if it has a word such as "not", "kept" or "except". Those words and plurals are English only. A SKU under three characters isn't looked for.
 - If the notes rule out all that the prices allow, the refund has no explanation.

@@ -105,23 +105,11 @@ fn totals(items: [Returned]) -> Map<Subject, Int> {
 // them is surely waiting, and then they allow all that may be.
 fn Notes.loose_goods(self, order: Order, refund: Refund, ledger: Ledger) -> Goods {
   var loose = @all.filter(each => each.note.refund is none and each.note.date <= refund.date)
-  if loose.is_empty() { return :any }
+  if loose.is_empty() or follows_unknown_goods(order, refund, ledger) { return :any }
   forget_shipments(edit loose, lots.pooled_lines(ledger))
 
-  settled = ledger.settled()
-  in_doubt = order.refunds.filter(other => {
-    other.id != refund.id
-      and other.date <= refund.date
-      and other.amount > 0
-      and not settled.has(:refund(other.id))
-  })
-
-  uncredited = uncredited_lines(order, in_doubt, ledger)
-  unclaimed = loose.filter(each => {
-    in_doubt.all(other => other.date < each.note.date)
-      and not each.lines().any(line => uncredited.has(line))
-  })
-
+  uncredited = uncredited_lines(order, ledger)
+  unclaimed = loose.filter(each => not each.lines().any(line => uncredited.has(line)))
   record = Record.of(ledger, refund.date)
   if record.surely_waiting(unclaimed) {
     :between(Map(), record.maybe_waiting(loose, refund.date))
@@ -132,10 +120,26 @@ fn Notes.loose_goods(self, order: Order, refund: Refund, ledger: Ledger) -> Good
 
 fn ReadNote.lines(self) -> List<Text> { @named + (@note.items else []).map(item => "{item.line}") }
 
-// Returns the lines that may have been given back with no credit to show it: in an exchange that's
-// in doubt, as cancelled goods, or for an amount that doesn't say what it was for.
-fn uncredited_lines(order: Order, in_doubt: [Refund], ledger: Ledger) -> Set<Text> {
-  var lines = Set<Text>(), amounts: List<Money> = in_doubt.map(refund => refund.amount)
+// Whether another refund up to this one's day may have been for any goods: it's in doubt, or it
+// paid back an overpayment, which is what goods leave when they're taken off the order.
+fn follows_unknown_goods(order: Order, refund: Refund, ledger: Ledger) -> Bool {
+  settled = ledger.settled()
+  has_doubt = order.refunds.any(other => {
+    other.id != refund.id
+      and other.date <= refund.date
+      and other.amount > 0
+      and not settled.has(:refund(other.id))
+  })
+
+  has_doubt or ledger.repayments.any(each => {
+    each.date <= refund.date and each.unshipped.is_empty() and each.amount > each.delivery
+  })
+}
+
+// Returns the lines that were given back with no credit, being cancelled or in an exchange in
+// doubt.
+fn uncredited_lines(order: Order, ledger: Ledger) -> Set<Text> {
+  var lines = Set<Text>()
   settled = ledger.settled()
   for exchange in order.exchanges {
     if settled.has(:exchange(exchange.id)) { continue }
@@ -144,20 +148,6 @@ fn uncredited_lines(order: Order, in_doubt: [Refund], ledger: Ledger) -> Set<Tex
 
   for repayment in ledger.repayments {
     for item in repayment.unshipped { _ = lines.add(item.line) }
-
-    // Goods that are taken off the order leave an overpayment.
-    if repayment.unshipped.is_empty() { amounts.push(repayment.amount - repayment.delivery) }
-  }
-
-  largest = amounts.max() else return lines
-  for line in order.lines {
-    if line.unit_price <= largest { _ = lines.add(line.id) }
-  }
-
-  for account in ledger.accounts {
-    for line in account.sale.lines {
-      if line.goods is some(goods) and line.unit_price <= largest { _ = lines.add(goods.line) }
-    }
   }
 
   lines

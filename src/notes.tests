@@ -252,8 +252,10 @@ test "a loose note that may have followed a refund in doubt doesn't decide a lat
   refund(edit order, 20, 12)
   expect credits_of(converted(order)).is_empty()
 
-  // This is too little to be for the cup.
+  // Even this may be for a cup, in part or at an old price.
   order.refunds[0].amount = 5
+  expect credits_of(converted(order)).is_empty()
+  order.refunds[0].date = day(21)
   expect credits_of(converted(order)) == ["R2 A-S1 DE: 1 cup 12.00 at 19"]
 }
 
