@@ -5,12 +5,16 @@ SPEC.md names no formats and no tax regime. These were decided here, and the tax
 
 1. **Do prices include tax?** Assumed yes: a price is what the customer paid for one unit, after discounts.
 2. **Which day sets a sale's destination and rate?** The day of its shipment.
-3. **What is a goodwill or part refund?** It matches no whole units, so it's listed, and never credited. But one that happens to equal a price can't be told from a return, and is credited unless a note rules that out.
+3. **What is a goodwill or part refund?** It matches no whole units, so it's listed, and never credited. But one that happens to equal a price can't be told from a return, and is credited unless a note rules that out. One that fits in an overpayment is taken as part of it, even before the exchange that caused it: after a goodwill 3.00, an exchange's difference of 5.00 is credited to a jug of 5.00.
 4. **Is delivery taxed like the goods it carried?** Assumed yes.
 5. **What about delivery that was kept back for goods that are then cancelled?** It has no shipment, so it gets no sale. It stays listed as `not_shipped` unless it's refunded, or a later shipment takes it.
 6. **Are there currencies without cents?** Assumed not: every amount is divided and rounded to two decimals.
-7. **Can the price of unshipped goods change after some were cancelled?** Assumed not, until that refund is documented. Unshipped goods are known only at the export's price, so the refund would lose its real explanation, and could be credited to sold goods that cost the same.
-8. **Does a loose note belong to the next refund or exchange?** Assumed yes. If a shop notes one return and then first refunds another that has no note, that refund can be credited to the noted goods. A note that names its refund avoids this.
+7. **Can the price of unshipped goods change after some were cancelled?** Assumed not, until that refund is documented. Unshipped goods are known only at the export's price, so the refund would lose its real explanation, and could be credited to sold goods that cost the same. If a cancelled cup goes from 12.00 to 15.00, its refund is credited to a mug of 12.00. The export would have to give the price that was paid.
+8. **Does a loose note belong to the next refund or exchange?** Assumed yes. If a shop notes one return and then first refunds another that has no note, that refund can be credited to the noted goods. A note that names its refund avoids this. The alternative is to let no loose note decide while a later refund is undocumented, which would list many more.
+9. **Does the shop ever take what a customer owes out of a refund?** Assumed not. If it refunds 7.00 for a mug of 12.00 because an exchange left 5.00 to pay, that's credited to a book of 7.00. The alternative is to list the refunds of an underpaid order until a note names them.
+10. **Can a refund cover goods and just one of two exchanges' differences?** Assumed not, since the export has no dates for payments and doesn't tie replacements to exchanges. With differences of 20.00 and later 5.00 in one export, 32.00 for the first and a mug of 12.00 is read as both and a book of 7.00. The alternative is to list most refunds that fall between two exchanges.
+11. **Can a note's text be trusted to name just what came back?** Assumed yes, since it's only searched for names. "The mug is fine, the other one came back" names the mug. "Mug and the book" names only the mug if the book is called "World atlas", so its refund can be credited as two mugs. The alternative is to trust only `items`.
+12. **May a credit go to a like unit of another shipment than the one named?** Assumed not. If a refund's own note or an exchange names a shipment whose units an earlier credit took as like units, it's listed until the shipment is left out. Allowing it would also credit a return that was entered twice.
 
 ## Rules that must always hold
 1. On each order, sales minus credits plus unresolved amounts equal the money kept, to the cent.
@@ -43,12 +47,13 @@ SPEC.md names no formats and no tax regime. These were decided here, and the tax
 - If a note names its refund, its `items` are exactly the sold goods refunded (`[]` for none), apart from any that may have been sold free, and `delivery_of` exactly the deliveries. Its text allows only the goods that it names, and needs at least one.
 - A loose note, which names no refund, limits the sold goods of refunds on or after its date, until its goods are credited. It decides nothing if it may have had its refund already, may belong to another refund of the same day, or may be for free goods.
 - Nor does it decide if it names goods that were cancelled or are in an exchange in doubt, or if an earlier refund is in doubt or paid back an overpayment.
-- Once a line is credited from like units in several sales, a loose note's `shipment` for it is ignored. If a refund's own note or an exchange names a shipment whose units were used up that way, it's listed until the shipment is left out.
-- A text names nothing if it has a word such as "not", "kept" or "except". Those words and plurals are English only. A SKU under three characters isn't looked for.
+- Once a line is credited from like units in several sales, a loose note's `shipment` for it is ignored.
+- A text names nothing if it has a word such as "not", "didn't", "kept" or "except". Those words and plurals are English only. A SKU under three characters isn't looked for.
 - If the notes rule out all that the prices allow, the refund has no explanation.
 - A note that arrives after its refund was documented doesn't change that.
 
 **Refusals**
 - An order is held if it repeats an id, names something that it doesn't have, ships more than was ordered, lacks an address or a rate, or has an exchange whose goods of one line are worth a billion or more.
 - It's also held if its currency changes after a sale, or if a documented shipment, exchange or refund is gone or has other quantities or another amount. Addresses, prices, names and dates may change, and the documents stay as they are.
+- Other columns in the rates are ignored, so one such as `until` doesn't end a rate.
 - The whole export is refused if it's malformed, repeats an order, or has a quantity over a million, or an amount or a line total of a billion or more.

@@ -53,7 +53,7 @@ the choice, by `items`, or else by a SKU or a whole name in `text`.
 | Reason in unresolved.csv | What to do |
 |-|-|
 | `several_explanations` | Add a note that names the refund, as below. For an exchange, name the shipment. |
-| `too_many_combinations` | The search gave up. Add such a note. |
+| `too_many_combinations` | The search gave up. Add such a note, with `items` and `delivery_of`. |
 | `no_explanation` | Check the amount and the notes. A goodwill or part refund stays listed. |
 | `not_shipped` | Nothing, if the goods are on their way. |
 | `payment_difference` | The customer has paid more or less than the order comes to. |
@@ -64,9 +64,10 @@ Adding this to the example's order 1003 turns its refund R1 into a credit:
     "return_notes": [{"date": "2026-03-20", "refund": "R1", "items": [{"line": "2", "quantity": 1}]}],
 
 ## What's proved, checked and tested
-**Proved,** for one order from its export to the text that's added to the books:
-- **The balance.** Sales minus credits plus unresolved amounts equal payments minus refunds. No amount
-  is a remainder, except that a held order's is all the money that has no document.
+**Proved,** for one order from its export to its books in memory, and to the text of its documents:
+- **The balance.** Sales minus credits plus unresolved amounts equal payments minus refunds. The amounts
+  listed for exchanges, `not_shipped` and `payment_difference` are proved only in total, and how that's
+  split among them is only tested. A held order's amount is all the money that has no document.
 - **Each refund and exchange** is documented or listed once, and never both, unless its order is held.
   A refund's credits and repayment, or else its listed amount, come to just that refund. A refund of 0
   needs neither. That an exchange is credited for the right goods is only tested.
@@ -86,8 +87,8 @@ Adding this to the example's order 1003 turns its refund R1 into a credit:
   journal gains the same lines. Sales and credits are numbered in turn.
 
 The proofs are about runs that finish. They don't say which orders are held or when a search gives up,
-and they stop short of reading the export, the rates and the journal, saving the files, and the two CSV
-lists.
+and they stop short of reading the export, the rates and the journal, the journal's lines for repayments
+and balances, saving the files, and the two CSV lists.
 
 **Checked on every run:** that the units chosen for a credit are still there, that each saved sale is
 its shipment's first and has the next number, that each saved credit fits its sale, and that
@@ -97,6 +98,6 @@ documents.jsonl agrees with the journal.
 simultaneous runs do no harm. Random order histories, with prices and addresses overwritten between
 runs, are audited from the written text and compared with what really happened in them. What becomes
 of each refund is also compared with a slow model, which knows all but loose notes. NOTES.md's open
-questions 3, 7 and 8 say where the export can mislead, and there a credit may be for the wrong goods.
+questions 3 and 7 to 11 say where the export can mislead, and there a credit may be for the wrong goods.
 
 It works in memory. 200,000 orders (150 MB) take about 3 seconds and under 2 GB.
