@@ -1,7 +1,10 @@
 // These tests run the real main on a simulated machine.
+import json
 import server/scenarios {
   CommandResult, check_all_or_nothing, check_concurrent, read_file, run_command, write_file,
 }
+import ./orders { Export, Note, Order, Returned }
+import ./shop { day, exchange, line, paid_order, refund, ship }
 
 const example: [u8] = embed "../examples/orders.json"
 const example_rates: [u8] = embed "../examples/rates.csv"
@@ -184,5 +187,40 @@ test "whatever fails, the journal is the old one or the new one" with scenarios 
 
     // An empty export makes the other files from the journal, and counts what's unresolved.
     check_all_or_nothing(later_run, reads: ["empty.json --rates rates.csv --books books"])
+  })
+}
+
+// Runs the command on an export of one order, and returns its exit code and summary.
+fn run_on(order: Order) -> Text {
+  write_file("order.json", json.encode(Export { orders: [order] }))
+  ran = run_command("order.json --rates rates.csv --books books")
+  "{ran.exit_code}: {ran.stdout.trim()}"
+}
+
+fn unresolved_rows() -> List<Text> {
+  text_of("books/unresolved.csv").replace(`"`, "").lines()[1..].map(row => "{row}")
+}
+
+test "a refund that may be less a debt is listed until a note chooses" with scenarios {
+  with_tool(() => {
+    var order = paid_order([line("mug", 1, 12), line("book", 1, 7), line("coat", 1, 20)])
+    ship(edit order, 2, [("mug", 1), ("book", 1), ("coat", 1)])
+    exchange(edit order, 9, "coat", line("jacket", 1, 25))
+    ship(edit order, 10, [("jacket", 1)])
+    refund(edit order, 9, 7)
+    expect run_on(order) == "1: 2 new sales, 1 new credit, 2 unresolved amounts"
+    expect unresolved_rows() == [
+      "A,refund,R1,2026-03-09,EUR,-7.00,several_explanations,"
+        + "1 x SKU-book (line book, A-S1, to DE) 7.00 | "
+        + "1 x SKU-mug (line mug, A-S1, to DE) 12.00 - debt 5.00",
+      "A,order,,,EUR,-5.00,payment_difference,the customer has paid less than the order comes to",
+    ]
+
+    mug = Returned { line: "mug", quantity: 1 }
+    order.return_notes.push(Note { date: day(12), refund: "R1", items: [mug] })
+    expect run_on(order) == "0: 0 new sales, 1 new credit, 0 unresolved amounts"
+    expect text_of("books/balances.csv").replace(`"`, "").lines()[1]
+      == "A,EUR,64.00,32.00,0.00,32.00"
+    expect run_on(order) == "0: 0 new sales, 0 new credits, 0 unresolved amounts"
   })
 }

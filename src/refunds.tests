@@ -1,6 +1,7 @@
 import ./shop {
   converted, credits_of, doubts_of, exchange, line, move_to, paid_order, refund, ship,
 }
+import ./unsold
 
 fn shipped_order() -> Order {
   var order = paid_order([line("mug", 2, 12), line("cup", 1, 12), line("book", 1, 7)], 4.30)
@@ -164,4 +165,52 @@ test "delivery that was refunded before its sale is credited on that sale's day"
   expect credits_of(ledger)
     == ["R1 A-S1 DE: 1 Delivery 2.50 at 19", "R1 A-S2 DE: 1 Delivery 7.50 at 19"]
   expect ledger.accounts.map(each => each.credits[0].date) == [shop.day(4), shop.day(6)]
+}
+
+// The exchange leaves 5.00 to pay.
+fn order_with_debt() -> Order {
+  var order = paid_order([line("mug", 2, 13), line("coat", 1, 40)])
+  ship(edit order, 2, [("mug", 2), ("coat", 1)])
+  exchange(edit order, 5, "coat", line("jacket", 1, 45))
+  ship(edit order, 6, [("jacket", 1)])
+  order
+}
+
+test "goods that were refunded less a debt are credited in full, and the debt is taken off once" {
+  var order = order_with_debt()
+  refund(edit order, 7, 8)
+  refund(edit order, 8, 8)
+  expect credits_of(converted(order))[1..] == ["R1 A-S1 DE: 1 mug 13.00 at 19"]
+  expect doubts_of(order) == ["R2 no_explanation: "]
+}
+
+test "a refund may leave a debt alone, but never takes off part of it" {
+  var order = order_with_debt()
+  refund(edit order, 7, 10)
+  refund(edit order, 8, 13)
+  expect credits_of(converted(order))[1..] == ["R2 A-S1 DE: 1 mug 13.00 at 19"]
+  expect doubts_of(order) == ["R1 no_explanation: "]
+  expect unsold.overpaid(order, converted(order)) == -5
+}
+
+test "a debt can be taken off goods that weren't shipped, even if it leaves nothing of them" {
+  var order = paid_order([line("mug", 1, 12), line("jug", 1, 5)], 3)
+  order.payments[0].amount = 15
+  ship(edit order, 2, [("mug", 1)])
+  refund(edit order, 3, 3)
+  order.return_notes.push(orders.Note { date: shop.day(3), refund: "R1", text: "jug" })
+  ledger = converted(order)
+  expect credits_of(ledger) == ["R1 A-S1 DE: 1 Delivery 3.00 at 19"]
+  expect ledger.repayments.map(each => (each.amount, each.unshipped.size)) == [(0, 1)]
+}
+
+test "cancelled goods whose price has risen since aren't taken for sold goods at the old price" {
+  var order = paid_order([line("mug", 1, 12), line("cup", 1, 12)])
+  ship(edit order, 2, [("mug", 1)])
+  refund(edit order, 3, 12)
+  order.lines[1].unit_price = 15
+  expect doubts_of(order) == [
+    "R1 several_explanations: 1 x SKU-mug (line mug, A-S1, to DE) 12.00 | "
+      + "1 x SKU-cup (line cup, not shipped) 15.00 - debt 3.00",
+  ]
 }
