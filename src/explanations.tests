@@ -12,6 +12,10 @@ type Way = List<(Thing, Int)>
 
 fn things_left(order: Order, refund: Refund, note: Note?, books: Written) -> Map<Thing, Int> {
   var left = Map<Thing, Int>()
+
+  // A debt is a thing with a negative price. It comes first, since `ways_to` stops at the amount.
+  difference = min(books.total_listed("payment_difference"), refund.amount.units)
+  left[Thing { kind: :other, cents: difference, label: "payment difference" }] = 1
   for row in books.sold.filter(each => each.date <= refund.date and each.line != "delivery") {
     is_named = items_of(note).any(item => item.line == row.line and item.shipment is not none)
     thing = Thing {
@@ -45,9 +49,7 @@ fn things_left(order: Order, refund: Refund, note: Note?, books: Written) -> Map
   }
 
   left[Thing { kind: :other, cents: kept_back, label: "delivery" }] = 1
-  overpaid = min(books.total_listed("payment_difference"), refund.amount.units)
-  left[Thing { kind: :other, cents: overpaid, label: "overpayment" }] = 1
-  left.retain((thing, count) => thing.cents > 0 and count > 0)
+  left.retain((thing, count) => thing.cents != 0 and count > 0)
   left
 }
 
@@ -114,7 +116,7 @@ test "a refund is documented just when the model finds one explanation" (
     expect reason == expected_reason(story.order, refund, before)
   }
 
-  if last is :exchange(..) | :overwrite_price(..) | :cancel(_, true, _) { return }
+  if last is :exchange(..) | :leave_debt(_) | :overwrite_price(..) | :cancel(_, true, _) { return }
   refunds_before = story.order.refunds.size
   story.play(last.without_loose_note())
   story.run()

@@ -44,6 +44,8 @@ pub type Step =
   | waive_delivery  // all that hasn't been refunded, whether or not it's on a sale yet
   | cancel(Pick, cuts_line: Bool, Loose?)
   | exchange(Pick, Product, names_shipment: Bool, Loose?)
+  | leave_debt(Pick)  // an exchange for the dearest product, whose difference isn't paid
+  | give_back_less_debt(Pick, Pick?, Noting)
   | overwrite_address(Place)
   | overwrite_price(Pick, Price)
   | goodwill(Cents)
@@ -53,6 +55,7 @@ pub type Step =
 pub fn Step.without_loose_note(self) -> Step {
   match self {
     :give_back(first, second, :loose(_)) => :give_back(first, second, :no_note)
+    :give_back_less_debt(first, second, :loose(_)) => :give_back_less_debt(first, second, :no_note)
     :refund_delivery(shipment, goods, :loose(_)) => :refund_delivery(shipment, goods, :no_note)
     :cancel(pick, cuts_line, _) => :cancel(pick, cuts_line, none)
     :exchange(pick, product, names_shipment, _) => :exchange(pick, product, names_shipment, none)
@@ -77,7 +80,10 @@ pub data Story {
   truth: Map<Text, List<Text>> = Map(),  // the units in each shipment, refund and exchange
   is_delivery_due: Bool = false,  // whether all of the charge should be sold or repaid by now
   cancelled: Map<Text, Text> = Map(),  // the line that each such refund was for
-  is_misleading: Bool = false,  // whether the export no longer shows what some refund was for
+  owed: Int = 0,
+  less_debt: List<Text> = [],    // the refunds that a debt was taken off
+  differences: List<Text> = [],  // the refunds of a difference in price
+  is_misleading: Bool = false,   // whether the export no longer shows what some refund was for
   deliveries_refunded: Set<Text> = Set(),
   waiver: Text? = none,  // the refund of all the other delivery
   shipments_sold: Int = 0,
@@ -182,6 +188,14 @@ fn Story.give_back(edit self, units: [Unit], noting: Noting, delivery: [Row] = [
   }
 }
 
+fn Story.give_back_less_debt(edit self, units: [Unit], noting: Noting) {
+  @give_back(units, noting)
+  if not (0 < @owed < units.sum(unit => unit.cents)) { return }
+  @order.refunds[@order.refunds.size - 1].amount -= Money.units(@owed)
+  @less_debt.push("R{@steps}")
+  @owed = 0
+}
+
 fn Story.add_loose(edit self, take note: Note, loose: Loose) {
   if loose.is_late {
     note.date = note.date.plus_days(1) else panic("a story is short")
@@ -224,13 +238,17 @@ pub fn Story.truth_of(self, source: Str) -> List<Text> {
   waived.map(row => row.label()).sorted()
 }
 
-fn Story.exchange(edit self, unit: Unit, product: Product, names_shipment: Bool, note: Loose?) {
+fn Story.replace(edit self, unit: Unit, product: Product, names_shipment: Bool) {
   id = "new{@order.lines.size}"
   @order.lines.push(Line { ..line_of(id, product, 1), is_replacement: true })
   @to_ship.push((id, product))
   returned = unit.returned(names_shipment)
   @order.exchanges.push(Exchange { id: "X{@steps}", date: @today, returned: [returned] })
   @truth["X{@steps}"] = [unit.label()]
+}
+
+fn Story.exchange(edit self, unit: Unit, product: Product, names_shipment: Bool, note: Loose?) {
+  @replace(unit, product, names_shipment)
   @charge(product.cents - unit.cents)
   if note is some(loose) { @add_loose(note_of(@today, [unit], loose.detail), loose) }
 }
@@ -271,7 +289,19 @@ fn Story.overwrite_price(edit self, at: Int, cents: Int) {
 
 fn Story.charge(edit self, extra: Int) {
   if extra > 0 { @order.payments.push(Payment { amount: Money.units(extra) }) }
-  if extra < 0 { @refund(-extra, []) }
+  if extra < 0 {
+    @refund(-extra, [])
+    @differences.push("R{@steps}")
+  }
+}
+
+// The export shows just one payment difference, so a debt can't be told from what's added to it.
+fn Story.hides_a_debt(self) -> Bool {
+  if @owed == 0 and @less_debt.is_empty() { return false }
+  repaid = @written().repaid.map(each => each.refund)
+  debts = @less_debt.count(id => not repaid.has(id)) + if @owed > 0 { 1 } else { 0 }
+  others = @differences.count(id => not repaid.has(id) and not @cancelled.has(id))
+  debts > 0 and debts + others > 1
 }
 
 pub fn Story.play(edit self, step: Step) {
@@ -299,6 +329,12 @@ pub fn Story.play(edit self, step: Step) {
     :exchange(pick, product, names_shipment, note) => for unit in draw(edit @held, pick) {
       @exchange(unit, product, names_shipment, note)
     }
+    :leave_debt(pick) => for unit in draw(edit @held, pick) {
+      @replace(unit, :mug, names_shipment: true)
+      @owed += Product.mug.cents - unit.cents
+    }
+    :give_back_less_debt(first, second, noting) =>
+      @give_back_less_debt(draw(edit @held, first, second), noting)
     :overwrite_address(place) => @overwrite_address(place)
     :overwrite_price(pick, price) => @overwrite_price(pick % @order.lines.size, price.cents)
     :goodwill(cents) => @refund(cents, [])
@@ -310,6 +346,7 @@ pub fn Story.play(edit self, step: Step) {
 pub fn Story.run(edit self) {
   if @shipments_sold < @order.shipments.size and not @order.more_to_ship { @is_delivery_due = true }
   @shipments_sold = @order.shipments.size
+  if @hides_a_debt() { @is_misleading = true }
 
   var saved = books.read(@journal)
   saved.post(@order, shop.tax_rates())
