@@ -9,9 +9,7 @@ SPEC.md names no formats and no tax regime. These were decided here, and the tax
 4. **Is delivery taxed like the goods it carried?** Assumed yes.
 5. **What about delivery that was kept back for goods that are then cancelled?** It has no shipment, so it gets no sale. It stays listed as `not_shipped` unless it's refunded, or a later shipment takes it.
 6. **Are there currencies without cents?** Assumed not: every amount is divided and rounded to two decimals.
-7. **Can the price of unshipped goods change after some were cancelled?** Assumed not, until that refund is documented. Unshipped goods are known only at the export's price, so the refund would lose its real explanation, and could be credited to sold goods that cost the same. If a cancelled cup goes from 12.00 to 15.00, its refund is credited to a mug of 12.00. The export would have to give the price that was paid.
 8. **Does a loose note belong to the next refund or exchange?** Assumed yes. If a shop notes one return and then first refunds another that has no note, that refund can be credited to the noted goods. A note that names its refund avoids this. The alternative is to let no loose note decide while a later refund is undocumented, which would list many more.
-9. **Does the shop ever take what a customer owes out of a refund?** Assumed not. If it refunds 7.00 for a mug of 12.00 because an exchange left 5.00 to pay, that's credited to a book of 7.00. The alternative is to list the refunds of an underpaid order until a note names them.
 10. **Can a refund cover goods and just one of two exchanges' differences?** Assumed not, since the export has no dates for payments and doesn't tie replacements to exchanges. With differences of 20.00 and later 5.00 in one export, 32.00 for the first and a mug of 12.00 is read as both and a book of 7.00. The alternative is to list most refunds that fall between two exchanges.
 11. **Can a note's text be trusted to name just what came back?** Assumed yes, since it's only searched for names. "The mug is fine, the other one came back" names the mug. "Mug and the book" names only the mug if the book is called "World atlas", so its refund can be credited as two mugs. The alternative is to trust only `items`.
 12. **May a credit go to a like unit of another shipment than the one named?** Assumed not. If a refund's own note or an exchange names a shipment whose units an earlier credit took as like units, it's listed until the shipment is left out. Allowing it would also credit a return that was entered twice.
@@ -21,7 +19,7 @@ SPEC.md names no formats and no tax regime. These were decided here, and the tax
 2. No line is credited for more than was sold.
 3. A credit has the destination and tax rate of its original sale, whatever changed afterward.
 4. A document that has been written never changes, and nothing is documented twice.
-5. A refund is credited only if it has exactly one explanation. Any other is listed, and never guessed at.
+5. A refund is credited only if it has exactly one explanation, counting those that take off a debt. Any other is listed, and never guessed at.
 6. The shares of a delivery charge add up to that charge.
 
 ## Other rules
@@ -40,7 +38,8 @@ SPEC.md names no formats and no tax regime. These were decided here, and the tax
 - Sold goods count at the price on their sale, even if the order's has been overwritten. An exchange in doubt is listed at the highest price that its goods were sold for.
 - An exchange is credited whole or not at all. A refund never credits free goods, and a refund of 0 is ignored.
 - An overpayment may be paid back in parts, but a refund that covers anything else covers all of it.
-- At most five explanations are shown. A search gives up after five million steps.
+- Unshipped goods count at the export's price, since no other is known.
+- At most five explanations are shown, those that take off a debt last. A search gives up after five million steps, and a debt has a search of its own.
 - An unresolved amount has the sign of its effect on the money kept, so a refund's is negative.
 
 **Return notes**

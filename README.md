@@ -50,6 +50,9 @@ delivery that's on no sale, and an overpayment, as after an exchange for somethi
 never sold, so they need no credit, unless a later sale has taken that delivery. Return notes narrow
 the choice, by `items`, or else by a SKU or a whole name in `text`.
 
+While the customer has paid too little, an explanation may also take off all of that debt, but never
+part. If it's the only one, its goods are credited in full and the debt is cleared.
+
 | Reason in unresolved.csv | What to do |
 |-|-|
 | `several_explanations` | Add a note that names the refund, as below. For an exchange, name the shipment. |
@@ -98,6 +101,6 @@ documents.jsonl agrees with the journal.
 simultaneous runs do no harm. Random order histories, with prices and addresses overwritten between
 runs, are audited from the written text and compared with what really happened in them. What becomes
 of each refund is also compared with a slow model, which knows all but loose notes. NOTES.md's open
-questions 3 and 7 to 11 say where the export can mislead, and there a credit may be for the wrong goods.
+questions 3, 8, 10 and 11 say where the export can mislead, and there a credit may be for the wrong goods.
 
 It works in memory. 200,000 orders (150 MB) take about 3 seconds and under 2 GB.

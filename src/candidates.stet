@@ -56,12 +56,17 @@ spec fn delivery_worth(account: Account) -> Int {
   })
 }
 
-// Whether `counts` of each candidate are there to be refunded, and come to just the refund.
-pub spec fn make_up(all: [Candidate], counts: [Int], refund: Refund) -> Bool {
+// Whether `counts` of each candidate are there to be refunded, and come to just that many cents.
+pub spec fn make_up(all: [Candidate], counts: [Int], cents: Int) -> Bool {
   counts.size == all.size
     and (every at in 0..all.size { 0 <= counts[at] <= all[at].count })
-    and range_list(0, all.size).sum(at => counts[at] * all[at].unit_price.units)
-      == refund.amount.units
+    and range_list(0, all.size).sum(at => counts[at] * all[at].unit_price.units) == cents
+}
+
+// Whether they come to just the refund, either as they are or with all of a debt taken off.
+pub spec fn add_up(all: [Candidate], counts: [Int], refund: Refund, overpaid: Money) -> Bool {
+  make_up(all, counts, refund.amount.units)
+    or (overpaid < 0 and make_up(all, counts, refund.amount.units - overpaid.units))
 }
 
 // Free goods are left out, since no amount says anything about them. `is_apart` says which lines
@@ -69,6 +74,7 @@ pub spec fn make_up(all: [Candidate], counts: [Int], refund: Refund) -> Bool {
 pub fn for_refund(
   order: Order,
   refund: Refund,
+  overpaid: Money,
   ledger: Ledger,
   is_apart: fn(Str) -> Bool,
 ) -> List<Candidate> {
@@ -106,7 +112,6 @@ pub fn for_refund(
   all.push(Candidate { part: :unsold_delivery(kept), unit_price: kept_back, count: 1 })
 
   // An overpayment may be paid back in parts.
-  overpaid = unsold.overpaid(order, ledger)
   unit_price = if overpaid < refund.amount { overpaid } else { refund.amount }
   all.push(Candidate { part: :overpayment, unit_price, count: 1 })
 
@@ -124,6 +129,17 @@ fn delivery_left(ledger: Ledger, at: Int) -> List<Units> {
   })
 }
 
+// What `counts` of each candidate come to beyond the refund, which is the debt that it takes off.
+fn debt_taken_off(all: [Candidate], counts: [Int], refund: Refund) -> Money {
+  claim result.units
+    == range_list(0, all.size).sum(at => counts[at] * all[at].unit_price.units)
+      - refund.amount.units
+
+  var total = money.zero
+  for at, candidate in all { total += candidate.unit_price * counts[at] }
+  total - refund.amount
+}
+
 // Documents a refund as `counts` of each candidate.
 pub fn document(
   order: Order,
@@ -133,7 +149,7 @@ pub fn document(
   edit ledger: Ledger,
 ) {
   proved require every candidate in all { candidate.is_payable(ledger) }
-  proved require make_up(all, counts, refund)
+  proved require add_up(all, counts, refund, unsold.overpaid(order, ledger))
   claim ledger.only_adds(:refund(refund.id), old ledger)
   claim ledger.cents_for(:refund(refund.id))
     == (old ledger).cents_for(:refund(refund.id)) + refund.amount.units
@@ -169,10 +185,14 @@ pub fn document(
   }
 
   ledger.credit(refund.date, :refund(refund.id), sold)
-  if repayment.amount > 0 { ledger.add_repayment(repayment) }
+  debt = debt_taken_off(all, counts, refund)
+  if repayment.amount > 0 or debt > 0 {
+    repayment.amount -= debt
+    ledger.add_repayment(repayment)
+  }
 }
 
-pub fn describe(all: [Candidate], counts: [Int], ledger: Ledger) -> Text {
+pub fn describe(all: [Candidate], counts: [Int], refund: Refund, ledger: Ledger) -> Text {
   var parts = List<Text>()
   for at, candidate in all {
     count = counts[at]
@@ -191,5 +211,6 @@ pub fn describe(all: [Candidate], counts: [Int], ledger: Ledger) -> Text {
     parts.push("{what} {candidate.unit_price * count}")
   }
 
-  parts.join(" + ")
+  debt = debt_taken_off(all, counts, refund)
+  if debt > 0 { "{parts.join(" + ")} - debt {debt}" } else { parts.join(" + ") }
 }

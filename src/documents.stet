@@ -59,9 +59,9 @@ pub data Repayment {
   order: Text,
   refund: Text,
   date: Date,
-  amount: Money = 0,
+  amount: Money = 0,  // less any debt that the refund took off, so it may be negative
   unshipped: List<Item> = [],
-  delivery: Money = 0,  // how much of the amount was delivery
+  delivery: Money = 0,  // how much delivery it paid back
 }
 
 pub spec fn delivery_in(lines: [SaleLine]) -> Int {

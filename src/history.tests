@@ -4,6 +4,7 @@ fn documented_order() -> Order {
   var order = paid_order([line("mug", 3, 12)])
   ship(edit order, 2, [("mug", 3)])
   exchange(edit order, 3, "mug", line("cup", 1, 50))
+  order.payments.push(orders.Payment { amount: 38 })
   refund(edit order, 4, 12)
   order
 }

@@ -257,7 +257,7 @@ pub fn Clues.names_shipments(self, line: Str) -> Bool {
   }
 }
 
-// Leaves out what the notes rule out.
+// Leaves out what the notes rule out, if an explanation's things come to at most `amount`.
 pub fn Clues.narrow(self, all: [Candidate], amount: Money, ledger: Ledger) -> List<Candidate> {
   claim if every candidate in all { candidate.is_payable(ledger) } {
     every candidate in result { candidate.is_payable(ledger) }

@@ -10,6 +10,12 @@ fn tied_prices() -> Order {
   order
 }
 
+// The customer pays the difference, so no refund can be less a debt.
+fn exchange_mug(edit order: Order, on: Int) {
+  exchange(edit order, on, "mug", line("jug", 1, 50))
+  order.payments.push(orders.Payment { amount: 38 })
+}
+
 fn one(id: Str) -> Returned { Returned { line: id, quantity: 1 } }
 
 test "a note breaks a tie between prices" {
@@ -39,11 +45,7 @@ test "a loose note is used up by a refund or an exchange" {
   order.return_notes.push(
     each(Note { date: day(3), text: "mug" }, Note { date: day(3), items: [one("mug")] })
   )
-  if each(true, false) {
-    refund(edit order, 4, 12)
-  } else {
-    exchange(edit order, 4, "mug", line("jug", 1, 50))
-  }
+  if each(true, false) { refund(edit order, 4, 12) } else { exchange_mug(edit order, 4) }
 
   refund(edit order, 9, 12)
   expect credits_of(converted(order)).size == 1
@@ -102,7 +104,7 @@ test "a loose note that may belong to a refund in doubt doesn't decide a later o
 
 test "a loose note that may have followed its credit doesn't decide a later refund" {
   var order = tied_prices()
-  exchange(edit order, 3, "mug", line("jug", 1, 50))
+  exchange_mug(edit order, 3)
   order.return_notes.push(Note { date: day(4), items: [one("mug")] })
   refund(edit order, 9, 12)
   expect doubts_of(order)[0].starts_with("R1 several_explanations")
@@ -110,7 +112,7 @@ test "a loose note that may have followed its credit doesn't decide a later refu
 
 test "an earlier credit doesn't rule out part of a new note" {
   var order = tied_prices()
-  exchange(edit order, 3, "mug", line("jug", 1, 50))
+  exchange_mug(edit order, 3)
   order.return_notes.push(Note { date: day(8), items: [one("mug"), one("book")] })
   refund(edit order, 9, 19)
   expect credits_of(converted(order)).last() == "R1 A-S1 DE: 1 mug 12.00 at 19, 1 book 7.00 at 7"
@@ -121,7 +123,7 @@ test "a later exchange doesn't use up the note of an earlier refund" {
   order.lines.push(line("plate", 1, 12))
   order.return_notes.push(Note { date: day(3), items: [one("mug"), one("book")] })
   refund(edit order, 3, 19)
-  exchange(edit order, 9, "mug", line("jug", 1, 50))
+  exchange_mug(edit order, 9)
 
   // It may be for the mug or for the plate that wasn't shipped.
   expect doubts_of(order)[0].starts_with("R1 several_explanations")
@@ -131,7 +133,7 @@ test "a loose note's goods aren't ruled out by a credit that took their shipment
   var order = paid_order([line("mug", 2, 12), line("book", 1, 7)])
   ship(edit order, 2, [("mug", 1)])
   ship(edit order, 3, [("mug", 1), ("book", 1)])
-  exchange(edit order, 4, "mug", line("jug", 1, 50))
+  exchange_mug(edit order, 4)
   refund(edit order, 9, 19)
   items = [Returned { ..one("mug"), shipment: "P2" }, one("book")]
   order.return_notes.push(Note { date: day(9), items })
@@ -164,7 +166,7 @@ test "a loose note doesn't decide a refund while another of that day may be its 
 
 test "an exchange on a refund's own day doesn't use up that refund's note" {
   var order = tied_prices()
-  exchange(edit order, 9, "mug", line("jug", 1, 50))
+  exchange_mug(edit order, 9)
   order.return_notes.push(Note { date: day(9), items: [one("mug"), one("cup")] })
   refund(edit order, 9, 24)
   expect credits_of(converted(order)).last() == "R1 A-S1 DE: 1 mug 12.00 at 19, 1 cup 12.00 at 19"
@@ -211,7 +213,7 @@ test "a loose note that may belong to an exchange in doubt doesn't decide a refu
   ship(edit order, 2, [("mug", 1), ("book", 1)])
   move_to(edit order, 3, "FR")
   ship(edit order, 4, [("mug", 1)])
-  exchange(edit order, 5, "mug", line("jug", 1, 50))
+  exchange_mug(edit order, 5)
   order.return_notes.push(Note { date: day(each(5, 6)), text: "mug came back" })
   refund(edit order, 20, 24)
   expect credits_of(converted(order)).is_empty()

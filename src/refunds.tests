@@ -1,7 +1,6 @@
 import ./shop {
   converted, credits_of, doubts_of, exchange, line, move_to, paid_order, refund, ship,
 }
-import ./unsold
 
 fn shipped_order() -> Order {
   var order = paid_order([line("mug", 2, 12), line("cup", 1, 12), line("book", 1, 7)], 4.30)
@@ -99,7 +98,8 @@ test "one explanation from an unfinished search is still a doubt" {
   found = Found { ways: [[1]], is_complete: false }
   all = [Candidate { part: :overpayment, unit_price: 5, count: 1 }]
   expect only_way(found) is none
-  expect doubt_about(found, all, Ledger.new()).reason == :too_many_combinations
+  of_five = Refund { id: "R1", date: shop.day(1), amount: 5 }
+  expect doubt_about(found, all, of_five, Ledger.new()).reason == :too_many_combinations
 }
 
 test "a sale's delivery can be refunded by itself from the day of the sale" {
@@ -212,5 +212,17 @@ test "cancelled goods whose price has risen since aren't taken for sold goods at
   expect doubts_of(order) == [
     "R1 several_explanations: 1 x SKU-mug (line mug, A-S1, to DE) 12.00 | "
       + "1 x SKU-cup (line cup, not shipped) 15.00 - debt 3.00",
+  ]
+}
+
+test "a refund may be for a replacement that wasn't shipped, less what was owed for it" {
+  var order = order_with_debt()
+  order.shipments.truncate(1)
+  order.lines[0] = line("mug", 2, 40)
+  order.payments[0].amount = 120
+  refund(edit order, 7, 40)
+  expect doubts_of(order) == [
+    "R1 several_explanations: 1 x SKU-mug (line mug, A-S1, to DE) 40.00 | "
+      + "1 x SKU-jacket (line jacket, not shipped) 45.00 - debt 5.00",
   ]
 }

@@ -81,9 +81,10 @@ pub data Story {
   is_delivery_due: Bool = false,  // whether all of the charge should be sold or repaid by now
   cancelled: Map<Text, Text> = Map(),  // the line that each such refund was for
   owed: Int = 0,
-  less_debt: List<Text> = [],    // the refunds that a debt was taken off
-  differences: List<Text> = [],  // the refunds of a difference in price
-  is_misleading: Bool = false,   // whether the export no longer shows what some refund was for
+  less_debt: List<Text> = [],         // the refunds that a debt was taken off
+  differences: List<Text> = [],       // the refunds of a difference in price
+  exchanged: Map<Text, Int> = Map(),  // the cents that each exchange's unit was sold for
+  is_misleading: Bool = false,        // whether the export no longer shows what some refund was for
   deliveries_refunded: Set<Text> = Set(),
   waiver: Text? = none,  // the refund of all the other delivery
   shipments_sold: Int = 0,
@@ -245,6 +246,7 @@ fn Story.replace(edit self, unit: Unit, product: Product, names_shipment: Bool) 
   returned = unit.returned(names_shipment)
   @order.exchanges.push(Exchange { id: "X{@steps}", date: @today, returned: [returned] })
   @truth["X{@steps}"] = [unit.label()]
+  @exchanged["X{@steps}"] = unit.cents
 }
 
 fn Story.exchange(edit self, unit: Unit, product: Product, names_shipment: Bool, note: Loose?) {
@@ -296,11 +298,16 @@ fn Story.charge(edit self, extra: Int) {
 }
 
 // The export shows just one payment difference, so a debt can't be told from what's added to it.
-fn Story.hides_a_debt(self) -> Bool {
+// That includes the excess of an exchange in doubt, which counts at its goods' highest price.
+fn Story.hides_a_debt(self, posted: books.Books) -> Bool {
   if @owed == 0 and @less_debt.is_empty() { return false }
   repaid = @written().repaid.map(each => each.refund)
   debts = @less_debt.count(id => not repaid.has(id)) + if @owed > 0 { 1 } else { 0 }
   others = @differences.count(id => not repaid.has(id) and not @cancelled.has(id))
+    + written.read(posted.documents, posted.journal).listed.count(each => {
+      each.source is some(id) and @exchanged.get(id) is some(cents) and cents != -each.amount
+    })
+
   debts > 0 and debts + others > 1
 }
 
@@ -346,11 +353,11 @@ pub fn Story.play(edit self, step: Step) {
 pub fn Story.run(edit self) {
   if @shipments_sold < @order.shipments.size and not @order.more_to_ship { @is_delivery_due = true }
   @shipments_sold = @order.shipments.size
-  if @hides_a_debt() { @is_misleading = true }
 
   var saved = books.read(@journal)
   saved.post(@order, shop.tax_rates())
   expect saved.documents.starts_with(@documents)
+  if @hides_a_debt(saved) { @is_misleading = true }
   @journal = saved.journal
   @documents = saved.documents
 
