@@ -224,3 +224,22 @@ test "a refund that may be less a debt is listed until a note chooses" with scen
     expect run_on(order) == "0: 0 new sales, 0 new credits, 0 unresolved amounts"
   })
 }
+
+test "goodwill isn't taken out of the difference of a later exchange" with scenarios {
+  with_tool(() => {
+    var order = paid_order([line("jug", 1, 5), line("hat", 1, 45)])
+    ship(edit order, 2, [("jug", 1), ("hat", 1)])
+    refund(edit order, 4, 3)
+    exchange(edit order, 9, "hat", line("cap", 1, 40))
+    refund(edit order, 9, 5)
+    ship(edit order, 10, [("cap", 1)])
+    expect run_on(order) == "1: 2 new sales, 1 new credit, 3 unresolved amounts"
+    expect unresolved_rows() == [
+      "A,refund,R1,2026-03-04,EUR,-3.00,needs_note,"
+        + "it's dated before exchange X1 and the order has a payment difference",
+      "A,refund,R2,2026-03-09,EUR,-5.00,several_explanations,"
+        + "overpayment 5.00 | 1 x SKU-jug (line jug, A-S1, to DE) 5.00",
+      "A,order,,,EUR,5.00,payment_difference,the customer has paid more than the order comes to",
+    ]
+  })
+}

@@ -226,3 +226,63 @@ test "a refund may be for a replacement that wasn't shipped, less what was owed 
       + "1 x SKU-jacket (line jacket, not shipped) 45.00 - debt 5.00",
   ]
 }
+
+// A hat is exchanged on day 9 for a cap at that price, and the difference isn't settled.
+fn order_with_exchange(cap: Money) -> Order {
+  var order = paid_order([line("mug", 1, 12), line("book", 1, 7), line("hat", 1, 45)])
+  ship(edit order, 2, [("mug", 1), ("book", 1), ("hat", 1)])
+  exchange(edit order, 9, "hat", line("cap", 1, cap))
+  ship(edit order, 10, [("cap", 1)])
+  order
+}
+
+test "a refund before an exchange needs a note with items while there's a payment difference" {
+  var order = order_with_exchange(each(42, 48))
+  refund(edit order, 8, 12)
+  order.return_notes = each(
+    [],
+    [orders.Note { date: shop.day(8), refund: "R1", text: "mug" }],
+    [orders.Note { date: shop.day(8), items: [orders.Returned { line: "mug", quantity: 1 }] }],
+  )
+
+  expect doubts_of(order)[0].starts_with("R1 needs_note")
+  mug = orders.Returned { line: "mug", quantity: 1 }
+  order.return_notes.push(orders.Note { date: shop.day(20), refund: "R1", items: [mug] })
+  expect credits_of(converted(order))[1..] == ["R1 A-S1 DE: 1 mug 12.00 at 19"]
+}
+
+test "a refund needs no note on the last exchange's day, or once the difference is settled" {
+  var order = order_with_exchange(42)
+  if each(true, false) {
+    refund(edit order, 9, 12)
+  } else {
+    refund(edit order, 8, 12)
+    refund(edit order, 9, 3)
+  }
+
+  expect doubts_of(order) == []
+  expect credits_of(converted(order))[1..] == ["R1 A-S1 DE: 1 mug 12.00 at 19"]
+}
+
+test "a refund of the whole overpayment needs no note, but one that equals a debt does" {
+  var overpaid = order_with_exchange(42), underpaid = order_with_exchange(52)
+  refund(edit overpaid, 8, 3)
+  expect doubts_of(overpaid) == []
+  refund(edit underpaid, 8, 7)
+  expect doubts_of(underpaid)[0].starts_with("R1 needs_note")
+}
+
+test "a refund of goods and the first of two differences isn't read as both and other goods" {
+  var order = order_with_exchange(40)
+  order.lines.push(line("coat", 1, 90))
+  order.payments.push(orders.Payment { amount: 90 })
+  ship(edit order, 2, [("coat", 1)])
+  exchange(edit order, 5, "coat", line("vest", 1, 70))
+  ship(edit order, 6, [("vest", 1)])
+  refund(edit order, 6, 32)
+  expect doubts_of(order)[0].starts_with("R1 needs_note")
+
+  refund(edit order, 9, 5)
+  expect credits_of(converted(order)).filter(each => each.starts_with("R"))
+    == ["R1 A-S1 DE: 1 mug 12.00 at 19"]
+}
