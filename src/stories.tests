@@ -1,6 +1,6 @@
 // Audits what's written for random histories. The checks work from SPEC.md's words, without the
 // program's helpers.
-import ./story { Cents, Pick, Step, Steps, Story, played }
+import ./story { Cents, Pick, Product, Step, Steps, Story, played }
 import ./written { Row, Written, labels }
 
 // Each shipment has one sale, of just what it held, as things stood on that day.
@@ -80,6 +80,12 @@ test "every order balances, whatever was refunded" (delivery: Cents, steps: Step
   _ = audited(played(delivery, steps))
 }
 
+fn audit_truth(story: Story, books: Written) {
+  for source in books.credited.map(row => row.source) + books.repaid.map(each => each.refund) {
+    expect labels(books.credited, source) == story.truth_of(source)
+  }
+}
+
 // A goodwill refund can happen to equal a price, which no program could tell, so these have none.
 test "a credit is for the goods and destination that its refund was for" (
   delivery: Cents,
@@ -88,9 +94,7 @@ test "a credit is for the goods and destination that its refund was for" (
   story = played(delivery, steps.filter(step => step is not :goodwill(_)))
   books = audited(story)
   if story.is_misleading { return }
-  for source in books.credited.map(row => row.source) + books.repaid.map(each => each.refund) {
-    expect labels(books.credited, source) == story.truth_of(source)
-  }
+  audit_truth(story, books)
 
   // What's listed as not shipped is what's to come, with any cancelled goods that are in doubt.
   to_come = story.to_ship.sum(((line, _)) => story.price_of(line))
@@ -100,6 +104,29 @@ test "a credit is for the goods and destination that its refund was for" (
 
   kept_back = delivery - books.delivery_documented()
   expect books.total_listed("not_shipped") == to_come + in_doubt.sum() + kept_back
+}
+
+// The goodwill isn't in whole euros, so it equals no price. No run comes between it and the
+// exchange, and the clock never stops.
+test "goodwill before an exchange stays listed, and leads to no wrong credit" (
+  steps: Steps,
+  at: Pick,
+  cents: Cents,
+  replacement: Product,
+) {
+  var history = steps.filter(step => {
+    step is :ship(..) | :ship_line(_) | :move_to(_) | :give_back(..) | :cancel(..) | :exchange(..)
+  })
+
+  history.insert(min(at, history.size), :goodwill(if cents % 100 == 0 { 1 } else { cents }))
+  story = played(0, history + [Step.exchange(0, replacement, true, none)])
+  goodwill = story.order.refunds.first_where(each => each.amount.units % 100 != 0)
+    else panic("it was played")
+  if story.order.exchanges.all(each => each.date < goodwill.date) { return }
+
+  books = audited(story)
+  expect books.reason_for(goodwill.id) is not none
+  audit_truth(story, books)
 }
 
 test "running daily divides delivery as running once does" (delivery: Cents, picks: List<Pick>) {
