@@ -5,12 +5,11 @@ SPEC.md names no formats and no tax regime. These were decided here, and the tax
 
 1. **Do prices include tax?** Assumed yes: a price is what the customer paid for one unit, after discounts.
 2. **Which day sets a sale's destination and rate?** The day of its shipment.
-3. **What is a goodwill or part refund?** It matches no whole units, so it's listed, and never credited. But one that happens to equal a price can't be told from a return, and is credited unless a note rules that out. One that fits in an overpayment is taken as part of it, even before the exchange that caused it: after a goodwill 3.00, an exchange's difference of 5.00 is credited to a jug of 5.00.
+3. **What is a goodwill or part refund?** It matches no whole units, so it's listed, and never credited. But one that happens to equal a price can't be told from a return, and is credited unless a note rules that out. One that fits in an overpayment is taken as part of it, unless it's dated before the last exchange.
 4. **Is delivery taxed like the goods it carried?** Assumed yes.
 5. **What about delivery that was kept back for goods that are then cancelled?** It has no shipment, so it gets no sale. It stays listed as `not_shipped` unless it's refunded, or a later shipment takes it.
 6. **Are there currencies without cents?** Assumed not: every amount is divided and rounded to two decimals.
 8. **Does a loose note belong to the next refund or exchange?** Assumed yes. If a shop notes one return and then first refunds another that has no note, that refund can be credited to the noted goods. A note that names its refund avoids this. The alternative is to let no loose note decide while a later refund is undocumented, which would list many more.
-10. **Can a refund cover goods and just one of two exchanges' differences?** Assumed not, since the export has no dates for payments and doesn't tie replacements to exchanges. With differences of 20.00 and later 5.00 in one export, 32.00 for the first and a mug of 12.00 is read as both and a book of 7.00. The alternative is to list most refunds that fall between two exchanges.
 11. **Can a note's text be trusted to name just what came back?** Assumed yes, since it's only searched for names. "The mug is fine, the other one came back" names the mug. "Mug and the book" names only the mug if the book is called "World atlas", so its refund can be credited as two mugs. The alternative is to trust only `items`.
 12. **May a credit go to a like unit of another shipment than the one named?** Assumed not. If a refund's own note or an exchange names a shipment whose units an earlier credit took as like units, it's listed until the shipment is left out. Allowing it would also credit a return that was entered twice.
 
@@ -36,6 +35,7 @@ SPEC.md names no formats and no tax regime. These were decided here, and the tax
 - Units of one line with the same price, rate and destination are one explanation. The latest sale is credited first.
 - Exchanges are settled first, then refunds that have their own note, and then the rest by date. Those in doubt are tried again with what's left.
 - Sold goods count at the price on their sale, even if the order's has been overwritten. An exchange in doubt is listed at the highest price that its goods were sold for.
+- A refund before the last exchange is `needs_note` whatever its amount, even if nothing would explain it. An exchange in doubt counts too, and so does a note's `items` of `[]`.
 - An exchange is credited whole or not at all. A refund never credits free goods, and a refund of 0 is ignored.
 - An overpayment may be paid back in parts, but a refund that covers anything else covers all of it.
 - Unshipped goods count at the export's price, since no other is known.

@@ -53,10 +53,15 @@ the choice, by `items`, or else by a SKU or a whole name in `text`.
 While the customer has paid too little, an explanation may also take off all of that debt, but never
 part. If it's the only one, its goods are credited in full and the debt is cleared.
 
+The export can't say what was overpaid or owed on an earlier day. So while an order has a payment
+difference, a refund that's dated before its last exchange is listed as `needs_note`, unless it equals
+the whole overpayment or its own note has `items`. Like any doubt, it's tried again with what's left.
+
 | Reason in unresolved.csv | What to do |
 |-|-|
 | `several_explanations` | Add a note that names the refund, as below. For an exchange, name the shipment. |
 | `too_many_combinations` | The search gave up. Add such a note, with `items` and `delivery_of`. |
+| `needs_note` | The amount alone can't be trusted. Add a note that names the refund, with `items`. |
 | `no_explanation` | Check the amount and the notes. A goodwill or part refund stays listed. |
 | `not_shipped` | Nothing, if the goods are on their way. |
 | `payment_difference` | The customer has paid more or less than the order comes to. |
@@ -76,8 +81,8 @@ Adding this to the example's order 1003 turns its refund R1 into a credit:
   needs neither. That an exchange is credited for the right goods is only tested.
 - **No guessing.** A refund is documented only if exactly one choice of its candidates adds up to it
   and agrees with the notes. One that's listed with no explanation or several really has none or
-  several, and one with a single explanation is documented unless the search gave up. Which candidates
-  a refund has, what the notes mean, and that the credit is for the chosen goods are only tested.
+  several, and one with a single explanation is documented unless it needs a note or the search gave up.
+  When it needs a note, which candidates it has, what the notes mean, and that the credit is for the chosen goods are only tested.
 - **A credit** has its sale's destination and currency, and isn't dated before it. Each of its lines
   has the goods, price and tax rate of its sale line. A line is never credited for more units, money or
   tax than it had, and gives back all its tax with its last unit.
@@ -101,6 +106,6 @@ documents.jsonl agrees with the journal.
 simultaneous runs do no harm. Random order histories, with prices and addresses overwritten between
 runs, are audited from the written text and compared with what really happened in them. What becomes
 of each refund is also compared with a slow model, which knows all but loose notes. NOTES.md's open
-questions 3, 8, 10 and 11 say where the export can mislead, and there a credit may be for the wrong goods.
+questions 3, 8 and 11 say where the export can mislead, and there a credit may be for the wrong goods.
 
 It works in memory. 200,000 orders (150 MB) take about 3 seconds and under 2 GB.

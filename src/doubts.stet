@@ -7,5 +7,6 @@ pub type Reason =
   | not_shipped
   | payment_difference
   | order_held
+  | needs_note
 
 pub data Doubt { reason: Reason, details: List<Text> }

@@ -92,9 +92,17 @@ fn agrees(note: Note, way: Way, books: Written) -> Bool {
     })
 }
 
+fn is_before_a_difference(order: Order, refund: Refund, books: Written) -> Bool {
+  difference = books.total_listed("payment_difference")
+  difference != 0
+    and difference != refund.amount.units
+    and order.exchanges.any(exchange => exchange.date > refund.date)
+}
+
 // Returns the reason that the refund should be listed with, or none if it has one explanation.
 fn expected_reason(order: Order, refund: Refund, books: Written) -> Text? {
   note = order.return_notes.first_where(each => each.refund == refund.id)
+  if is_before_a_difference(order, refund, books) and note?.items is none { return "needs_note" }
   ways = ways_to(refund.amount.units, things_left(order, refund, note, books))
   match ways.count(way => note is not some(own) or agrees(own, way, books)) {
     0 => "no_explanation"
@@ -135,6 +143,8 @@ test "loose notes never leave a real refund without an explanation" (
   books = story.written()
   for refund in story.order.refunds {
     if story.order.return_notes.any(note => note.refund == refund.id) { continue }
-    expect books.reason_for(refund.id) is none | some("several_explanations")
+    reason = books.reason_for(refund.id) else continue
+    is_early = is_before_a_difference(story.order, refund, books)
+    expect reason == if is_early { "needs_note" } else { "several_explanations" }
   }
 }

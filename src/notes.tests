@@ -121,6 +121,7 @@ test "an earlier credit doesn't rule out part of a new note" {
 test "a later exchange doesn't use up the note of an earlier refund" {
   var order = tied_prices()
   order.lines.push(line("plate", 1, 12))
+  order.payments.push(orders.Payment { amount: 12 })
   order.return_notes.push(Note { date: day(3), items: [one("mug"), one("book")] })
   refund(edit order, 3, 19)
   exchange_mug(edit order, 9)
@@ -141,6 +142,7 @@ test "a loose note's goods aren't ruled out by a credit that took their shipment
 
   // Without that mug, the book and a plate would seem to be the only explanation.
   order.lines.push(line("plate", 1, 12))
+  order.payments.push(orders.Payment { amount: 12 })
   expect doubts_of(order)[0].starts_with("R1 several_explanations")
 }
 

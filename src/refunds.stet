@@ -4,7 +4,7 @@ import ./doubts { Doubt, Reason }
 import ./ledger { Ledger }
 import ./money { Money }
 import ./notes { Clues, Notes }
-import ./orders { Order, Refund }
+import ./orders { Exchange, Order, Refund }
 import ./search { Found, Piece }
 import ./unsold
 
@@ -46,7 +46,8 @@ pub fn settle(order: Order, refund: Refund, return_notes: Notes, edit ledger: Le
 
   // It's documented only if it has exactly one explanation, and is otherwise given a true reason.
   claim match result?.reason {
-    none => has_one_explanation(offered, given)
+    none => has_one_explanation(offered, given) and obscuring_exchange(order, given) is none
+    some(:needs_note) => obscuring_exchange(order, given) is not none
     some(:no_explanation) => not any counts: List<Int> { explains(counts, offered, given) }
     some(:several_explanations) => has_several_explanations(offered, given)
     some(:too_many_combinations) => not explain(order, given, old ledger).1.is_complete
@@ -55,6 +56,11 @@ pub fn settle(order: Order, refund: Refund, return_notes: Notes, edit ledger: Le
 
   clues = return_notes.clues(order, refund, ledger)
   puzzle = Puzzle { refund, clues, overpaid: unsold.overpaid(order, ledger) }
+  if obscuring_exchange(order, puzzle) is some(exchange) {
+    detail = "it's dated before exchange {exchange.id} and the order has a payment difference"
+    return Doubt { reason: :needs_note, details: [detail] }
+  }
+
   (all, found) = explain(order, puzzle, ledger)
   if only_way(found) is some(counts) {
     // This and the step below name the explanations that the last claim asks for.
@@ -75,6 +81,19 @@ pub fn settle(order: Order, refund: Refund, return_notes: Notes, edit ledger: Le
   }
 
   doubt
+}
+
+// The export can't say what was overpaid or owed before the order's last exchange. Returns that
+// exchange if it leaves this refund's amount with no sure meaning.
+fn obscuring_exchange(order: Order, puzzle: Puzzle) -> read Exchange? {
+  refund = puzzle.refund
+  if puzzle.overpaid == 0 or puzzle.overpaid == refund.amount { return none }
+  if order.return_notes.any(note => note.refund == refund.id and note.items is not none) {
+    return none
+  }
+
+  last = try order.exchanges.max_by(exchange => exchange.date)
+  if refund.date < last.date { last } else { none }
 }
 
 // The refund before any debt was taken off it.

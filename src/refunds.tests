@@ -283,6 +283,8 @@ test "a refund of goods and the first of two differences isn't read as both and 
   expect doubts_of(order)[0].starts_with("R1 needs_note")
 
   refund(edit order, 9, 5)
+  mug = orders.Returned { line: "mug", quantity: 1 }
+  order.return_notes.push(orders.Note { date: shop.day(20), refund: "R1", items: [mug] })
   expect credits_of(converted(order)).filter(each => each.starts_with("R"))
     == ["R1 A-S1 DE: 1 mug 12.00 at 19"]
 }
