@@ -243,3 +243,19 @@ test "goodwill isn't taken out of the difference of a later exchange" with scena
     ]
   })
 }
+
+test "a loose note after a goodwill refund keeps other goods from being credited" with scenarios {
+  with_tool(() => {
+    var order = paid_order([line("mug", 1, 12), line("book", 1, 10)])
+    ship(edit order, 2, [("mug", 1), ("book", 1)])
+    refund(edit order, 3, 3)
+    order.return_notes.push(Note { date: day(5), items: [Returned { line: "mug", quantity: 1 }] })
+    refund(edit order, 6, 10)
+    expect run_on(order) == "1: 1 new sale, 0 new credits, 2 unresolved amounts"
+    expect unresolved_rows() == [
+      "A,refund,R1,2026-03-03,EUR,-3.00,no_explanation,",
+      "A,refund,R2,2026-03-06,EUR,-10.00,needs_note,"
+        + "a loose note would rule out 1 x SKU-book (line book, A-S1, to DE) 10.00",
+    ]
+  })
+}

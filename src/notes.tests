@@ -303,3 +303,82 @@ test "on an order of any size, a note that lists all of a refund gets it credite
     Returned { line: (try each.goods).line, quantity: each.quantity }
   })
 }
+
+// R1 is goodwill on day 4, a mug is noted on day 5, and R2 on day 9 is the price of the book.
+fn noted_after_goodwill() -> Order {
+  var order = paid_order([line("mug", 2, 12), line("book", 1, 7)])
+  ship(edit order, 2, [("mug", 2), ("book", 1)])
+  refund(edit order, 4, 3)
+  order.return_notes.push(
+    each(Note { date: day(5), text: "mug" }, Note { date: day(5), items: [one("mug")] })
+  )
+  refund(edit order, 9, 7)
+  order
+}
+
+const book_in_doubt =
+  "R2 needs_note: a loose note would rule out 1 x SKU-book (line book, A-S1, to DE) 7.00"
+
+test "a loose note that only earlier refunds set aside keeps a refund from other goods" {
+  var order = noted_after_goodwill()
+  match each(0..3) {
+    0 => {}
+    1 => order.payments.push(orders.Payment { amount: 3 })  // R1 pays back an overpayment.
+    else => {                                               // R1 cancels a mug.
+      order.shipments[0].items[0].quantity = 1
+      order.refunds[0].amount = 12
+      order.return_notes.push(Note { date: day(4), refund: "R1", items: [] })
+    }
+  }
+
+  expect doubts_of(order).last() == book_in_doubt
+  order.return_notes.push(Note { date: day(20), refund: "R2", items: [one("book")] })
+  expect credits_of(converted(order)) == ["R2 A-S1 DE: 1 book 7.00 at 7"]
+}
+
+test "a loose note that's set aside for any other reason too doesn't stop a credit" {
+  var order = noted_after_goodwill()
+  match each(0..4) {
+    0 => order.refunds[0].date = day(each(5, 6, 9))
+    1 => exchange_mug(edit order, 1)             // It's in doubt, since nothing was sold yet.
+    2 => refund(edit order, each(3, 5, 20), 12)  // The note may be this credit's.
+    else => {                                    // A mug is cancelled on the note's day or later.
+      order.lines[0].quantity = 3
+      order.payments.push(orders.Payment { amount: 12 })
+      refund(edit order, each(5, 20), 12)
+      order.return_notes.push(Note { date: day(20), refund: "R3", items: [] })
+    }
+  }
+
+  expect credits_of(converted(order)).has("R2 A-S1 DE: 1 book 7.00 at 7")
+}
+
+test "a loose note that's set aside doesn't stop a credit that the notes allow" {
+  var order = noted_after_goodwill()
+  order.return_notes.push(Note { date: day(each(3, 6)), items: [one("book")] })
+  expect credits_of(converted(order)) == ["R2 A-S1 DE: 1 book 7.00 at 7"]
+}
+
+test "a loose note that's set aside counts, although an earlier note's like goods were credited" {
+  var order = noted_after_goodwill()
+  order.return_notes = [3, 5].map(on => Note { date: day(on), items: [one("mug")] })
+  refund(edit order, each(3, 4), 12)
+  expect doubts_of(order).last() == book_in_doubt
+}
+
+test "a loose note that's set aside rules out another destination, but chooses no shipment" {
+  var order = paid_order([line("mug", 2, 12)])
+  ship(edit order, 2, [("mug", 1)])
+  ledger = converted(order)
+  ship(edit order, 3, [("mug", 1)])
+  refund(edit order, 4, 3)
+  order.return_notes.push(Note { date: day(5), items: [Returned { ..one("mug"), shipment: "P1" }] })
+  refund(edit order, 9, 12)
+  expect credits_of(converted(order, ledger)) == ["R2 A-S2 DE: 1 mug 12.00 at 19"]
+
+  move_to(edit order, 3, "FR")
+  order.lines[0].unit_price = 10
+  order.payments[0].amount = 22
+  order.refunds[1].amount = 10
+  expect credits_of(converted(order, ledger)) == []
+}
