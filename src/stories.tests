@@ -1,5 +1,6 @@
 // Audits what's written for random histories. The checks work from SPEC.md's words, without the
 // program's helpers.
+import ./orders { Note, Returned }
 import ./story { Cents, Pick, Product, Step, Steps, Story, played }
 import ./written { Row, Written, labels }
 
@@ -127,6 +128,36 @@ test "goodwill before an exchange stays listed, and leads to no wrong credit" (
   books = audited(story)
   expect books.reason_for(goodwill.id) is not none
   audit_truth(story, books)
+}
+
+// The shop refunds the price of any product, as if it had kept back a fee.
+test "whatever came before a loose note, its refund is never credited to other goods" (
+  delivery: Cents,
+  steps: Steps,
+  pick: Pick,
+  has_items: Bool,
+  price_of: Product,
+) {
+  var story = played(delivery, steps.map(step => step.without_loose_note()))
+  if story.held.is_empty() { return }
+  line = copy story.held[pick % story.held.size].line
+  story.play(:set_clock_stopped(false))
+  story.play(:goodwill(price_of.cents))
+  items: List<Returned>? = if has_items { [Returned { line, quantity: 1 }] } else { none }
+  story.order.return_notes.push(Note { date: story.today, text: line, items })
+  story.run()
+
+  // The note may be a late one if such goods came back before, or may be for free ones.
+  books = audited(story)
+  refund = story.order.refunds[story.order.refunds.size - 1]
+  if books.credited.any(row => row.line == line and row.source != refund.id)
+      or story.order.exchanges.any(each => each.returned[0].line == line)
+      or books.sold.any(row => row.line == line and row.gross == 0) {
+    return
+  }
+
+  credited = books.credited.filter(row => row.source == refund.id)
+  expect credited.all(row => row.line == line or row.line == "delivery")
 }
 
 test "running daily divides delivery as running once does" (delivery: Cents, picks: List<Pick>) {
