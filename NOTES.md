@@ -46,6 +46,7 @@ SPEC.md names no formats and no tax regime. These were decided here, and the tax
 - If a note names its refund, its `items` are exactly the sold goods refunded (`[]` for none), apart from any that may have been sold free, and `delivery_of` exactly the deliveries. Its text allows only the goods that it names, and needs at least one.
 - A loose note, which names no refund, limits the sold goods of refunds on or after its date, until its goods are credited. It decides nothing if it may have had its refund already, may belong to another refund of the same day, or may be for free goods.
 - Nor does it decide if it names goods that were cancelled or are in an exchange in doubt, or if an earlier refund is in doubt or paid back an overpayment.
+- If all of those cancellations and refunds are dated before the note, it can still make a refund `needs_note`. As ever, the loose notes together allow all the goods that may be waiting.
 - Once a line is credited from like units in several sales, a loose note's `shipment` for it is ignored.
 - A text names nothing if it has a word such as "not", "didn't", "kept" or "except". Those words and plurals are English only. A SKU under three characters isn't looked for.
 - If the notes rule out all that the prices allow, the refund has no explanation.

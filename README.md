@@ -57,6 +57,10 @@ The export can't say what was overpaid or owed on an earlier day. So while an or
 difference, a refund that's dated before its last exchange is listed as `needs_note`, unless it equals
 the whole overpayment or its own note has `items`. Like any doubt, it's tried again with what's left.
 
+A loose note, which names no refund, chooses nothing if it may belong to another refund that left no
+credit, such as one in doubt. But if all such refunds are dated before the note, and it would rule out
+a refund's only explanation, that refund is `needs_note` too.
+
 | Reason in unresolved.csv | What to do |
 |-|-|
 | `several_explanations` | Add a note that names the refund, as below. For an exchange, name the shipment. |

@@ -133,6 +133,15 @@ test "a refund is documented just when the model finds one explanation" (
   }
 }
 
+// Whether a loose note up to this refund's day is dated the day after another refund.
+fn follows_a_late_note(order: Order, refund: Refund) -> Bool {
+  order.return_notes.any(note => {
+    note.refund is none
+      and note.date <= refund.date
+      and order.refunds.any(other => other.date.plus_days(1) == note.date)
+  })
+}
+
 // The model covers the refunds that have their own note.
 test "loose notes never leave a real refund without an explanation" (
   delivery: Cents,
@@ -144,7 +153,12 @@ test "loose notes never leave a real refund without an explanation" (
   for refund in story.order.refunds {
     if story.order.return_notes.any(note => note.refund == refund.id) { continue }
     reason = books.reason_for(refund.id) else continue
-    is_early = is_before_a_difference(story.order, refund, books)
-    expect reason == if is_early { "needs_note" } else { "several_explanations" }
+    if is_before_a_difference(story.order, refund, books) {
+      expect reason == "needs_note"
+    } else if reason == "needs_note" {
+      expect follows_a_late_note(story.order, refund)
+    } else {
+      expect reason == "several_explanations"
+    }
   }
 }

@@ -47,7 +47,7 @@ pub fn Notes.clues(self, order: Order, refund: Refund, ledger: Ledger) -> Clues 
   } else if not named.is_empty() {
     Goods.one_or_more_of(named)
   } else {
-    @loose_goods(order, refund, ledger)
+    @loose_goods(order, refund, ledger, :of_any_day)
   }
 
   Clues { goods, delivery_of }
@@ -100,45 +100,76 @@ fn totals(items: [Returned]) -> Map<Subject, Int> {
   counts
 }
 
+// Returns what the clues would be if no loose note were set aside for a refund that's dated before
+// it. These may rule an explanation out, but must never choose one.
+pub fn Notes.overlooking_earlier(
+  self,
+  clues: Clues,
+  order: Order,
+  refund: Refund,
+  ledger: Ledger,
+) -> Clues {
+  if clues.goods is not :any { return clues }
+  Clues { ..clues, goods: @loose_goods(order, refund, ledger, :from_its_day) }
+}
+
+// Which of the refunds that a loose note may belong to set it aside.
+type Rivals = of_any_day | from_its_day
+
+fn ReadNote.yields_to(self, rival: Date?, rivals: Rivals) -> Bool {
+  rival is some(date) and (rivals is :of_any_day or date >= @note.date)
+}
+
 // It isn't always clear whether a loose note has had its refund. It may have been written after the
 // credit, or belong to something that left no credit. So the notes limit a refund only if one of
 // them is surely waiting, and then they allow all that may be.
-fn Notes.loose_goods(self, order: Order, refund: Refund, ledger: Ledger) -> Goods {
+fn Notes.loose_goods(self, order: Order, refund: Refund, ledger: Ledger, rivals: Rivals) -> Goods {
   var loose = @all.filter(each => each.note.refund is none and each.note.date <= refund.date)
-  if loose.is_empty() or follows_unknown_goods(order, refund, ledger) { return :any }
+  if loose.is_empty() { return :any }
+  unknown = last_for_unknown_goods(order, refund, ledger)
+  if loose.all(each => each.yields_to(unknown, rivals)) { return :any }
   forget_shipments(edit loose, lots.pooled_lines(ledger))
 
-  uncredited = uncredited_lines(order, ledger)
-  unclaimed = loose.filter(each => not each.lines().any(line => uncredited.has(line)))
+  exchanged = lines_in_doubt(order, ledger)
+  cancelled = last_cancellations(ledger)
+  unclaimed = loose.filter(each => {
+    not each.lines().any(line => exchanged.has(line) or each.yields_to(cancelled.get(line), rivals))
+  })
+
   record = Record.of(ledger, refund.date)
-  if record.surely_waiting(unclaimed) {
-    :between(Map(), record.maybe_waiting(loose, refund.date))
-  } else {
-    :any
+  var waiting = record.surely_waiting(unclaimed)
+  if unknown is not none {
+    // The notes up to that refund may account for credits, but only a later one counts as waiting.
+    later = unclaimed.filter(each => not each.yields_to(unknown, rivals))
+    noted_since = record.maybe_waiting(later, refund.date).map((subject, _) => subject.line)
+    waiting = waiting.intersection(Set.of(noted_since))
   }
+
+  if waiting.is_empty() { :any } else { :between(Map(), record.maybe_waiting(loose, refund.date)) }
 }
 
 fn ReadNote.lines(self) -> List<Text> { @named + (@note.items else []).map(item => "{item.line}") }
 
-// Whether another refund up to this one's day may have been for any goods: it's in doubt, or it
-// paid back an overpayment, which is what goods leave when they're taken off the order.
-fn follows_unknown_goods(order: Order, refund: Refund, ledger: Ledger) -> Bool {
+// Returns the date of the last other refund, up to this one's day, that may have been for any
+// goods: it's in doubt, or it paid back an overpayment, which is what goods leave when they're
+// taken off the order.
+fn last_for_unknown_goods(order: Order, refund: Refund, ledger: Ledger) -> Date? {
   settled = ledger.settled()
-  has_doubt = order.refunds.any(other => {
-    other.id != refund.id
-      and other.date <= refund.date
-      and other.amount > 0
-      and not settled.has(:refund(other.id))
+  in_doubt = order.refunds.filter_map(other => {
+    is_rival = other.id != refund.id and other.date <= refund.date and other.amount > 0
+    if is_rival and not settled.has(:refund(other.id)) { other.date } else { none }
   })
 
-  has_doubt or ledger.repayments.any(each => {
-    each.date <= refund.date and each.unshipped.is_empty() and each.amount > each.delivery
+  overpayments = ledger.repayments.filter_map(each => {
+    is_overpayment = each.unshipped.is_empty() and each.amount > each.delivery
+    if is_overpayment and each.date <= refund.date { each.date } else { none }
   })
+
+  (in_doubt + overpayments).max()
 }
 
-// Returns the lines that were given back with no credit, being cancelled or in an exchange in
-// doubt.
-fn uncredited_lines(order: Order, ledger: Ledger) -> Set<Text> {
+// Returns the lines that came back in an exchange that's in doubt.
+fn lines_in_doubt(order: Order, ledger: Ledger) -> Set<Text> {
   var lines = Set<Text>()
   settled = ledger.settled()
   for exchange in order.exchanges {
@@ -146,11 +177,19 @@ fn uncredited_lines(order: Order, ledger: Ledger) -> Set<Text> {
     for item in exchange.returned { _ = lines.add(item.line) }
   }
 
+  lines
+}
+
+// Returns the last day on which each line's unshipped goods were refunded.
+fn last_cancellations(ledger: Ledger) -> Map<Text, Date> {
+  var dates = Map<Text, Date>()
   for repayment in ledger.repayments {
-    for item in repayment.unshipped { _ = lines.add(item.line) }
+    for item in repayment.unshipped {
+      dates[item.line] = max(dates.get(item.line) else repayment.date, repayment.date)
+    }
   }
 
-  lines
+  dates
 }
 
 // The credits on these lines don't show which shipment's units are left, so neither can a note.
@@ -201,16 +240,22 @@ fn Record.units_credited(self, subject: Subject, counts: fn(Date) -> Bool) -> In
 
 fn whole_line(line: Str) -> Subject { Subject { line, shipment: none } }
 
-// Here a credit of any date uses a note up. A text gives no quantity, so one credit is enough.
-fn Record.surely_waiting(self, notes: [ReadNote]) -> Bool {
-  has_items = totals(items_of(notes)).any((subject, count) => {
-    @creditable.has(subject) and count > @units_credited(subject, _ => true)
-  })
+// Returns the lines that are surely waiting for a refund. Here a credit of any date uses a note up.
+// A text gives no quantity, so one credit is enough.
+fn Record.surely_waiting(self, notes: [ReadNote]) -> Set<Text> {
+  var lines = Set<Text>()
+  for subject, count in totals(items_of(notes)) {
+    if @creditable.has(subject) and count > @units_credited(subject, _ => true) {
+      _ = lines.add(subject.line)
+    }
+  }
 
-  has_items or notes.any(each => {
-    each.named.any(line => @creditable.has(whole_line(line)))
-      and not each.named.any(line => @credited.has(whole_line(line)))
-  })
+  for each in notes {
+    if each.named.any(line => @credited.has(whole_line(line))) { continue }
+    lines.extend(each.named.filter(line => @creditable.has(whole_line(line))))
+  }
+
+  lines
 }
 
 // Here a note is only used up by a credit that came between it and the refund's day.

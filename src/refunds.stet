@@ -39,6 +39,8 @@ pub fn settle(order: Order, refund: Refund, return_notes: Notes, edit ledger: Le
   spec said = return_notes.clues(order, refund, old ledger)
   spec given = Puzzle { refund, clues: said, overpaid: unsold.overpaid(order, old ledger) }
   spec offered = candidates_for(order, given, old ledger)
+  spec needs_note = obscuring_exchange(order, given) is not none
+    or (has_one_explanation(offered, given) and is_disputed(order, given, return_notes, old ledger))
   claim if result is not none { identical(ledger, old ledger) }
   claim ledger.only_adds(:refund(refund.id), old ledger)
   claim if result is none { ledger.is_settled(:refund(refund.id)) }
@@ -46,8 +48,8 @@ pub fn settle(order: Order, refund: Refund, return_notes: Notes, edit ledger: Le
 
   // It's documented only if it has exactly one explanation, and is otherwise given a true reason.
   claim match result?.reason {
-    none => has_one_explanation(offered, given) and obscuring_exchange(order, given) is none
-    some(:needs_note) => obscuring_exchange(order, given) is not none
+    none => has_one_explanation(offered, given) and not needs_note
+    some(:needs_note) => needs_note
     some(:no_explanation) => not any counts: List<Int> { explains(counts, offered, given) }
     some(:several_explanations) => has_several_explanations(offered, given)
     some(:too_many_combinations) => not explain(order, given, old ledger).1.is_complete
@@ -65,6 +67,11 @@ pub fn settle(order: Order, refund: Refund, return_notes: Notes, edit ledger: Le
   if only_way(found) is some(counts) {
     // This and the step below name the explanations that the last claim asks for.
     prove every other: List<Int> { explains(other, offered, given) == (other == counts) }
+    if is_disputed(order, puzzle, return_notes, ledger) {
+      detail = "a loose note would rule out {candidates.describe(all, counts, refund, ledger)}"
+      return Doubt { reason: :needs_note, details: [detail] }
+    }
+
     candidates.document(order, refund, all, counts, edit ledger)
     return none
   }
@@ -94,6 +101,12 @@ fn obscuring_exchange(order: Order, puzzle: Puzzle) -> read Exchange? {
 
   last = try order.exchanges.max_by(exchange => exchange.date)
   if refund.date < last.date { last } else { none }
+}
+
+// Whether the loose notes that only earlier refunds set aside would leave it no explanation.
+fn is_disputed(order: Order, puzzle: Puzzle, return_notes: Notes, ledger: Ledger) -> Bool {
+  clues = return_notes.overlooking_earlier(puzzle.clues, order, puzzle.refund, ledger)
+  clues != puzzle.clues and explain(order, Puzzle { ..puzzle, clues }, ledger).1.ways.is_empty()
 }
 
 // The refund before any debt was taken off it.
