@@ -4,7 +4,7 @@ import server/scenarios {
   CommandResult, check_all_or_nothing, check_concurrent, read_file, run_command, write_file,
 }
 import ./orders { Export, Note, Order, Returned }
-import ./shop { day, exchange, line, paid_order, refund, ship }
+import ./shop { day, exchange, line, move_to, paid_order, refund, ship }
 
 const example: [u8] = embed "../examples/orders.json"
 const example_rates: [u8] = embed "../examples/rates.csv"
@@ -257,5 +257,31 @@ test "a loose note after a goodwill refund keeps other goods from being credited
       "A,refund,R2,2026-03-06,EUR,-10.00,needs_note,"
         + "a loose note would rule out 1 x SKU-book (line book, A-S1, to DE) 10.00",
     ]
+  })
+}
+
+test "delivery that's kept for cancelled goods is sold, and credited if it's refunded"
+    with scenarios {
+  with_tool(() => {
+    var order = paid_order([line("mug", 1, 12), line("book", 1, 8), line("vase", 1, 30)], 5)
+    ship(edit order, 2, [("mug", 1), ("book", 1)])
+    order.more_to_ship = true
+    expect run_on(order) == "1: 1 new sale, 0 new credits, 1 unresolved amount"
+
+    order.more_to_ship = false
+    move_to(edit order, 5, "FR")
+    refund(edit order, 9, 30)
+    expect run_on(order) == "0: 1 new sale, 0 new credits, 0 unresolved amounts"
+    expect text_of("books/documents.jsonl").lines()[1]
+      == `{"type":"sale","number":"A-S2","date":"2026-03-02","order":"A","currency":"EUR",`
+        + `"destination":{"country":"DE"},"lines":[`
+        + `{"number":1,"description":"Delivery","quantity":1,"unit_price":1.80,`
+        + `"tax_percent":19.0000,"net":1.51,"tax":0.29,"gross":1.80},`
+        + `{"number":2,"description":"Delivery","quantity":1,"unit_price":1.20,`
+        + `"tax_percent":7.0000,"net":1.12,"tax":0.08,"gross":1.20}]}`
+    expect run_on(order) == "0: 0 new sales, 0 new credits, 0 unresolved amounts"
+
+    refund(edit order, 14, 5)
+    expect run_on(order) == "0: 0 new sales, 2 new credits, 0 unresolved amounts"
   })
 }
