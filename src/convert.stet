@@ -28,11 +28,24 @@ pub spec fn accounts_for_all(order: Order, ledger: Ledger, statement: Statement)
     }
 }
 
+// Whether delivery that's on no sale is the only unresolved amount.
+spec fn lists_just_delivery(statement: Statement, order: Order, ledger: Ledger) -> Bool {
+  statement.unresolved is [only]
+    and only.cause is none
+    and only.reason is :not_shipped
+    and only.amount.units == order.delivery_charge.units - ledger.delivery_cents()
+}
+
 pub fn convert(order: Order, rates: Rates, ledger: Ledger) -> Converted {
   claim statements.balances(result.statement, order, result.ledger)
   claim result.ledger.extends(ledger)
   claim accounts_for_all(order, result.ledger, result.statement)
     or (result.statement.is_held() and identical(result.ledger, ledger))
+
+  // Delivery that the shop keeps is never left untaxed, once the shipping is over.
+  claim if not order.shipments.is_empty() and not order.more_to_ship {
+    not lists_just_delivery(result.statement, order, result.ledger)
+  }
 
   updated = update(order, rates, ledger) catch held {
     return Converted { ledger, statement: statements.of_held(order, ledger, held.reason) }

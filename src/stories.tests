@@ -20,6 +20,9 @@ fn audit_sales(story: Story, books: Written) {
   kept_back = story.order.delivery_charge.units - books.delivery_documented()
   expect kept_back >= 0
   if story.is_delivery_due { expect kept_back == 0 }
+  if not story.order.more_to_ship and books.listed is [only] and only.reason == "not_shipped" {
+    expect only.amount != kept_back
+  }
 }
 
 fn has_nearest_tax(row: Row) -> Bool {
@@ -99,8 +102,8 @@ test "a credit is for the goods and destination that its refund was for" (
 
   // What's listed as not shipped is what's to come, with any cancelled goods that are in doubt.
   to_come = story.to_ship.sum(((line, _)) => story.price_of(line))
-  in_doubt = story.cancelled.map((refund, line) => {
-    if books.reason_for(refund) is none { 0 } else { story.price_of(line) }
+  in_doubt = story.cancelled.map((refund, lines) => {
+    if books.reason_for(refund) is none { 0 } else { lines.sum(line => story.price_of(line)) }
   })
 
   kept_back = delivery - books.delivery_documented()

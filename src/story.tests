@@ -43,6 +43,7 @@ pub type Step =
   | refund_delivery(shipment: Pick, goods: Pick?, Noting)
   | waive_delivery  // all that hasn't been refunded, whether or not it's on a sale yet
   | cancel(Pick, cuts_line: Bool, Loose?)
+  | cancel_the_rest  // all the goods that are still to come, but not their delivery
   | exchange(Pick, Product, names_shipment: Bool, Loose?)
   | leave_debt(Pick)  // an exchange for the dearest product, whose difference isn't paid
   | give_back_less_debt(Pick, Pick?, Noting)
@@ -79,7 +80,7 @@ pub data Story {
   held: List<Unit> = [],
   truth: Map<Text, List<Text>> = Map(),  // the units in each shipment, refund and exchange
   is_delivery_due: Bool = false,  // whether all of the charge should be sold or repaid by now
-  cancelled: Map<Text, Text> = Map(),  // the line that each such refund was for
+  cancelled: Map<Text, List<Text>> = Map(),  // the line of each unit that such a refund was for
   owed: Int = 0,
   less_debt: List<Text> = [],         // the refunds that a debt was taken off
   differences: List<Text> = [],       // the refunds of a difference in price
@@ -266,7 +267,18 @@ fn Story.cancel(edit self, id: Str, cuts_line: Bool, note: Loose?) {
   }
 
   edit line = @order.lines.first_where(each => each.id == id) else panic("no line is removed")
-  if cuts_line and line.quantity > 1 { line.quantity -= 1 } else { @cancelled["R{@steps}"] = id }
+  if cuts_line and line.quantity > 1 { line.quantity -= 1 } else { @cancelled["R{@steps}"] = [id] }
+}
+
+// A run sees the shipments first, so that delivery may have been kept back.
+fn Story.cancel_the_rest(edit self) {
+  @run()
+  lines = @to_ship.map(((line, _)) => line)
+  @refund(lines.sum(line => @price_of(line)), [])
+  @order.return_notes.push(Note { date: @today, refund: "R{@steps}", items: [], delivery_of: [] })
+  @cancelled["R{@steps}"] = lines
+  @to_ship.clear()
+  @order.more_to_ship = false
 }
 
 // What's overwritten before any run has seen it is lost, so these two let a run see the shipments.
@@ -281,7 +293,7 @@ fn Story.overwrite_price(edit self, at: Int, cents: Int) {
   if @shipments_sold < @order.shipments.size { @run() }
   id = copy @order.lines[at].id
   repaid = @written().repaid.map(each => each.refund)
-  if @cancelled.any((refund, line) => line == id and not repaid.has(refund)) {
+  if @cancelled.any((refund, lines) => lines.has(id) and not repaid.has(refund)) {
     @is_misleading = true
   }
 
@@ -333,6 +345,7 @@ pub fn Story.play(edit self, step: Step) {
     :cancel(pick, cuts_line, note) => for (line, _) in draw(edit @to_ship, pick) {
       @cancel(line, cuts_line, note)
     }
+    :cancel_the_rest => @cancel_the_rest()
     :exchange(pick, product, names_shipment, note) => for unit in draw(edit @held, pick) {
       @exchange(unit, product, names_shipment, note)
     }
