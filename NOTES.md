@@ -7,7 +7,6 @@ SPEC.md names no formats and no tax regime. These were decided here, and the tax
 2. **Which day sets a sale's destination and rate?** The day of its shipment.
 3. **What is a goodwill or part refund?** It matches no whole units, so it's listed, and never credited. But one that happens to equal a price can't be told from a return, and is credited unless a note rules that out. One that fits in an overpayment is taken as part of it, unless it's dated before the last exchange.
 4. **Is delivery taxed like the goods it carried?** Assumed yes.
-5. **What about delivery that was kept back for goods that are then cancelled?** It has no shipment, so it gets no sale. It stays listed as `not_shipped` unless it's refunded, or a later shipment takes it.
 6. **Are there currencies without cents?** Assumed not: every amount is divided and rounded to two decimals.
 8. **Does a loose note belong to the next refund or exchange?** Assumed yes. If a shop notes one return and then first refunds another that has no note, that refund can be credited to the noted goods. A note that names its refund avoids this. The alternative is to let no loose note decide while a later refund is undocumented, which would list many more.
 11. **Can a note's text be trusted to name just what came back?** Assumed yes, since it's only searched for names. "The mug is fine, the other one came back" names the mug. "Mug and the book" names only the mug if the book is called "World atlas", so its refund can be credited as two mugs. The alternative is to trust only `items`.
@@ -20,18 +19,20 @@ SPEC.md names no formats and no tax regime. These were decided here, and the tax
 4. A document that has been written never changes, and nothing is documented twice.
 5. A refund is credited only if it has exactly one explanation, counting those that take off a debt. Any other is listed, and never guessed at.
 6. The shares of a delivery charge add up to that charge.
+7. An order that has a sale, with nothing more to ship, is never left with delivery as its only unresolved amount.
 
 ## Other rules
 **Documents**
 - Numbers count within the order: `1001-S2` is its second sale, and `1001-S2-C1` that sale's first credit.
-- A sale has its shipment's date, and a credit its refund's or exchange's. A refund that spans sales is a credit against each.
+- A shipment's sale has that shipment's date, and a credit its refund's or exchange's. A refund that spans sales is a credit against each.
 - If a sale bears delivery that had already been refunded, the credit for that has the sale's date.
 - An address change applies to a shipment on the same day. Of two changes on one day, the one listed last counts.
 - Tax is rounded half up on each sale line. A line that's credited in parts gives back exactly that tax in the end.
 - Delivery is divided by the goods' value, among shipments and then among tax rates. Replacements count as having no value. If nothing has any, it's divided by the number of units.
+- A sale of delivery alone is divided among the rates by the gross of the latest sale's goods, replacements and credited goods included, or by units if all are free. Unshipped free goods don't hold it up, and a charge that's raised later gets one too. An order that the export leaves out gets none until it's exported again.
 
 **Refunds and exchanges**
-- Only goods sold up to a refund's or an exchange's date can explain it. The delivery of later sales counts with the delivery that's on no sale, as one amount, and `delivery_of` doesn't name it.
+- Only goods sold up to a refund's or an exchange's date can explain it. The delivery of later sales, and of any sale of delivery alone, counts with the delivery that's on no sale, as one amount, and `delivery_of` doesn't name it.
 - Units of one line with the same price, rate and destination are one explanation. The latest sale is credited first.
 - Exchanges are settled first, then refunds that have their own note, and then the rest by date. Those in doubt are tried again with what's left.
 - Sold goods count at the price on their sale, even if the order's has been overwritten. An exchange in doubt is listed at the highest price that its goods were sold for.

@@ -43,11 +43,17 @@ this table, `?` marks what's optional.
 | `refunds?` | `id`, `date` and `amount`. |
 | `return_notes?` | `date`, `text?`, `items?` (like `returned`), `refund?` (its id), and with that `delivery_of?` (shipments' ids). |
 
+## Delivery that no shipment takes
+Delivery that was kept back for goods that are then cancelled gets a sale of its own, with no
+`shipment`. That happens once it's all that the order has unresolved, if `more_to_ship` isn't set and
+the order has a sale. It takes the date, destination and tax rates of the latest sale of goods, by date
+and then by number. If it's refunded afterward, that's a credit against the new sale.
+
 ## How a refund is explained
 An explanation adds up to the refund exactly. It may have whole units that were sold and not yet
-credited, and all of a sale's delivery, which become credits. It may also have unshipped goods,
+credited, and all of a shipment's delivery, which become credits. It may also have unshipped goods,
 delivery that's on no sale, and an overpayment, as after an exchange for something cheaper. Those were
-never sold, so they need no credit, unless a later sale has taken that delivery. Return notes narrow
+never sold, so they need no credit, unless a sale has taken that delivery since. Return notes narrow
 the choice, by `items`, or else by a SKU or a whole name in `text`.
 
 While the customer has paid too little, an explanation may also take off all of that debt, but never
@@ -90,10 +96,12 @@ Adding this to the example's order 1003 turns its refund R1 into a credit:
 - **A credit** has its sale's destination and currency, and isn't dated before it. Each of its lines
   has the goods, price and tax rate of its sale line. A line is never credited for more units, money or
   tax than it had, and gives back all its tax with its last unit.
-- **Each shipment** has exactly one sale, unless its order is held. A new sale has the shipment's date
+- **Each shipment** has exactly one sale, unless its order is held. Its sale has the shipment's date
   and items, at the order's prices. Its address, rates and tax amounts are only tested.
 - **Delivery.** New sales never bear more than what's left of the charge, and together bear all of
-  that unless `more_to_ship` is set. The size of each share is only tested.
+  that unless `more_to_ship` is set. An order that has a shipment and nothing more to ship is never
+  left with delivery as its only unresolved amount. The size of each share is only tested, and so is
+  that a sale of delivery alone isn't issued early, and has the right date, destination and rates.
 - **The documents** that an order had never change, and a held order gets no new ones. The text of
   documents.jsonl gains a line of JSON for each new sale and credit, once, and nothing else. The
   journal gains the same lines. Sales and credits are numbered in turn.
@@ -102,8 +110,8 @@ The proofs are about runs that finish. They don't say which orders are held or w
 and they stop short of reading the export, the rates and the journal, the journal's lines for repayments
 and balances, saving the files, and the two CSV lists.
 
-**Checked on every run:** that the units chosen for a credit are still there, that each saved sale is
-its shipment's first and has the next number, that each saved credit fits its sale, and that
+**Checked on every run:** that the units chosen for a credit are still there, that each saved sale has
+the next number and is its shipment's first or has just delivery, that each saved credit fits its sale, and that
 documents.jsonl agrees with the journal.
 
 **Only tested:** all that's named so above or that the proofs leave out, and that crashes and

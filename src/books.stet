@@ -61,8 +61,13 @@ fn replay(
   match take entry {
     :sale(sale) => {
       edit ledger = ledgers.get_or_insert(sale.order, Ledger.new())
-      if ledger.accounts.any(account => account.sale.shipment == sale.shipment) { return false }
-      if sale.number != ledger.next_number(sale.order) { return false }
+      is_due = if sale.shipment is none {
+        not ledger.accounts.is_empty() and sale.lines.all(line => line.goods is none)
+      } else {
+        ledger.accounts.all(account => account.sale.shipment != sale.shipment)
+      }
+
+      if not is_due or sale.number != ledger.next_number(sale.order) { return false }
       ledger.add_sale(sale)
     }
     :credit(credit) => {

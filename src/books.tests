@@ -36,10 +36,12 @@ test "a journal that was damaged is refused" {
   [sale, credit, ..] = journal.lines() else panic("it has a sale and a credit")
   expect read(sale) fails Damaged { line_number: 1, .. }
   expect read("{credit}\n") fails Damaged { line_number: 1, .. }
+  expect read("{sale.replace(`"shipment":"P1",`, "")}\n") fails Damaged { line_number: 1, .. }
   second = each(
     "{sale}",
     sale.replace("A-S1", "A-S2"),
     sale.replace("P1", "P2"),
+    sale.replace("A-S1", "A-S2").replace(`"shipment":"P1",`, ""),
     "\{}",
     credit.replace("A-S1", "A-S9"),
     credit.replace(`"DE"`, `"FR"`),

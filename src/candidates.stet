@@ -10,12 +10,13 @@ import ./unsold { Unsold }
 // Only what was sold leads to credits.
 pub type Part =
   | goods(Lot)
-  | delivery(account: Int)  // all of one sale's delivery
+  | delivery(account: Int)  // all of one shipment's delivery
   | unshipped(Line)
   | unsold_delivery(KeptBack)
   | overpayment
 
-// The delivery that was on no sale on the refund's day. Later sales may have taken some of it.
+// The delivery that was on no shipment's sale on the refund's day. Later sales, or sales of
+// delivery alone, may have taken some of it.
 pub data KeptBack { sold_since: List<Units>, unsold: Money }
 
 pub data Candidate { part: Part, unit_price: Money, count: Int }
@@ -93,7 +94,7 @@ pub fn for_refund(
     delivery = delivery_left(ledger, at)
     unit_price: Money =
       delivery.sum(units => account.sale.lines[units.line].unit_price * units.count)
-    if account.sale.date <= refund.date {
+    if account.sale.shipment is not none and account.sale.date <= refund.date {
       all.push(Candidate { part: :delivery(at), unit_price, count: 1 })
     } else {
       sold_since.append(delivery)
@@ -201,7 +202,8 @@ pub fn describe(all: [Candidate], counts: [Int], refund: Refund, ledger: Ledger)
       :goods(lot) => "{count} x {lot.describe(ledger)}"
       :delivery(account) => {
         sale = ledger.accounts[account].sale
-        "delivery of shipment {sale.shipment} ({sale.number})"
+        shipment = sale.shipment else panic("other delivery counts as unsold")
+        "delivery of shipment {shipment} ({sale.number})"
       }
       :unshipped(line) => "{count} x {line.sku} (line {line.id}, not shipped)"
       :unsold_delivery(_) => "delivery that was on no sale that day"

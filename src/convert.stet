@@ -33,7 +33,7 @@ spec fn lists_just_delivery(statement: Statement, order: Order, ledger: Ledger) 
   statement.unresolved is [only]
     and only.cause is none
     and only.reason is :not_shipped
-    and only.amount.units == order.delivery_charge.units - ledger.delivery_cents()
+    and 0 < only.amount.units == order.delivery_charge.units - ledger.delivery_cents()
 }
 
 pub fn convert(order: Order, rates: Rates, ledger: Ledger) -> Converted {
@@ -71,6 +71,11 @@ pub fn update(order: Order, rates: Rates, take ledger: Ledger) -> Updated {
     history.agrees(order, result.ledger) and doubts_the_rest(order, result.ledger, result.doubts)
   }
 
+  claim if succeeds and not order.shipments.is_empty() and result.doubts.is_empty() {
+    result.ledger.delivery_cents() >= order.delivery_charge.units
+      or not sales.is_just_delivery_left(order, result.ledger)
+  }
+
   checks.check_order(order)
   history.check_against(order, ledger)
   sales.issue(order, rates, edit ledger)
@@ -82,6 +87,11 @@ pub fn update(order: Order, rates: Rates, take ledger: Ledger) -> Updated {
   loop {
     settled_before = ledger.settled().size
     doubts = settle_each(order, notes, edit ledger)
+    if doubts.is_empty() and sales.is_just_delivery_left(order, ledger) {
+      prove order.shipments.is_empty() or ledger.has_sale_for(order.shipments[0].id)
+      sales.issue_delivery(order, edit ledger)
+    }
+
     if doubts.is_empty() or ledger.settled().size == settled_before {
       return Updated { ledger, doubts }
     }

@@ -8,7 +8,7 @@ pub data Sale {
   number: Text,
   date: Date,
   order: Text,
-  shipment: Text,
+  shipment: Text?,  // none for a sale of delivery alone
   currency: Text,
   destination: Address,
   lines: List<SaleLine>,

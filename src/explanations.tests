@@ -34,7 +34,7 @@ fn things_left(order: Order, refund: Refund, note: Note?, books: Written) -> Map
   for shipment, rows in books.deliveries().group_by(row => copy row.source) {
     if not books.credits_against(rows[0]).is_empty() { continue }
     cents = rows.sum(row => row.gross)
-    if rows[0].date <= refund.date {
+    if shipment != "" and rows[0].date <= refund.date {
       left[Thing { kind: :delivery, cents, shipment }] = 1
     } else {
       kept_back += cents

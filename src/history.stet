@@ -47,16 +47,15 @@ fn check_sale(order: Order, sale: Sale) {
     fail Held { reason: "sale {sale.number} is in {sale.currency}, not {order.currency}" }
   }
 
+  id = sale.shipment else return
   sold = sale.lines.filter_map(line => ((try line.goods).line, Int(line.quantity)))
   is_there = order.shipments.any(shipment => {
-    shipment.id == sale.shipment
+    shipment.id == id
       and by_line(shipment.items.map(item => (item.line, Int(item.quantity)))) == by_line(sold)
   })
 
   if not is_there {
-    fail Held {
-      reason: "shipment {sale.shipment} is on sale {sale.number}, and is now changed or gone",
-    }
+    fail Held { reason: "shipment {id} is on sale {sale.number}, and is now changed or gone" }
   }
 }
 

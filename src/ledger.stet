@@ -11,7 +11,11 @@ pub type Ledger {
   pub readonly repayments: List<Repayment> = [],
 }
   // No shipment is sold twice.
-  claim @accounts.all_distinct(account => account.sale.shipment)
+  claim every at, account in @accounts {
+    every earlier in @accounts[..at] {
+      account.sale.shipment is none or account.sale.shipment != earlier.sale.shipment
+    }
+  }
   // The sales are numbered in turn.
   claim every at, account in @accounts { account.sale.number == "{account.sale.order}-S{at + 1}" }
 
@@ -81,8 +85,8 @@ pub fn Ledger.new() -> Ledger { Ledger {} }
 pub fn Ledger.next_number(self, order: Str) -> Text { "{order}-S{@accounts.size + 1}" }
 
 pub fn Ledger.add_sale(edit self, take sale: Sale) {
-  proved require not @has_sale_for(sale.shipment)
-    and sale.number == "{sale.order}-S{@accounts.size + 1}"
+  proved require if sale.shipment is some(id) { not @has_sale_for(id) }
+  proved require sale.number == "{sale.order}-S{@accounts.size + 1}"
   claim @extends(old self) and every cause: Cause { @is_same_for(cause, old self) }
   claim @accounts.size == (old @accounts).size + 1
     and @accounts[@accounts.size - 1].sale == old sale

@@ -210,7 +210,7 @@ fn Record.of(ledger: Ledger, date: Date) -> Record {
   var record = Record { credited: Map(), creditable: Set() }, free = Set<Subject>()
   for account in ledger.accounts {
     sale = account.sale
-    for shipment in [none, some(sale.shipment)] {
+    for shipment in [none, sale.shipment] {
       for line in sale.lines {
         goods = line.goods else continue
         subject = Subject { line: goods.line, shipment }

@@ -290,7 +290,7 @@ test "on an order of any size, a note that lists all of a refund gets it credite
   var delivery_of = List<Id>()
   for account in ledger.accounts {
     if account.sale.delivery() == 0 or rng.below(4) > 0 { continue }
-    delivery_of.push(account.sale.shipment)
+    delivery_of.push(account.sale.shipment else panic("more is to be shipped"))
     amount += account.sale.delivery()
   }
 

@@ -1,4 +1,4 @@
-// Issues a sale for each shipment.
+// Issues a sale for each shipment, and for delivery that no shipment will take.
 import time { Date }
 import ./checks
 import ./documents { Cause, Goods, Sale, SaleLine }
@@ -80,6 +80,45 @@ pub fn issue(order: Order, rates: Rates, edit ledger: Ledger) {
   }
 }
 
+// Whether nothing more is to be shipped, and the only money that has no document is delivery. That
+// leaves aside any refunds and exchanges in doubt.
+pub fn is_just_delivery_left(order: Order, ledger: Ledger) -> Bool {
+  if order.more_to_ship { return false }
+  left = Unsold.of(order, ledger)
+  left.delivery > 0 and left.value(order) == left.delivery and unsold.overpaid(order, ledger) == 0
+}
+
+// Sells the delivery that's on no sale by itself, taxed like the latest sale of goods, if any.
+pub fn issue_delivery(order: Order, edit ledger: Ledger) {
+  claim ledger.extends(old ledger) and every cause: Cause { ledger.is_same_for(cause, old ledger) }
+  claim if (old ledger).accounts.any(account => account.sale.shipment is not none) {
+    ledger.delivery_cents() == max(order.delivery_charge.units, (old ledger).delivery_cents())
+  } else {
+    identical(ledger, old ledger)
+  }
+
+  // The sort is stable, so of one day's sales the last has the highest number.
+  by_date = ledger.accounts.map(account => account.sale).sorted_by(sale => sale.date)
+  latest = by_date.last_where(sale => sale.shipment is not none) else return
+  by_rate = latest.lines.filter(line => line.goods is not none).group_by(line => line.tax_percent)
+  weights = by_value_or_units(
+    by_rate.map((_, goods) => Weight(goods.sum(line => line.gross.units))),
+    by_rate.map((_, goods) => Weight(goods.sum(line => line.quantity))),
+  )
+
+  var lines = List<SaleLine>()
+  add_shares(edit lines, Unsold.of(order, ledger).delivery, by_rate.keys(), weights)
+  ledger.add_sale(Sale {
+    number: ledger.next_number(order.id),
+    date: latest.date,
+    order: order.id,
+    shipment: none,
+    currency: order.currency,
+    destination: latest.destination,
+    lines,
+  })
+}
+
 fn without_sale(order: Order, ledger: Ledger) -> List<Shipment> {
   proved require checks.has_unique_ids(order)
   claim result.all_distinct(each => each.id)
@@ -89,7 +128,7 @@ fn without_sale(order: Order, ledger: Ledger) -> List<Shipment> {
 
   claim every each in order.shipments { ledger.has_sale_for(each.id) or result.has(each) }
 
-  documented = Set.of(ledger.accounts.map(account => account.sale.shipment))
+  documented = Set.of(ledger.accounts.filter_map(account => account.sale.shipment))
   order.shipments.filter(each => not documented.has(each.id)).sorted_by(each => each.date)
 }
 
@@ -177,17 +216,23 @@ fn delivery_shares(order: Order, ledger: Ledger, parcels: [List<Portion>]) -> Li
 // Delivery is taxed like the goods that it carried, so it takes a line for each of their rates.
 // `lines` has one line for each portion of the parcel.
 fn add_delivery(edit lines: List<SaleLine>, parcel: [Portion], delivery: Money) {
-  claim documents.delivery_in(lines) == documents.delivery_in(old lines) + delivery.units
-  claim (old lines).is_prefix_of(lines)
-  claim every at in (old lines).size..lines.size { lines[at].goods is none }
-
   var by_rate = Map<Percent, List<Portion>>()
   for at, portion in parcel {
     by_rate.get_or_insert(lines[at].tax_percent, []).push(portion)
   }
 
-  shares = money.divide(delivery, weights_of(by_rate.values()))
-  for at, rate in by_rate.keys() {
+  add_shares(edit lines, delivery, by_rate.keys(), weights_of(by_rate.values()))
+}
+
+// Divides delivery among tax rates by their weights.
+fn add_shares(edit lines: List<SaleLine>, delivery: Money, percents: [Percent], weights: [Weight]) {
+  require percents.size == weights.size
+  claim documents.delivery_in(lines) == documents.delivery_in(old lines) + delivery.units
+  claim (old lines).is_prefix_of(lines)
+  claim every at in (old lines).size..lines.size { lines[at].goods is none }
+
+  shares = money.divide(delivery, weights)
+  for at, rate in percents {
     invariant documents.delivery_in(lines)
       == documents.delivery_in(old lines) + shares[..at].sum().units
 
@@ -200,11 +245,16 @@ fn Portion.weight(self) -> Int {
   if @line.is_replacement { 0 } else { @line.unit_price.units * @quantity }
 }
 
-// Goods bear delivery by their value, or by their number if none has a value.
 fn weights_of(groups: [List<Portion>]) -> List<Weight> {
-  values = groups.map(group => Weight(group.sum(each => each.weight())))
-  if values.any(value => value > 0) { return values }
-  groups.map(group => Weight(group.sum(each => each.quantity)))
+  by_value_or_units(
+    groups.map(group => Weight(group.sum(each => each.weight()))),
+    groups.map(group => Weight(group.sum(each => each.quantity))),
+  )
+}
+
+// Goods bear delivery by their value, or by their number if none has a value.
+fn by_value_or_units(take values: List<Weight>, take units: List<Weight>) -> List<Weight> {
+  if values.any(value => value > 0) { values } else { units }
 }
 
 fn add_line(

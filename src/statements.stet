@@ -80,6 +80,11 @@ pub fn of_converted(order: Order, ledger: Ledger, doubts: Map<Cause, Doubt>) -> 
   proved require history.agrees(order, ledger) and doubts_the_rest(order, ledger, doubts)
   claim balances(result, order, ledger)
   claim lists(result.unresolved, order, doubts)
+  claim if result.unresolved is [only] and only.cause is none and only.reason is :not_shipped {
+    doubts.is_empty()
+      and unsold.overpaid(order, ledger) == 0
+      and only.amount == Unsold.of(order, ledger).value(order)
+  }
 
   var statement = bare_statement(order, ledger)
   statement.unresolved = explained_amounts(order, ledger, doubts)

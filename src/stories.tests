@@ -7,7 +7,8 @@ import ./written { Row, Written, labels }
 // Each shipment has one sale, of just what it held, as things stood on that day.
 fn audit_sales(story: Story, books: Written) {
   shipments = story.order.shipments
-  expect books.sold.group_by(row => copy row.sale).size == shipments.size
+  shipped = books.sold.filter(row => row.source != "")
+  expect shipped.group_by(row => copy row.sale).size == shipments.size
   for shipment in shipments {
     rows = books.sold.filter(row => row.source == shipment.id)
     goods = rows.filter(row => row.line != "delivery")
@@ -23,6 +24,17 @@ fn audit_sales(story: Story, books: Written) {
   if not story.order.more_to_ship and books.listed is [only] and only.reason == "not_shipped" {
     expect only.amount != kept_back
   }
+}
+
+// Any other sale has just delivery, and follows the last sale before it, which is of goods.
+fn audit_delivery_sale(books: Written) {
+  first = books.sold.find_where(row => row.source == "") else return
+  rows = books.sold.filter(row => row.source == "")
+  goods =
+    books.sold.filter(row => row.sale == books.sold[first - 1].sale and row.line != "delivery")
+  expect rows.all(row => row.line == "delivery" and row.sale == rows[0].sale)
+  expect rows.all(row => row.date == goods[0].date and row.country == goods[0].country)
+  expect rows.all(row => goods.any(each => each.percent == row.percent))
 }
 
 fn has_nearest_tax(row: Row) -> Bool {
@@ -68,6 +80,7 @@ fn audited(story: Story) -> Written {
   books = story.written()
   expect Set.of(books.numbers).size == books.numbers.size
   audit_sales(story, books)
+  audit_delivery_sale(books)
   audit_credits(books)
   audit_causes(story, books)
 

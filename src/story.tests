@@ -292,7 +292,7 @@ fn Story.overwrite_address(edit self, place: Place) {
 fn Story.overwrite_price(edit self, at: Int, cents: Int) {
   if @shipments_sold < @order.shipments.size { @run() }
   id = copy @order.lines[at].id
-  repaid = @written().repaid.map(each => each.refund)
+  repaid = @written().repaid.filter(each => each.unshipped.has(id)).map(each => each.refund)
   if @cancelled.any((refund, lines) => lines.has(id) and not repaid.has(refund)) {
     @is_misleading = true
   }

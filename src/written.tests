@@ -9,7 +9,7 @@ pub data Row {
   date: Date,
   sale: Text,
   sale_line: Int,
-  source: Text,  // the id of its shipment, refund or exchange
+  source: Text,  // the id of its shipment, refund or exchange, or "" for a sale of delivery alone
   line: Text,    // the order's line, or "delivery"
   country: Text,
   percent: Text,
@@ -43,7 +43,7 @@ pub fn read(documents: [u8], journal: [u8]) -> Written {
         date: document.at("date").decode<Date>(),
         sale: document.at(if is_sale { "number" } else { "sale" }).text(),
         sale_line: line.at(if is_sale { "number" } else { "sale_line" }).int(),
-        source: id_of(document.at("cause")) else document.at("shipment").text(),
+        source: id_of(document.at("cause")) else document.at("shipment").opt_text() else "",
         line: line.at("goods").at("line").as_text() else "delivery",
         country: document.at("destination").at("country").text(),
         percent: line.at("tax_percent").json(),
