@@ -382,3 +382,20 @@ test "a loose note that's set aside rules out another destination, but chooses n
   order.refunds[1].amount = 10
   expect credits_of(converted(order, ledger)) == []
 }
+
+test "a loose note that may be for free goods stops no credit, even if an earlier one is waiting" {
+  var order = paid_order([line("mug", 2, 12), line("book", 1, 7)])
+  ship(edit order, 2, [("mug", 1), ("book", 1)])
+  ledger = converted(order)
+  order.lines[0].unit_price = 0
+  order.payments[0].amount = 19
+  ship(edit order, 3, [("mug", 1)])
+  order.return_notes = [
+    Note { date: day(4), items: [Returned { ..one("mug"), shipment: "P1" }] },
+    Note { date: day(5), items: [Returned { ..one("mug"), shipment: "P2" }] },
+  ]
+
+  refund(edit order, 4, 3)
+  refund(edit order, 9, 7)
+  expect credits_of(converted(order, ledger)) == ["R2 A-S1 DE: 1 book 7.00 at 7"]
+}
