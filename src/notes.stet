@@ -137,15 +137,12 @@ fn Notes.loose_goods(self, order: Order, refund: Refund, ledger: Ledger, rivals:
   })
 
   record = Record.of(ledger, refund.date)
-  var waiting = record.surely_waiting(unclaimed)
-  if unknown is not none {
-    // The notes up to that refund may account for credits, but only a later one counts as waiting.
-    later = unclaimed.filter(each => not each.yields_to(unknown, rivals))
-    noted_since = record.maybe_waiting(later, refund.date).map((subject, _) => subject.line)
-    waiting = waiting.intersection(Set.of(noted_since))
+  heeded = unclaimed.filter(each => not each.yields_to(unknown, rivals))
+  if record.surely_waiting(heeded, unclaimed, refund.date) {
+    :between(Map(), record.maybe_waiting(loose, refund.date))
+  } else {
+    :any
   }
-
-  if waiting.is_empty() { :any } else { :between(Map(), record.maybe_waiting(loose, refund.date)) }
 }
 
 fn ReadNote.lines(self) -> List<Text> { @named + (@note.items else []).map(item => "{item.line}") }
@@ -240,35 +237,39 @@ fn Record.units_credited(self, subject: Subject, counts: fn(Date) -> Bool) -> In
 
 fn whole_line(line: Str) -> Subject { Subject { line, shipment: none } }
 
-// Returns the lines that are surely waiting for a refund. Here a credit of any date uses a note up.
-// A text gives no quantity, so one credit is enough.
-fn Record.surely_waiting(self, notes: [ReadNote]) -> Set<Text> {
-  var lines = Set<Text>()
-  for subject, count in totals(items_of(notes)) {
-    if @creditable.has(subject) and count > @units_credited(subject, _ => true) {
-      _ = lines.add(subject.line)
-    }
+// Whether one of the notes is surely waiting. Here a credit of any date uses a note up, unless
+// there are enough items in `all` to account for it. A text gives no quantity, so one credit is
+// enough.
+fn Record.surely_waiting(self, notes: [ReadNote], all: [ReadNote], until: Date) -> Bool {
+  has_items = totals(items_of(all)).any((subject, count) => {
+    @creditable.has(subject)
+      and count > @units_credited(subject, _ => true)
+      and @units_waiting(notes, subject, until) > 0
+  })
+
+  has_items or notes.any(each => {
+    each.named.any(line => @creditable.has(whole_line(line)))
+      and not each.named.any(line => @credited.has(whole_line(line)))
+  })
+}
+
+// Of the units noted from any day on, no more are done with than were credited since then.
+fn Record.units_waiting(self, notes: [ReadNote], subject: Subject, until: Date) -> Int {
+  var most = 0
+  for start in notes.filter(each => units_noted(each, subject) > 0).map(each => each.note.date) {
+    noted = notes.sum(each => if each.note.date >= start { units_noted(each, subject) } else { 0 })
+    most = max(most, noted - @units_credited(subject, date => start <= date < until))
   }
 
-  for each in notes {
-    if each.named.any(line => @credited.has(whole_line(line))) { continue }
-    lines.extend(each.named.filter(line => @creditable.has(whole_line(line))))
-  }
-
-  lines
+  most
 }
 
 // Here a note is only used up by a credit that came between it and the refund's day.
 fn Record.maybe_waiting(self, notes: [ReadNote], until: Date) -> Map<Subject, Int> {
   var waiting = Map<Subject, Int>()
-  for subject, total in totals(items_of(notes)) {
-    // Of the units noted from any day on, no more are done with than were credited since then.
-    for start in notes.filter(each => units_noted(each, subject) > 0).map(each => each.note.date) {
-      noted = total
-        - notes.sum(each => if each.note.date < start { units_noted(each, subject) } else { 0 })
-      left = noted - @units_credited(subject, date => start <= date < until)
-      if left > (waiting.get(subject) else 0) { waiting[subject] = left }
-    }
+  for subject, _ in totals(items_of(notes)) {
+    left = @units_waiting(notes, subject, until)
+    if left > 0 { waiting[subject] = left }
   }
 
   for each in notes {
