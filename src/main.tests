@@ -285,3 +285,19 @@ test "delivery that's kept for cancelled goods is sold, and credited if it's ref
     expect run_on(order) == "0: 0 new sales, 2 new credits, 0 unresolved amounts"
   })
 }
+
+test "rates with an end date are refused, and nothing is written" with scenarios {
+  with_tool(() => {
+    write_file(
+      "rates.csv",
+      "country,region,tax_class,from,percent,until\n"
+        + "DE,,standard,2007-01-01,19,\nDE,,standard,2020-07-01,16,2020-12-31\n",
+    )
+    var order = paid_order([line("mug", 1, 12)])
+    ship(edit order, 2, [("mug", 1)])
+    expect run_on(order) == "2: "
+    expect run_command(first_run)
+      == refusal(2, "rates.csv: column 6, until, is one more than the rates may have")
+    expect read_file("books/journal.jsonl") is none
+  })
+}
