@@ -33,3 +33,28 @@ test "a table that contradicts itself or is out of range is refused" {
   ) fails RepeatedRate { .. }
   expect parse("{header}DE,,standard,2026-01-01,101\n") fails csv.RecordError { line: 2, .. }
 }
+
+fn is_read(rows: [List<Text>]) -> Bool {
+  var sheet = csv.Writer.for_programs(',')
+  for row in rows { sheet.write_row(row) }
+  _ = parse(sheet.take_text()) catch _ { return false }
+  true
+}
+
+test "the five columns are read in any order, and no sixth is ever ignored" (
+  name: Text,
+  cell: Text,
+  turn: u8,
+  at: u8,
+) {
+  var rows: List<List<Text>> = [
+    ["country", " region", "tax_class\t", "from", "percent"],
+    ["DE", "", "standard", "2020-07-01", "16"],
+  ]
+
+  for edit row in rows { row = row[turn % 5..] + row[..turn % 5] }
+  expect is_read(rows)
+  rows[0].insert(at % 6, each(name, "", "percent", "percent ", "Percent"))
+  rows[1].insert(at % 6, cell)
+  expect not is_read(rows[..each(1, 2)])
+}
