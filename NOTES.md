@@ -56,5 +56,5 @@ SPEC.md names no formats and no tax regime. These were decided here, and the tax
 **Refusals**
 - An order is held if it repeats an id, names something that it doesn't have, ships more than was ordered, lacks an address or a rate, or has an exchange whose goods of one line are worth a billion or more.
 - It's also held if its currency changes after a sale, or if a documented shipment, exchange or refund is gone or has other quantities or another amount. Addresses, prices, names and dates may change, and the documents stay as they are.
-- Other columns in the rates are ignored, so one such as `until` doesn't end a rate.
+- A column in the rates that has no name, or repeats one, is refused like any other beyond the five.
 - The whole export is refused if it's malformed, repeats an order, or has a quantity over a million, or an amount or a line total of a billion or more.

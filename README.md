@@ -23,8 +23,9 @@ It exits with 0 if nothing is unresolved, 1 if something is, 2 if the input is r
 books are damaged or can't be saved. If it's interrupted, run it again.
 
 ## The input
-**The rates** are CSV, with the columns `country,region,tax_class,from,percent`. A row holds from its
-date until a later one. A blank region is the whole country, and a region's own row comes first.
+**The rates** are CSV, with the columns `country,region,tax_class,from,percent`. Any other column is
+refused. A row holds from its date until a later one. A blank region is the whole country, and a
+region's own row comes first.
 
 **The export** is JSON, `{"orders": [...]}`, as in [examples/orders.json](examples/orders.json).
 Amounts have at most two decimals, and dates are like `2026-03-01`. An unknown field is refused. In

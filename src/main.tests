@@ -297,7 +297,7 @@ test "rates with an end date are refused, and nothing is written" with scenarios
     ship(edit order, 2, [("mug", 1)])
     expect run_on(order) == "2: "
     expect run_command(first_run)
-      == refusal(2, "rates.csv: column 6, until, is one more than the rates may have")
+      == refusal(2, "rates.csv: column 6, until, is unknown or repeated")
     expect read_file("books/journal.jsonl") is none
   })
 }

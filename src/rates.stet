@@ -20,11 +20,28 @@ RepeatedRate is Shown {
   fn text(self) -> LogLine { "{@country} has two {@tax_class} rates from {@date}" }
 }
 
+pub data ExtraColumn { number: Int, name: Text }
+
+ExtraColumn is Shown {
+  fn text(self) -> LogLine { "column {@number}, {@name}, is unknown or repeated" }
+}
+
+// Any other column is refused, since one such as "until" could change what its row means.
+fn check_columns(text: Str) {
+  var header = csv.reader(text, ','), expected = Set.of(csv.column_names<Row>())
+  _ = header.next()
+  for at, cell in header.row {
+    name = cell.trim()
+    if not expected.swap_remove(name) { fail ExtraColumn { number: at + 1, name } }
+  }
+}
+
 fn scope_of(country: Str, region: Text?, tax_class: Str) -> Scope {
   Scope { country, region: unicode.name_key(region else ""), tax_class }
 }
 
 pub fn parse(text: Str) -> Rates {
+  check_columns(text)
   var rows = Map<Scope, List<Row>>()
   for row in csv.decode<Row>(text, ',', csv.RecordOptions { trim_cells: true }) {
     edit history = rows.get_or_insert(scope_of(row.country, row.region, row.tax_class), [])
