@@ -63,3 +63,28 @@ test "the journal of any history reads back as the books that wrote it" (
   books = posted(history.order, history.journal)
   expect read(books.journal) == Books { ..books, new_sales: 0, new_credits: 0 }
 }
+
+test "books from before there were sales of delivery alone open, and gain that sale" {
+  lines = [
+    `{"type":"sale","number":"A-S1","date":"2026-03-02","order":"A","shipment":"P1",`
+      + `"currency":"EUR","destination":{"country":"DE"},"lines":[{"number":1,`
+      + `"goods":{"line":"mug","sku":"SKU-mug"},"description":"mug","quantity":1,`
+      + `"unit_price":20.00,"tax_percent":19.0000,"net":16.81,"tax":3.19,`
+      + `"gross":20.00},{"number":2,"description":"Delivery","quantity":1,"unit_price":2.00,`
+      + `"tax_percent":19.0000,"net":1.68,"tax":0.32,"gross":2.00}]}`,
+    `{"type":"repayment","order":"A","refund":"R1","date":"2026-03-09","amount":30.00,`
+      + `"unshipped":[{"line":"vase","quantity":1}],"delivery":0.00}`,
+    `{"type":"statement","order":"A","currency":"EUR","sales":22.00,"credits":0.00,`
+      + `"unresolved":[{"amount":3.00,"reason":"not_shipped","details":["delivery 3.00"]}],`
+      + `"kept":25.00}`,
+  ]
+
+  journal = lines.join("\n") + "\n"
+  var order = paid_order([line("mug", 1, 20), line("vase", 1, 30)], 5)
+  ship(edit order, 2, [("mug", 1)])
+  refund(edit order, 9, 30)
+  books = posted(order, journal)
+  expect books.journal.starts_with(journal) and books.documents.starts_with(lines[0])
+  expect (books.new_sales, books.new_credits) == (1, 0)
+  expect books.statements["A"].unresolved.is_empty()
+}

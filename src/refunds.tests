@@ -288,3 +288,15 @@ test "a refund of goods and the first of two differences isn't read as both and 
   expect credits_of(converted(order)).filter(each => each.starts_with("R"))
     == ["R1 A-S1 DE: 1 mug 12.00 at 19"]
 }
+
+test "no note chooses while unshipped goods come to just the debt" {
+  var order = paid_order([line("mug", 1, 12), line("jug", 1, 5)])
+  order.payments[0].amount = 12
+  ship(edit order, 2, [("mug", 1)])
+  refund(edit order, 3, 12)
+  mug = orders.Returned { line: "mug", quantity: 1 }
+  order.return_notes.push(orders.Note { date: shop.day(3), refund: "R1", items: [mug] })
+  expect doubts_of(order)[0].starts_with("R1 several_explanations")
+  ship(edit order, 4, [("jug", 1)])
+  expect credits_of(converted(order)) == ["R1 A-S1 DE: 1 mug 12.00 at 19"]
+}
