@@ -1,16 +1,9 @@
 # Notes
 
 ## Open questions
-SPEC.md names no formats and no tax regime. These were decided here, and the tax team should confirm them.
-
-1. **Do prices include tax?** Assumed yes: a price is what the customer paid for one unit, after discounts.
-2. **Which day sets a sale's destination and rate?** The day of its shipment.
-3. **What is a goodwill or part refund?** It matches no whole units, so it's listed, and never credited. But one that happens to equal a price can't be told from a return, and is credited unless a note rules that out. One that fits in an overpayment is taken as part of it, unless it's dated before the last exchange.
-4. **Is delivery taxed like the goods it carried?** Assumed yes.
-6. **Are there currencies without cents?** Assumed not: every amount is divided and rounded to two decimals.
-8. **Does a loose note belong to the next refund or exchange?** Assumed yes. If a shop notes one return and then first refunds another that has no note, that refund can be credited to the noted goods. A note that names its refund avoids this. The alternative is to let no loose note decide while a later refund is undocumented, which would list many more.
-11. **Can a note's text be trusted to name just what came back?** Assumed yes, since it's only searched for names. "The mug is fine, the other one came back" names the mug. "Mug and the book" names only the mug if the book is called "World atlas", so its refund can be credited as two mugs. The alternative is to trust only `items`.
-12. **May a credit go to a like unit of another shipment than the one named?** Assumed not. If a refund's own note or an exchange names a shipment whose units an earlier credit took as like units, it's listed until the shipment is left out. Allowing it would also credit a return that was entered twice.
+1. **Should a loose note stop a credit if its goods were credited before its date?** Assumed not, since it's used up rather than set aside: it may be a late note for that credit. So if one mug is credited with no note, a second is noted, and 10.00 is refunded for it, a novel of 10.00 is credited. The alternative is to list every refund for other goods that follows a late note.
+2. **Should a note be able to say that no debt was taken off?** It can't today. If unshipped goods come to just the debt, a refund for a mug may also be for the mug and those goods, less the debt. It stays `several_explanations`, even with `items`, until they're shipped or paid for.
+3. **What is owed while an exchange is in doubt?** Assumed to be what `payment_difference` shows. If the exchange's goods were sold at several prices, the highest counts, which can hide a debt, so a refund that took it off can be credited to other goods. Naming the exchange's shipment avoids this. The alternative is to list the order's refunds until that's done.
 
 ## Rules that must always hold
 1. On each order, sales minus credits plus unresolved amounts equal the money kept, to the cent.
@@ -23,6 +16,8 @@ SPEC.md names no formats and no tax regime. These were decided here, and the tax
 
 ## Other rules
 **Documents**
+- Every amount is divided and rounded to two decimals, whatever its currency.
+- The day of its shipment sets a sale's destination and rates, and delivery is taxed like the goods that it carried.
 - Numbers count within the order: `1001-S2` is its second sale, and `1001-S2-C1` that sale's first credit.
 - A shipment's sale has that shipment's date, and a credit its refund's or exchange's. A refund that spans sales is a credit against each.
 - If a sale bears delivery that had already been refunded, the credit for that has the sale's date.
@@ -36,7 +31,8 @@ SPEC.md names no formats and no tax regime. These were decided here, and the tax
 - Units of one line with the same price, rate and destination are one explanation. The latest sale is credited first.
 - Exchanges are settled first, then refunds that have their own note, and then the rest by date. Those in doubt are tried again with what's left.
 - Sold goods count at the price on their sale, even if the order's has been overwritten. An exchange in doubt is listed at the highest price that its goods were sold for.
-- A refund before the last exchange is `needs_note` whatever its amount, even if nothing would explain it. An exchange in doubt counts too, and so does a note's `items` of `[]`.
+- If a refund's own note or an exchange names a shipment whose units an earlier credit took as like units, it's listed until the shipment is left out.
+- A refund before the last exchange is `needs_note` even if nothing would explain it, and even if that exchange is in doubt. A note whose `items` are `[]` exempts it too.
 - An exchange is credited whole or not at all. A refund never credits free goods, and a refund of 0 is ignored.
 - An overpayment may be paid back in parts, but a refund that covers anything else covers all of it.
 - Unshipped goods count at the export's price, since no other is known.
@@ -47,7 +43,7 @@ SPEC.md names no formats and no tax regime. These were decided here, and the tax
 - If a note names its refund, its `items` are exactly the sold goods refunded (`[]` for none), apart from any that may have been sold free, and `delivery_of` exactly the deliveries. Its text allows only the goods that it names, and needs at least one.
 - A loose note, which names no refund, limits the sold goods of refunds on or after its date, until its goods are credited. It decides nothing if it may have had its refund already, may belong to another refund of the same day, or may be for free goods.
 - Nor does it decide if it names goods that were cancelled or are in an exchange in doubt, or if an earlier refund is in doubt or paid back an overpayment.
-- If all of those cancellations and refunds are dated before the note, it can still make a refund `needs_note`. As ever, the loose notes together allow all the goods that may be waiting.
+- If it's set aside only for such cancellations and refunds, all dated before it, it can still make a refund `needs_note`. Goods that any other loose note may be waiting for aren't ruled out.
 - Once a line is credited from like units in several sales, a loose note's `shipment` for it is ignored.
 - A text names nothing if it has a word such as "not", "didn't", "kept" or "except". Those words and plurals are English only. A SKU under three characters isn't looked for.
 - If the notes rule out all that the prices allow, the refund has no explanation.

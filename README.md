@@ -82,6 +82,24 @@ Adding this to the example's order 1003 turns its refund R1 into a credit:
 
     "return_notes": [{"date": "2026-03-20", "refund": "R1", "items": [{"line": "2", "quantity": 1}]}],
 
+## Where the export can still mislead
+In these cases a credit may be for the wrong goods. A note that names its refund and has `items` keeps
+that from happening, if it's there on the first run that sees the refund.
+- **Goodwill and part refunds** stay listed, unless one happens to equal a price, or a price less the
+  debt. Then it can't be told from a return.
+- **Goodwill that fits in an overpayment** is taken as part of it, unless it needs a note as above. The
+  overpayment's own refund can then be credited to goods.
+- **There's only one payment difference,** the sum of all that's overpaid and owed today. So a refund
+  can be misread if it settles just one of several differences and doesn't need a note, or if an
+  exchange in doubt counts at a higher price than its goods had.
+- **Cancelled goods that are repriced** before their refund is documented leave a payment difference
+  too. They're recognized only if nothing else is added to it.
+- **A loose note** is taken to belong to the next refund. If the shop first refunds another return that
+  has no note, that can be credited to the noted goods. And a loose note stops no credit if it may have
+  had its own refund already.
+- **A note's text** is only searched for names. "The mug is fine, the other one came back" names the
+  mug. "Mug and the book" names only the mug, if the book is called "World atlas".
+
 ## What's proved, checked and tested
 **Proved,** for one order from its export to its books in memory, and to the text of its documents:
 - **The balance.** Sales minus credits plus unresolved amounts equal payments minus refunds. The amounts
@@ -91,9 +109,11 @@ Adding this to the example's order 1003 turns its refund R1 into a credit:
   A refund's credits and repayment, or else its listed amount, come to just that refund. A refund of 0
   needs neither. That an exchange is credited for the right goods is only tested.
 - **No guessing.** A refund is documented only if exactly one choice of its candidates adds up to it
-  and agrees with the notes. One that's listed with no explanation or several really has none or
-  several, and one with a single explanation is documented unless it needs a note or the search gave up.
-  When it needs a note, which candidates it has, what the notes mean, and that the credit is for the chosen goods are only tested.
+  and agrees with the notes, counting the choices that take off the whole debt. One that's listed with
+  no explanation or several really has none or several, and one with a single explanation is documented
+  unless it needs a note or the search gave up. When it needs a note, which candidates it has, how much
+  is owed and what the notes mean are only tested. So is that the credit is for the chosen goods, and
+  that the debt is cleared.
 - **A credit** has its sale's destination and currency, and isn't dated before it. Each of its lines
   has the goods, price and tax rate of its sale line. A line is never credited for more units, money or
   tax than it had, and gives back all its tax with its last unit.
@@ -112,13 +132,12 @@ and they stop short of reading the export, the rates and the journal, the journa
 and balances, saving the files, and the two CSV lists.
 
 **Checked on every run:** that the units chosen for a credit are still there, that each saved sale has
-the next number and is its shipment's first or has just delivery, that each saved credit fits its sale, and that
-documents.jsonl agrees with the journal.
+the next number and is its shipment's first or has just delivery, that each saved credit fits its sale,
+and that documents.jsonl agrees with the journal.
 
 **Only tested:** all that's named so above or that the proofs leave out, and that crashes and
 simultaneous runs do no harm. Random order histories, with prices and addresses overwritten between
 runs, are audited from the written text and compared with what really happened in them. What becomes
-of each refund is also compared with a slow model, which knows all but loose notes. NOTES.md's open
-questions 3, 8 and 11 say where the export can mislead, and there a credit may be for the wrong goods.
+of each refund is also compared with a slow model, which knows all but loose notes.
 
 It works in memory. 200,000 orders (150 MB) take about 3 seconds and under 2 GB.
