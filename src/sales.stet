@@ -216,6 +216,10 @@ fn delivery_shares(order: Order, ledger: Ledger, parcels: [List<Portion>]) -> Li
 // Delivery is taxed like the goods that it carried, so it takes a line for each of their rates.
 // `lines` has one line for each portion of the parcel.
 fn add_delivery(edit lines: List<SaleLine>, parcel: [Portion], delivery: Money) {
+  claim documents.delivery_in(lines) == documents.delivery_in(old lines) + delivery.units
+  claim (old lines).is_prefix_of(lines)
+  claim every at in (old lines).size..lines.size { lines[at].goods is none }
+
   var by_rate = Map<Percent, List<Portion>>()
   for at, portion in parcel {
     by_rate.get_or_insert(lines[at].tax_percent, []).push(portion)
