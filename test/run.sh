@@ -50,6 +50,12 @@ write_export 1 20000 'k' 5000
 expect_run long 1 '1 new sale, 0 new credits, 1 unresolved amount'
 grep -q 'several_explanations.*and more' long/unresolved.csv
 
+# The same order with 0.50 still to pay, and a refund that's only explained by taking that off.
+write_export 1 20000 'k' 1.50
+sed 's/"amount":200010000}/"amount":200009999.50}/' orders.json > underpaid.json
+mv underpaid.json orders.json
+expect_run debt 0 '1 new sale, 1 new credit, 0 unresolved amounts'
+
 # Every price but the last is even, and that one is more than the refund, which is odd. The divisor
 # shows at once that nothing fits.
 write_export 1 60 '(k < 60 ? 2 * (k * k * k * 7919 % 1000003) + 2 : 90000001)' 20000001
