@@ -83,8 +83,8 @@ Adding this to the example's order 1003 turns its refund R1 into a credit:
     "return_notes": [{"date": "2026-03-20", "refund": "R1", "items": [{"line": "2", "quantity": 1}]}],
 
 ## Where the export can still mislead
-In these cases a credit may be for the wrong goods. A note that names its refund and has `items` keeps
-that from happening, if it's there on the first run that sees the refund.
+In these cases a credit may be for the wrong goods. A refund is only ever credited to the goods that
+its own note lists in `items` (`[]` for none), so add such a note before the first run that sees it.
 - **Goodwill and part refunds** stay listed, unless one happens to equal a price, or a price less the
   debt. Then it can't be told from a return.
 - **Goodwill that fits in an overpayment** is taken as part of it, unless it needs a note as above. The
