@@ -108,6 +108,8 @@ pub fn issue_delivery(order: Order, edit ledger: Ledger) {
 
   var lines = List<SaleLine>()
   add_shares(edit lines, Unsold.of(order, ledger).delivery, by_rate.keys(), weights)
+
+  // allow(slow-guard): checking the lines' numbers costs little, with one line for each rate.
   ledger.add_sale(Sale {
     number: ledger.next_number(order.id),
     date: latest.date,
