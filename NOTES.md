@@ -1,18 +1,20 @@
 # Notes
 
 ## Open questions
-1. **Should a loose note stop a credit if its goods were credited before its date?** Assumed not, since it's used up rather than set aside: it may be a late note for that credit. So if one mug is credited with no note, a second is noted, and 10.00 is refunded for it, a novel of 10.00 is credited. The alternative is to list every refund for other goods that follows a late note.
-2. **Should a note be able to say that no debt was taken off?** It can't today. If unshipped goods come to just the debt, a refund for a mug may also be for the mug and those goods, less the debt. It stays `several_explanations`, even with `items`, until they're shipped or paid for.
-3. **What is owed while an exchange is in doubt?** Assumed to be what `payment_difference` shows. If the exchange's goods were sold at several prices, the highest counts, which can hide a debt, so a refund that took it off can be credited to other goods. Naming the exchange's shipment avoids this. The alternative is to list the order's refunds until that's done.
+1. **Should an allowance come before a later return or exchange of its goods?** Assumed not, since part refunds are tried last. So if one run first sees both, the goods are credited at their full price, and the allowance is `no_explanation` if that leaves its line too little. With a run between them, both are credited. The alternative is to try everything by date.
+2. **Should an even exchange after an allowance leave a debt?** Assumed so, since the exchange credits the goods' worth. After 3.00 off a 12.00 mug, swapping it for a 12.00 cup shows 3.00 as owed. The alternative is to carry the allowance over to the replacement, whose price the shop can lower instead.
+3. **Can a loose note belong to a part refund of the same day?** Assumed so, like any other refund of that day with no credit yet. The note then doesn't limit that day's other refunds, and allows no `return_fee`. The alternative is to heed it, though it may only describe the damage.
 
 ## Rules that must always hold
 1. On each order, sales minus credits plus unresolved amounts equal the money kept, to the cent.
 2. No line is credited for more than was sold.
 3. A credit has the destination and tax rate of its original sale, whatever changed afterward.
 4. A document that has been written never changes, and nothing is documented twice.
-5. A refund is credited only if it has exactly one explanation, counting those that take off a debt. Any other is listed, and never guessed at.
+5. A refund is credited only if it has exactly one explanation, counting those that take off a debt or a fee. Any other is listed, and never guessed at.
 6. The shares of a delivery charge add up to that charge.
 7. An order that has a sale, with nothing more to ship, is never left with delivery as its only unresolved amount.
+8. However part credits and returns follow one another, a sale line never gives back more money or tax than it had, and gives back all its tax with its last cent.
+9. A refund is documented whole, to the cent, or not at all.
 
 ## Other rules
 **Documents**
@@ -22,26 +24,37 @@
 - A shipment's sale has that shipment's date, and a credit its refund's or exchange's. A refund that spans sales is a credit against each.
 - If a sale bears delivery that had already been refunded, the credit for that has the sale's date.
 - An address change applies to a shipment on the same day. Of two changes on one day, the one listed last counts.
-- Tax is rounded half up on each sale line. A line that's credited in parts gives back exactly that tax in the end.
+- Tax is rounded half up on each sale line. The line still bears its tax × money left ÷ gross, rounded half up, and a credit's tax is the drop in that.
 - Delivery is divided by the goods' value, among shipments and then among tax rates. Replacements count as having no value. If nothing has any, it's divided by the number of units.
 - A sale of delivery alone is divided among the rates by the gross of the latest sale's goods, replacements and credited goods included, or by units if all are free. Unshipped free goods don't hold it up, and a charge that's raised later gets one too. An order that the export leaves out gets none until it's exported again.
 
 **Refunds and exchanges**
 - Only goods sold up to a refund's or an exchange's date can explain it. The delivery of later sales, and of any sale of delivery alone, counts with the delivery that's on no sale, as one amount, and `delivery_of` doesn't name it.
-- Units of one line with the same price, rate and destination are one explanation. The latest sale is credited first.
-- Exchanges are settled first, then refunds that have their own note, and then the rest by date. Those in doubt are tried again with what's left.
-- Sold goods count at the price on their sale, even if the order's has been overwritten. An exchange in doubt is listed at the highest price that its goods were sold for.
+- Units of one line with the same price, worth, rate and destination are one explanation. The latest sale is credited first, but an exchange takes the dearest of its like units, whichever sale has them.
+- Exchanges are settled first, then refunds that have their own note, then the rest by date, and part refunds last. Those in doubt are tried again with what's left.
+- Sold goods are worth the price on their sale, as far as its line's money left goes, even if the order's price has been overwritten. An exchange in doubt is listed at the highest price that its goods were sold for, and that counts toward what's owed.
 - If a refund's own note or an exchange names a shipment whose units an earlier credit took as like units, it's listed until the shipment is left out.
 - A refund before the last exchange is `needs_note` even if nothing would explain it, and even if that exchange is in doubt. A note whose `items` are `[]` exempts it too.
-- An exchange is credited whole or not at all. A refund never credits free goods, and a refund of 0 is ignored.
+- An exchange is credited whole or not at all. A refund never credits free goods, or units that are worth nothing. A refund of 0 is ignored, whatever its notes say.
 - An overpayment may be paid back in parts, but a refund that covers anything else covers all of it.
+- No note can say that no debt was taken off. If unshipped goods come to just the debt, a refund stays `several_explanations` until they're shipped or paid for, even if it's all goodwill.
 - Unshipped goods count at the export's price, since no other is known.
-- At most five explanations are shown, those that take off a debt last. A search gives up after five million steps, and a debt has a search of its own.
+- At most five explanations are shown, those that take off a debt after those that don't, and those that take off the `return_fee` last. A search gives up after five million steps, and a debt and a fee have searches of their own.
 - An unresolved amount has the sign of its effect on the money kept, so a refund's is negative.
 
+**Fees, allowances and goodwill**
+- The `return_fee` may come off an explanation that has only sold goods, if notes limit the refund's goods. A loose note that's set aside allows no fee. A note's `fee` must come off every explanation, which may then have other things too.
+- A fee or goodwill is divided among sale lines in the order of their numbers. A line whose share of goodwill is 0 isn't on the credit.
+- A fee that was kept is still its line's money, so an allowance can give it back, even if no units are left.
+- A part refund is one whose allowances and goodwill come to more than 0. They can't be more than the refund, even with a debt. It counts as having `items`, so its text isn't read and it's never `needs_note`.
+- A part refund is `waiting` while anything that's tried before it, and dated no later, is in doubt. Those of one day are tried in the export's order.
+- A later refund needs its note whether or not the part refund has been credited, and even if nothing would explain it.
+- Allowances that name a shipment are taken before those that don't. Two for one line add up, even on one note.
+- If one part of a refund can't fit and another has several explanations, it's `no_explanation`.
+
 **Return notes**
-- If a note names its refund, its `items` are exactly the sold goods refunded (`[]` for none), apart from any that may have been sold free, and `delivery_of` exactly the deliveries. Its text allows only the goods that it names, and needs at least one.
-- A loose note, which names no refund, limits the sold goods of refunds on or after its date, until its goods are credited. It decides nothing if it may have had its refund already, may belong to another refund of the same day, or may be for free goods.
+- If a note names its refund, its `items` are exactly the sold goods refunded (`[]` for none), apart from any that may have been sold free or be worth nothing, and `delivery_of` exactly the deliveries. Its text allows only the goods that it names, and needs at least one.
+- A loose note, which names no refund, limits the sold goods of refunds on or after its date, until its goods are credited, even before its date. A credit of no units doesn't count. It decides nothing if it may have had its refund already, may belong to another refund of the same day, or may be for free goods.
 - Nor does it decide if it names goods that were cancelled or are in an exchange in doubt, or if an earlier refund is in doubt or paid back an overpayment.
 - If it's set aside only for such cancellations and refunds, all dated before it, it can still make a refund `needs_note`. Goods that any other loose note may be waiting for aren't ruled out.
 - Once a line is credited from like units in several sales, a loose note's `shipment` for it is ignored.
@@ -53,4 +66,4 @@
 - An order is held if it repeats an id, names something that it doesn't have, ships more than was ordered, lacks an address or a rate, or has an exchange whose goods of one line are worth a billion or more.
 - It's also held if its currency changes after a sale, or if a documented shipment, exchange or refund is gone or has other quantities or another amount. Addresses, prices, names and dates may change, and the documents stay as they are.
 - A column in the rates that has no name, or repeats one, is refused like any other beyond the five.
-- The whole export is refused if it's malformed, repeats an order, or has a quantity over a million, or an amount or a line total of a billion or more.
+- The whole export is refused if it's malformed, has a loose note with a `fee`, `goodwill` or `allowances` (even 0 or `[]`), repeats an order, or has a quantity over a million, or an amount or a line total of a billion or more.
