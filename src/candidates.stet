@@ -1,7 +1,7 @@
 // The things that a refund could be paying back.
 import ./account { Account }
 import ./documents { Repayment }
-import ./ledger { Ledger, Units }
+import ./ledger { Deduction, Ledger, cents_in }
 import ./lots { Lot }
 import ./money { Money }
 import ./orders { Item, Line, Order, Refund }
@@ -17,7 +17,7 @@ pub type Part =
 
 // The delivery that was on no shipment's sale on the refund's day. Later sales, or sales of
 // delivery alone, may have taken some of it.
-pub data KeptBack { sold_since: List<Units>, unsold: Money }
+pub data KeptBack { sold_since: List<Deduction>, unsold: Money }
 
 pub data Candidate { part: Part, unit_price: Money, count: Int }
 
@@ -40,7 +40,7 @@ spec fn Candidate.is_priced_in(self, ledger: Ledger) -> Bool {
       and delivery_worth(ledger.accounts[at]) == @unit_price.units
     :unsold_delivery(kept) => @count <= 1
       and kept.unsold >= 0
-      and ledger.worth(kept.sold_since) + kept.unsold.units == @unit_price.units
+      and cents_in(kept.sold_since) + kept.unsold.units == @unit_price.units
     :unshipped(_) | :overpayment => true
   }
 }
@@ -86,14 +86,13 @@ pub fn for_refund(
   })
 
   left = Unsold.of(order, ledger)
-  var sold_since = List<Units>(), kept_back = left.delivery
+  var sold_since = List<Deduction>(), kept_back = left.delivery
   for at, account in ledger.accounts {
     invariant every candidate in all { candidate.is_priced_in(ledger) }
-    invariant ledger.worth(sold_since) + left.delivery.units == kept_back.units
+    invariant cents_in(sold_since) + left.delivery.units == kept_back.units
 
     delivery = delivery_left(ledger, at)
-    unit_price: Money =
-      delivery.sum(units => account.sale.lines[units.line].unit_price * units.count)
+    unit_price: Money = delivery.sum(each => each.amount)
     if account.sale.shipment is not none and account.sale.date <= refund.date {
       all.push(Candidate { part: :delivery(at), unit_price, count: 1 })
     } else {
@@ -119,14 +118,15 @@ pub fn for_refund(
   all.filter(candidate => candidate.unit_price > 0 and candidate.count > 0)
 }
 
-fn delivery_left(ledger: Ledger, at: Int) -> List<Units> {
-  claim ledger.worth(result) == delivery_worth(ledger.accounts[at])
-  claim every units in result { units.account == at }
+fn delivery_left(ledger: Ledger, at: Int) -> List<Deduction> {
+  claim cents_in(result) == delivery_worth(ledger.accounts[at])
+  claim every each in result { each.account == at }
 
   account = ledger.accounts[at]
   account.sale.lines.filter_map(line => {
-    units = Units { account: at, line: line.number - 1, count: account.units_left[line.number - 1] }
-    if line.goods is none and units.count > 0 { units } else { none }
+    units = account.units_left[line.number - 1]
+    if line.goods is not none or units == 0 { return none }
+    Deduction { account: at, line: line.number - 1, units, amount: line.unit_price * units }
   })
 }
 
@@ -155,22 +155,18 @@ pub fn document(
   claim ledger.cents_for(:refund(refund.id))
     == (old ledger).cents_for(:refund(refund.id)) + refund.amount.units
 
-  var sold = List<Units>()
+  var sold = List<Deduction>()
   var repayment = Repayment { order: order.id, refund: refund.id, date: refund.date }
   for at, candidate in all {
     invariant repayment.refund == refund.id and repayment.amount >= 0
-    invariant ledger.worth(sold) + repayment.amount.units
+    invariant cents_in(sold) + repayment.amount.units
       == range_list(0, at).sum(done => counts[done] * all[done].unit_price.units)
 
     count = counts[at]
     if count == 0 { continue }
     amount = candidate.unit_price * count
     match candidate.part {
-      :goods(lot) => {
-        picked = lot.pick(count)
-        proof ledger.worth_at_one_price(picked, lot.unit_price.units)
-        sold.append(picked)
-      }
+      :goods(lot) => sold.append(lot.pick(count))
       :delivery(account) => sold.append(delivery_left(ledger, account))
       :unshipped(line) => {
         repayment.unshipped.push(Item { line: line.id, quantity: count })

@@ -42,11 +42,13 @@ pub data Credit {
 // The export's id for what led to a credit.
 pub type Cause = refund(Text) | exchange(Text)
 
+pub type UnitsReturned = Int where 0 <= it <= 1_000_000
+
 pub data CreditLine {
   sale_line: Int,
   goods: Goods?,
   description: Text,
-  quantity: Quantity,
+  quantity: UnitsReturned,  // 0 if only money was given back
   tax_percent: Percent,
   net: Money,
   tax: Money,

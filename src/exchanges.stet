@@ -1,7 +1,7 @@
 // Credits the goods that came back in an exchange. Their replacements are lines of the order, which
 // are sold when they're shipped.
 import ./doubts { Doubt }
-import ./ledger { Ledger, Units }
+import ./ledger { Deduction, Ledger }
 import ./lots { Lot }
 import ./orders { Exchange, Returned }
 
@@ -19,7 +19,7 @@ pub fn settle(exchange: Exchange, edit ledger: Ledger) -> Doubt? {
     exchange.returned.any(item => item.line == line and item.shipment is not none)
   })
 
-  var picked = List<Units>()
+  var picked = List<Deduction>()
   for at, item in exchange.returned {
     invariant at == 0 or not picked.is_empty()
 
@@ -32,9 +32,9 @@ pub fn settle(exchange: Exchange, edit ledger: Ledger) -> Doubt? {
   none
 }
 
-fn pick(item: Returned, matching: [Lot], ledger: Ledger) -> List<Units> {
+fn pick(item: Returned, matching: [Lot], ledger: Ledger) -> List<Deduction> {
   proved require every lot in matching { lots.are_priced(lot.sources, lot.unit_price, ledger) }
-  claim if succeeds { result.sum(units => units.count) == item.quantity }
+  claim if succeeds { result.sum(each => each.units) == item.quantity }
 
   total = matching.sum(lot => lot.count())
   if total < item.quantity {
@@ -43,6 +43,6 @@ fn pick(item: Returned, matching: [Lot], ledger: Ledger) -> List<Units> {
   }
 
   if matching is [only] { return only.pick(item.quantity) }
-  if total == item.quantity { return matching.flat_map(lot => lot.sources) }
+  if total == item.quantity { return matching.flat_map(lot => lot.pick(lot.count())) }
   fail Doubt { reason: :several_explanations, details: matching.map(lot => lot.describe(ledger)) }
 }

@@ -2,7 +2,7 @@
 part ledger_proofs
 
 import time { Date }
-import ./account { Account }
+import ./account { Account, Taken }
 import ./documents { Cause, Credit, Repayment, Sale, SaleLine }
 import ./money { Money }
 
@@ -135,65 +135,55 @@ pub spec fn Ledger.price_of(self, units: Units) -> Int {
   }
 }
 
-pub spec fn Ledger.worth(self, units: [Units]) -> Int {
-  units.sum(each => each.count * @price_of(each))
-}
+// What's to be credited on one line of one sale, by their positions.
+pub data Deduction { account: Int, line: Int, units: Int = 0, amount: Money }
 
-pub proof fn Ledger.worth_at_one_price(self, units: [Units], cents: Int) {
-  require every each in units { @price_of(each) == cents }
-  claim @worth(units) == units.sum(each => each.count) * cents
-}
+pub spec fn cents_in(all: [Deduction]) -> Int { all.sum(each => each.amount.units) }
 
-// Issues a credit against each sale that the units belong to. Delivery can be refunded before it's
-// sold, and then its credit has the sale's date.
-pub fn Ledger.credit(edit self, date: Date, cause: Cause, units: [Units]) {
+// Issues a credit against each sale that has deductions, and adds up those of one line. Delivery
+// can be refunded before it's sold, and then its credit has the sale's date.
+pub fn Ledger.credit(edit self, date: Date, cause: Cause, deductions: [Deduction]) {
   claim @only_adds(cause, old self)
-  claim @cents_for(cause) == (old self).cents_for(cause) + (old self).worth(units)
-  claim @is_settled(cause) == ((old self).is_settled(cause) or not units.is_empty())
+  claim @cents_for(cause) == (old self).cents_for(cause) + cents_in(deductions)
+  claim @is_settled(cause) == ((old self).is_settled(cause) or not deductions.is_empty())
 
-  var counts = Map<Int, List<Int>>()
-  for done, each in units {
-    invariant counts.is_empty() == (done == 0)
-    invariant every at, by_line in counts {
+  var by_sale = Map<Int, List<Taken>>()
+  for done, each in deductions {
+    invariant by_sale.is_empty() == (done == 0)
+    invariant every at, by_line in by_sale {
       0 <= at < @accounts.size and by_line.size == @accounts[at].sale.lines.size
     }
 
-    invariant counts.entry_list().sum(entry => @worth_in(entry.key, entry.value))
-      == @worth(units[..done])
+    invariant by_sale.entry_list().sum(entry => account.cents_in(entry.value))
+      == cents_in(deductions[..done])
 
     line_count = @accounts[each.account].sale.lines.size
-    proof account.worth_of_none(List.filled(line_count, 0), @accounts[each.account].sale)
-    edit by_line = counts.get_or_insert_by(each.account, () => List.filled(line_count, 0))
-    proof account.worth_of_more(by_line, @accounts[each.account].sale, each.line, each.count)
-    by_line[each.line] += each.count
+    edit by_line = by_sale.get_or_insert_by(each.account, () => List.filled(line_count, Taken {}))
+    by_line[each.line].units += each.units
+    by_line[each.line].amount += each.amount
   }
 
-  // allow(slow-guard): checking that the units are there costs no more than crediting them.
-  for at, by_line in counts {
-    invariant @cents_for(cause)
-        + _rest.entry_list().sum(entry => (old self).worth_in(entry.key, entry.value))
-      == (old self).cents_for(cause) + (old self).worth(units)
-    invariant @is_settled(cause) == ((old self).is_settled(cause) or _rest.size() < counts.size)
+  // allow(slow-guard): checking that it's all there costs no more than crediting it.
+  for at, by_line in by_sale {
+    invariant @cents_for(cause) + _rest.entry_list().sum(entry => account.cents_in(entry.value))
+      == (old self).cents_for(cause) + cents_in(deductions)
+    invariant @is_settled(cause) == ((old self).is_settled(cause) or _rest.size() < by_sale.size)
 
     @accounts[at].credit(max(date, @accounts[at].sale.date), cause, by_line)
   }
 }
 
-spec fn Ledger.worth_in(self, at: Int, by_line: [Int]) -> Int {
-  if 0 <= at < @accounts.size { account.worth(by_line, @accounts[at].sale) } else { 0 }
-}
-
 // Issues a saved credit again. Returns false if it doesn't fit its sale, or comes out differently.
 pub fn Ledger.replay_credit(edit self, saved: Credit) -> Bool {
   edit account = @accounts.first_where(each => each.sale.number == saved.sale) else return false
-  var units = List.filled(account.sale.lines.size, 0)
+  var taken = List.filled(account.sale.lines.size, Taken {})
   for line in saved.lines {
-    if not (1 <= line.sale_line <= units.size) { return false }
-    units[line.sale_line - 1] = line.quantity
+    if not (1 <= line.sale_line <= taken.size) { return false }
+    taken[line.sale_line - 1] = Taken { units: line.quantity, amount: line.gross }
   }
 
-  if not account.can_credit(saved.date, units) { return false }
-  account.credit(saved.date, saved.cause, units)
+  if not account.can_credit(saved.date, taken) { return false }
+  account.credit(saved.date, saved.cause, taken)
   account.credits.last() == saved
 }
 

@@ -1,7 +1,7 @@
 // Groups the sold units that can still be credited.
 import time { Date }
 import ./documents { Goods, Sale, SaleLine }
-import ./ledger { Ledger, Units }
+import ./ledger { Deduction, Ledger, Units }
 import ./money { Money, Percent }
 import ./orders { Address }
 
@@ -83,25 +83,28 @@ pub fn pooled_lines(ledger: Ledger) -> Set<Text> {
 pub fn Lot.count(self) -> Int { @sources.sum(units => units.count) }
 
 // Takes from the latest sale first, since an earlier refund can only concern the earlier ones.
-pub fn Lot.pick(self, count: Int) -> List<Units> {
+pub fn Lot.pick(self, count: Int) -> List<Deduction> {
   require 0 <= count <= @count()
   proved require every units in @sources { units.count > 0 }
-  claim result.sum(units => units.count) == count
+  claim result.sum(each => each.units) == count
+  claim ledger.cents_in(result) == count * @unit_price.units
   claim every picked in result {
     any units in @sources {
       picked.account == units.account and picked.line == units.line
     }
   }
 
-  var picked = List<Units>(), needed = count
-  for at, units in @sources {
-    invariant picked.sum(each => each.count) + needed == count
+  var picked = List<Deduction>(), needed = count
+  for at, source in @sources {
+    invariant picked.sum(each => each.units) + needed == count
+    invariant ledger.cents_in(picked) == (count - needed) * @unit_price.units
     invariant 0 <= needed <= @sources[at..].sum(each => each.count)
 
     if needed == 0 { break }
-    taken = min(units.count, needed)
-    picked.push(Units { ..units, count: taken })
-    needed -= taken
+    units = min(source.count, needed)
+    amount = @unit_price * units
+    picked.push(Deduction { account: source.account, line: source.line, units, amount })
+    needed -= units
   }
 
   picked
