@@ -108,6 +108,49 @@ pub fn Account.new(take sale: Sale) -> Account {
   Account { sale, credits: [], units_left, money_left }
 }
 
+// Some units of one sale line that are each worth the same.
+pub data Tier { worth: Money, count: Int }
+
+// What a line's units that are left are worth together.
+pub fn Account.worth(self, at: Int) -> Money {
+  min(@sale.lines[at].unit_price * @units_left[at], @money_left[at])
+}
+
+// Units are worth their price each, as far as their line's money left goes. The dearest come first.
+pub fn Account.tiers(self, at: Int) -> List<Tier> {
+  claim every tier in result {
+    tier.count > 0 and 0 <= tier.worth <= @sale.lines[at].unit_price
+  }
+
+  claim result.sum(tier => tier.count) == @units_left[at]
+  claim result.sum(tier => tier.count * tier.worth.units) == @worth(at).units
+  claim result.sum(tier => if 0 < tier.worth < @sale.lines[at].unit_price { tier.count } else { 0 })
+    <= 1
+
+  price: Money = @sale.lines[at].unit_price
+  units = @units_left[at]
+  if units == 0 { return [] }
+  if price * units <= @money_left[at] { return [Tier { worth: price, count: units }] }
+
+  whole = @money_left[at].units / price.units
+  rest = @money_left[at] - price * whole
+  reduced = if rest > 0 { 1 } else { 0 }
+  tiers = [
+    Tier { worth: price, count: whole },
+    Tier { worth: rest, count: reduced },
+    Tier { worth: 0, count: units - whole - reduced },
+  ]
+
+  tiers.filter(tier => tier.count > 0)
+}
+
+// How many of a line's units count as free: all if it was sold free, or else those that are left
+// and worth nothing.
+pub fn Account.free_units(self, at: Int) -> Int {
+  if @sale.lines[at].unit_price == 0 { return @sale.lines[at].quantity }
+  @tiers(at).sum(tier => if tier.worth == 0 { tier.count } else { 0 })
+}
+
 // `taken` has an item for each of the sale's lines. Delivery is only ever credited at its price.
 pub fn Account.can_credit(self, date: Date, taken: [Taken]) -> Bool {
   date >= @sale.date and taken.size == @sale.lines.size and every at, line in @sale.lines {

@@ -107,3 +107,26 @@ test "a line that's credited in any amounts gives back exactly its tax" (pieces:
   expect lines.all(each => each.tax >= 0 and each.net >= 0)
   expect lines.sum(each => each.tax) == account.sale.lines[0].tax
 }
+
+test "units are worth their price as far as the money goes" {
+  cases: List<(Money, List<Text>)> = [
+    (0, ["3 x 12.00"]),
+    (3, ["2 x 12.00", "1 x 9.00"]),
+    (12, ["2 x 12.00", "1 x 0.00"]),
+    (13, ["1 x 12.00", "1 x 11.00", "1 x 0.00"]),
+    (36, ["3 x 0.00"]),
+  ]
+
+  for (off, expected) in cases {
+    var account = account_for(3, 12)
+    account.credit(day(3), :refund("R"), of_first_line(0, off))
+    expect account.tiers(0).map(tier => "{tier.count} x {tier.worth}") == expected
+  }
+}
+
+test "money that a return leaves behind doesn't make a unit worth more than its price" {
+  var account = account_for(2, 12)
+  account.credit(day(3), :refund("R"), of_first_line(1, 9))
+  expect account.tiers(0) == [Tier { worth: 12, count: 1 }]
+  expect account.worth(0) == 12
+}

@@ -33,8 +33,7 @@ pub fn Candidate.line(self) -> Str? {
 // Whether crediting it would give back just its price.
 spec fn Candidate.is_priced_in(self, ledger: Ledger) -> Bool {
   match @part {
-    :goods(lot) =>
-      lots.are_priced(lot.sources, lot.unit_price, ledger) and lot.unit_price == @unit_price
+    :goods(lot) => lots.are_priced(lot.sources, lot.unit_price, ledger) and lot.worth == @unit_price
     :delivery(at) => @count <= 1
       and 0 <= at < ledger.accounts.size
       and delivery_worth(ledger.accounts[at]) == @unit_price.units
@@ -70,8 +69,8 @@ pub spec fn add_up(all: [Candidate], counts: [Int], refund: Refund, overpaid: Mo
     or (overpaid < 0 and make_up(all, counts, refund.amount.units - overpaid.units))
 }
 
-// Free goods are left out, since no amount says anything about them. `is_apart` says which lines
-// have a candidate for each shipment.
+// Goods that are worth nothing are left out, since no amount says anything about them. `is_apart`
+// says which lines have a candidate for each shipment.
 pub fn for_refund(
   order: Order,
   refund: Refund,
@@ -82,7 +81,7 @@ pub fn for_refund(
   claim every candidate in result { candidate.is_payable(ledger) }
 
   var all = lots.on(refund.date, ledger, is_apart).map(lot => {
-    Candidate { part: :goods(lot), unit_price: lot.unit_price, count: lot.count() }
+    Candidate { part: :goods(lot), unit_price: lot.worth, count: lot.count() }
   })
 
   left = Unsold.of(order, ledger)

@@ -42,7 +42,21 @@ fn pick(item: Returned, matching: [Lot], ledger: Ledger) -> List<Deduction> {
     fail Doubt { reason: :no_explanation, details: [detail] }
   }
 
-  if matching is [only] { return only.pick(item.quantity) }
-  if total == item.quantity { return matching.flat_map(lot => lot.pick(lot.count())) }
-  fail Doubt { reason: :several_explanations, details: matching.map(lot => lot.describe(ledger)) }
+  if total > item.quantity and not matching.all(lot => lot.is_like(matching[0])) {
+    details = Set.of(matching.map(lot => lot.describe(ledger))).keys()
+    fail Doubt { reason: :several_explanations, details }
+  }
+
+  var picked = List<Deduction>(), needed: Int = item.quantity
+  dearest_first = matching.sorted_by(lot => -lot.worth.units)
+  for at, lot in dearest_first {
+    invariant picked.sum(each => each.units) + needed == item.quantity
+    invariant 0 <= needed <= dearest_first[at..].sum(each => each.count())
+
+    count = min(lot.count(), needed)
+    picked.append(lot.pick(count))
+    needed -= count
+  }
+
+  picked
 }

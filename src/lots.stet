@@ -5,11 +5,13 @@ import ./ledger { Deduction, Ledger, Units }
 import ./money { Money, Percent }
 import ./orders { Address }
 
-// Units of one order line that were sold at one price and rate to one destination. It makes no
-// difference to the tax which of them is credited, so they count as one explanation.
+// Units of one order line that were sold at one price and rate to one destination, and are worth
+// the same. It makes no difference to the tax which of them is credited, so they count as one
+// explanation.
 pub data Lot {
   goods: Goods,
   unit_price: Money,
+  worth: Money,  // of each unit, which is less than its price after a part credit
   tax_percent: Percent,
   destination: Address,
   shipment: Text?,            // none unless the line's shipments are kept apart
@@ -42,10 +44,11 @@ pub fn on(date: Date, ledger: Ledger, is_apart: fn(Str) -> Bool) -> List<Lot> {
     if sale.date > date { continue }
     for line_at, line in sale.lines {
       goods = line.goods else continue
-      count = account.units_left[line_at]
-      if count == 0 { continue }
-      lot = lot_of(sale, line, goods, is_apart(goods.line))
-      sources.get_or_insert(lot, []).push(Units { account: at, line: line_at, count })
+      for tier in account.tiers(line_at) {
+        lot = Lot { ..lot_of(sale, line, goods, is_apart(goods.line)), worth: tier.worth }
+        units = Units { account: at, line: line_at, count: tier.count }
+        sources.get_or_insert(lot, []).push(units)
+      }
     }
   }
 
@@ -59,6 +62,7 @@ fn lot_of(sale: Sale, line: SaleLine, goods: Goods, is_apart: Bool) -> Lot {
   Lot {
     goods,
     unit_price: line.unit_price,
+    worth: line.unit_price,
     tax_percent: line.tax_percent,
     destination: sale.destination,
     shipment: if is_apart { sale.shipment } else { none },
@@ -80,6 +84,11 @@ pub fn pooled_lines(ledger: Ledger) -> Set<Text> {
   Set.of(credited.filter_map(lot => if sales[lot].size > 1 { lot.goods.line } else { none }))
 }
 
+// Whether the two lots differ in nothing but their worth and their units.
+pub fn Lot.is_like(self, other: Lot) -> Bool {
+  Lot { ..self, worth: 0, sources: [] } == Lot { ..other, worth: 0, sources: [] }
+}
+
 pub fn Lot.count(self) -> Int { @sources.sum(units => units.count) }
 
 // Takes from the latest sale first, since an earlier refund can only concern the earlier ones.
@@ -87,7 +96,7 @@ pub fn Lot.pick(self, count: Int) -> List<Deduction> {
   require 0 <= count <= @count()
   proved require every units in @sources { units.count > 0 }
   claim result.sum(each => each.units) == count
-  claim ledger.cents_in(result) == count * @unit_price.units
+  claim ledger.cents_in(result) == count * @worth.units
   claim every picked in result {
     any units in @sources {
       picked.account == units.account and picked.line == units.line
@@ -97,12 +106,12 @@ pub fn Lot.pick(self, count: Int) -> List<Deduction> {
   var picked = List<Deduction>(), needed = count
   for at, source in @sources {
     invariant picked.sum(each => each.units) + needed == count
-    invariant ledger.cents_in(picked) == (count - needed) * @unit_price.units
+    invariant ledger.cents_in(picked) == (count - needed) * @worth.units
     invariant 0 <= needed <= @sources[at..].sum(each => each.count)
 
     if needed == 0 { break }
     units = min(source.count, needed)
-    amount = @unit_price * units
+    amount = @worth * units
     picked.push(Deduction { account: source.account, line: source.line, units, amount })
     needed -= units
   }

@@ -53,29 +53,25 @@ pub fn Notes.clues(self, order: Order, refund: Refund, ledger: Ledger) -> Clues 
   Clues { goods, delivery_of }
 }
 
-// A refund covers just these items, apart from any that may have been free. The order's price only
+// A refund covers just these items, apart from any that may count as free. The order's price only
 // counts for a line that was never sold at a price, since it may have been overwritten.
 fn listed_goods(items: [Returned], order: Order, ledger: Ledger) -> Goods {
   var gifts = Set.of(order.lines.filter(line => line.unit_price == 0).map(line => line.id))
-  var sold_free = List<Returned>()
+  var free = List<Returned>()
   for account in ledger.accounts {
-    for line in account.sale.lines {
+    for at, line in account.sale.lines {
       id = (line.goods else continue).line
-      if line.unit_price > 0 {
-        _ = gifts.swap_remove(id)
-      } else {
-        sold_free.push(Returned {
-          line: id,
-          quantity: line.quantity,
-          shipment: account.sale.shipment,
-        })
+      if line.unit_price > 0 { _ = gifts.swap_remove(id) }
+      quantity = account.free_units(at)
+      if quantity > 0 {
+        free.push(Returned { line: id, quantity, shipment: account.sale.shipment })
       }
     }
   }
 
   most = totals(items.filter(item => not gifts.has(item.line)))
   var least = copy most
-  for item in sold_free {
+  for item in free {
     for shipment in [none, item.shipment] {
       if edit least.get(Subject { line: item.line, shipment }) is some(count) {
         count -= item.quantity
@@ -199,8 +195,8 @@ fn forget_shipments(edit notes: List<ReadNote>, lines: Set<Text>) {
   }
 }
 
-// The credits so far, and what's left to credit, both by line and by line and shipment. Goods that
-// were also sold free don't count as creditable, since no credit would use up a note for those.
+// The credits so far, and what's left to credit, both by line and by line and shipment. Goods with
+// units that count as free aren't creditable, since no credit would use up a note for those.
 data Record { credited: Map<Subject, List<(Date, Int)>>, creditable: Set<Subject> }
 
 fn Record.of(ledger: Ledger, date: Date) -> Record {
@@ -211,7 +207,7 @@ fn Record.of(ledger: Ledger, date: Date) -> Record {
       for line in sale.lines {
         goods = line.goods else continue
         subject = Subject { line: goods.line, shipment }
-        if line.unit_price == 0 { _ = free.add(subject) }
+        if account.free_units(line.number - 1) > 0 { _ = free.add(subject) }
         if account.units_left[line.number - 1] > 0 and sale.date <= date {
           _ = record.creditable.add(subject)
         }
@@ -219,6 +215,7 @@ fn Record.of(ledger: Ledger, date: Date) -> Record {
 
       for credit in account.credits {
         for line in credit.lines {
+          if line.quantity == 0 { continue }
           subject = Subject { line: (line.goods else continue).line, shipment }
           record.credited.get_or_insert(subject, []).push((credit.date, line.quantity))
         }
