@@ -1,6 +1,7 @@
 // The things that a refund could be paying back.
 import ./account { Account }
 import ./documents { Repayment }
+import ./fees
 import ./ledger { Deduction, Ledger, cents_in }
 import ./lots { Lot }
 import ./money { Money }
@@ -20,6 +21,9 @@ pub type Part =
 pub data KeptBack { sold_since: List<Deduction>, unsold: Money }
 
 pub data Candidate { part: Part, unit_price: Money, count: Int }
+
+// One way to explain a refund: a count of each candidate, and the fee that's taken off them.
+pub data Way { counts: List<Int>, fee: Money = 0 }
 
 // The order's line, if this is goods of any kind.
 pub fn Candidate.line(self) -> Str? {
@@ -63,10 +67,30 @@ pub spec fn make_up(all: [Candidate], counts: [Int], cents: Int) -> Bool {
     and range_list(0, all.size).sum(at => counts[at] * all[at].unit_price.units) == cents
 }
 
-// Whether they come to just the refund, either as they are or with all of a debt taken off.
-pub spec fn add_up(all: [Candidate], counts: [Int], refund: Refund, overpaid: Money) -> Bool {
-  make_up(all, counts, refund.amount.units)
-    or (overpaid < 0 and make_up(all, counts, refund.amount.units - overpaid.units))
+// Whether they come to just the refund and the fee, either as they are or with all of a debt taken
+// off.
+pub spec fn add_up(all: [Candidate], way: Way, refund: Refund, overpaid: Money) -> Bool {
+  cents = refund.amount.units + way.fee.units
+  make_up(all, way.counts, cents)
+    or (overpaid < 0 and make_up(all, way.counts, cents - overpaid.units))
+}
+
+pub spec fn cents_of_goods(all: [Candidate], counts: [Int]) -> Int {
+  range_list(0, all.size).sum(at => {
+    if all[at].part is :goods(_) { (counts.get(at) else 0) * all[at].unit_price.units } else { 0 }
+  })
+}
+
+// What the sold goods among `counts` of each candidate are worth.
+pub fn worth_of_goods(all: [Candidate], counts: [Int]) -> Money {
+  claim result.units == cents_of_goods(all, counts)
+
+  var total = money.zero
+  for at, candidate in all {
+    if candidate.part is :goods(_) { total += candidate.unit_price * counts[at] }
+  }
+
+  total
 }
 
 // Goods that are worth nothing are left out, since no amount says anything about them. `is_apart`
@@ -129,50 +153,45 @@ fn delivery_left(ledger: Ledger, at: Int) -> List<Deduction> {
   })
 }
 
-// What `counts` of each candidate come to beyond the refund, which is the debt that it takes off.
-fn debt_taken_off(all: [Candidate], counts: [Int], refund: Refund) -> Money {
+// What its things come to beyond the refund and the fee, which is the debt that it takes off.
+fn debt_taken_off(all: [Candidate], way: Way, refund: Refund) -> Money {
   claim result.units
-    == range_list(0, all.size).sum(at => counts[at] * all[at].unit_price.units)
+    == range_list(0, all.size).sum(at => way.counts[at] * all[at].unit_price.units)
+      - way.fee.units
       - refund.amount.units
 
   var total = money.zero
-  for at, candidate in all { total += candidate.unit_price * counts[at] }
-  total - refund.amount
+  for at, candidate in all { total += candidate.unit_price * way.counts[at] }
+  total - way.fee - refund.amount
 }
 
-// Documents a refund as `counts` of each candidate.
-pub fn document(
-  order: Order,
-  refund: Refund,
-  all: [Candidate],
-  counts: [Int],
-  edit ledger: Ledger,
-) {
+// Documents a refund as that way explains it.
+pub fn document(order: Order, refund: Refund, all: [Candidate], way: Way, edit ledger: Ledger) {
   proved require every candidate in all { candidate.is_payable(ledger) }
-  proved require add_up(all, counts, refund, unsold.overpaid(order, ledger))
+  proved require add_up(all, way, refund, unsold.overpaid(order, ledger))
   claim ledger.only_adds(:refund(refund.id), old ledger)
   claim ledger.cents_for(:refund(refund.id))
     == (old ledger).cents_for(:refund(refund.id)) + refund.amount.units
 
-  var sold = List<Deduction>()
+  var goods = List<Deduction>(), delivery = List<Deduction>()
   var repayment = Repayment { order: order.id, refund: refund.id, date: refund.date }
   for at, candidate in all {
     invariant repayment.refund == refund.id and repayment.amount >= 0
-    invariant cents_in(sold) + repayment.amount.units
-      == range_list(0, at).sum(done => counts[done] * all[done].unit_price.units)
+    invariant cents_in(goods) + cents_in(delivery) + repayment.amount.units
+      == range_list(0, at).sum(done => way.counts[done] * all[done].unit_price.units)
 
-    count = counts[at]
+    count = way.counts[at]
     if count == 0 { continue }
     amount = candidate.unit_price * count
     match candidate.part {
-      :goods(lot) => sold.append(lot.pick(count))
-      :delivery(account) => sold.append(delivery_left(ledger, account))
+      :goods(lot) => goods.append(lot.pick(count))
+      :delivery(account) => delivery.append(delivery_left(ledger, account))
       :unshipped(line) => {
         repayment.unshipped.push(Item { line: line.id, quantity: count })
         repayment.amount += amount
       }
       :unsold_delivery(kept) => {
-        sold.extend(kept.sold_since)
+        delivery.extend(kept.sold_since)
         repayment.delivery = kept.unsold
         repayment.amount += kept.unsold
       }
@@ -180,18 +199,18 @@ pub fn document(
     }
   }
 
-  ledger.credit(refund.date, :refund(refund.id), sold)
-  debt = debt_taken_off(all, counts, refund)
+  ledger.credit(refund.date, :refund(refund.id), fees.take_off(way.fee, goods) + delivery)
+  debt = debt_taken_off(all, way, refund)
   if repayment.amount > 0 or debt > 0 {
     repayment.amount -= debt
     ledger.add_repayment(repayment)
   }
 }
 
-pub fn describe(all: [Candidate], counts: [Int], refund: Refund, ledger: Ledger) -> Text {
+pub fn describe(all: [Candidate], way: Way, refund: Refund, ledger: Ledger) -> Text {
   var parts = List<Text>()
   for at, candidate in all {
-    count = counts[at]
+    count = way.counts[at]
     if count == 0 { continue }
     what = match candidate.part {
       :goods(lot) => "{count} x {lot.describe(ledger)}"
@@ -208,6 +227,9 @@ pub fn describe(all: [Candidate], counts: [Int], refund: Refund, ledger: Ledger)
     parts.push("{what} {candidate.unit_price * count}")
   }
 
-  debt = debt_taken_off(all, counts, refund)
-  if debt > 0 { "{parts.join(" + ")} - debt {debt}" } else { parts.join(" + ") }
+  var text = parts.join(" + ")
+  if way.fee > 0 { text.add(" - fee {way.fee}") }
+  debt = debt_taken_off(all, way, refund)
+  if debt > 0 { text.add(" - debt {debt}") }
+  text
 }

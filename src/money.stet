@@ -33,11 +33,17 @@ pub fn divide(amount: Money, weights: [Weight]) -> List<Money> {
   require amount >= 0 and weights.sum() > 0
   claim result.size == weights.size and result.sum() == amount
   claim every at, each in result { each >= 0 and (weights[at] > 0 or each == 0) }
+  claim if amount.units <= weights.sum() {
+    every at, each in result { each.units <= weights[at] }
+  }
 
   var shares = List<Money>(), left = amount, weight_left: Int = weights.sum()
   for at, weight in weights {
     invariant shares.size == at and left >= 0 and shares.sum() + left == amount
     invariant weight_left == weights[at..].sum() and (weight_left > 0 or left == 0)
+    invariant if amount.units <= weights.sum() {
+      left.units <= weight_left and every done, each in shares { each.units <= weights[done] }
+    }
 
     next = if weight == 0 { zero } else { share(left, weight, weight_left) }
     shares.push(next)

@@ -20,9 +20,13 @@ type Goods =
   | one_or_more_of(List<Text>)
   | between(least: Map<Subject, Int>, most: Map<Subject, Int>)
 
-pub type Clues { goods: Goods, delivery_of: List<Id>? }
+pub type Clues {
+  goods: Goods,
+  delivery_of: List<Id>?,
+  pub readonly fee: Money?,  // just what was taken off, if the notes say
+}
 
-pub const no_clues = Clues { goods: :any, delivery_of: none }
+pub const no_clues = Clues { goods: :any, delivery_of: none, fee: none }
 
 const unlimited = Int.max_value()
 
@@ -50,7 +54,9 @@ pub fn Notes.clues(self, order: Order, refund: Refund, ledger: Ledger) -> Clues 
     @loose_goods(order, refund, ledger, :of_any_day)
   }
 
-  Clues { goods, delivery_of }
+  fees = tied.filter_map(each => each.note.fee)
+  fee: Money? = if fees.is_empty() { none } else { fees.sum() }
+  Clues { goods, delivery_of, fee }
 }
 
 // A refund covers just these items, apart from any that may count as free. The order's price only
@@ -290,6 +296,8 @@ fn units_noted(each: ReadNote, subject: Subject) -> Int {
 }
 
 pub fn Clues.says_anything(self) -> Bool { self != no_clues }
+
+pub fn Clues.limit_goods(self) -> Bool { @goods is not :any }
 
 // Whether the notes say which shipments this line came back from.
 pub fn Clues.names_shipments(self, line: Str) -> Bool {

@@ -27,6 +27,7 @@ pub data Order {
   payments: List<Payment>,
   refunds: List<Refund> = [],
   return_notes: List<Note> = [],
+  return_fee: Amount = 0,
 }
 
 pub data Address {
@@ -70,7 +71,10 @@ pub data Note {
   text: Text = "",
   items: List<Returned>? = none,
   delivery_of: List<Id>? = none,  // the shipments whose delivery was refunded
-} where delivery_of is none or refund is not none, "a note with delivery_of has to name its refund"
+  fee: Amount? = none,
+}
+  where delivery_of is none or refund is not none, "a note with delivery_of has to name its refund",
+    fee is none or refund is not none, "a note with a fee has to name its refund"
 
 pub data RepeatedOrder { id: Text }
 

@@ -36,3 +36,10 @@ test "a note can't name a delivery without naming its refund" {
   note = `{"date":"2026-03-01","delivery_of":["P1"]}`
   expect parse_one(`"payments":[],"return_notes":[` + note + "]") fails json.Error { .. }
 }
+
+test "a loose note can't have a fee, even one of 0" {
+  field = each(`"fee":3`, `"fee":0`)
+  notes = `"payments":[],"return_notes":[{"date":"2026-03-01",` + field
+  expect parse_one(notes + "}]") fails json.Error { .. }
+  expect parse_one(notes + `,"refund":"R1"}]`).return_notes.size == 1
+}

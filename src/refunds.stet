@@ -1,32 +1,53 @@
 // Works out what a bare refund was for.
-import ./candidates { Candidate }
+import ./candidates { Candidate, Way }
 import ./doubts { Doubt, Reason }
 import ./ledger { Ledger }
 import ./money { Money }
 import ./notes { Clues, Notes }
 import ./orders { Exchange, Order, Refund }
-import ./search { Found, Piece }
+import ./search { Piece }
 import ./unsold
 
 const most_shown = 5
 const limits = search.Limits { ways: most_shown + 1, steps: 5_000_000 }
 
-// A refund, with what's known as it's tried. `overpaid` is negative if the customer has a debt.
-data Puzzle { refund: Refund, clues: Clues, overpaid: Money }
+// A refund, with what's known as it's tried.
+data Puzzle {
+  refund: Refund,
+  clues: Clues,
+  overpaid: Money,    // negative if the customer has a debt
+  return_fee: Money,  // the order's if notes limit the goods, and otherwise 0
+}
 
-spec fn explains(counts: [Int], all: [Candidate], puzzle: Puzzle) -> Bool {
-  candidates.add_up(all, counts, puzzle.refund, puzzle.overpaid) and puzzle.clues.allow(all, counts)
+// If `is_complete`, there are no other ways.
+data Found { ways: List<Way>, is_complete: Bool }
+
+// What one search takes off its explanations, and whether they may only have sold goods.
+data Terms { fee: Money, is_goods_only: Bool }
+
+spec fn explains(way: Way, all: [Candidate], puzzle: Puzzle) -> Bool {
+  candidates.add_up(all, way, puzzle.refund, puzzle.overpaid)
+    and puzzle.clues.allow(all, way.counts)
+    and (way.fee == 0 or candidates.cents_of_goods(all, way.counts) > way.fee.units)
+    and match puzzle.clues.fee {
+      some(noted) => way.fee == noted
+      none => way.fee == 0 or (way.fee == puzzle.return_fee and has_only_goods(all, way.counts))
+    }
+}
+
+spec fn has_only_goods(all: [Candidate], counts: [Int]) -> Bool {
+  every at, candidate in all { candidate.part is :goods(_) or counts.get(at) == 0 }
 }
 
 spec fn has_one_explanation(all: [Candidate], puzzle: Puzzle) -> Bool {
-  any only: List<Int> {
-    every counts: List<Int> { explains(counts, all, puzzle) == (counts == only) }
+  any only: Way {
+    every way: Way { explains(way, all, puzzle) == (way == only) }
   }
 }
 
 spec fn has_several_explanations(all: [Candidate], puzzle: Puzzle) -> Bool {
-  any one: List<Int> {
-    any other: List<Int> {
+  any one: Way {
+    any other: Way {
       one != other and explains(one, all, puzzle) and explains(other, all, puzzle)
     }
   }
@@ -36,8 +57,7 @@ spec fn has_several_explanations(all: [Candidate], puzzle: Puzzle) -> Bool {
 pub fn settle(order: Order, refund: Refund, return_notes: Notes, edit ledger: Ledger) -> Doubt? {
   require refund.amount > 0
   proved require not ledger.is_settled(:refund(refund.id))
-  spec said = return_notes.clues(order, refund, old ledger)
-  spec given = Puzzle { refund, clues: said, overpaid: unsold.overpaid(order, old ledger) }
+  spec given = puzzle_of(order, refund, return_notes, old ledger)
   spec offered = candidates_for(order, given, old ledger)
   spec needs_note = obscuring_exchange(order, given) is not none
     or (has_one_explanation(offered, given) and is_disputed(order, given, return_notes, old ledger))
@@ -50,29 +70,28 @@ pub fn settle(order: Order, refund: Refund, return_notes: Notes, edit ledger: Le
   claim match result?.reason {
     none => has_one_explanation(offered, given) and not needs_note
     some(:needs_note) => needs_note
-    some(:no_explanation) => not any counts: List<Int> { explains(counts, offered, given) }
+    some(:no_explanation) => not any way: Way { explains(way, offered, given) }
     some(:several_explanations) => has_several_explanations(offered, given)
     some(:too_many_combinations) => not explain(order, given, old ledger).1.is_complete
     some(:not_shipped | :payment_difference | :order_held) => false
   }
 
-  clues = return_notes.clues(order, refund, ledger)
-  puzzle = Puzzle { refund, clues, overpaid: unsold.overpaid(order, ledger) }
+  puzzle = puzzle_of(order, refund, return_notes, ledger)
   if obscuring_exchange(order, puzzle) is some(exchange) {
     detail = "it's dated before exchange {exchange.id} and the order has a payment difference"
     return Doubt { reason: :needs_note, details: [detail] }
   }
 
   (all, found) = explain(order, puzzle, ledger)
-  if only_way(found) is some(counts) {
+  if only_way(found) is some(way) {
     // This and the step below name the explanations that the last claim asks for.
-    prove every other: List<Int> { explains(other, offered, given) == (other == counts) }
+    prove every other: Way { explains(other, offered, given) == (other == way) }
     if is_disputed(order, puzzle, return_notes, ledger) {
-      detail = "a loose note would rule out {candidates.describe(all, counts, refund, ledger)}"
+      detail = "a loose note would rule out {candidates.describe(all, way, refund, ledger)}"
       return Doubt { reason: :needs_note, details: [detail] }
     }
 
-    candidates.document(order, refund, all, counts, edit ledger)
+    candidates.document(order, refund, all, way, edit ledger)
     return none
   }
 
@@ -83,11 +102,17 @@ pub fn settle(order: Order, refund: Refund, return_notes: Notes, edit ledger: Le
   }
 
   var doubt = doubt_about(found, all, refund, ledger)
-  if doubt.reason is :no_explanation and clues.says_anything() {
+  if doubt.reason is :no_explanation and puzzle.clues.says_anything() {
     doubt.details = ruled_out(order, puzzle, ledger)
   }
 
   doubt
+}
+
+fn puzzle_of(order: Order, refund: Refund, return_notes: Notes, ledger: Ledger) -> Puzzle {
+  clues = return_notes.clues(order, refund, ledger)
+  return_fee: Money = if clues.limit_goods() { order.return_fee } else { 0 }
+  Puzzle { refund, clues, overpaid: unsold.overpaid(order, ledger), return_fee }
 }
 
 // The export can't say what was overpaid or owed before the order's last exchange. Returns that
@@ -103,15 +128,15 @@ fn obscuring_exchange(order: Order, puzzle: Puzzle) -> read Exchange? {
   if refund.date < last.date { last } else { none }
 }
 
-// Whether the loose notes that only earlier refunds set aside would leave it no explanation.
+// Whether the loose notes that only earlier refunds set aside would leave it no explanation. They
+// allow no return fee, or goods less that fee would hide that they rule out the one it has.
 fn is_disputed(order: Order, puzzle: Puzzle, return_notes: Notes, ledger: Ledger) -> Bool {
   clues = return_notes.overlooking_earlier(puzzle.clues, order, puzzle.refund, ledger)
   clues != puzzle.clues and explain(order, Puzzle { ..puzzle, clues }, ledger).1.ways.is_empty()
 }
 
-// The refund before any debt was taken off it.
-fn Puzzle.with_debt(self) -> Money {
-  if @overpaid < 0 { @refund.amount - @overpaid } else { @refund.amount }
+fn Puzzle.debt(self) -> Money {
+  if @overpaid < 0 { money.zero - @overpaid } else { 0 }
 }
 
 fn candidates_for(order: Order, puzzle: Puzzle, ledger: Ledger) -> List<Candidate> {
@@ -121,7 +146,8 @@ fn candidates_for(order: Order, puzzle: Puzzle, ledger: Ledger) -> List<Candidat
     puzzle.clues.names_shipments(line)
   })
 
-  puzzle.clues.narrow(possible, puzzle.with_debt(), ledger)
+  highest_fee = puzzle.clues.fee else puzzle.return_fee
+  puzzle.clues.narrow(possible, puzzle.refund.amount + highest_fee + puzzle.debt(), ledger)
 }
 
 fn explain(order: Order, puzzle: Puzzle, ledger: Ledger) -> (List<Candidate>, Found) {
@@ -129,49 +155,101 @@ fn explain(order: Order, puzzle: Puzzle, ledger: Ledger) -> (List<Candidate>, Fo
   claim result.1.ways.all_distinct(way => way)
   claim every way in result.1.ways { explains(way, result.0, puzzle) }
   claim if result.1.is_complete {
-    every way: List<Int> {
+    every way: Way {
       if explains(way, result.0, puzzle) { result.1.ways.has(way) }
     }
   }
 
   all = candidates_for(order, puzzle, ledger)
-  var found = ways_to(puzzle.refund.amount, all, puzzle.clues)
-  if puzzle.overpaid < 0 {
-    less_debt = ways_to(puzzle.with_debt(), all, puzzle.clues)
-    found.ways.extend(less_debt.ways)
-    found.is_complete = found.is_complete and less_debt.is_complete
+  var found = ways_on(Terms { fee: puzzle.clues.fee else 0, is_goods_only: false }, all, puzzle)
+  if puzzle.clues.fee is none and puzzle.return_fee != 0 {
+    found.add(ways_on(Terms { fee: puzzle.return_fee, is_goods_only: true }, all, puzzle))
   }
 
   (all, found)
 }
 
-fn ways_to(amount: Money, all: [Candidate], clues: Clues) -> Found {
+fn Found.add(edit self, more: Found) {
+  @ways.extend(more.ways)
+  @is_complete = @is_complete and more.is_complete
+}
+
+spec fn meets(way: Way, terms: Terms, all: [Candidate], clues: Clues) -> Bool {
+  way.fee == terms.fee
+    and clues.allow(all, way.counts)
+    and (way.fee == 0 or candidates.cents_of_goods(all, way.counts) > way.fee.units)
+    and (not terms.is_goods_only or has_only_goods(all, way.counts))
+}
+
+// The ways on those terms, with and without the debt.
+fn ways_on(terms: Terms, all: [Candidate], puzzle: Puzzle) -> Found {
   claim result.ways.all_distinct(way => way)
   claim every way in result.ways {
-    candidates.make_up(all, way, amount.units) and clues.allow(all, way)
+    candidates.add_up(all, way, puzzle.refund, puzzle.overpaid)
+      and meets(way, terms, all, puzzle.clues)
   }
 
   claim if result.is_complete {
-    every way: List<Int> {
-      if candidates.make_up(all, way, amount.units) and clues.allow(all, way) {
+    every way: Way {
+      if candidates.add_up(all, way, puzzle.refund, puzzle.overpaid)
+          and meets(way, terms, all, puzzle.clues) {
         result.ways.has(way)
       }
     }
   }
 
-  pieces = all.map(each => Piece { cents: each.unit_price.units, count: each.count })
-  search.find(pieces, amount.units, limits, counts => clues.allow(all, counts))
+  amount = puzzle.refund.amount + terms.fee
+  var found = ways_to(amount, terms, all, puzzle.clues)
+  if puzzle.debt() > 0 {
+    found.add(ways_to(amount + puzzle.debt(), terms, all, puzzle.clues))
+  }
+
+  found
+}
+
+fn ways_to(amount: Money, terms: Terms, all: [Candidate], clues: Clues) -> Found {
+  claim result.ways.all_distinct(way => way)
+  claim every way in result.ways {
+    candidates.make_up(all, way.counts, amount.units) and meets(way, terms, all, clues)
+  }
+
+  claim if result.is_complete {
+    every way: Way {
+      if candidates.make_up(all, way.counts, amount.units) and meets(way, terms, all, clues) {
+        result.ways.has(way)
+      }
+    }
+  }
+
+  // What the terms leave out is priced out of reach, so that the search spends no steps on it.
+  pieces = all.map(each => {
+    is_left_out = terms.is_goods_only and each.part is not :goods(_)
+    Piece {
+      cents: if is_left_out { amount.units + 1 } else { each.unit_price.units },
+      count: each.count,
+    }
+  })
+
+  found = search.find(pieces, amount.units, limits, counts => {
+    clues.allow(all, counts)
+      and (terms.fee == 0 or candidates.worth_of_goods(all, counts) > terms.fee)
+  })
+
+  Found {
+    ways: found.ways.map(counts => Way { counts, fee: terms.fee }),
+    is_complete: found.is_complete,
+  }
 }
 
 // What the prices alone would suggest, in case it's the note that's wrong.
 fn ruled_out(order: Order, puzzle: Puzzle, ledger: Ledger) -> List<Text> {
-  (all, found) = explain(order, Puzzle { ..puzzle, clues: notes.no_clues }, ledger)
+  (all, found) = explain(order, Puzzle { ..puzzle, clues: notes.no_clues, return_fee: 0 }, ledger)
   shown = found.ways.first_items(most_shown)
   shown.map(way => "the notes rule out {candidates.describe(all, way, puzzle.refund, ledger)}")
 }
 
 // One way isn't enough if the search stopped early, since there may be another.
-fn only_way(found: Found) -> List<Int>? {
+fn only_way(found: Found) -> Way? {
   claim (result is not none) == (found.is_complete and found.ways.size == 1)
 
   if found.is_complete and found.ways is [only] { only } else { none }

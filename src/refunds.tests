@@ -95,7 +95,7 @@ test "the difference after an exchange for something cheaper isn't credited agai
 }
 
 test "one explanation from an unfinished search is still a doubt" {
-  found = Found { ways: [[1]], is_complete: false }
+  found = Found { ways: [Way { counts: [1] }], is_complete: false }
   all = [Candidate { part: :overpayment, unit_price: 5, count: 1 }]
   expect only_way(found) is none
   of_five = Refund { id: "R1", date: shop.day(1), amount: 5 }
