@@ -1,11 +1,14 @@
 // The things that a refund could be paying back.
+import time { Date }
 import ./account { Account }
 import ./documents { Repayment }
+import ./doubts { Doubt }
 import ./fees
 import ./ledger { Deduction, Ledger, cents_in }
 import ./lots { Lot }
 import ./money { Money }
 import ./orders { Item, Line, Order, Refund }
+import ./reductions { Reductions }
 import ./unsold { Unsold }
 
 // Only what was sold leads to credits.
@@ -67,10 +70,10 @@ pub spec fn make_up(all: [Candidate], counts: [Int], cents: Int) -> Bool {
     and range_list(0, all.size).sum(at => counts[at] * all[at].unit_price.units) == cents
 }
 
-// Whether they come to just the refund and the fee, either as they are or with all of a debt taken
+// Whether they come to just the amount and the fee, either as they are or with all of a debt taken
 // off.
-pub spec fn add_up(all: [Candidate], way: Way, refund: Refund, overpaid: Money) -> Bool {
-  cents = refund.amount.units + way.fee.units
+pub spec fn add_up(all: [Candidate], way: Way, amount: Money, overpaid: Money) -> Bool {
+  cents = amount.units + way.fee.units
   make_up(all, way.counts, cents)
     or (overpaid < 0 and make_up(all, way.counts, cents - overpaid.units))
 }
@@ -97,14 +100,15 @@ pub fn worth_of_goods(all: [Candidate], counts: [Int]) -> Money {
 // says which lines have a candidate for each shipment.
 pub fn for_refund(
   order: Order,
-  refund: Refund,
+  date: Date,
+  amount: Money,
   overpaid: Money,
   ledger: Ledger,
   is_apart: fn(Str) -> Bool,
 ) -> List<Candidate> {
   claim every candidate in result { candidate.is_payable(ledger) }
 
-  var all = lots.on(refund.date, ledger, is_apart).map(lot => {
+  var all = lots.on(date, ledger, is_apart).map(lot => {
     Candidate { part: :goods(lot), unit_price: lot.worth, count: lot.count() }
   })
 
@@ -116,7 +120,7 @@ pub fn for_refund(
 
     delivery = delivery_left(ledger, at)
     unit_price: Money = delivery.sum(each => each.amount)
-    if account.sale.shipment is not none and account.sale.date <= refund.date {
+    if account.sale.shipment is not none and account.sale.date <= date {
       all.push(Candidate { part: :delivery(at), unit_price, count: 1 })
     } else {
       sold_since.append(delivery)
@@ -135,8 +139,7 @@ pub fn for_refund(
   all.push(Candidate { part: :unsold_delivery(kept), unit_price: kept_back, count: 1 })
 
   // An overpayment may be paid back in parts.
-  unit_price = if overpaid < refund.amount { overpaid } else { refund.amount }
-  all.push(Candidate { part: :overpayment, unit_price, count: 1 })
+  all.push(Candidate { part: :overpayment, unit_price: min(overpaid, amount), count: 1 })
 
   all.filter(candidate => candidate.unit_price > 0 and candidate.count > 0)
 }
@@ -153,25 +156,39 @@ fn delivery_left(ledger: Ledger, at: Int) -> List<Deduction> {
   })
 }
 
-// What its things come to beyond the refund and the fee, which is the debt that it takes off.
-fn debt_taken_off(all: [Candidate], way: Way, refund: Refund) -> Money {
+// What its things come to beyond the amount and the fee, which is the debt that it takes off.
+fn debt_taken_off(all: [Candidate], way: Way, amount: Money) -> Money {
   claim result.units
     == range_list(0, all.size).sum(at => way.counts[at] * all[at].unit_price.units)
       - way.fee.units
-      - refund.amount.units
+      - amount.units
 
   var total = money.zero
   for at, candidate in all { total += candidate.unit_price * way.counts[at] }
-  total - way.fee - refund.amount
+  total - way.fee - amount
 }
 
-// Documents a refund as that way explains it.
-pub fn document(order: Order, refund: Refund, all: [Candidate], way: Way, edit ledger: Ledger) {
+// Documents a refund as its reductions and that way for the rest. If the reductions don't fit after
+// the returned goods, it documents nothing and says why.
+pub fn document(
+  order: Order,
+  refund: Refund,
+  reductions: Reductions,
+  all: [Candidate],
+  way: Way,
+  edit ledger: Ledger,
+) -> Doubt? {
   proved require every candidate in all { candidate.is_payable(ledger) }
-  proved require add_up(all, way, refund, unsold.overpaid(order, ledger))
+  proved require add_up(all, way, reductions.rest_of(refund), unsold.overpaid(order, ledger))
   claim ledger.only_adds(:refund(refund.id), old ledger)
-  claim ledger.cents_for(:refund(refund.id))
-    == (old ledger).cents_for(:refund(refund.id)) + refund.amount.units
+  claim if result is some(doubt) {
+    identical(ledger, old ledger)
+      and reductions.total() > 0
+      and doubt.reason is :no_explanation | :several_explanations
+  } else {
+    ledger.cents_for(:refund(refund.id))
+      == (old ledger).cents_for(:refund(refund.id)) + refund.amount.units
+  }
 
   var goods = List<Deduction>(), delivery = List<Deduction>()
   var repayment = Repayment { order: order.id, refund: refund.id, date: refund.date }
@@ -199,15 +216,25 @@ pub fn document(order: Order, refund: Refund, all: [Candidate], way: Way, edit l
     }
   }
 
-  ledger.credit(refund.date, :refund(refund.id), fees.take_off(way.fee, goods) + delivery)
-  debt = debt_taken_off(all, way, refund)
+  returned = fees.take_off(way.fee, goods) + delivery
+  reduced = reductions.deductions(refund, returned, ledger) catch doubt { return doubt }
+  ledger.credit(refund.date, :refund(refund.id), returned + reduced)
+  debt = debt_taken_off(all, way, reductions.rest_of(refund))
   if repayment.amount > 0 or debt > 0 {
     repayment.amount -= debt
     ledger.add_repayment(repayment)
   }
+
+  none
 }
 
-pub fn describe(all: [Candidate], way: Way, refund: Refund, ledger: Ledger) -> Text {
+pub fn describe(
+  all: [Candidate],
+  way: Way,
+  refund: Refund,
+  reductions: Reductions,
+  ledger: Ledger,
+) -> Text {
   var parts = List<Text>()
   for at, candidate in all {
     count = way.counts[at]
@@ -227,9 +254,9 @@ pub fn describe(all: [Candidate], way: Way, refund: Refund, ledger: Ledger) -> T
     parts.push("{what} {candidate.unit_price * count}")
   }
 
-  var text = parts.join(" + ")
+  var text = (parts + reductions.describe()).join(" + ")
   if way.fee > 0 { text.add(" - fee {way.fee}") }
-  debt = debt_taken_off(all, way, refund)
+  debt = debt_taken_off(all, way, reductions.rest_of(refund))
   if debt > 0 { text.add(" - debt {debt}") }
   text
 }

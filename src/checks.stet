@@ -1,5 +1,5 @@
 // Finds the mistakes in an order that would make its documents wrong.
-import ./orders { Held, Note, Order, Returned }
+import ./orders { Held, Id, Line, Note, Order, Returned }
 
 pub spec fn has_unique_ids(order: Order) -> Bool {
   order.shipments.all_distinct(shipment => shipment.id)
@@ -29,6 +29,11 @@ fn check_note(order: Order, note: Note) {
   }
 
   if note.items is some(items) { check_returned(order, source, items) }
+  for allowance in note.allowances else [] {
+    _ = named_line(order, source, allowance.line)
+    check_shipped_in(order, source, allowance.shipment, allowance.line)
+  }
+
   for id in note.delivery_of else [] {
     if not order.shipments.any(shipment => shipment.id == id) {
       fail Held { reason: "{source} names the unknown shipment {id}" }
@@ -52,24 +57,28 @@ fn check_shipments(order: Order) {
 
 fn check_returned(order: Order, source: Str, items: [Returned]) {
   for at, item in items {
-    line = order.lines.first_where(each => each.id == item.line)
-      else fail Held { reason: "{source} names the unknown line {item.line}" }
+    line = named_line(order, source, item.line)
     if item.quantity > line.quantity {
       fail Held { reason: "{source} returns more of line {item.line} than was ordered" }
     }
 
-    if item.shipment is some(id) and not was_shipped_in(order, id, item.line) {
-      fail Held { reason: "{source} names shipment {id}, which doesn't have line {item.line}" }
-    }
-
+    check_shipped_in(order, source, item.shipment, item.line)
     if items[..at].any(earlier => overlaps(earlier, item)) {
       fail Held { reason: "{source} names line {item.line} twice" }
     }
   }
 }
 
-fn was_shipped_in(order: Order, shipment: Str, line: Str) -> Bool {
-  order.shipments.any(each => each.id == shipment and each.items.any(item => item.line == line))
+fn named_line(order: Order, source: Str, id: Str) -> read Line {
+  order.lines.first_where(each => each.id == id)
+    else fail Held { reason: "{source} names the unknown line {id}" }
+}
+
+fn check_shipped_in(order: Order, source: Str, shipment: Id?, line: Str) {
+  id = shipment else return
+  if not order.shipments.any(each => each.id == id and each.items.any(item => item.line == line)) {
+    fail Held { reason: "{source} names shipment {id}, which doesn't have line {line}" }
+  }
 }
 
 fn overlaps(a: Returned, b: Returned) -> Bool {

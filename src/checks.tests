@@ -49,3 +49,18 @@ test "a note has to name what the order has" {
   expect check_order(order) fails Held(held)
     and held.reason.starts_with("the note of 2026-03-02 names the unknown")
 }
+
+test "an allowance has to name a line, and a shipment that has it" {
+  var order = paid_order([line("mug", 1, 12), line("cup", 1, 9)])
+  ship(edit order, 2, [("cup", 1)])
+  shop.refund(edit order, 2, 3)
+  mug = orders.Allowance { line: "mug", amount: 3 }
+  (allowance, reason) = each(
+    (orders.Allowance { ..mug, line: "jug" }, "the unknown line jug"),
+    (orders.Allowance { ..mug, shipment: "P1" }, "shipment P1, which doesn't have line mug"),
+  )
+
+  order.return_notes = [Note { date: shop.day(2), refund: "R1", allowances: [allowance] }]
+  expect check_order(order) fails Held(held)
+    and held.reason == "the note of 2026-03-02 names {reason}"
+}

@@ -5,11 +5,16 @@ import ./ledger { Ledger }
 import ./lots
 import ./money { Money }
 import ./orders { Id, Note, Order, Refund, Returned }
+import ./reductions { Reductions }
 import ./wording
 
 // A note, with the lines that its text names. The text is only read if it has no list of items.
 data ReadNote { note: Note, named: List<Text> }
-pub type Notes { all: List<ReadNote> }
+
+pub type Notes {
+  all: List<ReadNote>,
+  reduced: Map<Text, Reductions>,  // by refund, for those that have any
+}
 
 // A line's units in one shipment, or in all of them.
 data Subject { line: Text, shipment: Text? }
@@ -31,12 +36,28 @@ pub const no_clues = Clues { goods: :any, delivery_of: none, fee: none }
 const unlimited = Int.max_value()
 
 pub fn Notes.of(order: Order) -> Notes {
-  all = order.return_notes.map(note => {
-    named = if note.items is none { wording.named_lines(note.text, order.lines) } else { [] }
-    ReadNote { note, named }
-  })
+  var notes = Notes { all: [], reduced: Map() }
+  for given in order.return_notes {
+    var note = copy given
+    if note.refund is some(id) and note.has_reductions() {
+      notes.reduced.get_or_insert(id, Reductions {}).add(note)
+      if note.items is none { note.items = [] }
+    }
 
-  Notes { all }
+    named = if note.items is none { wording.named_lines(note.text, order.lines) } else { [] }
+    notes.all.push(ReadNote { note, named })
+  }
+
+  notes
+}
+
+pub fn Notes.reductions(self, refund: Refund) -> Reductions {
+  @reduced.get(refund.id) else Reductions {}
+}
+
+// A note with reductions has items, which are none if it doesn't give them.
+pub fn Notes.list_items_for(self, refund: Refund) -> Bool {
+  @all.any(each => each.note.refund == refund.id and each.note.items is not none)
 }
 
 // The notes that name a refund come first. Otherwise it's the loose notes up to its date.
@@ -46,7 +67,7 @@ pub fn Notes.clues(self, order: Order, refund: Refund, ledger: Ledger) -> Clues 
   delivery_of = if deliveries.is_empty() { none } else { some(deliveries.flat_map(ids => ids)) }
 
   named = tied.flat_map(each => each.named)
-  goods = if tied.any(each => each.note.items is not none) {
+  goods = if @list_items_for(refund) {
     listed_goods(items_of(tied), order, ledger)
   } else if not named.is_empty() {
     Goods.one_or_more_of(named)

@@ -5,6 +5,7 @@ import ./ledger { Ledger }
 import ./money { Money }
 import ./notes { Clues, Notes }
 import ./orders { Exchange, Order, Refund }
+import ./reductions { Reductions }
 import ./search { Piece }
 import ./unsold
 
@@ -14,6 +15,7 @@ const limits = search.Limits { ways: most_shown + 1, steps: 5_000_000 }
 // A refund, with what's known as it's tried.
 data Puzzle {
   refund: Refund,
+  reductions: Reductions,
   clues: Clues,
   overpaid: Money,    // negative if the customer has a debt
   return_fee: Money,  // the order's if notes limit the goods, and otherwise 0
@@ -26,7 +28,7 @@ data Found { ways: List<Way>, is_complete: Bool }
 data Terms { fee: Money, is_goods_only: Bool }
 
 spec fn explains(way: Way, all: [Candidate], puzzle: Puzzle) -> Bool {
-  candidates.add_up(all, way, puzzle.refund, puzzle.overpaid)
+  candidates.add_up(all, way, puzzle.rest(), puzzle.overpaid)
     and puzzle.clues.allow(all, way.counts)
     and (way.fee == 0 or candidates.cents_of_goods(all, way.counts) > way.fee.units)
     and match puzzle.clues.fee {
@@ -59,7 +61,7 @@ pub fn settle(order: Order, refund: Refund, return_notes: Notes, edit ledger: Le
   proved require not ledger.is_settled(:refund(refund.id))
   spec given = puzzle_of(order, refund, return_notes, old ledger)
   spec offered = candidates_for(order, given, old ledger)
-  spec needs_note = obscuring_exchange(order, given) is not none
+  spec needs_note = obscuring_exchange(order, given, return_notes) is not none
     or (has_one_explanation(offered, given) and is_disputed(order, given, return_notes, old ledger))
   claim if result is not none { identical(ledger, old ledger) }
   claim ledger.only_adds(:refund(refund.id), old ledger)
@@ -67,32 +69,34 @@ pub fn settle(order: Order, refund: Refund, return_notes: Notes, edit ledger: Le
   claim if result is none { ledger.cents_for(:refund(refund.id)) == refund.amount.units }
 
   // It's documented only if it has exactly one explanation, and is otherwise given a true reason.
+  // Reductions that don't fit, or could be on several sales, have the same two reasons.
+  spec is_reduced = given.reductions.total() > 0
   claim match result?.reason {
     none => has_one_explanation(offered, given) and not needs_note
     some(:needs_note) => needs_note
-    some(:no_explanation) => not any way: Way { explains(way, offered, given) }
-    some(:several_explanations) => has_several_explanations(offered, given)
+    some(:no_explanation) => is_reduced or not any way: Way { explains(way, offered, given) }
+    some(:several_explanations) => is_reduced or has_several_explanations(offered, given)
     some(:too_many_combinations) => not explain(order, given, old ledger).1.is_complete
     some(:not_shipped | :payment_difference | :order_held) => false
   }
 
   puzzle = puzzle_of(order, refund, return_notes, ledger)
-  if obscuring_exchange(order, puzzle) is some(exchange) {
+  if obscuring_exchange(order, puzzle, return_notes) is some(exchange) {
     detail = "it's dated before exchange {exchange.id} and the order has a payment difference"
     return Doubt { reason: :needs_note, details: [detail] }
   }
 
+  if puzzle.reductions.misfit(refund, ledger) is some(doubt) { return doubt }
   (all, found) = explain(order, puzzle, ledger)
   if only_way(found) is some(way) {
     // This and the step below name the explanations that the last claim asks for.
     prove every other: Way { explains(other, offered, given) == (other == way) }
     if is_disputed(order, puzzle, return_notes, ledger) {
-      detail = "a loose note would rule out {candidates.describe(all, way, refund, ledger)}"
+      detail = "a loose note would rule out {puzzle.describe(way, all, ledger)}"
       return Doubt { reason: :needs_note, details: [detail] }
     }
 
-    candidates.document(order, refund, all, way, edit ledger)
-    return none
+    return candidates.document(order, refund, puzzle.reductions, all, way, edit ledger)
   }
 
   prove if found.ways.size > 1 {
@@ -101,7 +105,7 @@ pub fn settle(order: Order, refund: Refund, return_notes: Notes, edit ledger: Le
       and explains(found.ways[1], all, puzzle)
   }
 
-  var doubt = doubt_about(found, all, refund, ledger)
+  var doubt = doubt_about(found, all, puzzle, ledger)
   if doubt.reason is :no_explanation and puzzle.clues.says_anything() {
     doubt.details = ruled_out(order, puzzle, ledger)
   }
@@ -112,18 +116,16 @@ pub fn settle(order: Order, refund: Refund, return_notes: Notes, edit ledger: Le
 fn puzzle_of(order: Order, refund: Refund, return_notes: Notes, ledger: Ledger) -> Puzzle {
   clues = return_notes.clues(order, refund, ledger)
   return_fee: Money = if clues.limit_goods() { order.return_fee } else { 0 }
-  Puzzle { refund, clues, overpaid: unsold.overpaid(order, ledger), return_fee }
+  reductions = return_notes.reductions(refund)
+  Puzzle { refund, reductions, clues, overpaid: unsold.overpaid(order, ledger), return_fee }
 }
 
 // The export can't say what was overpaid or owed before the order's last exchange. Returns that
 // exchange if it leaves this refund's amount with no sure meaning.
-fn obscuring_exchange(order: Order, puzzle: Puzzle) -> read Exchange? {
+fn obscuring_exchange(order: Order, puzzle: Puzzle, return_notes: Notes) -> read Exchange? {
   refund = puzzle.refund
   if puzzle.overpaid == 0 or puzzle.overpaid == refund.amount { return none }
-  if order.return_notes.any(note => note.refund == refund.id and note.items is not none) {
-    return none
-  }
-
+  if return_notes.list_items_for(refund) { return none }
   last = try order.exchanges.max_by(exchange => exchange.date)
   if refund.date < last.date { last } else { none }
 }
@@ -135,6 +137,13 @@ fn is_disputed(order: Order, puzzle: Puzzle, return_notes: Notes, ledger: Ledger
   clues != puzzle.clues and explain(order, Puzzle { ..puzzle, clues }, ledger).1.ways.is_empty()
 }
 
+// The amount that the search has to explain.
+fn Puzzle.rest(self) -> Money { @reductions.rest_of(@refund) }
+
+fn Puzzle.describe(self, way: Way, all: [Candidate], ledger: Ledger) -> Text {
+  candidates.describe(all, way, @refund, @reductions, ledger)
+}
+
 fn Puzzle.debt(self) -> Money {
   if @overpaid < 0 { money.zero - @overpaid } else { 0 }
 }
@@ -142,12 +151,17 @@ fn Puzzle.debt(self) -> Money {
 fn candidates_for(order: Order, puzzle: Puzzle, ledger: Ledger) -> List<Candidate> {
   claim every candidate in result { candidate.is_payable(ledger) }
 
-  possible = candidates.for_refund(order, puzzle.refund, puzzle.overpaid, ledger, line => {
-    puzzle.clues.names_shipments(line)
-  })
+  possible = candidates.for_refund(
+    order,
+    puzzle.refund.date,
+    puzzle.rest(),
+    puzzle.overpaid,
+    ledger,
+    line => { puzzle.clues.names_shipments(line) },
+  )
 
   highest_fee = puzzle.clues.fee else puzzle.return_fee
-  puzzle.clues.narrow(possible, puzzle.refund.amount + highest_fee + puzzle.debt(), ledger)
+  puzzle.clues.narrow(possible, puzzle.rest() + highest_fee + puzzle.debt(), ledger)
 }
 
 fn explain(order: Order, puzzle: Puzzle, ledger: Ledger) -> (List<Candidate>, Found) {
@@ -185,20 +199,20 @@ spec fn meets(way: Way, terms: Terms, all: [Candidate], clues: Clues) -> Bool {
 fn ways_on(terms: Terms, all: [Candidate], puzzle: Puzzle) -> Found {
   claim result.ways.all_distinct(way => way)
   claim every way in result.ways {
-    candidates.add_up(all, way, puzzle.refund, puzzle.overpaid)
+    candidates.add_up(all, way, puzzle.rest(), puzzle.overpaid)
       and meets(way, terms, all, puzzle.clues)
   }
 
   claim if result.is_complete {
     every way: Way {
-      if candidates.add_up(all, way, puzzle.refund, puzzle.overpaid)
+      if candidates.add_up(all, way, puzzle.rest(), puzzle.overpaid)
           and meets(way, terms, all, puzzle.clues) {
         result.ways.has(way)
       }
     }
   }
 
-  amount = puzzle.refund.amount + terms.fee
+  amount = puzzle.rest() + terms.fee
   var found = ways_to(amount, terms, all, puzzle.clues)
   if puzzle.debt() > 0 {
     found.add(ways_to(amount + puzzle.debt(), terms, all, puzzle.clues))
@@ -219,6 +233,12 @@ fn ways_to(amount: Money, terms: Terms, all: [Candidate], clues: Clues) -> Found
         result.ways.has(way)
       }
     }
+  }
+
+  if amount == 0 {
+    nothing = Way { counts: List.filled(all.size, 0), fee: terms.fee }
+    is_allowed = terms.fee == 0 and clues.allow(all, nothing.counts)
+    return Found { ways: if is_allowed { [nothing] } else { [] }, is_complete: true }
   }
 
   // What the terms leave out is priced out of reach, so that the search spends no steps on it.
@@ -245,7 +265,7 @@ fn ways_to(amount: Money, terms: Terms, all: [Candidate], clues: Clues) -> Found
 fn ruled_out(order: Order, puzzle: Puzzle, ledger: Ledger) -> List<Text> {
   (all, found) = explain(order, Puzzle { ..puzzle, clues: notes.no_clues, return_fee: 0 }, ledger)
   shown = found.ways.first_items(most_shown)
-  shown.map(way => "the notes rule out {candidates.describe(all, way, puzzle.refund, ledger)}")
+  shown.map(way => "the notes rule out {puzzle.describe(way, all, ledger)}")
 }
 
 // One way isn't enough if the search stopped early, since there may be another.
@@ -255,7 +275,7 @@ fn only_way(found: Found) -> Way? {
   if found.is_complete and found.ways is [only] { only } else { none }
 }
 
-fn doubt_about(found: Found, all: [Candidate], refund: Refund, ledger: Ledger) -> Doubt {
+fn doubt_about(found: Found, all: [Candidate], puzzle: Puzzle, ledger: Ledger) -> Doubt {
   claim result.reason
     == if found.ways.size > 1 {
       Reason.several_explanations
@@ -266,7 +286,7 @@ fn doubt_about(found: Found, all: [Candidate], refund: Refund, ledger: Ledger) -
     }
 
   shown = found.ways.first_items(most_shown)
-  var details = shown.map(way => candidates.describe(all, way, refund, ledger))
+  var details = shown.map(way => puzzle.describe(way, all, ledger))
   if found.ways.size > most_shown {
     details.push("and more")
   } else if not found.is_complete {

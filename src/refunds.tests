@@ -99,7 +99,8 @@ test "one explanation from an unfinished search is still a doubt" {
   all = [Candidate { part: :overpayment, unit_price: 5, count: 1 }]
   expect only_way(found) is none
   of_five = Refund { id: "R1", date: shop.day(1), amount: 5 }
-  expect doubt_about(found, all, of_five, Ledger.new()).reason == :too_many_combinations
+  puzzle = puzzle_of(shipped_order(), of_five, Notes.of(shipped_order()), Ledger.new())
+  expect doubt_about(found, all, puzzle, Ledger.new()).reason == :too_many_combinations
 }
 
 test "a sale's delivery can be refunded by itself from the day of the sale" {

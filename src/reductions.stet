@@ -1,0 +1,168 @@
+// The parts of a refund that take money and no units.
+import time { Date }
+import ./documents { Cause }
+import ./doubts { Doubt }
+import ./ledger { Deduction, Ledger, cents_in }
+import ./money { Money, Percent }
+import ./orders { Address, Note, Refund }
+
+// An order line's goods in one shipment, or in all of them.
+pub data Target { line: Text, shipment: Text? }
+pub type Allowed = Money where it > 0
+
+// What the notes for one refund add up to.
+pub data Reductions { allowances: Map<Target, Allowed> = Map() }
+
+pub fn Reductions.add(edit self, note: Note) {
+  for each in note.allowances else [] {
+    if each.amount == 0 { continue }
+    target = Target { line: each.line, shipment: each.shipment }
+    @allowances[target] = if @allowances.get(target) is some(sum) {
+      sum + each.amount
+    } else {
+      each.amount
+    }
+  }
+}
+
+pub fn Reductions.total(self) -> Money { @allowances.entry_list().sum(each => each.value) }
+
+// What's left of the refund to be explained. It's negative if these are more than the refund.
+pub fn Reductions.rest_of(self, refund: Refund) -> Money { refund.amount - @total() }
+
+pub fn Reductions.describe(self) -> List<Text> {
+  @allowances.map((target, amount) => "allowance on line {target.line} {amount}")
+}
+
+// Returns why they can't fit, whatever explains the rest of the refund.
+pub fn Reductions.misfit(self, refund: Refund, ledger: Ledger) -> Doubt? {
+  claim if result is some(doubt) { doubt.reason is :no_explanation and @total() > 0 }
+
+  if @rest_of(refund) < 0 {
+    return no_fit("{@describe().join(" + ")} is more than the refund")
+  }
+
+  _ = @deductions(refund, [], ledger) catch doubt {
+    return if doubt.reason is :no_explanation { doubt } else { none }
+  }
+
+  none
+}
+
+fn no_fit(detail: Str) -> Doubt { Doubt { reason: :no_explanation, details: [detail] } }
+
+// Returns the sale lines that they come from, once the refund's returned goods have been taken.
+pub fn Reductions.deductions(
+  self,
+  refund: Refund,
+  returned: [Deduction],
+  ledger: Ledger,
+) -> List<Deduction> {
+  claim if succeeds { cents_in(result) == @total().units }
+  claim if succeeds {
+    every each in result { each.units == 0 }
+  }
+
+  claim if fails Doubt(doubt) {
+    @total() > 0 and doubt.reason is :no_explanation | :several_explanations
+  }
+
+  if @total() == 0 { return [] }
+  var trial = copy ledger
+  trial.credit(refund.date, Cause.refund(refund.id), returned)
+
+  // One that's unclear is passed over for now, since a later one may not fit at all.
+  var left = money_by_line(refund.date, trial), all = List<Deduction>(), unclear: Doubt? = none
+  in_turn = @allowances.entry_list().sorted_by(each => each.key.shipment is none)
+  for at, allowance in in_turn {
+    invariant unclear is not none or cents_in(all) == in_turn[..at].sum(each => each.value.units)
+
+    edit sources = left.get_or_insert(allowance.key.line, [])
+    all.append(take_allowance(allowance.key, allowance.value, edit sources, ledger) catch doubt {
+      if doubt.reason is :no_explanation { fail doubt }
+      unclear = doubt
+      continue
+    })
+  }
+
+  if unclear is some(doubt) { fail doubt }
+  all
+}
+
+// The money that's left on one line of one sale, by their positions.
+data Source { account: Int, line: Int, left: Money }
+
+// Returns the sale lines of each order line up to that date, the latest first.
+fn money_by_line(date: Date, ledger: Ledger) -> Map<Text, List<Source>> {
+  var by_line = Map<Text, List<Source>>()
+  for at, account in ledger.accounts {
+    if account.sale.date > date { continue }
+    for line_at, line in account.sale.lines {
+      source = Source { account: at, line: line_at, left: account.money_left[line_at] }
+      by_line.get_or_insert((line.goods else continue).line, []).push(source)
+    }
+  }
+
+  for _, edit sources in by_line {
+    sources.sort_by(each => ledger.accounts[each.account].sale.date)
+    sources.reverse()
+  }
+
+  by_line
+}
+
+// Takes it from its line's sources, or else changes nothing and says why.
+fn take_allowance(
+  target: Target,
+  allowed: Allowed,
+  edit sources: List<Source>,
+  ledger: Ledger,
+) -> List<Deduction> {
+  claim if succeeds { cents_in(result) == allowed.units }
+  claim if succeeds {
+    every each in result { each.units == 0 }
+  }
+
+  claim if fails Doubt(doubt) { doubt.reason is :no_explanation | :several_explanations }
+
+  open = sources.filter(each => each.is_open_to(target, ledger))
+  what = "the allowance of {allowed} on line {target.line}"
+  available: Money = open.sum(each => each.left)
+  if available < allowed {
+    fail no_fit("{what} is more than the {available} it has left")
+  }
+
+  kinds = open.group_by(each => each.kind(ledger))
+  if kinds.size > 1 {
+    details = kinds.map((_, alike) => {
+      sales = alike.reversed().map(each => ledger.accounts[each.account].sale.number)
+      "{what} from {sales.join(" or ")}"
+    })
+
+    fail Doubt { reason: :several_explanations, details: details.reversed() }
+  }
+
+  var taken = List<Deduction>(), needed: Money = allowed
+  for edit source in sources {
+    invariant cents_in(taken) + needed.units == allowed.units
+
+    if needed == 0 or not source.is_open_to(target, ledger) { continue }
+    amount = min(source.left, needed)
+    taken.push(Deduction { account: source.account, line: source.line, amount })
+    source.left -= amount
+    needed -= amount
+  }
+
+  taken
+}
+
+fn Source.is_open_to(self, target: Target, ledger: Ledger) -> Bool {
+  shipment = ledger.accounts[@account].sale.shipment
+  @left > 0 and (target.shipment is none or target.shipment == shipment)
+}
+
+// It makes no difference to the tax which of the sources of one kind is credited.
+fn Source.kind(self, ledger: Ledger) -> (Money, Percent, Address) {
+  sale = ledger.accounts[@account].sale
+  (sale.lines[@line].unit_price, sale.lines[@line].tax_percent, sale.destination)
+}

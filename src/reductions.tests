@@ -1,0 +1,165 @@
+import ./convert
+import ./orders { Allowance, Order, Returned }
+import ./shop {
+  converted, credits_of, day, doubts_of, exchange, line, move_to, paid_order, refund, ship,
+}
+import ./unsold
+
+fn shipped_order() -> Order {
+  var order = paid_order([line("mug", 2, 12), line("book", 1, 8)])
+  ship(edit order, 2, [("mug", 2), ("book", 1)])
+  order
+}
+
+// One mug goes to Germany on day 2, and one to `country` on day 4.
+fn two_shipments(country: Str) -> Order {
+  var order = paid_order([line("mug", 2, 12)])
+  ship(edit order, 2, [("mug", 1)])
+  move_to(edit order, 3, country)
+  ship(edit order, 4, [("mug", 1)])
+  order
+}
+
+fn off(id: Str, amount: money.Amount, shipment: orders.Id? = none) -> Note {
+  Note { date: day(20), refund: "R1", allowances: [Allowance { line: id, amount, shipment }] }
+}
+
+fn one(id: Str) -> List<Returned> { [Returned { line: id, quantity: 1 }] }
+
+test "an allowance is a credit of no units, whatever its text or a loose note names" {
+  var order = shipped_order()
+  refund(edit order, 9, 8)
+  order.return_notes = [Note { date: day(8), text: "book" }, Note { ..off("mug", 8), text: "mug" }]
+  expect credits_of(converted(order)) == ["R1 A-S1 DE: 0 mug 8.00 at 19"]
+}
+
+test "the allowances of several notes add up, on one line for each sale line" {
+  var order = shipped_order()
+  refund(edit order, 9, 18)
+  order.return_notes = [off("book", 1), off("mug", 2), Note { ..off("mug", 3), items: one("mug") }]
+  expect credits_of(converted(order)) == ["R1 A-S1 DE: 1 mug 17.00 at 19, 0 book 1.00 at 7"]
+}
+
+test "the rest may be delivery or part of an overpayment, but no goods unless they're listed" {
+  var order = paid_order([line("mug", 1, 12), line("book", 1, 8)], 5)
+  order.payments[0].amount += 2
+  ship(edit order, 2, [("mug", 1), ("book", 1)])
+  order.return_notes = [off("mug", 3)]
+  refund(edit order, 9, 8)
+  expect credits_of(converted(order))
+    == ["R1 A-S1 DE: 0 mug 3.00 at 19, 1 Delivery 3.00 at 19, 1 Delivery 2.00 at 7"]
+  order.refunds[0].amount = 4
+  expect unsold.overpaid(order, converted(order)) == 1
+  order.refunds[0].amount = 11
+  expect doubts_of(order) == [
+    "R1 no_explanation: the notes rule out "
+      + "1 x SKU-book (line book, A-S1, to DE) 8.00 + allowance on line mug 3.00",
+  ]
+}
+
+test "listed goods have to be in the refund, and allowances can't be more than it" {
+  var order = shipped_order()
+  order.payments[0].amount -= 1
+  refund(edit order, 9, 3)
+  order.return_notes = [Note { ..off("mug", 3), items: one("book") }]
+  expect credits_of(converted(order)) == []
+  order.return_notes = [off("mug", 4)]
+  expect doubts_of(order)
+    == ["R1 no_explanation: allowance on line mug 4.00 is more than the refund"]
+}
+
+test "returned goods are taken first, and nothing is credited if an allowance then doesn't fit" {
+  var order = shipped_order()
+  refund(edit order, 9, 9)
+  order.return_notes = [Note { ..off("book", 1), items: one("book") }]
+  expect credits_of(converted(order)) == []
+  expect doubts_of(order)
+    == ["R1 no_explanation: the allowance of 1.00 on line book is more than the 0.00 it has left"]
+}
+
+test "an allowance can give back a fee that was kept" {
+  var order = shipped_order()
+  refund(edit order, 12, 3)
+  refund(edit order, 9, 5)
+  order.return_notes = [off("book", 3), Note { date: day(9), refund: "R2", fee: 3 }]
+  expect credits_of(converted(order))
+    == ["R2 A-S1 DE: 1 book 5.00 at 7", "R1 A-S1 DE: 0 book 3.00 at 7"]
+}
+
+test "an allowance comes from like sales up to its date, the latest first" {
+  var order = two_shipments("DE")
+  refund(edit order, 4, 15)
+  order.return_notes = [off("mug", 15)]
+  expect credits_of(converted(order))
+    == ["R1 A-S1 DE: 0 mug 3.00 at 19", "R1 A-S2 DE: 0 mug 12.00 at 19"]
+  order.refunds[0].date = day(3)
+  expect doubts_of(order)[0].starts_with("R1 no_explanation")
+}
+
+test "sales that differ in destination, rate or price need their shipment named" {
+  var order = two_shipments("DE"), books = Ledger.new()
+  match each(0..3) {
+    0 => order.shipments[1].address = Address { country: "DE", city: "Bonn" }
+    1 => order.shipments[1].date = day(20)
+    else => {
+      books = converted(Order { ..order, shipments: [order.shipments[0]] })
+      order.lines[0].unit_price = 11
+    }
+  }
+
+  refund(edit order, 21, 3)
+  order.return_notes = [off("mug", 3)]
+  expect convert.update(order, shop.tax_rates(), books).doubts.values() == [
+    Doubt {
+      reason: :several_explanations,
+      details: ["A-S1", "A-S2"].map(sale => "the allowance of 3.00 on line mug from {sale}"),
+    },
+  ]
+
+  order.return_notes = [off("mug", 3, "P1")]
+  expect credits_of(converted(order, books)) == ["R1 A-S1 DE: 0 mug 3.00 at 19"]
+}
+
+test "a sale whose money is gone, even to the same refund, needn't be told apart" {
+  var order = two_shipments("FR")
+  refund(edit order, 9, 15)
+  order.return_notes = [
+    off("mug", 3),
+    each(off("mug", 12, "P2"), Note {
+      date: day(9),
+      refund: "R1",
+      items: [Returned { line: "mug", quantity: 1, shipment: "P2" }],
+    }),
+  ]
+
+  expect credits_of(converted(order))[0] == "R1 A-S1 DE: 0 mug 3.00 at 19"
+}
+
+test "a part that can't fit outweighs one that has several explanations" {
+  var order = two_shipments("FR")
+  refund(edit order, 9, 25)
+  order.return_notes =
+    each([off("mug", 15), off("mug", 10)], [Note { ..off("mug", 13, "P1"), items: one("mug") }])
+
+  expect doubts_of(order)[0].starts_with("R1 no_explanation")
+}
+
+test "an allowance before an exchange needs no other note, and the exchange leaves it as a debt" {
+  var order = shipped_order()
+  refund(edit order, 5, 3)
+  order.return_notes = [off("book", 3)]
+  books = converted(order)
+  exchange(edit order, 9, "book", line("cup", 1, 8))
+  expect credits_of(converted(order, books))[1] == "X1 A-S1 DE: 1 book 5.00 at 7"
+  expect unsold.overpaid(order, converted(order, books)) == -3
+
+  order.exchanges[0].returned = one("mug")
+  expect credits_of(converted(order))[1] == "R1 A-S1 DE: 0 book 3.00 at 7"
+}
+
+test "an allowance of 0 changes nothing" {
+  var order = shipped_order()
+  refund(edit order, 9, 8)
+  order.return_notes = [off("mug", 0)]
+  expect credits_of(converted(order)) == ["R1 A-S1 DE: 1 book 8.00 at 7"]
+}
