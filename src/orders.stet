@@ -73,17 +73,19 @@ pub data Note {
   delivery_of: List<Id>? = none,  // the shipments whose delivery was refunded
   fee: Amount? = none,
   allowances: List<Allowance>? = none,
+  goodwill: Amount? = none,
 }
   where delivery_of is none or refund is not none, "a note with delivery_of has to name its refund",
     fee is none or refund is not none, "a note with a fee has to name its refund",
-    allowances is none or refund is not none, "a note with allowances has to name its refund"
+    allowances is none or refund is not none, "a note with allowances has to name its refund",
+    goodwill is none or refund is not none, "a note with goodwill has to name its refund"
 
 // Money off a line whose goods the customer keeps.
 pub data Allowance { line: Id, amount: Amount, shipment: Id? = none }
 
 // Whether it gives back money without any units.
 pub fn Note.has_reductions(self) -> Bool {
-  @allowances is some(all) and all.any(each => each.amount > 0)
+  (@goodwill else 0) > 0 or (@allowances is some(all) and all.any(each => each.amount > 0))
 }
 
 pub data RepeatedOrder { id: Text }

@@ -37,8 +37,15 @@ test "a note can't name a delivery without naming its refund" {
   expect parse_one(`"payments":[],"return_notes":[` + note + "]") fails json.Error { .. }
 }
 
-test "a loose note can't have a fee or allowances, even of nothing" {
-  field = each(`"fee":3`, `"fee":0`, `"allowances":[{"line":"1","amount":3}]`, `"allowances":[]`)
+test "a loose note can't have a fee, allowances or goodwill, even of nothing" {
+  field = each(
+    `"fee":3`,
+    `"fee":0`,
+    `"allowances":[{"line":"1","amount":3}]`,
+    `"allowances":[]`,
+    `"goodwill":3`,
+    `"goodwill":0`,
+  )
   notes = `"payments":[],"return_notes":[{"date":"2026-03-01",` + field
   expect parse_one(notes + "}]") fails json.Error { .. }
   expect parse_one(notes + `,"refund":"R1"}]`).return_notes.size == 1

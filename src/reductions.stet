@@ -1,37 +1,38 @@
-// The parts of a refund that take money and no units.
+// Allowances and goodwill: the parts of a refund that take money and no units.
 import time { Date }
 import ./documents { Cause }
 import ./doubts { Doubt }
 import ./ledger { Deduction, Ledger, cents_in }
-import ./money { Money, Percent }
+import ./money { Money, Percent, Weight }
 import ./orders { Address, Note, Refund }
 
 // An order line's goods in one shipment, or in all of them.
 pub data Target { line: Text, shipment: Text? }
-pub type Allowed = Money where it > 0
+pub type Sum = Money where it >= 0
 
 // What the notes for one refund add up to.
-pub data Reductions { allowances: Map<Target, Allowed> = Map() }
+pub data Reductions { allowances: Map<Target, Sum> = Map(), goodwill: Sum = 0 }
 
 pub fn Reductions.add(edit self, note: Note) {
+  if note.goodwill is some(amount) { @goodwill += amount }
   for each in note.allowances else [] {
     if each.amount == 0 { continue }
     target = Target { line: each.line, shipment: each.shipment }
-    @allowances[target] = if @allowances.get(target) is some(sum) {
-      sum + each.amount
-    } else {
-      each.amount
-    }
+    @allowances.get_or_insert(target, 0) += each.amount
   }
 }
 
-pub fn Reductions.total(self) -> Money { @allowances.entry_list().sum(each => each.value) }
+pub fn Reductions.total(self) -> Money {
+  @allowances.entry_list().sum(each => each.value) + @goodwill
+}
 
 // What's left of the refund to be explained. It's negative if these are more than the refund.
 pub fn Reductions.rest_of(self, refund: Refund) -> Money { refund.amount - @total() }
 
 pub fn Reductions.describe(self) -> List<Text> {
-  @allowances.map((target, amount) => "allowance on line {target.line} {amount}")
+  var parts = @allowances.map((target, amount) => "allowance on line {target.line} {amount}")
+  if @goodwill > 0 { parts.push("goodwill {@goodwill}") }
+  parts
 }
 
 // Returns why they can't fit, whatever explains the rest of the refund.
@@ -71,7 +72,7 @@ pub fn Reductions.deductions(
   var trial = copy ledger
   trial.credit(refund.date, Cause.refund(refund.id), returned)
 
-  // One that's unclear is passed over for now, since a later one may not fit at all.
+  // One that's unclear is passed over for now, since a later part may not fit at all.
   var left = money_by_line(refund.date, trial), all = List<Deduction>(), unclear: Doubt? = none
   in_turn = @allowances.entry_list().sorted_by(each => each.key.shipment is none)
   for at, allowance in in_turn {
@@ -85,8 +86,40 @@ pub fn Reductions.deductions(
     })
   }
 
+  trial.credit(refund.date, Cause.refund(refund.id), all)
+  all.append(spread_goodwill(@goodwill, trial))
   if unclear is some(doubt) { fail doubt }
   all
+}
+
+// Divides it among the lines of all sales, by the worth of their unreturned goods.
+fn spread_goodwill(goodwill: Sum, ledger: Ledger) -> List<Deduction> {
+  claim if succeeds { cents_in(result) == goodwill.units }
+  claim if succeeds {
+    every each in result { each.units == 0 }
+  }
+
+  claim if fails Doubt(doubt) { doubt.reason is :no_explanation }
+
+  if goodwill == 0 { return [] }
+  var kept = List<Deduction>()
+  for at, account in ledger.accounts {
+    for line_at, line in account.sale.lines {
+      if line.goods is none { continue }
+      kept.push(Deduction { account: at, line: line_at, amount: account.worth(line_at) })
+    }
+  }
+
+  worth: Money = kept.sum(each => each.amount)
+  if worth < goodwill {
+    fail no_fit(
+      "the goodwill of {goodwill} is more than the {worth} that the unreturned goods are worth"
+    )
+  }
+
+  shares = money.divide(goodwill, kept.map(each => Weight(each.amount.units)))
+  divided = List.filled_by(kept.size, at => Deduction { ..kept[at], amount: shares[at] })
+  divided.filter(each => each.amount > 0)
 }
 
 // The money that's left on one line of one sale, by their positions.
@@ -114,7 +147,7 @@ fn money_by_line(date: Date, ledger: Ledger) -> Map<Text, List<Source>> {
 // Takes it from its line's sources, or else changes nothing and says why.
 fn take_allowance(
   target: Target,
-  allowed: Allowed,
+  allowed: Sum,
   edit sources: List<Source>,
   ledger: Ledger,
 ) -> List<Deduction> {

@@ -24,6 +24,8 @@ fn off(id: Str, amount: money.Amount, shipment: orders.Id? = none) -> Note {
   Note { date: day(20), refund: "R1", allowances: [Allowance { line: id, amount, shipment }] }
 }
 
+fn goodwill(amount: money.Amount) -> Note { Note { date: day(20), refund: "R1", goodwill: amount } }
+
 fn one(id: Str) -> List<Returned> { [Returned { line: id, quantity: 1 }] }
 
 test "an allowance is a credit of no units, whatever its text or a loose note names" {
@@ -157,9 +159,77 @@ test "an allowance before an exchange needs no other note, and the exchange leav
   expect credits_of(converted(order))[1] == "R1 A-S1 DE: 0 book 3.00 at 7"
 }
 
-test "an allowance of 0 changes nothing" {
+test "an allowance or goodwill of 0 changes nothing" {
   var order = shipped_order()
   refund(edit order, 9, 8)
-  order.return_notes = [off("mug", 0)]
+  order.return_notes = [off("mug", 0), goodwill(0)]
   expect credits_of(converted(order)) == ["R1 A-S1 DE: 1 book 8.00 at 7"]
+}
+
+test "goodwill is divided among goods by worth, and never delivery or an overpayment" {
+  var order = paid_order([line("mug", 2, 12), line("book", 1, 8)], 4)
+  order.payments[0].amount += 4
+  ship(edit order, 2, [("mug", 2), ("book", 1)])
+  refund(edit order, 9, 4)
+  order.return_notes = [goodwill(1), goodwill(3)]
+  expect credits_of(converted(order)) == ["R1 A-S1 DE: 0 mug 3.00 at 19, 0 book 1.00 at 7"]
+  expect unsold.overpaid(order, converted(order)) == 4
+}
+
+test "goodwill is on later sales too, with their dates, but leaves out a share of nothing" {
+  var order = two_shipments("FR")
+  refund(edit order, 3, 5)
+  order.return_notes = [goodwill(5)]
+  books = converted(order)
+  expect credits_of(books) == ["R1 A-S1 DE: 0 mug 2.50 at 19", "R1 A-S2 FR: 0 mug 2.50 at 20"]
+  expect books.accounts.map(each => each.credits[0].date) == [day(3), day(4)]
+
+  order.refunds[0].amount = 0.01
+  order.return_notes = [goodwill(0.01)]
+  expect credits_of(converted(order)) == ["R1 A-S1 DE: 0 mug 0.01 at 19"]
+}
+
+test "goodwill comes after returned goods and allowances, and leaves a fee that was kept" {
+  var order = shipped_order()
+  refund(edit order, 9, 17)
+  order.return_notes = [Note { ..goodwill(4), items: one("mug"), fee: 3 }, off("book", 4)]
+  expect credits_of(converted(order)) == ["R1 A-S1 DE: 1 mug 12.00 at 19, 0 book 5.00 at 7"]
+}
+
+test "goodwill can be all that unreturned goods are worth, and no more" {
+  var order = shipped_order()
+  refund(edit order, 9, 29)
+  order.return_notes = [Note { ..goodwill(24), items: one("book"), fee: 3 }]
+  expect credits_of(converted(order)) == ["R1 A-S1 DE: 0 mug 24.00 at 19, 1 book 5.00 at 7"]
+  order.refunds[0].amount = 29.01
+  order.return_notes[0].goodwill = 24.01
+  expect doubts_of(order) == [
+    "R1 no_explanation: "
+      + "the goodwill of 24.01 is more than the 24.00 that the unreturned goods are worth",
+  ]
+}
+
+test "goodwill has no explanation until something is sold" {
+  var order = paid_order([line("mug", 1, 12)])
+  refund(edit order, 2, 3)
+  order.return_notes = [goodwill(3)]
+  expect doubts_of(order)[0].starts_with("R1 no_explanation")
+  ship(edit order, 5, [("mug", 1)])
+  expect credits_of(converted(order)) == ["R1 A-S1 DE: 0 mug 3.00 at 19"]
+}
+
+test "goodwill isn't credited while the rest has several explanations" {
+  var order = shipped_order()
+  order.lines.extend([line("cup", 1, 5), line("jug", 1, 5)])
+  order.payments[0].amount += 10
+  refund(edit order, 9, 7)
+  order.return_notes = [goodwill(2)]
+  expect doubts_of(order) == [
+    "R1 several_explanations: 1 x SKU-jug (line jug, not shipped) 5.00 + goodwill 2.00 | "
+      + "1 x SKU-cup (line cup, not shipped) 5.00 + goodwill 2.00",
+  ]
+
+  order.refunds[0].amount = 38
+  order.return_notes = [goodwill(33)]
+  expect doubts_of(order)[0].starts_with("R1 no_explanation")
 }
