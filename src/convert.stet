@@ -6,7 +6,7 @@ import ./exchanges
 import ./history
 import ./ledger { Ledger }
 import ./notes { Notes }
-import ./orders { Order }
+import ./orders { Order, Refund }
 import ./rates { Rates }
 import ./refunds
 import ./sales
@@ -99,6 +99,7 @@ pub fn update(order: Order, rates: Rates, take ledger: Ledger) -> Updated {
 }
 
 // Those that say what came back go first: exchanges, and then refunds that have their own note.
+// Those with reductions go last, since what they're taken from depends on all the others.
 fn settle_each(order: Order, notes: Notes, edit ledger: Ledger) -> Map<Cause, Doubt> {
   proved require checks.has_unique_ids(order) and history.agrees(order, ledger)
   claim ledger.extends(old ledger) and ledger.accounts.size == (old ledger).accounts.size
@@ -126,7 +127,9 @@ fn settle_each(order: Order, notes: Notes, edit ledger: Ledger) -> Map<Cause, Do
   }
 
   noted = Set.of(order.return_notes.filter_map(note => note.refund))
-  in_turn = order.refunds.sorted_by(each => (not noted.has(each.id), each.date))
+  in_turn = order.refunds.sorted_by(
+    each => (notes.have_reductions_for(each), not noted.has(each.id), each.date)
+  )
   prove in_turn.all_distinct(each => each.id)
   for at, refund in in_turn {
     invariant ledger.extends(old ledger) and ledger.accounts.size == (old ledger).accounts.size
@@ -141,8 +144,25 @@ fn settle_each(order: Order, notes: Notes, edit ledger: Ledger) -> Map<Cause, Do
 
     cause = Cause.refund(refund.id)
     if settled.has(cause) or refund.amount == 0 { continue }
-    if refunds.settle(order, refund, notes, edit ledger) is some(doubt) { doubts[cause] = doubt }
+    if notes.have_reductions_for(refund) and awaited(order, refund, doubts) is some(other) {
+      doubts[cause] = Doubt { reason: :waiting, details: ["{other} is in doubt"] }
+    } else if refunds.settle(order, refund, notes, edit ledger) is some(doubt) {
+      doubts[cause] = doubt
+    }
   }
 
   doubts
+}
+
+// Names an exchange or a refund that's among the doubts so far, and is dated no later than this.
+fn awaited(order: Order, refund: Refund, doubts: Map<Cause, Doubt>) -> Text? {
+  for each in order.exchanges {
+    if each.date <= refund.date and doubts.has(:exchange(each.id)) { return "exchange {each.id}" }
+  }
+
+  for each in order.refunds {
+    if each.date <= refund.date and doubts.has(:refund(each.id)) { return "refund {each.id}" }
+  }
+
+  none
 }

@@ -8,5 +8,6 @@ pub type Reason =
   | payment_difference
   | order_held
   | needs_note
+  | waiting
 
 pub data Doubt { reason: Reason, details: List<Text> }

@@ -55,6 +55,8 @@ pub fn Notes.reductions(self, refund: Refund) -> Reductions {
   @reduced.get(refund.id) else Reductions {}
 }
 
+pub fn Notes.have_reductions_for(self, refund: Refund) -> Bool { @reduced.has(refund.id) }
+
 // A note with reductions has items, which are none if it doesn't give them.
 pub fn Notes.list_items_for(self, refund: Refund) -> Bool {
   @all.any(each => each.note.refund == refund.id and each.note.items is not none)

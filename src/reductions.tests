@@ -233,3 +233,95 @@ test "goodwill isn't credited while the rest has several explanations" {
   order.return_notes = [goodwill(33)]
   expect doubts_of(order)[0].starts_with("R1 no_explanation")
 }
+
+test "goodwill is tried after a return that has no note, even one of its own day" {
+  var order = shipped_order()
+  refund(edit order, 9, 4)
+  refund(edit order, each(8, 9), 8)
+  order.return_notes = [goodwill(4)]
+  expect credits_of(converted(order))
+    == ["R2 A-S1 DE: 1 book 8.00 at 7", "R1 A-S1 DE: 0 mug 4.00 at 19"]
+}
+
+test "part refunds are tried by date, and wait for one that's before them" {
+  var order = shipped_order()
+  refund(edit order, 9, 5)
+  refund(edit order, 8, 5)
+  order.return_notes = [off("book", 5), Note { ..off("book", 5), refund: "R2" }]
+  expect credits_of(converted(order)) == ["R2 A-S1 DE: 0 book 5.00 at 7"]
+
+  order.refunds[1].amount = 4
+  expect doubts_of(order)[1] == "R1 waiting: refund R2 is in doubt"
+  order.refunds[1].date = day(9)
+  expect credits_of(converted(order)) == ["R1 A-S1 DE: 0 book 5.00 at 7"]
+}
+
+test "a part refund waits for a refund or an exchange in doubt, unless that's dated later" {
+  var order = two_shipments("FR")
+  refund(edit order, 9, 4)
+  order.return_notes = [goodwill(4)]
+  on = each(8, 9, 10)
+  other = each("refund R2", "exchange X1")
+  if other == "refund R2" {
+    refund(edit order, on, 1)
+  } else {
+    exchange(edit order, on, "mug", line("cup", 1, 12))
+  }
+
+  expect doubts_of(order)[1..].join("")
+    == if on <= 9 { "R1 waiting: {other} is in doubt" } else { "" }
+}
+
+test "a part refund stops waiting in the run that resolves the doubt" {
+  var order = paid_order([line("mug", 1, 10), line("cup", 1, 4), line("jug", 1, 6)])
+  ship(edit order, 2, [("mug", 1), ("cup", 1), ("jug", 1)])
+  refund(edit order, 9, 1)
+  refund(edit order, 7, 10)
+  refund(edit order, 8, 4)
+  order.return_notes = [goodwill(1)]
+  expect credits_of(converted(order)).last() == "R1 A-S1 DE: 0 jug 1.00 at 19"
+}
+
+test "a refund after a part refund needs a note with items, even if that one is in doubt" {
+  var order = shipped_order()
+  refund(edit order, 9, each(3, 2))
+  refund(edit order, 10, 8)
+  order.return_notes = [
+    each(off("mug", 3), Note { ..goodwill(3), text: "sorry" }),
+    each(
+      Note { date: day(10), items: one("book") },
+      Note { date: day(10), refund: "R2", text: "book", fee: 0 },
+    ),
+  ]
+
+  expect doubts_of(order)[0]
+    == "R2 needs_note: it's dated after refund R1, which has allowances or goodwill"
+  order.return_notes.push(Note { date: day(10), refund: "R2", items: one("book") })
+  expect credits_of(converted(order))[0] == "R2 A-S1 DE: 1 book 8.00 at 7"
+}
+
+test "it needs none if it's the whole overpayment, or the earlier refund is 0 or has just a fee" {
+  var order = shipped_order()
+  refund(edit order, 9, 3)
+  refund(edit order, 10, 8)
+  order.return_notes = [goodwill(3)]
+  match each(0..3) {
+    0 => {
+      order.payments[0].amount += 5
+      order.refunds[1].amount = 5
+    }
+    1 => order.refunds[0].amount = 0
+    else => order.return_notes = [Note { date: day(9), refund: "R1", items: one("mug"), fee: 9 }]
+  }
+
+  expect doubts_of(order) == []
+}
+
+test "a part refund of the same day sets a loose note aside" {
+  var order = shipped_order()
+  order.return_fee = 3
+  refund(edit order, 9, 2)
+  refund(edit order, 9, 9)
+  order.return_notes = [goodwill(2), Note { date: day(8), items: one("mug") }]
+  expect doubts_of(order) == ["R2 no_explanation: ", "R1 waiting: refund R2 is in doubt"]
+}

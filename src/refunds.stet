@@ -4,7 +4,7 @@ import ./doubts { Doubt, Reason }
 import ./ledger { Ledger }
 import ./money { Money }
 import ./notes { Clues, Notes }
-import ./orders { Exchange, Order, Refund }
+import ./orders { Order, Refund }
 import ./reductions { Reductions }
 import ./search { Piece }
 import ./unsold
@@ -61,7 +61,7 @@ pub fn settle(order: Order, refund: Refund, return_notes: Notes, edit ledger: Le
   proved require not ledger.is_settled(:refund(refund.id))
   spec given = puzzle_of(order, refund, return_notes, old ledger)
   spec offered = candidates_for(order, given, old ledger)
-  spec needs_note = obscuring_exchange(order, given, return_notes) is not none
+  spec needs_note = why_obscure(order, given, return_notes) is not none
     or (has_one_explanation(offered, given) and is_disputed(order, given, return_notes, old ledger))
   claim if result is not none { identical(ledger, old ledger) }
   claim ledger.only_adds(:refund(refund.id), old ledger)
@@ -77,12 +77,11 @@ pub fn settle(order: Order, refund: Refund, return_notes: Notes, edit ledger: Le
     some(:no_explanation) => is_reduced or not any way: Way { explains(way, offered, given) }
     some(:several_explanations) => is_reduced or has_several_explanations(offered, given)
     some(:too_many_combinations) => not explain(order, given, old ledger).1.is_complete
-    some(:not_shipped | :payment_difference | :order_held) => false
+    some(:not_shipped | :payment_difference | :order_held | :waiting) => false
   }
 
   puzzle = puzzle_of(order, refund, return_notes, ledger)
-  if obscuring_exchange(order, puzzle, return_notes) is some(exchange) {
-    detail = "it's dated before exchange {exchange.id} and the order has a payment difference"
+  if why_obscure(order, puzzle, return_notes) is some(detail) {
     return Doubt { reason: :needs_note, details: [detail] }
   }
 
@@ -120,14 +119,22 @@ fn puzzle_of(order: Order, refund: Refund, return_notes: Notes, ledger: Ledger) 
   Puzzle { refund, reductions, clues, overpaid: unsold.overpaid(order, ledger), return_fee }
 }
 
-// The export can't say what was overpaid or owed before the order's last exchange. Returns that
-// exchange if it leaves this refund's amount with no sure meaning.
-fn obscuring_exchange(order: Order, puzzle: Puzzle, return_notes: Notes) -> read Exchange? {
+// Says why a refund's amount has no sure meaning. The export can't say what was overpaid or owed
+// before the order's last exchange, and an earlier reduction changes what goods are worth.
+fn why_obscure(order: Order, puzzle: Puzzle, return_notes: Notes) -> Text? {
   refund = puzzle.refund
-  if puzzle.overpaid == 0 or puzzle.overpaid == refund.amount { return none }
-  if return_notes.list_items_for(refund) { return none }
-  last = try order.exchanges.max_by(exchange => exchange.date)
-  if refund.date < last.date { last } else { none }
+  if puzzle.overpaid == refund.amount or return_notes.list_items_for(refund) { return none }
+  if puzzle.overpaid != 0
+      and order.exchanges.max_by(exchange => exchange.date) is some(last)
+      and refund.date < last.date {
+    return "it's dated before exchange {last.id} and the order has a payment difference"
+  }
+
+  earlier = try order.refunds.first_where(each => {
+    each.date < refund.date and each.amount > 0 and return_notes.have_reductions_for(each)
+  })
+
+  "it's dated after refund {earlier.id}, which has allowances or goodwill"
 }
 
 // Whether the loose notes that only earlier refunds set aside would leave it no explanation. They
