@@ -113,6 +113,22 @@ pub fn Written.credits_against(self, sold: Row) -> List<Row> {
   @credited.filter(row => row.sale == sold.sale and row.sale_line == sold.sale_line)
 }
 
+pub fn Written.money_left(self, sold: Row) -> Int {
+  sold.gross - @credits_against(sold).sum(row => row.gross)
+}
+
+// What each of a sale line's unreturned units is worth, the dearest first.
+pub fn Written.worths(self, sold: Row) -> List<Int> {
+  var money = @money_left(sold), worths = List<Int>()
+  for _ in @credits_against(sold).sum(row => row.quantity)..sold.quantity {
+    worth = min(sold.gross / sold.quantity, money)
+    worths.push(worth)
+    money -= worth
+  }
+
+  worths
+}
+
 // The rows of delivery on all sales.
 pub fn Written.deliveries(self) -> List<Row> { @sold.filter(row => row.line == "delivery") }
 

@@ -1,0 +1,45 @@
+// Audits what's written for random histories with fees, allowances and goodwill.
+import ./part_story { Fee, PartSteps, played_with_parts }
+import ./story { Cents }
+import ./written { Row, Written }
+
+// After each credit, a line still bears its tax times the money left over its gross.
+fn audit_line(sold: Row, books: Written) {
+  var money = sold.gross, tax = sold.tax, units = sold.quantity
+  for credit in books.credits_against(sold) {
+    expect (credit.line, credit.country, credit.percent) == (sold.line, sold.country, sold.percent)
+    expect credit.date >= sold.date and 0 <= credit.tax <= credit.gross
+    expect credit.quantity > 0 or credit.gross > 0
+    money -= credit.gross
+    tax -= credit.tax
+    units -= credit.quantity
+    expect money >= 0 and units >= 0
+    expect tax
+      == if money == 0 { 0 } else { (2 * sold.tax * money + sold.gross) / (2 * sold.gross) }
+  }
+}
+
+test "part refunds are whole, balance, and never take more than a line had" (
+  delivery: Cents,
+  return_fee: Fee,
+  steps: PartSteps,
+) {
+  order_story = played_with_parts(delivery, return_fee, steps)
+  (order, books) = (order_story.order, order_story.written())
+  for sold in books.sold { audit_line(sold, books) }
+  lines = Set.of(books.credited.map(row => (row.source, row.sale, row.sale_line)))
+  expect lines.size == books.credited.size
+
+  for refund in order.refunds.filter(each => each.amount > 0) {
+    documented = books.credited.sum(row => if row.source == refund.id { row.gross } else { 0 })
+      + books.repaid.sum(each => if each.refund == refund.id { each.amount } else { 0 })
+    listed = books.listed.filter(each => each.source == refund.id).map(each => -each.amount)
+    expect (listed + [documented]).filter(cents => cents != 0) == [refund.amount.units]
+  }
+
+  kept =
+    order.payments.sum(each => each.amount.units) - order.refunds.sum(each => each.amount.units)
+  documented = books.sold.sum(row => row.gross) - books.credited.sum(row => row.gross)
+  expect documented + books.listed.sum(each => each.amount) == kept
+  expect books.listed.all(each => each.reason != "order_held")
+}

@@ -1,0 +1,98 @@
+// Adds fees, allowances and goodwill to a history. The shop reads what goods are worth from the
+// books. These histories have no loose notes.
+import ./money { Money }
+import ./orders { Allowance, Note, Returned }
+import ./story { Cents, Detail, Pick, Step, Story }
+import ./written { Row }
+
+// Each is the gap between two products' prices, so that fees lead to ties.
+pub table Fee | cents: Int {
+  nothing     | 0
+  low         | 200
+  high        | 500
+}
+
+pub type Keeping = no_fee | return_fee | noted(Fee)
+pub data Off { row: Pick, cents: Cents, names_shipment: Bool }
+
+pub data PartRefund {
+  first: Pick?,
+  second: Pick?,
+  detail: Detail?,
+  keeping: Keeping,
+  allowance: Off?,
+  goodwill: Cents?,
+  takes_off_debt: Bool,
+}
+
+pub type PartStep = usual(Step) | refund(PartRefund)
+pub type PartSteps = List<PartStep> where it.size <= 16
+
+pub fn play_refund(edit story: Story, plan: PartRefund) {
+  story.run()
+  books = story.written()
+  goods = books.sold.filter(row => row.line != "delivery")
+  var held = goods.flat_map(row => books.worths(row).map(cents => (row, cents)))
+  var returned = List<(Row, Int)>()
+  for pick in [plan.first, plan.second] {
+    if pick is some(at) and held.size > 0 { returned.push(held.remove(at % held.size)) }
+  }
+
+  story.play(:goodwill(0))
+  id = copy story.order.refunds[story.order.refunds.size - 1].id
+  var note = Note { date: story.today, refund: id }
+  var cents = returned.sum(((_, worth)) => worth)
+  if plan.detail is some(detail) { list_on(edit note, returned.map(((row, _)) => row), detail) }
+  match plan.keeping {
+    :no_fee => {}
+    :return_fee => cents -= story.order.return_fee.units
+    :noted(fee) => {
+      note.fee = Money.units(fee.cents)
+      cents -= fee.cents
+    }
+  }
+
+  if plan.allowance is some(off) {
+    row = goods[off.row % goods.size]
+    shipment: orders.Id? = if off.names_shipment { row.source } else { none }
+    note.allowances = [Allowance { line: row.line, amount: Money.units(off.cents), shipment }]
+    cents += off.cents
+  }
+
+  if plan.goodwill is some(goodwill) {
+    note.goodwill = Money.units(goodwill)
+    cents += goodwill
+  }
+
+  if plan.takes_off_debt { cents += min(books.total_listed("payment_difference"), 0) }
+  story.order.refunds[story.order.refunds.size - 1].amount = Money.units(max(cents, 0))
+  story.order.return_notes.push(note)
+}
+
+fn list_on(edit note: Note, rows: [Row], detail: Detail) {
+  if detail is :text {
+    note.text = rows.group_by(row => copy row.line).keys().join(" and ")
+    return
+  }
+
+  alike = rows.group_by(row => {
+    shipment: orders.Id? = if detail is :shipments { row.source } else { none }
+    Returned { line: row.line, quantity: 1, shipment }
+  })
+
+  note.items = alike.map((item, same) => Returned { ..item, quantity: same.size })
+}
+
+pub fn played_with_parts(delivery: Cents, return_fee: Fee, steps: [PartStep]) -> Story {
+  var history = story.played(delivery, [])
+  history.order.return_fee = Money.units(return_fee.cents)
+  for step in steps {
+    match step {
+      :usual(usual) => history.play(usual.without_loose_note())
+      :refund(plan) => play_refund(edit history, plan)
+    }
+  }
+
+  history.run()
+  history
+}
