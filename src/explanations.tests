@@ -1,8 +1,9 @@
 // Compares what becomes of a refund with a slow model, which tries every way to make up its amount
 // from what the written books have left. It follows README.md, and knows nothing of loose notes.
 import ./orders { Note, Order, Refund }
-import ./story { Cents, Step, Steps, played }
-import ./written { Written }
+import ./part_story { Fee, PartRefund, PartSteps, play_refund, played_with_parts }
+import ./story { Cents, Step, Steps, Story, played }
+import ./written { Row, Written }
 
 type Kind = sold | delivery | unshipped | other
 
@@ -14,20 +15,14 @@ fn things_left(order: Order, refund: Refund, note: Note?, books: Written) -> Map
   var left = Map<Thing, Int>()
 
   // A debt is a thing with a negative price. It comes first, since `ways_to` stops at the amount.
-  difference = min(books.total_listed("payment_difference"), refund.amount.units)
+  difference = min(books.total_listed("payment_difference"), refund.amount.units - cents_off(note))
   left[Thing { kind: :other, cents: difference, label: "payment difference" }] = 1
   for row in books.sold.filter(each => each.date <= refund.date and each.line != "delivery") {
     is_named = items_of(note).any(item => item.line == row.line and item.shipment is not none)
-    thing = Thing {
-      kind: :sold,
-      cents: row.gross / row.quantity,
-      line: row.line,
-      shipment: if is_named { row.source } else { "" },
-      label: row.label(),
+    shipment: Text = if is_named { row.source } else { "" }
+    for cents in books.worths(row) {
+      left.increment(Thing { kind: :sold, cents, line: row.line, shipment, label: row.label() })
     }
-
-    credited = books.credits_against(row).sum(each => each.quantity)
-    left.get_or_insert(thing, 0) += row.quantity - credited
   }
 
   var kept_back = order.delivery_charge.units - books.delivery_documented()
@@ -54,6 +49,19 @@ fn things_left(order: Order, refund: Refund, note: Note?, books: Written) -> Map
 }
 
 fn items_of(note: Note?) -> List<orders.Returned> { (note else return []).items else [] }
+
+// A refund's allowances and goodwill.
+fn cents_off(note: Note?) -> Int {
+  own = note else return 0
+  (own.allowances else []).sum(each => each.amount.units) + (own.goodwill?.units else 0)
+}
+
+// These histories have at most one for each refund.
+fn own_note(order: Order, refund: Refund) -> Note? {
+  var note = try order.return_notes.first_where(each => each.refund == refund.id)
+  if cents_off(note) > 0 { note.items = items_of(note) }
+  note
+}
 
 fn cents_in(way: Way) -> Int { way.sum(((thing, count)) => thing.cents * count) }
 
@@ -87,8 +95,11 @@ fn agrees(note: Note, way: Way, books: Written) -> Bool {
     and items.all(item => {
       count =
         sold.sum(((thing, n)) => if is_meant(item, thing.line, thing.shipment) { n } else { 0 })
-      free = books.sold.filter(row => row.gross == 0 and is_meant(item, row.line, row.source))
-      count <= item.quantity <= count + free.sum(row => row.quantity)
+      free = books.sold.filter(row => is_meant(item, row.line, row.source)).sum(row => {
+        if row.gross == 0 { row.quantity } else { books.worths(row).count(cents => cents == 0) }
+      })
+
+      count <= item.quantity <= count + free
     })
 }
 
@@ -99,16 +110,172 @@ fn is_before_a_difference(order: Order, refund: Refund, books: Written) -> Bool 
     and order.exchanges.any(exchange => exchange.date > refund.date)
 }
 
-// Returns the reason that the refund should be listed with, or none if it has one explanation.
-fn expected_reason(order: Order, refund: Refund, books: Written) -> Text? {
-  note = order.return_notes.first_where(each => each.refund == refund.id)
-  if is_before_a_difference(order, refund, books) and note?.items is none { return "needs_note" }
-  ways = ways_to(refund.amount.units, things_left(order, refund, note, books))
-  match ways.count(way => note is not some(own) or agrees(own, way, books)) {
-    0 => "no_explanation"
-    1 => none
-    else => "several_explanations"
+fn is_part(order: Order, refund: Refund) -> Bool {
+  refund.amount > 0 and cents_off(own_note(order, refund)) > 0
+}
+
+fn is_after_a_part_refund(order: Order, refund: Refund, books: Written) -> Bool {
+  books.total_listed("payment_difference") != refund.amount.units
+    and order.refunds.any(other => other.date < refund.date and is_part(order, other))
+}
+
+// A history's refunds are in the order of their dates.
+fn has_to_wait(order: Order, refund: Refund, books: Written) -> Bool {
+  at = order.refunds.find(refund) else panic("it's the order's")
+  before = order.refunds[..at] + order.refunds[at..].filter(other => not is_part(order, other))
+  before.any(each => each.date <= refund.date and books.reason_for(each.id) is not none)
+    or order.exchanges.any(
+      each => each.date <= refund.date and books.reason_for(each.id) is not none
+    )
+}
+
+// Each way that agrees with the note, with the fee that it takes off.
+fn explanations(order: Order, refund: Refund, note: Note?, books: Written) -> List<(Way, Int)> {
+  noted_fee = note?.fee?.units
+  var fees: List<Int> = [noted_fee else 0]
+  limits_goods = note is some(own) and (own.items is not none or own.text != "")
+  if noted_fee is none and limits_goods and order.return_fee > 0 {
+    fees.push(order.return_fee.units)
   }
+
+  things = things_left(order, refund, note, books)
+  fees.flat_map(fee => {
+    ways = ways_to(refund.amount.units - cents_off(note) + fee, things).filter(way => {
+      sold = way.filter(((thing, _)) => thing.kind is :sold)
+      is_just_sold = way.all(((thing, _)) => thing.kind is :sold or thing.cents < 0)
+      (note is not some(own) or agrees(own, way, books))
+        and (fee == 0 or (cents_in(sold) > fee and (noted_fee is not none or is_just_sold)))
+    })
+
+    ways.map(way => (way, fee))
+  })
+}
+
+// A sale line of goods, with what the refund takes from it.
+data Slot { row: Row, units: Int = 0, cents: Int = 0 }
+data Listing { reason: Text }
+
+fn shares_of(cents: Int, weights: [Int]) -> List<Int> {
+  var left = cents, shares = List<Int>()
+  for at, weight in weights {
+    rest = weights[at..].sum()
+    shares.push(if weight == 0 { 0 } else { (2 * left * weight + rest) / (2 * rest) })
+    left -= shares[at]
+  }
+
+  shares
+}
+
+fn returned_slots(way: Way, fee: Int, refund: Refund, books: Written) -> List<Slot> {
+  var slots = books.sold.filter(row => row.line != "delivery").map(row => Slot { row })
+  for (thing, count) in way {
+    var needed = count
+    for at in reverse 0..slots.size {
+      row = copy slots[at].row
+      if row.date > refund.date or row.label() != thing.label { continue }
+      if thing.shipment != "" and thing.shipment != row.source { continue }
+      units = min(needed, books.worths(row).count(cents => cents == thing.cents))
+      slots[at].units += units
+      slots[at].cents += units * thing.cents
+      needed -= units
+    }
+  }
+
+  for at, share in shares_of(fee, slots.map(slot => slot.cents)) { slots[at].cents -= share }
+  slots
+}
+
+// Takes the note's one allowance, a cent at a time, and then its goodwill.
+fn take_money(edit slots: List<Slot>, refund: Refund, note: Note?, books: Written) {
+  own = note else return
+  var is_unclear = false
+  for allowance in (own.allowances else []).filter(each => each.amount > 0) {
+    left = slots.map(slot => {
+      is_named = slot.row.line == allowance.line
+        and (allowance.shipment is none or allowance.shipment == slot.row.source)
+      if is_named and slot.row.date <= refund.date {
+        books.money_left(slot.row) - slot.cents
+      } else {
+        0
+      }
+    })
+
+    open = List.filled_by(slots.size, at => at).filter(at => left[at] > 0)
+    cents = open.flat_map(at => List.filled(left[at], at))
+    if cents.size < allowance.amount.units { fail Listing { reason: "no_explanation" } }
+    is_unclear = Set.of(open.map(at => slots[at].row.label())).size > 1
+    if is_unclear { continue }
+    for at in cents.last_items(allowance.amount.units) { slots[at].cents += 1 }
+  }
+
+  goodwill = own.goodwill?.units else 0
+  worths = slots.map(slot => {
+    at_price = (books.worths(slot.row).size - slot.units) * (slot.row.gross / slot.row.quantity)
+    min(at_price, books.money_left(slot.row) - slot.cents)
+  })
+
+  if goodwill > worths.sum() { fail Listing { reason: "no_explanation" } }
+  if is_unclear { fail Listing { reason: "several_explanations" } }
+  for at, share in shares_of(goodwill, worths) { slots[at].cents += share }
+}
+
+// Returns the credits for goods that the refund should get, or fails with the reason to list it.
+fn expected_credits(order: Order, refund: Refund, books: Written) -> List<Text> {
+  note = own_note(order, refund)
+  if is_part(order, refund) and has_to_wait(order, refund, books) {
+    fail Listing { reason: "waiting" }
+  }
+
+  if note?.items is none
+      and (is_before_a_difference(order, refund, books)
+        or is_after_a_part_refund(order, refund, books)) {
+    fail Listing { reason: "needs_note" }
+  }
+
+  all = explanations(order, refund, note, books)
+  if all.is_empty() or cents_off(note) > refund.amount.units {
+    fail Listing { reason: "no_explanation" }
+  }
+
+  (way, fee): (Way, Int) = if all is [only] { only } else { ([], 0) }
+  var slots = returned_slots(way, fee, refund, books)
+  take_money(edit slots, refund, note, books)
+  if all.size > 1 { fail Listing { reason: "several_explanations" } }
+  slots.filter(slot => slot.units > 0 or slot.cents > 0).map(slot => {
+    credit_of(Row {
+      ..slot.row,
+      date: max(refund.date, slot.row.date),
+      quantity: slot.units,
+      gross: slot.cents,
+    })
+  })
+}
+
+fn credit_of(row: Row) -> Text {
+  "{row.sale} line {row.sale_line} on {row.date}: {row.quantity} for {row.gross}"
+}
+
+// Every refund that's listed has the model's reason.
+fn expect_reasons(story: Story) {
+  books = story.written()
+  for refund in story.order.refunds {
+    reason = books.reason_for(refund.id) else continue
+    expect expected_credits(story.order, refund, books) fails Listing(expected)
+      and expected.reason == reason
+  }
+}
+
+// `before` is the books as the refund found them.
+fn expect_as_modeled(refund: Refund, story: Story, before: Written) {
+  books = story.written()
+  expected = expected_credits(story.order, refund, before) catch listing {
+    expect books.reason_for(refund.id) == listing.reason
+    return
+  }
+
+  expect books.reason_for(refund.id) is none
+  credited = books.credited.filter(row => row.source == refund.id and row.line != "delivery")
+  expect credited.map(row => credit_of(row)) == expected
 }
 
 // `last` is played after a run, so that the model can see the books as that refund found them.
@@ -119,18 +286,31 @@ test "a refund is documented just when the model finds one explanation" (
 ) {
   var story = played(delivery, steps.map(step => step.without_loose_note()))
   before = story.written()
-  for refund in story.order.refunds {
-    reason = before.reason_for(refund.id) else continue
-    expect reason == expected_reason(story.order, refund, before)
-  }
+  expect_reasons(story)
 
   if last is :exchange(..) | :leave_debt(_) | :overwrite_price(..) | :cancel(_, true, _) { return }
   refunds_before = story.order.refunds.size
   story.play(last.without_loose_note())
   story.run()
   for refund in story.order.refunds[refunds_before..].filter(each => each.amount > 0) {
-    expect story.written().reason_for(refund.id) == expected_reason(story.order, refund, before)
+    expect_as_modeled(refund, story, before)
   }
+}
+
+test "part refunds are listed and credited just as the model says" (
+  delivery: Cents,
+  return_fee: Fee,
+  steps: PartSteps,
+  last: PartRefund,
+) {
+  var story = played_with_parts(delivery, return_fee, steps)
+  before = story.written()
+  expect_reasons(story)
+
+  play_refund(edit story, last)
+  story.run()
+  refund = story.order.refunds[story.order.refunds.size - 1]
+  if refund.amount > 0 { expect_as_modeled(refund, story, before) }
 }
 
 // Whether a loose note up to this refund's day is dated the day after another refund.
