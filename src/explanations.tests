@@ -2,7 +2,7 @@
 // from what the written books have left. It follows README.md, and knows nothing of loose notes.
 import ./orders { Note, Order, Refund }
 import ./part_story { Fee, PartRefund, PartSteps, play_refund, played_with_parts }
-import ./story { Cents, Step, Steps, Story, played }
+import ./story { Cents, Place, Step, Steps, Story, played }
 import ./written { Row, Written }
 
 type Kind = sold | delivery | unshipped | other
@@ -300,10 +300,11 @@ test "a refund is documented just when the model finds one explanation" (
 test "part refunds are listed and credited just as the model says" (
   delivery: Cents,
   return_fee: Fee,
+  place: Place,
   steps: PartSteps,
   last: PartRefund,
 ) {
-  var story = played_with_parts(delivery, return_fee, steps)
+  var story = played_with_parts(delivery, return_fee, place, steps)
   before = story.written()
   expect_reasons(story)
 

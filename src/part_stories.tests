@@ -1,6 +1,6 @@
 // Audits what's written for random histories with fees, allowances and goodwill.
 import ./part_story { Fee, PartSteps, played_with_parts }
-import ./story { Cents }
+import ./story { Cents, Place }
 import ./written { Row, Written }
 
 // After each credit, a line still bears its tax times the money left over its gross.
@@ -22,9 +22,10 @@ fn audit_line(sold: Row, books: Written) {
 test "part refunds are whole, balance, and never take more than a line had" (
   delivery: Cents,
   return_fee: Fee,
+  place: Place,
   steps: PartSteps,
 ) {
-  order_story = played_with_parts(delivery, return_fee, steps)
+  order_story = played_with_parts(delivery, return_fee, place, steps)
   (order, books) = (order_story.order, order_story.written())
   for sold in books.sold { audit_line(sold, books) }
   lines = Set.of(books.credited.map(row => (row.source, row.sale, row.sale_line)))

@@ -2,7 +2,7 @@
 // books. These histories have no loose notes.
 import ./money { Money }
 import ./orders { Allowance, Note, Returned }
-import ./story { Cents, Detail, Pick, Step, Story }
+import ./story { Cents, Detail, Pick, Place, Step, Story }
 import ./written { Row }
 
 // Each is the gap between two products' prices, so that fees lead to ties.
@@ -83,8 +83,14 @@ fn list_on(edit note: Note, rows: [Row], detail: Detail) {
   note.items = alike.map((item, same) => Returned { ..item, quantity: same.size })
 }
 
-pub fn played_with_parts(delivery: Cents, return_fee: Fee, steps: [PartStep]) -> Story {
-  var history = story.played(delivery, [])
+// It starts with one more mug and book shipped to `place`, so that a line's sales may differ.
+pub fn played_with_parts(
+  delivery: Cents,
+  return_fee: Fee,
+  place: Place,
+  steps: [PartStep],
+) -> Story {
+  var history = story.played(delivery, [Step.move_to(place), Step.ship(0, 0)])
   history.order.return_fee = Money.units(return_fee.cents)
   for step in steps {
     match step {
