@@ -258,3 +258,15 @@ proof fn tax_drop_is_within_amount(line: SaleLine, left: Money, amount: Money) {
   require 0 <= amount <= left
   claim 0 <= tax_drop(line, left, amount) <= amount.units
 }
+
+pub proof fn cents_in_none(taken: [Taken]) {
+  require every each in taken { each.amount == 0 }
+  claim cents_in(taken) == 0
+}
+
+pub proof fn cents_in_other(taken: [Taken], at: Int, other: Taken) {
+  claim if 0 <= at < taken.size {
+    cents_in(taken.with_item_at(at, other))
+      == cents_in(taken) - taken[at].amount.units + other.amount.units
+  }
+}

@@ -78,22 +78,23 @@ pub spec fn add_up(all: [Candidate], way: Way, amount: Money, overpaid: Money) -
     or (overpaid < 0 and make_up(all, way.counts, cents - overpaid.units))
 }
 
-pub spec fn cents_of_goods(all: [Candidate], counts: [Int]) -> Int {
+spec fn cents_of_goods(all: [Candidate], counts: [Int]) -> Int {
   range_list(0, all.size).sum(at => {
     if all[at].part is :goods(_) { (counts.get(at) else 0) * all[at].unit_price.units } else { 0 }
   })
 }
 
-// What the sold goods among `counts` of each candidate are worth.
-pub fn worth_of_goods(all: [Candidate], counts: [Int]) -> Money {
-  claim result.units == cents_of_goods(all, counts)
+// Whether the sold goods among `counts` of each candidate are worth more than the fee, if any.
+pub fn can_bear(all: [Candidate], counts: [Int], fee: Money) -> Bool {
+  claim result == (fee == 0 or cents_of_goods(all, counts) > fee.units)
 
-  var total = money.zero
+  if fee == 0 { return true }
+  var worth = money.zero
   for at, candidate in all {
-    if candidate.part is :goods(_) { total += candidate.unit_price * counts[at] }
+    if candidate.part is :goods(_) { worth += candidate.unit_price * counts[at] }
   }
 
-  total
+  worth > fee
 }
 
 // Goods that are worth nothing are left out, since no amount says anything about them. `is_apart`

@@ -158,9 +158,12 @@ pub fn Ledger.credit(edit self, date: Date, cause: Cause, deductions: [Deduction
       == cents_in(deductions[..done])
 
     line_count = @accounts[each.account].sale.lines.size
+    proof account.cents_in_none(List.filled(line_count, Taken {}))
     edit by_line = by_sale.get_or_insert_by(each.account, () => List.filled(line_count, Taken {}))
-    by_line[each.line].units += each.units
-    by_line[each.line].amount += each.amount
+    had = by_line[each.line]
+    more = Taken { units: had.units + each.units, amount: had.amount + each.amount }
+    proof account.cents_in_other(by_line, each.line, more)
+    by_line[each.line] = more
   }
 
   // allow(slow-guard): checking that it's all there costs no more than crediting it.

@@ -33,11 +33,13 @@ spec fn are_sold_by(all: [Units], date: Date, ledger: Ledger) -> Bool {
 // have a lot for each shipment.
 pub fn on(date: Date, ledger: Ledger, is_apart: fn(Str) -> Bool) -> List<Lot> {
   claim every lot in result { are_priced(lot.sources, lot.unit_price, ledger) }
+  claim every lot in result { 0 <= lot.worth <= lot.unit_price }
   claim every lot in result { are_sold_by(lot.sources, date, ledger) }
 
   var sources = Map<Lot, List<Units>>()
   for at, account in ledger.accounts {
     invariant every lot, units in sources { are_priced(units, lot.unit_price, ledger) }
+    invariant every lot, _ in sources { 0 <= lot.worth <= lot.unit_price }
     invariant every _, units in sources { are_sold_by(units, date, ledger) }
 
     sale = account.sale

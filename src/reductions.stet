@@ -118,7 +118,12 @@ fn spread_goodwill(goodwill: Sum, ledger: Ledger) -> List<Deduction> {
   }
 
   shares = money.divide(goodwill, kept.map(each => Weight(each.amount.units)))
-  divided = List.filled_by(kept.size, at => Deduction { ..kept[at], amount: shares[at] })
+  divided = List.filled_by(kept.size, at => Deduction {
+    account: kept[at].account,
+    line: kept[at].line,
+    amount: shares[at],
+  })
+
   divided.filter(each => each.amount > 0)
 }
 
@@ -176,8 +181,16 @@ fn take_allowance(
   }
 
   var taken = List<Deduction>(), needed: Money = allowed
-  for edit source in sources {
+  for at, edit source in sources {
     invariant cents_in(taken) + needed.units == allowed.units
+    invariant sources.size == (old sources).size and sources[at..] == (old sources)[at..]
+    invariant 0
+      <= needed.units
+      <= (old sources)[at..].sum(each => if each.is_open_to(target, ledger) {
+        each.left.units
+      } else {
+        0
+      })
 
     if needed == 0 or not source.is_open_to(target, ledger) { continue }
     amount = min(source.left, needed)

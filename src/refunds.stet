@@ -30,7 +30,7 @@ data Terms { fee: Money, is_goods_only: Bool }
 spec fn explains(way: Way, all: [Candidate], puzzle: Puzzle) -> Bool {
   candidates.add_up(all, way, puzzle.rest(), puzzle.overpaid)
     and puzzle.clues.allow(all, way.counts)
-    and (way.fee == 0 or candidates.cents_of_goods(all, way.counts) > way.fee.units)
+    and candidates.can_bear(all, way.counts, way.fee)
     and match puzzle.clues.fee {
       some(noted) => way.fee == noted
       none => way.fee == 0 or (way.fee == puzzle.return_fee and has_only_goods(all, way.counts))
@@ -157,6 +157,7 @@ fn Puzzle.debt(self) -> Money {
 
 fn candidates_for(order: Order, puzzle: Puzzle, ledger: Ledger) -> List<Candidate> {
   claim every candidate in result { candidate.is_payable(ledger) }
+  claim are_priced(result)
 
   possible = candidates.for_refund(
     order,
@@ -195,15 +196,20 @@ fn Found.add(edit self, more: Found) {
   @is_complete = @is_complete and more.is_complete
 }
 
+spec fn are_priced(all: [Candidate]) -> Bool {
+  every candidate in all { candidate.unit_price > 0 and candidate.count > 0 }
+}
+
 spec fn meets(way: Way, terms: Terms, all: [Candidate], clues: Clues) -> Bool {
   way.fee == terms.fee
     and clues.allow(all, way.counts)
-    and (way.fee == 0 or candidates.cents_of_goods(all, way.counts) > way.fee.units)
+    and candidates.can_bear(all, way.counts, way.fee)
     and (not terms.is_goods_only or has_only_goods(all, way.counts))
 }
 
 // The ways on those terms, with and without the debt.
 fn ways_on(terms: Terms, all: [Candidate], puzzle: Puzzle) -> Found {
+  proved require are_priced(all)
   claim result.ways.all_distinct(way => way)
   claim every way in result.ways {
     candidates.add_up(all, way, puzzle.rest(), puzzle.overpaid)
@@ -229,6 +235,7 @@ fn ways_on(terms: Terms, all: [Candidate], puzzle: Puzzle) -> Found {
 }
 
 fn ways_to(amount: Money, terms: Terms, all: [Candidate], clues: Clues) -> Found {
+  proved require are_priced(all)
   claim result.ways.all_distinct(way => way)
   claim every way in result.ways {
     candidates.make_up(all, way.counts, amount.units) and meets(way, terms, all, clues)
@@ -244,7 +251,12 @@ fn ways_to(amount: Money, terms: Terms, all: [Candidate], clues: Clues) -> Found
 
   if amount == 0 {
     nothing = Way { counts: List.filled(all.size, 0), fee: terms.fee }
-    is_allowed = terms.fee == 0 and clues.allow(all, nothing.counts)
+    prove every counts: List<Int> {
+      if candidates.make_up(all, counts, 0) { counts == nothing.counts }
+    }
+
+    is_allowed =
+      clues.allow(all, nothing.counts) and candidates.can_bear(all, nothing.counts, terms.fee)
     return Found { ways: if is_allowed { [nothing] } else { [] }, is_complete: true }
   }
 
@@ -258,14 +270,29 @@ fn ways_to(amount: Money, terms: Terms, all: [Candidate], clues: Clues) -> Found
   })
 
   found = search.find(pieces, amount.units, limits, counts => {
-    clues.allow(all, counts)
-      and (terms.fee == 0 or candidates.worth_of_goods(all, counts) > terms.fee)
+    clues.allow(all, counts) and candidates.can_bear(all, counts, terms.fee)
   })
 
-  Found {
-    ways: found.ways.map(counts => Way { counts, fee: terms.fee }),
-    is_complete: found.is_complete,
+  prove every way: Way {
+    if candidates.make_up(all, way.counts, amount.units) and meets(way, terms, all, clues) {
+      search.is_way(pieces, way.counts, amount.units)
+    }
   }
+
+  prove every way: Way {
+    if found.is_complete
+        and candidates.make_up(all, way.counts, amount.units)
+        and meets(way, terms, all, clues) {
+      found.ways.has(way.counts)
+    }
+  }
+
+  ways = found.ways.map(counts => Way { counts, fee: terms.fee })
+  prove every way: Way {
+    if way.fee == terms.fee and found.ways.has(way.counts) { ways.has(way) }
+  }
+
+  Found { ways, is_complete: found.is_complete }
 }
 
 // What the prices alone would suggest, in case it's the note that's wrong.
