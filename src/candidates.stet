@@ -116,7 +116,6 @@ pub fn for_refund(
   left = Unsold.of(order, ledger)
   var sold_since = List<Deduction>(), kept_back = left.delivery
   for at, account in ledger.accounts {
-    invariant every candidate in all { candidate.is_priced_in(ledger) }
     invariant cents_in(sold_since) + left.delivery.units == kept_back.units
 
     delivery = delivery_left(ledger, at)

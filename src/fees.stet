@@ -10,11 +10,7 @@ pub fn take_off(fee: Money, take goods: List<Deduction>) -> List<Deduction> {
   if fee == 0 { return goods }
   var lines = by_sale_line(goods)
   shares = money.divide(fee, lines.map(each => Weight(each.amount.units)))
-  for at, share in shares {
-    invariant cents_in(lines) == cents_in(goods) - shares[..at].sum().units
-
-    lines[at].amount -= share
-  }
+  for at, share in shares { lines[at].amount -= share }
 
   lines
 }

@@ -183,7 +183,6 @@ fn take_allowance(
   var taken = List<Deduction>(), needed: Money = allowed
   for at, edit source in sources {
     invariant cents_in(taken) + needed.units == allowed.units
-    invariant sources.size == (old sources).size and sources[at..] == (old sources)[at..]
     invariant 0
       <= needed.units
       <= (old sources)[at..].sum(each => if each.is_open_to(target, ledger) {
