@@ -66,3 +66,19 @@ grep -q no_explanation odd/unresolved.csv
 write_export 1 60 '(k < 60 ? 4 * (k * k * k * 7919 % 1000003) + 4 : 1)' 40000002
 expect_run hard 1 '1 new sale, 0 new credits, 1 unresolved amount'
 grep -q too_many_combinations hard/unresolved.csv
+
+# One refund on the long order has a return less a fee, an allowance on every other line, and
+# goodwill. The second run reads its credit back.
+write_export 1 20000 'k' 1001999
+awk '{
+  at = index($0, "\"refunds\"")
+  if (at == 0) { print; next }
+  printf "%s\"return_fee\":1,\"return_notes\":[{\"date\":\"2026-03-09\",", substr($0, 1, at - 1)
+  printf "\"refund\":\"R\",\"items\":[{\"line\":\"1000\",\"quantity\":1}],"
+  printf "\"goodwill\":1000000,\"allowances\":["
+  for (k = 1; k < 20000; k += 2) printf "%s{\"line\":\"%d\",\"amount\":0.10}", (k > 1 ? "," : ""), k
+  print "]}]," substr($0, at)
+}' orders.json > noted.json
+mv noted.json orders.json
+expect_run parts 0 '1 new sale, 1 new credit, 0 unresolved amounts'
+expect_run parts 0 '0 new sales, 0 new credits, 0 unresolved amounts'
