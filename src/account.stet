@@ -111,9 +111,9 @@ pub fn Account.new(take sale: Sale) -> Account {
 // Some units of one sale line that are each worth the same.
 pub data Tier { worth: Money, count: Int }
 
-// What a line's units that are left are worth together.
-pub fn Account.worth(self, at: Int) -> Money {
-  min(@sale.lines[at].unit_price * @units_left[at], @money_left[at])
+// What a line's units are worth together, if that much of its money is left.
+pub fn worth(line: SaleLine, units: Int, money_left: Money) -> Money {
+  min(line.unit_price * units, money_left)
 }
 
 // Units are worth their price each, as far as their line's money left goes. The dearest come first.
@@ -123,7 +123,8 @@ pub fn Account.tiers(self, at: Int) -> List<Tier> {
   }
 
   claim result.sum(tier => tier.count) == @units_left[at]
-  claim result.sum(tier => tier.count * tier.worth.units) == @worth(at).units
+  claim result.sum(tier => tier.count * tier.worth.units)
+    == worth(@sale.lines[at], @units_left[at], @money_left[at]).units
   claim result.sum(tier => if 0 < tier.worth < @sale.lines[at].unit_price { tier.count } else { 0 })
     <= 1
 

@@ -128,5 +128,5 @@ test "money that a return leaves behind doesn't make a unit worth more than its 
   var account = account_for(2, 12)
   account.credit(day(3), :refund("R"), of_first_line(1, 9))
   expect account.tiers(0) == [Tier { worth: 12, count: 1 }]
-  expect account.worth(0) == 12
+  expect worth(account.sale.lines[0], 1, account.money_left[0]) == 12
 }

@@ -1,6 +1,6 @@
 // Allowances and goodwill: the parts of a refund that take money and no units.
 import time { Date }
-import ./documents { Cause }
+import ./account { worth }
 import ./doubts { Doubt }
 import ./ledger { Deduction, Ledger, cents_in }
 import ./money { Money, Percent, Weight }
@@ -69,16 +69,17 @@ pub fn Reductions.deductions(
   }
 
   if @total() == 0 { return [] }
-  var trial = copy ledger
-  trial.credit(refund.date, Cause.refund(refund.id), returned)
+  var left = Left.of(ledger)
+  left.remove(returned)
 
   // One that's unclear is passed over for now, since a later part may not fit at all.
-  var left = money_by_line(refund.date, trial), all = List<Deduction>(), unclear: Doubt? = none
+  var by_line = money_by_line(refund.date, left, ledger)
+  var all = List<Deduction>(), unclear: Doubt? = none
   in_turn = @allowances.entry_list().sorted_by(each => each.key.shipment is none)
   for at, allowance in in_turn {
     invariant unclear is not none or cents_in(all) == in_turn[..at].sum(each => each.value.units)
 
-    edit sources = left.get_or_insert(allowance.key.line, [])
+    edit sources = by_line.get_or_insert(allowance.key.line, [])
     all.append(take_allowance(allowance.key, allowance.value, edit sources, ledger) catch doubt {
       if doubt.reason is :no_explanation { fail doubt }
       unclear = doubt
@@ -86,14 +87,31 @@ pub fn Reductions.deductions(
     })
   }
 
-  trial.credit(refund.date, Cause.refund(refund.id), all)
-  all.append(spread_goodwill(@goodwill, trial))
+  left.remove(all)
+  all.append(spread_goodwill(@goodwill, left, ledger))
   if unclear is some(doubt) { fail doubt }
   all
 }
 
+// What each line of each sale has left, as a refund's parts are taken in turn.
+data Left { units: List<List<Int>>, money: List<List<Money>> }
+
+fn Left.of(ledger: Ledger) -> Left {
+  Left {
+    units: ledger.accounts.map(each => each.units_left),
+    money: ledger.accounts.map(each => each.money_left),
+  }
+}
+
+fn Left.remove(edit self, deductions: [Deduction]) {
+  for each in deductions {
+    @units[each.account][each.line] -= each.units
+    @money[each.account][each.line] -= each.amount
+  }
+}
+
 // Divides it among the lines of all sales, by the worth of their unreturned goods.
-fn spread_goodwill(goodwill: Sum, ledger: Ledger) -> List<Deduction> {
+fn spread_goodwill(goodwill: Sum, left: Left, ledger: Ledger) -> List<Deduction> {
   claim if succeeds { cents_in(result) == goodwill.units }
   claim if succeeds {
     every each in result { each.units == 0 }
@@ -106,14 +124,15 @@ fn spread_goodwill(goodwill: Sum, ledger: Ledger) -> List<Deduction> {
   for at, account in ledger.accounts {
     for line_at, line in account.sale.lines {
       if line.goods is none { continue }
-      kept.push(Deduction { account: at, line: line_at, amount: account.worth(line_at) })
+      amount = worth(line, left.units[at][line_at], left.money[at][line_at])
+      kept.push(Deduction { account: at, line: line_at, amount })
     }
   }
 
-  worth: Money = kept.sum(each => each.amount)
-  if worth < goodwill {
+  total: Money = kept.sum(each => each.amount)
+  if total < goodwill {
     fail no_fit(
-      "the goodwill of {goodwill} is more than the {worth} that the unreturned goods are worth"
+      "the goodwill of {goodwill} is more than the {total} that the unreturned goods are worth"
     )
   }
 
@@ -131,12 +150,12 @@ fn spread_goodwill(goodwill: Sum, ledger: Ledger) -> List<Deduction> {
 data Source { account: Int, line: Int, left: Money }
 
 // Returns the sale lines of each order line up to that date, the latest first.
-fn money_by_line(date: Date, ledger: Ledger) -> Map<Text, List<Source>> {
+fn money_by_line(date: Date, left: Left, ledger: Ledger) -> Map<Text, List<Source>> {
   var by_line = Map<Text, List<Source>>()
   for at, account in ledger.accounts {
     if account.sale.date > date { continue }
     for line_at, line in account.sale.lines {
-      source = Source { account: at, line: line_at, left: account.money_left[line_at] }
+      source = Source { account: at, line: line_at, left: left.money[at][line_at] }
       by_line.get_or_insert((line.goods else continue).line, []).push(source)
     }
   }
