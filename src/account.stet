@@ -116,12 +116,19 @@ pub fn worth(line: SaleLine, units: Int, money_left: Money) -> Money {
   min(line.unit_price * units, money_left)
 }
 
+// Whether part credits have left a line less money than the price of its units.
+pub spec fn Account.is_short(self, at: Int) -> Bool {
+  0 <= at < @sale.lines.size
+    and @money_left[at].units < @units_left[at] * @sale.lines[at].unit_price.units
+}
+
 // Units are worth their price each, as far as their line's money left goes. The dearest come first.
 pub fn Account.tiers(self, at: Int) -> List<Tier> {
   claim every tier in result {
     tier.count > 0 and 0 <= tier.worth <= @sale.lines[at].unit_price
   }
 
+  claim @is_short(at) or every tier in result { tier.worth == @sale.lines[at].unit_price }
   claim result.sum(tier => tier.count) == @units_left[at]
   claim result.sum(tier => tier.count * tier.worth.units)
     == worth(@sale.lines[at], @units_left[at], @money_left[at]).units

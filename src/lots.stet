@@ -23,6 +23,14 @@ pub spec fn are_priced(all: [Units], price: Money, ledger: Ledger) -> Bool {
   every units in all { units.count > 0 and ledger.price_of(units) == price.units }
 }
 
+// Whether the lot is worth its price, or else less because each of its lines is short of money.
+spec fn is_valued(lot: Lot, all: [Units], ledger: Ledger) -> Bool {
+  0 <= lot.worth <= lot.unit_price and every units in all {
+    lot.worth == lot.unit_price
+      or (ledger.accounts.get(units.account) is some(account) and account.is_short(units.line))
+  }
+}
+
 spec fn are_sold_by(all: [Units], date: Date, ledger: Ledger) -> Bool {
   every units in all {
     ledger.accounts.get(units.account) is some(account) and account.sale.date <= date
@@ -33,13 +41,13 @@ spec fn are_sold_by(all: [Units], date: Date, ledger: Ledger) -> Bool {
 // have a lot for each shipment.
 pub fn on(date: Date, ledger: Ledger, is_apart: fn(Str) -> Bool) -> List<Lot> {
   claim every lot in result { are_priced(lot.sources, lot.unit_price, ledger) }
-  claim every lot in result { 0 <= lot.worth <= lot.unit_price }
+  claim every lot in result { is_valued(lot, lot.sources, ledger) }
   claim every lot in result { are_sold_by(lot.sources, date, ledger) }
 
   var sources = Map<Lot, List<Units>>()
   for at, account in ledger.accounts {
     invariant every lot, units in sources { are_priced(units, lot.unit_price, ledger) }
-    invariant every lot, _ in sources { 0 <= lot.worth <= lot.unit_price }
+    invariant every lot, units in sources { is_valued(lot, units, ledger) }
     invariant every _, units in sources { are_sold_by(units, date, ledger) }
 
     sale = account.sale
