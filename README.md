@@ -42,7 +42,8 @@ this table, `?` marks what's optional.
 | `exchanges?` | `id`, `date` and `returned` (`line`, `quantity`, `shipment?`). |
 | `payments` | `amount`. |
 | `refunds?` | `id`, `date` and `amount`. |
-| `return_notes?` | `date`, `text?`, `items?` (like `returned`), `refund?` (its id), and with that `delivery_of?` (shipments' ids). |
+| `return_notes?` | `date`, `text?`, `items?` (like `returned`), `refund?` (its id), and with that `delivery_of?` (shipments' ids), `fee?`, `goodwill?` and `allowances?` (`line`, `amount`, `shipment?`). |
+| `return_fee?` | What the shop may keep back from a return. |
 
 ## Delivery that no shipment takes
 Delivery that was kept back for goods that are then cancelled gets a sale of its own, with no
@@ -70,10 +71,11 @@ a refund's only explanation, that refund is `needs_note` too.
 
 | Reason in unresolved.csv | What to do |
 |-|-|
-| `several_explanations` | Add a note that names the refund, as below. For an exchange, name the shipment. |
+| `several_explanations` | Add a note that names the refund, as below. For an exchange or an allowance, name the shipment. |
 | `too_many_combinations` | The search gave up. Add such a note, with `items` and `delivery_of`. |
 | `needs_note` | The amount alone can't be trusted. Add a note that names the refund, with `items`. |
-| `no_explanation` | Check the amount and the notes. A goodwill or part refund stays listed. |
+| `waiting` | Resolve the earlier refund or exchange that the details name. |
+| `no_explanation` | Check the amount and the notes. A part refund needs a note that says what it is. |
 | `not_shipped` | Nothing, if the goods are on their way. |
 | `payment_difference` | The customer has paid more or less than the order comes to. |
 | `order_held` | Mend what the details say. Until then, that order gets no new documents. |
@@ -82,13 +84,56 @@ Adding this to the example's order 1003 turns its refund R1 into a credit:
 
     "return_notes": [{"date": "2026-03-20", "refund": "R1", "items": [{"line": "2", "quantity": 1}]}],
 
+## Fees, allowances and goodwill
+A note that names its refund can say that it wasn't for whole goods. Several notes for one refund add
+up. Here R1 is a return less a fee, R2 is money off for damage or a price cut, and R3 is goodwill:
+
+    "return_notes": [
+      {"date": "2026-03-05", "refund": "R1", "items": [{"line": "2", "quantity": 1}], "fee": 2.00},
+      {"date": "2026-03-06", "refund": "R2", "allowances": [{"line": "1", "amount": 3.00}]},
+      {"date": "2026-03-07", "refund": "R3", "goodwill": 5.00}
+    ],
+
+- **A fee** lessens the credit for returned goods, which have to be worth more than it. It's divided
+  among their sale lines by worth. If any notes limit a refund's goods, an explanation that has only
+  sold goods may take off the order's `return_fee` once, with or without a debt. If a note has a `fee`,
+  every explanation has to take off just that, so `"fee": 0` says that there was none.
+- **An allowance** comes from its line's money left (gross less credits) on sales up to the refund's
+  date, the latest first. If those differ in price, rate or destination, name its `shipment`.
+- **Goodwill** is divided among all sale lines by the worth of their unreturned goods, and can't be
+  more than that. Its credit on a later sale has that sale's date.
+
+Allowances and goodwill take no units, so a credit line's `quantity` may be 0. The rest of their refund
+is explained as usual, with `items` of `[]` if none are given. Returned goods are taken first, then
+allowances, then goodwill, and if any part doesn't fit, the whole refund is `no_explanation`.
+
+Such refunds are tried last, by date. One is `waiting` while a refund or an exchange that's tried
+before it, and dated no later, is in doubt. Any other refund that's dated after one is `needs_note`,
+unless its own note has `items` or it equals the whole overpayment.
+
+Units are worth their price each, as far as their sale line's money left goes. After 3.00 off two 12.00
+mugs, one is worth 12.00 and one 9.00. Either may explain a refund, an exchange takes the dearer, and a
+unit that's worth nothing counts as free. A credit's tax is the drop in its sale line's tax × money left
+÷ gross, rounded half up.
+
 ## Where the export can still mislead
-In these cases a credit may be for the wrong goods. A refund is only ever credited to the goods that
-its own note lists in `items` (`[]` for none), so add such a note before the first run that sees it.
-- **Goodwill and part refunds** stay listed, unless one happens to equal a price, or a price less the
-  debt. Then it can't be told from a return.
-- **Goodwill that fits in an overpayment** is taken as part of it, unless it needs a note as above. The
-  overpayment's own refund can then be credited to goods.
+In these cases a credit may be for the wrong goods. A refund only ever takes back the units that its
+own note lists in `items` (`[]` for none), so add such a note, with any fee, allowances or goodwill,
+before the first run that sees it.
+- **A part refund with no such note** stays listed, unless it happens to equal what some goods are
+  worth, perhaps less the debt or the `return_fee`. Then it can't be told from a return.
+- **Goodwill with no note that fits in an overpayment** is taken as part of it, unless it needs a note
+  as above. The overpayment's own refund can then be credited to goods.
+- **A return less a fee** is credited to other goods of just that price if no note limits its goods.
+  That includes a loose note that's set aside for another refund of the same day, even a part refund.
+- **Part refunds are tried last,** so what they get depends on what else a run sees:
+  - Goodwill stays off goods that the run sees come back, even later, and off those not yet shipped.
+  - A later return or exchange in the same run counts its goods at their old worth. An allowance on
+    them may then not fit, and a return at the lower worth can be taken for one less the `return_fee`.
+  - A return at the lower worth that's dated on the allowance's own day has no explanation, so the
+    allowance waits for it. Give the return's note the difference as its `fee`.
+- **An exchange after a part refund** credits just what its goods are worth. If the replacement has the
+  full price, the difference shows as a debt, which a later refund can be read as taking off.
 - **There's only one payment difference,** the sum of all that's overpaid and owed today. So a refund
   can be misread if it settles just one of several differences and doesn't need a note, or if an
   exchange in doubt counts at a higher price than its goods had.
@@ -109,14 +154,20 @@ its own note lists in `items` (`[]` for none), so add such a note before the fir
   A refund's credits and repayment, or else its listed amount, come to just that refund. A refund of 0
   needs neither. That an exchange is credited for the right goods is only tested.
 - **No guessing.** A refund is documented only if exactly one choice of its candidates adds up to it
-  and agrees with the notes, counting the choices that take off the whole debt. One that's listed with
-  no explanation or several really has none or several, and one with a single explanation is documented
-  unless it needs a note or the search gave up. When it needs a note, which candidates it has, how much
-  is owed and what the notes mean are only tested. So is that the credit is for the chosen goods, and
-  that the debt is cleared.
+  and agrees with the notes, counting the choices that take off a fee, the whole debt or both. With
+  allowances or goodwill, that goes for the rest of the refund. Without them, one that's listed with no
+  explanation or several really has none or several, and one with a single explanation is documented
+  unless it needs a note or the search gave up. When it needs a note or waits, which candidates it has,
+  how much is owed, whether notes limit its goods and what they mean are only tested. So is that the
+  credit is for the chosen goods, and that the debt is cleared.
+- **Fees, allowances and goodwill.** A fee takes just its amount off a credit, and leaves its units.
+  Allowances and goodwill add just their amounts, and no units. Goods never count for more than their
+  price, and for less only if their sale line has too little money left. Whether allowances and goodwill
+  fit, and which sale lines bear how much of them or of a fee, are only tested.
 - **A credit** has its sale's destination and currency, and isn't dated before it. Each of its lines
-  has the goods, price and tax rate of its sale line. A line is never credited for more units, money or
-  tax than it had, and gives back all its tax with its last unit.
+  has the goods and tax rate of its sale line, and delivery has its price. However part credits and
+  returns follow one another, a line is never credited for more units, money or tax than it had. It
+  always bears its tax × money left ÷ gross, so it gives back all its tax with its last cent.
 - **Each shipment** has exactly one sale, unless its order is held. Its sale has the shipment's date
   and items, at the order's prices. Its address, rates and tax amounts are only tested.
 - **Delivery.** New sales never bear more than what's left of the charge, and together bear all of
@@ -131,13 +182,14 @@ The proofs are about runs that finish. They don't say which orders are held or w
 and they stop short of reading the export, the rates and the journal, the journal's lines for repayments
 and balances, saving the files, and the two CSV lists.
 
-**Checked on every run:** that the units chosen for a credit are still there, that each saved sale has
-the next number and is its shipment's first or has just delivery, that each saved credit fits its sale,
-and that documents.jsonl agrees with the journal.
+**Checked on every run:** that the units and money chosen for a credit are still there, that each saved
+sale has the next number and is its shipment's first or has just delivery, that each saved credit fits
+its sale, and that documents.jsonl agrees with the journal.
 
 **Only tested:** all that's named so above or that the proofs leave out, and that crashes and
 simultaneous runs do no harm. Random order histories, with prices and addresses overwritten between
 runs, are audited from the written text and compared with what really happened in them. What becomes
-of each refund is also compared with a slow model, which knows all but loose notes.
+of each refund is also compared with a slow model, which knows all but loose notes. Histories with fees,
+allowances and goodwill are audited and compared with that model alone.
 
 It works in memory. 200,000 orders (150 MB) take about 3 seconds and under 2 GB.
