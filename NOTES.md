@@ -1,20 +1,23 @@
 # Notes
 
 ## Open questions
-1. **Should an allowance come before a later return or exchange of its goods?** Assumed not, since part refunds are tried last. So if one run first sees both, the goods are credited at their full price, and the allowance is `no_explanation` if that leaves its line too little. With a run between them, both are credited. The alternative is to try everything by date.
-2. **Should an even exchange after an allowance leave a debt?** Assumed so, since the exchange credits the goods' worth. After 3.00 off a 12.00 mug, swapping it for a 12.00 cup shows 3.00 as owed. The alternative is to carry the allowance over to the replacement, whose price the shop can lower instead.
-3. **Can a loose note belong to a part refund of the same day?** Assumed so, like any other refund of that day with no credit yet. The note then doesn't limit that day's other refunds, and allows no `return_fee`. The alternative is to heed it, though it may only describe the damage.
+1. **What should become of a refund above its goods' worth, if their sale line hasn't the money?** The ticket adds each share to its line's credit, but 20.01 for the only 20.00 book would credit more than was sold. Rule 2 outranks that, so the refund stays `no_explanation`, and the details say why. That goes for every refund above the price of a line's last units, and if just one of several lines can't bear its share. The alternatives are to move the share to a line that has room, or to record it as money that was never on a sale.
+2. **Should a rounded refund keep its turn, ahead of a later exact one?** Assumed so, since its notes say what came back. After 12.02 for one of two 12.00 mugs, the other is worth 11.98, so a later 12.00 for it is listed, though without `--rounding` it would be credited. The alternative is to round only when all else is done, when other refunds may have taken its goods or used up its loose note.
+3. **Should a refund need a note after one that was rounded up, as it does after a part refund?** Assumed not, since the ticket doesn't say so. A bare 12.00 for that second mug can then be credited to other goods of just that price.
 
 ## Rules that must always hold
 1. On each order, sales minus credits plus unresolved amounts equal the money kept, to the cent.
 2. No line is credited for more than was sold.
 3. A credit has the destination and tax rate of its original sale, whatever changed afterward.
 4. A document that has been written never changes, and nothing is documented twice.
-5. A refund is credited only if it has exactly one explanation, counting those that take off a debt or a fee. Any other is listed, and never guessed at.
+5. A refund is credited only if it has exactly one explanation, counting those that take off a debt or a fee, or if it has none, those within `--rounding`. Any other is listed, and never guessed at.
 6. The shares of a delivery charge add up to that charge.
 7. An order that has a sale, with nothing more to ship, is never left with delivery as its only unresolved amount.
 8. However part credits and returns follow one another, a sale line never gives back more money or tax than it had, and gives back all its tax with its last cent.
 9. A refund is documented whole, to the cent, or not at all.
+10. Rounding is never used for a refund that has an exact explanation.
+11. Rounding never moves a refund's credits further from its goods' worth than `--rounding`, in all.
+12. Without `--rounding`, no refund is rounded, and the credits that were rounded earlier stand.
 
 ## Other rules
 **Documents**
@@ -39,7 +42,7 @@
 - An overpayment may be paid back in parts, but a refund that covers anything else covers all of it.
 - No note can say that no debt was taken off. If unshipped goods come to just the debt, a refund stays `several_explanations` until they're shipped or paid for, even if it's all goodwill.
 - Unshipped goods count at the export's price, since no other is known.
-- At most five explanations are shown, those that take off a debt after those that don't, and those that take off the `return_fee` last. A search gives up after five million steps, and a debt and a fee have searches of their own.
+- At most five explanations are shown, those that take off a debt after those that don't, and those that take off the `return_fee` last. A search gives up after five million steps, and a debt, a fee and each cent of rounding have searches of their own.
 - An unresolved amount has the sign of its effect on the money kept, so a refund's is negative.
 
 **Fees, allowances and goodwill**
@@ -48,9 +51,20 @@
 - A fee that was kept is still its line's money, so an allowance can give it back, even if no units are left.
 - A part refund is one whose allowances and goodwill come to more than 0. They can't be more than the refund, even with a debt. It counts as having `items`, so its text isn't read and it's never `needs_note`.
 - A part refund is `waiting` while anything that's tried before it, and dated no later, is in doubt. Those of one day are tried in the export's order.
+- An allowance doesn't come before a later return or exchange of its goods that the same run sees. They're credited at their full price, and the allowance is `no_explanation` if that leaves its line too little.
+- An allowance isn't carried over to a replacement, so an even exchange after one leaves it as a debt.
+- A loose note may belong to a part refund of the same day that has no credit yet. It then doesn't limit that day's other refunds.
 - A later refund needs its note whether or not the part refund has been credited, and even if nothing would explain it.
 - Allowances that name a shipment are taken before those that don't. Two for one line add up, even on one note.
 - If one part of a refund can't fit and another has several explanations, it's `no_explanation`.
+
+**Rounding**
+- A refund is rounded in its usual turn, but only if it would still be `no_explanation` once all that's left had been tried without rounding.
+- A loose note that's set aside allows no rounding, and nor does a `delivery_of` that names a shipment. A refund is never rounded to no goods at all.
+- A choice of goods counts among several even if its sale lines couldn't bear the difference. The nearest are shown first, and of two as near, the one that's worth more.
+- Like units are taken from the latest sale, even if only an earlier one could bear the difference.
+- If the search for near goods gives up, the refund is `too_many_combinations`, unless it has found several.
+- What a rounded credit leaves is still its line's money, like a fee that was kept.
 
 **Return notes**
 - If a note names its refund, its `items` are exactly the sold goods refunded (`[]` for none), apart from any that may have been sold free or be worth nothing, and `delivery_of` exactly the deliveries. Its text allows only the goods that it names, and needs at least one.
