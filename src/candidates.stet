@@ -216,7 +216,7 @@ pub fn document(
     }
   }
 
-  returned = fees.take_off(way.fee, goods) + delivery
+  returned = fees.adjust(-way.fee, goods) + delivery
   reduced = reductions.deductions(refund, returned, ledger) catch doubt { return doubt }
   ledger.credit(refund.date, :refund(refund.id), returned + reduced)
   debt = debt_taken_off(all, way, reductions.rest_of(refund))

@@ -1,16 +1,17 @@
-// Takes a fee off the goods that came back.
+// Divides a fee or a rounding difference among the goods that came back.
 import ./ledger { Deduction, cents_in }
 import ./money { Money, Weight }
 
-// Returns the same units for that much less. The fee is divided among their sale lines by worth.
-pub fn take_off(fee: Money, take goods: List<Deduction>) -> List<Deduction> {
-  claim cents_in(result) == cents_in(old goods) - fee.units
+// Returns the same units for that much more, or less if it's negative. The size of the change is
+// divided among their sale lines by worth.
+pub fn adjust(change: Money, take goods: List<Deduction>) -> List<Deduction> {
+  claim cents_in(result) == cents_in(old goods) + change.units
   claim result.sum(each => each.units) == (old goods).sum(each => each.units)
 
-  if fee == 0 { return goods }
+  if change == 0 { return goods }
   var lines = by_sale_line(goods)
-  shares = money.divide(fee, lines.map(each => Weight(each.amount.units)))
-  for at, share in shares { lines[at].amount -= share }
+  shares = money.divide(change.abs(), lines.map(each => Weight(each.amount.units)))
+  for at, share in shares { lines[at].amount += share * change.units.sign() }
 
   lines
 }

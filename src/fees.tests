@@ -121,7 +121,13 @@ test "units of one sale line that differ in worth bear one share" {
     Deduction { account: 0, line: at, units: 1, amount: Money.units(euros * 100) }
   })
 
-  expect take_off(0.01, goods).map(each => "{each.units} {each.amount}") == ["2 20.99", "1 21.00"]
+  expect adjust(-0.01, goods).map(each => "{each.units} {each.amount}") == ["2 20.99", "1 21.00"]
+}
+
+test "what's added is divided just like what's taken off" {
+  goods = List.filled_by(3, at => Deduction { account: 0, line: at, units: 1, amount: 10 })
+  expect adjust(-0.04, goods).map(each => each.amount) == [9.99, 9.98, 9.99]
+  expect adjust(0.04, goods).map(each => each.amount) == [10.01, 10.02, 10.01]
 }
 
 test "a loose note that's set aside allows no fee, and still stops a credit for other goods" {
