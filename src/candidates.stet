@@ -25,8 +25,9 @@ pub data KeptBack { sold_since: List<Deduction>, unsold: Money }
 
 pub data Candidate { part: Part, unit_price: Money, count: Int }
 
-// One way to explain a refund: a count of each candidate, and the fee that's taken off them.
-pub data Way { counts: List<Int>, fee: Money = 0 }
+// One way to explain a refund: a count of each candidate, the fee that's taken off them, and the
+// rounding that's added to them, which may be negative.
+pub data Way { counts: List<Int>, fee: Money = 0, rounding: Money = 0 }
 
 // The order's line, if this is goods of any kind.
 pub fn Candidate.line(self) -> Str? {
@@ -70,10 +71,10 @@ pub spec fn make_up(all: [Candidate], counts: [Int], cents: Int) -> Bool {
     and range_list(0, all.size).sum(at => counts[at] * all[at].unit_price.units) == cents
 }
 
-// Whether they come to just the amount and the fee, either as they are or with all of a debt taken
-// off.
+// Whether they and the rounding come to just the amount and the fee, either as they are or with all
+// of a debt taken off.
 pub spec fn add_up(all: [Candidate], way: Way, amount: Money, overpaid: Money) -> Bool {
-  cents = amount.units + way.fee.units
+  cents = amount.units + way.fee.units - way.rounding.units
   make_up(all, way.counts, cents)
     or (overpaid < 0 and make_up(all, way.counts, cents - overpaid.units))
 }
@@ -156,20 +157,22 @@ fn delivery_left(ledger: Ledger, at: Int) -> List<Deduction> {
   })
 }
 
-// What its things come to beyond the amount and the fee, which is the debt that it takes off.
+// What its things and rounding come to beyond the amount and the fee, which is the debt that it
+// takes off.
 fn debt_taken_off(all: [Candidate], way: Way, amount: Money) -> Money {
   claim result.units
     == range_list(0, all.size).sum(at => way.counts[at] * all[at].unit_price.units)
+      + way.rounding.units
       - way.fee.units
       - amount.units
 
   var total = money.zero
   for at, candidate in all { total += candidate.unit_price * way.counts[at] }
-  total - way.fee - amount
+  total + way.rounding - way.fee - amount
 }
 
-// Documents a refund as its reductions and that way for the rest. If the reductions don't fit after
-// the returned goods, it documents nothing and says why.
+// Documents a refund as its reductions and that way for the rest. If the rounding doesn't fit, or
+// the reductions don't after the returned goods, it documents nothing and says why.
 pub fn document(
   order: Order,
   refund: Refund,
@@ -182,9 +185,11 @@ pub fn document(
   proved require add_up(all, way, reductions.rest_of(refund), unsold.overpaid(order, ledger))
   claim ledger.only_adds(:refund(refund.id), old ledger)
   claim if result is some(doubt) {
-    identical(ledger, old ledger)
-      and reductions.total() > 0
-      and doubt.reason is :no_explanation | :several_explanations
+    identical(ledger, old ledger) and match doubt.reason {
+      :no_explanation => reductions.total() > 0 or way.rounding > 0
+      :several_explanations => reductions.total() > 0
+      else => false
+    }
   } else {
     ledger.cents_for(:refund(refund.id))
       == (old ledger).cents_for(:refund(refund.id)) + refund.amount.units
@@ -216,13 +221,32 @@ pub fn document(
     }
   }
 
-  returned = fees.adjust(-way.fee, goods) + delivery
+  returned = fees.adjust(way.rounding - way.fee, goods) + delivery
+  if way.rounding > 0 and shortfall(returned, ledger) is some(why) {
+    what = describe(all, way, refund, reductions, ledger)
+    return Doubt { reason: :no_explanation, details: ["{what} {why}"] }
+  }
+
   reduced = reductions.deductions(refund, returned, ledger) catch doubt { return doubt }
   ledger.credit(refund.date, :refund(refund.id), returned + reduced)
   debt = debt_taken_off(all, way, reductions.rest_of(refund))
   if repayment.amount > 0 or debt > 0 {
     repayment.amount -= debt
     ledger.add_repayment(repayment)
+  }
+
+  none
+}
+
+// Says which sale line has less money left than its deduction, if each has at most one.
+fn shortfall(deductions: [Deduction], ledger: Ledger) -> Text? {
+  for each in deductions {
+    account = ledger.accounts[each.account]
+    left = account.money_left[each.line]
+    if each.amount > left {
+      line = "line {each.line + 1} of {account.sale.number}"
+      return "would credit {each.amount} on {line}, which has {left} left"
+    }
   }
 
   none
@@ -256,6 +280,8 @@ pub fn describe(
 
   var text = (parts + reductions.describe()).join(" + ")
   if way.fee > 0 { text.add(" - fee {way.fee}") }
+  if way.rounding > 0 { text.add(" + rounding {way.rounding}") }
+  if way.rounding < 0 { text.add(" - rounding {way.rounding.abs()}") }
   debt = debt_taken_off(all, way, reductions.rest_of(refund))
   if debt > 0 { text.add(" - debt {debt}") }
   text

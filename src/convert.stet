@@ -5,6 +5,7 @@ import ./doubts { Doubt }
 import ./exchanges
 import ./history
 import ./ledger { Ledger }
+import ./money { Tolerance }
 import ./notes { Notes }
 import ./orders { Order, Refund }
 import ./rates { Rates }
@@ -58,7 +59,12 @@ pub fn convert(order: Order, rates: Rates, ledger: Ledger) -> Converted {
 pub data Updated { ledger: Ledger, doubts: Map<Cause, Doubt> }
 
 // Returns the ledger with whatever was missing from it, or fails if the order has to be held.
-pub fn update(order: Order, rates: Rates, take ledger: Ledger) -> Updated {
+pub fn update(
+  order: Order,
+  rates: Rates,
+  take ledger: Ledger,
+  tolerance: Tolerance = 0,
+) -> Updated {
   claim if succeeds {
     checks.has_unique_ids(order) and result.ledger.extends(old ledger)
   }
@@ -86,7 +92,7 @@ pub fn update(order: Order, rates: Rates, take ledger: Ledger) -> Updated {
   // pass settles nothing.
   loop {
     settled_before = ledger.settled().size
-    doubts = settle_each(order, notes, edit ledger)
+    doubts = settle_each(order, notes, tolerance, edit ledger)
     if doubts.is_empty() and sales.is_just_delivery_left(order, ledger) {
       prove order.shipments.is_empty() or ledger.has_sale_for(order.shipments[0].id)
       sales.issue_delivery(order, edit ledger)
@@ -100,7 +106,12 @@ pub fn update(order: Order, rates: Rates, take ledger: Ledger) -> Updated {
 
 // Those that say what came back go first: exchanges, and then refunds that have their own note.
 // Those with reductions go last, since what they're taken from depends on all the others.
-fn settle_each(order: Order, notes: Notes, edit ledger: Ledger) -> Map<Cause, Doubt> {
+fn settle_each(
+  order: Order,
+  notes: Notes,
+  tolerance: Tolerance,
+  edit ledger: Ledger,
+) -> Map<Cause, Doubt> {
   proved require checks.has_unique_ids(order) and history.agrees(order, ledger)
   claim ledger.extends(old ledger) and ledger.accounts.size == (old ledger).accounts.size
   claim history.agrees(order, ledger) and doubts_the_rest(order, ledger, result)
@@ -146,7 +157,7 @@ fn settle_each(order: Order, notes: Notes, edit ledger: Ledger) -> Map<Cause, Do
     if settled.has(cause) or refund.amount == 0 { continue }
     if notes.have_reductions_for(refund) and awaited(order, refund, doubts) is some(other) {
       doubts[cause] = Doubt { reason: :waiting, details: ["{other} is in doubt"] }
-    } else if refunds.settle(order, refund, notes, edit ledger) is some(doubt) {
+    } else if refunds.settle(order, refund, notes, tolerance, edit ledger) is some(doubt) {
       doubts[cause] = doubt
     }
   }

@@ -2,7 +2,7 @@
 import ./candidates { Candidate, Way }
 import ./doubts { Doubt, Reason }
 import ./ledger { Ledger }
-import ./money { Money }
+import ./money { Money, Tolerance }
 import ./notes { Clues, Notes }
 import ./orders { Order, Refund }
 import ./reductions { Reductions }
@@ -17,18 +17,40 @@ data Puzzle {
   refund: Refund,
   reductions: Reductions,
   clues: Clues,
-  overpaid: Money,    // negative if the customer has a debt
-  return_fee: Money,  // the order's if notes limit the goods, and otherwise 0
+  overpaid: Money,       // negative if the customer has a debt
+  return_fee: Money,     // the order's if notes limit the goods, and otherwise 0
+  tolerance: Tolerance,  // the run's if the notes allow rounding, and otherwise 0
 }
 
 // If `is_complete`, there are no other ways.
 data Found { ways: List<Way>, is_complete: Bool }
 
-// What one search takes off its explanations, and whether they may only have sold goods.
-data Terms { fee: Money, is_goods_only: Bool }
+// What one search takes off its explanations or adds to them, and whether they may only have sold
+// goods.
+data Terms { fee: Money = 0, rounding: Money = 0, is_goods_only: Bool }
 
 spec fn explains(way: Way, all: [Candidate], puzzle: Puzzle) -> Bool {
-  candidates.add_up(all, way, puzzle.rest(), puzzle.overpaid)
+  is_exact(way, all, puzzle) or (is_near(way, all, puzzle) and not has_exact_way(all, puzzle))
+}
+
+spec fn has_exact_way(all: [Candidate], puzzle: Puzzle) -> Bool {
+  any way: Way { is_exact(way, all, puzzle) }
+}
+
+// Whether it's some sold goods alone, whose worth is within the tolerance of the refund.
+spec fn is_near(way: Way, all: [Candidate], puzzle: Puzzle) -> Bool {
+  worth = puzzle.rest().units - way.rounding.units
+  0 < way.rounding.units.abs() <= puzzle.tolerance.units
+    and worth > 0
+    and candidates.make_up(all, way.counts, worth)
+    and has_only_goods(all, way.counts)
+    and puzzle.clues.allow(all, way.counts)
+    and way.fee == 0
+}
+
+spec fn is_exact(way: Way, all: [Candidate], puzzle: Puzzle) -> Bool {
+  way.rounding == 0
+    and candidates.add_up(all, way, puzzle.rest(), puzzle.overpaid)
     and puzzle.clues.allow(all, way.counts)
     and candidates.can_bear(all, way.counts, way.fee)
     and match puzzle.clues.fee {
@@ -55,11 +77,21 @@ spec fn has_several_explanations(all: [Candidate], puzzle: Puzzle) -> Bool {
   }
 }
 
+spec fn is_above_its_goods(all: [Candidate], puzzle: Puzzle) -> Bool {
+  any way: Way { explains(way, all, puzzle) and way.rounding > 0 }
+}
+
 // Documents the refund if it has exactly one explanation, or else says why not.
-pub fn settle(order: Order, refund: Refund, return_notes: Notes, edit ledger: Ledger) -> Doubt? {
+pub fn settle(
+  order: Order,
+  refund: Refund,
+  return_notes: Notes,
+  tolerance: Tolerance,
+  edit ledger: Ledger,
+) -> Doubt? {
   require refund.amount > 0
   proved require not ledger.is_settled(:refund(refund.id))
-  spec given = puzzle_of(order, refund, return_notes, old ledger)
+  spec given = puzzle_of(order, refund, return_notes, old ledger, tolerance)
   spec offered = candidates_for(order, given, old ledger)
   spec needs_note = why_obscure(order, given, return_notes) is not none
     or (has_one_explanation(offered, given) and is_disputed(order, given, return_notes, old ledger))
@@ -69,18 +101,21 @@ pub fn settle(order: Order, refund: Refund, return_notes: Notes, edit ledger: Le
   claim if result is none { ledger.cents_for(:refund(refund.id)) == refund.amount.units }
 
   // It's documented only if it has exactly one explanation, and is otherwise given a true reason.
-  // Reductions that don't fit, or could be on several sales, have the same two reasons.
+  // Reductions that don't fit, or could be on several sales, have the same two reasons, and so has
+  // a refund above its goods' worth that their sale lines can't bear.
   spec is_reduced = given.reductions.total() > 0
   claim match result?.reason {
     none => has_one_explanation(offered, given) and not needs_note
     some(:needs_note) => needs_note
-    some(:no_explanation) => is_reduced or not any way: Way { explains(way, offered, given) }
+    some(:no_explanation) => is_reduced
+      or (not any way: Way { explains(way, offered, given) })
+      or (has_one_explanation(offered, given) and is_above_its_goods(offered, given))
     some(:several_explanations) => is_reduced or has_several_explanations(offered, given)
     some(:too_many_combinations) => not explain(order, given, old ledger).1.is_complete
     some(:not_shipped | :payment_difference | :order_held | :waiting) => false
   }
 
-  puzzle = puzzle_of(order, refund, return_notes, ledger)
+  puzzle = puzzle_of(order, refund, return_notes, ledger, tolerance)
   if why_obscure(order, puzzle, return_notes) is some(detail) {
     return Doubt { reason: :needs_note, details: [detail] }
   }
@@ -112,11 +147,25 @@ pub fn settle(order: Order, refund: Refund, return_notes: Notes, edit ledger: Le
   doubt
 }
 
-fn puzzle_of(order: Order, refund: Refund, return_notes: Notes, ledger: Ledger) -> Puzzle {
+fn puzzle_of(
+  order: Order,
+  refund: Refund,
+  return_notes: Notes,
+  ledger: Ledger,
+  tolerance: Tolerance,
+) -> Puzzle {
   clues = return_notes.clues(order, refund, ledger)
   return_fee: Money = if clues.limit_goods() { order.return_fee } else { 0 }
   reductions = return_notes.reductions(refund)
-  Puzzle { refund, reductions, clues, overpaid: unsold.overpaid(order, ledger), return_fee }
+  may_round = clues.limit_goods() and clues.fee is none and reductions.total() == 0
+  Puzzle {
+    refund,
+    reductions,
+    clues,
+    overpaid: unsold.overpaid(order, ledger),
+    return_fee,
+    tolerance: if may_round { tolerance } else { 0 },
+  }
 }
 
 // Says why a refund's amount has no sure meaning. The export can't say what was overpaid or owed
@@ -183,12 +232,54 @@ fn explain(order: Order, puzzle: Puzzle, ledger: Ledger) -> (List<Candidate>, Fo
   }
 
   all = candidates_for(order, puzzle, ledger)
+  exact = exact_ways(all, puzzle)
+  (all, if exact.is_complete and exact.ways.is_empty() { near_ways(all, puzzle) } else { exact })
+}
+
+fn exact_ways(all: [Candidate], puzzle: Puzzle) -> Found {
+  proved require are_priced(all)
+  claim result.ways.all_distinct(way => way)
+  claim every way in result.ways { is_exact(way, all, puzzle) }
+  claim if result.is_complete {
+    every way: Way {
+      if is_exact(way, all, puzzle) { result.ways.has(way) }
+    }
+  }
+
   var found = ways_on(Terms { fee: puzzle.clues.fee else 0, is_goods_only: false }, all, puzzle)
   if puzzle.clues.fee is none and puzzle.return_fee != 0 {
     found.add(ways_on(Terms { fee: puzzle.return_fee, is_goods_only: true }, all, puzzle))
   }
 
-  (all, found)
+  found
+}
+
+// The nearest come first.
+fn near_ways(all: [Candidate], puzzle: Puzzle) -> Found {
+  proved require are_priced(all)
+  claim result.ways.all_distinct(way => way)
+  claim every way in result.ways { is_near(way, all, puzzle) }
+  claim if result.is_complete {
+    every way: Way {
+      if is_near(way, all, puzzle) { result.ways.has(way) }
+    }
+  }
+
+  var found = Found { ways: [], is_complete: true }
+  for cents in 1..puzzle.tolerance.units + 1 {
+    found.add(ways_rounded_by(Money.units(-cents), all, puzzle))
+    found.add(ways_rounded_by(Money.units(cents), all, puzzle))
+  }
+
+  found
+}
+
+fn ways_rounded_by(rounding: Money, all: [Candidate], puzzle: Puzzle) -> Found {
+  proved require are_priced(all)
+
+  worth = puzzle.rest() - rounding
+  if worth <= 0 { return Found { ways: [], is_complete: true } }
+  ways_to(worth, Terms { rounding, is_goods_only: true }, all, puzzle.clues)
 }
 
 fn Found.add(edit self, more: Found) {
@@ -202,10 +293,13 @@ spec fn are_priced(all: [Candidate]) -> Bool {
 
 spec fn meets(way: Way, terms: Terms, all: [Candidate], clues: Clues) -> Bool {
   way.fee == terms.fee
+    and way.rounding == terms.rounding
     and clues.allow(all, way.counts)
     and candidates.can_bear(all, way.counts, way.fee)
     and (not terms.is_goods_only or has_only_goods(all, way.counts))
 }
+
+fn Terms.way(self, take counts: List<Int>) -> Way { Way { counts, fee: @fee, rounding: @rounding } }
 
 // The ways on those terms, with and without the debt.
 fn ways_on(terms: Terms, all: [Candidate], puzzle: Puzzle) -> Found {
@@ -225,7 +319,7 @@ fn ways_on(terms: Terms, all: [Candidate], puzzle: Puzzle) -> Found {
     }
   }
 
-  amount = puzzle.rest() + terms.fee
+  amount = puzzle.rest() + terms.fee - terms.rounding
   var found = ways_to(amount, terms, all, puzzle.clues)
   if puzzle.debt() > 0 {
     found.add(ways_to(amount + puzzle.debt(), terms, all, puzzle.clues))
@@ -250,7 +344,7 @@ fn ways_to(amount: Money, terms: Terms, all: [Candidate], clues: Clues) -> Found
   }
 
   if amount == 0 {
-    nothing = Way { counts: List.filled(all.size, 0), fee: terms.fee }
+    nothing = terms.way(List.filled(all.size, 0))
     prove every counts: List<Int> {
       if candidates.make_up(all, counts, 0) { counts == nothing.counts }
     }
@@ -287,9 +381,9 @@ fn ways_to(amount: Money, terms: Terms, all: [Candidate], clues: Clues) -> Found
     }
   }
 
-  ways = found.ways.map(counts => Way { counts, fee: terms.fee })
+  ways = found.ways.map(counts => terms.way(counts))
   prove every way: Way {
-    if way.fee == terms.fee and found.ways.has(way.counts) { ways.has(way) }
+    if way == terms.way(way.counts) and found.ways.has(way.counts) { ways.has(way) }
   }
 
   Found { ways, is_complete: found.is_complete }
@@ -297,7 +391,8 @@ fn ways_to(amount: Money, terms: Terms, all: [Candidate], clues: Clues) -> Found
 
 // What the prices alone would suggest, in case it's the note that's wrong.
 fn ruled_out(order: Order, puzzle: Puzzle, ledger: Ledger) -> List<Text> {
-  (all, found) = explain(order, Puzzle { ..puzzle, clues: notes.no_clues, return_fee: 0 }, ledger)
+  bare = Puzzle { ..puzzle, clues: notes.no_clues, return_fee: 0, tolerance: 0 }
+  (all, found) = explain(order, bare, ledger)
   shown = found.ways.first_items(most_shown)
   shown.map(way => "the notes rule out {puzzle.describe(way, all, ledger)}")
 }

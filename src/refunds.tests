@@ -99,7 +99,7 @@ test "one explanation from an unfinished search is still a doubt" {
   all = [Candidate { part: :overpayment, unit_price: 5, count: 1 }]
   expect only_way(found) is none
   of_five = Refund { id: "R1", date: shop.day(1), amount: 5 }
-  puzzle = puzzle_of(shipped_order(), of_five, Notes.of(shipped_order()), Ledger.new())
+  puzzle = puzzle_of(shipped_order(), of_five, Notes.of(shipped_order()), Ledger.new(), 0)
   expect doubt_about(found, all, puzzle, Ledger.new()).reason == :too_many_combinations
 }
 

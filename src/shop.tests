@@ -3,7 +3,7 @@ import time { Date }
 import ./convert
 import ./documents { Cause }
 import ./ledger { Ledger }
-import ./money { Amount }
+import ./money { Amount, Tolerance }
 import ./orders { Address, DatedAddress, Item, Line, Order, Payment, Quantity, Shipment }
 import ./rates { Rates }
 
@@ -75,12 +75,12 @@ pub fn credits_of(ledger: Ledger) -> List<Text> {
   })
 }
 
-pub fn converted(order: Order, ledger: Ledger = Ledger.new()) -> Ledger {
-  convert.update(order, tax_rates(), ledger).ledger
+pub fn converted(order: Order, ledger: Ledger = Ledger.new(), rounding: Tolerance = 0) -> Ledger {
+  convert.update(order, tax_rates(), ledger, rounding).ledger
 }
 
-pub fn doubts_of(order: Order) -> List<Text> {
-  convert.update(order, tax_rates(), Ledger.new()).doubts.map((cause, doubt) => {
+pub fn doubts_of(order: Order, rounding: Tolerance = 0) -> List<Text> {
+  convert.update(order, tax_rates(), Ledger.new(), rounding).doubts.map((cause, doubt) => {
     "{id_of(cause)} {doubt.reason.name}: {doubt.details.join(" | ")}"
   })
 }

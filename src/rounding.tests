@@ -1,0 +1,156 @@
+// Refunds that are a few cents from their goods' worth.
+import ./money { Amount, Money, Tolerance }
+import ./orders { Note, Order, Returned }
+import ./shop { converted, credits_of, day, doubts_of, line, paid_order, refund, ship }
+
+fn shipped(lines: [orders.Line], delivery_charge: Amount = 0) -> Order {
+  var order = paid_order(lines, delivery_charge)
+  ship(edit order, 2, lines.map(each => (each.id[..], Int(each.quantity))))
+  order
+}
+
+fn mugs_and_book() -> Order { shipped([line("mug", 2, 12), line("book", 1, 20)]) }
+
+fn one_each(ids: [Str]) -> List<Returned> { ids.map(id => Returned { line: id, quantity: 1 }) }
+
+// Adds a refund whose own note lists one unit of each of those lines.
+fn give_back(edit order: Order, on: Int, amount: Amount, ids: [Str]) {
+  refund(edit order, on, amount)
+  id = "R{order.refunds.size}"
+  order.return_notes.push(Note { date: day(on), refund: id, items: one_each(ids) })
+}
+
+fn credits(order: Order, rounding: Tolerance = 0.02) -> List<Text> {
+  credits_of(converted(order, rounding: rounding))
+}
+
+const mug = "1 x SKU-mug (line mug, A-S1, to DE) 12.00"
+const book = "1 x SKU-book (line book, A-S1, to DE) 20.00"
+
+test "goods are credited for the refund if it's within the amount, above or below" {
+  var order = mugs_and_book()
+  (most, off) = (each(0..6), each(-6..7))
+  amount = Money.units(1200 + off)
+  give_back(edit order, 6, amount, ["mug"])
+  if off.abs() <= most {
+    expect credits(order, Money.units(most)) == ["R1 A-S1 DE: 1 mug {amount} at 19"]
+  } else {
+    expect doubts_of(order, Money.units(most)) == ["R1 no_explanation: "]
+  }
+}
+
+test "any kind of note that limits the goods allows rounding" {
+  var order = mugs_and_book()
+  refund(edit order, 6, 19.99)
+  id: Text? = each(none, some("R1"))
+  order.return_notes.push(
+    each(
+      Note { date: day(5), refund: id, text: "book" },
+      Note { date: day(5), refund: id, items: one_each(["book"]) },
+    )
+  )
+
+  expect credits(order) == ["R1 A-S1 DE: 1 book 19.99 at 7"]
+}
+
+test "a refund isn't rounded unless notes limit it to those goods, with no fee or part" {
+  var order = shipped([line("mug", 2, 12), line("book", 1, 20)], 4)
+  refund(edit order, 6, 19.99)
+  own = Note { date: day(5), refund: "R1", items: one_each(["book"]) }
+  order.return_notes = each(
+    [],
+    [Note { date: day(5), refund: "R1", text: "thanks" }],
+    [Note { date: day(7), items: one_each(["book"]) }],
+    [Note { ..own, items: one_each(["mug"]) }],
+    [Note { ..own, items: one_each(["mug", "book"]) }],
+    [Note { ..own, delivery_of: ["P1"] }],
+    [own, Note { date: day(9), refund: "R1", fee: 0 }],
+    [Note { ..own, fee: 0.02 }],
+    [Note { ..own, goodwill: 0.01 }],
+  )
+
+  expect doubts_of(order, 0.05) == ["R1 no_explanation: "]
+}
+
+test "a loose note that's set aside allows no rounding" {
+  var order = mugs_and_book()
+  refund(edit order, 4, 1)
+  order.return_notes.push(Note { date: day(5), items: one_each(["book"]) })
+  refund(edit order, 6, 19.99)
+  expect doubts_of(order, 0.02) == ["R1 no_explanation: ", "R2 no_explanation: "]
+}
+
+test "rounding mixes with no delivery, fee, debt, overpayment or unshipped goods" {
+  var order = paid_order([line("book", 1, 20), line("jug", 1, 7)], 4)
+  ship(edit order, 2, [("book", 1)])
+  order.return_fee = 3
+  (paid, exact): (Amount, Amount) = each((31, 24), (31, 17), (26, 15), (36, 25), (31, 27))
+  order.payments[0].amount = paid
+  give_back(edit order, 6, exact, ["book"])
+  expect doubts_of(order, 0.02) == []
+  order.refunds[0].amount -= 0.01
+  expect credits(order) == [] and doubts_of(order, 0.02) == doubts_of(order)
+}
+
+test "an exact explanation of any kind comes before rounding" {
+  var order = shipped([line("mug", 2, 12), line("cup", 2, 12.01)])
+  refund(edit order, 6, 12)
+  order.return_notes.push(Note { date: day(5), text: "mug or cup" })
+  expect credits(order) == ["R1 A-S1 DE: 1 mug 12.00 at 19"]
+
+  order.refunds[0].amount = 11.99
+  order.payments[0].amount -= 0.02
+  expect credits(order) == ["R1 A-S1 DE: 1 cup 12.01 at 19"]
+
+  order.return_fee = 0.01
+  expect doubts_of(order, 0.02) == doubts_of(order) and credits(order) == []
+}
+
+test "several choices that are near are listed with their differences, whichever is nearest" {
+  var order = shipped([line("mug", 1, 12), line("cup", 1, 12.03), line("jug", 1, 12.04)])
+  refund(edit order, 6, 12.01)
+  order.return_notes.push(Note { date: day(5), text: "mug, cup or jug" })
+  expect doubts_of(order, 0.02) == [
+    "R1 several_explanations: {mug} + rounding 0.01 | "
+      + "1 x SKU-cup (line cup, A-S1, to DE) 12.03 - rounding 0.02",
+  ]
+}
+
+test "a refund of a cent or two is never rounded to no goods" {
+  var order = mugs_and_book()
+  refund(edit order, 6, each(0.01, 0.02))
+  order.return_notes.push(
+    each(Note { date: day(5), refund: "R1", items: [] }, Note { date: day(5), text: "mug" })
+  )
+
+  expect doubts_of(order, 0.02) == ["R1 no_explanation: "]
+}
+
+test "no line is credited for more than was sold" {
+  var order = mugs_and_book()
+  give_back(edit order, 6, 20.01, ["book"])
+  why = "would credit 20.01 on line 2 of A-S1, which has 20.00 left"
+  expect doubts_of(order, 0.02) == ["R1 no_explanation: {book} + rounding 0.01 {why}"]
+
+  // The mug's line could bear all of the difference, but the book's has a share.
+  order.refunds[0].amount = 32.02
+  order.return_notes[0].items = one_each(["mug", "book"])
+  expect credits(order) == []
+  expect doubts_of(order, 0.02) == ["R1 no_explanation: {mug} + {book} + rounding 0.02 {why}"]
+}
+
+test "a line that has no share needs no room" {
+  var order = shipped([line("mug", 1, 12), line("book", 2, 20)])
+  give_back(edit order, 6, 32.01, ["mug", "book"])
+  expect credits(order) == ["R1 A-S1 DE: 1 mug 12.00 at 19, 1 book 20.01 at 7"]
+}
+
+test "a line's last unit can have just the money that earlier rounding left" {
+  var order = mugs_and_book()
+  (first, second): (Amount, Amount) = each((11.98, 12.02), (12.02, 11.98))
+  give_back(edit order, 6, first, ["mug"])
+  give_back(edit order, 7, second, ["mug"])
+  expect credits(order) == ["R1 A-S1 DE: 1 mug {first} at 19", "R2 A-S1 DE: 1 mug {second} at 19"]
+  order.refunds[1].amount += 0.01
+  expect credits(order, 0.05) == ["R1 A-S1 DE: 1 mug {first} at 19"]
+}
