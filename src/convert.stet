@@ -92,7 +92,8 @@ pub fn update(
   // pass settles nothing.
   loop {
     settled_before = ledger.settled().size
-    doubts = settle_each(order, notes, tolerance, edit ledger)
+    to_round = if tolerance > 0 { unexplained(order, notes, ledger) } else { Set<Cause>() }
+    doubts = settle_each(order, notes, Rounding { tolerance, refunds: to_round }, edit ledger)
     if doubts.is_empty() and sales.is_just_delivery_left(order, ledger) {
       prove order.shipments.is_empty() or ledger.has_sale_for(order.shipments[0].id)
       sales.issue_delivery(order, edit ledger)
@@ -104,12 +105,33 @@ pub fn update(
   }
 }
 
+// The refunds that a pass may round, and by how much.
+data Rounding { tolerance: Tolerance = 0, refunds: Set<Cause> = Set() }
+
+fn Rounding.tolerance_for(self, cause: Cause) -> Tolerance {
+  if @refunds.has(cause) { @tolerance } else { 0 }
+}
+
+// Returns what would end up with no explanation if nothing more were rounded. One pass can't tell,
+// since a refund may get an exact explanation once others are settled.
+fn unexplained(order: Order, notes: Notes, take trial: Ledger) -> Set<Cause> {
+  proved require checks.has_unique_ids(order) and history.agrees(order, trial)
+
+  loop {
+    settled_before = trial.settled().size
+    doubts = settle_each(order, notes, Rounding {}, edit trial)
+    if doubts.is_empty() or trial.settled().size == settled_before {
+      return Set.of(doubts.keys().filter(cause => doubts[cause].reason is :no_explanation))
+    }
+  }
+}
+
 // Those that say what came back go first: exchanges, and then refunds that have their own note.
 // Those with reductions go last, since what they're taken from depends on all the others.
 fn settle_each(
   order: Order,
   notes: Notes,
-  tolerance: Tolerance,
+  rounding: Rounding,
   edit ledger: Ledger,
 ) -> Map<Cause, Doubt> {
   proved require checks.has_unique_ids(order) and history.agrees(order, ledger)
@@ -155,6 +177,7 @@ fn settle_each(
 
     cause = Cause.refund(refund.id)
     if settled.has(cause) or refund.amount == 0 { continue }
+    tolerance = rounding.tolerance_for(cause)
     if notes.have_reductions_for(refund) and awaited(order, refund, doubts) is some(other) {
       doubts[cause] = Doubt { reason: :waiting, details: ["{other} is in doubt"] }
     } else if refunds.settle(order, refund, notes, tolerance, edit ledger) is some(doubt) {

@@ -154,3 +154,63 @@ test "a line's last unit can have just the money that earlier rounding left" {
   order.refunds[1].amount += 0.01
   expect credits(order, 0.05) == ["R1 A-S1 DE: 1 mug {first} at 19"]
 }
+
+test "a refund isn't rounded if it becomes exact once a later one has paid back an overpayment" {
+  var order = mugs_and_book()
+  order.payments[0].amount += 5.02
+  give_back(edit order, 6, 12.02, ["mug"])
+  refund(edit order, 7, 5)
+  expect credits(order) == ["R1 A-S1 DE: 1 mug 12.00 at 19"]
+}
+
+test "a refund isn't rounded if it's exact after an earlier part refund" {
+  var order = shipped([line("mug", 1, 12), line("book", 1, 12)])
+  refund(edit order, 5, 0.04)
+  order.return_notes.push(Note { date: day(5), refund: "R1", goodwill: 0.04 })
+  give_back(edit order, 8, 11.98, ["mug"])
+  expect credits(order)
+    == ["R1 A-S1 DE: 0 mug 0.02 at 19, 0 book 0.02 at 7", "R2 A-S1 DE: 1 mug 11.98 at 19"]
+}
+
+test "a refund isn't rounded if it's exact once another has used up its loose note" {
+  var order = shipped([line("book", 1, 20), line("lamp", 1, 19.99)])
+  order.return_notes.push(Note { date: day(5), items: one_each(["book"]) })
+  refund(edit order, 6, 19.99)
+  refund(edit order, 7, 20)
+  expect credits(order) == ["R2 A-S1 DE: 1 book 20.00 at 7", "R1 A-S1 DE: 1 lamp 19.99 at 19"]
+}
+
+test "a rounded refund keeps its turn, so that a later one doesn't use up its loose note" {
+  var order = mugs_and_book()
+  for (on, amount) in [(5, Money.units(1199)), (8, 12)] {
+    order.return_notes.push(Note { date: day(on), items: one_each(["mug"]) })
+    refund(edit order, on + 1, amount)
+  }
+
+  expect credits(order) == ["R1 A-S1 DE: 1 mug 11.99 at 19", "R2 A-S1 DE: 1 mug 12.00 at 19"]
+}
+
+test "goodwill of any date stays off goods whose refund is rounded" {
+  var order = mugs_and_book()
+  give_back(edit order, 6, 19.99, ["book"])
+  refund(edit order, each(5, 7), 3)
+  order.return_notes.push(Note { date: day(7), refund: "R2", goodwill: 3 })
+  expect credits(order) == ["R1 A-S1 DE: 1 book 19.99 at 7", "R2 A-S1 DE: 0 mug 3.00 at 19"]
+}
+
+test "goods are rounded from their worth after an allowance" {
+  var order = mugs_and_book()
+  refund(edit order, 5, 3)
+  allowances = [orders.Allowance { line: "mug", amount: 3 }]
+  order.return_notes.push(Note { date: day(5), refund: "R1", allowances })
+  give_back(edit order, 8, 9.01, ["mug"])
+  expect credits(order) == ["R1 A-S1 DE: 0 mug 3.00 at 19", "R2 A-S1 DE: 1 mug 9.01 at 19"]
+}
+
+test "a refund is rounded once another that was rounded has taken its exact goods" {
+  var order = shipped([line("mug", 1, 12), line("cup", 1, 12.01)])
+  give_back(edit order, 6, 11.99, ["mug"])
+  refund(edit order, 7, 12)
+  order.return_notes.push(Note { date: day(7), refund: "R2", text: "mug or cup" })
+  expect credits(order) == ["R1 A-S1 DE: 1 mug 11.99 at 19", "R2 A-S1 DE: 1 cup 12.00 at 19"]
+}
