@@ -5,6 +5,7 @@ import ./account { Account }
 import ./convert
 import ./documents { Credit, Repayment, Sale }
 import ./ledger { Ledger }
+import ./money { Tolerance }
 import ./orders { Order }
 import ./rates { Rates }
 import ./statements { Statement }
@@ -85,7 +86,7 @@ fn replay(
 spec fn Books.ledger_of(self, order: Str) -> Ledger { @ledgers.get(order) else Ledger.new() }
 
 // Issues whatever the order lacks, and brings its statement up to date.
-pub fn Books.post(edit self, order: Order, rates: Rates) {
+pub fn Books.post(edit self, order: Order, rates: Rates, tolerance: Tolerance = 0) {
   spec earlier = (old self).ledger_of(order.id)
   claim @journal.starts_with(old @journal) and @documents.starts_with(old @documents)
   claim @ledger_of(order.id).extends(earlier)
@@ -103,7 +104,7 @@ pub fn Books.post(edit self, order: Order, rates: Rates) {
   claim @journal.starts_with(old @journal + @documents[(old @documents).size..])
 
   before = @ledgers.get(order.id) else Ledger.new()
-  after = convert.convert(order, rates, before)
+  after = convert.convert(order, rates, before, tolerance)
   issued = documents_since(before, after.ledger)
   var records = after.ledger.repayments[before.repayments.size..].map(each => Entry.repayment(each))
   if @statements.get(order.id) != after.statement { records.push(:statement(after.statement)) }

@@ -37,7 +37,7 @@ spec fn lists_just_delivery(statement: Statement, order: Order, ledger: Ledger) 
     and 0 < only.amount.units == order.delivery_charge.units - ledger.delivery_cents()
 }
 
-pub fn convert(order: Order, rates: Rates, ledger: Ledger) -> Converted {
+pub fn convert(order: Order, rates: Rates, ledger: Ledger, tolerance: Tolerance = 0) -> Converted {
   claim statements.balances(result.statement, order, result.ledger)
   claim result.ledger.extends(ledger)
   claim accounts_for_all(order, result.ledger, result.statement)
@@ -48,7 +48,7 @@ pub fn convert(order: Order, rates: Rates, ledger: Ledger) -> Converted {
     not lists_just_delivery(result.statement, order, result.ledger)
   }
 
-  updated = update(order, rates, ledger) catch held {
+  updated = update(order, rates, ledger, tolerance) catch held {
     return Converted { ledger, statement: statements.of_held(order, ledger, held.reason) }
   }
 

@@ -1,9 +1,10 @@
-// taxdocs EXPORT --rates FILE --books FOLDER
+// taxdocs EXPORT --rates FILE --books FOLDER [--rounding AMOUNT]
 import cli
 import io
 import system
 import ./books { Books }
 import ./folder
+import ./money { Money, Tolerance }
 import ./orders
 import ./rates
 
@@ -11,13 +12,34 @@ import ./rates
 // is documented, 1 if some amounts are unresolved, 2 for bad input and 3 if the books can't be
 // used.
 data Options {
-  export: cli.File,  // the shop's orders, as JSON
-  rates: cli.File,   // the tax rates, as CSV
-  books: cli.File,   // the folder for the documents; use the same one each time
+  export: cli.File,     // the shop's orders, as JSON
+  rates: cli.File,      // the tax rates, as CSV
+  books: cli.File,      // the folder for the documents; use the same one each time
+  rounding: Rounding?,  // how far a refund may be from its noted goods, up to 0.05
 }
 
 Options is cli.Cli {
-  export as "EXPORT", rates as "--rates FILE", books as "--books FOLDER"
+  export as "EXPORT",
+  rates as "--rates FILE",
+  books as "--books FOLDER",
+  rounding as "--rounding AMOUNT"
+}
+
+// A Decimal would also be read from "0.020" and "1e-2".
+data Rounding { amount: Tolerance }
+
+Rounding is Shown {
+  fn text(self) -> Text { "{@amount}" }
+}
+
+Rounding is FromText {
+  misfit = "must be 0 to 0.05, with at most two decimals"
+
+  fn read(text: Str) -> Rounding? {
+    (_, decimals) = text.cut('.')
+    is_plain = text.bytes.all(byte => byte is '0'..='9' | '.') and (decimals else "").size <= 2
+    if is_plain { Rounding { amount: try Tolerance.of(try Money.read(text)) } } else { none }
+  }
 }
 
 type Failure = bad_input(Text) | bad_books(Text)
@@ -31,7 +53,9 @@ fn run(options: Options) -> Books {
   check_not_output(options.export.path(), options.books.path())
   check_not_output(options.rates.path(), options.books.path())
   folder.update(options.books.path(), (edit current) => {
-    for order in exported { current.post(order, tax_rates) }
+    for order in exported {
+      current.post(order, tax_rates, options.rounding?.amount else 0)
+    }
   }) catch e {
     fail Failure.bad_books("{e}")
   }

@@ -193,11 +193,11 @@ test "whatever fails, the journal is the old one or the new one" with scenarios 
 }
 
 // These run the command on an export, and return its exit code and summary.
-fn run_on(order: Order) -> Text { run_on_all([order]) }
+fn run_on(order: Order, options: Str = "") -> Text { run_on_all([order], options) }
 
-fn run_on_all(take all: List<Order>) -> Text {
+fn run_on_all(take all: List<Order>, options: Str = "") -> Text {
   write_file("order.json", json.encode(Export { orders: all }))
-  ran = run_command("order.json --rates rates.csv --books books")
+  ran = run_command("order.json --rates rates.csv --books books {options}")
   "{ran.exit_code}: {ran.stdout.trim()}"
 }
 
@@ -442,6 +442,96 @@ test "goodwill on a loose note is refused, and nothing is written" with scenario
       2,
       `loose.json: "orders[0].return_notes[0]": a note with goodwill has to name its refund`,
     )
+    expect read_file("books/journal.jsonl") is none
+  })
+}
+
+// Two mugs at 12.00 and a book at 20.00, with a refund whose own note lists one of each of `ids`.
+fn with_return(amount: Amount, ids: [Str], delivery_charge: Amount = 0) -> Order {
+  var order = paid_order([line("mug", 2, 12), line("book", 1, 20)], delivery_charge)
+  ship(edit order, 2, [("mug", 2), ("book", 1)])
+  refund(edit order, 6, amount)
+  order.return_notes.push(Note { date: day(5), refund: "R1", items: one_each(ids) })
+  order
+}
+
+test "a refund that's a cent short is listed until a run has --rounding" with scenarios {
+  with_tool(() => {
+    var order = with_return(19.99, ["book"])
+    order.return_notes[0].refund = none
+    expect run_on(order) == "1: 1 new sale, 0 new credits, 1 unresolved amount"
+    expect run_on(order, "--rounding 0") == "1: 0 new sales, 0 new credits, 1 unresolved amount"
+    expect run_on(order, "--rounding 0.02") == "0: 0 new sales, 1 new credit, 0 unresolved amounts"
+    expect credit_rows() == ["A-S1-C1 2026-03-06 DE book 1 1999 131"]
+  })
+}
+
+test "a refund above its goods is credited if their line has the money" with scenarios {
+  with_tool(() => {
+    expect run_on(with_return(12.02, ["mug"]), "--rounding 0.02")
+      == "0: 1 new sale, 1 new credit, 0 unresolved amounts"
+    expect run_on(Order { ..with_return(20.01, ["book"]), id: "B" }, "--rounding 0.02")
+      == "1: 1 new sale, 0 new credits, 1 unresolved amount"
+    expect credit_rows() == ["A-S1-C1 2026-03-06 DE mug 1 1202 192"]
+    expect unresolved_rows()[0].starts_with("B,refund,R1,2026-03-06,EUR,-20.01,no_explanation,")
+  })
+}
+
+test "a refund that's too far out, or has no note, a fee or delivery, isn't rounded"
+    with scenarios {
+  with_tool(() => {
+    too_far = with_return(11.97, ["mug"])
+    bare = Order { ..with_return(19.99, ["book"]), id: "B", return_notes: [] }
+    var with_fee = Order { ..with_return(19.99, ["book"]), id: "C" }
+    with_fee.return_notes[0].fee = 0
+    with_delivery = Order { ..with_return(24.94, ["book"], 4.95), id: "D" }
+    expect run_on_all([too_far, bare, with_fee, with_delivery], "--rounding 0.02")
+      == "1: 4 new sales, 0 new credits, 4 unresolved amounts"
+    expect unresolved_rows().all(row => row.ends_with(",no_explanation,"))
+  })
+}
+
+test "an exact explanation is credited, and several near ones are listed" with scenarios {
+  with_tool(() => {
+    var exact = paid_order([line("mug", 2, 12), line("cup", 2, 12.01)])
+    ship(edit exact, 2, [("mug", 2), ("cup", 2)])
+    exact.return_notes.push(Note { date: day(5), refund: "R1", text: "MUG or CUP came back" })
+    var near = Order { ..exact, id: "B" }
+    refund(edit exact, 6, 12)
+    refund(edit near, 6, 11.99)
+    expect run_on_all([exact, near], "--rounding 0.02")
+      == "1: 2 new sales, 1 new credit, 1 unresolved amount"
+    expect credit_rows() == ["A-S1-C1 2026-03-06 DE mug 1 1200 191"]
+    expect unresolved_rows() == [
+      "B,refund,R1,2026-03-06,EUR,-11.99,several_explanations,"
+        + "1 x SKU-mug (line mug, B-S1, to DE) 12.00 - rounding 0.01 | "
+        + "1 x SKU-cup (line cup, B-S1, to DE) 12.01 - rounding 0.02",
+    ]
+  })
+}
+
+test "a difference is divided among sales, and later runs accept it with any amount or none"
+    with scenarios {
+  with_tool(() => {
+    var order = Order { ..with_return(31.98, ["mug", "book"]), shipments: [] }
+    ship(edit order, 2, [("mug", 2)])
+    ship(edit order, 3, [("book", 1)])
+    order.shipments[1].address = orders.Address { country: "FR" }
+    expect run_on(order, "--rounding 0.05") == "0: 2 new sales, 2 new credits, 0 unresolved amounts"
+    for options in ["", "--rounding 0.01"] {
+      expect run_on(order, options) == "0: 0 new sales, 0 new credits, 0 unresolved amounts"
+    }
+
+    expect credit_rows()
+      == ["A-S1-C1 2026-03-06 DE mug 1 1199 191", "A-S2-C1 2026-03-06 FR book 1 1999 104"]
+  })
+}
+
+test "any other rounding amount is refused, and nothing is written" with scenarios {
+  amount = each("0.06", "1", "-0.01", "0.015", "0.020", "0,02", "1e-2", "cent", "")
+  with_tool(() => {
+    ran = run_command("{first_run} --rounding={amount}")
+    expect ran.exit_code == 2 and ran.stdout == "" and ran.stderr.contains("--rounding")
     expect read_file("books/journal.jsonl") is none
   })
 }

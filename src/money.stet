@@ -6,7 +6,7 @@ pub type Money = Decimal(2)
 pub type Amount = Money where 0 <= it < 1_000_000_000, "must be 0 to 999999999.99"
 
 // How far a refund may be from its goods' worth.
-pub type Tolerance = Money where 0 <= it <= 0.05, "must be 0 to 0.05"
+pub type Tolerance = Money where 0 <= it <= 0.05
 
 pub const zero: Money = 0
 
