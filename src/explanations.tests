@@ -1,5 +1,6 @@
 // Compares what becomes of a refund with a slow model, which tries every way to make up its amount
 // from what the written books have left. It follows README.md, and knows nothing of loose notes.
+import ./near_story { Allowed, NearRefund, NearSteps, play_near, played_with_rounding }
 import ./orders { Note, Order, Refund }
 import ./part_story { Fee, PartRefund, PartSteps, play_refund, played_with_parts }
 import ./story { Cents, Place, Step, Steps, Story, played }
@@ -129,12 +130,15 @@ fn has_to_wait(order: Order, refund: Refund, books: Written) -> Bool {
     )
 }
 
+fn limits_goods(note: Note?) -> Bool {
+  note is some(own) and (own.items is not none or own.text != "")
+}
+
 // Each way that agrees with the note, with the fee that it takes off.
 fn explanations(order: Order, refund: Refund, note: Note?, books: Written) -> List<(Way, Int)> {
   noted_fee = note?.fee?.units
   var fees: List<Int> = [noted_fee else 0]
-  limits_goods = note is some(own) and (own.items is not none or own.text != "")
-  if noted_fee is none and limits_goods and order.return_fee > 0 {
+  if noted_fee is none and limits_goods(note) and order.return_fee > 0 {
     fees.push(order.return_fee.units)
   }
 
@@ -149,6 +153,28 @@ fn explanations(order: Order, refund: Refund, note: Note?, books: Written) -> Li
 
     ways.map(way => (way, fee))
   })
+}
+
+// Each choice of sold goods that's within `allowed` cents, with its worth less the refund.
+fn near_goods(
+  order: Order,
+  refund: Refund,
+  note: Note?,
+  books: Written,
+  allowed: Int,
+) -> List<(Way, Int)> {
+  own = note else return []
+  if not limits_goods(own) or own.fee is not none or cents_off(own) > 0 { return [] }
+  var sold = things_left(order, refund, own, books)
+  sold.retain((thing, _) => thing.kind is :sold)
+  var near = List<(Way, Int)>()
+  for excess in -allowed..=allowed {
+    for way in ways_to(refund.amount.units + excess, sold) {
+      if not way.is_empty() and agrees(own, way, books) { near.push((way, excess)) }
+    }
+  }
+
+  near
 }
 
 // A sale line of goods, with what the refund takes from it.
@@ -166,7 +192,8 @@ fn shares_of(cents: Int, weights: [Int]) -> List<Int> {
   shares
 }
 
-fn returned_slots(way: Way, fee: Int, refund: Refund, books: Written) -> List<Slot> {
+// `kept` is the fee, or what the goods are worth beyond a rounded refund, which may be negative.
+fn returned_slots(way: Way, kept: Int, refund: Refund, books: Written) -> List<Slot> {
   var slots = books.sold.filter(row => row.line != "delivery").map(row => Slot { row })
   for (thing, count) in way {
     var needed = count
@@ -181,7 +208,10 @@ fn returned_slots(way: Way, fee: Int, refund: Refund, books: Written) -> List<Sl
     }
   }
 
-  for at, share in shares_of(fee, slots.map(slot => slot.cents)) { slots[at].cents -= share }
+  for at, share in shares_of(kept.abs(), slots.map(slot => slot.cents)) {
+    slots[at].cents += if kept < 0 { share } else { -share }
+  }
+
   slots
 }
 
@@ -220,7 +250,8 @@ fn take_money(edit slots: List<Slot>, refund: Refund, note: Note?, books: Writte
 }
 
 // Returns the credits for goods that the refund should get, or fails with the reason to list it.
-fn expected_credits(order: Order, refund: Refund, books: Written) -> List<Text> {
+fn expected_credits(story: Story, refund: Refund, books: Written) -> List<Text> {
+  order = story.order
   note = own_note(order, refund)
   if is_part(order, refund) and has_to_wait(order, refund, books) {
     fail Listing { reason: "waiting" }
@@ -232,13 +263,21 @@ fn expected_credits(order: Order, refund: Refund, books: Written) -> List<Text> 
     fail Listing { reason: "needs_note" }
   }
 
-  all = explanations(order, refund, note, books)
+  var all = explanations(order, refund, note, books)
+  if all.is_empty() {
+    all = near_goods(order, refund, note, books, story.rounding.units)
+  }
+
   if all.is_empty() or cents_off(note) > refund.amount.units {
     fail Listing { reason: "no_explanation" }
   }
 
-  (way, fee): (Way, Int) = if all is [only] { only } else { ([], 0) }
-  var slots = returned_slots(way, fee, refund, books)
+  (way, kept): (Way, Int) = if all is [only] { only } else { ([], 0) }
+  var slots = returned_slots(way, kept, refund, books)
+  if slots.any(slot => slot.cents > books.money_left(slot.row)) {
+    fail Listing { reason: "no_explanation" }
+  }
+
   take_money(edit slots, refund, note, books)
   if all.size > 1 { fail Listing { reason: "several_explanations" } }
   slots.filter(slot => slot.units > 0 or slot.cents > 0).map(slot => {
@@ -260,7 +299,7 @@ fn expect_reasons(story: Story) {
   books = story.written()
   for refund in story.order.refunds {
     reason = books.reason_for(refund.id) else continue
-    expect expected_credits(story.order, refund, books) fails Listing(expected)
+    expect expected_credits(story, refund, books) fails Listing(expected)
       and expected.reason == reason
   }
 }
@@ -268,7 +307,7 @@ fn expect_reasons(story: Story) {
 // `before` is the books as the refund found them.
 fn expect_as_modeled(refund: Refund, story: Story, before: Written) {
   books = story.written()
-  expected = expected_credits(story.order, refund, before) catch listing {
+  expected = expected_credits(story, refund, before) catch listing {
     expect books.reason_for(refund.id) == listing.reason
     return
   }
@@ -309,6 +348,24 @@ test "part refunds are listed and credited just as the model says" (
   expect_reasons(story)
 
   play_refund(edit story, last)
+  story.run()
+  refund = story.order.refunds[story.order.refunds.size - 1]
+  if refund.amount > 0 { expect_as_modeled(refund, story, before) }
+}
+
+test "refunds that are a few cents out are listed and credited just as the model says" (
+  delivery: Cents,
+  return_fee: Fee,
+  place: Place,
+  allowed: Allowed,
+  steps: NearSteps,
+  last: NearRefund,
+) {
+  var story = played_with_rounding(delivery, return_fee, place, allowed, steps)
+  before = story.written()
+  expect_reasons(story)
+
+  play_near(edit story, last)
   story.run()
   refund = story.order.refunds[story.order.refunds.size - 1]
   if refund.amount > 0 { expect_as_modeled(refund, story, before) }

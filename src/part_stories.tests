@@ -1,6 +1,8 @@
-// Audits what's written for random histories with fees, allowances and goodwill.
+// Audits what's written for random histories with fees, allowances, goodwill and rounding.
+import ./money { Money }
+import ./near_story { Allowed, NearSteps, Slip, played_with_rounding, slip }
 import ./part_story { Fee, PartSteps, played_with_parts }
-import ./story { Cents, Place }
+import ./story { Cents, Place, Step, Story }
 import ./written { Row, Written }
 
 // After each credit, a line still bears its tax times the money left over its gross.
@@ -19,13 +21,7 @@ fn audit_line(sold: Row, books: Written) {
   }
 }
 
-test "part refunds are whole, balance, and never take more than a line had" (
-  delivery: Cents,
-  return_fee: Fee,
-  place: Place,
-  steps: PartSteps,
-) {
-  order_story = played_with_parts(delivery, return_fee, place, steps)
+fn audit(order_story: Story) {
   (order, books) = (order_story.order, order_story.written())
   for sold in books.sold { audit_line(sold, books) }
   lines = Set.of(books.credited.map(row => (row.source, row.sale, row.sale_line)))
@@ -43,4 +39,45 @@ test "part refunds are whole, balance, and never take more than a line had" (
   documented = books.sold.sum(row => row.gross) - books.credited.sum(row => row.gross)
   expect documented + books.listed.sum(each => each.amount) == kept
   expect books.listed.all(each => each.reason != "order_held")
+}
+
+test "part refunds are whole, balance, and never take more than a line had" (
+  delivery: Cents,
+  return_fee: Fee,
+  place: Place,
+  steps: PartSteps,
+) {
+  audit(played_with_parts(delivery, return_fee, place, steps))
+}
+
+test "rounded refunds pass the audit, and still do after a run with another amount" (
+  delivery: Cents,
+  return_fee: Fee,
+  place: Place,
+  allowed: Allowed,
+  steps: NearSteps,
+  later: Allowed,
+) {
+  var history = played_with_rounding(delivery, return_fee, place, allowed, steps)
+  audit(history)
+  history.rounding = Money.units(later)
+  history.run()
+  audit(history)
+}
+
+type SlippedSteps = List<(Step, Slip?)> where it.size <= 20
+
+test "rounded refunds pass the audit among loose notes" (delivery: Cents, steps: SlippedSteps) {
+  var history = story.played(delivery, [])
+  history.rounding = 0.05
+  for (step, off) in steps {
+    refunds_before = history.order.refunds.size
+    history.play(step)
+    if history.order.refunds.size > refunds_before and off is some(cents) {
+      slip(edit history, cents)
+    }
+  }
+
+  history.run()
+  audit(history)
 }

@@ -1,7 +1,7 @@
 // Plays out a history of an order, in which it's known what each shipment and refund really was.
 import time { Date }
 import ./books
-import ./money { Money }
+import ./money { Money, Tolerance }
 import ./orders {
   Address, DatedAddress, Exchange, Item, Line, Note, Order, Payment, Refund, Returned, Shipment,
 }
@@ -89,6 +89,7 @@ pub data Story {
   deliveries_refunded: Set<Text> = Set(),
   waiver: Text? = none,  // the refund of all the other delivery
   shipments_sold: Int = 0,
+  rounding: Tolerance = 0,
   journal: List<u8> = [],
   documents: List<u8> = [],
 }
@@ -368,14 +369,14 @@ pub fn Story.run(edit self) {
   @shipments_sold = @order.shipments.size
 
   var saved = books.read(@journal)
-  saved.post(@order, shop.tax_rates())
+  saved.post(@order, shop.tax_rates(), @rounding)
   expect saved.documents.starts_with(@documents)
   if @hides_a_debt(saved) { @is_misleading = true }
   @journal = saved.journal
   @documents = saved.documents
 
   var again = books.read(@journal)
-  again.post(@order, shop.tax_rates())
+  again.post(@order, shop.tax_rates(), @rounding)
   expect again.journal == @journal
 }
 

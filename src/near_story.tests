@@ -1,0 +1,60 @@
+// Adds refunds that are a few cents out to a history, whose runs have `--rounding`.
+import ./money { Money }
+import ./part_story { Fee, PartRefund, PartStep, play_refund, played_with_parts }
+import ./story { Cents, Detail, Pick, Place, Story }
+
+pub type Allowed = Int where 0 <= it <= 5
+pub type Slip = Int where -6 <= it <= 6
+
+pub type NearRefund = goods(Pick, Pick?, Detail, Slip) | any_kind(PartRefund, Slip)
+pub type NearStep = exact(PartStep) | near(NearRefund)
+pub type NearSteps = List<NearStep> where it.size <= 12
+
+// Changes the amount of the last refund, which no run has seen yet.
+pub fn slip(edit story: Story, cents: Slip) {
+  edit refund = story.order.refunds[story.order.refunds.size - 1]
+  refund.amount = Money.units(max(refund.amount.units + cents, 0))
+}
+
+pub fn play_near(edit story: Story, near: NearRefund) {
+  (plan, cents) = match near {
+    :any_kind(given, off) => (given, off)
+    :goods(first, second, detail, off) => {
+      plain = PartRefund {
+        first,
+        second,
+        detail,
+        keeping: :no_fee,
+        allowance: none,
+        goodwill: none,
+        takes_off_debt: false,
+      }
+
+      (plain, off)
+    }
+  }
+
+  play_refund(edit story, plan)
+  slip(edit story, cents)
+}
+
+pub fn played_with_rounding(
+  delivery: Cents,
+  return_fee: Fee,
+  place: Place,
+  allowed: Allowed,
+  steps: [NearStep],
+) -> Story {
+  var history = played_with_parts(delivery, return_fee, place, [])
+  history.rounding = Money.units(allowed)
+  for step in steps {
+    match step {
+      :exact(:usual(usual)) => history.play(usual.without_loose_note())
+      :exact(:refund(plan)) => play_refund(edit history, plan)
+      :near(near) => play_near(edit history, near)
+    }
+  }
+
+  history.run()
+  history
+}
