@@ -8,6 +8,18 @@ pub fn adjust(change: Money, take goods: List<Deduction>) -> List<Deduction> {
   claim cents_in(result) == cents_in(old goods) + change.units
   claim result.sum(each => each.units) == (old goods).sum(each => each.units)
 
+  // Each line moves the same way, so together they move no further than the change.
+  spec worth = by_sale_line(old goods)
+  claim change == 0
+    or (result.size == worth.size and every at, each in result {
+      (each.account, each.line, each.units) == (worth[at].account, worth[at].line, worth[at].units)
+        and if change > 0 {
+          each.amount >= worth[at].amount
+        } else {
+          each.amount <= worth[at].amount
+        }
+    })
+
   if change == 0 { return goods }
   var lines = by_sale_line(goods)
   shares = money.divide(change.abs(), lines.map(each => Weight(each.amount.units)))

@@ -46,6 +46,7 @@ spec fn is_near(way: Way, all: [Candidate], puzzle: Puzzle) -> Bool {
     and has_only_goods(all, way.counts)
     and puzzle.clues.allow(all, way.counts)
     and way.fee == 0
+    and candidates.can_bear(all, way.counts, way.fee)
 }
 
 spec fn is_exact(way: Way, all: [Candidate], puzzle: Puzzle) -> Bool {
@@ -113,6 +114,17 @@ pub fn settle(
     some(:several_explanations) => is_reduced or has_several_explanations(offered, given)
     some(:too_many_combinations) => not explain(order, given, old ledger).1.is_complete
     some(:not_shipped | :payment_difference | :order_held | :waiting) => false
+  }
+
+  // Rounding never stands in for an exact explanation, or moves a credit further than the run
+  // allows. With no tolerance, nothing is rounded.
+  claim before candidates.document(all: among, way: chosen) {
+    chosen.rounding == 0
+      or (not has_exact_way(offered, given)
+        and chosen.rounding.units.abs() <= tolerance.units
+        and chosen.fee == 0
+        and has_only_goods(among, chosen.counts)
+        and candidates.make_up(among, chosen.counts, refund.amount.units - chosen.rounding.units))
   }
 
   puzzle = puzzle_of(order, refund, return_notes, ledger, tolerance)
@@ -267,6 +279,17 @@ fn near_ways(all: [Candidate], puzzle: Puzzle) -> Found {
 
   var found = Found { ways: [], is_complete: true }
   for cents in 1..puzzle.tolerance.units + 1 {
+    invariant found.ways.all_distinct(way => way)
+    invariant every way in found.ways {
+      is_near(way, all, puzzle) and way.rounding.units.abs() < cents
+    }
+
+    invariant every way: Way {
+      if found.is_complete and is_near(way, all, puzzle) and way.rounding.units.abs() < cents {
+        found.ways.has(way)
+      }
+    }
+
     found.add(ways_rounded_by(Money.units(-cents), all, puzzle))
     found.add(ways_rounded_by(Money.units(cents), all, puzzle))
   }
@@ -275,7 +298,14 @@ fn near_ways(all: [Candidate], puzzle: Puzzle) -> Found {
 }
 
 fn ways_rounded_by(rounding: Money, all: [Candidate], puzzle: Puzzle) -> Found {
-  proved require are_priced(all)
+  proved require are_priced(all) and 0 < rounding.units.abs() <= puzzle.tolerance.units
+  claim result.ways.all_distinct(way => way)
+  claim every way in result.ways { is_near(way, all, puzzle) and way.rounding == rounding }
+  claim if result.is_complete {
+    every way: Way {
+      if is_near(way, all, puzzle) and way.rounding == rounding { result.ways.has(way) }
+    }
+  }
 
   worth = puzzle.rest() - rounding
   if worth <= 0 { return Found { ways: [], is_complete: true } }
