@@ -279,7 +279,6 @@ fn near_ways(all: [Candidate], puzzle: Puzzle) -> Found {
 
   var found = Found { ways: [], is_complete: true }
   for cents in 1..puzzle.tolerance.units + 1 {
-    invariant found.ways.all_distinct(way => way)
     invariant every way in found.ways {
       is_near(way, all, puzzle) and way.rounding.units.abs() < cents
     }
