@@ -1,6 +1,6 @@
 // Compares what becomes of a refund with a slow model, which tries every way to make up its amount
 // from what the written books have left. It follows README.md, and knows nothing of loose notes.
-import ./near_story { Allowed, NearRefund, NearSteps, play_near, played_with_rounding }
+import ./near_story { Allowed, NearRefund, NearSteps, play_near, played_with_rounding, slip }
 import ./orders { Note, Order, Refund }
 import ./part_story { Fee, PartRefund, PartSteps, play_refund, played_with_parts }
 import ./story { Cents, Place, Step, Steps, Story, played }
@@ -366,9 +366,13 @@ test "refunds that are a few cents out are listed and credited just as the model
   expect_reasons(story)
 
   play_near(edit story, last)
-  story.run()
-  refund = story.order.refunds[story.order.refunds.size - 1]
-  if refund.amount > 0 { expect_as_modeled(refund, story, before) }
+  for cents in -6..7 {
+    var slipped = copy story
+    slip(edit slipped, cents)
+    slipped.run()
+    refund = slipped.order.refunds[slipped.order.refunds.size - 1]
+    if refund.amount > 0 { expect_as_modeled(refund, slipped, before) }
+  }
 }
 
 // Whether a loose note up to this refund's day is dated the day after another refund.

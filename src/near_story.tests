@@ -6,8 +6,8 @@ import ./story { Cents, Detail, Pick, Place, Story }
 pub type Allowed = Int where 0 <= it <= 5
 pub type Slip = Int where -6 <= it <= 6
 
-pub type NearRefund = goods(Pick, Pick?, Detail, Slip) | any_kind(PartRefund, Slip)
-pub type NearStep = exact(PartStep) | near(NearRefund)
+pub type NearRefund = goods(Pick, Pick?, Detail, Fee?) | any_kind(PartRefund)
+pub type NearStep = exact(PartStep) | near(NearRefund, Slip)
 pub type NearSteps = List<NearStep> where it.size <= 12
 
 // Changes the amount of the last refund, which no run has seen yet.
@@ -17,25 +17,20 @@ pub fn slip(edit story: Story, cents: Slip) {
 }
 
 pub fn play_near(edit story: Story, near: NearRefund) {
-  (plan, cents) = match near {
-    :any_kind(given, off) => (given, off)
-    :goods(first, second, detail, off) => {
-      plain = PartRefund {
-        first,
-        second,
-        detail,
-        keeping: :no_fee,
-        allowance: none,
-        goodwill: none,
-        takes_off_debt: false,
-      }
-
-      (plain, off)
+  plan = match near {
+    :any_kind(given) => given
+    :goods(first, second, detail, fee) => PartRefund {
+      first,
+      second,
+      detail,
+      keeping: if fee is some(noted) { :noted(noted) } else { :no_fee },
+      allowance: none,
+      goodwill: none,
+      takes_off_debt: false,
     }
   }
 
   play_refund(edit story, plan)
-  slip(edit story, cents)
 }
 
 pub fn played_with_rounding(
@@ -51,7 +46,10 @@ pub fn played_with_rounding(
     match step {
       :exact(:usual(usual)) => history.play(usual.without_loose_note())
       :exact(:refund(plan)) => play_refund(edit history, plan)
-      :near(near) => play_near(edit history, near)
+      :near(near, cents) => {
+        play_near(edit history, near)
+        slip(edit history, cents)
+      }
     }
   }
 
