@@ -28,10 +28,11 @@ write_export() {
   }' > orders.json
 }
 
-# Converts into the folder $1, and expects the exit code $2 and the summary $3.
+# Converts into the folder $1, and expects the exit code $2 and the summary $3. $4 has any more
+# options.
 expect_run() {
   code=0
-  summary=$("$PROGRAM" orders.json --rates rates.csv --books "$1") || code=$?
+  summary=$("$PROGRAM" orders.json --rates rates.csv --books "$1" ${4:-}) || code=$?
   if [ "$code $summary" != "$2 $3" ]; then
     echo "$1: expected '$2 $3', but got '$code $summary'"
     exit 1
@@ -82,3 +83,24 @@ awk '{
 mv noted.json orders.json
 expect_run parts 0 '1 new sale, 1 new credit, 0 unresolved amounts'
 expect_run parts 0 '0 new sales, 0 new credits, 0 unresolved amounts'
+
+# Gives each order's refund a note whose text names all of its lines.
+name_all_lines() {
+  sed 's/"refunds"/"return_notes":[{"date":"2026-03-09","refund":"R","text":"Thing"}],&/' \
+    orders.json > noted.json
+  mv noted.json orders.json
+}
+
+# All of the long order comes back, five cents short. The second run reads its credit back.
+write_export 1 20000 'k' 200009999.95
+name_all_lines
+expect_run short 0 '1 new sale, 1 new credit, 0 unresolved amounts' '--rounding 0.05'
+expect_run short 0 '0 new sales, 0 new credits, 0 unresolved amounts'
+
+# A cent from the hard refund above, it's the search for near goods that gives up.
+write_export 1 60 '(k < 60 ? 4 * (k * k * k * 7919 % 1000003) + 4 : 1)' 40000002.01
+name_all_lines
+expect_run near 1 '1 new sale, 0 new credits, 1 unresolved amount'
+grep -q no_explanation near/unresolved.csv
+expect_run near 1 '0 new sales, 0 new credits, 1 unresolved amount' '--rounding 0.05'
+grep -q too_many_combinations near/unresolved.csv
