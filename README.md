@@ -10,7 +10,8 @@ Build it with `stet build`, and then:
     5 new sales, 2 new credits, 2 unresolved amounts
 
 Run it on each new export with the same `--books` folder. It only adds what's missing, and remembers
-orders that the export leaves out. To try an export out first, use a copy of the folder.
+orders that the export leaves out. To try an export out first, use a copy of the folder. Add
+`--rounding 0.02` to credit [refunds that are a cent or two out](#rounding).
 
 | File in the folder | What it holds |
 |-|-|
@@ -19,8 +20,8 @@ orders that the export leaves out. To try an export out first, use a copy of the
 | balances.csv | For each order, sales − credits + unresolved = kept. |
 | journal.jsonl | The record that the others are made from. Back it up, and don't edit it. |
 
-It exits with 0 if nothing is unresolved, 1 if something is, 2 if the input is refused, and 3 if the
-books are damaged or can't be saved. If it's interrupted, run it again.
+It exits with 0 if nothing is unresolved, 1 if something is, 2 if the input or an option is refused,
+and 3 if the books are damaged or can't be saved. If it's interrupted, run it again.
 
 ## The input
 **The rates** are CSV, with the columns `country,region,tax_class,from,percent`. Any other column is
@@ -52,11 +53,11 @@ the order has a sale. It takes the date, destination and tax rates of the latest
 and then by number. If it's refunded afterward, that's a credit against the new sale.
 
 ## How a refund is explained
-An explanation adds up to the refund exactly. It may have whole units that were sold and not yet
-credited, and all of a shipment's delivery, which become credits. It may also have unshipped goods,
-delivery that's on no sale, and an overpayment, as after an exchange for something cheaper. Those were
-never sold, so they need no credit, unless a sale has taken that delivery since. Return notes narrow
-the choice, by `items`, or else by a SKU or a whole name in `text`.
+Without `--rounding`, an explanation adds up to the refund exactly. It may have whole units that were
+sold and not yet credited, and all of a shipment's delivery, which become credits. It may also have
+unshipped goods, delivery that's on no sale, and an overpayment, as after an exchange for something
+cheaper. Those were never sold, so they need no credit, unless a sale has taken that delivery since.
+Return notes narrow the choice, by `items`, or else by a SKU or a whole name in `text`.
 
 While the customer has paid too little, an explanation may also take off all of that debt, but never
 part. If it's the only one, its goods are credited in full and the debt is cleared.
@@ -75,7 +76,7 @@ a refund's only explanation, that refund is `needs_note` too.
 | `too_many_combinations` | The search gave up. Add such a note, with `items` and `delivery_of`. |
 | `needs_note` | The amount alone can't be trusted. Add a note that names the refund, with `items`. |
 | `waiting` | Resolve the earlier refund or exchange that the details name. |
-| `no_explanation` | Check the amount and the notes. A part refund needs a note that says what it is. |
+| `no_explanation` | Check the amount and the notes. A part refund needs a note that says what it is, and one that's a few cents out needs `--rounding`. |
 | `not_shipped` | Nothing, if the goods are on their way. |
 | `payment_difference` | The customer has paid more or less than the order comes to. |
 | `order_held` | Mend what the details say. Until then, that order gets no new documents. |
@@ -116,6 +117,27 @@ mugs, one is worth 12.00 and one 9.00. Either may explain a refund, an exchange 
 unit that's worth nothing counts as free. A credit's tax is the drop in its sale line's tax × money left
 ÷ gross, rounded half up.
 
+## Rounding
+When the shop works a discounted price out afresh, its refund can be a cent or two from the export's
+price. `--rounding AMOUNT` allows for that. AMOUNT is from 0 to 0.05, with at most two decimals, and is
+0 by default.
+
+It applies to a refund that would be `no_explanation`, if return notes, loose or not, limit its goods,
+and its own notes have no `fee` (even 0) and don't make it a part refund. Such a refund is explained by
+sold goods that agree with the notes, and whose worth is within AMOUNT of it, above or below. No
+delivery, fee, debt, overpayment or unshipped goods are mixed in. If several choices are that near,
+it's `several_explanations`, whichever is nearest, and each shows its difference, as in
+`12.00 - rounding 0.01`.
+
+The goods' units are credited for the amount that was refunded. The difference is divided among their
+sale lines as a fee is, and tax is worked out as for any credit. A later run with another AMOUNT, or
+none, accepts the credits that were made.
+
+**No line is credited for more than was sold.** 12.02 for one of two 12.00 mugs is credited, and leaves
+the other worth 11.98. But 20.01 for the only 20.00 book stays `no_explanation`, and the details name
+the line that's short. If the customer kept other goods, a note that gives the cent as `goodwill`
+clears it.
+
 ## Where the export can still mislead
 In these cases a credit may be for the wrong goods. A refund only ever takes back the units that its
 own note lists in `items` (`[]` for none), so add such a note, with any fee, allowances or goodwill,
@@ -134,6 +156,9 @@ before the first run that sees it.
     allowance waits for it. Give the return's note the difference as its `fee`.
 - **An exchange after a part refund** credits just what its goods are worth. If the replacement has the
   full price, the difference shows as a debt, which a later refund can be read as taking off.
+- **A refund that was rounded up** lowers the worth of its line's last unit, like a part refund, but
+  later refunds need no note for it. A full-price refund for that unit is listed, or with no note can
+  be credited to other goods of just that price. An even exchange of it shows the cents as a debt.
 - **There's only one payment difference,** the sum of all that's overpaid and owed today. So a refund
   can be misread if it settles just one of several differences and doesn't need a note, or if an
   exchange in doubt counts at a higher price than its goods had.
@@ -154,15 +179,22 @@ before the first run that sees it.
   A refund's credits and repayment, or else its listed amount, come to just that refund. A refund of 0
   needs neither. That an exchange is credited for the right goods is only tested.
 - **No guessing.** A refund is documented only if exactly one choice of its candidates adds up to it
-  and agrees with the notes, counting the choices that take off a fee, the whole debt or both. With
-  allowances or goodwill, that goes for the rest of the refund. Without them, one that's listed with no
-  explanation or several really has none or several, and one with a single explanation is documented
-  unless it needs a note or the search gave up. When it needs a note or waits, which candidates it has,
-  how much is owed, whether notes limit its goods and what they mean are only tested. So is that the
-  credit is for the chosen goods, and that the debt is cleared.
+  and agrees with the notes, counting the choices that take off a fee, the whole debt or both, or if
+  there are none, the choices that rounding allows. With allowances or goodwill, that goes for the rest
+  of the refund. Without them, one that's listed with no explanation or several really has none or
+  several, and one with a single explanation is documented unless it needs a note or the search gave
+  up. The exception is a single explanation that's rounded up, since whether its lines can bear that is
+  only tested. When it needs a note or waits, which candidates it has, how much is owed, whether notes
+  limit its goods and what they mean are only tested. So is that the credit is for the chosen goods,
+  and that the debt is cleared.
+- **Rounding** is never used for a refund that has an exact explanation when it's tried. It chooses
+  sold goods alone, whose worth is within the amount allowed, so with 0 nothing is rounded. Dividing
+  the difference moves their lines all one way, and by just that much in all. Only tested: which
+  refunds are allowed AMOUNT, which leaves out those that become exact later in the run, and each
+  line's share.
 - **Fees, allowances and goodwill.** A fee takes just its amount off a credit, and leaves its units.
-  Allowances and goodwill add just their amounts, and no units. Goods never count for more than their
-  price, and for less only if their sale line has too little money left. Whether allowances and goodwill
+  Allowances and goodwill add just their amounts, and no units. Goods are never worth more than their
+  price, and less only if their sale line has too little money left. Whether allowances and goodwill
   fit, and which sale lines bear how much of them or of a fee, are only tested.
 - **A credit** has its sale's destination and currency, and isn't dated before it. Each of its lines
   has the goods and tax rate of its sale line, and delivery has its price. However part credits and
@@ -190,6 +222,7 @@ its sale, and that documents.jsonl agrees with the journal.
 simultaneous runs do no harm. Random order histories, with prices and addresses overwritten between
 runs, are audited from the written text and compared with what really happened in them. What becomes
 of each refund is also compared with a slow model, which knows all but loose notes. Histories with fees,
-allowances and goodwill are audited and compared with that model alone.
+allowances, goodwill and rounding are audited and compared with that model alone.
 
-It works in memory. 200,000 orders (150 MB) take about 3 seconds and under 2 GB.
+It works in memory. 200,000 orders (150 MB) take about 3 seconds and under 2 GB, and half as
+long again with `--rounding`.

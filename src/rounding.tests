@@ -139,6 +139,32 @@ test "no line is credited for more than was sold" {
   expect doubts_of(order, 0.02) == ["R1 no_explanation: {mug} + {book} + rounding 0.02 {why}"]
 }
 
+test "a note can give the cent that a line can't bear as goodwill on other goods" {
+  var order = mugs_and_book()
+  give_back(edit order, 6, 20.01, ["book"])
+  order.return_notes[0].goodwill = 0.01
+  expect credits(order) == ["R1 A-S1 DE: 0 mug 0.01 at 19, 1 book 20.00 at 7"]
+}
+
+test "after a refund that was rounded up, the line's last unit counts at its lower worth" {
+  var order = shipped([line("mug", 2, 12), line("cup", 1, 12)])
+  give_back(edit order, 6, 12.02, ["mug"])
+  refund(edit order, 7, 12)
+  expect credits(order) == ["R1 A-S1 DE: 1 mug 12.02 at 19", "R2 A-S1 DE: 1 cup 12.00 at 19"]
+  order.return_notes.push(Note { date: day(7), refund: "R2", items: one_each(["mug"]) })
+  expect credits(order) == ["R1 A-S1 DE: 1 mug 12.02 at 19"]
+}
+
+test "like units are taken from the latest sale, unless a note names the one that has room" {
+  var order = paid_order([line("mug", 3, 12)])
+  ship(edit order, 2, [("mug", 2)])
+  ship(edit order, 3, [("mug", 1)])
+  give_back(edit order, 6, 12.02, ["mug"])
+  expect credits(order) == []
+  order.return_notes[0].items = [Returned { line: "mug", quantity: 1, shipment: "P1" }]
+  expect credits(order) == ["R1 A-S1 DE: 1 mug 12.02 at 19"]
+}
+
 test "a line that has no share needs no room" {
   var order = shipped([line("mug", 1, 12), line("book", 2, 20)])
   give_back(edit order, 6, 32.01, ["mug", "book"])
