@@ -171,35 +171,32 @@ before the first run that sees it.
   mug. "Mug and the book" names only the mug, if the book is called "World atlas".
 
 ## What's proved, checked and tested
-**Proved,** for one order from its export to its books in memory, and to the text of its documents:
-- **The balance.** Sales minus credits plus unresolved amounts equal payments minus refunds. The amounts
-  listed for exchanges, `not_shipped` and `payment_difference` are proved only in total, and how that's
-  split among them is only tested. A held order's amount is all the money that has no document.
-- **Each refund and exchange** is documented or listed once, and never both, unless its order is held.
-  A refund's credits and repayment, or else its listed amount, come to just that refund. A refund of 0
-  needs neither. That an exchange is credited for the right goods is only tested.
-- **No guessing.** A refund is documented only if exactly one choice of its candidates adds up to it
-  and agrees with the notes, counting the choices that take off a fee, the whole debt or both, or if
-  there are none, the choices that rounding allows. With allowances or goodwill, that goes for the rest
-  of the refund. Without them, one that's listed with no explanation or several really has none or
-  several, and one with a single explanation is documented unless it needs a note or the search gave
-  up. The exception is a single explanation that's rounded up, since whether its lines can bear that is
-  only tested. When it needs a note or waits, which candidates it has, how much is owed, whether notes
-  limit its goods and what they mean are only tested. So is that the credit is for the chosen goods,
-  and that the debt is cleared.
+**Proved,** for one order, from its export to the text of its documents:
+- **The balance.** Sales minus credits plus unresolved amounts equal payments minus refunds. A held
+  order's amount is all the money that has no document. The amounts listed for exchanges, `not_shipped`
+  and `payment_difference` are proved only in total.
+- **Each refund and exchange** is documented or listed once, and never both, unless its order is held
+  or it's a refund of 0. A refund is listed at its full amount, or else documented to the cent: as
+  credits, as a repayment of money that was never on a sale, or as both.
+- **No guessing.** A refund is documented only if it has exactly one explanation when it's tried,
+  counting those that take off a fee or the debt, or if there are none, those that rounding allows. With
+  allowances or goodwill, that goes for the rest of the refund.
+- **No false doubts,** for a refund without allowances or goodwill. If it's found to have no explanation
+  or several, that's true. If it has just one, it's documented, unless it needs a note or the search
+  gave up. The exception is one that's rounded up, since whether its lines can bear that is only tested.
 - **Rounding** is never used for a refund that has an exact explanation when it's tried. It chooses
-  sold goods alone, whose worth is within the amount allowed, so with 0 nothing is rounded. Dividing
-  the difference moves their lines all one way, and by just that much in all. Only tested: which
-  refunds are allowed AMOUNT, which leaves out those that become exact later in the run, and each
-  line's share.
-- **Fees, allowances and goodwill.** A fee takes just its amount off a credit, and leaves its units.
-  Allowances and goodwill add just their amounts, and no units. Goods are never worth more than their
-  price, and less only if their sale line has too little money left. Whether allowances and goodwill
-  fit, and which sale lines bear how much of them or of a fee, are only tested.
+  sold goods alone, whose worth is within the amount that the refund is allowed. It's only tested that
+  this amount is AMOUNT, and that it's 0 without `--rounding`, without the right notes, or if the refund
+  becomes exact later in the run.
+- **Dividing money.** The shares of a fee, a rounding difference, allowances or goodwill add up to just
+  that amount, and add or remove no units. A difference is never added to one line and taken off another.
+- **Goods** are never worth more than their price, and less only if their sale line has too little money
+  left.
 - **A credit** has its sale's destination and currency, and isn't dated before it. Each of its lines
-  has the goods and tax rate of its sale line, and delivery has its price. However part credits and
-  returns follow one another, a line is never credited for more units, money or tax than it had. It
-  always bears its tax × money left ÷ gross, so it gives back all its tax with its last cent.
+  has the goods and tax rate of its sale line, and delivery has its price.
+- **No line is credited for more** units, money or tax than it had. It always bears its tax × money
+  left ÷ gross, rounded, so it gives back all its tax with its last cent. This rests on a check before
+  every credit, which would stop the run if the units or the money weren't there.
 - **Each shipment** has exactly one sale, unless its order is held. Its sale has the shipment's date
   and items, at the order's prices. Its address, rates and tax amounts are only tested.
 - **Delivery.** New sales never bear more than what's left of the charge, and together bear all of
@@ -210,19 +207,28 @@ before the first run that sees it.
   documents.jsonl gains a line of JSON for each new sale and credit, once, and nothing else. The
   journal gains the same lines. Sales and credits are numbered in turn.
 
-The proofs are about runs that finish. They don't say which orders are held or when a search gives up,
-and they stop short of reading the export, the rates and the journal, the journal's lines for repayments
-and balances, saving the files, and the two CSV lists.
+**It isn't proved that a credit is for the right goods.** The rules on refunds cover the choice among
+explanations. What comes before and after that choice is only tested:
+- **Before:** which goods and deliveries a refund could be for, how much is owed or overpaid, what the
+  notes mean and which of them apply, and when a refund needs a note or waits.
+- **After:** that the credits have the chosen goods, with their shares of any fee or rounding
+  difference. Also how much of a refund is a repayment, which gives back no tax, and that a debt is
+  cleared.
+- Which goods an exchange is credited for, whether allowances and goodwill fit, and which sale line
+  bears how much of them, of a fee or of a difference.
 
-**Checked on every run:** that the units and money chosen for a credit are still there, that each saved
-sale has the next number and is its shipment's first or has just delivery, that each saved credit fits
-its sale, and that documents.jsonl agrees with the journal.
+The proofs are about runs that finish. They don't say which orders are held or when a search gives up.
+They don't cover reading the options, the export, the rates or the journal, the journal's lines for
+repayments and balances, saving the files, or the two CSV lists.
 
-**Only tested:** all that's named so above or that the proofs leave out, and that crashes and
-simultaneous runs do no harm. Random order histories, with prices and addresses overwritten between
-runs, are audited from the written text and compared with what really happened in them. What becomes
-of each refund is also compared with a slow model, which knows all but loose notes. Histories with fees,
-allowances, goodwill and rounding are audited and compared with that model alone.
+**Checked on every run:** that each saved sale has the next number and is its shipment's first or has
+just delivery, that each saved credit fits its sale, and that documents.jsonl agrees with the journal.
+
+**Only tested:** all that the proofs leave out, and that crashes and simultaneous runs do no harm.
+Random order histories, with prices and addresses overwritten between runs, are audited from the written
+text and compared with what really happened in them. What becomes of each refund is also compared with
+a slow model, which knows all but loose notes. Histories with fees, allowances, goodwill and rounding are
+audited and compared with that model alone, so how those work with loose notes is tested only by examples.
 
 It works in memory. 200,000 orders (150 MB) take about 3 seconds and under 2 GB, and half as
 long again with `--rounding`.
