@@ -129,3 +129,154 @@ rate, and 1 to 9 were run with `--rounding 0.02`.
     return at the lower worth on one day are both listed, and an even exchange after one leaves a debt.
 14. Yen are divided to two decimals, as in delivery of 187.50 with tax of 29.94. A region that's spelled
     otherwise than in the rates gets its country's rate, with no warning.
+
+## 2027-01-09, second review, at 30fe408
+Five more bugs, each of which writes a wrong final document, and some more gaps. The code is the same as
+above, so this looked elsewhere, mostly at orders that are edited in place. Every case was run through the
+built program on new books, with examples/rates.csv and no `--rounding`.
+
+**Tried, with nothing found:**
+- 96,000 random histories with split shipments, exchanges, cancellations and fees, where only returns had
+  texts or loose notes. Each was run after every event and also just once, and its credits were compared
+  with what really came back. None was for the wrong goods without a `return_fee`, or if every return had
+  its own note. Some were with loose notes and a fee, and only a few of those were read (gap 19).
+- Rates with decimal commas, semicolons, short rows, a second header or an open quote. Odd numbers, dates,
+  nulls and characters in the export, and reading them back from the journal.
+- A save that fails at the first file or at a later one, and the run after it. An old export between two
+  new ones.
+- An order of 1,000 refunds with loose notes (2 seconds), and one of 300 lines with 60 hard refunds and
+  `--rounding 0.05` (under 10).
+
+### Bug 3: a true note on a cancellation credits the goods that the customer kept
+Two mugs are paid for and one is shipped. The shop cuts the line to one, and refunds the other:
+
+    {"orders": [{"id": "A", "currency": "EUR",
+      "lines": [{"id": "1", "sku": "MUG", "name": "Mug", "quantity": 1, "unit_price": 12.00}],
+      "shipments": [
+        {"id": "P1", "date": "2026-03-02", "address": {"country": "DE"}, "items": [{"line": "1", "quantity": 1}]}],
+      "payments": [{"amount": 24.00}],
+      "refunds": [{"id": "R1", "date": "2026-03-05", "amount": 12.00}],
+      "return_notes": [{"date": "2026-03-05", "refund": "R1", "text": "Second mug cancelled, out of stock"}]}]}
+
+**Right:** no credit, since nothing came back. R1 pays back the overpayment, or is `several_explanations`,
+as it is with no note, with a loose one, or with the quantity left at 2. NOTES.md says that a text "needs
+at least one" of the goods that it names, but the cancelled mug is one, and counts while it's on the order.
+No price has to coincide here, and the note names the right product.
+
+**Got:** R1 is a final credit for **the shipped mug**, which gives back all the order's tax (1.92). The
+12.00 that was refunded is still listed as a `payment_difference`.
+
+Also seen: a 24.00 lamp is exchanged for a 12.00 mug, and the 12.00 refund's own note says "Lamp exchanged
+for mug, difference refunded". The replacement mug is credited.
+
+### Bug 4: a cancellation counts twice once its line is cut, and delivery goes to the wrong country
+One of three mugs is cancelled and refunded. Run this:
+
+    {"orders": [{"id": "A", "currency": "EUR", "delivery_charge": 6.00, "more_to_ship": true,
+      "lines": [{"id": "1", "sku": "MUG", "name": "Mug", "quantity": 3, "unit_price": 12.00}],
+      "payments": [{"amount": 42.00}],
+      "refunds": [{"id": "R1", "date": "2026-03-01", "amount": 12.00}]}]}
+
+The shop then corrects the quantity to 2, and ships one. Run this on the same books:
+
+    {"orders": [{"id": "A", "currency": "EUR", "delivery_charge": 6.00, "more_to_ship": true,
+      "lines": [{"id": "1", "sku": "MUG", "name": "Mug", "quantity": 2, "unit_price": 12.00}],
+      "shipments": [
+        {"id": "P1", "date": "2026-03-02", "address": {"country": "DE"}, "items": [{"line": "1", "quantity": 1}]}],
+      "payments": [{"amount": 42.00}],
+      "refunds": [{"id": "R1", "date": "2026-03-01", "amount": 12.00}]}]}
+
+**Right:** the sale has 3.00 of delivery, and a mug and 3.00 are `not_shipped`. README.md says that goods
+still to go out "keep their share of the delivery". The 30.00 that was kept is just what the order comes to.
+That's the answer if the quantity stays at 3, and the sale is the same if it's 2 in both runs.
+
+**Got:** the sale to DE has **all 6.00**. Nothing is `not_shipped`, and a `payment_difference` of 12.00 says
+that the customer has paid too much. When the other mug goes to FR, its sale has no delivery, and the run
+exits with 0.
+
+### Bug 5: a note that says nothing about goods moves a credit to goods that were kept
+Two mugs come back together. One is refunded in full, and the other later, less the fee:
+
+    {"orders": [{"id": "A", "currency": "EUR", "return_fee": 2.00,
+      "lines": [
+        {"id": "1", "sku": "MUG", "name": "Mug", "quantity": 2, "unit_price": 12.00},
+        {"id": "2", "sku": "BOOK", "name": "Book", "quantity": 1, "unit_price": 10.00, "tax_class": "books"}],
+      "shipments": [
+        {"id": "P1", "date": "2026-03-02", "address": {"country": "DE"}, "items": [{"line": "1", "quantity": 2}]},
+        {"id": "P2", "date": "2026-03-03", "address": {"country": "FR"}, "items": [{"line": "2", "quantity": 1}]}],
+      "payments": [{"amount": 34.00}],
+      "refunds": [
+        {"id": "R1", "date": "2026-03-06", "amount": 12.00},
+        {"id": "R2", "date": "2026-03-10", "amount": 10.00}],
+      "return_notes": [
+        {"date": "2026-03-05", "items": [{"line": "1", "quantity": 2}]},
+        {"date": "2026-03-10", "refund": "R2", "text": "Paid back by card"}]}]}
+
+**Right:** R2 is the second mug less the fee, to DE at 19% (tax 1.60). The program gives that without the
+second note, and also with it if an earlier run saw R1. README.md sets a loose note aside for a refund "that
+left no credit", but R1 is credited in this same run, and for just one of the two mugs.
+
+**Got:** exit 0. R2 is a final credit for **the book, to FR at 5.5%** (tax 0.52).
+
+### Bug 6: a loose note still decides after a refund that paid back an overpayment and cancelled goods
+Before anything is shipped, the mugs are cut from two to one, and the pen is cancelled but left on the order.
+R1 refunds both. Later the book comes back, with no note:
+
+    {"orders": [{"id": "A", "currency": "EUR",
+      "lines": [
+        {"id": "1", "sku": "MUG", "name": "Mug", "quantity": 1, "unit_price": 12.00},
+        {"id": "2", "sku": "BOOK", "name": "Book", "quantity": 1, "unit_price": 12.00, "tax_class": "books"},
+        {"id": "3", "sku": "PEN", "name": "Pen", "quantity": 1, "unit_price": 3.00}],
+      "shipments": [
+        {"id": "P1", "date": "2026-03-02", "address": {"country": "DE"}, "items": [{"line": "1", "quantity": 1}]},
+        {"id": "P2", "date": "2026-03-03", "address": {"country": "FR"}, "items": [{"line": "2", "quantity": 1}]}],
+      "payments": [{"amount": 39.00}],
+      "refunds": [
+        {"id": "R1", "date": "2026-03-01", "amount": 15.00},
+        {"id": "R2", "date": "2026-03-10", "amount": 12.00}],
+      "return_notes": [{"date": "2026-03-01", "text": "One mug cancelled"}]}]}
+
+**Right:** R2 is `several_explanations`. NOTES.md says that a loose note doesn't decide if an earlier refund
+"paid back an overpayment", which R1 did. R2 is listed if the pen has a refund of its own, or is taken off
+the order too.
+
+**Got:** exit 0. R2 is a final credit for **the mug, to DE at 19%**.
+
+### Bug 7: "none", "nothing" and "neither" aren't read as negations
+
+    {"orders": [{"id": "A", "currency": "EUR",
+      "lines": [
+        {"id": "1", "sku": "MUG", "name": "Mug", "quantity": 2, "unit_price": 12.00},
+        {"id": "2", "sku": "BOOK", "name": "Book", "quantity": 1, "unit_price": 12.00, "tax_class": "books"}],
+      "shipments": [
+        {"id": "P1", "date": "2026-03-02", "address": {"country": "DE"}, "items": [{"line": "1", "quantity": 2}]},
+        {"id": "P2", "date": "2026-03-03", "address": {"country": "FR"}, "items": [{"line": "2", "quantity": 1}]}],
+      "payments": [{"amount": 36.00}],
+      "refunds": [{"id": "R1", "date": "2026-03-06", "amount": 12.00}],
+      "return_notes": [{"date": "2026-03-06", "refund": "R1", "text": "None of the mugs came back"}]}]}
+
+**Right:** `several_explanations`, as with "No mugs came back". NOTES.md says that a text names nothing if it
+has a word such as "not". This is the least of the five, since README.md warns that texts can mislead.
+
+**Got:** exit 0, and a final credit for **a mug**. It's the same with "Neither mug came back" and "Nothing
+wrong with the mugs".
+
+### More gaps for the owner to decide
+15. **A price cut can be taken off twice.** A 12.00 mug's price is overwritten with 9.00, and the 3.00 refund
+    has the allowance that README.md suggests for a price cut. If no run saw the old price, the sale is 9.00
+    and the credit 3.00, so only 6.00 is taxed. A `payment_difference` of 3.00 is the only sign.
+16. **A cancellation's note with `items`** credits a shipped unit of that line, as in bug 3. That follows
+    NOTES.md, but the advice for a listed refund doesn't say that a cancellation needs `[]`.
+17. **The advice to "add a note" fails if the refund has one with `items`.** A second note that names the
+    mug's shipment counts as a second mug, and gives `no_explanation`. The first has to be edited. And if one
+    of two notes for a line names no shipment, the other's is ignored.
+18. **Delivery shares depend on when the program is run.** If the run that sells P1 is also the first to see
+    bug 4's refund (with the quantity at 3), the cancelled mug keeps a share. DE gets 2.00 and FR 4.00.
+19. **A return less the `return_fee`, with a true loose note,** can be taken for delivery of that amount, or
+    for part of an overpayment, which gives back no tax. It was seen after a refund in doubt, and with no
+    note on an earlier cancellation. In the random histories with loose notes, fees, cancellations and
+    exchanges, about 3% of what was documented was wrong, though their prices were chosen to coincide.
+20. **A SKU that's a number is found in dates.** "Received 2026-03-05" names the goods whose SKU is 2026.
+21. **Some changes pass with no warning.** An exchange's `shipment` is corrected after it was credited to the
+    other country. A listed refund that an older export lacks drops off the list, with exit 0. An order
+    whose id gains a trailing space is sold again.
