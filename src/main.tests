@@ -535,3 +535,42 @@ test "any other rounding amount is refused, and nothing is written" with scenari
     expect read_file("books/journal.jsonl") is none
   })
 }
+
+// An order whose goods all go out on day 2.
+fn shipped(id: Str, lines: [orders.Line], paid: Amount) -> Order {
+  var order = Order { ..paid_order(lines), id, payments: [orders.Payment { amount: paid }] }
+  ship(edit order, 2, lines.map(each => (each.id[..], Int(each.quantity))))
+  order
+}
+
+fn refund_with_text(edit order: Order, on: Int, amount: Amount, text: Str) {
+  refund(edit order, on, amount)
+  order.return_notes.push(Note { date: day(on), refund: "R{order.refunds.size}", text })
+}
+
+test "a text on a cancellation or an exchange's difference doesn't credit the goods it names"
+    with scenarios {
+  with_tool(() => {
+    var cut = shipped("A", [line("mug", 1, 12)], 24)
+    refund_with_text(edit cut, 5, 12, "Second mug cancelled, out of stock")
+    var exchanged = shipped("B", [line("lamp", 1, 24)], 24)
+    exchange(edit exchanged, 4, "lamp", line("mug", 1, 12))
+    ship(edit exchanged, 5, [("mug", 1)])
+    refund_with_text(edit exchanged, 6, 12, "Lamp exchanged for mug, difference refunded")
+    var returned = shipped("C", [line("mug", 1, 12), line("book", 1, 12)], 27)
+    refund_with_text(edit returned, 5, 12, "Mug returned")
+
+    expect run_on_all([cut, exchanged, returned])
+      == "1: 4 new sales, 2 new credits, 5 unresolved amounts"
+    why = "needs_note,its note names goods only in a text, and an overpayment could explain it"
+    expect unresolved_rows().filter(row => row.contains(",refund,"))
+      == ["A,refund,R1,2026-03-05,EUR,-12.00,{why}", "B,refund,R1,2026-03-06,EUR,-12.00,{why}"]
+
+    cut.return_notes.push(Note { date: day(7), refund: "R1", items: [] })
+    exchanged.return_notes.push(Note { date: day(7), refund: "R1", items: [] })
+    expect run_on_all([cut, exchanged, returned])
+      == "1: 0 new sales, 0 new credits, 1 unresolved amount"
+    expect credit_rows()
+      == ["B-S1-C1 2026-03-04 DE lamp 1 2400 383", "C-S1-C1 2026-03-05 DE mug 1 1200 192"]
+  })
+}
