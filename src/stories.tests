@@ -1,5 +1,6 @@
 // Audits what's written for random histories. The checks work from SPEC.md's words, without the
 // program's helpers.
+import ./money { Money }
 import ./orders { Note, Returned }
 import ./story { Cents, Pick, Product, Step, Steps, Story, played }
 import ./written { Row, Written, labels }
@@ -121,6 +122,33 @@ test "a credit is for the goods and destination that its refund was for" (
 
   kept_back = delivery - books.delivery_documented()
   expect books.total_listed("not_shipped") == to_come + in_doubt.sum() + kept_back
+}
+
+// The last refund may also give back a sale's delivery.
+test "a true text on a refund for which nothing came back never leads to a credit for goods" (
+  delivery: Cents,
+  steps: Steps,
+  pick: Pick,
+  cuts_line: Bool,
+  with_delivery: Bool,
+) {
+  var story =
+    played(delivery, [Step.set_describing(true)] + steps.filter(step => step is not :goodwill(_)))
+  refunds_before = story.order.refunds.size
+  story.play(:cancel(pick, cuts_line, none))
+  is_refunded = story.order.refunds.size > refunds_before
+  if with_delivery
+      and is_refunded
+      and story.waiver is none
+      and story.deliveries_refunded.is_empty() {
+    first = story.written().deliveries().filter(row => row.sale == "A-S1")
+    story.order.refunds[refunds_before].amount += Money.units(first.sum(row => row.gross))
+  }
+
+  story.run()
+  books = audited(story)
+  if story.is_misleading { return }
+  expect books.credited.all(row => row.line == "delivery" or not story.differences.has(row.source))
 }
 
 // The goodwill isn't in whole euros, so it equals no price. No run comes between it and the

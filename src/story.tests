@@ -51,6 +51,7 @@ pub type Step =
   | overwrite_price(Pick, Price)
   | goodwill(Cents)
   | set_clock_stopped(Bool)  // so that several things happen on one day
+  | set_describing(Bool)     // so that the refund of a difference has a text that names its goods
   | run
 
 pub fn Step.without_loose_note(self) -> Step {
@@ -74,6 +75,7 @@ pub data Story {
   order: Order,
   today: Date,
   is_clock_stopped: Bool = false,
+  is_describing: Bool = false,
   steps: Int = 0,
   country: Text = "DE",
   to_ship: List<(Text, Product)>,
@@ -253,14 +255,14 @@ fn Story.replace(edit self, unit: Unit, product: Product, names_shipment: Bool) 
 
 fn Story.exchange(edit self, unit: Unit, product: Product, names_shipment: Bool, note: Loose?) {
   @replace(unit, product, names_shipment)
-  @charge(product.cents - unit.cents)
+  @charge(product.cents - unit.cents, "{unit.line} and {@order.lines[@order.lines.size - 1].id}")
   if note is some(loose) { @add_loose(note_of(@today, [unit], loose.detail), loose) }
 }
 
 // The shop may take the unit off the order, or leave it there.
 fn Story.cancel(edit self, id: Str, cuts_line: Bool, note: Loose?) {
   cents = @price_of(id)
-  @charge(-cents)
+  @charge(-cents, id)
   if cents > 0 and note is some(loose) {
     var said = Note { date: @today, text: id }
     if loose.detail is not :text { said.items = [Returned { line: id, quantity: 1 }] }
@@ -298,15 +300,18 @@ fn Story.overwrite_price(edit self, at: Int, cents: Int) {
     @is_misleading = true
   }
 
-  @charge((cents - @price_of(id)) * @to_ship.count(((line, _)) => line == id))
+  @charge((cents - @price_of(id)) * @to_ship.count(((line, _)) => line == id), id)
   @order.lines[at].unit_price = Money.units(cents)
 }
 
-fn Story.charge(edit self, extra: Int) {
+fn Story.charge(edit self, extra: Int, goods: Str) {
   if extra > 0 { @order.payments.push(Payment { amount: Money.units(extra) }) }
   if extra < 0 {
     @refund(-extra, [])
     @differences.push("R{@steps}")
+    if @is_describing {
+      @order.return_notes.push(Note { date: @today, refund: "R{@steps}", text: goods })
+    }
   }
 }
 
@@ -360,6 +365,7 @@ pub fn Story.play(edit self, step: Step) {
     :overwrite_price(pick, price) => @overwrite_price(pick % @order.lines.size, price.cents)
     :goodwill(cents) => @refund(cents, [])
     :set_clock_stopped(is_stopped) => @is_clock_stopped = is_stopped
+    :set_describing(is_on) => @is_describing = is_on
     :run => @run()
   }
 }
