@@ -69,6 +69,7 @@
 
 **Return notes**
 - If a note names its refund, its `items` are exactly the sold goods refunded (`[]` for none), apart from any that may have been sold free or be worth nothing, and `delivery_of` exactly the deliveries. Its text allows only the goods that it names, and needs at least one.
+- An overpayment could explain a refund with such a text only as far as its `fee` and `delivery_of` allow. If the search for that gives up, it's `needs_note`.
 - A loose note, which names no refund, limits the sold goods of refunds on or after its date, until its goods are credited, even before its date. A credit of no units doesn't count. It decides nothing if it may have had its refund already, may belong to another refund of the same day, or may be for free goods.
 - Nor does it decide if it names goods that were cancelled or are in an exchange in doubt, or if an earlier refund is in doubt or paid back an overpayment.
 - If it's set aside only for such cancellations and refunds, all dated before it, it can still make a refund `needs_note`. Goods that any other loose note may be waiting for aren't ruled out.

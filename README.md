@@ -66,6 +66,10 @@ The export can't say what was overpaid or owed on an earlier day. So while an or
 difference, a refund that's dated before its last exchange is listed as `needs_note`, unless it equals
 the whole overpayment or its own note has `items`. Like any doubt, it's tried again with what's left.
 
+A text can't say whether its goods came back or were cancelled. So if a refund's own notes name goods
+only in a text, and an overpayment could explain it, alone or with delivery, it's `needs_note`. A note
+with `items` of `[]` then pays the overpayment back.
+
 A loose note, which names no refund, chooses nothing if it may belong to another refund that left no
 credit, such as one in doubt. But if all such refunds are dated before the note, and it would rule out
 a refund's only explanation, that refund is `needs_note` too.
@@ -74,7 +78,7 @@ a refund's only explanation, that refund is `needs_note` too.
 |-|-|
 | `several_explanations` | Add a note that names the refund, as below. For an exchange or an allowance, name the shipment. |
 | `too_many_combinations` | The search gave up. Add such a note, with `items` and `delivery_of`. |
-| `needs_note` | The amount alone can't be trusted. Add a note that names the refund, with `items`. |
+| `needs_note` | The amount alone can't be trusted. Add a note that names the refund, with `items` (`[]` if nothing came back). |
 | `waiting` | Resolve the earlier refund or exchange that the details name. |
 | `no_explanation` | Check the amount and the notes. A part refund needs a note that says what it is, and one that's a few cents out needs `--rounding`. |
 | `not_shipped` | Nothing, if the goods are on their way. |
@@ -164,6 +168,8 @@ before the first run that sees it.
   exchange in doubt counts at a higher price than its goods had.
 - **Cancelled goods that are repriced** before their refund is documented leave a payment difference
   too. They're recognized only if nothing else is added to it.
+- **A cancellation's own note** still credits a shipped unit if it lists the cancelled one in `items`. So
+  does its text if it has a `fee`, or if a debt leaves too little overpaid to explain the refund.
 - **A loose note** is taken to belong to the next refund. If the shop first refunds another return that
   has no note, that can be credited to the noted goods. And a loose note stops no credit if it may have
   had its own refund already.

@@ -155,6 +155,16 @@ fn explanations(order: Order, refund: Refund, note: Note?, books: Written) -> Li
   })
 }
 
+// Whether its text names goods, though the overpayment and any delivery would explain it.
+fn is_a_described_overpayment(order: Order, refund: Refund, note: Note?, books: Written) -> Bool {
+  own = note else return false
+  own.text != ""
+    and explanations(order, refund, Note { ..own, items: [] }, books).any(((way, _)) => {
+      way.any(((thing, _)) => thing.label == "payment difference" and thing.cents > 0)
+        and way.all(((thing, _)) => thing.kind is not :unshipped)
+    })
+}
+
 // Each choice of sold goods that's within `allowed` cents, with its worth less the refund.
 fn near_goods(
   order: Order,
@@ -259,7 +269,8 @@ fn expected_credits(story: Story, refund: Refund, books: Written) -> List<Text> 
 
   if note?.items is none
       and (is_before_a_difference(order, refund, books)
-        or is_after_a_part_refund(order, refund, books)) {
+        or is_after_a_part_refund(order, refund, books)
+        or is_a_described_overpayment(order, refund, note, books)) {
     fail Listing { reason: "needs_note" }
   }
 

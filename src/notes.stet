@@ -322,6 +322,12 @@ pub fn Clues.says_anything(self) -> Bool { self != no_clues }
 
 pub fn Clues.limit_goods(self) -> Bool { @goods is not :any }
 
+// Whether the refund's own notes name goods, but only in a text.
+pub fn Clues.are_from_own_text(self) -> Bool { @goods is :one_or_more_of(_) }
+
+// What they'd be after another note, with no items.
+pub fn Clues.without_goods(self) -> Clues { Clues { ..self, goods: :between(Map(), Map()) } }
+
 // Whether the notes say which shipments this line came back from.
 pub fn Clues.names_shipments(self, line: Str) -> Bool {
   match @goods {

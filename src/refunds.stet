@@ -94,7 +94,7 @@ pub fn settle(
   proved require not ledger.is_settled(:refund(refund.id))
   spec given = puzzle_of(order, refund, return_notes, old ledger, tolerance)
   spec offered = candidates_for(order, given, old ledger)
-  spec needs_note = why_obscure(order, given, return_notes) is not none
+  spec needs_note = why_obscure(order, given, return_notes, old ledger) is not none
     or (has_one_explanation(offered, given) and is_disputed(order, given, return_notes, old ledger))
   claim if result is not none { identical(ledger, old ledger) }
   claim ledger.only_adds(:refund(refund.id), old ledger)
@@ -128,7 +128,7 @@ pub fn settle(
   }
 
   puzzle = puzzle_of(order, refund, return_notes, ledger, tolerance)
-  if why_obscure(order, puzzle, return_notes) is some(detail) {
+  if why_obscure(order, puzzle, return_notes, ledger) is some(detail) {
     return Doubt { reason: :needs_note, details: [detail] }
   }
 
@@ -180,11 +180,22 @@ fn puzzle_of(
   }
 }
 
-// Says why a refund's amount has no sure meaning. The export can't say what was overpaid or owed
-// before the order's last exchange, and an earlier reduction changes what goods are worth.
-fn why_obscure(order: Order, puzzle: Puzzle, return_notes: Notes) -> Text? {
+// Says why only a note with items can tell what the refund was for.
+fn why_obscure(order: Order, puzzle: Puzzle, return_notes: Notes, ledger: Ledger) -> Text? {
+  if return_notes.list_items_for(puzzle.refund) { return none }
+  if why_amount_is_obscure(order, puzzle, return_notes) is some(why) { return why }
+  if puzzle.clues.are_from_own_text() and may_be_overpayment(order, puzzle, ledger) {
+    return "its note names goods only in a text, and an overpayment could explain it"
+  }
+
+  none
+}
+
+// The export can't say what was overpaid or owed before the order's last exchange, and an earlier
+// reduction changes what goods are worth.
+fn why_amount_is_obscure(order: Order, puzzle: Puzzle, return_notes: Notes) -> Text? {
   refund = puzzle.refund
-  if puzzle.overpaid == refund.amount or return_notes.list_items_for(refund) { return none }
+  if puzzle.overpaid == refund.amount { return none }
   if puzzle.overpaid != 0
       and order.exchanges.max_by(exchange => exchange.date) is some(last)
       and refund.date < last.date {
@@ -196,6 +207,19 @@ fn why_obscure(order: Order, puzzle: Puzzle, return_notes: Notes) -> Text? {
   })
 
   "it's dated after refund {earlier.id}, which has allowances or goodwill"
+}
+
+// Whether the overpayment could explain it, alone or with delivery, if no goods came back. A search
+// that gives up hasn't ruled that out.
+fn may_be_overpayment(order: Order, puzzle: Puzzle, ledger: Ledger) -> Bool {
+  if puzzle.overpaid <= 0 { return false }
+  clues = puzzle.clues.without_goods()
+  deliveries = candidates_for(order, Puzzle { ..puzzle, clues }, ledger)
+    .filter(each => { each.part is :delivery(_) | :unsold_delivery(_) })
+
+  beyond = puzzle.rest() - min(puzzle.overpaid, puzzle.rest())
+  found = ways_to(beyond, Terms { fee: clues.fee else 0, is_goods_only: false }, deliveries, clues)
+  not found.ways.is_empty() or not found.is_complete
 }
 
 // Whether the loose notes that only earlier refunds set aside would leave it no explanation. They

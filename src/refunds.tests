@@ -301,3 +301,33 @@ test "no note chooses while unshipped goods come to just the debt" {
   ship(edit order, 4, [("jug", 1)])
   expect credits_of(converted(order)) == ["R1 A-S1 DE: 1 mug 12.00 at 19"]
 }
+
+// A mug was shipped with 4.00 of delivery, and that much was overpaid. R1's own text names the mug.
+fn described_refund(overpaid: Money, amount: Money) -> Order {
+  var order = paid_order([line("mug", 1, 12)], 4)
+  order.payments[0].amount += overpaid
+  ship(edit order, 2, [("mug", 1)])
+  refund(edit order, 5, amount)
+  order.return_notes.push(orders.Note { date: shop.day(5), refund: "R1", text: "mug" })
+  order
+}
+
+test "a text needs items if some of an overpayment explains it, or all of one and delivery" {
+  (overpaid, amount): (Money, Money) = each((12, 12), (12.01, 12), (8, 12), (12, 16), (5, 5))
+  var order = described_refund(overpaid, amount)
+  expect doubts_of(order)[0].starts_with("R1 needs_note")
+  order.return_notes.push(orders.Note { date: shop.day(6), refund: "R1", items: [] })
+  expect doubts_of(order) == []
+  expect credits_of(converted(order)).all(each => not each.contains("mug"))
+}
+
+test "a text is enough if the amount, or the note's delivery or fee, rules the overpayment out" {
+  (overpaid, amount): (Money, Money) = each((0, 12), (11.99, 12), (13, 16))
+  expect credits_of(converted(described_refund(overpaid, amount)))[0].contains("1 mug 12.00")
+
+  var no_delivery = described_refund(8, 12), with_fee = described_refund(12, 10)
+  no_delivery.return_notes[0].delivery_of = []
+  with_fee.return_notes[0].fee = 2
+  expect credits_of(converted(no_delivery)) == ["R1 A-S1 DE: 1 mug 12.00 at 19"]
+  expect credits_of(converted(with_fee)) == ["R1 A-S1 DE: 1 mug 10.00 at 19"]
+}
