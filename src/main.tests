@@ -574,3 +574,29 @@ test "a text on a cancellation or an exchange's difference doesn't credit the go
       == ["B-S1-C1 2026-03-04 DE lamp 1 2400 383", "C-S1-C1 2026-03-05 DE mug 1 1200 192"]
   })
 }
+
+test "a cancellation counts once when its line is cut afterward" with scenarios {
+  with_tool(() => {
+    var plain = Order { ..paid_order([line("mug", 3, 12)], 6), more_to_ship: true }
+    refund(edit plain, 1, 12)
+    expect run_on_all([plain, Order { ..plain, id: "B" }, Order { ..plain, id: "C" }])
+      == "1: 0 new sales, 0 new credits, 3 unresolved amounts"
+
+    plain.lines[0].quantity = 2
+    ship(edit plain, 2, [("mug", 1)])
+    var waived = Order { ..plain, id: "B" }
+    refund(edit waived, 8, 3)
+    waived.return_notes = [Note { date: day(8), refund: "R2", items: [], delivery_of: ["P1"] }]
+    var cut_further = Order { ..plain, id: "C", lines: [line("mug", 1, 12)], more_to_ship: false }
+    refund(edit cut_further, 3, 12)
+    cut_further.return_notes = [Note { date: day(3), refund: "R2", items: [] }]
+
+    expect run_on_all([plain, waived, cut_further])
+      == "1: 3 new sales, 1 new credit, 2 unresolved amounts"
+    expect unresolved_rows() == ["A", "B"].map(id => {
+      "{id},order,,,EUR,15.00,not_shipped,1 x SKU-mug (line mug) 12.00 | delivery 3.00"
+    })
+
+    expect credit_rows() == ["B-S1-C1 2026-03-08 DE delivery 1 300 48"]
+  })
+}
