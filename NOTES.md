@@ -18,6 +18,7 @@
 10. Rounding is never used for a refund that has an exact explanation.
 11. Rounding never moves a refund's credits further from its goods' worth than `--rounding`, in all.
 12. Without `--rounding`, no refund is rounded, and the credits that were rounded earlier stand.
+13. Cutting a line by units that an earlier run settled as cancelled changes no document or unresolved amount.
 
 ## Other rules
 **Documents**
@@ -42,6 +43,7 @@
 - An overpayment may be paid back in parts, but a refund that covers anything else covers all of it.
 - No note can say that no debt was taken off. If unshipped goods come to just the debt, a refund stays `several_explanations` until they're shipped or paid for, even if it's all goodwill.
 - Unshipped goods count at the export's price, since no other is known.
+- A quantity is compared with the one that the last run saw, unless the order was held then. A raise is always for new units, even after a cut. A note may still list cancelled units that were cut.
 - At most five explanations are shown, those that take off a debt after those that don't, and those that take off the `return_fee` last. A search gives up after five million steps, and a debt, a fee and each cent of rounding have searches of their own.
 - An unresolved amount has the sign of its effect on the money kept, so a refund's is negative.
 

@@ -52,6 +52,11 @@ Delivery that was kept back for goods that are then cancelled gets a sale of its
 the order has a sale. It takes the date, destination and tax rates of the latest sale of goods, by date
 and then by number. If it's refunded afterward, that's a credit against the new sale.
 
+## Cancelled goods
+Goods that are refunded unshipped may stay on the order, or be taken off it. Once a run has settled such
+a refund, a cut in its line's quantity stands first for those units, and changes nothing. Only a cut
+beyond them is a new cancellation, which leaves an overpayment to be paid back.
+
 ## How a refund is explained
 Without `--rounding`, an explanation adds up to the refund exactly. It may have whole units that were
 sold and not yet credited, and all of a shipment's delivery, which become credits. It may also have
@@ -168,6 +173,9 @@ before the first run that sees it.
   exchange in doubt counts at a higher price than its goods had.
 - **Cancelled goods that are repriced** before their refund is documented leave a payment difference
   too. They're recognized only if nothing else is added to it.
+- **A cut is only followed from run to run.** A cut and a raise between two runs count as their sum.
+  Books from before cuts were recorded follow a line from their next run on, so a unit that's been cut by
+  then still counts twice. Removing a whole line holds the order if a note's `items` name it.
 - **A cancellation's own note** still credits a shipped unit if it lists the cancelled one in `items`. So
   does its text if it has a `fee`, or if a debt leaves too little overpaid to explain the refund.
 - **A loose note** is taken to belong to the next refund. If the shop first refunds another return that

@@ -3,15 +3,15 @@
 import json { Json }
 import ./account { Account }
 import ./convert
-import ./documents { Credit, Repayment, Sale }
+import ./documents { Credit, Cut, Repayment, Sale }
 import ./ledger { Ledger }
 import ./money { Tolerance }
 import ./orders { Order }
 import ./rates { Rates }
 import ./statements { Statement }
 
-// An order's latest statement replaces its earlier ones.
-type Entry = sale(Sale) | credit(Credit) | repayment(Repayment) | statement(Statement)
+// An order's latest statement replaces its earlier ones, and so does a line's latest cut.
+type Entry = sale(Sale) | credit(Credit) | repayment(Repayment) | statement(Statement) | cut(Cut)
 
 Entry is Json {
   tag = :member("type")
@@ -77,6 +77,11 @@ fn replay(
     }
     :repayment(repayment) =>
       ledgers.get_or_insert(repayment.order, Ledger.new()).add_repayment(repayment)
+    :cut(cut) => {
+      edit ledger = ledgers.get(cut.order) else return false
+      if cut.units > (ledger.units_cancelled().get(cut.line) else return false) { return false }
+      ledger.record_cut(cut)
+    }
     :statement(statement) => statements[copy statement.order] = statement
   }
 
@@ -107,6 +112,10 @@ pub fn Books.post(edit self, order: Order, rates: Rates, tolerance: Tolerance = 
   after = convert.convert(order, rates, before, tolerance)
   issued = documents_since(before, after.ledger)
   var records = after.ledger.repayments[before.repayments.size..].map(each => Entry.repayment(each))
+  for line, cut in after.ledger.cuts {
+    if before.cuts.get(line) != cut { records.push(:cut(cut)) }
+  }
+
   if @statements.get(order.id) != after.statement { records.push(:statement(after.statement)) }
 
   text = lines_of(issued)
@@ -128,7 +137,7 @@ spec fn times_in_account(account: Account, entry: Entry) -> Int {
   match entry {
     :sale(sale) => if identical(account.sale, sale) { 1 } else { 0 }
     :credit(credit) => account.credits.count_of(credit)
-    :repayment(_) | :statement(_) => 0
+    :repayment(_) | :statement(_) | :cut(_) => 0
   }
 }
 

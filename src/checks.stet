@@ -1,4 +1,5 @@
 // Finds the mistakes in an order that would make its documents wrong.
+import ./documents { Cut }
 import ./orders { Held, Id, Line, Note, Order, Returned }
 
 pub spec fn has_unique_ids(order: Order) -> Bool {
@@ -7,7 +8,8 @@ pub spec fn has_unique_ids(order: Order) -> Bool {
     and order.refunds.all_distinct(refund => refund.id)
 }
 
-pub fn check_order(order: Order) {
+// Cancelled units that were cut from a line still count as ordered, since a note may list them.
+pub fn check_order(order: Order, cuts: Map<Text, Cut> = Map()) {
   claim if succeeds { has_unique_ids(order) }
 
   check_unique("line", order.lines.map(line => line.id))
@@ -16,19 +18,19 @@ pub fn check_order(order: Order) {
   check_unique("refund", order.refunds.map(refund => refund.id))
   check_shipments(order)
   for exchange in order.exchanges {
-    check_returned(order, "exchange {exchange.id}", exchange.returned)
+    check_returned(order, "exchange {exchange.id}", exchange.returned, cuts)
   }
 
-  for note in order.return_notes { check_note(order, note) }
+  for note in order.return_notes { check_note(order, note, cuts) }
 }
 
-fn check_note(order: Order, note: Note) {
+fn check_note(order: Order, note: Note, cuts: Map<Text, Cut>) {
   source = "the note of {note.date}"
   if note.refund is some(id) and not order.refunds.any(refund => refund.id == id) {
     fail Held { reason: "{source} names the unknown refund {id}" }
   }
 
-  if note.items is some(items) { check_returned(order, source, items) }
+  if note.items is some(items) { check_returned(order, source, items, cuts) }
   for allowance in note.allowances else [] {
     _ = named_line(order, source, allowance.line)
     check_shipped_in(order, source, allowance.shipment, allowance.line)
@@ -55,10 +57,10 @@ fn check_shipments(order: Order) {
   }
 }
 
-fn check_returned(order: Order, source: Str, items: [Returned]) {
+fn check_returned(order: Order, source: Str, items: [Returned], cuts: Map<Text, Cut>) {
   for at, item in items {
     line = named_line(order, source, item.line)
-    if item.quantity > line.quantity {
+    if item.quantity > line.quantity + (cuts.get(line.id)?.units else 0) {
       fail Held { reason: "{source} returns more of line {item.line} than was ordered" }
     }
 

@@ -1,5 +1,6 @@
 // Brings one order's ledger up to date with the export.
 import ./checks
+import ./cuts
 import ./documents { Cause }
 import ./doubts { Doubt }
 import ./exchanges
@@ -82,7 +83,8 @@ pub fn update(
       or not sales.is_just_delivery_left(order, result.ledger)
   }
 
-  checks.check_order(order)
+  cuts.follow(order, edit ledger)
+  checks.check_order(order, ledger.cuts)
   history.check_against(order, ledger)
   sales.issue(order, rates, edit ledger)
   unsold.check_exchange_values(order, ledger)
@@ -94,6 +96,7 @@ pub fn update(
     settled_before = ledger.settled().size
     to_round = if tolerance > 0 { unexplained(order, notes, ledger) } else { Set<Cause>() }
     doubts = settle_each(order, notes, Rounding { tolerance, refunds: to_round }, edit ledger)
+    cuts.follow(order, edit ledger)  // This pass may have settled a line's first cancellation.
     if doubts.is_empty() and sales.is_just_delivery_left(order, ledger) {
       prove order.shipments.is_empty() or ledger.has_sale_for(order.shipments[0].id)
       sales.issue_delivery(order, edit ledger)

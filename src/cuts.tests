@@ -1,7 +1,7 @@
 // Lines that are cut after some of their units were refunded unshipped.
 import ./books
-import ./orders { Order, Payment }
-import ./shop { line, paid_order, refund, tax_rates }
+import ./orders { Note, Order, Payment, Returned }
+import ./shop { converted, day, line, paid_order, refund, tax_rates }
 import ./story { Cents, Loose, Pick, Step, Steps, Story, played }
 import ./written
 
@@ -85,4 +85,38 @@ test "however a line is refunded, cut and raised, what's listed is what's still 
     expect listed.total_listed("not_shipped") == to_come * 1200
     expect listed.total_listed("payment_difference") == overpaid
   }
+}
+
+test "a note may still list the cancelled units that were cut from its line, but no more" {
+  var order = paid_order([line("mug", 3, 12)])
+  refund(edit order, 2, 24)
+  order.return_notes = [Note { date: day(2), items: [Returned { line: "mug", quantity: 2 }] }]
+  earlier = converted(order)
+  order.lines[0].quantity = 1
+  expect converted(order, earlier) succeeds
+  order.return_notes[0].items = [Returned { line: "mug", quantity: 4 }]
+  expect converted(order, earlier) fails orders.Held { .. }
+}
+
+const old_journal = `{"type":"repayment","order":"A","refund":"R1","date":"2026-03-02",`
+  + `"amount":12.00,"unshipped":[{"line":"mug","quantity":1}],"delivery":0.00}`
+  + "\n"
+
+test "books from before cuts were recorded open, and follow a line from their next run on" {
+  var order = paid_order([line("mug", 3, 12)])
+  refund(edit order, 2, 12)
+  var saved = books.read(old_journal)
+  for quantity in [3, 2] {
+    order.lines[0].quantity = quantity
+    saved.post(order, tax_rates())
+    saved = books.read(saved.journal)
+    expect saved.statements["A"].unresolved.map(each => each.amount) == [24]
+  }
+}
+
+test "a journal that cuts units which weren't cancelled is refused" {
+  cut = `{"type":"cut","order":"A","line":"mug","quantity":2,"units":1}` + "\n"
+  expect books.read(old_journal + cut) succeeds
+  (good, bad) = each((`"A"`, `"B"`), ("mug", "jug"), (":1", ":2"), (":1", ":-1"))
+  expect books.read(old_journal + cut.replace(good, bad)) fails books.Damaged { line_number: 2, .. }
 }

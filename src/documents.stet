@@ -66,6 +66,14 @@ pub data Repayment {
   delivery: Money = 0,  // how much delivery it paid back
 }
 
+// What a run last saw of a line that has had units refunded unshipped. It's no tax document either.
+pub data Cut {
+  order: Text,
+  line: Text,
+  quantity: Size,  // 0 if the line was gone
+  units: Size,     // how many of the refunded units the shop had taken off it
+}
+
 pub spec fn delivery_in(lines: [SaleLine]) -> Int {
   lines.sum(line => if line.goods is none { line.gross.units } else { 0 })
 }

@@ -1,14 +1,15 @@
-// All that has been documented for one order. It can only be added to.
+// All that has been documented for one order. Its documents and repayments can only be added to.
 part ledger_proofs
 
 import time { Date }
 import ./account { Account, Taken }
-import ./documents { Cause, Credit, Repayment, Sale, SaleLine }
+import ./documents { Cause, Credit, Cut, Repayment, Sale, SaleLine }
 import ./money { Money }
 
 pub type Ledger {
   pub readonly accounts: List<Account> = [],
   pub readonly repayments: List<Repayment> = [],
+  pub readonly cuts: Map<Text, Cut> = Map(),  // by line
 }
   // No shipment is sold twice.
   claim every at, account in @accounts {
@@ -101,6 +102,22 @@ pub fn Ledger.add_repayment(edit self, take repayment: Repayment) {
   claim @cents_for(cause) == (old self).cents_for(cause) + (old repayment).amount.units
 
   @repayments.push(repayment)
+}
+
+pub fn Ledger.record_cut(edit self, take cut: Cut) {
+  claim identical(@accounts, old @accounts) and identical(@repayments, old @repayments)
+
+  @cuts[copy cut.line] = cut
+}
+
+// How many units of each line were refunded unshipped.
+pub fn Ledger.units_cancelled(self) -> Map<Text, Size> {
+  var units = Map<Text, Size>()
+  for repayment in @repayments {
+    for item in repayment.unshipped { units.get_or_insert(item.line, 0) += item.quantity }
+  }
+
+  units
 }
 
 pub fn Ledger.sold(self) -> Money {

@@ -83,6 +83,7 @@ pub data Story {
   truth: Map<Text, List<Text>> = Map(),  // the units in each shipment, refund and exchange
   is_delivery_due: Bool = false,  // whether all of the charge should be sold or repaid by now
   cancelled: Map<Text, List<Text>> = Map(),  // the line of each unit that such a refund was for
+  cut_late: Map<Text, Int> = Map(),  // how many of those each line has lost since they were settled
   owed: Int = 0,
   less_debt: List<Text> = [],         // the refunds that a debt was taken off
   differences: List<Text> = [],       // the refunds of a difference in price
@@ -259,7 +260,8 @@ fn Story.exchange(edit self, unit: Unit, product: Product, names_shipment: Bool,
   if note is some(loose) { @add_loose(note_of(@today, [unit], loose.detail), loose) }
 }
 
-// The shop may take the unit off the order, or leave it there.
+// The shop may cut the line, or leave the unit there. So does a cut that stands for an earlier
+// unit.
 fn Story.cancel(edit self, id: Str, cuts_line: Bool, note: Loose?) {
   cents = @price_of(id)
   @charge(-cents, id)
@@ -269,8 +271,15 @@ fn Story.cancel(edit self, id: Str, cuts_line: Bool, note: Loose?) {
     @add_loose(said, loose)
   }
 
+  settled = @written().repaid.sum(each => each.unshipped.count(other => other == id))
   edit line = @order.lines.first_where(each => each.id == id) else panic("no line is removed")
-  if cuts_line and line.quantity > 1 { line.quantity -= 1 } else { @cancelled["R{@steps}"] = [id] }
+  if cuts_line and line.quantity > 1 {
+    line.quantity -= 1
+    if settled == (@cut_late.get(id) else 0) { return }
+    @cut_late.increment(id)
+  }
+
+  @cancelled["R{@steps}"] = [id]
 }
 
 // A run sees the shipments first, so that delivery may have been kept back.

@@ -13,7 +13,10 @@ pub fn Unsold.of(order: Order, ledger: Ledger) -> Unsold {
   charged = ledger.accounts.sum(account => account.sale.delivery())
     + ledger.repayments.sum(repayment => repayment.delivery)
   var unsold = Unsold {
-    units: Map.of(order.lines, line => (line.id, Int(line.quantity))),
+    units: Map.of(
+      order.lines,
+      line => (line.id, line.quantity + (ledger.cuts.get(line.id)?.units else 0)),
+    ),
     delivery: if charged < order.delivery_charge { order.delivery_charge - charged } else { 0 },
   }
 
