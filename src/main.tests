@@ -600,3 +600,32 @@ test "a cancellation counts once when its line is cut afterward" with scenarios 
     expect credit_rows() == ["B-S1-C1 2026-03-08 DE delivery 1 300 48"]
   })
 }
+
+test "an allowance for a price that was overwritten isn't taken off again" with scenarios {
+  with_tool(() => {
+    var twice = shipped("A", [line("mug", 1, 9)], 12)
+    refund(edit twice, 5, 3)
+    twice.return_notes = [off_mug(5, "R1", 3)]
+    repaid = Order {
+      ..twice,
+      id: "B",
+      return_notes: [Note { date: day(5), refund: "R1", items: [] }],
+    }
+
+    var less_overpaid = Order { ..twice, id: "C", lines: [line("mug", 1, 12)] }
+    less_overpaid.payments[0].amount = 14.99
+    var all_paid_back = Order { ..less_overpaid, id: "D" }
+    all_paid_back.payments[0].amount = 17
+    all_paid_back.refunds[0].amount = 8
+
+    expect run_on_all([twice, repaid, less_overpaid, all_paid_back])
+      == "1: 4 new sales, 2 new credits, 3 unresolved amounts"
+    expect unresolved_rows()[0]
+      == "A,refund,R1,2026-03-05,EUR,-3.00,several_explanations,"
+        + "allowance on line mug 3.00 | overpayment 3.00"
+    expect credit_rows()
+      == ["C-S1-C1 2026-03-05 DE mug 0 300 48", "D-S1-C1 2026-03-05 DE mug 0 300 48"]
+    expect run_on(Order { ..repaid, id: "A" })
+      == "1: 0 new sales, 0 new credits, 1 unresolved amount"
+  })
+}
