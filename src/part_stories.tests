@@ -1,8 +1,9 @@
 // Audits what's written for random histories with fees, allowances, goodwill and rounding.
 import ./money { Money }
 import ./near_story { Allowed, NearSteps, Slip, played_with_rounding, slip }
+import ./orders { Allowance, Note }
 import ./part_story { Fee, PartSteps, played_with_parts }
-import ./story { Cents, Place, Step, Story }
+import ./story { Cents, Pick, Place, Step, Story }
 import ./written { Row, Written }
 
 // After each credit, a line still bears its tax times the money left over its gross.
@@ -80,4 +81,48 @@ test "rounded refunds pass the audit among loose notes" (delivery: Cents, steps:
 
   history.run()
   audit(history)
+}
+
+// The shop may overwrite a line's price as it cuts it, and a run may have seen the old one. A
+// refund may also have goodwill, or give back all the delivery.
+data PriceCut {
+  line: Pick,
+  cents: Cents,
+  is_overwritten: Bool,
+  follows_a_run: Bool,
+  goodwill: Cents,
+  has_delivery: Bool,
+}
+
+type PriceCuts = List<PriceCut> where it.size <= 4
+
+test "however prices are cut, no less is taxed than the shop kept" (
+  delivery: Cents,
+  cuts: PriceCuts,
+) {
+  var history = story.new_story(delivery)
+  history.order.more_to_ship = false
+  for _ in history.order.lines { history.play(:ship_line(0)) }
+  var delivery_left = Money.units(delivery)
+  for cut in cuts {
+    if cut.follows_a_run { history.run() }
+    edit line = history.order.lines[cut.line % history.order.lines.size]
+    off = Money.units(cut.cents % (line.unit_price.units + 1))
+    if cut.is_overwritten { line.unit_price -= off }
+    allowance = Allowance { line: line.id, amount: off * line.quantity }
+    goodwill = Money.units(cut.goodwill)
+    refunded_delivery = if cut.has_delivery { replace(edit delivery_left, 0) } else { 0 }
+
+    history.play(:goodwill(0))
+    edit refund = history.order.refunds[history.order.refunds.size - 1]
+    refund.amount = allowance.amount + goodwill + refunded_delivery
+    note = Note { date: refund.date, refund: refund.id, allowances: [allowance], goodwill }
+    history.order.return_notes.push(note)
+  }
+
+  history.run()
+  audit(history)
+  books = history.written()
+  taxed = books.sold.sum(row => row.gross) - books.credited.sum(row => row.gross)
+  expect taxed >= history.order.money_kept().units
 }

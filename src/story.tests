@@ -120,7 +120,7 @@ fn line_of(id: Str, product: Product, quantity: Int) -> Line {
   }
 }
 
-fn new_story(delivery: Cents) -> Story {
+pub fn new_story(delivery: Cents) -> Story {
   lines = Product.all.map(product => line_of(product.name, product, product.ordered))
   Story {
     order: Order { ..shop.paid_order(lines, Money.units(delivery)), more_to_ship: true },
