@@ -261,7 +261,8 @@ fn take_money(edit slots: List<Slot>, refund: Refund, note: Note?, books: Writte
 
 // Returns the credits for goods that the refund should get, or fails with the reason to list it.
 fn expected_credits(story: Story, refund: Refund, books: Written) -> List<Text> {
-  order = story.order
+  var order = copy story.order
+  for edit line in order.lines { line.quantity += story.cut_late.get(line.id) else 0 }
   note = own_note(order, refund)
   if is_part(order, refund) and has_to_wait(order, refund, books) {
     fail Listing { reason: "waiting" }
@@ -326,6 +327,17 @@ fn expect_as_modeled(refund: Refund, story: Story, before: Written) {
   expect books.reason_for(refund.id) is none
   credited = books.credited.filter(row => row.source == refund.id and row.line != "delivery")
   expect credited.map(row => credit_of(row)) == expected
+}
+
+test "the model knows that a cut stands first for a settled cancellation" {
+  expect_reasons(played(0, [
+    Step.cancel(3, false, none),
+    Step.overwrite_price(0, :low),
+    Step.leave_debt(0),
+    Step.cancel(0, false, none),
+    Step.leave_debt(2),
+    Step.cancel(2, true, none),
+  ]))
 }
 
 // `last` is played after a run, so that the model can see the books as that refund found them.
