@@ -59,6 +59,7 @@
 - A later refund needs its note whether or not the part refund has been credited, and even if nothing would explain it.
 - Allowances that name a shipment are taken before those that don't. Two for one line add up, even on one note.
 - If one part of a refund can't fit and another has several explanations, it's `no_explanation`.
+- Allowances are only compared with the overpayment once they fit, and the rest of their refund has one explanation. Until then it's listed for that reason.
 
 **Rounding**
 - A refund is rounded in its usual turn, but only if it would still be `no_explanation` once all that's left had been tried without rounding.

@@ -81,7 +81,7 @@ a refund's only explanation, that refund is `needs_note` too.
 
 | Reason in unresolved.csv | What to do |
 |-|-|
-| `several_explanations` | Add a note that names the refund, as below. For an exchange or an allowance, name the shipment. |
+| `several_explanations` | Add a note that names the refund, as below. For an exchange or an allowance, name the shipment. An allowance may also be an [overpayment](#fees-allowances-and-goodwill). |
 | `too_many_combinations` | The search gave up. Add such a note, with `items` and `delivery_of`. |
 | `needs_note` | The amount alone can't be trusted. Add a note that names the refund, with `items` (`[]` if nothing came back). |
 | `waiting` | Resolve the earlier refund or exchange that the details name. |
@@ -117,7 +117,12 @@ Allowances and goodwill take no units, so a credit line's `quantity` may be 0. T
 is explained as usual, with `items` of `[]` if none are given. Returned goods are taken first, then
 allowances, then goodwill, and if any part doesn't fit, the whole refund is `no_explanation`.
 
-Such refunds are tried last, by date. One is `waiting` while a refund or an exchange that's tried
+If a price is overwritten before any run has seen it, the sale has the lower price, and the cut is
+already an overpayment. So a refund whose allowances would leave an overpayment of at least their total
+is `several_explanations`, and shows both readings. Replacing the allowance with `items` of `[]` pays
+the overpayment back. A true allowance is credited once less than that is overpaid.
+
+Part refunds are tried last, by date. One is `waiting` while a refund or an exchange that's tried
 before it, and dated no later, is in doubt. Any other refund that's dated after one is `needs_note`,
 unless its own note has `items` or it equals the whole overpayment.
 
@@ -155,6 +160,8 @@ before the first run that sees it.
   worth, perhaps less the debt or the `return_fee`. Then it can't be told from a return.
 - **Goodwill with no note that fits in an overpayment** is taken as part of it, unless it needs a note
   as above. The overpayment's own refund can then be credited to goods.
+- **A price cut can still come off twice** if the price was overwritten before any run, and its note calls
+  it goodwill, or a debt leaves less overpaid than the allowance.
 - **A return less a fee** is credited to other goods of just that price if no note limits its goods.
   That includes a loose note that's set aside for another refund of the same day, even a part refund.
 - **Part refunds are tried last,** so what they get depends on what else a run sees:

@@ -172,7 +172,8 @@ fn debt_taken_off(all: [Candidate], way: Way, amount: Money) -> Money {
 }
 
 // Documents a refund as its reductions and that way for the rest. If the rounding doesn't fit, or
-// the reductions don't after the returned goods, it documents nothing and says why.
+// the reductions don't after the returned goods, or the allowances may be an overpayment instead,
+// it documents nothing and says why.
 pub fn document(
   order: Order,
   refund: Refund,
@@ -228,6 +229,16 @@ pub fn document(
   }
 
   reduced = reductions.deductions(refund, returned, ledger) catch doubt { return doubt }
+  if reductions.allowed() > 0
+      and unsold.overpaid(order, ledger) - overpayment_in(all, way) >= reductions.allowed() {
+    readings = [
+      describe(all, way, refund, reductions, ledger),
+      describe_as_overpayment(all, way, refund, reductions, ledger),
+    ]
+
+    return Doubt { reason: :several_explanations, details: readings }
+  }
+
   ledger.credit(refund.date, :refund(refund.id), returned + reduced)
   debt = debt_taken_off(all, way, reductions.rest_of(refund))
   if repayment.amount > 0 or debt > 0 {
@@ -236,6 +247,27 @@ pub fn document(
   }
 
   none
+}
+
+fn overpayment_in(all: [Candidate], way: Way) -> Money {
+  at = all.find_where(each => each.part is :overpayment) else return 0
+  all[at].unit_price * way.counts[at]
+}
+
+// The reading in which the allowances were already taken off the prices, which left them overpaid.
+fn describe_as_overpayment(
+  all: [Candidate],
+  way: Way,
+  refund: Refund,
+  reductions: Reductions,
+  ledger: Ledger,
+) -> Text {
+  unit_price = overpayment_in(all, way) + reductions.allowed()
+  var things = copy all, other = copy way
+  if all.find_where(each => each.part is :overpayment) is some(at) { other.counts[at] = 0 }
+  things.push(Candidate { part: :overpayment, unit_price, count: 1 })
+  other.counts.push(1)
+  describe(things, other, refund, Reductions { goodwill: reductions.goodwill }, ledger)
 }
 
 // Says which sale line has less money left than its deduction, if each has at most one.

@@ -291,7 +291,12 @@ fn expected_credits(story: Story, refund: Refund, books: Written) -> List<Text> 
   }
 
   take_money(edit slots, refund, note, books)
-  if all.size > 1 { fail Listing { reason: "several_explanations" } }
+  allowed = cents_off(note) - (note?.goodwill?.units else 0)
+  paid_back = cents_in(way.filter(((thing, _)) => thing.label == "payment difference"))
+  if all.size > 1 or 0 < allowed <= books.total_listed("payment_difference") - paid_back {
+    fail Listing { reason: "several_explanations" }
+  }
+
   slots.filter(slot => slot.units > 0 or slot.cents > 0).map(slot => {
     credit_of(Row {
       ..slot.row,

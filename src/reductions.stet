@@ -22,9 +22,9 @@ pub fn Reductions.add(edit self, note: Note) {
   }
 }
 
-pub fn Reductions.total(self) -> Money {
-  @allowances.entry_list().sum(each => each.value) + @goodwill
-}
+pub fn Reductions.allowed(self) -> Money { @allowances.entry_list().sum(each => each.value) }
+
+pub fn Reductions.total(self) -> Money { @allowed() + @goodwill }
 
 // What's left of the refund to be explained. It's negative if these are more than the refund.
 pub fn Reductions.rest_of(self, refund: Refund) -> Money { refund.amount - @total() }

@@ -156,6 +156,7 @@ test "an allowance before an exchange needs no other note, and the exchange leav
   expect unsold.overpaid(order, converted(order, books)) == -3
 
   order.exchanges[0].returned = one("mug")
+  order.lines[2].unit_price = 12
   expect credits_of(converted(order))[1] == "R1 A-S1 DE: 0 book 3.00 at 7"
 }
 
@@ -324,4 +325,33 @@ test "a part refund of the same day sets a loose note aside" {
   refund(edit order, 9, 9)
   order.return_notes = [goodwill(2), Note { date: day(8), items: one("mug") }]
   expect doubts_of(order) == ["R2 no_explanation: ", "R1 waiting: refund R2 is in doubt"]
+}
+
+test "allowances may be the overpayment if the rest of the refund leaves at least their total" {
+  var order = shipped_order()
+  order.payments[0].amount += 5
+  refund(edit order, 9, 12)
+  order.return_notes = [Note { ..off("mug", 2), items: one("book") }, off("mug", 1), goodwill(1)]
+  book = "1 x SKU-book (line book, A-S1, to DE) 8.00"
+  expect doubts_of(order) == [
+    "R1 several_explanations: {book} + allowance on line mug 3.00 + goodwill 1.00 | "
+      + "{book} + overpayment 3.00 + goodwill 1.00",
+  ]
+
+  order.return_notes = [off("mug", 3)]
+  order.refunds[0].amount = 5
+  expect doubts_of(order)
+    == ["R1 several_explanations: overpayment 2.00 + allowance on line mug 3.00 | overpayment 5.00"]
+  order.refunds[0].amount = 5.01
+  expect credits_of(converted(order)) == ["R1 A-S1 DE: 0 mug 3.00 at 19"]
+}
+
+test "a true allowance is credited once the overpayment has been paid back" {
+  var order = shipped_order()
+  order.payments[0].amount += 5
+  refund(edit order, 9, 3)
+  order.return_notes = [off("mug", 3)]
+  expect credits_of(converted(order)) == []
+  refund(edit order, 10, 5)
+  expect credits_of(converted(order)) == ["R1 A-S1 DE: 0 mug 3.00 at 19"]
 }

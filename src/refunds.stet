@@ -102,8 +102,8 @@ pub fn settle(
   claim if result is none { ledger.cents_for(:refund(refund.id)) == refund.amount.units }
 
   // It's documented only if it has exactly one explanation, and is otherwise given a true reason.
-  // Reductions that don't fit, or could be on several sales, have the same two reasons, and so has
-  // a refund above its goods' worth that their sale lines can't bear.
+  // Reductions that don't fit, or could be on several sales or be an overpayment, have the same two
+  // reasons, and so has a refund above its goods' worth that their sale lines can't bear.
   spec is_reduced = given.reductions.total() > 0
   claim match result?.reason {
     none => has_one_explanation(offered, given) and not needs_note
