@@ -629,3 +629,74 @@ test "an allowance for a price that was overwritten isn't taken off again" with 
       == "1: 0 new sales, 0 new credits, 1 unresolved amount"
   })
 }
+
+// Two mugs go to Germany on day 2, and a book at that price to France on day 3.
+fn mugs_and_french_book(id: Str, book: Amount) -> Order {
+  var order = Order { ..paid_order([line("mug", 2, 12), line("book", 1, book)]), id }
+  ship(edit order, 2, [("mug", 2)])
+  move_to(edit order, 3, "FR")
+  ship(edit order, 3, [("book", 1)])
+  order
+}
+
+fn loose(on: Int, id: Str, quantity: orders.Quantity = 1) -> Note {
+  Note { date: day(on), items: [Returned { line: id, quantity }] }
+}
+
+test "a book isn't credited while a loose note for other goods is open" with scenarios {
+  with_tool(() => {
+    var weeks_apart = mugs_and_french_book("A", 11.99)
+    refund(edit weeks_apart, 6, 11.99)
+    refund(edit weeks_apart, 21, 12)
+    weeks_apart.return_notes = [loose(5, "mug"), loose(20, "mug")]
+    var one_day = shipped("B", [line("mug", 1, 12), line("book", 1, 10), line("jug", 1, 30)], 52)
+    one_day.return_fee = 2
+    refund(edit one_day, 6, 28)
+    refund(edit one_day, 6, 10)
+    one_day.return_notes = [loose(5, "mug"), loose(5, "jug")]
+
+    expect run_on_all([weeks_apart, one_day])
+      == "1: 3 new sales, 1 new credit, 3 unresolved amounts"
+    why = "needs_note,a loose note would rule out 1 x SKU-book"
+    expect unresolved_rows() == [
+      "A,refund,R1,2026-03-06,EUR,-11.99,{why} (line book, A-S2, to FR) 11.99",
+      "B,refund,R1,2026-03-06,EUR,-28.00,no_explanation,",
+      "B,refund,R2,2026-03-06,EUR,-10.00,{why} (line book, B-S1, to DE) 10.00",
+    ]
+
+    expect credit_rows() == ["A-S1-C1 2026-03-21 DE mug 1 1200 191"]
+  })
+}
+
+test "a refund whose note names no goods gets its loose note's, and a closed note stops nothing"
+    with scenarios {
+  has_book_come_back = each(true, false)
+  with_tool(() => {
+    var by_card = Order { ..mugs_and_french_book("A", 10), return_fee: 2 }
+    by_card.return_notes = [loose(5, "mug", 2)]
+    refund(edit by_card, 6, 12)
+    refund_with_text(edit by_card, 10, 10, "Paid back by card")
+    var expected: List<Text> = [
+      "A-S1-C1 2026-03-06 DE mug 1 1200 191",
+      "A-S1-C2 2026-03-10 DE mug 1 1000 160",
+    ]
+    if has_book_come_back {
+      refund(edit by_card, 14, 10)
+      by_card.return_notes.push(Note { ..loose(14, "book"), refund: "R3" })
+      expected.push("A-S2-C1 2026-03-14 FR book 1 1000 52")
+    }
+
+    var closed = mugs_and_french_book("B", 20)
+    closed.return_notes = [loose(5, "mug")]
+    refund(edit closed, 6, 12)
+    refund(edit closed, 10, 20)
+    expected.extend([
+      "B-S1-C1 2026-03-06 DE mug 1 1200 191",
+      "B-S2-C1 2026-03-10 FR book 1 2000 104",
+    ])
+
+    expect run_on_all([by_card, closed])
+      == "0: 4 new sales, {expected.size} new credits, 0 unresolved amounts"
+    expect credit_rows() == expected
+  })
+}
