@@ -19,6 +19,7 @@
 11. Rounding never moves a refund's credits further from its goods' worth than `--rounding`, in all.
 12. Without `--rounding`, no refund is rounded, and the credits that were rounded earlier stand.
 13. Cutting a line by units that an earlier run settled as cancelled changes no document or unresolved amount.
+14. A refund with open loose notes takes other goods only on its own notes' word.
 
 ## Other rules
 **Documents**
@@ -75,8 +76,10 @@
 - An overpayment could explain a refund with such a text only as far as its `fee` and `delivery_of` allow. If the search for that gives up, it's `needs_note`.
 - A loose note, which names no refund, limits the sold goods of refunds on or after its date, until its goods are credited, even before its date. A credit of no units doesn't count. It decides nothing if it may have had its refund already, may belong to another refund of the same day, or may be for free goods.
 - Nor does it decide if it names goods that were cancelled or are in an exchange in doubt, or if an earlier refund is in doubt or paid back an overpayment.
-- If it's set aside only for such cancellations and refunds, all dated before it, it can still make a refund `needs_note`. Goods that any other loose note may be waiting for aren't ruled out.
-- Once a line is credited from like units in several sales, a loose note's `shipment` for it is ignored.
+- Once a line is credited from like units in several sales, a loose note's `shipment` for it doesn't limit a refund.
+- A loose note is open only for goods that were sold by the refund's date and are worth something. An item's `shipment` then stands for all like units, and no unshipped unit closes it.
+- A unit that's credited (even in an exchange) or refunded unshipped closes every text that names it, but counts for just one item: the earliest that names its shipment, or else the earliest.
+- Open notes allow a refund their items, less the units that were counted for them before its day, and any number of what their texts name.
 - A text names nothing if it has a word such as "not", "didn't", "kept" or "except". Those words and plurals are English only. A SKU under three characters isn't looked for.
 - If the notes rule out all that the prices allow, the refund has no explanation.
 - A note that arrives after its refund was documented doesn't change that.

@@ -75,9 +75,11 @@ A text can't say whether its goods came back or were cancelled. So if a refund's
 only in a text, and an overpayment could explain it, alone or with delivery, it's `needs_note`. A note
 with `items` of `[]` then pays the overpayment back.
 
-A loose note, which names no refund, chooses nothing if it may belong to another refund that left no
-credit, such as one in doubt. But if all such refunds are dated before the note, and it would rule out
-a refund's only explanation, that refund is `needs_note` too.
+A loose note, which names no refund, chooses nothing if it may belong to another refund, such as one in
+doubt. Even so, it's *open* for a refund if it's dated no later, and some of its goods are left that a
+refund could credit. It closes once its units (for a text, any one) have been credited or refunded
+unshipped, on days from its own to the refund's. If a refund has open notes, and its only explanation
+has sold goods beyond theirs, it's `needs_note`, unless its own notes have `items` or name goods.
 
 | Reason in unresolved.csv | What to do |
 |-|-|
@@ -162,8 +164,9 @@ before the first run that sees it.
   as above. The overpayment's own refund can then be credited to goods.
 - **A price cut can still come off twice** if the price was overwritten before any run, and its note calls
   it goodwill, or a debt leaves less overpaid than the allowance.
-- **A return less a fee** is credited to other goods of just that price if no note limits its goods.
-  That includes a loose note that's set aside for another refund of the same day, even a part refund.
+- **A return less a fee** is credited to other goods of just that price if no note limits its goods, and no
+  open note rules those out. If its loose note is set aside, it can also be taken for delivery, unshipped
+  goods or an overpayment of that amount, since open notes only rule out sold goods.
 - **Part refunds are tried last,** so what they get depends on what else a run sees:
   - Goodwill stays off goods that the run sees come back, even later, and off those not yet shipped.
   - A later return or exchange in the same run counts its goods at their old worth. An allowance on
@@ -186,8 +189,10 @@ before the first run that sees it.
 - **A cancellation's own note** still credits a shipped unit if it lists the cancelled one in `items`. So
   does its text if it has a `fee`, or if a debt leaves too little overpaid to explain the refund.
 - **A loose note** is taken to belong to the next refund. If the shop first refunds another return that
-  has no note, that can be credited to the noted goods. And a loose note stops no credit if it may have
-  had its own refund already.
+  has no note, that can be credited to the noted goods. That closes the note, as does any other credit of
+  such goods. With several notes open, a refund may take the goods of any of them.
+- **A loose note can stay open** if it was written after its refund, or was for goods that were cut from
+  the order before their refund was settled. Later refunds for other goods then need their own notes.
 - **A note's text** is only searched for names. "The mug is fine, the other one came back" names the
   mug. "Mug and the book" names only the mug, if the book is called "World atlas".
 

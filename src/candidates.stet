@@ -98,6 +98,16 @@ pub fn can_bear(all: [Candidate], counts: [Int], fee: Money) -> Bool {
   worth > fee
 }
 
+// The sold goods that it takes, with how many of each.
+pub fn Way.goods(self, all: [Candidate]) -> List<(Lot, Int)> {
+  var taken = List<(Lot, Int)>()
+  for at, candidate in all {
+    if candidate.part is :goods(lot) and @counts[at] > 0 { taken.push((lot, @counts[at])) }
+  }
+
+  taken
+}
+
 // Goods that are worth nothing are left out, since no amount says anything about them. `is_apart`
 // says which lines have a candidate for each shipment.
 pub fn for_refund(

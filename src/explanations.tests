@@ -1,6 +1,7 @@
 // Compares what becomes of a refund with a slow model, which tries every way to make up its amount
 // from what the written books have left. It follows README.md, and knows nothing of loose notes.
 import ./near_story { Allowed, NearRefund, NearSteps, play_near, played_with_rounding, slip }
+import ./noted_stories { is_beyond_open_notes }
 import ./orders { Note, Order, Refund }
 import ./part_story { Fee, PartRefund, PartSteps, play_refund, played_with_parts }
 import ./story { Cents, Place, Step, Steps, Story, played }
@@ -403,15 +404,6 @@ test "refunds that are a few cents out are listed and credited just as the model
   }
 }
 
-// Whether a loose note up to this refund's day is dated the day after another refund.
-fn follows_a_late_note(order: Order, refund: Refund) -> Bool {
-  order.return_notes.any(note => {
-    note.refund is none
-      and note.date <= refund.date
-      and order.refunds.any(other => other.date.plus_days(1) == note.date)
-  })
-}
-
 // The model covers the refunds that have their own note.
 test "loose notes never leave a real refund without an explanation" (
   delivery: Cents,
@@ -426,7 +418,7 @@ test "loose notes never leave a real refund without an explanation" (
     if is_before_a_difference(story.order, refund, books) {
       expect reason == "needs_note"
     } else if reason == "needs_note" {
-      expect follows_a_late_note(story.order, refund)
+      expect is_beyond_open_notes(refund, story, books)
     } else {
       expect reason == "several_explanations"
     }

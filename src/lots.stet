@@ -85,13 +85,23 @@ pub fn pooled_lines(ledger: Ledger) -> Set<Text> {
   var sales = Map<Lot, Set<Int>>(), credited = Set<Lot>()
   for at, account in ledger.accounts {
     for line_at, line in account.sale.lines {
-      lot = lot_of(account.sale, line, line.goods else continue, is_apart: false)
+      lot = kind_of(account.sale, line) else continue
       _ = sales.get_or_insert(lot, Set()).add(at)
       if account.units_left[line_at] < line.quantity { _ = credited.add(lot) }
     }
   }
 
   Set.of(credited.filter_map(lot => if sales[lot].size > 1 { lot.goods.line } else { none }))
+}
+
+// What like units have in common, whatever their worth and their shipment.
+pub fn Lot.kind(self) -> Lot {
+  Lot { ..self, worth: @unit_price, shipment: none, sources: [] }
+}
+
+// The kind of a sale line's goods, if it has any.
+pub fn kind_of(sale: Sale, line: SaleLine) -> Lot? {
+  lot_of(sale, line, try line.goods, is_apart: false)
 }
 
 // Whether the two lots differ in nothing but their worth and their units.

@@ -1,3 +1,5 @@
+import ./convert
+
 // What goods are worth after money was taken off them.
 import ./orders { Note, Order, Returned }
 import ./shop { converted, credits_of, day, exchange, line, move_to, paid_order, refund, ship }
@@ -67,12 +69,15 @@ test "a note may list a unit that's worth nothing, which isn't credited" {
   expect returns_in(order, books) == ["R2 A-S1 DE: 1 mug 12.00 at 19"]
 }
 
-test "a loose note isn't used up by money off, unless it may be for a unit that's worth nothing" {
+test "a loose note isn't used up by money off, and is set aside if a unit is worth nothing" {
   var order = two_mugs()
   off: Money = Money.units(each(300, 1200))
   books = with_money_off(edit order, off)
   order.return_notes.push(Note { date: day(8), text: "mug" })
   refund(edit order, 9, 7)
-  expect returns_in(order, books).join("")
-    == if off == 12 { "R2 A-S1 DE: 1 book 7.00 at 7" } else { "" }
+  expect returns_in(order, books).is_empty()
+  expect convert.update(order, shop.tax_rates(), books).doubts
+      .values()
+      .map(each => each.reason.name)
+    == [if off == 12 { "needs_note" } else { "no_explanation" }]
 }

@@ -1,8 +1,10 @@
 // What an order's return notes say about each of its refunds.
+part open_notes
+
 import time { Date }
 import ./candidates { Candidate }
 import ./ledger { Ledger }
-import ./lots
+import ./lots { Lot }
 import ./money { Money }
 import ./orders { Id, Note, Order, Refund, Returned }
 import ./reductions { Reductions }
@@ -74,7 +76,7 @@ pub fn Notes.clues(self, order: Order, refund: Refund, ledger: Ledger) -> Clues 
   } else if not named.is_empty() {
     Goods.one_or_more_of(named)
   } else {
-    @loose_goods(order, refund, ledger, :of_any_day)
+    @loose_goods(order, refund, ledger)
   }
 
   fees = tied.filter_map(each => each.note.fee)
@@ -125,45 +127,25 @@ fn totals(items: [Returned]) -> Map<Subject, Int> {
   counts
 }
 
-// Returns what the clues would be if no loose note were set aside for a refund that's dated before
-// it. These may rule an explanation out, but must never choose one.
-pub fn Notes.overlooking_earlier(
-  self,
-  clues: Clues,
-  order: Order,
-  refund: Refund,
-  ledger: Ledger,
-) -> Clues {
-  if clues.goods is not :any { return clues }
-  Clues { ..clues, goods: @loose_goods(order, refund, ledger, :from_its_day) }
-}
-
-// Which of the refunds that a loose note may belong to set it aside.
-type Rivals = of_any_day | from_its_day
-
-fn ReadNote.yields_to(self, rival: Date?, rivals: Rivals) -> Bool {
-  rival is some(date) and (rivals is :of_any_day or date >= @note.date)
+fn Notes.loose_until(self, date: Date) -> List<ReadNote> {
+  @all.filter(each => each.note.refund is none and each.note.date <= date)
 }
 
 // It isn't always clear whether a loose note has had its refund. It may have been written after the
 // credit, or belong to something that left no credit. So the notes limit a refund only if one of
 // them is surely waiting, and then they allow all that may be.
-fn Notes.loose_goods(self, order: Order, refund: Refund, ledger: Ledger, rivals: Rivals) -> Goods {
-  var loose = @all.filter(each => each.note.refund is none and each.note.date <= refund.date)
-  if loose.is_empty() { return :any }
-  unknown = last_for_unknown_goods(order, refund, ledger)
-  if loose.all(each => each.yields_to(unknown, rivals)) { return :any }
+fn Notes.loose_goods(self, order: Order, refund: Refund, ledger: Ledger) -> Goods {
+  var loose = @loose_until(refund.date)
+  if loose.is_empty() or has_rival_for_any_goods(order, refund, ledger) { return :any }
   forget_shipments(edit loose, lots.pooled_lines(ledger))
 
   exchanged = lines_in_doubt(order, ledger)
-  cancelled = last_cancellations(ledger)
-  unclaimed = loose.filter(each => {
-    not each.lines().any(line => exchanged.has(line) or each.yields_to(cancelled.get(line), rivals))
-  })
+  cancelled = ledger.units_cancelled()
+  unclaimed =
+    loose.filter(each => not each.lines().any(line => exchanged.has(line) or cancelled.has(line)))
 
   record = Record.of(ledger, refund.date)
-  heeded = unclaimed.filter(each => not each.yields_to(unknown, rivals))
-  if record.surely_waiting(heeded, unclaimed, refund.date) {
+  if record.surely_waiting(unclaimed, refund.date) {
     :between(Map(), record.maybe_waiting(loose, refund.date))
   } else {
     :any
@@ -172,22 +154,18 @@ fn Notes.loose_goods(self, order: Order, refund: Refund, ledger: Ledger, rivals:
 
 fn ReadNote.lines(self) -> List<Text> { @named + (@note.items else []).map(item => "{item.line}") }
 
-// Returns the date of the last other refund, up to this one's day, that may have been for any
-// goods: it's in doubt, or it paid back an overpayment, which is what goods leave when they're
-// taken off the order.
-fn last_for_unknown_goods(order: Order, refund: Refund, ledger: Ledger) -> Date? {
+// Whether another refund, up to this one's day, may have been for any goods: it's in doubt, or it
+// paid back an overpayment, which is what goods leave when they're taken off the order.
+fn has_rival_for_any_goods(order: Order, refund: Refund, ledger: Ledger) -> Bool {
   settled = ledger.settled()
-  in_doubt = order.refunds.filter_map(other => {
+  is_in_doubt = order.refunds.any(other => {
     is_rival = other.id != refund.id and other.date <= refund.date and other.amount > 0
-    if is_rival and not settled.has(:refund(other.id)) { other.date } else { none }
+    is_rival and not settled.has(:refund(other.id))
   })
 
-  overpayments = ledger.repayments.filter_map(each => {
-    is_overpayment = each.unshipped.is_empty() and each.amount > each.delivery
-    if is_overpayment and each.date <= refund.date { each.date } else { none }
+  is_in_doubt or ledger.repayments.any(each => {
+    each.unshipped.is_empty() and each.amount > each.delivery and each.date <= refund.date
   })
-
-  (in_doubt + overpayments).max()
 }
 
 // Returns the lines that came back in an exchange that's in doubt.
@@ -200,18 +178,6 @@ fn lines_in_doubt(order: Order, ledger: Ledger) -> Set<Text> {
   }
 
   lines
-}
-
-// Returns the last day on which each line's unshipped goods were refunded.
-fn last_cancellations(ledger: Ledger) -> Map<Text, Date> {
-  var dates = Map<Text, Date>()
-  for repayment in ledger.repayments {
-    for item in repayment.unshipped {
-      dates[item.line] = max(dates.get(item.line) else repayment.date, repayment.date)
-    }
-  }
-
-  dates
 }
 
 // The credits on these lines don't show which shipment's units are left, so neither can a note.
@@ -264,10 +230,10 @@ fn Record.units_credited(self, subject: Subject, counts: fn(Date) -> Bool) -> In
 fn whole_line(line: Str) -> Subject { Subject { line, shipment: none } }
 
 // Whether one of the notes is surely waiting. Here a credit of any date uses a note up, unless
-// there are enough items in `all` to account for it. A text gives no quantity, so one credit is
+// there are enough other items to account for it. A text gives no quantity, so one credit is
 // enough.
-fn Record.surely_waiting(self, notes: [ReadNote], all: [ReadNote], until: Date) -> Bool {
-  has_items = totals(items_of(all)).any((subject, count) => {
+fn Record.surely_waiting(self, notes: [ReadNote], until: Date) -> Bool {
+  has_items = totals(items_of(notes)).any((subject, count) => {
     @creditable.has(subject)
       and count > @units_credited(subject, _ => true)
       and @units_waiting(notes, subject, until) > 0

@@ -336,21 +336,70 @@ test "a loose note that only earlier refunds set aside keeps a refund from other
   expect credits_of(converted(order)) == ["R2 A-S1 DE: 1 book 7.00 at 7"]
 }
 
-test "a loose note that's set aside for any other reason too doesn't stop a credit" {
+// R3 is a mug's credit or its cancellation.
+fn take_mug(edit order: Order, on: Int, is_cancelled: Bool) {
+  refund(edit order, on, 12)
+  if not is_cancelled { return }
+  order.lines[0].quantity = 3
+  order.payments.push(orders.Payment { amount: 12 })
+  order.return_notes.push(Note { date: day(20), refund: "R3", items: [] })
+}
+
+test "an open note keeps a refund from other goods, whatever sets it aside" {
   var order = noted_after_goodwill()
-  match each(0..4) {
+  match each(0..3) {
     0 => order.refunds[0].date = day(each(5, 6, 9))
-    1 => exchange_mug(edit order, 1)             // It's in doubt, since nothing was sold yet.
-    2 => refund(edit order, each(3, 5, 20), 12)  // The note may be this credit's.
-    else => {                                    // A mug is cancelled on the note's day or later.
-      order.lines[0].quantity = 3
-      order.payments.push(orders.Payment { amount: 12 })
-      refund(edit order, each(5, 20), 12)
-      order.return_notes.push(Note { date: day(20), refund: "R3", items: [] })
-    }
+    1 => exchange_mug(edit order, 1)  // It's in doubt, since nothing was sold yet.
+    else => take_mug(edit order, each(4, 10), is_cancelled: each(true, false))
   }
 
+  expect doubts_of(order).has(book_in_doubt)
+}
+
+test "a note closes once its goods are credited or cancelled, from its day to the refund's" {
+  var order = noted_after_goodwill()
+  take_mug(edit order, each(5, 7, 9), is_cancelled: each(true, false))
   expect credits_of(converted(order)).has("R2 A-S1 DE: 1 book 7.00 at 7")
+}
+
+test "a note isn't open if none of its goods are left to credit" {
+  var order = noted_after_goodwill()
+  refund(edit order, each(3, 20), 24)
+  mugs = Returned { line: "mug", quantity: 2 }
+  order.return_notes.push(Note { date: day(20), refund: "R3", items: [mugs] })
+  expect credits_of(converted(order)).has("R2 A-S1 DE: 1 book 7.00 at 7")
+}
+
+test "one unit closes every text that names it, but only one item" {
+  var order = noted_after_goodwill()
+  order.return_notes.push(order.return_notes[0])
+  refund(edit order, 6, 12)
+  expect doubts_of(order).has(book_in_doubt) == (order.return_notes[0].items is not none)
+}
+
+test "a refund may take just as many units as its open notes have left" {
+  var order = paid_order([line("mug", 5, 12)])
+  ship(edit order, 2, [("mug", 5)])
+  order.return_notes.push(Note { date: day(5), items: [Returned { line: "mug", quantity: 3 }] })
+  units = each(2, 3)
+  refund(edit order, 5, 1)
+  refund(edit order, 6, 12)
+  refund(edit order, 9, Money(12 * units))
+  expect doubts_of(order).any(doubt => doubt.starts_with("R3 needs_note")) == (units == 3)
+}
+
+test "a refund's own text or items take other goods than an open note's, but nothing else does" {
+  var order = noted_after_goodwill()
+  own = Note { date: day(9), refund: "R2" }
+  (note, is_credited) = each(
+    (Note { ..own, text: "book" }, true),
+    (Note { ..own, items: [one("book")] }, true),
+    (Note { ..own, text: "not the book" }, false),
+    (Note { ..own, fee: 0, delivery_of: [] }, false),
+  )
+
+  order.return_notes.push(note)
+  expect doubts_of(order).has(book_in_doubt) != is_credited
 }
 
 test "a loose note that's set aside doesn't stop a credit that the notes allow" {
@@ -383,7 +432,7 @@ test "a loose note that's set aside rules out another destination, but chooses n
   expect credits_of(converted(order, ledger)) == []
 }
 
-test "a loose note that may be for free goods stops no credit, even if an earlier one is waiting" {
+test "a loose note for free goods stops no credit, but one for their line's other units does" {
   var order = paid_order([line("mug", 2, 12), line("book", 1, 7)])
   ship(edit order, 2, [("mug", 1), ("book", 1)])
   ledger = converted(order)
@@ -397,5 +446,7 @@ test "a loose note that may be for free goods stops no credit, even if an earlie
 
   refund(edit order, 4, 3)
   refund(edit order, 9, 7)
+  expect credits_of(converted(order, ledger)) == []
+  _ = order.return_notes.remove(0)
   expect credits_of(converted(order, ledger)) == ["R2 A-S1 DE: 1 book 7.00 at 7"]
 }

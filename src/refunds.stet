@@ -95,7 +95,11 @@ pub fn settle(
   spec given = puzzle_of(order, refund, return_notes, old ledger, tolerance)
   spec offered = candidates_for(order, given, old ledger)
   spec needs_note = why_obscure(order, given, return_notes, old ledger) is not none
-    or (has_one_explanation(offered, given) and is_disputed(order, given, return_notes, old ledger))
+    or (has_one_explanation(offered, given) and any way: Way {
+      explains(way, offered, given)
+        and return_notes.rule_out(refund, way.goods(offered), old ledger)
+    })
+
   claim if result is not none { identical(ledger, old ledger) }
   claim ledger.only_adds(:refund(refund.id), old ledger)
   claim if result is none { ledger.is_settled(:refund(refund.id)) }
@@ -137,7 +141,7 @@ pub fn settle(
   if only_way(found) is some(way) {
     // This and the step below name the explanations that the last claim asks for.
     prove every other: Way { explains(other, offered, given) == (other == way) }
-    if is_disputed(order, puzzle, return_notes, ledger) {
+    if return_notes.rule_out(refund, way.goods(all), ledger) {
       detail = "a loose note would rule out {puzzle.describe(way, all, ledger)}"
       return Doubt { reason: :needs_note, details: [detail] }
     }
@@ -220,13 +224,6 @@ fn may_be_overpayment(order: Order, puzzle: Puzzle, ledger: Ledger) -> Bool {
   beyond = puzzle.rest() - min(puzzle.overpaid, puzzle.rest())
   found = ways_to(beyond, Terms { fee: clues.fee else 0, is_goods_only: false }, deliveries, clues)
   not found.ways.is_empty() or not found.is_complete
-}
-
-// Whether the loose notes that only earlier refunds set aside would leave it no explanation. They
-// allow no return fee, or goods less that fee would hide that they rule out the one it has.
-fn is_disputed(order: Order, puzzle: Puzzle, return_notes: Notes, ledger: Ledger) -> Bool {
-  clues = return_notes.overlooking_earlier(puzzle.clues, order, puzzle.refund, ledger)
-  clues != puzzle.clues and explain(order, Puzzle { ..puzzle, clues }, ledger).1.ways.is_empty()
 }
 
 // The amount that the search has to explain.

@@ -56,6 +56,21 @@ fn is_open(note: Note, rivals: [Note], refund: Refund, story: Story, books: Writ
   })
 }
 
+// Whether a note may be open, and what really came back is more than those that surely are have
+// left.
+pub fn is_beyond_open_notes(refund: Refund, story: Story, books: Written) -> Bool {
+  notes = story.order.return_notes
+  open = notes.filter(note => is_open(note, [], refund, story, books))
+  returned = story.truth_of(refund.id).filter(label => not label.starts_with("delivery"))
+  notes.any(note => is_open(note, notes, refund, story, books)) and returned.any(label => {
+    open.all(note => goods_of(note).all(item => {
+      left = item.quantity - units_gone(item, note, refund, story, books)
+      not rows_of(item, books).any(row => row.label() == label)
+        or (note.items is not none and left < returned.count(other => other.starts_with(item.line)))
+    }))
+  })
+}
+
 // The shop may refund the price of any product, as if it had kept back a fee.
 data Return {
   unit: Pick,
