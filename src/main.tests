@@ -700,3 +700,27 @@ test "a refund whose note names no goods gets its loose note's, and a closed not
     expect credit_rows() == expected
   })
 }
+
+test "after a refund is rounded up, the next needs a note with items" with scenarios {
+  with_tool(() => {
+    var bare = mugs_and_french_book("A", 12)
+    refund(edit bare, 6, 12.02)
+    refund(edit bare, 10, 12)
+    bare.return_notes = [Note { ..loose(5, "mug"), refund: "R1" }]
+    var noted = Order { ..bare, id: "B" }
+    noted.return_notes.push(Note { ..loose(9, "book"), refund: "R2" })
+    var rounded_down = Order { ..mugs_and_french_book("C", 20), return_notes: bare.return_notes }
+    refund(edit rounded_down, 6, 11.98)
+    refund(edit rounded_down, 10, 20)
+
+    expect run_on_all([bare, noted, rounded_down], "--rounding 0.02")
+      == "1: 6 new sales, 5 new credits, 1 unresolved amount"
+    expect unresolved_rows()
+      == ["A,refund,R2,2026-03-10,EUR,-12.00,needs_note,refund R1 was rounded up"]
+
+    // That holds in a later run without the option, and for a refund that's dated earlier.
+    bare.refunds[1].date = day(4)
+    expect run_on(bare) == "1: 0 new sales, 0 new credits, 1 unresolved amount"
+    expect unresolved_rows()[0].ends_with("needs_note,refund R1 was rounded up")
+  })
+}
