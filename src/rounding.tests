@@ -1,4 +1,5 @@
 // Refunds that are a few cents from their goods' worth.
+import ./ledger { Ledger }
 import ./money { Amount, Money, Tolerance }
 import ./orders { Note, Order, Returned }
 import ./shop { converted, credits_of, day, doubts_of, line, paid_order, refund, ship }
@@ -239,4 +240,38 @@ test "a refund is rounded once another that was rounded has taken its exact good
   refund(edit order, 7, 12)
   order.return_notes.push(Note { date: day(7), refund: "R2", text: "mug or cup" })
   expect credits(order) == ["R1 A-S1 DE: 1 mug 11.99 at 19", "R2 A-S1 DE: 1 cup 12.00 at 19"]
+}
+
+type Remark = text | items
+type Slip = Int where -2 <= it <= 2
+
+// A refund with a note of its own may be a cent or two out. A run may come before it, with or
+// without the option.
+data Return { unit: u8, on: u8, note: (Remark, Slip)?, follows_rounding_run: Bool? }
+type Returns = List<Return> where it.size <= 5
+
+test "however refunds are rounded, dated and run, each credit is for the goods that came back" (
+  book_is_a_pair: Bool,
+  returns: Returns,
+) {
+  var order = shipped([line("mug", 2, 12), line("book", 2, if book_is_a_pair { 24 } else { 12 })])
+  var held = order.lines + order.lines, books = Ledger.new(), truth = List<Text>()
+  for each in returns.first_items(held.size) {
+    if each.follows_rounding_run is some(has_option) {
+      books = converted(order, books, if has_option { 0.02 } else { 0 })
+    }
+
+    unit = held.remove(Int(each.unit) % held.size)
+    refund(edit order, 5 + Int(each.on) % 3, unit.unit_price)
+    id = "R{order.refunds.size}"
+    truth.push("{id} A-S1 DE: 1 {unit.id} ")
+    (remark, slip) = each.note else continue
+    order.refunds[order.refunds.size - 1].amount += Money.units(slip)
+    items = if remark is :items { some(one_each([unit.id])) } else { none }
+    order.return_notes.push(Note { date: day(8), refund: id, text: unit.id, items })
+  }
+
+  for credit in credits_of(converted(order, books, 0.02)) {
+    expect truth.any(start => credit.starts_with(start)) and not credit.contains(",")
+  }
 }
