@@ -1,9 +1,7 @@
 # Notes
 
 ## Open questions
-1. **What should become of a refund above its goods' worth, if their sale line hasn't the money?** The ticket adds each share to its line's credit, but 20.01 for the only 20.00 book would credit more than was sold. Rule 2 outranks that, so the refund stays `no_explanation`, and the details say why. That goes for every refund above the price of a line's last units, and if just one of several lines can't bear its share. The alternatives are to move the share to a line that has room, or to record it as money that was never on a sale.
-2. **Should a rounded refund keep its turn, ahead of a later exact one?** Assumed so, since its notes say what came back. After 12.02 for one of two 12.00 mugs, the other is worth 11.98, so a later 12.00 for it is listed, though without `--rounding` it would be credited. A later refund whose exact goods were taken may likewise be rounded to other goods that its notes allow. The alternative is to round only when all else is done, when other refunds may have taken its goods or used up its loose note.
-3. **Should a refund need a note after one that was rounded up, as it does after a part refund?** Assumed not, since the ticket doesn't say so. A bare 12.00 for that second mug can then be credited to other goods of just that price.
+None.
 
 ## Rules that must always hold
 1. On each order, sales minus credits plus unresolved amounts equal the money kept, to the cent.
@@ -63,7 +61,9 @@
 - Allowances are only compared with the overpayment once they fit, and the rest of their refund has one explanation. Until then it's listed for that reason.
 
 **Rounding**
-- A refund is rounded in its usual turn, but only if it would still be `no_explanation` once all that's left had been tried without rounding.
+- A refund is rounded in its usual turn, but only if it would still be `no_explanation` once all that's left had been tried without rounding. A later exact refund whose goods it took is then listed, or rounded to other goods that its notes allow.
+- A refund stays `no_explanation` if even one of its lines can't bear its share of the difference.
+- A refund that's documented before another is rounded up, even in the same run, stands.
 - AMOUNT is written with just digits and a point, so `0.020` and `1e-2` are refused.
 - A loose note that's set aside allows no rounding, and nor does a `delivery_of` that names a shipment. A refund is never rounded to no goods at all.
 - A choice of goods counts among several even if its sale lines couldn't bear the difference. The nearest are shown first, and of two as near, the one that's worth more.

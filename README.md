@@ -149,6 +149,9 @@ The goods' units are credited for the amount that was refunded. The difference i
 sale lines as a fee is, and tax is worked out as for any credit. A later run with another AMOUNT, or
 none, accepts the credits that were made.
 
+Once a refund has been rounded up, in any run, the order's undocumented refunds are `needs_note`,
+whatever their dates. One is exempt if its own note has `items` or it equals the whole overpayment.
+
 **No line is credited for more than was sold.** 12.02 for one of two 12.00 mugs is credited, and leaves
 the other worth 11.98. But 20.01 for the only 20.00 book stays `no_explanation`, and the details name
 the line that's short. If the customer kept other goods, a note that gives the cent as `goodwill`
@@ -175,9 +178,11 @@ before the first run that sees it.
     allowance waits for it. Give the return's note the difference as its `fee`.
 - **An exchange after a part refund** credits just what its goods are worth. If the replacement has the
   full price, the difference shows as a debt, which a later refund can be read as taking off.
-- **A refund that was rounded up** lowers the worth of its line's last unit, like a part refund, but
-  later refunds need no note for it. A full-price refund for that unit is listed, or with no note can
-  be credited to other goods of just that price. An even exchange of it shows the cents as a debt.
+- **A refund that was rounded up** lowers the worth of its line's last unit, like a part refund. A
+  full-price refund for that unit is listed, and an even exchange of it shows the cents as a debt.
+  Rounding up is read from the credits: a refund counts if it isn't a part refund, and gave some units up
+  to 0.05 more than the nearest worth that they could have had. So a fee can look like it, if it leaves
+  a credit just above a lower worth, and adding goodwill or an allowance to its note hides it.
 - **There's only one payment difference,** the sum of all that's overpaid and owed today. So a refund
   can be misread if it settles just one of several differences and doesn't need a note, or if an
   exchange in doubt counts at a higher price than its goods had.

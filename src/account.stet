@@ -159,6 +159,40 @@ pub fn Account.free_units(self, at: Int) -> Int {
   @tiers(at).sum(tier => if tier.worth == 0 { tier.count } else { 0 })
 }
 
+// The causes of the credits that gave some units a few cents more than their worth.
+pub fn Account.credited_above_worth(self) -> List<Cause> {
+  var causes = List<Cause>()
+  if @credits.is_empty() { return causes }
+  var units = @sale.lines.map(line => Int(line.quantity))
+  var left = @sale.lines.map(line => line.gross)
+  for credit in @credits {
+    for line in credit.lines {
+      at = line.sale_line - 1
+      if is_above_worth(line, @sale.lines[at].unit_price, units[at], left[at]) {
+        causes.push(credit.cause)
+      }
+
+      units[at] -= line.quantity
+      left[at] -= line.gross
+    }
+  }
+
+  causes
+}
+
+// A line that was short of money may have had one unit at a lower worth. A credit doesn't say
+// whether it took that one, but rounding only ever chooses the nearest.
+fn is_above_worth(line: CreditLine, price: Money, units_left: Int, money_left: Money) -> Bool {
+  if line.quantity == 0 { return false }
+  var excess = line.gross - price * line.quantity
+  if money_left < price * units_left and money_left.units % price.units > 0 {
+    above_lower = excess + price - Money.units(money_left.units % price.units)
+    if above_lower.abs() < excess.abs() { excess = above_lower }
+  }
+
+  excess > 0 and money.Tolerance.of(excess) is not none
+}
+
 // `taken` has an item for each of the sale's lines. Delivery is only ever credited at its price.
 pub fn Account.can_credit(self, date: Date, taken: [Taken]) -> Bool {
   date >= @sale.date and taken.size == @sale.lines.size and every at, line in @sale.lines {

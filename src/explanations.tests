@@ -116,9 +116,26 @@ fn is_part(order: Order, refund: Refund) -> Bool {
   refund.amount > 0 and cents_off(own_note(order, refund)) > 0
 }
 
-fn is_after_a_part_refund(order: Order, refund: Refund, books: Written) -> Bool {
+// Whether a credit is up to five cents above the nearest that its units could have been worth.
+fn is_rounded_up(credit: Row, books: Written) -> Bool {
+  sold = books.sold.first_where(
+    row => row.sale == credit.sale and row.sale_line == credit.sale_line
+  ) else panic("a credit has a sale")
+  at = books.credited.find(credit) else panic("it's in the books")
+  worths = Written { credited: copy books.credited[..at] }.worths(sold).filter(cents => cents > 0)
+  dearest = worths.first_items(credit.quantity).sum()
+  cheapest = worths.last_items(credit.quantity).sum()
+  worth = if 2 * credit.gross < dearest + cheapest { cheapest } else { dearest }
+  credit.quantity > 0 and 0 < credit.gross - worth <= 5
+}
+
+fn is_after_a_change_of_worth(order: Order, refund: Refund, books: Written) -> Bool {
   books.total_listed("payment_difference") != refund.amount.units
-    and order.refunds.any(other => other.date < refund.date and is_part(order, other))
+    and order.refunds.any(other => if is_part(order, other) {
+      other.date < refund.date
+    } else {
+      books.credited.any(row => row.source == other.id and is_rounded_up(row, books))
+    })
 }
 
 // A history's refunds are in the order of their dates.
@@ -271,7 +288,7 @@ fn expected_credits(story: Story, refund: Refund, books: Written) -> List<Text> 
 
   if note?.items is none
       and (is_before_a_difference(order, refund, books)
-        or is_after_a_part_refund(order, refund, books)
+        or is_after_a_change_of_worth(order, refund, books)
         or is_a_described_overpayment(order, refund, note, books)) {
     fail Listing { reason: "needs_note" }
   }

@@ -187,7 +187,7 @@ fn puzzle_of(
 // Says why only a note with items can tell what the refund was for.
 fn why_obscure(order: Order, puzzle: Puzzle, return_notes: Notes, ledger: Ledger) -> Text? {
   if return_notes.list_items_for(puzzle.refund) { return none }
-  if why_amount_is_obscure(order, puzzle, return_notes) is some(why) { return why }
+  if why_amount_is_obscure(order, puzzle, return_notes, ledger) is some(why) { return why }
   if puzzle.clues.are_from_own_text() and may_be_overpayment(order, puzzle, ledger) {
     return "its note names goods only in a text, and an overpayment could explain it"
   }
@@ -195,9 +195,14 @@ fn why_obscure(order: Order, puzzle: Puzzle, return_notes: Notes, ledger: Ledger
   none
 }
 
-// The export can't say what was overpaid or owed before the order's last exchange, and an earlier
-// reduction changes what goods are worth.
-fn why_amount_is_obscure(order: Order, puzzle: Puzzle, return_notes: Notes) -> Text? {
+// The export can't say what was overpaid or owed before the order's last exchange, and reductions
+// and rounding up change what goods are worth.
+fn why_amount_is_obscure(
+  order: Order,
+  puzzle: Puzzle,
+  return_notes: Notes,
+  ledger: Ledger,
+) -> Text? {
   refund = puzzle.refund
   if puzzle.overpaid == refund.amount { return none }
   if puzzle.overpaid != 0
@@ -206,11 +211,25 @@ fn why_amount_is_obscure(order: Order, puzzle: Puzzle, return_notes: Notes) -> T
     return "it's dated before exchange {last.id} and the order has a payment difference"
   }
 
-  earlier = try order.refunds.first_where(each => {
+  earlier = order.refunds.find_where(each => {
     each.date < refund.date and each.amount > 0 and return_notes.have_reductions_for(each)
   })
 
-  "it's dated after refund {earlier.id}, which has allowances or goodwill"
+  if earlier is some(at) {
+    return "it's dated after refund {order.refunds[at].id}, which has allowances or goodwill"
+  }
+
+  "refund {try first_rounded_up(order, return_notes, ledger)} was rounded up"
+}
+
+// This is read from the credits, so that it finds those of any run. Only reductions could also have
+// put one above its goods' worth.
+fn first_rounded_up(order: Order, return_notes: Notes, ledger: Ledger) -> Text? {
+  above = Set.of(ledger.accounts.flat_map(account => account.credited_above_worth()))
+  if above.is_empty() { return none }
+  order.refunds.first_where(each => {
+    above.has(:refund(each.id)) and not return_notes.have_reductions_for(each)
+  })?.id
 }
 
 // Whether the overpayment could explain it, alone or with delivery, if no goods came back. A search

@@ -151,7 +151,7 @@ test "after a refund that was rounded up, the line's last unit counts at its low
   var order = shipped([line("mug", 2, 12), line("cup", 1, 12)])
   give_back(edit order, 6, 12.02, ["mug"])
   refund(edit order, 7, 12)
-  expect credits(order) == ["R1 A-S1 DE: 1 mug 12.02 at 19", "R2 A-S1 DE: 1 cup 12.00 at 19"]
+  expect credits(order) == ["R1 A-S1 DE: 1 mug 12.02 at 19"]
   order.return_notes.push(Note { date: day(7), refund: "R2", items: one_each(["mug"]) })
   expect credits(order) == ["R1 A-S1 DE: 1 mug 12.02 at 19"]
 }
@@ -240,6 +240,59 @@ test "a refund is rounded once another that was rounded has taken its exact good
   refund(edit order, 7, 12)
   order.return_notes.push(Note { date: day(7), refund: "R2", text: "mug or cup" })
   expect credits(order) == ["R1 A-S1 DE: 1 mug 11.99 at 19", "R2 A-S1 DE: 1 cup 12.00 at 19"]
+}
+
+const after_r1 = "R2 needs_note: refund R1 was rounded up"
+
+test "after a refund is rounded up, one of any date needs items, unless it's the whole overpayment" {
+  var order = mugs_and_book()
+  give_back(edit order, 6, 12.01, ["mug"])
+  books = converted(order, rounding: 0.01)
+  refund(edit order, each(4, 6, 9), 20)
+  own = Note { date: day(4), refund: "R2" }
+  order.return_notes.push(
+    each(own, Note { ..own, text: "book" }, Note { date: day(4), text: "book" })
+  )
+  expect doubts_of(order, books: books) == [after_r1]
+
+  if each(true, false) {
+    order.return_notes.push(Note { ..own, items: one_each(["book"]) })
+  } else {
+    order.return_notes.truncate(1)
+    order.payments[0].amount += 3
+    order.refunds[1].amount = 3
+  }
+
+  expect doubts_of(order, books: books) == []
+}
+
+test "a refund is rounded up if it's above a lower worth, but not if it's just below the price" {
+  var order = mugs_and_book()
+  (off, amount, is_up): (Amount, Amount, Bool) = each(
+    (3, 9.01, true),
+    (3, 9, false),
+    (3, 8.99, false),
+    (0.04, 11.97, true),
+    (0.04, 11.99, false),
+  )
+  give_back(edit order, 8, amount, ["mug"])
+  order.refunds.push(orders.Refund { id: "off", date: day(5), amount: off })
+  allowances = [orders.Allowance { line: "mug", amount: off }]
+  order.return_notes.push(Note { date: day(5), refund: "off", allowances })
+  first =
+    converted(Order { ..order, refunds: [order.refunds[1]], return_notes: [order.return_notes[1]] })
+  books = converted(order, first, 0.01)
+  order.refunds.push(orders.Refund { id: "R2", date: day(4), amount: 20 })
+  expect doubts_of(order, books: books) == if is_up { [after_r1] } else { [] }
+}
+
+test "a cent that a note gives as an allowance isn't rounding" {
+  var order = mugs_and_book()
+  give_back(edit order, 6, 12.01, ["mug"])
+  order.return_notes[0].allowances = [orders.Allowance { line: "mug", amount: 0.01 }]
+  books = converted(order)
+  refund(edit order, 4, 20)
+  expect doubts_of(order, books: books) == []
 }
 
 type Remark = text | items

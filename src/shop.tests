@@ -79,8 +79,12 @@ pub fn converted(order: Order, ledger: Ledger = Ledger.new(), rounding: Toleranc
   convert.update(order, tax_rates(), ledger, rounding).ledger
 }
 
-pub fn doubts_of(order: Order, rounding: Tolerance = 0) -> List<Text> {
-  convert.update(order, tax_rates(), Ledger.new(), rounding).doubts.map((cause, doubt) => {
+pub fn doubts_of(
+  order: Order,
+  rounding: Tolerance = 0,
+  books: Ledger = Ledger.new(),
+) -> List<Text> {
+  convert.update(order, tax_rates(), books, rounding).doubts.map((cause, doubt) => {
     "{id_of(cause)} {doubt.reason.name}: {doubt.details.join(" | ")}"
   })
 }
