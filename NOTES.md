@@ -1,7 +1,7 @@
 # Notes
 
 ## Open questions
-None.
+1. **Should part of an overpayment, with delivery, make a text `needs_note` too?** Assumed not, since a refund that covers anything else covers all of an overpayment, so `items` of `[]` wouldn't settle it. But if 2.00 is already overpaid, and a cut mug is refunded with its delivery and the text "mug cancelled", a shipped mug is still credited.
 
 ## Rules that must always hold
 1. On each order, sales minus credits plus unresolved amounts equal the money kept, to the cent.

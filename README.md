@@ -192,7 +192,8 @@ before the first run that sees it.
   Books from before cuts were recorded follow a line from their next run on, so a unit that's been cut by
   then still counts twice. Removing a whole line holds the order if a note's `items` name it.
 - **A cancellation's own note** still credits a shipped unit if it lists the cancelled one in `items`. So
-  does its text if it has a `fee`, or if a debt leaves too little overpaid to explain the refund.
+  does its text if it has a `fee`, if a debt leaves too little overpaid to explain the refund, or if the
+  refund has delivery and just part of the overpayment.
 - **A loose note** is taken to belong to the next refund. If the shop first refunds another return that
   has no note, that can be credited to the noted goods. That closes the note, as does any other credit of
   such goods. With several notes open, a refund may take the goods of any of them.

@@ -331,3 +331,8 @@ test "a text is enough if the amount, or the note's delivery or fee, rules the o
   expect credits_of(converted(no_delivery)) == ["R1 A-S1 DE: 1 mug 12.00 at 19"]
   expect credits_of(converted(with_fee)) == ["R1 A-S1 DE: 1 mug 10.00 at 19"]
 }
+
+// This is open question 1 in NOTES.md.
+test "a text is enough if just part of an overpayment would have to go with delivery" {
+  expect credits_of(converted(described_refund(14, 16)))[0].contains("1 mug 12.00")
+}

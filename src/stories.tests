@@ -124,7 +124,8 @@ test "a credit is for the goods and destination that its refund was for" (
   expect books.total_listed("not_shipped") == to_come + in_doubt.sum() + kept_back
 }
 
-// The last refund may also give back a sale's delivery.
+// The last refund may also give back a sale's delivery. That's only read with all of an
+// overpayment, so nothing is promised of that refund if another difference is open.
 test "a true text on a refund for which nothing came back never leads to a credit for goods" (
   delivery: Cents,
   steps: Steps,
@@ -135,7 +136,9 @@ test "a true text on a refund for which nothing came back never leads to a credi
   var story =
     played(delivery, [Step.set_describing(true)] + steps.filter(step => step is not :goodwill(_)))
   refunds_before = story.order.refunds.size
+  was_overpaid = story.written().total_listed("payment_difference") > 0
   story.play(:cancel(pick, cuts_line, none))
+  var promised = copy story.differences
   is_refunded = story.order.refunds.size > refunds_before
   if with_delivery
       and is_refunded
@@ -143,12 +146,13 @@ test "a true text on a refund for which nothing came back never leads to a credi
       and story.deliveries_refunded.is_empty() {
     first = story.written().deliveries().filter(row => row.sale == "A-S1")
     story.order.refunds[refunds_before].amount += Money.units(first.sum(row => row.gross))
+    if was_overpaid and cuts_line { _ = promised.pop() }
   }
 
   story.run()
   books = audited(story)
   if story.is_misleading { return }
-  expect books.credited.all(row => row.line == "delivery" or not story.differences.has(row.source))
+  expect books.credited.all(row => row.line == "delivery" or not promised.has(row.source))
 }
 
 // The goodwill isn't in whole euros, so it equals no price. No run comes between it and the
