@@ -79,7 +79,7 @@ fn replay(
       ledgers.get_or_insert(repayment.order, Ledger.new()).add_repayment(repayment)
     :cut(cut) => {
       edit ledger = ledgers.get(cut.order) else return false
-      if cut.units > (ledger.units_cancelled().get(cut.line) else return false) { return false }
+      if cut.units > (ledger.cancelled.get(cut.line) else return false) { return false }
       ledger.record_cut(cut)
     }
     :statement(statement) => statements[copy statement.order] = statement

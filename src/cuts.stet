@@ -9,10 +9,9 @@ pub fn follow(order: Order, edit ledger: Ledger) {
   claim identical(ledger.accounts, old ledger.accounts)
   claim identical(ledger.repayments, old ledger.repayments)
 
-  cancelled = ledger.units_cancelled()
-  if cancelled.is_empty() { return }
+  if ledger.cancelled.is_empty() { return }
   quantities = Map.of(order.lines, line => (line.id, Size(line.quantity)))
-  for line, units in cancelled {
+  for line, units in copy ledger.cancelled {
     quantity = quantities.get(line) else 0
     last = ledger.cuts.get(line) else Cut { order: order.id, line, quantity, units: 0 }
     ledger.record_cut(Cut { ..last, quantity, units: units_cut(last, quantity, units) })

@@ -9,7 +9,8 @@ import ./money { Money }
 pub type Ledger {
   pub readonly accounts: List<Account> = [],
   pub readonly repayments: List<Repayment> = [],
-  pub readonly cuts: Map<Text, Cut> = Map(),  // by line
+  pub readonly cancelled: Map<Text, Size> = Map(),  // each line's units in those repayments
+  pub readonly cuts: Map<Text, Cut> = Map(),        // by line
 }
   // No shipment is sold twice.
   claim every at, account in @accounts {
@@ -101,6 +102,7 @@ pub fn Ledger.add_repayment(edit self, take repayment: Repayment) {
   claim @only_adds(cause, old self) and @is_settled(cause)
   claim @cents_for(cause) == (old self).cents_for(cause) + (old repayment).amount.units
 
+  for item in repayment.unshipped { @cancelled.get_or_insert(item.line, 0) += item.quantity }
   @repayments.push(repayment)
 }
 
@@ -108,16 +110,6 @@ pub fn Ledger.record_cut(edit self, take cut: Cut) {
   claim identical(@accounts, old @accounts) and identical(@repayments, old @repayments)
 
   @cuts[copy cut.line] = cut
-}
-
-// How many units of each line were refunded unshipped.
-pub fn Ledger.units_cancelled(self) -> Map<Text, Size> {
-  var units = Map<Text, Size>()
-  for repayment in @repayments {
-    for item in repayment.unshipped { units.get_or_insert(item.line, 0) += item.quantity }
-  }
-
-  units
 }
 
 pub fn Ledger.sold(self) -> Money {

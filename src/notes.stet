@@ -140,9 +140,9 @@ fn Notes.loose_goods(self, order: Order, refund: Refund, ledger: Ledger) -> Good
   forget_shipments(edit loose, lots.pooled_lines(ledger))
 
   exchanged = lines_in_doubt(order, ledger)
-  cancelled = ledger.units_cancelled()
-  unclaimed =
-    loose.filter(each => not each.lines().any(line => exchanged.has(line) or cancelled.has(line)))
+  unclaimed = loose.filter(
+    each => not each.lines().any(line => exchanged.has(line) or ledger.cancelled.has(line))
+  )
 
   record = Record.of(ledger, refund.date)
   if record.surely_waiting(unclaimed, refund.date) {

@@ -104,3 +104,14 @@ expect_run near 1 '1 new sale, 0 new credits, 1 unresolved amount'
 grep -q no_explanation near/unresolved.csv
 expect_run near 1 '0 new sales, 0 new credits, 1 unresolved amount' '--rounding 0.05'
 grep -q too_many_combinations near/unresolved.csv
+
+# All of the long order is refunded unshipped, with two of each line. Then each line is cut to one.
+write_export 1 20000 'k' 400020000
+sed 's/"shipments":.*"payments":\[{"amount":200010000}/"payments":[{"amount":400020000}/' \
+  orders.json > cut.json
+sed 's/"quantity":1,/"quantity":2,/g' cut.json > orders.json
+expect_run cut 0 '0 new sales, 0 new credits, 0 unresolved amounts'
+mv cut.json orders.json
+expect_run cut 0 '0 new sales, 0 new credits, 0 unresolved amounts'
+expect_run cut 0 '0 new sales, 0 new credits, 0 unresolved amounts'
+test "$(grep -c '"type":"cut".*"units":1' cut/journal.jsonl)" = 20000
