@@ -42,7 +42,7 @@
 - An overpayment may be paid back in parts, but a refund that covers anything else covers all of it.
 - No note can say that no debt was taken off. If unshipped goods come to just the debt, a refund stays `several_explanations` until they're shipped or paid for, even if it's all goodwill.
 - Unshipped goods count at the export's price, since no other is known.
-- A quantity is compared with the one that the last run saw, unless the order was held then. A raise is always for new units, even after a cut. A note may still list cancelled units that were cut.
+- A quantity is compared with the one that the last run saw, unless the order was held then. A raise is always for new units, even after a cut. A note may still list cancelled units that were cut, even if their line is gone.
 - At most five explanations are shown, those that take off a debt after those that don't, and those that take off the `return_fee` last. A search gives up after five million steps, and a debt, a fee and each cent of rounding have searches of their own.
 - An unresolved amount has the sign of its effect on the money kept, so a refund's is negative.
 

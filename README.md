@@ -190,7 +190,7 @@ before the first run that sees it.
   too. They're recognized only if nothing else is added to it.
 - **A cut is only followed from run to run.** A cut and a raise between two runs count as their sum.
   Books from before cuts were recorded follow a line from their next run on, so a unit that's been cut by
-  then still counts twice. Removing a whole line holds the order if a note's `items` name it.
+  then still counts twice. If a whole line is removed, no text names it any more.
 - **A cancellation's own note** still credits a shipped unit if it lists the cancelled one in `items`. So
   does its text if it has a `fee`, if a debt leaves too little overpaid to explain the refund, or if the
   refund has delivery and just part of the overpayment.

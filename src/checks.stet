@@ -30,7 +30,10 @@ fn check_note(order: Order, note: Note, cuts: Map<Text, Cut>) {
     fail Held { reason: "{source} names the unknown refund {id}" }
   }
 
-  if note.items is some(items) { check_returned(order, source, items, cuts) }
+  if note.items is some(items) {
+    check_returned(order, source, items.filter(item => not was_removed(item, cuts)), cuts)
+  }
+
   for allowance in note.allowances else [] {
     _ = named_line(order, source, allowance.line)
     check_shipped_in(order, source, allowance.shipment, allowance.line)
@@ -41,6 +44,11 @@ fn check_note(order: Order, note: Note, cuts: Map<Text, Cut>) {
       fail Held { reason: "{source} names the unknown shipment {id}" }
     }
   }
+}
+
+// A line can only be cut to nothing by removing it.
+fn was_removed(item: Returned, cuts: Map<Text, Cut>) -> Bool {
+  cuts.get(item.line) is some(cut) and cut.quantity == 0 and item.quantity <= cut.units
 }
 
 fn check_shipments(order: Order) {

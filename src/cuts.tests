@@ -98,6 +98,18 @@ test "a note may still list the cancelled units that were cut from its line, but
   expect converted(order, earlier) fails orders.Held { .. }
 }
 
+test "a line that was all cancelled may be removed, though a note lists it" {
+  var order = paid_order([line("mug", 1, 12), line("pen", 1, 3)])
+  shop.ship(edit order, 2, [("mug", 1)])
+  refund(edit order, 3, 3)
+  order.return_notes = [Note { date: day(3), items: [Returned { line: "pen", quantity: 1 }] }]
+  earlier = converted(order)
+  order.lines.truncate(1)
+  refund(edit order, 5, 12)
+  expect shop.credits_of(converted(order, earlier)) == ["R2 A-S1 DE: 1 mug 12.00 at 19"]
+  expect converted(order) fails orders.Held { .. }
+}
+
 const old_journal = `{"type":"repayment","order":"A","refund":"R1","date":"2026-03-02",`
   + `"amount":12.00,"unshipped":[{"line":"mug","quantity":1}],"delivery":0.00}`
   + "\n"
