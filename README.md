@@ -235,6 +235,9 @@ before the first run that sees it.
   that unless `more_to_ship` is set. An order that has a shipment and nothing more to ship is never
   left with delivery as its only unresolved amount. The size of each share is only tested, and so is
   that a sale of delivery alone isn't issued early, and has the right date, destination and rates.
+- **The size of a cut.** Given a line's last quantity and its cancelled units, a cut takes those first,
+  and a raise takes none. Keeping track of them from run to run is only tested, and so is that the
+  documents and unresolved amounts stay as they were.
 - **The documents** that an order had never change, and a held order gets no new ones. The text of
   documents.jsonl gains a line of JSON for each new sale and credit, once, and nothing else. The
   journal gains the same lines. Sales and credits are numbered in turn.
@@ -242,25 +245,28 @@ before the first run that sees it.
 **It isn't proved that a credit is for the right goods.** The rules on refunds cover the choice among
 explanations. What comes before and after that choice is only tested:
 - **Before:** which goods and deliveries a refund could be for, how much is owed or overpaid, what the
-  notes mean and which of them apply, and when a refund needs a note or waits.
+  notes mean and which of them apply or are open, and when a refund needs a note or waits.
 - **After:** that the credits have the chosen goods, with their shares of any fee or rounding
   difference. Also how much of a refund is a repayment, which gives back no tax, and that a debt is
   cleared.
-- Which goods an exchange is credited for, whether allowances and goodwill fit, and which sale line
-  bears how much of them, of a fee or of a difference.
+- Which goods an exchange is credited for, whether allowances and goodwill fit or may be an
+  overpayment, and which sale line bears how much of them, of a fee or of a difference.
 
 The proofs are about runs that finish. They don't say which orders are held or when a search gives up.
 They don't cover reading the options, the export, the rates or the journal, the journal's lines for
-repayments and balances, saving the files, or the two CSV lists.
+repayments, cuts and balances, saving the files, or the two CSV lists.
 
 **Checked on every run:** that each saved sale has the next number and is its shipment's first or has
-just delivery, that each saved credit fits its sale, and that documents.jsonl agrees with the journal.
+just delivery, that each saved credit fits its sale, that no saved cut has more units than were
+cancelled, and that documents.jsonl agrees with the journal.
 
 **Only tested:** all that the proofs leave out, and that crashes and simultaneous runs do no harm.
 Random order histories, with prices and addresses overwritten between runs, are audited from the written
 text and compared with what really happened in them. What becomes of each refund is also compared with
-a slow model, which knows all but loose notes. Histories with fees, allowances, goodwill and rounding are
-audited and compared with that model alone, so how those work with loose notes is tested only by examples.
+a slow model, which knows all but loose notes. Other histories check that a refund with open loose
+notes takes only their goods, that a cut line gives the same books as an uncut one, that an allowance
+doesn't take a price cut off twice, and that rounding up sends no refund to other goods. How allowances,
+goodwill and rounding choose goods among loose notes is tested only by examples.
 
 It works in memory. 200,000 orders (150 MB) take about 3 seconds and under 2 GB, and half as
 long again with `--rounding`.
