@@ -1,23 +1,17 @@
 # Notes
 
-## Open questions
-1. **Should part of an overpayment, with delivery, make a text `needs_note` too?** Assumed not, since a refund that covers anything else covers all of an overpayment, so `items` of `[]` wouldn't settle it. But if 2.00 is already overpaid, and a cut mug is refunded with its delivery and the text "mug cancelled", a shipped mug is still credited.
-
 ## Rules that must always hold
 1. On each order, sales minus credits plus unresolved amounts equal the money kept, to the cent.
-2. No line is credited for more than was sold.
+2. No sale line is credited for more units, money or tax than it had, however its credits follow one another. It gives back all its tax with its last cent.
 3. A credit has the destination and tax rate of its original sale, whatever changed afterward.
 4. A document that has been written never changes, and nothing is documented twice.
-5. A refund is credited only if it has exactly one explanation, counting those that take off a debt or a fee, or if it has none, those within `--rounding`. Any other is listed, and never guessed at.
-6. The shares of a delivery charge add up to that charge.
-7. An order that has a sale, with nothing more to ship, is never left with delivery as its only unresolved amount.
-8. However part credits and returns follow one another, a sale line never gives back more money or tax than it had, and gives back all its tax with its last cent.
-9. A refund is documented whole, to the cent, or not at all.
-10. Rounding is never used for a refund that has an exact explanation.
-11. Rounding never moves a refund's credits further from its goods' worth than `--rounding`, in all.
-12. Without `--rounding`, no refund is rounded, and the credits that were rounded earlier stand.
-13. Cutting a line by units that an earlier run settled as cancelled changes no document or unresolved amount.
-14. A refund with open loose notes takes other goods only on its own notes' word.
+5. A refund is documented only if it has exactly one explanation, counting those that take off a debt or a fee. Rounded explanations count only if there's no exact one. Any other refund is listed, and never guessed at.
+6. A refund is documented whole, to the cent, or not at all.
+7. A refund's credits are never rounded further from its goods' worth, in all, than the run's `--rounding`, which is 0 if it isn't given.
+8. A refund with open loose notes takes other goods only on its own notes' word.
+9. The shares of a delivery charge add up to that charge.
+10. An order that has a sale, with nothing more to ship, is never left with delivery as its only unresolved amount.
+11. Cutting a line by units that an earlier run settled as cancelled changes no document or unresolved amount.
 
 ## Other rules
 **Documents**
@@ -75,7 +69,7 @@
 - If a note names its refund, its `items` are exactly the sold goods refunded (`[]` for none), apart from any that may have been sold free or be worth nothing, and `delivery_of` exactly the deliveries. Its text allows only the goods that it names, and needs at least one.
 - An overpayment could explain a refund with such a text only as far as its `fee` and `delivery_of` allow. If the search for that gives up, it's `needs_note`.
 - A loose note, which names no refund, limits the sold goods of refunds on or after its date, until its goods are credited, even before its date. A credit of no units doesn't count. It decides nothing if it may have had its refund already, may belong to another refund of the same day, or may be for free goods.
-- Nor does it decide if it names goods that were cancelled or are in an exchange in doubt, or if an earlier refund is in doubt or paid back an overpayment.
+- Nor does it decide if it names goods that were cancelled or are in an exchange in doubt, if an earlier refund is in doubt, or if an earlier refund paid back an overpayment and covered no unshipped goods. After one that covered both, it still decides.
 - Once a line is credited from like units in several sales, a loose note's `shipment` for it doesn't limit a refund.
 - A loose note is open only for goods that were sold by the refund's date and are worth something. An item's `shipment` then stands for all like units, and no unshipped unit closes it.
 - A unit that's credited (even in an exchange) or refunded unshipped closes every text that names it, but counts for just one item: the earliest that names its shipment, or else the earliest.

@@ -332,7 +332,8 @@ test "a text is enough if the amount, or the note's delivery or fee, rules the o
   expect credits_of(converted(with_fee)) == ["R1 A-S1 DE: 1 mug 10.00 at 19"]
 }
 
-// This is open question 1 in NOTES.md.
+// A refund that covers anything else covers all of an overpayment, so `items` of `[]` wouldn't
+// settle this one. README.md gives it as a limit.
 test "a text is enough if just part of an overpayment would have to go with delivery" {
   expect credits_of(converted(described_refund(14, 16)))[0].contains("1 mug 12.00")
 }
