@@ -1,4 +1,4 @@
-import ./shop { exchange, line, paid_order, ship }
+import ./shop { exchange, line, one, paid_order, ship }
 
 test "a shipment has to fit the order's lines" {
   var order = paid_order([line("mug", 2, 12)])
@@ -19,13 +19,13 @@ test "an exchange has to name goods that the order has, once each" {
   var order = paid_order([line("mug", 2, 12)])
   ship(edit order, 2, [("mug", 2)])
   exchange(edit order, 3, "mug", line("cup", 1, 12))
-  mug = Returned { line: "mug", quantity: 1 }
+  mug = one("mug")
   cases: List<(List<Returned>, Str)> = [
     ([Returned { ..mug, line: "jug" }], "names the unknown line jug"),
     ([Returned { ..mug, quantity: 3 }], "returns more of line mug than was ordered"),
-    ([Returned { ..mug, shipment: "P9" }], "names shipment P9, which doesn't have line mug"),
-    ([mug, Returned { ..mug, shipment: "P1" }], "names line mug twice"),
-    ([Returned { ..mug, shipment: "P1" }, mug], "names line mug twice"),
+    ([one("mug", "P9")], "names shipment P9, which doesn't have line mug"),
+    ([mug, one("mug", "P1")], "names line mug twice"),
+    ([one("mug", "P1"), mug], "names line mug twice"),
   ]
 
   for (returned, reason) in cases {
@@ -41,7 +41,7 @@ test "a note has to name what the order has" {
   order.return_notes = [
     each(
       Note { ..note, refund: "R2" },
-      Note { ..note, items: [Returned { line: "jug", quantity: 1 }] },
+      Note { ..note, items: [one("jug")] },
       Note { ..note, delivery_of: ["P1"] },
     ),
   ]

@@ -1,7 +1,7 @@
 // Lines that are cut after some of their units were refunded unshipped.
 import ./books
 import ./orders { Note, Order, Payment, Returned }
-import ./shop { converted, day, line, paid_order, refund, tax_rates }
+import ./shop { converted, day, line, one, paid_order, refund, tax_rates }
 import ./story { Cents, Loose, Pick, Step, Steps, Story, played }
 import ./written
 
@@ -102,7 +102,7 @@ test "a line that was all cancelled may be removed, though a note lists it" {
   var order = paid_order([line("mug", 1, 12), line("pen", 1, 3)])
   shop.ship(edit order, 2, [("mug", 1)])
   refund(edit order, 3, 3)
-  order.return_notes = [Note { date: day(3), items: [Returned { line: "pen", quantity: 1 }] }]
+  order.return_notes = [Note { date: day(3), items: [one("pen")] }]
   earlier = converted(order)
   order.lines.truncate(1)
   refund(edit order, 5, 12)

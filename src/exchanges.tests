@@ -1,14 +1,4 @@
-import ./orders { Order }
-import ./shop { converted, credits_of, exchange, line, move_to, paid_order, ship }
-
-// One mug goes to Germany, and then one to `country`.
-fn two_mugs(country: Str) -> Order {
-  var order = paid_order([line("mug", 2, 12)], 4)
-  ship(edit order, 2, [("mug", 1)])
-  move_to(edit order, 3, country)
-  ship(edit order, 4, [("mug", 1)])
-  order
-}
+import ./shop { converted, credits_of, exchange, line, move_to, mugs_sent_apart, paid_order, ship }
 
 test "an exchange credits the old sale as it was, and sells the replacement as things are now" {
   var order = paid_order([line("mug", 1, 12)], 4)
@@ -24,13 +14,13 @@ test "an exchange credits the old sale as it was, and sells the replacement as t
 }
 
 test "like units to one destination come from the latest sale" {
-  var order = two_mugs("DE")
+  var order = mugs_sent_apart("DE", 4)
   exchange(edit order, 9, "mug", line("cup", 1, 12))
   expect credits_of(converted(order)) == ["X1 A-S2 DE: 1 mug 12.00 at 19"]
 }
 
 test "goods that went to two destinations need their shipment named" {
-  var order = two_mugs("FR")
+  var order = mugs_sent_apart("FR", 4)
   exchange(edit order, 9, "mug", line("cup", 1, 12))
   var ledger = converted(order)
   expect credits_of(ledger).is_empty()
@@ -44,7 +34,7 @@ test "goods that went to two destinations need their shipment named" {
 }
 
 test "all of a line can come back from two destinations, but only once both were shipped" {
-  var order = two_mugs("FR")
+  var order = mugs_sent_apart("FR", 4)
   exchange(edit order, 4, "mug", line("cup", 1, 12))
   order.exchanges[0].returned[0].quantity = 2
   expect credits_of(converted(order))

@@ -1,16 +1,11 @@
 import ./orders { Note, Order, Returned }
-import ./shop { converted, credits_of, day, doubts_of, line, paid_order, refund, ship }
+import ./shop {
+  converted, credits_of, day, doubts_of, line, mugs_and_book, one, paid_order, refund, ship,
+}
 import ./unsold
 
 // Its return fee is 3.00, and its delivery 4.00.
-fn order_with_fee() -> Order {
-  var order = paid_order([line("mug", 2, 12), line("book", 1, 9)], 4)
-  ship(edit order, 2, [("mug", 2), ("book", 1)])
-  order.return_fee = 3
-  order
-}
-
-fn one(id: Str) -> Returned { Returned { line: id, quantity: 1 } }
+fn order_with_fee() -> Order { Order { ..mugs_and_book(9, 4), return_fee: 3 } }
 
 fn own_note(items: List<Returned>? = none, fee: money.Amount? = none) -> Note {
   Note { date: day(20), refund: "R1", items, fee }

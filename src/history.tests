@@ -1,4 +1,4 @@
-import ./shop { converted, credits_of, exchange, line, move_to, paid_order, refund, ship }
+import ./shop { converted, credits_of, exchange, line, move_to, one, paid_order, refund, ship }
 
 fn documented_order() -> Order {
   var order = paid_order([line("mug", 3, 12)])
@@ -70,7 +70,7 @@ test "a note's goods may be the free ones, if their line was sold both ways" {
   ship(edit order, 3, [("mug", 1)])
   order.payments[0].amount = 24
   refund(edit order, 4, 12)
-  item = orders.Returned { line: "mug", quantity: 1 }
+  item = one("mug")
   order.return_notes.push(orders.Note { date: shop.day(4), refund: "R1", items: [item] })
 
   // It may be for the first mug, or for the free one and the delivery.

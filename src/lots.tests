@@ -1,8 +1,9 @@
-import ./convert
-
 // What goods are worth after money was taken off them.
+import ./convert
 import ./orders { Note, Order, Returned }
-import ./shop { converted, credits_of, day, exchange, line, move_to, paid_order, refund, ship }
+import ./shop {
+  converted, credits_of, day, exchange, line, move_to, mugs_and_book, paid_order, refund, ship,
+}
 
 // Credits money and no units on the first line of the last sale, as refund R1 on day 20.
 fn with_money_off(edit order: Order, amount: Money) -> Ledger {
@@ -13,18 +14,12 @@ fn with_money_off(edit order: Order, amount: Money) -> Ledger {
   books
 }
 
-fn two_mugs() -> Order {
-  var order = paid_order([line("mug", 2, 12), line("book", 1, 7)])
-  ship(edit order, 2, [("mug", 2), ("book", 1)])
-  order
-}
-
 fn returns_in(order: Order, books: Ledger) -> List<Text> {
   credits_of(converted(order, books)).filter(credit => not credit.starts_with("R1"))
 }
 
 test "a unit of either worth can explain a refund" {
-  var order = two_mugs()
+  var order = mugs_and_book(7)
   books = with_money_off(edit order, 3)
   (amount, credit) = each((9, "1 mug 9.00"), (12, "1 mug 12.00"), (21, "2 mug 21.00"))
   refund(edit order, 9, Money.units(amount * 100))
@@ -32,14 +27,14 @@ test "a unit of either worth can explain a refund" {
 }
 
 test "goods don't explain a refund of their old price" {
-  var order = two_mugs()
+  var order = mugs_and_book(7)
   books = with_money_off(edit order, 3)
   refund(edit order, 9, 24)
   expect returns_in(order, books) == []
 }
 
 test "an exchange takes the dearer unit, and then the other, even if it's worth nothing" {
-  var order = two_mugs()
+  var order = mugs_and_book(7)
   (off, rest) = each((3, "9.00"), (12, "0.00"))
   books = with_money_off(edit order, Money.units(off * 100))
   exchange(edit order, 9, "mug", line("cup", 1, 12))
@@ -61,7 +56,7 @@ test "an exchange takes the dearer of like units, but doesn't choose a destinati
 }
 
 test "a note may list a unit that's worth nothing, which isn't credited" {
-  var order = two_mugs()
+  var order = mugs_and_book(7)
   books = with_money_off(edit order, 12)
   refund(edit order, 9, 12)
   mugs = Returned { line: "mug", quantity: 2 }
@@ -70,7 +65,7 @@ test "a note may list a unit that's worth nothing, which isn't credited" {
 }
 
 test "a loose note isn't used up by money off, and is set aside if a unit is worth nothing" {
-  var order = two_mugs()
+  var order = mugs_and_book(7)
   off: Money = Money.units(each(300, 1200))
   books = with_money_off(edit order, off)
   order.return_notes.push(Note { date: day(8), text: "mug" })

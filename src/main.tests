@@ -5,7 +5,9 @@ import server/scenarios {
 }
 import ./money { Amount }
 import ./orders { Allowance, Export, Note, Order, Returned }
-import ./shop { day, exchange, line, move_to, paid_order, refund, ship }
+import ./shop {
+  day, exchange, line, move_to, mugs_and_book, one, one_each, paid_order, refund, ship, shipped,
+}
 import ./written
 
 const example: [u8] = embed "../examples/orders.json"
@@ -220,8 +222,7 @@ test "a refund that may be less a debt is listed until a note chooses" with scen
       "A,order,,,EUR,-5.00,payment_difference,the customer has paid less than the order comes to",
     ]
 
-    mug = Returned { line: "mug", quantity: 1 }
-    order.return_notes.push(Note { date: day(12), refund: "R1", items: [mug] })
+    order.return_notes.push(Note { date: day(12), refund: "R1", items: [one("mug")] })
     expect run_on(order) == "0: 0 new sales, 1 new credit, 0 unresolved amounts"
     expect text_of("books/balances.csv").replace(`"`, "").lines()[1]
       == "A,EUR,64.00,32.00,0.00,32.00"
@@ -253,7 +254,7 @@ test "a loose note after a goodwill refund keeps other goods from being credited
     var order = paid_order([line("mug", 1, 12), line("book", 1, 10)])
     ship(edit order, 2, [("mug", 1), ("book", 1)])
     refund(edit order, 3, 3)
-    order.return_notes.push(Note { date: day(5), items: [Returned { line: "mug", quantity: 1 }] })
+    order.return_notes.push(Note { date: day(5), items: [one("mug")] })
     refund(edit order, 6, 10)
     expect run_on(order) == "1: 1 new sale, 0 new credits, 2 unresolved amounts"
     expect unresolved_rows() == [
@@ -313,14 +314,6 @@ fn credit_rows() -> List<Text> {
   })
 }
 
-fn mugs_and_book() -> Order {
-  var order = paid_order([line("mug", 2, 12), line("book", 1, 8)])
-  ship(edit order, 2, [("mug", 2), ("book", 1)])
-  order
-}
-
-fn one_each(ids: [Str]) -> List<Returned> { ids.map(id => Returned { line: id, quantity: 1 }) }
-
 fn off_mug(on: Int, id: Str, amount: Amount, shipment: orders.Id? = none) -> Note {
   Note { date: day(on), refund: id, allowances: [Allowance { line: "mug", amount, shipment }] }
 }
@@ -328,7 +321,7 @@ fn off_mug(on: Int, id: Str, amount: Amount, shipment: orders.Id? = none) -> Not
 test "a return less a fee is credited once a note limits its goods or gives the fee"
     with scenarios {
   with_tool(() => {
-    var noted = Order { ..mugs_and_book(), return_fee: 3 }
+    var noted = Order { ..mugs_and_book(8), return_fee: 3 }
     var bare = Order { ..noted, id: "B" }
     refund(edit noted, 6, 9)
     noted.return_notes.push(Note { date: day(5), items: one_each(["mug"]) })
@@ -354,7 +347,7 @@ test "a return less a fee is credited once a note limits its goods or gives the 
 
 test "mugs come back at their worth after an allowance, until nothing is left" with scenarios {
   with_tool(() => {
-    var order = mugs_and_book()
+    var order = mugs_and_book(8)
     refund(edit order, 5, 3)
     refund(edit order, 8, 9)
     order.return_notes.push(off_mug(5, "R1", 3))
@@ -433,7 +426,7 @@ test "an allowance needs its destination, and goodwill leaves an overpayment alo
 
 test "goodwill on a loose note is refused, and nothing is written" with scenarios {
   with_tool(() => {
-    var order = mugs_and_book()
+    var order = mugs_and_book(8)
     refund(edit order, 6, 5)
     order.return_notes.push(Note { date: day(5), refund: "R1", goodwill: 5 })
     loose = json.encode(Export { orders: [order] }).replace(`"refund":"R1",`, "")
@@ -448,8 +441,7 @@ test "goodwill on a loose note is refused, and nothing is written" with scenario
 
 // Two mugs at 12.00 and a book at 20.00, with a refund whose own note lists one of each of `ids`.
 fn with_return(amount: Amount, ids: [Str], delivery_charge: Amount = 0) -> Order {
-  var order = paid_order([line("mug", 2, 12), line("book", 1, 20)], delivery_charge)
-  ship(edit order, 2, [("mug", 2), ("book", 1)])
+  var order = mugs_and_book(20, delivery_charge)
   refund(edit order, 6, amount)
   order.return_notes.push(Note { date: day(5), refund: "R1", items: one_each(ids) })
   order
@@ -536,11 +528,9 @@ test "any other rounding amount is refused, and nothing is written" with scenari
   })
 }
 
-// An order whose goods all go out on day 2.
-fn shipped(id: Str, lines: [orders.Line], paid: Amount) -> Order {
-  var order = Order { ..paid_order(lines), id, payments: [orders.Payment { amount: paid }] }
-  ship(edit order, 2, lines.map(each => (each.id[..], Int(each.quantity))))
-  order
+// A shipped order for which that much was paid, which is more than its lines come to.
+fn overpaid_order(id: Str, lines: [orders.Line], paid: Amount) -> Order {
+  Order { ..shipped(lines), id, payments: [orders.Payment { amount: paid }] }
 }
 
 fn refund_with_text(edit order: Order, on: Int, amount: Amount, text: Str) {
@@ -551,13 +541,13 @@ fn refund_with_text(edit order: Order, on: Int, amount: Amount, text: Str) {
 test "a text on a cancellation or an exchange's difference doesn't credit the goods it names"
     with scenarios {
   with_tool(() => {
-    var cut = shipped("A", [line("mug", 1, 12)], 24)
+    var cut = overpaid_order("A", [line("mug", 1, 12)], 24)
     refund_with_text(edit cut, 5, 12, "Second mug cancelled, out of stock")
-    var exchanged = shipped("B", [line("lamp", 1, 24)], 24)
+    var exchanged = Order { ..shipped([line("lamp", 1, 24)]), id: "B" }
     exchange(edit exchanged, 4, "lamp", line("mug", 1, 12))
     ship(edit exchanged, 5, [("mug", 1)])
     refund_with_text(edit exchanged, 6, 12, "Lamp exchanged for mug, difference refunded")
-    var returned = shipped("C", [line("mug", 1, 12), line("book", 1, 12)], 27)
+    var returned = overpaid_order("C", [line("mug", 1, 12), line("book", 1, 12)], 27)
     refund_with_text(edit returned, 5, 12, "Mug returned")
 
     expect run_on_all([cut, exchanged, returned])
@@ -603,7 +593,7 @@ test "a cancellation counts once when its line is cut afterward" with scenarios 
 
 test "an allowance for a price that was overwritten isn't taken off again" with scenarios {
   with_tool(() => {
-    var twice = shipped("A", [line("mug", 1, 9)], 12)
+    var twice = overpaid_order("A", [line("mug", 1, 9)], 12)
     refund(edit twice, 5, 3)
     twice.return_notes = [off_mug(5, "R1", 3)]
     repaid = Order {
@@ -649,7 +639,8 @@ test "a book isn't credited while a loose note for other goods is open" with sce
     refund(edit weeks_apart, 6, 11.99)
     refund(edit weeks_apart, 21, 12)
     weeks_apart.return_notes = [loose(5, "mug"), loose(20, "mug")]
-    var one_day = shipped("B", [line("mug", 1, 12), line("book", 1, 10), line("jug", 1, 30)], 52)
+    var one_day = shipped([line("mug", 1, 12), line("book", 1, 10), line("jug", 1, 30)])
+    one_day.id = "B"
     one_day.return_fee = 2
     refund(edit one_day, 6, 28)
     refund(edit one_day, 6, 10)

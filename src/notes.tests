@@ -1,13 +1,7 @@
 import random
 import ./shop {
-  converted, credits_of, day, doubts_of, exchange, line, move_to, paid_order, refund, ship,
-}
-
-// A mug costs the same as the cup.
-fn tied_prices() -> Order {
-  var order = paid_order([line("mug", 2, 12), line("cup", 1, 12), line("book", 1, 7)])
-  ship(edit order, 2, [("mug", 2), ("cup", 1), ("book", 1)])
-  order
+  converted, credits_of, day, doubts_of, exchange, line, move_to, mugs_and_book, one, paid_order,
+  refund, ship, tied_prices,
 }
 
 // The customer pays the difference, so no refund can be less a debt.
@@ -15,8 +9,6 @@ fn exchange_mug(edit order: Order, on: Int) {
   exchange(edit order, on, "mug", line("jug", 1, 50))
   order.payments.push(orders.Payment { amount: 38 })
 }
-
-fn one(id: Str) -> Returned { Returned { line: id, quantity: 1 } }
 
 test "a note breaks a tie between prices" {
   var order = tied_prices()
@@ -66,7 +58,7 @@ test "a note can say which destination goods came back from, and caps their numb
   move_to(edit order, 3, "FR")
   ship(edit order, 4, [("mug", 1)])
   refund(edit order, 9, 12)
-  item = Returned { ..one("mug"), shipment: "P1" }
+  item = one("mug", "P1")
   order.return_notes.push(Note { date: day(8), refund: each(none, some("R1")), items: [item] })
   expect credits_of(converted(order)) == ["R1 A-S1 DE: 1 mug 12.00 at 19"]
 
@@ -136,7 +128,7 @@ test "a loose note's goods aren't ruled out by a credit that took their shipment
   ship(edit order, 3, [("mug", 1), ("book", 1)])
   exchange_mug(edit order, 4)
   refund(edit order, 9, 19)
-  items = [Returned { ..one("mug"), shipment: "P2" }, one("book")]
+  items = [one("mug", "P2"), one("book")]
   order.return_notes.push(Note { date: day(9), items })
   expect credits_of(converted(order)).has("R1 A-S1 DE: 1 mug 12.00 at 19")
 
@@ -181,7 +173,7 @@ test "a loose note's shipment still counts after a credit that left no doubt of 
   move_to(edit order, 3, "FR")
   ship(edit order, 4, [("mug", 1)])
   refund(edit order, 9, 12)
-  order.return_notes.push(Note { date: day(8), items: [Returned { ..one("mug"), shipment: "P2" }] })
+  order.return_notes.push(Note { date: day(8), items: [one("mug", "P2")] })
   expect credits_of(converted(order)).last() == "R2 A-S2 FR: 1 mug 12.00 at 20"
 }
 
@@ -306,8 +298,7 @@ test "on an order of any size, a note that lists all of a refund gets it credite
 
 // R1 is goodwill on day 4, a mug is noted on day 5, and R2 on day 9 is the price of the book.
 fn noted_after_goodwill() -> Order {
-  var order = paid_order([line("mug", 2, 12), line("book", 1, 7)])
-  ship(edit order, 2, [("mug", 2), ("book", 1)])
+  var order = mugs_and_book(7)
   refund(edit order, 4, 3)
   order.return_notes.push(
     each(Note { date: day(5), text: "mug" }, Note { date: day(5), items: [one("mug")] })
@@ -421,7 +412,7 @@ test "a loose note that's set aside rules out another destination, but chooses n
   ledger = converted(order)
   ship(edit order, 3, [("mug", 1)])
   refund(edit order, 4, 3)
-  order.return_notes.push(Note { date: day(5), items: [Returned { ..one("mug"), shipment: "P1" }] })
+  order.return_notes.push(Note { date: day(5), items: [one("mug", "P1")] })
   refund(edit order, 9, 12)
   expect credits_of(converted(order, ledger)) == ["R2 A-S2 DE: 1 mug 12.00 at 19"]
 
@@ -440,8 +431,8 @@ test "a loose note for free goods stops no credit, but one for their line's othe
   order.payments[0].amount = 19
   ship(edit order, 3, [("mug", 1)])
   order.return_notes = [
-    Note { date: day(4), items: [Returned { ..one("mug"), shipment: "P1" }] },
-    Note { date: day(5), items: [Returned { ..one("mug"), shipment: "P2" }] },
+    Note { date: day(4), items: [one("mug", "P1")] },
+    Note { date: day(5), items: [one("mug", "P2")] },
   ]
 
   refund(edit order, 4, 3)

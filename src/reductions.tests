@@ -1,24 +1,10 @@
 import ./convert
 import ./orders { Allowance, Order, Returned }
 import ./shop {
-  converted, credits_of, day, doubts_of, exchange, line, move_to, paid_order, refund, ship,
+  converted, credits_of, day, doubts_of, exchange, line, mugs_and_book, mugs_sent_apart, one,
+  paid_order, refund, ship,
 }
 import ./unsold
-
-fn shipped_order() -> Order {
-  var order = paid_order([line("mug", 2, 12), line("book", 1, 8)])
-  ship(edit order, 2, [("mug", 2), ("book", 1)])
-  order
-}
-
-// One mug goes to Germany on day 2, and one to `country` on day 4.
-fn two_shipments(country: Str) -> Order {
-  var order = paid_order([line("mug", 2, 12)])
-  ship(edit order, 2, [("mug", 1)])
-  move_to(edit order, 3, country)
-  ship(edit order, 4, [("mug", 1)])
-  order
-}
 
 fn off(id: Str, amount: money.Amount, shipment: orders.Id? = none) -> Note {
   Note { date: day(20), refund: "R1", allowances: [Allowance { line: id, amount, shipment }] }
@@ -26,19 +12,21 @@ fn off(id: Str, amount: money.Amount, shipment: orders.Id? = none) -> Note {
 
 fn goodwill(amount: money.Amount) -> Note { Note { date: day(20), refund: "R1", goodwill: amount } }
 
-fn one(id: Str) -> List<Returned> { [Returned { line: id, quantity: 1 }] }
-
 test "an allowance is a credit of no units, whatever its text or a loose note names" {
-  var order = shipped_order()
+  var order = mugs_and_book(8)
   refund(edit order, 9, 8)
   order.return_notes = [Note { date: day(8), text: "book" }, Note { ..off("mug", 8), text: "mug" }]
   expect credits_of(converted(order)) == ["R1 A-S1 DE: 0 mug 8.00 at 19"]
 }
 
 test "the allowances of several notes add up, on one line for each sale line" {
-  var order = shipped_order()
+  var order = mugs_and_book(8)
   refund(edit order, 9, 18)
-  order.return_notes = [off("book", 1), off("mug", 2), Note { ..off("mug", 3), items: one("mug") }]
+  order.return_notes = [
+    off("book", 1),
+    off("mug", 2),
+    Note { ..off("mug", 3), items: [one("mug")] },
+  ]
   expect credits_of(converted(order)) == ["R1 A-S1 DE: 1 mug 17.00 at 19, 0 book 1.00 at 7"]
 }
 
@@ -60,10 +48,10 @@ test "the rest may be delivery or part of an overpayment, but no goods unless th
 }
 
 test "listed goods have to be in the refund, and allowances can't be more than it" {
-  var order = shipped_order()
+  var order = mugs_and_book(8)
   order.payments[0].amount -= 1
   refund(edit order, 9, 3)
-  order.return_notes = [Note { ..off("mug", 3), items: one("book") }]
+  order.return_notes = [Note { ..off("mug", 3), items: [one("book")] }]
   expect credits_of(converted(order)) == []
   order.return_notes = [off("mug", 4)]
   expect doubts_of(order)
@@ -71,16 +59,16 @@ test "listed goods have to be in the refund, and allowances can't be more than i
 }
 
 test "returned goods are taken first, and nothing is credited if an allowance then doesn't fit" {
-  var order = shipped_order()
+  var order = mugs_and_book(8)
   refund(edit order, 9, 9)
-  order.return_notes = [Note { ..off("book", 1), items: one("book") }]
+  order.return_notes = [Note { ..off("book", 1), items: [one("book")] }]
   expect credits_of(converted(order)) == []
   expect doubts_of(order)
     == ["R1 no_explanation: the allowance of 1.00 on line book is more than the 0.00 it has left"]
 }
 
 test "an allowance can give back a fee that was kept" {
-  var order = shipped_order()
+  var order = mugs_and_book(8)
   refund(edit order, 12, 3)
   refund(edit order, 9, 5)
   order.return_notes = [off("book", 3), Note { date: day(9), refund: "R2", fee: 3 }]
@@ -89,7 +77,7 @@ test "an allowance can give back a fee that was kept" {
 }
 
 test "an allowance comes from like sales up to its date, the latest first" {
-  var order = two_shipments("DE")
+  var order = mugs_sent_apart("DE")
   refund(edit order, 4, 15)
   order.return_notes = [off("mug", 15)]
   expect credits_of(converted(order))
@@ -99,7 +87,7 @@ test "an allowance comes from like sales up to its date, the latest first" {
 }
 
 test "sales that differ in destination, rate or price need their shipment named" {
-  var order = two_shipments("DE"), books = Ledger.new()
+  var order = mugs_sent_apart("DE"), books = Ledger.new()
   match each(0..3) {
     0 => order.shipments[1].address = Address { country: "DE", city: "Bonn" }
     1 => order.shipments[1].date = day(20)
@@ -123,31 +111,27 @@ test "sales that differ in destination, rate or price need their shipment named"
 }
 
 test "a sale whose money is gone, even to the same refund, needn't be told apart" {
-  var order = two_shipments("FR")
+  var order = mugs_sent_apart("FR")
   refund(edit order, 9, 15)
   order.return_notes = [
     off("mug", 3),
-    each(off("mug", 12, "P2"), Note {
-      date: day(9),
-      refund: "R1",
-      items: [Returned { line: "mug", quantity: 1, shipment: "P2" }],
-    }),
+    each(off("mug", 12, "P2"), Note { date: day(9), refund: "R1", items: [one("mug", "P2")] }),
   ]
 
   expect credits_of(converted(order))[0] == "R1 A-S1 DE: 0 mug 3.00 at 19"
 }
 
 test "a part that can't fit outweighs one that has several explanations" {
-  var order = two_shipments("FR")
+  var order = mugs_sent_apart("FR")
   refund(edit order, 9, 25)
   order.return_notes =
-    each([off("mug", 15), off("mug", 10)], [Note { ..off("mug", 13, "P1"), items: one("mug") }])
+    each([off("mug", 15), off("mug", 10)], [Note { ..off("mug", 13, "P1"), items: [one("mug")] }])
 
   expect doubts_of(order)[0].starts_with("R1 no_explanation")
 }
 
 test "an allowance before an exchange needs no other note, and the exchange leaves it as a debt" {
-  var order = shipped_order()
+  var order = mugs_and_book(8)
   refund(edit order, 5, 3)
   order.return_notes = [off("book", 3)]
   books = converted(order)
@@ -155,13 +139,13 @@ test "an allowance before an exchange needs no other note, and the exchange leav
   expect credits_of(converted(order, books))[1] == "X1 A-S1 DE: 1 book 5.00 at 7"
   expect unsold.overpaid(order, converted(order, books)) == -3
 
-  order.exchanges[0].returned = one("mug")
+  order.exchanges[0].returned = [one("mug")]
   order.lines[2].unit_price = 12
   expect credits_of(converted(order))[1] == "R1 A-S1 DE: 0 book 3.00 at 7"
 }
 
 test "an allowance or goodwill of 0 changes nothing" {
-  var order = shipped_order()
+  var order = mugs_and_book(8)
   refund(edit order, 9, 8)
   order.return_notes = [off("mug", 0), goodwill(0)]
   expect credits_of(converted(order)) == ["R1 A-S1 DE: 1 book 8.00 at 7"]
@@ -178,7 +162,7 @@ test "goodwill is divided among goods by worth, and never delivery or an overpay
 }
 
 test "goodwill is on later sales too, with their dates, but leaves out a share of nothing" {
-  var order = two_shipments("FR")
+  var order = mugs_sent_apart("FR")
   refund(edit order, 3, 5)
   order.return_notes = [goodwill(5)]
   books = converted(order)
@@ -191,16 +175,16 @@ test "goodwill is on later sales too, with their dates, but leaves out a share o
 }
 
 test "goodwill comes after returned goods and allowances, and leaves a fee that was kept" {
-  var order = shipped_order()
+  var order = mugs_and_book(8)
   refund(edit order, 9, 17)
-  order.return_notes = [Note { ..goodwill(4), items: one("mug"), fee: 3 }, off("book", 4)]
+  order.return_notes = [Note { ..goodwill(4), items: [one("mug")], fee: 3 }, off("book", 4)]
   expect credits_of(converted(order)) == ["R1 A-S1 DE: 1 mug 12.00 at 19, 0 book 5.00 at 7"]
 }
 
 test "goodwill can be all that unreturned goods are worth, and no more" {
-  var order = shipped_order()
+  var order = mugs_and_book(8)
   refund(edit order, 9, 29)
-  order.return_notes = [Note { ..goodwill(24), items: one("book"), fee: 3 }]
+  order.return_notes = [Note { ..goodwill(24), items: [one("book")], fee: 3 }]
   expect credits_of(converted(order)) == ["R1 A-S1 DE: 0 mug 24.00 at 19, 1 book 5.00 at 7"]
   order.refunds[0].amount = 29.01
   order.return_notes[0].goodwill = 24.01
@@ -220,7 +204,7 @@ test "goodwill has no explanation until something is sold" {
 }
 
 test "goodwill isn't credited while the rest has several explanations" {
-  var order = shipped_order()
+  var order = mugs_and_book(8)
   order.lines.extend([line("cup", 1, 5), line("jug", 1, 5)])
   order.payments[0].amount += 10
   refund(edit order, 9, 7)
@@ -236,7 +220,7 @@ test "goodwill isn't credited while the rest has several explanations" {
 }
 
 test "goodwill is tried after a return that has no note, even one of its own day" {
-  var order = shipped_order()
+  var order = mugs_and_book(8)
   refund(edit order, 9, 4)
   refund(edit order, each(8, 9), 8)
   order.return_notes = [goodwill(4)]
@@ -245,7 +229,7 @@ test "goodwill is tried after a return that has no note, even one of its own day
 }
 
 test "part refunds are tried by date, and wait for one that's before them" {
-  var order = shipped_order()
+  var order = mugs_and_book(8)
   refund(edit order, 9, 5)
   refund(edit order, 8, 5)
   order.return_notes = [off("book", 5), Note { ..off("book", 5), refund: "R2" }]
@@ -258,7 +242,7 @@ test "part refunds are tried by date, and wait for one that's before them" {
 }
 
 test "a part refund waits for a refund or an exchange in doubt, unless that's dated later" {
-  var order = two_shipments("FR")
+  var order = mugs_sent_apart("FR")
   refund(edit order, 9, 4)
   order.return_notes = [goodwill(4)]
   on = each(8, 9, 10)
@@ -284,25 +268,25 @@ test "a part refund stops waiting in the run that resolves the doubt" {
 }
 
 test "a refund after a part refund needs a note with items, even if that one is in doubt" {
-  var order = shipped_order()
+  var order = mugs_and_book(8)
   refund(edit order, 9, each(3, 2))
   refund(edit order, 10, 8)
   order.return_notes = [
     each(off("mug", 3), Note { ..goodwill(3), text: "sorry" }),
     each(
-      Note { date: day(10), items: one("book") },
+      Note { date: day(10), items: [one("book")] },
       Note { date: day(10), refund: "R2", text: "book", fee: 0 },
     ),
   ]
 
   expect doubts_of(order)[0]
     == "R2 needs_note: it's dated after refund R1, which has allowances or goodwill"
-  order.return_notes.push(Note { date: day(10), refund: "R2", items: one("book") })
+  order.return_notes.push(Note { date: day(10), refund: "R2", items: [one("book")] })
   expect credits_of(converted(order))[0] == "R2 A-S1 DE: 1 book 8.00 at 7"
 }
 
 test "it needs none if it's the whole overpayment, or the earlier refund is 0 or has just a fee" {
-  var order = shipped_order()
+  var order = mugs_and_book(8)
   refund(edit order, 9, 3)
   refund(edit order, 10, 8)
   order.return_notes = [goodwill(3)]
@@ -312,26 +296,26 @@ test "it needs none if it's the whole overpayment, or the earlier refund is 0 or
       order.refunds[1].amount = 5
     }
     1 => order.refunds[0].amount = 0
-    else => order.return_notes = [Note { date: day(9), refund: "R1", items: one("mug"), fee: 9 }]
+    else => order.return_notes = [Note { date: day(9), refund: "R1", items: [one("mug")], fee: 9 }]
   }
 
   expect doubts_of(order) == []
 }
 
 test "a part refund of the same day sets a loose note aside" {
-  var order = shipped_order()
+  var order = mugs_and_book(8)
   order.return_fee = 3
   refund(edit order, 9, 2)
   refund(edit order, 9, 9)
-  order.return_notes = [goodwill(2), Note { date: day(8), items: one("mug") }]
+  order.return_notes = [goodwill(2), Note { date: day(8), items: [one("mug")] }]
   expect doubts_of(order) == ["R2 no_explanation: ", "R1 waiting: refund R2 is in doubt"]
 }
 
 test "allowances may be the overpayment if the rest of the refund leaves at least their total" {
-  var order = shipped_order()
+  var order = mugs_and_book(8)
   order.payments[0].amount += 5
   refund(edit order, 9, 12)
-  order.return_notes = [Note { ..off("mug", 2), items: one("book") }, off("mug", 1), goodwill(1)]
+  order.return_notes = [Note { ..off("mug", 2), items: [one("book")] }, off("mug", 1), goodwill(1)]
   book = "1 x SKU-book (line book, A-S1, to DE) 8.00"
   expect doubts_of(order) == [
     "R1 several_explanations: {book} + allowance on line mug 3.00 + goodwill 1.00 | "
@@ -347,7 +331,7 @@ test "allowances may be the overpayment if the rest of the refund leaves at leas
 }
 
 test "a true allowance is credited once the overpayment has been paid back" {
-  var order = shipped_order()
+  var order = mugs_and_book(8)
   order.payments[0].amount += 5
   refund(edit order, 9, 3)
   order.return_notes = [off("mug", 3)]

@@ -1,15 +1,10 @@
 import ./shop {
-  converted, credits_of, doubts_of, exchange, line, move_to, paid_order, refund, ship,
-}
-
-fn shipped_order() -> Order {
-  var order = paid_order([line("mug", 2, 12), line("cup", 1, 12), line("book", 1, 7)], 4.30)
-  ship(edit order, 2, [("mug", 2), ("cup", 1), ("book", 1)])
-  order
+  converted, credits_of, doubts_of, exchange, line, move_to, one, paid_order, refund, ship,
+  tied_prices,
 }
 
 test "a refund that only one thing explains is a credit, with the sale's destination and rate" {
-  var order = shipped_order()
+  var order = tied_prices(4.30)
   move_to(edit order, 10, "FR")
   refund(edit order, 25, 11.30)
   expect credits_of(converted(order))
@@ -27,7 +22,7 @@ test "a refund across two shipments is a credit against each" {
 }
 
 test "refunds with several explanations or none are left in doubt" {
-  var order = shipped_order()
+  var order = tied_prices(4.30)
   refund(edit order, 9, 12)
   refund(edit order, 9, 5)
   expect credits_of(converted(order)).is_empty()
@@ -50,7 +45,7 @@ test "the same goods in two destinations are two explanations, once both were sh
 }
 
 test "goods aren't refunded twice" {
-  var order = shipped_order()
+  var order = tied_prices(4.30)
   refund(edit order, 9, 7)
   refund(edit order, 8, 7)
   expect credits_of(converted(order)) == ["R2 A-S1 DE: 1 book 7.00 at 7"]
@@ -99,7 +94,7 @@ test "one explanation from an unfinished search is still a doubt" {
   all = [Candidate { part: :overpayment, unit_price: 5, count: 1 }]
   expect only_way(found) is none
   of_five = Refund { id: "R1", date: shop.day(1), amount: 5 }
-  puzzle = puzzle_of(shipped_order(), of_five, Notes.of(shipped_order()), Ledger.new(), 0)
+  puzzle = puzzle_of(tied_prices(4.30), of_five, Notes.of(tied_prices(4.30)), Ledger.new(), 0)
   expect doubt_about(found, all, puzzle, Ledger.new()).reason == :too_many_combinations
 }
 
@@ -114,7 +109,7 @@ test "a sale's delivery can be refunded by itself from the day of the sale" {
 }
 
 test "all of the delivery can be refunded before anything is shipped" {
-  var order = shipped_order()
+  var order = tied_prices(4.30)
   refund(edit order, each(1, 2), 4.30)
   expect credits_of(converted(order)) == ["R1 A-S1 DE: 1 Delivery 3.60 at 19, 1 Delivery 0.70 at 7"]
 }
@@ -243,12 +238,11 @@ test "a refund before an exchange needs a note with items while there's a paymen
   order.return_notes = each(
     [],
     [orders.Note { date: shop.day(8), refund: "R1", text: "mug" }],
-    [orders.Note { date: shop.day(8), items: [orders.Returned { line: "mug", quantity: 1 }] }],
+    [orders.Note { date: shop.day(8), items: [one("mug")] }],
   )
 
   expect doubts_of(order)[0].starts_with("R1 needs_note")
-  mug = orders.Returned { line: "mug", quantity: 1 }
-  order.return_notes.push(orders.Note { date: shop.day(20), refund: "R1", items: [mug] })
+  order.return_notes.push(orders.Note { date: shop.day(20), refund: "R1", items: [one("mug")] })
   expect credits_of(converted(order))[1..] == ["R1 A-S1 DE: 1 mug 12.00 at 19"]
 }
 
@@ -284,8 +278,7 @@ test "a refund of goods and the first of two differences isn't read as both and 
   expect doubts_of(order)[0].starts_with("R1 needs_note")
 
   refund(edit order, 9, 5)
-  mug = orders.Returned { line: "mug", quantity: 1 }
-  order.return_notes.push(orders.Note { date: shop.day(20), refund: "R1", items: [mug] })
+  order.return_notes.push(orders.Note { date: shop.day(20), refund: "R1", items: [one("mug")] })
   expect credits_of(converted(order)).filter(each => each.starts_with("R"))
     == ["R1 A-S1 DE: 1 mug 12.00 at 19"]
 }
@@ -295,8 +288,7 @@ test "no note chooses while unshipped goods come to just the debt" {
   order.payments[0].amount = 12
   ship(edit order, 2, [("mug", 1)])
   refund(edit order, 3, 12)
-  mug = orders.Returned { line: "mug", quantity: 1 }
-  order.return_notes.push(orders.Note { date: shop.day(3), refund: "R1", items: [mug] })
+  order.return_notes.push(orders.Note { date: shop.day(3), refund: "R1", items: [one("mug")] })
   expect doubts_of(order)[0].starts_with("R1 several_explanations")
   ship(edit order, 4, [("jug", 1)])
   expect credits_of(converted(order)) == ["R1 A-S1 DE: 1 mug 12.00 at 19"]

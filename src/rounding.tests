@@ -2,23 +2,9 @@
 import ./ledger { Ledger }
 import ./money { Amount, Money, Tolerance }
 import ./orders { Note, Order, Returned }
-import ./shop { converted, credits_of, day, doubts_of, line, paid_order, refund, ship }
-
-fn shipped(lines: [orders.Line], delivery_charge: Amount = 0) -> Order {
-  var order = paid_order(lines, delivery_charge)
-  ship(edit order, 2, lines.map(each => (each.id[..], Int(each.quantity))))
-  order
-}
-
-fn mugs_and_book() -> Order { shipped([line("mug", 2, 12), line("book", 1, 20)]) }
-
-fn one_each(ids: [Str]) -> List<Returned> { ids.map(id => Returned { line: id, quantity: 1 }) }
-
-// Adds a refund whose own note lists one unit of each of those lines.
-fn give_back(edit order: Order, on: Int, amount: Amount, ids: [Str]) {
-  refund(edit order, on, amount)
-  id = "R{order.refunds.size}"
-  order.return_notes.push(Note { date: day(on), refund: id, items: one_each(ids) })
+import ./shop {
+  converted, credits_of, day, doubts_of, give_back, line, mugs_and_book, one, one_each, paid_order,
+  refund, ship, shipped,
 }
 
 fn credits(order: Order, rounding: Tolerance = 0.02) -> List<Text> {
@@ -29,7 +15,7 @@ const mug = "1 x SKU-mug (line mug, A-S1, to DE) 12.00"
 const book = "1 x SKU-book (line book, A-S1, to DE) 20.00"
 
 test "goods are credited for the refund if it's within the amount, above or below" {
-  var order = mugs_and_book()
+  var order = mugs_and_book(20)
   (most, off) = (each(0..6), each(-6..7))
   amount = Money.units(1200 + off)
   give_back(edit order, 6, amount, ["mug"])
@@ -41,7 +27,7 @@ test "goods are credited for the refund if it's within the amount, above or belo
 }
 
 test "any kind of note that limits the goods allows rounding" {
-  var order = mugs_and_book()
+  var order = mugs_and_book(20)
   refund(edit order, 6, 19.99)
   id: Text? = each(none, some("R1"))
   order.return_notes.push(
@@ -55,7 +41,7 @@ test "any kind of note that limits the goods allows rounding" {
 }
 
 test "a refund isn't rounded unless notes limit it to those goods, with no fee or part" {
-  var order = shipped([line("mug", 2, 12), line("book", 1, 20)], 4)
+  var order = mugs_and_book(20, 4)
   refund(edit order, 6, 19.99)
   own = Note { date: day(5), refund: "R1", items: one_each(["book"]) }
   order.return_notes = each(
@@ -74,7 +60,7 @@ test "a refund isn't rounded unless notes limit it to those goods, with no fee o
 }
 
 test "a loose note that's set aside allows no rounding" {
-  var order = mugs_and_book()
+  var order = mugs_and_book(20)
   refund(edit order, 4, 1)
   order.return_notes.push(Note { date: day(5), items: one_each(["book"]) })
   refund(edit order, 6, 19.99)
@@ -118,7 +104,7 @@ test "several choices that are near are listed with their differences, whichever
 }
 
 test "a refund of a cent or two is never rounded to no goods" {
-  var order = mugs_and_book()
+  var order = mugs_and_book(20)
   refund(edit order, 6, each(0.01, 0.02))
   order.return_notes.push(
     each(Note { date: day(5), refund: "R1", items: [] }, Note { date: day(5), text: "mug" })
@@ -128,7 +114,7 @@ test "a refund of a cent or two is never rounded to no goods" {
 }
 
 test "no line is credited for more than was sold" {
-  var order = mugs_and_book()
+  var order = mugs_and_book(20)
   give_back(edit order, 6, 20.01, ["book"])
   why = "would credit 20.01 on line 2 of A-S1, which has 20.00 left"
   expect doubts_of(order, 0.02) == ["R1 no_explanation: {book} + rounding 0.01 {why}"]
@@ -141,7 +127,7 @@ test "no line is credited for more than was sold" {
 }
 
 test "a note can give the cent that a line can't bear as goodwill on other goods" {
-  var order = mugs_and_book()
+  var order = mugs_and_book(20)
   give_back(edit order, 6, 20.01, ["book"])
   order.return_notes[0].goodwill = 0.01
   expect credits(order) == ["R1 A-S1 DE: 0 mug 0.01 at 19, 1 book 20.00 at 7"]
@@ -162,7 +148,7 @@ test "like units are taken from the latest sale, unless a note names the one tha
   ship(edit order, 3, [("mug", 1)])
   give_back(edit order, 6, 12.02, ["mug"])
   expect credits(order) == []
-  order.return_notes[0].items = [Returned { line: "mug", quantity: 1, shipment: "P1" }]
+  order.return_notes[0].items = [one("mug", "P1")]
   expect credits(order) == ["R1 A-S1 DE: 1 mug 12.02 at 19"]
 }
 
@@ -173,7 +159,7 @@ test "a line that has no share needs no room" {
 }
 
 test "a line's last unit can have just the money that earlier rounding left" {
-  var order = mugs_and_book()
+  var order = mugs_and_book(20)
   (first, second): (Amount, Amount) = each((11.98, 12.02), (12.02, 11.98))
   give_back(edit order, 6, first, ["mug"])
   give_back(edit order, 7, second, ["mug"])
@@ -183,7 +169,7 @@ test "a line's last unit can have just the money that earlier rounding left" {
 }
 
 test "a refund isn't rounded if it becomes exact once a later one has paid back an overpayment" {
-  var order = mugs_and_book()
+  var order = mugs_and_book(20)
   order.payments[0].amount += 5.02
   give_back(edit order, 6, 12.02, ["mug"])
   refund(edit order, 7, 5)
@@ -208,7 +194,7 @@ test "a refund isn't rounded if it's exact once another has used up its loose no
 }
 
 test "a rounded refund keeps its turn, so that a later one doesn't use up its loose note" {
-  var order = mugs_and_book()
+  var order = mugs_and_book(20)
   for (on, amount) in [(5, Money.units(1199)), (8, 12)] {
     order.return_notes.push(Note { date: day(on), items: one_each(["mug"]) })
     refund(edit order, on + 1, amount)
@@ -218,7 +204,7 @@ test "a rounded refund keeps its turn, so that a later one doesn't use up its lo
 }
 
 test "goodwill of any date stays off goods whose refund is rounded" {
-  var order = mugs_and_book()
+  var order = mugs_and_book(20)
   give_back(edit order, 6, 19.99, ["book"])
   refund(edit order, each(5, 7), 3)
   order.return_notes.push(Note { date: day(7), refund: "R2", goodwill: 3 })
@@ -226,7 +212,7 @@ test "goodwill of any date stays off goods whose refund is rounded" {
 }
 
 test "goods are rounded from their worth after an allowance" {
-  var order = mugs_and_book()
+  var order = mugs_and_book(20)
   refund(edit order, 5, 3)
   allowances = [orders.Allowance { line: "mug", amount: 3 }]
   order.return_notes.push(Note { date: day(5), refund: "R1", allowances })
@@ -245,7 +231,7 @@ test "a refund is rounded once another that was rounded has taken its exact good
 const after_r1 = "R2 needs_note: refund R1 was rounded up"
 
 test "after a refund is rounded up, one of any date needs items, unless it's the whole overpayment" {
-  var order = mugs_and_book()
+  var order = mugs_and_book(20)
   give_back(edit order, 6, 12.01, ["mug"])
   books = converted(order, rounding: 0.01)
   refund(edit order, each(4, 6, 9), 20)
@@ -267,7 +253,7 @@ test "after a refund is rounded up, one of any date needs items, unless it's the
 }
 
 test "a refund is rounded up if it's above a lower worth, but not if it's just below the price" {
-  var order = mugs_and_book()
+  var order = mugs_and_book(20)
   (off, amount, is_up): (Amount, Amount, Bool) = each(
     (3, 9.01, true),
     (3, 9, false),
@@ -287,7 +273,7 @@ test "a refund is rounded up if it's above a lower worth, but not if it's just b
 }
 
 test "a cent that a note gives as an allowance isn't rounding" {
-  var order = mugs_and_book()
+  var order = mugs_and_book(20)
   give_back(edit order, 6, 12.01, ["mug"])
   order.return_notes[0].allowances = [orders.Allowance { line: "mug", amount: 0.01 }]
   books = converted(order)

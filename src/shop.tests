@@ -4,7 +4,9 @@ import ./convert
 import ./documents { Cause }
 import ./ledger { Ledger }
 import ./money { Amount, Tolerance }
-import ./orders { Address, DatedAddress, Item, Line, Order, Payment, Quantity, Shipment }
+import ./orders {
+  Address, DatedAddress, Id, Item, Line, Note, Order, Payment, Quantity, Returned, Shipment,
+}
 import ./rates { Rates }
 
 pub fn day(number: Int) -> Date { Date.of(2026, 3, number) else panic("March has that day") }
@@ -56,12 +58,52 @@ pub fn exchange(edit order: Order, on: Int, returned: Str, replacement: Line) {
   order.exchanges.push(orders.Exchange {
     id: "X{order.exchanges.size + 1}",
     date: day(on),
-    returned: [orders.Returned { line: returned, quantity: 1 }],
+    returned: [one(returned)],
   })
 }
 
 pub fn refund(edit order: Order, on: Int, amount: Amount) {
   order.refunds.push(orders.Refund { id: "R{order.refunds.size + 1}", date: day(on), amount })
+}
+
+// One unit of a line, for a note or an exchange.
+pub fn one(id: Str, shipment: Id? = none) -> Returned {
+  Returned { line: id, quantity: 1, shipment }
+}
+
+pub fn one_each(ids: [Str]) -> List<Returned> { ids.map(id => one(id)) }
+
+// Adds a refund whose own note lists one unit of each of those lines.
+pub fn give_back(edit order: Order, on: Int, amount: Amount, ids: [Str]) {
+  refund(edit order, on, amount)
+  id = "R{order.refunds.size}"
+  order.return_notes.push(Note { date: day(on), refund: id, items: one_each(ids) })
+}
+
+// A paid order whose goods all go to Germany on day 2.
+pub fn shipped(lines: [Line], delivery_charge: Amount = 0) -> Order {
+  var order = paid_order(lines, delivery_charge)
+  ship(edit order, 2, lines.map(each => (each.id[..], Int(each.quantity))))
+  order
+}
+
+// Two mugs at 12.00 and a book at that price, in one shipment.
+pub fn mugs_and_book(book_price: Amount, delivery_charge: Amount = 0) -> Order {
+  shipped([line("mug", 2, 12), line("book", 1, book_price)], delivery_charge)
+}
+
+// Two mugs and a cup that all cost 12.00, and a book at 7.00, in one shipment.
+pub fn tied_prices(delivery_charge: Amount = 0) -> Order {
+  shipped([line("mug", 2, 12), line("cup", 1, 12), line("book", 1, 7)], delivery_charge)
+}
+
+// One mug at 12.00 goes to Germany on day 2, and another to `country` on day 4.
+pub fn mugs_sent_apart(country: Str, delivery_charge: Amount = 0) -> Order {
+  var order = paid_order([line("mug", 2, 12)], delivery_charge)
+  ship(edit order, 2, [("mug", 1)])
+  move_to(edit order, 3, country)
+  ship(edit order, 4, [("mug", 1)])
+  order
 }
 
 pub fn credits_of(ledger: Ledger) -> List<Text> {
