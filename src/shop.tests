@@ -5,7 +5,8 @@ import ./documents { Cause }
 import ./ledger { Ledger }
 import ./money { Amount, Tolerance }
 import ./orders {
-  Address, DatedAddress, Id, Item, Line, Note, Order, Payment, Quantity, Returned, Shipment,
+  Address, Allowance, DatedAddress, Id, Item, Line, Note, Order, Payment, Quantity, Returned,
+  Shipment,
 }
 import ./rates { Rates }
 
@@ -80,6 +81,17 @@ pub fn give_back(edit order: Order, on: Int, amount: Amount, ids: [Str]) {
   order.return_notes.push(Note { date: day(on), refund: id, items: one_each(ids) })
 }
 
+// Adds a refund whose own note has just that text.
+pub fn refund_with_text(edit order: Order, on: Int, amount: Amount, text: Str) {
+  refund(edit order, on, amount)
+  order.return_notes.push(Note { date: day(on), refund: "R{order.refunds.size}", text })
+}
+
+// A note that gives that refund an allowance on the mugs.
+pub fn off_mug(on: Int, id: Str, amount: Amount, shipment: Id? = none) -> Note {
+  Note { date: day(on), refund: id, allowances: [Allowance { line: "mug", amount, shipment }] }
+}
+
 // A paid order whose goods all go to Germany on day 2.
 pub fn shipped(lines: [Line], delivery_charge: Amount = 0) -> Order {
   var order = paid_order(lines, delivery_charge)
@@ -95,6 +107,15 @@ pub fn mugs_and_book(book_price: Amount, delivery_charge: Amount = 0) -> Order {
 // Two mugs and a cup that all cost 12.00, and a book at 7.00, in one shipment.
 pub fn tied_prices(delivery_charge: Amount = 0) -> Order {
   shipped([line("mug", 2, 12), line("cup", 1, 12), line("book", 1, 7)], delivery_charge)
+}
+
+// Two mugs go to Germany on day 2, and a book at that price to France on day 3.
+pub fn mugs_and_french_book(id: Str, book: Amount) -> Order {
+  var order = Order { ..paid_order([line("mug", 2, 12), line("book", 1, book)]), id }
+  ship(edit order, 2, [("mug", 2)])
+  move_to(edit order, 3, "FR")
+  ship(edit order, 3, [("book", 1)])
+  order
 }
 
 // One mug at 12.00 goes to Germany on day 2, and another to `country` on day 4.
