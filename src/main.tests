@@ -2,10 +2,11 @@
 import json
 import server/scenarios { CommandResult, read_file, run_command, write_file }
 import ./command/machine {
-  example, example_rates, first_run, later_run, refusal, run_on, text_of, with_tool,
+  credit_rows, example, example_rates, first_run, later_run, refusal, run_on, run_on_all, text_of,
+  unresolved_rows, with_tool,
 }
-import ./orders { Export, Note }
-import ./shop { day, line, mugs_and_book, paid_order, refund, ship }
+import ./orders { Export, Note, Order }
+import ./shop { day, exchange, line, mugs_and_book, mugs_sent_apart, one, paid_order, refund, ship }
 
 test "the example is converted, and a second run changes nothing" with scenarios {
   with_tool(() => {
@@ -70,6 +71,28 @@ test "an exchange in doubt, an underpayment and a held order are each listed" wi
         + "1 of line 1 came back, but 0 can be credited",
       "1003,order,,,EUR,19.00,order_held,refund R1 appears twice",
     ]
+  })
+}
+
+test "an exchange from two destinations needs its shipment, and a missing rate holds an order"
+    with scenarios {
+  with_tool(() => {
+    var unclear = mugs_sent_apart("FR")
+    exchange(edit unclear, 5, "mug", line("jug", 1, 12))
+    ship(edit unclear, 6, [("jug", 1)])
+    var named = Order { ..unclear, id: "B" }
+    named.exchanges[0].returned = [one("mug", "P1")]
+    no_rate = Order { ..mugs_sent_apart("IT"), id: "C" }
+
+    expect run_on_all([unclear, named, no_rate])
+      == "1: 6 new sales, 1 new credit, 2 unresolved amounts"
+    expect unresolved_rows() == [
+      "A,exchange,X1,2026-03-05,EUR,-12.00,several_explanations,"
+        + "SKU-mug (line mug, A-S1, to DE) | SKU-mug (line mug, A-S2, to FR)",
+      "C,order,,,EUR,24.00,order_held,no standard tax rate for IT on 2026-03-04",
+    ]
+
+    expect credit_rows() == ["B-S1-C1 2026-03-05 DE mug 1 1200 192"]
   })
 }
 

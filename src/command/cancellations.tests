@@ -1,7 +1,7 @@
 // Goods that are refunded before they are shipped.
 import server/scenarios
 import ../orders { Note, Order }
-import ../shop { day, line, move_to, paid_order, refund, ship }
+import ../shop { day, line, move_to, one, paid_order, refund, ship, shipped }
 import ./machine { credit_rows, run_on, run_on_all, text_of, unresolved_rows, with_tool }
 
 test "delivery that's kept for cancelled goods is sold, and credited if it's refunded"
@@ -53,5 +53,29 @@ test "a cancellation counts once when its line is cut afterward" with scenarios 
     })
 
     expect credit_rows() == ["B-S1-C1 2026-03-08 DE delivery 1 300 48"]
+  })
+}
+
+test "a cancelled line may be removed, but a documented refund may not change" with scenarios {
+  with_tool(() => {
+    var removed = paid_order([line("mug", 1, 12), line("pen", 1, 3)])
+    ship(edit removed, 2, [("mug", 1)])
+    refund(edit removed, 3, 3)
+    removed.return_notes = [Note { date: day(3), items: [one("pen")] }]
+    var changed = Order { ..shipped([line("mug", 2, 12)]), id: "B" }
+    refund(edit changed, 5, 12)
+    expect run_on_all([removed, changed]) == "0: 2 new sales, 1 new credit, 0 unresolved amounts"
+
+    removed.lines.truncate(1)
+    refund(edit removed, 5, 12)
+    changed.refunds[0].amount = 24
+    expect run_on_all([removed, changed]) == "1: 0 new sales, 1 new credit, 1 unresolved amount"
+    expect unresolved_rows() == [
+      "B,order,,,EUR,-12.00,order_held,"
+        + "refund R1 was documented as 12.00, and is now changed or gone",
+    ]
+
+    expect credit_rows()
+      == ["B-S1-C1 2026-03-05 DE mug 1 1200 191", "A-S1-C1 2026-03-05 DE mug 1 1200 192"]
   })
 }

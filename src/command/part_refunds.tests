@@ -1,7 +1,10 @@
 // Fees, allowances and goodwill.
 import server/scenarios
-import ../orders { Address, Note, Order }
-import ../shop { day, exchange, line, mugs_and_book, off_mug, one_each, paid_order, refund, ship }
+import ../orders { Address, Allowance, Note, Order }
+import ../shop {
+  day, exchange, give_back, line, mugs_and_book, mugs_and_french_book, off_mug, one_each,
+  paid_order, refund, ship,
+}
 import ./machine { credit_rows, run_on, run_on_all, unresolved_rows, with_tool }
 
 test "a return less a fee is credited once a note limits its goods or gives the fee"
@@ -107,5 +110,34 @@ test "an allowance needs its destination, and goodwill leaves an overpayment alo
       "C-S1-C2 2026-03-10 DE jug 0 60 10",
       "C-S2-C1 2026-03-10 DE cap 0 240 38",
     ]
+  })
+}
+
+test "a part refund needs money left on a sale, and no overpayment that could explain it"
+    with scenarios {
+  with_tool(() => {
+    var returned = mugs_and_french_book("A", 20)
+    give_back(edit returned, 6, 21, ["book"])
+    returned.return_notes[0].allowances = [Allowance { line: "book", amount: 1 }]
+    var unshipped = Order { ..paid_order([line("mug", 1, 12)]), id: "B" }
+    refund(edit unshipped, 2, 3)
+    unshipped.return_notes = [Note { date: day(2), refund: "R1", goodwill: 3 }]
+    var paid_back = mugs_and_french_book("C", 20)
+    paid_back.payments[0].amount = 49
+    refund(edit paid_back, 9, 3)
+    refund(edit paid_back, 10, 5)
+    paid_back.return_notes = [off_mug(9, "R1", 3)]
+
+    expect run_on_all([returned, unshipped, paid_back])
+      == "1: 4 new sales, 1 new credit, 3 unresolved amounts"
+    expect unresolved_rows() == [
+      "A,refund,R1,2026-03-06,EUR,-21.00,no_explanation,"
+        + "the allowance of 1.00 on line book is more than the 0.00 it has left",
+      "B,refund,R1,2026-03-02,EUR,-3.00,no_explanation,"
+        + "the goodwill of 3.00 is more than the 0.00 that the unreturned goods are worth",
+      "B,order,,,EUR,12.00,not_shipped,1 x SKU-mug (line mug) 12.00",
+    ]
+
+    expect credit_rows() == ["C-S1-C1 2026-03-09 DE mug 0 300 48"]
   })
 }

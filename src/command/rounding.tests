@@ -3,7 +3,8 @@ import server/scenarios
 import ../money { Amount }
 import ../orders { Address, Note, Order }
 import ../shop {
-  day, line, mugs_and_book, mugs_and_french_book, one, one_each, paid_order, refund, ship,
+  day, give_back, line, mugs_and_book, mugs_and_french_book, one, one_each, paid_order, refund,
+  ship,
 }
 import ./machine { credit_rows, run_on, run_on_all, unresolved_rows, with_tool }
 
@@ -108,5 +109,33 @@ test "after a refund is rounded up, the next needs a note with items" with scena
     bare.refunds[1].date = day(4)
     expect run_on(bare) == "1: 0 new sales, 0 new credits, 1 unresolved amount"
     expect unresolved_rows()[0].ends_with("needs_note,refund R1 was rounded up")
+  })
+}
+
+test "rounding gives way to an overpayment's cents, and goodwill takes a cent that can't be rounded"
+    with scenarios {
+  with_tool(() => {
+    var overpaid = mugs_and_french_book("A", 20)
+    overpaid.payments[0].amount = 49.02
+    give_back(edit overpaid, 6, 12.02, ["mug"])
+    refund(edit overpaid, 7, 5)
+    var too_much = mugs_and_french_book("B", 20)
+    give_back(edit too_much, 6, 20.01, ["book"])
+    var with_goodwill = Order { ..too_much, id: "C" }
+    with_goodwill.return_notes[0].goodwill = 0.01
+
+    expect run_on_all([overpaid, too_much, with_goodwill], "--rounding 0.02")
+      == "1: 6 new sales, 3 new credits, 1 unresolved amount"
+    expect unresolved_rows() == [
+      "B,refund,R1,2026-03-06,EUR,-20.01,no_explanation,"
+        + "1 x SKU-book (line book, B-S2, to FR) 20.00 + rounding 0.01 "
+        + "would credit 20.01 on line 1 of B-S2, which has 20.00 left",
+    ]
+
+    expect credit_rows() == [
+      "A-S1-C1 2026-03-06 DE mug 1 1200 191",
+      "C-S1-C1 2026-03-06 DE mug 0 1 0",
+      "C-S2-C1 2026-03-06 FR book 1 2000 104",
+    ]
   })
 }
