@@ -1,5 +1,5 @@
 import ./shop { line, paid_order, refund, ship, tax_rates }
-import ./story
+import ./stories/play_orders { Cents, Steps, played }
 
 fn refunded_order() -> Order {
   var order = paid_order([line("mug", 2, 12), line("cup", 1, 5)])
@@ -54,13 +54,13 @@ test "a journal that was damaged is refused" {
 }
 
 test "the journal of any history reads back as the books that wrote it" (
-  delivery: story.Cents,
-  steps: story.Steps,
-  later: story.Steps,
+  delivery: Cents,
+  steps: Steps,
+  later: Steps,
 ) {
-  var history = story.played(delivery, steps)
-  for step in later { history.play(step) }
-  books = posted(history.order, history.journal)
+  var story = played(delivery, steps)
+  for step in later { story.play(step) }
+  books = posted(story.order, story.journal)
   expect read(books.journal) == Books { ..books, new_sales: 0, new_credits: 0 }
 }
 

@@ -2,7 +2,7 @@
 import ./books
 import ./orders { Note, Order, Payment, Returned }
 import ./shop { converted, day, line, one, paid_order, refund, tax_rates }
-import ./story { Cents, Loose, Pick, Step, Steps, Story, played }
+import ./stories/play_orders { Cents, Loose, Pick, Step, Steps, Story, played }
 import ./written
 
 // How many units to take off each line: those that were settled as cancelled, up to `most`.

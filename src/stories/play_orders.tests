@@ -1,12 +1,14 @@
-// Plays out a history of an order, in which it's known what each shipment and refund really was.
+// Plays out a story: a random history of one order, in which it's known what each shipment and
+// refund really was. In this folder, the play_ files make stories, the audit_ files check rules on
+// the books that a story leaves, and the model_ files work out slowly what those books should say.
 import time { Date }
-import ./books
-import ./money { Money, Tolerance }
-import ./orders {
+import ../books
+import ../money { Money, Tolerance }
+import ../orders {
   Address, DatedAddress, Exchange, Item, Line, Note, Order, Payment, Refund, Returned, Shipment,
 }
-import ./shop
-import ./written { Row, Written }
+import ../shop
+import ../written { Row, Written }
 
 pub table Product | cents: Int | ordered: Int {
   mug             | 1200       | 4

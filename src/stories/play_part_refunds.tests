@@ -1,9 +1,9 @@
-// Adds fees, allowances and goodwill to a history. The shop reads what goods are worth from the
-// books. These histories have no loose notes.
-import ./money { Money }
-import ./orders { Allowance, Note, Returned }
-import ./story { Cents, Detail, Pick, Place, Step, Story }
-import ./written { Row }
+// Adds fees, allowances and goodwill to a story. The shop reads what goods are worth from the
+// books. These stories have no loose notes.
+import ../money { Money }
+import ../orders { Allowance, Note, Returned }
+import ../written { Row }
+import ./play_orders { Cents, Detail, Pick, Place, Step, Story, played }
 
 // Each is the gap between two products' prices, so that fees lead to ties.
 pub table Fee | cents: Int {
@@ -90,15 +90,15 @@ pub fn played_with_parts(
   place: Place,
   steps: [PartStep],
 ) -> Story {
-  var history = story.played(delivery, [Step.move_to(place), Step.ship(0, 0)])
-  history.order.return_fee = Money.units(return_fee.cents)
+  var story = played(delivery, [Step.move_to(place), Step.ship(0, 0)])
+  story.order.return_fee = Money.units(return_fee.cents)
   for step in steps {
     match step {
-      :usual(usual) => history.play(usual.without_loose_note())
-      :refund(plan) => play_refund(edit history, plan)
+      :usual(usual) => story.play(usual.without_loose_note())
+      :refund(plan) => play_refund(edit story, plan)
     }
   }
 
-  history.run()
-  history
+  story.run()
+  story
 }

@@ -1,9 +1,9 @@
-// Audits what's written for random histories. The checks work from SPEC.md's words, without the
-// program's helpers.
-import ./money { Money }
-import ./orders { Note, Returned }
-import ./story { Cents, Pick, Product, Step, Steps, Story, played }
-import ./written { Row, Written, labels }
+// Audits what's written for stories in which goods come back whole. The checks work from SPEC.md's
+// words, without the program's helpers.
+import ../money { Money }
+import ../orders { Note, Returned }
+import ../written { Row, Written, labels }
+import ./play_orders { Cents, Pick, Product, Step, Steps, Story, played }
 
 // Each shipment has one sale, of just what it held, as things stood on that day.
 fn audit_sales(story: Story, books: Written) {

@@ -1,7 +1,7 @@
-// Adds refunds that are a few cents out to a history, whose runs have `--rounding`.
-import ./money { Money }
-import ./part_story { Fee, PartRefund, PartStep, play_refund, played_with_parts }
-import ./story { Cents, Detail, Pick, Place, Story }
+// Adds refunds that are a few cents out to a story, whose runs have `--rounding`.
+import ../money { Money }
+import ./play_orders { Cents, Detail, Pick, Place, Story }
+import ./play_part_refunds { Fee, PartRefund, PartStep, play_refund, played_with_parts }
 
 pub type Allowed = Int where 0 <= it <= 5
 pub type Slip = Int where -6 <= it <= 6
@@ -40,19 +40,19 @@ pub fn played_with_rounding(
   allowed: Allowed,
   steps: [NearStep],
 ) -> Story {
-  var history = played_with_parts(delivery, return_fee, place, [])
-  history.rounding = Money.units(allowed)
+  var story = played_with_parts(delivery, return_fee, place, [])
+  story.rounding = Money.units(allowed)
   for step in steps {
     match step {
-      :exact(:usual(usual)) => history.play(usual.without_loose_note())
-      :exact(:refund(plan)) => play_refund(edit history, plan)
+      :exact(:usual(usual)) => story.play(usual.without_loose_note())
+      :exact(:refund(plan)) => play_refund(edit story, plan)
       :near(near, cents) => {
-        play_near(edit history, near)
-        slip(edit history, cents)
+        play_near(edit story, near)
+        slip(edit story, cents)
       }
     }
   }
 
-  history.run()
-  history
+  story.run()
+  story
 }

@@ -1,10 +1,10 @@
-// Audits what's written for random histories with fees, allowances, goodwill and rounding.
-import ./money { Money }
-import ./near_story { Allowed, NearSteps, Slip, played_with_rounding, slip }
-import ./orders { Allowance, Note }
-import ./part_story { Fee, PartSteps, played_with_parts }
-import ./story { Cents, Pick, Place, Step, Story }
-import ./written { Row, Written }
+// Audits what's written for stories with fees, allowances, goodwill and rounding.
+import ../money { Money }
+import ../orders { Allowance, Note }
+import ../written { Row, Written }
+import ./play_orders { Cents, Pick, Place, Step, Story, new_story, played }
+import ./play_part_refunds { Fee, PartSteps, played_with_parts }
+import ./play_rounding { Allowed, NearSteps, Slip, played_with_rounding, slip }
 
 // After each credit, a line still bears its tax times the money left over its gross.
 fn audit_line(sold: Row, books: Written) {
@@ -22,8 +22,8 @@ fn audit_line(sold: Row, books: Written) {
   }
 }
 
-fn audit(order_story: Story) {
-  (order, books) = (order_story.order, order_story.written())
+fn audit(story: Story) {
+  (order, books) = (story.order, story.written())
   for sold in books.sold { audit_line(sold, books) }
   lines = Set.of(books.credited.map(row => (row.source, row.sale, row.sale_line)))
   expect lines.size == books.credited.size
@@ -59,28 +59,26 @@ test "rounded refunds pass the audit, and still do after a run with another amou
   steps: NearSteps,
   later: Allowed,
 ) {
-  var history = played_with_rounding(delivery, return_fee, place, allowed, steps)
-  audit(history)
-  history.rounding = Money.units(later)
-  history.run()
-  audit(history)
+  var story = played_with_rounding(delivery, return_fee, place, allowed, steps)
+  audit(story)
+  story.rounding = Money.units(later)
+  story.run()
+  audit(story)
 }
 
 type SlippedSteps = List<(Step, Slip?)> where it.size <= 20
 
 test "rounded refunds pass the audit among loose notes" (delivery: Cents, steps: SlippedSteps) {
-  var history = story.played(delivery, [])
-  history.rounding = 0.05
+  var story = played(delivery, [])
+  story.rounding = 0.05
   for (step, off) in steps {
-    refunds_before = history.order.refunds.size
-    history.play(step)
-    if history.order.refunds.size > refunds_before and off is some(cents) {
-      slip(edit history, cents)
-    }
+    refunds_before = story.order.refunds.size
+    story.play(step)
+    if story.order.refunds.size > refunds_before and off is some(cents) { slip(edit story, cents) }
   }
 
-  history.run()
-  audit(history)
+  story.run()
+  audit(story)
 }
 
 // The shop may overwrite a line's price as it cuts it, and a run may have seen the old one. A
@@ -100,29 +98,29 @@ test "however prices are cut, no less is taxed than the shop kept" (
   delivery: Cents,
   cuts: PriceCuts,
 ) {
-  var history = story.new_story(delivery)
-  history.order.more_to_ship = false
-  for _ in history.order.lines { history.play(:ship_line(0)) }
+  var story = new_story(delivery)
+  story.order.more_to_ship = false
+  for _ in story.order.lines { story.play(:ship_line(0)) }
   var delivery_left = Money.units(delivery)
   for cut in cuts {
-    if cut.follows_a_run { history.run() }
-    edit line = history.order.lines[cut.line % history.order.lines.size]
+    if cut.follows_a_run { story.run() }
+    edit line = story.order.lines[cut.line % story.order.lines.size]
     off = Money.units(cut.cents % (line.unit_price.units + 1))
     if cut.is_overwritten { line.unit_price -= off }
     allowance = Allowance { line: line.id, amount: off * line.quantity }
     goodwill = Money.units(cut.goodwill)
     refunded_delivery = if cut.has_delivery { replace(edit delivery_left, 0) } else { 0 }
 
-    history.play(:goodwill(0))
-    edit refund = history.order.refunds[history.order.refunds.size - 1]
+    story.play(:goodwill(0))
+    edit refund = story.order.refunds[story.order.refunds.size - 1]
     refund.amount = allowance.amount + goodwill + refunded_delivery
     note = Note { date: refund.date, refund: refund.id, allowances: [allowance], goodwill }
-    history.order.return_notes.push(note)
+    story.order.return_notes.push(note)
   }
 
-  history.run()
-  audit(history)
-  books = history.written()
+  story.run()
+  audit(story)
+  books = story.written()
   taxed = books.sold.sum(row => row.gross) - books.credited.sum(row => row.gross)
-  expect taxed >= history.order.money_kept().units
+  expect taxed >= story.order.money_kept().units
 }

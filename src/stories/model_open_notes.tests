@@ -1,10 +1,10 @@
-// Loose notes that are open for a refund. The model works from README.md's words and the written
-// books.
-import ./money { Money }
-import ./orders { Note, Refund, Returned }
-import ./part_story { Fee }
-import ./story { Cents, Detail, Loose, Noting, Pick, Product, Step, Steps, Story, played }
-import ./written { Row, Written }
+// Compares credits with a slow model of which loose notes are open for a refund. It works from
+// README.md's words and the written books.
+import ../money { Money }
+import ../orders { Note, Refund, Returned }
+import ../written { Row, Written }
+import ./play_orders { Cents, Detail, Loose, Noting, Pick, Product, Step, Steps, Story, played }
+import ./play_part_refunds { Fee }
 
 // A text stands for one unit of each line that it names.
 fn goods_of(note: Note) -> List<Returned> {

@@ -1,11 +1,11 @@
 // Compares what becomes of a refund with a slow model, which tries every way to make up its amount
 // from what the written books have left. It follows README.md, and knows nothing of loose notes.
-import ./near_story { Allowed, NearRefund, NearSteps, play_near, played_with_rounding, slip }
-import ./noted_stories { is_beyond_open_notes }
-import ./orders { Note, Order, Refund }
-import ./part_story { Fee, PartRefund, PartSteps, play_refund, played_with_parts }
-import ./story { Cents, Place, Step, Steps, Story, played }
-import ./written { Row, Written }
+import ../orders { Note, Order, Refund }
+import ../written { Row, Written }
+import ./model_open_notes { is_beyond_open_notes }
+import ./play_orders { Cents, Place, Step, Steps, Story, played }
+import ./play_part_refunds { Fee, PartRefund, PartSteps, play_refund, played_with_parts }
+import ./play_rounding { Allowed, NearRefund, NearSteps, play_near, played_with_rounding, slip }
 
 type Kind = sold | delivery | unshipped | other
 
@@ -58,7 +58,7 @@ fn cents_off(note: Note?) -> Int {
   (own.allowances else []).sum(each => each.amount.units) + (own.goodwill?.units else 0)
 }
 
-// These histories have at most one for each refund.
+// These stories have at most one for each refund.
 fn own_note(order: Order, refund: Refund) -> Note? {
   var note = try order.return_notes.first_where(each => each.refund == refund.id)
   if cents_off(note) > 0 { note.items = items_of(note) }
@@ -138,7 +138,7 @@ fn is_after_a_change_of_worth(order: Order, refund: Refund, books: Written) -> B
     })
 }
 
-// A history's refunds are in the order of their dates.
+// A story's refunds are in the order of their dates.
 fn has_to_wait(order: Order, refund: Refund, books: Written) -> Bool {
   at = order.refunds.find(refund) else panic("it's the order's")
   before = order.refunds[..at] + order.refunds[at..].filter(other => not is_part(order, other))
