@@ -3,6 +3,7 @@
 import ../money { Money }
 import ../orders { Note, Returned }
 import ../written { Row, Written, labels }
+import ./audit_books { audit_books }
 import ./play_orders { Cents, Pick, Product, Step, Steps, Story, played }
 
 // Each shipment has one sale, of just what it held, as things stood on that day.
@@ -44,64 +45,41 @@ fn has_nearest_tax(row: Row) -> Bool {
   2 * (row.tax * whole - row.gross * millionths).abs() <= whole
 }
 
-fn audit_credits(books: Written) {
-  expect books.sold.sum(sold => books.credits_against(sold).size) == books.credited.size
+// Without part refunds or rounding, units are credited at their price. A credit has its refund's
+// date, unless it's for delivery that was sold later.
+fn audit_whole_credits(story: Story, books: Written) {
   for sold in books.sold {
-    credits = books.credits_against(sold)
-    expect credits.all(row => row.label() == sold.label() and row.date >= sold.date)
-    expect credits.sum(row => row.quantity) <= sold.quantity
-    expect credits.sum(row => row.gross) <= sold.gross
-    expect credits.sum(row => row.tax) <= sold.tax
+    expect books.credits_against(sold).all(row => row.label() == sold.label())
   }
-}
 
-// Each refund and exchange is documented in full or listed once, and never both.
-fn audit_causes(story: Story, books: Written) {
-  for refund in story.order.refunds.filter(each => each.amount > 0) {
-    credits = books.credited.filter(row => row.source == refund.id)
-    expect credits.all(row => {
+  for refund in story.order.refunds {
+    expect books.credited.filter(row => row.source == refund.id).all(row => {
       sold_on = books.sold.first_where(sold => sold.sale == row.sale)?.date else refund.date
       row.date
         == if row.line == "delivery" and sold_on > refund.date { sold_on } else { refund.date }
     })
-
-    documented = credits.sum(row => row.gross)
-      + books.repaid.sum(each => if each.refund == refund.id { each.amount } else { 0 })
-    listed = books.listed.filter(each => each.source == refund.id).map(each => -each.amount)
-    expect (listed + [documented]).filter(cents => cents != 0) == [refund.amount.units]
-  }
-
-  for exchange in story.order.exchanges {
-    credited = labels(books.credited, exchange.id).size
-    expect credited + books.listed.count(each => each.source == exchange.id) == 1
   }
 }
 
+// Returns the story's books, once they've passed the common audit and the ones above.
 fn audited(story: Story) -> Written {
+  audit_books(story)
   books = story.written()
-  expect Set.of(books.numbers).size == books.numbers.size
   audit_sales(story, books)
   audit_delivery_sale(books)
-  audit_credits(books)
-  audit_causes(story, books)
-
-  order = story.order
-  kept =
-    order.payments.sum(each => each.amount.units) - order.refunds.sum(each => each.amount.units)
-  documented = books.sold.sum(row => row.gross) - books.credited.sum(row => row.gross)
-  expect documented + books.listed.sum(each => each.amount) == kept
-  expect books.listed.all(each => each.reason != "order_held")
+  audit_whole_credits(story, books)
   books
 }
 
-test "every order balances, whatever was refunded" (delivery: Cents, steps: Steps) {
-  _ = audited(played(delivery, steps))
-}
-
+// What was credited is what really came back.
 fn audit_truth(story: Story, books: Written) {
   for source in books.credited.map(row => row.source) + books.repaid.map(each => each.refund) {
     expect labels(books.credited, source) == story.truth_of(source)
   }
+}
+
+test "every order balances, whatever was refunded" (delivery: Cents, steps: Steps) {
+  _ = audited(played(delivery, steps))
 }
 
 // A goodwill refund can happen to equal a price, which no program could tell, so these have none.
