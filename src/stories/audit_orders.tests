@@ -168,14 +168,13 @@ test "whatever came before a loose note, its refund is never credited to other g
   if story.held.is_empty() { return }
   line = copy story.held[pick % story.held.size].line
   story.play(:set_clock_stopped(false))
-  story.play(:goodwill(price_of.cents))
+  refund = story.play_bare_refund(price_of.cents)
   items: List<Returned>? = if has_items { [Returned { line, quantity: 1 }] } else { none }
   story.order.return_notes.push(Note { date: story.today, text: line, items })
   story.run()
 
   // The note may be a late one if such goods came back before, or may be for free ones.
   books = audited(story)
-  refund = story.order.refunds[story.order.refunds.size - 1]
   if books.credited.any(row => row.line == line and row.source != refund.id)
       or story.order.exchanges.any(each => each.returned[0].line == line)
       or books.sold.any(row => row.line == line and row.gross == 0) {

@@ -44,9 +44,7 @@ test "however prices are cut, no less is taxed than the shop kept" (
     goodwill = Money.units(cut.goodwill)
     refunded_delivery = if cut.has_delivery { replace(edit delivery_left, 0) } else { 0 }
 
-    story.play(:goodwill(0))
-    edit refund = story.order.refunds[story.order.refunds.size - 1]
-    refund.amount = allowance.amount + goodwill + refunded_delivery
+    refund = story.play_bare_refund((allowance.amount + goodwill + refunded_delivery).units)
     note = Note { date: refund.date, refund: refund.id, allowances: [allowance], goodwill }
     story.order.return_notes.push(note)
   }

@@ -395,7 +395,7 @@ test "part refunds are listed and credited just as the model says" (
 
   play_refund(edit story, last)
   story.run()
-  refund = story.order.refunds[story.order.refunds.size - 1]
+  refund = story.last_refund()
   if refund.amount > 0 { expect_as_modeled(refund, story, before) }
 }
 
@@ -416,7 +416,7 @@ test "refunds that are a few cents out are listed and credited just as the model
     var slipped = copy story
     slip(edit slipped, cents)
     slipped.run()
-    refund = slipped.order.refunds[slipped.order.refunds.size - 1]
+    refund = slipped.last_refund()
     if refund.amount > 0 { expect_as_modeled(refund, slipped, before) }
   }
 }

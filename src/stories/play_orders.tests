@@ -51,7 +51,7 @@ pub type Step =
   | give_back_less_debt(Pick, Pick?, Noting)
   | overwrite_address(Place)
   | overwrite_price(Pick, Price)
-  | goodwill(Cents)
+  | goodwill(Cents)          // with no note
   | set_clock_stopped(Bool)  // so that several things happen on one day
   | set_describing(Bool)     // so that the refund of a difference has a text that names its goods
   | run
@@ -340,14 +340,26 @@ fn Story.hides_a_debt(self, posted: books.Books) -> Bool {
   debts > 0 and debts + others > 1
 }
 
-pub fn Story.play(edit self, step: Step) {
+// What a step adds to the order has the step's number in its id.
+fn Story.begin_step(edit self, needs_new_day: Bool = false) {
   @steps += 1
-
-  // A new address would apply to a shipment made earlier that day.
-  if not @is_clock_stopped or step is :move_to(_) {
+  if needs_new_day or not @is_clock_stopped {
     @today = @today.plus_days(1) else panic("a story is short")
   }
+}
 
+// Plays a step that only refunds that much. The caller may add a note for the refund it returns.
+pub fn Story.play_bare_refund(edit self, cents: Int) -> Refund {
+  @begin_step()
+  @refund(cents, [])
+  @last_refund()
+}
+
+pub fn Story.last_refund(self) -> Refund { @order.refunds.last() else panic("one was played") }
+
+pub fn Story.play(edit self, step: Step) {
+  // A new address would apply to a shipment made earlier that day.
+  @begin_step(needs_new_day: step is :move_to(_))
   match step {
     :ship(first, second) => @ship(draw(edit @to_ship, first, second))
     :ship_line(pick) => @ship_line(pick)

@@ -38,34 +38,26 @@ pub fn play_refund(edit story: Story, plan: PartRefund) {
     if pick is some(at) and held.size > 0 { returned.push(held.remove(at % held.size)) }
   }
 
-  story.play(:goodwill(0))
-  id = copy story.order.refunds[story.order.refunds.size - 1].id
-  var note = Note { date: story.today, refund: id }
-  var cents = returned.sum(((_, worth)) => worth)
-  if plan.detail is some(detail) { list_on(edit note, returned.map(((row, _)) => row), detail) }
-  match plan.keeping {
-    :no_fee => {}
-    :return_fee => cents -= story.order.return_fee.units
-    :noted(fee) => {
-      note.fee = Money.units(fee.cents)
-      cents -= fee.cents
-    }
+  kept = match plan.keeping {
+    :no_fee => 0
+    :return_fee => story.order.return_fee.units
+    :noted(fee) => fee.cents
   }
 
+  debt = if plan.takes_off_debt { max(-books.total_listed("payment_difference"), 0) } else { 0 }
+  parts = (plan.allowance?.cents else 0) + (plan.goodwill else 0)
+  refund = story.play_bare_refund(max(returned.sum(((_, worth)) => worth) + parts - kept - debt, 0))
+
+  var note = Note { date: refund.date, refund: refund.id }
+  if plan.detail is some(detail) { list_on(edit note, returned.map(((row, _)) => row), detail) }
+  if plan.keeping is :noted(fee) { note.fee = Money.units(fee.cents) }
+  if plan.goodwill is some(cents) { note.goodwill = Money.units(cents) }
   if plan.allowance is some(off) {
     row = goods[off.row % goods.size]
     shipment: orders.Id? = if off.names_shipment { row.source } else { none }
     note.allowances = [Allowance { line: row.line, amount: Money.units(off.cents), shipment }]
-    cents += off.cents
   }
 
-  if plan.goodwill is some(goodwill) {
-    note.goodwill = Money.units(goodwill)
-    cents += goodwill
-  }
-
-  if plan.takes_off_debt { cents += min(books.total_listed("payment_difference"), 0) }
-  story.order.refunds[story.order.refunds.size - 1].amount = Money.units(max(cents, 0))
   story.order.return_notes.push(note)
 }
 
