@@ -1,4 +1,5 @@
 // Finds the mistakes in an order that would make its documents wrong.
+import ./cuts { uncut_quantity, was_removed }
 import ./documents { Cut }
 import ./orders { Held, Id, Line, Note, Order, Returned }
 
@@ -46,11 +47,6 @@ fn check_note(order: Order, note: Note, cuts: Map<Text, Cut>) {
   }
 }
 
-// A line can only be cut to nothing by removing it.
-fn was_removed(item: Returned, cuts: Map<Text, Cut>) -> Bool {
-  cuts.get(item.line) is some(cut) and cut.quantity == 0 and item.quantity <= cut.units
-}
-
 fn check_shipments(order: Order) {
   var left = Map.of(order.lines, line => (line.id, Int(line.quantity)))
   for shipment in order.shipments {
@@ -68,7 +64,7 @@ fn check_shipments(order: Order) {
 fn check_returned(order: Order, source: Str, items: [Returned], cuts: Map<Text, Cut>) {
   for at, item in items {
     line = named_line(order, source, item.line)
-    if item.quantity > line.quantity + (cuts.get(line.id)?.units else 0) {
+    if item.quantity > uncut_quantity(line, cuts) {
       fail Held { reason: "{source} returns more of line {item.line} than was ordered" }
     }
 

@@ -1,10 +1,25 @@
-// Follows the quantities of lines that had units refunded unshipped. The shop may take those units
-// off the line later, and that mustn't cancel them again.
+// Follows the quantities of lines that have cancelled units, which are those that were refunded
+// unshipped. The shop may take them off the line later, and that mustn't cancel them again.
+//
+// The journal has two facts about them. `Repayment.unshipped` says which units a refund cancelled,
+// and a `Cut` says how many of a line's cancelled units have been taken off it since.
+// `Ledger.cancelled` only adds up the first by line.
 import ./documents { Cut }
 import ./ledger { Ledger }
-import ./orders { Order }
+import ./orders { Line, Order, Returned }
 
-// Records the quantity that each such line has now.
+// The quantity that the line would have if its cancelled units had been left on it.
+pub fn uncut_quantity(line: Line, cuts: Map<Text, Cut>) -> Int {
+  line.quantity + (cuts.get(line.id)?.units else 0)
+}
+
+// Whether these are cancelled units of a line that's gone. A line can only be cut to nothing by
+// removing it.
+pub fn was_removed(item: Returned, cuts: Map<Text, Cut>) -> Bool {
+  cuts.get(item.line) is some(cut) and cut.quantity == 0 and item.quantity <= cut.units
+}
+
+// Records the quantity that each line with cancelled units has now.
 pub fn follow(order: Order, edit ledger: Ledger) {
   claim identical(ledger.accounts, old ledger.accounts)
   claim identical(ledger.repayments, old ledger.repayments)

@@ -61,17 +61,17 @@ pub data Repayment {
   order: Text,
   refund: Text,
   date: Date,
-  amount: Money = 0,  // less any debt that the refund took off, so it may be negative
-  unshipped: List<Item> = [],
-  delivery: Money = 0,  // how much delivery it paid back
+  amount: Money = 0,           // less any debt that the refund took off, so it may be negative
+  unshipped: List<Item> = [],  // the units that it cancelled
+  delivery: Money = 0,         // how much delivery it paid back
 }
 
-// What a run last saw of a line that has had units refunded unshipped. It's no tax document either.
+// What a run last saw of a line that has cancelled units. It's no tax document either.
 pub data Cut {
   order: Text,
   line: Text,
   quantity: Size,  // 0 if the line was gone
-  units: Size,     // how many of the refunded units the shop had taken off it
+  units: Size,     // how many of the cancelled units the shop had taken off it
 }
 
 pub spec fn delivery_in(lines: [SaleLine]) -> Int {

@@ -9,8 +9,11 @@ import ./money { Money }
 pub type Ledger {
   pub readonly accounts: List<Account> = [],
   pub readonly repayments: List<Repayment> = [],
-  pub readonly cancelled: Map<Text, Size> = Map(),  // each line's units in those repayments
-  pub readonly cuts: Map<Text, Cut> = Map(),        // by line
+  pub readonly cuts: Map<Text, Cut> = Map(),  // the latest for each line
+
+  // Each line's total in the repayments' `unshipped`. It isn't saved, and is only here for speed:
+  // without it, each cut that's read from the journal would have to search all the repayments.
+  pub readonly cancelled: Map<Text, Size> = Map(),
 }
   // No shipment is sold twice.
   claim every at, account in @accounts {

@@ -1,4 +1,5 @@
 // The part of an order that is on no sale, and hasn't been paid back.
+import ./cuts { uncut_quantity }
 import ./documents { Cause }
 import ./ledger { Ledger }
 import ./money { Amount, Money }
@@ -13,10 +14,7 @@ pub fn Unsold.of(order: Order, ledger: Ledger) -> Unsold {
   charged = ledger.accounts.sum(account => account.sale.delivery())
     + ledger.repayments.sum(repayment => repayment.delivery)
   var unsold = Unsold {
-    units: Map.of(
-      order.lines,
-      line => (line.id, line.quantity + (ledger.cuts.get(line.id)?.units else 0)),
-    ),
+    units: Map.of(order.lines, line => (line.id, uncut_quantity(line, ledger.cuts))),
     delivery: if charged < order.delivery_charge { order.delivery_charge - charged } else { 0 },
   }
 
@@ -26,10 +24,7 @@ pub fn Unsold.of(order: Order, ledger: Ledger) -> Unsold {
     }
   }
 
-  for repayment in ledger.repayments {
-    for item in repayment.unshipped { unsold.remove(item.line, item.quantity) }
-  }
-
+  for line, units in ledger.cancelled { unsold.remove(line, units) }
   unsold
 }
 
