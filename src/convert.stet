@@ -88,31 +88,35 @@ pub fn update(
   history.check_against(order, ledger)
   sales.issue(order, rates, edit ledger)
   unsold.check_exchange_values(order, ledger)
-  notes = Notes.of(order)
-
-  // What one refund takes can leave another with a single explanation, so this goes round until a
-  // pass settles nothing.
-  loop {
-    settled_before = ledger.settled().size
-    to_round = if tolerance > 0 { unexplained(order, notes, ledger) } else { Set<Cause>() }
-    doubts = settle_each(order, notes, Rounding { tolerance, refunds: to_round }, edit ledger)
-    cuts.follow(order, edit ledger)  // This pass may have settled a line's first cancellation.
-    if doubts.is_empty() and sales.is_just_delivery_left(order, ledger) {
-      prove order.shipments.is_empty() or ledger.has_sale_for(order.shipments[0].id)
-      sales.issue_delivery(order, edit ledger)
-    }
-
-    if doubts.is_empty() or ledger.settled().size == settled_before {
-      return Updated { ledger, doubts }
-    }
+  doubts = settle_all(order, Notes.of(order), tolerance, edit ledger)
+  cuts.follow(order, edit ledger)  // That may have settled a line's first cancellation.
+  if doubts.is_empty() and sales.is_just_delivery_left(order, ledger) {
+    prove order.shipments.is_empty() or ledger.has_sale_for(order.shipments[0].id)
+    sales.issue_delivery(order, edit ledger)
   }
+
+  Updated { ledger, doubts }
 }
 
-// The refunds that a pass may round, and by how much.
-data Rounding { tolerance: Tolerance = 0, refunds: Set<Cause> = Set() }
+// Documents all the refunds and exchanges that it can, and returns the doubts about the rest. What
+// one refund takes can leave another with a single explanation, so this goes round until a pass
+// settles nothing.
+fn settle_all(
+  order: Order,
+  notes: Notes,
+  tolerance: Tolerance,
+  edit ledger: Ledger,
+) -> Map<Cause, Doubt> {
+  proved require checks.has_unique_ids(order) and history.agrees(order, ledger)
+  claim ledger.extends(old ledger) and ledger.accounts.size == (old ledger).accounts.size
+  claim history.agrees(order, ledger) and doubts_the_rest(order, ledger, result)
 
-fn Rounding.tolerance_for(self, cause: Cause) -> Tolerance {
-  if @refunds.has(cause) { @tolerance } else { 0 }
+  loop {
+    settled_before = ledger.settled().size
+    to_round = if tolerance > 0 { unexplained(order, notes, copy ledger) } else { Set<Cause>() }
+    doubts = settle_each(order, notes, tolerance, to_round, edit ledger)
+    if doubts.is_empty() or ledger.settled().size == settled_before { return doubts }
+  }
 }
 
 // Returns what would end up with no explanation if nothing more were rounded. One pass can't tell,
@@ -120,21 +124,18 @@ fn Rounding.tolerance_for(self, cause: Cause) -> Tolerance {
 fn unexplained(order: Order, notes: Notes, take trial: Ledger) -> Set<Cause> {
   proved require checks.has_unique_ids(order) and history.agrees(order, trial)
 
-  loop {
-    settled_before = trial.settled().size
-    doubts = settle_each(order, notes, Rounding {}, edit trial)
-    if doubts.is_empty() or trial.settled().size == settled_before {
-      return Set.of(doubts.keys().filter(cause => doubts[cause].reason is :no_explanation))
-    }
-  }
+  doubts = settle_all(order, notes, 0, edit trial)
+  Set.of(doubts.keys().filter(cause => doubts[cause].reason is :no_explanation))
 }
 
-// Those that say what came back go first: exchanges, and then refunds that have their own note.
-// Those with reductions go last, since what they're taken from depends on all the others.
+// One pass, in which only the refunds in `to_round` may be rounded. Those that say what came back
+// go first: exchanges, and then refunds that have their own note. Those with reductions go last,
+// since what they're taken from depends on all the others.
 fn settle_each(
   order: Order,
   notes: Notes,
-  rounding: Rounding,
+  tolerance: Tolerance,
+  to_round: Set<Cause>,
   edit ledger: Ledger,
 ) -> Map<Cause, Doubt> {
   proved require checks.has_unique_ids(order) and history.agrees(order, ledger)
@@ -180,10 +181,10 @@ fn settle_each(
 
     cause = Cause.refund(refund.id)
     if settled.has(cause) or refund.amount == 0 { continue }
-    tolerance = rounding.tolerance_for(cause)
+    allowed: Tolerance = if to_round.has(cause) { tolerance } else { 0 }
     if notes.have_reductions_for(refund) and awaited(order, refund, doubts) is some(other) {
       doubts[cause] = Doubt { reason: :waiting, details: ["{other} is in doubt"] }
-    } else if refunds.settle(order, refund, notes, tolerance, edit ledger) is some(doubt) {
+    } else if refunds.settle(order, refund, notes, allowed, edit ledger) is some(doubt) {
       doubts[cause] = doubt
     }
   }
