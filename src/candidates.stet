@@ -26,8 +26,8 @@ pub data KeptBack { sold_since: List<Deduction>, unsold: Money }
 pub data Candidate { part: Part, unit_price: Money, count: Int }
 
 // One way to explain a refund: a count of each candidate, the fee that's taken off them, and the
-// rounding that's added to them, which may be negative.
-pub data Way { counts: List<Int>, fee: Money = 0, rounding: Money = 0 }
+// cents that they're rounded up by, or down if that's negative.
+pub data Way { counts: List<Int>, fee: Money = 0, rounded_by: Money = 0 }
 
 // The order's line, if this is goods of any kind.
 pub fn Candidate.line(self) -> Str? {
@@ -74,7 +74,7 @@ pub spec fn make_up(all: [Candidate], counts: [Int], cents: Int) -> Bool {
 // Whether they and the rounding come to just the amount and the fee, either as they are or with all
 // of a debt taken off.
 pub spec fn add_up(all: [Candidate], way: Way, amount: Money, overpaid: Money) -> Bool {
-  cents = amount.units + way.fee.units - way.rounding.units
+  cents = amount.units + way.fee.units - way.rounded_by.units
   make_up(all, way.counts, cents)
     or (overpaid < 0 and make_up(all, way.counts, cents - overpaid.units))
 }
@@ -172,13 +172,13 @@ fn delivery_left(ledger: Ledger, at: Int) -> List<Deduction> {
 fn debt_taken_off(all: [Candidate], way: Way, amount: Money) -> Money {
   claim result.units
     == range_list(0, all.size).sum(at => way.counts[at] * all[at].unit_price.units)
-      + way.rounding.units
+      + way.rounded_by.units
       - way.fee.units
       - amount.units
 
   var total = money.zero
   for at, candidate in all { total += candidate.unit_price * way.counts[at] }
-  total + way.rounding - way.fee - amount
+  total + way.rounded_by - way.fee - amount
 }
 
 // Documents a refund as its reductions and that way for the rest. If the rounding doesn't fit, or
@@ -197,7 +197,7 @@ pub fn document(
   claim ledger.only_adds(:refund(refund.id), old ledger)
   claim if result is some(doubt) {
     identical(ledger, old ledger) and match doubt.reason {
-      :no_explanation => reductions.total() > 0 or way.rounding > 0
+      :no_explanation => reductions.total() > 0 or way.rounded_by > 0
       :several_explanations => reductions.total() > 0
       else => false
     }
@@ -232,8 +232,8 @@ pub fn document(
     }
   }
 
-  returned = fees.adjust(way.rounding - way.fee, goods) + delivery
-  if way.rounding > 0 and shortfall(returned, ledger) is some(why) {
+  returned = fees.adjust(way.rounded_by - way.fee, goods) + delivery
+  if way.rounded_by > 0 and shortfall(returned, ledger) is some(why) {
     what = describe(all, way, refund, reductions, ledger)
     return Doubt { reason: :no_explanation, details: ["{what} {why}"] }
   }
@@ -322,8 +322,8 @@ pub fn describe(
 
   var text = (parts + reductions.describe()).join(" + ")
   if way.fee > 0 { text.add(" - fee {way.fee}") }
-  if way.rounding > 0 { text.add(" + rounding {way.rounding}") }
-  if way.rounding < 0 { text.add(" - rounding {way.rounding.abs()}") }
+  if way.rounded_by > 0 { text.add(" + rounding {way.rounded_by}") }
+  if way.rounded_by < 0 { text.add(" - rounding {way.rounded_by.abs()}") }
   debt = debt_taken_off(all, way, reductions.rest_of(refund))
   if debt > 0 { text.add(" - debt {debt}") }
   text

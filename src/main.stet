@@ -12,33 +12,37 @@ import ./rates
 // is documented, 1 if some amounts are unresolved, 2 for bad input and 3 if the books can't be
 // used.
 data Options {
-  export: cli.File,     // the shop's orders, as JSON
-  rates: cli.File,      // the tax rates, as CSV
-  books: cli.File,      // the folder for the documents; use the same one each time
-  rounding: Rounding?,  // how far a refund may be from its noted goods, up to 0.05
+  export: cli.File,             // the shop's orders, as JSON
+  rates: cli.File,              // the tax rates, as CSV
+  books: cli.File,              // the folder for the documents; use the same one each time
+  tolerance: ToleranceOption?,  // how far a refund may be from its noted goods, up to 0.05
 }
 
 Options is cli.Cli {
   export as "EXPORT",
   rates as "--rates FILE",
   books as "--books FOLDER",
-  rounding as "--rounding AMOUNT"
+  tolerance as "--rounding AMOUNT"
 }
 
 // A Decimal would also be read from "0.020" and "1e-2".
-data Rounding { amount: Tolerance }
+data ToleranceOption { amount: Tolerance }
 
-Rounding is Shown {
+ToleranceOption is Shown {
   fn text(self) -> Text { "{@amount}" }
 }
 
-Rounding is FromText {
+ToleranceOption is FromText {
   misfit = "must be 0 to 0.05, with at most two decimals"
 
-  fn read(text: Str) -> Rounding? {
+  fn read(text: Str) -> ToleranceOption? {
     (_, decimals) = text.cut('.')
     is_plain = text.bytes.all(byte => byte is '0'..='9' | '.') and (decimals else "").size <= 2
-    if is_plain { Rounding { amount: try Tolerance.of(try Money.read(text)) } } else { none }
+    if is_plain {
+      ToleranceOption { amount: try Tolerance.of(try Money.read(text)) }
+    } else {
+      none
+    }
   }
 }
 
@@ -54,7 +58,7 @@ fn run(options: Options) -> Books {
   check_not_output(options.rates.path(), options.books.path())
   folder.update(options.books.path(), (edit current) => {
     for order in exported {
-      current.post(order, tax_rates, options.rounding?.amount else 0)
+      current.post(order, tax_rates, options.tolerance?.amount else 0)
     }
   }) catch e {
     fail Failure.bad_books("{e}")

@@ -5,7 +5,7 @@ pub type Money = Decimal(2)
 // An amount that comes from outside. The limit keeps every total far from overflow.
 pub type Amount = Money where 0 <= it < 1_000_000_000, "must be 0 to 999999999.99"
 
-// How far a refund may be from its goods' worth.
+// How far a refund may be from its goods' worth. It's the AMOUNT of `--rounding`.
 pub type Tolerance = Money where 0 <= it <= 0.05
 
 pub const zero: Money = 0

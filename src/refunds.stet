@@ -27,7 +27,7 @@ data Found { ways: List<Way>, is_complete: Bool }
 
 // What one search takes off its explanations or adds to them, and whether they may only have sold
 // goods.
-data Terms { fee: Money = 0, rounding: Money = 0, is_goods_only: Bool }
+data Terms { fee: Money = 0, rounded_by: Money = 0, is_goods_only: Bool }
 
 spec fn explains(way: Way, all: [Candidate], puzzle: Puzzle) -> Bool {
   is_exact(way, all, puzzle) or (is_near(way, all, puzzle) and not has_exact_way(all, puzzle))
@@ -39,8 +39,8 @@ spec fn has_exact_way(all: [Candidate], puzzle: Puzzle) -> Bool {
 
 // Whether it's some sold goods alone, whose worth is within the tolerance of the refund.
 spec fn is_near(way: Way, all: [Candidate], puzzle: Puzzle) -> Bool {
-  worth = puzzle.rest().units - way.rounding.units
-  0 < way.rounding.units.abs() <= puzzle.tolerance.units
+  worth = puzzle.rest().units - way.rounded_by.units
+  0 < way.rounded_by.units.abs() <= puzzle.tolerance.units
     and worth > 0
     and candidates.make_up(all, way.counts, worth)
     and has_only_goods(all, way.counts)
@@ -50,7 +50,7 @@ spec fn is_near(way: Way, all: [Candidate], puzzle: Puzzle) -> Bool {
 }
 
 spec fn is_exact(way: Way, all: [Candidate], puzzle: Puzzle) -> Bool {
-  way.rounding == 0
+  way.rounded_by == 0
     and candidates.add_up(all, way, puzzle.rest(), puzzle.overpaid)
     and puzzle.clues.allow(all, way.counts)
     and candidates.can_bear(all, way.counts, way.fee)
@@ -79,7 +79,7 @@ spec fn has_several_explanations(all: [Candidate], puzzle: Puzzle) -> Bool {
 }
 
 spec fn is_above_its_goods(all: [Candidate], puzzle: Puzzle) -> Bool {
-  any way: Way { explains(way, all, puzzle) and way.rounding > 0 }
+  any way: Way { explains(way, all, puzzle) and way.rounded_by > 0 }
 }
 
 // Documents the refund if it has exactly one explanation, or else says why not.
@@ -123,12 +123,12 @@ pub fn settle(
   // Rounding never stands in for an exact explanation, or moves a credit further than the run
   // allows. With no tolerance, nothing is rounded.
   claim before candidates.document(all: among, way: chosen) {
-    chosen.rounding == 0
+    chosen.rounded_by == 0
       or (not has_exact_way(offered, given)
-        and chosen.rounding.units.abs() <= tolerance.units
+        and chosen.rounded_by.units.abs() <= tolerance.units
         and chosen.fee == 0
         and has_only_goods(among, chosen.counts)
-        and candidates.make_up(among, chosen.counts, refund.amount.units - chosen.rounding.units))
+        and candidates.make_up(among, chosen.counts, refund.amount.units - chosen.rounded_by.units))
   }
 
   puzzle = puzzle_of(order, refund, return_notes, ledger, tolerance)
@@ -320,11 +320,11 @@ fn near_ways(all: [Candidate], puzzle: Puzzle) -> Found {
   var found = Found { ways: [], is_complete: true }
   for cents in 1..puzzle.tolerance.units + 1 {
     invariant every way in found.ways {
-      is_near(way, all, puzzle) and way.rounding.units.abs() < cents
+      is_near(way, all, puzzle) and way.rounded_by.units.abs() < cents
     }
 
     invariant every way: Way {
-      if found.is_complete and is_near(way, all, puzzle) and way.rounding.units.abs() < cents {
+      if found.is_complete and is_near(way, all, puzzle) and way.rounded_by.units.abs() < cents {
         found.ways.has(way)
       }
     }
@@ -336,19 +336,19 @@ fn near_ways(all: [Candidate], puzzle: Puzzle) -> Found {
   found
 }
 
-fn ways_rounded_by(rounding: Money, all: [Candidate], puzzle: Puzzle) -> Found {
-  proved require are_priced(all) and 0 < rounding.units.abs() <= puzzle.tolerance.units
+fn ways_rounded_by(rounded_by: Money, all: [Candidate], puzzle: Puzzle) -> Found {
+  proved require are_priced(all) and 0 < rounded_by.units.abs() <= puzzle.tolerance.units
   claim result.ways.all_distinct(way => way)
-  claim every way in result.ways { is_near(way, all, puzzle) and way.rounding == rounding }
+  claim every way in result.ways { is_near(way, all, puzzle) and way.rounded_by == rounded_by }
   claim if result.is_complete {
     every way: Way {
-      if is_near(way, all, puzzle) and way.rounding == rounding { result.ways.has(way) }
+      if is_near(way, all, puzzle) and way.rounded_by == rounded_by { result.ways.has(way) }
     }
   }
 
-  worth = puzzle.rest() - rounding
+  worth = puzzle.rest() - rounded_by
   if worth <= 0 { return Found { ways: [], is_complete: true } }
-  ways_to(worth, Terms { rounding, is_goods_only: true }, all, puzzle.clues)
+  ways_to(worth, Terms { rounded_by, is_goods_only: true }, all, puzzle.clues)
 }
 
 fn Found.add(edit self, more: Found) {
@@ -362,13 +362,15 @@ spec fn are_priced(all: [Candidate]) -> Bool {
 
 spec fn meets(way: Way, terms: Terms, all: [Candidate], clues: Clues) -> Bool {
   way.fee == terms.fee
-    and way.rounding == terms.rounding
+    and way.rounded_by == terms.rounded_by
     and clues.allow(all, way.counts)
     and candidates.can_bear(all, way.counts, way.fee)
     and (not terms.is_goods_only or has_only_goods(all, way.counts))
 }
 
-fn Terms.way(self, take counts: List<Int>) -> Way { Way { counts, fee: @fee, rounding: @rounding } }
+fn Terms.way(self, take counts: List<Int>) -> Way {
+  Way { counts, fee: @fee, rounded_by: @rounded_by }
+}
 
 // The ways on those terms, with and without the debt.
 fn ways_on(terms: Terms, all: [Candidate], puzzle: Puzzle) -> Found {
@@ -388,7 +390,7 @@ fn ways_on(terms: Terms, all: [Candidate], puzzle: Puzzle) -> Found {
     }
   }
 
-  amount = puzzle.rest() + terms.fee - terms.rounding
+  amount = puzzle.rest() + terms.fee - terms.rounded_by
   var found = ways_to(amount, terms, all, puzzle.clues)
   if puzzle.debt() > 0 {
     found.add(ways_to(amount + puzzle.debt(), terms, all, puzzle.clues))

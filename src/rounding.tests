@@ -7,8 +7,8 @@ import ./shop {
   refund, ship, shipped,
 }
 
-fn credits(order: Order, rounding: Tolerance = 0.02) -> List<Text> {
-  credits_of(converted(order, rounding: rounding))
+fn credits(order: Order, tolerance: Tolerance = 0.02) -> List<Text> {
+  credits_of(converted(order, tolerance: tolerance))
 }
 
 const mug = "1 x SKU-mug (line mug, A-S1, to DE) 12.00"
@@ -233,7 +233,7 @@ const after_r1 = "R2 needs_note: refund R1 was rounded up"
 test "after a refund is rounded up, one of any date needs items, unless it's the whole overpayment" {
   var order = mugs_and_book(20)
   give_back(edit order, 6, 12.01, ["mug"])
-  books = converted(order, rounding: 0.01)
+  books = converted(order, tolerance: 0.01)
   refund(edit order, each(4, 6, 9), 20)
   own = Note { date: day(4), refund: "R2" }
   order.return_notes.push(

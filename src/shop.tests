@@ -138,16 +138,16 @@ pub fn credits_of(ledger: Ledger) -> List<Text> {
   })
 }
 
-pub fn converted(order: Order, ledger: Ledger = Ledger.new(), rounding: Tolerance = 0) -> Ledger {
-  convert.update(order, tax_rates(), ledger, rounding).ledger
+pub fn converted(order: Order, ledger: Ledger = Ledger.new(), tolerance: Tolerance = 0) -> Ledger {
+  convert.update(order, tax_rates(), ledger, tolerance).ledger
 }
 
 pub fn doubts_of(
   order: Order,
-  rounding: Tolerance = 0,
+  tolerance: Tolerance = 0,
   books: Ledger = Ledger.new(),
 ) -> List<Text> {
-  convert.update(order, tax_rates(), books, rounding).doubts.map((cause, doubt) => {
+  convert.update(order, tax_rates(), books, tolerance).doubts.map((cause, doubt) => {
     "{id_of(cause)} {doubt.reason.name}: {doubt.details.join(" | ")}"
   })
 }

@@ -17,14 +17,14 @@ test "rounded refunds pass the audit, and still do after a run with another amou
 ) {
   var story = played_with_rounding(delivery, return_fee, place, allowed, steps)
   audit_books(story)
-  story.rounding = Money.units(later)
+  story.tolerance = Money.units(later)
   story.run()
   audit_books(story)
 }
 
 test "rounded refunds pass the audit among loose notes" (delivery: Cents, steps: SlippedSteps) {
   var story = played(delivery, [])
-  story.rounding = 0.05
+  story.tolerance = 0.05
   for (step, off) in steps {
     refunds_before = story.order.refunds.size
     story.play(step)

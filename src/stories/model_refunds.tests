@@ -295,7 +295,7 @@ fn expected_credits(story: Story, refund: Refund, books: Written) -> List<Text> 
 
   var all = explanations(order, refund, note, books)
   if all.is_empty() {
-    all = near_goods(order, refund, note, books, story.rounding.units)
+    all = near_goods(order, refund, note, books, story.tolerance.units)
   }
 
   if all.is_empty() or cents_off(note) > refund.amount.units {

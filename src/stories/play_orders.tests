@@ -94,7 +94,7 @@ pub data Story {
   deliveries_refunded: Set<Text> = Set(),
   waiver: Text? = none,  // the refund of all the other delivery
   shipments_sold: Int = 0,
-  rounding: Tolerance = 0,
+  tolerance: Tolerance = 0,
   journal: List<u8> = [],
   documents: List<u8> = [],
 }
@@ -398,14 +398,14 @@ pub fn Story.run(edit self) {
   @shipments_sold = @order.shipments.size
 
   var saved = books.read(@journal)
-  saved.post(@order, shop.tax_rates(), @rounding)
+  saved.post(@order, shop.tax_rates(), @tolerance)
   expect saved.documents.starts_with(@documents)
   if @hides_a_debt(saved) { @is_misleading = true }
   @journal = saved.journal
   @documents = saved.documents
 
   var again = books.read(@journal)
-  again.post(@order, shop.tax_rates(), @rounding)
+  again.post(@order, shop.tax_rates(), @tolerance)
   expect again.journal == @journal
 }
 

@@ -41,7 +41,7 @@ pub fn played_with_rounding(
   steps: [NearStep],
 ) -> Story {
   var story = played_with_parts(delivery, return_fee, place, [])
-  story.rounding = Money.units(allowed)
+  story.tolerance = Money.units(allowed)
   for step in steps {
     match step {
       :exact(:usual(usual)) => story.play(usual.without_loose_note())
