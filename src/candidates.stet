@@ -57,6 +57,10 @@ pub spec fn Candidate.is_payable(self, ledger: Ledger) -> Bool {
   @unit_price > 0 and @is_priced_in(ledger)
 }
 
+pub spec fn are_priced(all: [Candidate]) -> Bool {
+  every candidate in all { candidate.unit_price > 0 and candidate.count > 0 }
+}
+
 spec fn delivery_worth(account: Account) -> Int {
   range_list(0, account.sale.lines.size).sum(at => {
     line = account.sale.lines[at]

@@ -2,6 +2,7 @@ import ./shop {
   converted, credits_of, doubts_of, exchange, line, move_to, one, paid_order, refund, ship,
   tied_prices,
 }
+import ./unsold
 
 test "a refund that only one thing explains is a credit, with the sale's destination and rate" {
   var order = tied_prices(4.30)
@@ -94,7 +95,7 @@ test "one explanation from an unfinished search is still a doubt" {
   all = [Candidate { part: :overpayment, unit_price: 5, count: 1 }]
   expect only_way(found) is none
   of_five = Refund { id: "R1", date: shop.day(1), amount: 5 }
-  puzzle = puzzle_of(tied_prices(4.30), of_five, Notes.of(tied_prices(4.30)), Ledger.new(), 0)
+  puzzle = Puzzle.of(tied_prices(4.30), of_five, Notes.of(tied_prices(4.30)), Ledger.new(), 0)
   expect doubt_about(found, all, puzzle, Ledger.new()).reason == :too_many_combinations
 }
 
