@@ -1,14 +1,10 @@
 // The things that a refund could be paying back.
 import time { Date }
 import ./account { Account }
-import ./documents { Repayment }
-import ./doubts { Doubt }
-import ./fees
 import ./ledger { Deduction, Ledger, cents_in }
 import ./lots { Lot }
 import ./money { Money }
-import ./orders { Item, Line, Order, Refund }
-import ./reductions { Reductions }
+import ./orders { Line, Order }
 import ./unsold { Unsold }
 
 // Only what was sold leads to credits.
@@ -112,6 +108,26 @@ pub fn Way.goods(self, all: [Candidate]) -> List<(Lot, Int)> {
   taken
 }
 
+// How much of the overpayment it pays back.
+pub fn Way.overpayment(self, all: [Candidate]) -> Money {
+  at = all.find_where(each => each.part is :overpayment) else return 0
+  all[at].unit_price * @counts[at]
+}
+
+// What its things and rounding come to beyond the amount and the fee, which is the debt that it
+// takes off.
+pub fn Way.debt_taken_off(self, all: [Candidate], amount: Money) -> Money {
+  claim result.units
+    == range_list(0, all.size).sum(at => @counts[at] * all[at].unit_price.units)
+      + @rounded_by.units
+      - @fee.units
+      - amount.units
+
+  var total = money.zero
+  for at, candidate in all { total += candidate.unit_price * @counts[at] }
+  total + @rounded_by - @fee - amount
+}
+
 // Goods that are worth nothing are left out, since no amount says anything about them. `is_apart`
 // says which lines have a candidate for each shipment.
 pub fn for_refund(
@@ -159,7 +175,8 @@ pub fn for_refund(
   all.filter(candidate => candidate.unit_price > 0 and candidate.count > 0)
 }
 
-fn delivery_left(ledger: Ledger, at: Int) -> List<Deduction> {
+// The deductions that would credit all that's left of one sale's delivery.
+pub fn delivery_left(ledger: Ledger, at: Int) -> List<Deduction> {
   claim cents_in(result) == delivery_worth(ledger.accounts[at])
   claim every each in result { each.account == at }
 
@@ -169,166 +186,4 @@ fn delivery_left(ledger: Ledger, at: Int) -> List<Deduction> {
     if line.goods is not none or units == 0 { return none }
     Deduction { account: at, line: line.number - 1, units, amount: line.unit_price * units }
   })
-}
-
-// What its things and rounding come to beyond the amount and the fee, which is the debt that it
-// takes off.
-fn debt_taken_off(all: [Candidate], way: Way, amount: Money) -> Money {
-  claim result.units
-    == range_list(0, all.size).sum(at => way.counts[at] * all[at].unit_price.units)
-      + way.rounded_by.units
-      - way.fee.units
-      - amount.units
-
-  var total = money.zero
-  for at, candidate in all { total += candidate.unit_price * way.counts[at] }
-  total + way.rounded_by - way.fee - amount
-}
-
-// Documents a refund as its reductions and that way for the rest. If the rounding doesn't fit, or
-// the reductions don't after the returned goods, or the allowances may be an overpayment instead,
-// it documents nothing and says why.
-pub fn document(
-  order: Order,
-  refund: Refund,
-  reductions: Reductions,
-  all: [Candidate],
-  way: Way,
-  edit ledger: Ledger,
-) -> Doubt? {
-  proved require every candidate in all { candidate.is_payable(ledger) }
-  proved require add_up(all, way, reductions.rest_of(refund), unsold.overpaid(order, ledger))
-  claim ledger.only_adds(:refund(refund.id), old ledger)
-  claim if result is some(doubt) {
-    identical(ledger, old ledger) and match doubt.reason {
-      :no_explanation => reductions.total() > 0 or way.rounded_by > 0
-      :several_explanations => reductions.total() > 0
-      else => false
-    }
-  } else {
-    ledger.cents_for(:refund(refund.id))
-      == (old ledger).cents_for(:refund(refund.id)) + refund.amount.units
-  }
-
-  var goods = List<Deduction>(), delivery = List<Deduction>()
-  var repayment = Repayment { order: order.id, refund: refund.id, date: refund.date }
-  for at, candidate in all {
-    invariant repayment.refund == refund.id and repayment.amount >= 0
-    invariant cents_in(goods) + cents_in(delivery) + repayment.amount.units
-      == range_list(0, at).sum(done => way.counts[done] * all[done].unit_price.units)
-
-    count = way.counts[at]
-    if count == 0 { continue }
-    amount = candidate.unit_price * count
-    match candidate.part {
-      :goods(lot) => goods.append(lot.pick(count))
-      :delivery(account) => delivery.append(delivery_left(ledger, account))
-      :unshipped(line) => {
-        repayment.unshipped.push(Item { line: line.id, quantity: count })
-        repayment.amount += amount
-      }
-      :unsold_delivery(kept) => {
-        delivery.extend(kept.sold_since)
-        repayment.delivery = kept.unsold
-        repayment.amount += kept.unsold
-      }
-      :overpayment => repayment.amount += amount
-    }
-  }
-
-  returned = fees.adjust(way.rounded_by - way.fee, goods) + delivery
-  if way.rounded_by > 0 and shortfall(returned, ledger) is some(why) {
-    what = describe(all, way, refund, reductions, ledger)
-    return Doubt { reason: :no_explanation, details: ["{what} {why}"] }
-  }
-
-  reduced = reductions.deductions(refund, returned, ledger) catch doubt { return doubt }
-  if reductions.allowed() > 0
-      and unsold.overpaid(order, ledger) - overpayment_in(all, way) >= reductions.allowed() {
-    readings = [
-      describe(all, way, refund, reductions, ledger),
-      describe_as_overpayment(all, way, refund, reductions, ledger),
-    ]
-
-    return Doubt { reason: :several_explanations, details: readings }
-  }
-
-  ledger.credit(refund.date, :refund(refund.id), returned + reduced)
-  debt = debt_taken_off(all, way, reductions.rest_of(refund))
-  if repayment.amount > 0 or debt > 0 {
-    repayment.amount -= debt
-    ledger.add_repayment(repayment)
-  }
-
-  none
-}
-
-fn overpayment_in(all: [Candidate], way: Way) -> Money {
-  at = all.find_where(each => each.part is :overpayment) else return 0
-  all[at].unit_price * way.counts[at]
-}
-
-// The reading in which the allowances were already taken off the prices, which left them overpaid.
-fn describe_as_overpayment(
-  all: [Candidate],
-  way: Way,
-  refund: Refund,
-  reductions: Reductions,
-  ledger: Ledger,
-) -> Text {
-  unit_price = overpayment_in(all, way) + reductions.allowed()
-  var things = copy all, other = copy way
-  if all.find_where(each => each.part is :overpayment) is some(at) { other.counts[at] = 0 }
-  things.push(Candidate { part: :overpayment, unit_price, count: 1 })
-  other.counts.push(1)
-  describe(things, other, refund, Reductions { goodwill: reductions.goodwill }, ledger)
-}
-
-// Says which sale line has less money left than its deduction, if each has at most one.
-fn shortfall(deductions: [Deduction], ledger: Ledger) -> Text? {
-  for each in deductions {
-    account = ledger.accounts[each.account]
-    left = account.money_left[each.line]
-    if each.amount > left {
-      line = "line {each.line + 1} of {account.sale.number}"
-      return "would credit {each.amount} on {line}, which has {left} left"
-    }
-  }
-
-  none
-}
-
-pub fn describe(
-  all: [Candidate],
-  way: Way,
-  refund: Refund,
-  reductions: Reductions,
-  ledger: Ledger,
-) -> Text {
-  var parts = List<Text>()
-  for at, candidate in all {
-    count = way.counts[at]
-    if count == 0 { continue }
-    what = match candidate.part {
-      :goods(lot) => "{count} x {lot.describe(ledger)}"
-      :delivery(account) => {
-        sale = ledger.accounts[account].sale
-        shipment = sale.shipment else panic("other delivery counts as unsold")
-        "delivery of shipment {shipment} ({sale.number})"
-      }
-      :unshipped(line) => "{count} x {line.sku} (line {line.id}, not shipped)"
-      :unsold_delivery(_) => "delivery that was on no sale that day"
-      :overpayment => "overpayment"
-    }
-
-    parts.push("{what} {candidate.unit_price * count}")
-  }
-
-  var text = (parts + reductions.describe()).join(" + ")
-  if way.fee > 0 { text.add(" - fee {way.fee}") }
-  if way.rounded_by > 0 { text.add(" + rounding {way.rounded_by}") }
-  if way.rounded_by < 0 { text.add(" - rounding {way.rounded_by.abs()}") }
-  debt = debt_taken_off(all, way, reductions.rest_of(refund))
-  if debt > 0 { text.add(" - debt {debt}") }
-  text
 }

@@ -10,6 +10,8 @@ import ./money { Money, Tolerance }
 import ./notes { Notes }
 import ./orders { Order, Refund }
 import ./puzzles { Puzzle }
+import ./readings { describe }
+import ./settlements { Settlement }
 
 // Documents the refund if it has exactly one explanation, or else says why not.
 pub fn settle(
@@ -51,7 +53,7 @@ pub fn settle(
 
   // Rounding never stands in for an exact explanation, or moves a credit further than the run
   // allows. With no tolerance, nothing is rounded.
-  claim before candidates.document(all: among, way: chosen) {
+  claim before Settlement.of(all: among, way: chosen) {
     chosen.rounded_by == 0
       or (not has_exact_way(offered, given)
         and chosen.rounded_by.units.abs() <= tolerance.units
@@ -67,29 +69,59 @@ pub fn settle(
 
   if puzzle.reductions.misfit(refund, ledger) is some(doubt) { return doubt }
   (all, found) = explain(order, puzzle, ledger)
-  if only_way(found) is some(way) {
-    // This and the step below name the explanations that the last claim asks for.
-    prove every other: Way { explains(other, offered, given) == (other == way) }
-    if return_notes.rule_out(refund, way.goods(all), ledger) {
-      detail = "a loose note would rule out {describe(puzzle, all, way, ledger)}"
-      return Doubt { reason: :needs_note, details: [detail] }
+  way = only_way(found) else {
+    // This and the step below name the explanations that the claims ask for.
+    prove if found.ways.size > 1 {
+      found.ways[0] != found.ways[1]
+        and explains(found.ways[0], all, puzzle)
+        and explains(found.ways[1], all, puzzle)
     }
 
-    return candidates.document(order, refund, puzzle.reductions, all, way, edit ledger)
+    var doubt = doubt_about(found, all, puzzle, ledger)
+    if doubt.reason is :no_explanation and puzzle.clues.says_anything() {
+      doubt.details = ruled_out(order, puzzle, ledger)
+    }
+
+    return doubt
   }
 
-  prove if found.ways.size > 1 {
-    found.ways[0] != found.ways[1]
-      and explains(found.ways[0], all, puzzle)
-      and explains(found.ways[1], all, puzzle)
+  prove every other: Way { explains(other, offered, given) == (other == way) }
+  if return_notes.rule_out(refund, way.goods(all), ledger) {
+    detail = "a loose note would rule out {describe(puzzle, all, way, ledger)}"
+    return Doubt { reason: :needs_note, details: [detail] }
   }
 
-  var doubt = doubt_about(found, all, puzzle, ledger)
-  if doubt.reason is :no_explanation and puzzle.clues.says_anything() {
-    doubt.details = ruled_out(order, puzzle, ledger)
+  var settlement = Settlement.of(order, puzzle, all, way, ledger)
+  if way.rounded_by > 0 and settlement.shortfall(ledger) is some(why) {
+    return Doubt {
+      reason: :no_explanation,
+      details: ["{describe(puzzle, all, way, ledger)} {why}"],
+    }
   }
 
-  doubt
+  reduced = puzzle.reductions.deductions(refund, settlement.deductions, ledger) catch doubt {
+    return doubt
+  }
+
+  if may_repeat_price_cut(puzzle, all, way) {
+    details = [
+      describe(puzzle, all, way, ledger),
+      readings.describe_as_overpayment(puzzle, all, way, ledger),
+    ]
+
+    return Doubt { reason: :several_explanations, details }
+  }
+
+  settlement.deductions.append(reduced)
+  settlements.record(settlement, refund, edit ledger)
+  none
+}
+
+// A price that was overwritten before any run saw it leaves its cut as an overpayment. If that much
+// would still be overpaid, the allowances may be for the same cut.
+fn may_repeat_price_cut(puzzle: Puzzle, all: [Candidate], way: Way) -> Bool {
+  allowed = puzzle.reductions.allowed()
+  allowed > 0 and puzzle.overpaid - way.overpayment(all) >= allowed
 }
 
 // Says why only a note with items can tell what the refund was for.
@@ -138,10 +170,6 @@ fn first_rounded_up(order: Order, return_notes: Notes, ledger: Ledger) -> Text? 
   order.refunds.first_where(each => {
     above.has(:refund(each.id)) and not return_notes.have_reductions_for(each)
   })?.id
-}
-
-fn describe(puzzle: Puzzle, all: [Candidate], way: Way, ledger: Ledger) -> Text {
-  candidates.describe(all, way, puzzle.refund, puzzle.reductions, ledger)
 }
 
 // What the prices alone would suggest, in case it's the note that's wrong.
