@@ -7,6 +7,7 @@ import ./explanations {
 }
 import ./ledger { Ledger }
 import ./money { Money, Tolerance }
+import ./needs_note
 import ./notes { Notes }
 import ./orders { Order, Refund }
 import ./puzzles { Puzzle }
@@ -25,7 +26,7 @@ pub fn settle(
   proved require not ledger.is_settled(:refund(refund.id))
   spec given = Puzzle.of(order, refund, return_notes, old ledger, tolerance)
   spec offered = given.candidates(order, old ledger)
-  spec needs_note = why_obscure(order, given, return_notes, old ledger) is not none
+  spec is_note_needed = needs_note.before_search(order, given, return_notes, old ledger) is not none
     or (has_one_explanation(offered, given) and any way: Way {
       explains(way, offered, given)
         and return_notes.rule_out(refund, way.goods(offered), old ledger)
@@ -41,8 +42,8 @@ pub fn settle(
   // reasons, and so has a refund above its goods' worth that their sale lines can't bear.
   spec is_reduced = given.reductions.total() > 0
   claim match result?.reason {
-    none => has_one_explanation(offered, given) and not needs_note
-    some(:needs_note) => needs_note
+    none => has_one_explanation(offered, given) and not is_note_needed
+    some(:needs_note) => is_note_needed
     some(:no_explanation) => is_reduced
       or (not any way: Way { explains(way, offered, given) })
       or (has_one_explanation(offered, given) and is_above_its_goods(offered, given))
@@ -63,7 +64,7 @@ pub fn settle(
   }
 
   puzzle = Puzzle.of(order, refund, return_notes, ledger, tolerance)
-  if why_obscure(order, puzzle, return_notes, ledger) is some(detail) {
+  if needs_note.before_search(order, puzzle, return_notes, ledger) is some(detail) {
     return Doubt { reason: :needs_note, details: [detail] }
   }
 
@@ -86,8 +87,7 @@ pub fn settle(
   }
 
   prove every other: Way { explains(other, offered, given) == (other == way) }
-  if return_notes.rule_out(refund, way.goods(all), ledger) {
-    detail = "a loose note would rule out {describe(puzzle, all, way, ledger)}"
+  if needs_note.after_search(puzzle, all, way, return_notes, ledger) is some(detail) {
     return Doubt { reason: :needs_note, details: [detail] }
   }
 
@@ -122,54 +122,6 @@ pub fn settle(
 fn may_repeat_price_cut(puzzle: Puzzle, all: [Candidate], way: Way) -> Bool {
   allowed = puzzle.reductions.allowed()
   allowed > 0 and puzzle.overpaid - way.overpayment(all) >= allowed
-}
-
-// Says why only a note with items can tell what the refund was for.
-fn why_obscure(order: Order, puzzle: Puzzle, return_notes: Notes, ledger: Ledger) -> Text? {
-  if return_notes.list_items_for(puzzle.refund) { return none }
-  if why_amount_is_obscure(order, puzzle, return_notes, ledger) is some(why) { return why }
-  if puzzle.clues.are_from_own_text() and explanations.may_be_overpayment(order, puzzle, ledger) {
-    return "its note names goods only in a text, and an overpayment could explain it"
-  }
-
-  none
-}
-
-// The export can't say what was overpaid or owed before the order's last exchange, and reductions
-// and rounding up change what goods are worth.
-fn why_amount_is_obscure(
-  order: Order,
-  puzzle: Puzzle,
-  return_notes: Notes,
-  ledger: Ledger,
-) -> Text? {
-  refund = puzzle.refund
-  if puzzle.overpaid == refund.amount { return none }
-  if puzzle.overpaid != 0
-      and order.exchanges.max_by(exchange => exchange.date) is some(last)
-      and refund.date < last.date {
-    return "it's dated before exchange {last.id} and the order has a payment difference"
-  }
-
-  earlier = order.refunds.find_where(each => {
-    each.date < refund.date and each.amount > 0 and return_notes.have_reductions_for(each)
-  })
-
-  if earlier is some(at) {
-    return "it's dated after refund {order.refunds[at].id}, which has allowances or goodwill"
-  }
-
-  "refund {try first_rounded_up(order, return_notes, ledger)} was rounded up"
-}
-
-// This is read from the credits, so that it finds those of any run. Only reductions could also have
-// put one above its goods' worth.
-fn first_rounded_up(order: Order, return_notes: Notes, ledger: Ledger) -> Text? {
-  above = Set.of(ledger.accounts.flat_map(account => account.credited_above_worth()))
-  if above.is_empty() { return none }
-  order.refunds.first_where(each => {
-    above.has(:refund(each.id)) and not return_notes.have_reductions_for(each)
-  })?.id
 }
 
 // What the prices alone would suggest, in case it's the note that's wrong.
