@@ -8,7 +8,7 @@ import ./history
 import ./ledger { Ledger }
 import ./money { Tolerance }
 import ./notes { Notes }
-import ./orders { Order, Refund }
+import ./orders { Order }
 import ./rates { Rates }
 import ./refunds
 import ./sales
@@ -182,25 +182,10 @@ fn settle_each(
     cause = Cause.refund(refund.id)
     if settled.has(cause) or refund.amount == 0 { continue }
     allowed: Tolerance = if to_round.has(cause) { tolerance } else { 0 }
-    if notes.have_reductions_for(refund) and awaited(order, refund, doubts) is some(other) {
-      doubts[cause] = Doubt { reason: :waiting, details: ["{other} is in doubt"] }
-    } else if refunds.settle(order, refund, notes, allowed, edit ledger) is some(doubt) {
+    if refunds.settle(order, refund, notes, allowed, doubts, edit ledger) is some(doubt) {
       doubts[cause] = doubt
     }
   }
 
   doubts
-}
-
-// Names an exchange or a refund that's among the doubts so far, and is dated no later than this.
-fn awaited(order: Order, refund: Refund, doubts: Map<Cause, Doubt>) -> Text? {
-  for each in order.exchanges {
-    if each.date <= refund.date and doubts.has(:exchange(each.id)) { return "exchange {each.id}" }
-  }
-
-  for each in order.refunds {
-    if each.date <= refund.date and doubts.has(:refund(each.id)) { return "refund {each.id}" }
-  }
-
-  none
 }

@@ -1,7 +1,6 @@
 // Allowances and goodwill: the parts of a refund that take money and no units.
 import time { Date }
 import ./account { worth }
-import ./doubts { Doubt }
 import ./ledger { Deduction, Ledger, cents_in }
 import ./money { Money, Percent, Weight }
 import ./orders { Address, Note, Refund }
@@ -12,6 +11,10 @@ pub type Sum = Money where it >= 0
 
 // What the notes for one refund add up to.
 pub data Reductions { allowances: Map<Target, Sum> = Map(), goodwill: Sum = 0 }
+
+// Why they can't be taken from the sales: there's too little money left, or an allowance could come
+// from sales that differ.
+pub type Misfit = too_large(why: Text) | unclear(readings: List<Text>)
 
 pub fn Reductions.add(edit self, note: Note) {
   if note.goodwill is some(amount) { @goodwill += amount }
@@ -35,22 +38,17 @@ pub fn Reductions.describe(self) -> List<Text> {
   parts
 }
 
-// Returns why they can't fit, whatever explains the rest of the refund.
-pub fn Reductions.misfit(self, refund: Refund, ledger: Ledger) -> Doubt? {
-  claim if result is some(doubt) { doubt.reason is :no_explanation and @total() > 0 }
+// Says why they're too large, if they are whatever explains the rest of the refund.
+pub fn Reductions.why_too_large(self, refund: Refund, ledger: Ledger) -> Text? {
+  claim result is none or @total() > 0
 
-  if @rest_of(refund) < 0 {
-    return no_fit("{@describe().join(" + ")} is more than the refund")
-  }
-
-  _ = @deductions(refund, [], ledger) catch doubt {
-    return if doubt.reason is :no_explanation { doubt } else { none }
+  if @rest_of(refund) < 0 { return "{@describe().join(" + ")} is more than the refund" }
+  _ = @deductions(refund, [], ledger) catch misfit {
+    return if misfit is :too_large(why) { why } else { none }
   }
 
   none
 }
-
-fn no_fit(detail: Str) -> Doubt { Doubt { reason: :no_explanation, details: [detail] } }
 
 // Returns the sale lines that they come from, once the refund's returned goods have been taken.
 pub fn Reductions.deductions(
@@ -64,9 +62,7 @@ pub fn Reductions.deductions(
     every each in result { each.units == 0 }
   }
 
-  claim if fails Doubt(doubt) {
-    @total() > 0 and doubt.reason is :no_explanation | :several_explanations
-  }
+  claim if fails { @total() > 0 }
 
   if @total() == 0 { return [] }
   var left = Left.of(ledger)
@@ -74,22 +70,22 @@ pub fn Reductions.deductions(
 
   // One that's unclear is passed over for now, since a later part may not fit at all.
   var by_line = money_by_line(refund.date, left, ledger)
-  var all = List<Deduction>(), unclear: Doubt? = none
+  var all = List<Deduction>(), unclear: Misfit? = none
   in_turn = @allowances.entry_list().sorted_by(each => each.key.shipment is none)
   for at, allowance in in_turn {
     invariant unclear is not none or cents_in(all) == in_turn[..at].sum(each => each.value.units)
 
     edit sources = by_line.get_or_insert(allowance.key.line, [])
-    all.append(take_allowance(allowance.key, allowance.value, edit sources, ledger) catch doubt {
-      if doubt.reason is :no_explanation { fail doubt }
-      unclear = doubt
+    all.append(take_allowance(allowance.key, allowance.value, edit sources, ledger) catch misfit {
+      if misfit is :too_large(_) { fail misfit }
+      unclear = misfit
       continue
     })
   }
 
   left.remove(all)
   all.append(spread_goodwill(@goodwill, left, ledger))
-  if unclear is some(doubt) { fail doubt }
+  if unclear is some(misfit) { fail misfit }
   all
 }
 
@@ -117,7 +113,7 @@ fn spread_goodwill(goodwill: Sum, left: Left, ledger: Ledger) -> List<Deduction>
     every each in result { each.units == 0 }
   }
 
-  claim if fails Doubt(doubt) { doubt.reason is :no_explanation }
+  claim if fails Misfit(misfit) { misfit is :too_large(_) }
 
   if goodwill == 0 { return [] }
   var kept = List<Deduction>()
@@ -131,7 +127,7 @@ fn spread_goodwill(goodwill: Sum, left: Left, ledger: Ledger) -> List<Deduction>
 
   total: Money = kept.sum(each => each.amount)
   if total < goodwill {
-    fail no_fit(
+    fail Misfit.too_large(
       "the goodwill of {goodwill} is more than the {total} that the unreturned goods are worth"
     )
   }
@@ -180,23 +176,21 @@ fn take_allowance(
     every each in result { each.units == 0 }
   }
 
-  claim if fails Doubt(doubt) { doubt.reason is :no_explanation | :several_explanations }
-
   open = sources.filter(each => each.is_open_to(target, ledger))
   what = "the allowance of {allowed} on line {target.line}"
   available: Money = open.sum(each => each.left)
   if available < allowed {
-    fail no_fit("{what} is more than the {available} it has left")
+    fail Misfit.too_large("{what} is more than the {available} it has left")
   }
 
   kinds = open.group_by(each => each.kind(ledger))
   if kinds.size > 1 {
-    details = kinds.map((_, alike) => {
+    readings = kinds.map((_, alike) => {
       sales = alike.reversed().map(each => ledger.accounts[each.account].sale.number)
       "{what} from {sales.join(" or ")}"
     })
 
-    fail Doubt { reason: :several_explanations, details: details.reversed() }
+    fail Misfit.unclear(readings.reversed())
   }
 
   var taken = List<Deduction>(), needed: Money = allowed

@@ -1,4 +1,5 @@
 import ./convert
+import ./doubts { Doubt }
 import ./orders { Allowance, Order, Returned }
 import ./shop {
   converted, credits_of, day, doubts_of, exchange, line, mugs_and_book, mugs_sent_apart, one,

@@ -1,5 +1,6 @@
-// Works out what a bare refund was for.
+// Decides whether a refund is documented or listed.
 import ./candidates { Candidate, Way }
+import ./documents { Cause }
 import ./doubts { Doubt, Reason }
 import ./explanations {
   Found, explain, explains, has_exact_way, has_one_explanation, has_only_goods,
@@ -11,15 +12,18 @@ import ./needs_note
 import ./notes { Notes }
 import ./orders { Order, Refund }
 import ./puzzles { Puzzle }
-import ./readings { describe }
+import ./readings { describe, describe_as_overpayment }
 import ./settlements { Settlement }
 
-// Documents the refund if it has exactly one explanation, or else says why not.
+// Documents the refund if it has exactly one explanation, or else says why not. Every reason to
+// list a refund is here, and the first that applies is given. `doubts` are those of this pass so
+// far.
 pub fn settle(
   order: Order,
   refund: Refund,
   return_notes: Notes,
   tolerance: Tolerance,
+  doubts: Map<Cause, Doubt>,
   edit ledger: Ledger,
 ) -> Doubt? {
   require refund.amount > 0
@@ -49,7 +53,9 @@ pub fn settle(
       or (has_one_explanation(offered, given) and is_above_its_goods(offered, given))
     some(:several_explanations) => is_reduced or has_several_explanations(offered, given)
     some(:too_many_combinations) => not explain(order, given, old ledger).1.is_complete
-    some(:not_shipped | :payment_difference | :order_held | :waiting) => false
+    some(:waiting) =>
+      return_notes.have_reductions_for(refund) and awaited(order, refund, doubts) is not none
+    some(:not_shipped | :payment_difference | :order_held) => false
   }
 
   // Rounding never stands in for an exact explanation, or moves a credit further than the run
@@ -63,12 +69,19 @@ pub fn settle(
         and candidates.make_up(among, chosen.counts, refund.amount.units - chosen.rounded_by.units))
   }
 
-  puzzle = Puzzle.of(order, refund, return_notes, ledger, tolerance)
-  if needs_note.before_search(order, puzzle, return_notes, ledger) is some(detail) {
-    return Doubt { reason: :needs_note, details: [detail] }
+  if return_notes.have_reductions_for(refund) and awaited(order, refund, doubts) is some(other) {
+    return listed(:waiting, "{other} is in doubt")
   }
 
-  if puzzle.reductions.misfit(refund, ledger) is some(doubt) { return doubt }
+  puzzle = Puzzle.of(order, refund, return_notes, ledger, tolerance)
+  if needs_note.before_search(order, puzzle, return_notes, ledger) is some(why) {
+    return listed(:needs_note, why)
+  }
+
+  if puzzle.reductions.why_too_large(refund, ledger) is some(why) {
+    return listed(:no_explanation, why)
+  }
+
   (all, found) = explain(order, puzzle, ledger)
   way = only_way(found) else {
     // This and the step below name the explanations that the claims ask for.
@@ -87,26 +100,26 @@ pub fn settle(
   }
 
   prove every other: Way { explains(other, offered, given) == (other == way) }
-  if needs_note.after_search(puzzle, all, way, return_notes, ledger) is some(detail) {
-    return Doubt { reason: :needs_note, details: [detail] }
+  if needs_note.after_search(puzzle, all, way, return_notes, ledger) is some(why) {
+    return listed(:needs_note, why)
   }
 
   var settlement = Settlement.of(order, puzzle, all, way, ledger)
   if way.rounded_by > 0 and settlement.shortfall(ledger) is some(why) {
-    return Doubt {
-      reason: :no_explanation,
-      details: ["{describe(puzzle, all, way, ledger)} {why}"],
-    }
+    return listed(:no_explanation, "{describe(puzzle, all, way, ledger)} {why}")
   }
 
-  reduced = puzzle.reductions.deductions(refund, settlement.deductions, ledger) catch doubt {
-    return doubt
+  reduced = puzzle.reductions.deductions(refund, settlement.deductions, ledger) catch misfit {
+    return match misfit {
+      :too_large(why) => listed(:no_explanation, why)
+      :unclear(details) => Doubt { reason: :several_explanations, details }
+    }
   }
 
   if may_repeat_price_cut(puzzle, all, way) {
     details = [
       describe(puzzle, all, way, ledger),
-      readings.describe_as_overpayment(puzzle, all, way, ledger),
+      describe_as_overpayment(puzzle, all, way, ledger),
     ]
 
     return Doubt { reason: :several_explanations, details }
@@ -117,6 +130,22 @@ pub fn settle(
   none
 }
 
+fn listed(reason: Reason, take detail: Text) -> Doubt { Doubt { reason, details: [detail] } }
+
+// Names an exchange or a refund in doubt that's dated no later than this one. It may yet take the
+// goods that this one's reductions would come from.
+fn awaited(order: Order, refund: Refund, doubts: Map<Cause, Doubt>) -> Text? {
+  for each in order.exchanges {
+    if each.date <= refund.date and doubts.has(:exchange(each.id)) { return "exchange {each.id}" }
+  }
+
+  for each in order.refunds {
+    if each.date <= refund.date and doubts.has(:refund(each.id)) { return "refund {each.id}" }
+  }
+
+  none
+}
+
 // A price that was overwritten before any run saw it leaves its cut as an overpayment. If that much
 // would still be overpaid, the allowances may be for the same cut.
 fn may_repeat_price_cut(puzzle: Puzzle, all: [Candidate], way: Way) -> Bool {
@@ -124,14 +153,7 @@ fn may_repeat_price_cut(puzzle: Puzzle, all: [Candidate], way: Way) -> Bool {
   allowed > 0 and puzzle.overpaid - way.overpayment(all) >= allowed
 }
 
-// What the prices alone would suggest, in case it's the note that's wrong.
-fn ruled_out(order: Order, puzzle: Puzzle, ledger: Ledger) -> List<Text> {
-  bare = Puzzle { ..puzzle, clues: notes.no_clues, return_fee: 0, tolerance: 0 }
-  (all, found) = explain(order, bare, ledger)
-  shown = found.ways.first_items(most_shown)
-  shown.map(way => "the notes rule out {describe(puzzle, all, way, ledger)}")
-}
-
+// The reason for a refund whose search didn't end with just one way.
 fn doubt_about(found: Found, all: [Candidate], puzzle: Puzzle, ledger: Ledger) -> Doubt {
   claim result.reason
     == if found.ways.size > 1 {
@@ -155,4 +177,12 @@ fn doubt_about(found: Found, all: [Candidate], puzzle: Puzzle, ledger: Ledger) -
     reason: if found.is_complete { :no_explanation } else { :too_many_combinations },
     details,
   }
+}
+
+// What the prices alone would suggest, in case it's the note that's wrong.
+fn ruled_out(order: Order, puzzle: Puzzle, ledger: Ledger) -> List<Text> {
+  bare = Puzzle { ..puzzle, clues: notes.no_clues, return_fee: 0, tolerance: 0 }
+  (all, found) = explain(order, bare, ledger)
+  shown = found.ways.first_items(most_shown)
+  shown.map(way => "the notes rule out {describe(puzzle, all, way, ledger)}")
 }
