@@ -6,7 +6,7 @@ import ./candidates { Candidate }
 import ./ledger { Ledger }
 import ./lots { Lot }
 import ./money { Money }
-import ./orders { Id, Note, Order, Refund, Returned }
+import ./orders { Id, LineRef, Note, Order, Refund, Returned }
 import ./reductions { Reductions }
 import ./wording
 
@@ -18,14 +18,11 @@ pub type Notes {
   reduced: Map<Text, Reductions>,  // by refund, for those that have any
 }
 
-// A line's units in one shipment, or in all of them.
-data Subject { line: Text, shipment: Text? }
-
 // Which sold goods a refund may cover.
 type Goods =
   | any
   | one_or_more_of(List<Text>)
-  | between(least: Map<Subject, Int>, most: Map<Subject, Int>)
+  | between(least: Map<LineRef, Int>, most: Map<LineRef, Int>)
 
 pub type Clues {
   goods: Goods,
@@ -104,7 +101,7 @@ fn listed_goods(items: [Returned], order: Order, ledger: Ledger) -> Goods {
   var least = copy most
   for item in free {
     for shipment in [none, item.shipment] {
-      if edit least.get(Subject { line: item.line, shipment }) is some(count) {
+      if edit least.get(LineRef { line: item.line, shipment }) is some(count) {
         count -= item.quantity
       }
     }
@@ -116,12 +113,12 @@ fn listed_goods(items: [Returned], order: Order, ledger: Ledger) -> Goods {
 fn items_of(notes: [ReadNote]) -> List<Returned> { notes.flat_map(each => each.note.items else []) }
 
 // A line's shipments are told apart only if every item for that line names one.
-fn totals(items: [Returned]) -> Map<Subject, Int> {
+fn totals(items: [Returned]) -> Map<LineRef, Int> {
   unplaced = Set.of(items.filter(item => item.shipment is none).map(item => item.line))
-  var counts = Map<Subject, Int>()
+  var counts = Map<LineRef, Int>()
   for item in items {
     shipment: Text? = if unplaced.has(item.line) { none } else { item.shipment }
-    counts.get_or_insert(Subject { line: item.line, shipment }, 0) += item.quantity
+    counts.get_or_insert(LineRef { line: item.line, shipment }, 0) += item.quantity
   }
 
   counts
@@ -192,27 +189,26 @@ fn forget_shipments(edit notes: List<ReadNote>, lines: Set<Text>) {
 
 // The credits so far, and what's left to credit, both by line and by line and shipment. Goods with
 // units that count as free aren't creditable, since no credit would use up a note for those.
-data Record { credited: Map<Subject, List<(Date, Int)>>, creditable: Set<Subject> }
+data Record { credited: Map<LineRef, List<(Date, Int)>>, creditable: Set<LineRef> }
 
 fn Record.of(ledger: Ledger, date: Date) -> Record {
-  var record = Record { credited: Map(), creditable: Set() }, free = Set<Subject>()
+  var record = Record { credited: Map(), creditable: Set() }, free = Set<LineRef>()
   for account in ledger.accounts {
     sale = account.sale
     for shipment in [none, sale.shipment] {
       for line in sale.lines {
-        goods = line.goods else continue
-        subject = Subject { line: goods.line, shipment }
-        if account.free_units(line.number - 1) > 0 { _ = free.add(subject) }
+        goods = LineRef { line: (line.goods else continue).line, shipment }
+        if account.free_units(line.number - 1) > 0 { _ = free.add(goods) }
         if account.units_left[line.number - 1] > 0 and sale.date <= date {
-          _ = record.creditable.add(subject)
+          _ = record.creditable.add(goods)
         }
       }
 
       for credit in account.credits {
         for line in credit.lines {
           if line.quantity == 0 { continue }
-          subject = Subject { line: (line.goods else continue).line, shipment }
-          record.credited.get_or_insert(subject, []).push((credit.date, line.quantity))
+          goods = LineRef { line: (line.goods else continue).line, shipment }
+          record.credited.get_or_insert(goods, []).push((credit.date, line.quantity))
         }
       }
     }
@@ -222,21 +218,21 @@ fn Record.of(ledger: Ledger, date: Date) -> Record {
   record
 }
 
-fn Record.units_credited(self, subject: Subject, counts: fn(Date) -> Bool) -> Int {
-  credits = @credited.get(subject) else return 0
+fn Record.units_credited(self, goods: LineRef, counts: fn(Date) -> Bool) -> Int {
+  credits = @credited.get(goods) else return 0
   credits.sum(((date, quantity)) => if counts(date) { quantity } else { 0 })
 }
 
-fn whole_line(line: Str) -> Subject { Subject { line, shipment: none } }
+fn whole_line(line: Str) -> LineRef { LineRef { line, shipment: none } }
 
 // Whether one of the notes is surely waiting. Here a credit of any date uses a note up, unless
 // there are enough other items to account for it. A text gives no quantity, so one credit is
 // enough.
 fn Record.surely_waiting(self, notes: [ReadNote], until: Date) -> Bool {
-  has_items = totals(items_of(notes)).any((subject, count) => {
-    @creditable.has(subject)
-      and count > @units_credited(subject, _ => true)
-      and @units_waiting(notes, subject, until) > 0
+  has_items = totals(items_of(notes)).any((goods, count) => {
+    @creditable.has(goods)
+      and count > @units_credited(goods, _ => true)
+      and @units_waiting(notes, goods, until) > 0
   })
 
   has_items or notes.any(each => {
@@ -246,28 +242,28 @@ fn Record.surely_waiting(self, notes: [ReadNote], until: Date) -> Bool {
 }
 
 // Of the units noted from any day on, no more are done with than were credited since then.
-fn Record.units_waiting(self, notes: [ReadNote], subject: Subject, until: Date) -> Int {
+fn Record.units_waiting(self, notes: [ReadNote], goods: LineRef, until: Date) -> Int {
   var most = 0
-  for start in notes.filter(each => units_noted(each, subject) > 0).map(each => each.note.date) {
-    noted = notes.sum(each => if each.note.date >= start { units_noted(each, subject) } else { 0 })
-    most = max(most, noted - @units_credited(subject, date => start <= date < until))
+  for start in notes.filter(each => units_noted(each, goods) > 0).map(each => each.note.date) {
+    noted = notes.sum(each => if each.note.date >= start { units_noted(each, goods) } else { 0 })
+    most = max(most, noted - @units_credited(goods, date => start <= date < until))
   }
 
   most
 }
 
 // Here a note is only used up by a credit that came between it and the refund's day.
-fn Record.maybe_waiting(self, notes: [ReadNote], until: Date) -> Map<Subject, Int> {
-  var waiting = Map<Subject, Int>()
-  for subject, _ in totals(items_of(notes)) {
-    left = @units_waiting(notes, subject, until)
-    if left > 0 { waiting[subject] = left }
+fn Record.maybe_waiting(self, notes: [ReadNote], until: Date) -> Map<LineRef, Int> {
+  var waiting = Map<LineRef, Int>()
+  for goods, _ in totals(items_of(notes)) {
+    left = @units_waiting(notes, goods, until)
+    if left > 0 { waiting[goods] = left }
   }
 
   for each in notes {
     for line in each.named {
       if @units_credited(whole_line(line), date => each.note.date <= date < until) > 0 { continue }
-      waiting.retain((subject, _) => subject.line != line)
+      waiting.retain((goods, _) => goods.line != line)
       waiting[whole_line(line)] = unlimited
     }
   }
@@ -275,11 +271,11 @@ fn Record.maybe_waiting(self, notes: [ReadNote], until: Date) -> Map<Subject, In
   waiting
 }
 
-fn units_noted(each: ReadNote, subject: Subject) -> Int {
+fn units_noted(each: ReadNote, goods: LineRef) -> Int {
   items = each.note.items else return 0
   items.sum(item => {
     is_match =
-      item.line == subject.line and (subject.shipment is none or subject.shipment == item.shipment)
+      item.line == goods.line and (goods.shipment is none or goods.shipment == item.shipment)
     if is_match { Int(item.quantity) } else { 0 }
   })
 }
@@ -297,8 +293,7 @@ pub fn Clues.without_goods(self) -> Clues { Clues { ..self, goods: :between(Map(
 // Whether the notes say which shipments this line came back from.
 pub fn Clues.names_shipments(self, line: Str) -> Bool {
   match @goods {
-    :between(_, most) =>
-      most.any((subject, _) => subject.line == line and subject.shipment is not none)
+    :between(_, most) => most.any((goods, _) => goods.line == line and goods.shipment is not none)
     :any | :one_or_more_of(_) => false
   }
 }
@@ -332,7 +327,7 @@ fn Clues.may_require(self, candidate: Candidate) -> Bool {
 
 // The least that those things come to, among the allowed candidates.
 fn Clues.least_cost(self, allowed: [Candidate]) -> Money {
-  var needed = if @goods is :between(least, _) { copy least } else { Map<Subject, Int>() }
+  var needed = if @goods is :between(least, _) { copy least } else { Map<LineRef, Int>() }
   var cost = money.zero
   for candidate in allowed.filter(each => @may_require(each)).sorted_by(each => each.unit_price) {
     :goods(lot) = candidate.part else {
@@ -340,7 +335,7 @@ fn Clues.least_cost(self, allowed: [Candidate]) -> Money {
       continue
     }
 
-    edit count = needed.get(Subject { line: lot.goods.line, shipment: lot.shipment }) else continue
+    edit count = needed.get(LineRef { line: lot.goods.line, shipment: lot.shipment }) else continue
     taken = count.clamp(0, candidate.count)
     count -= taken
     cost += candidate.unit_price * taken
@@ -361,21 +356,21 @@ fn Clues.most_of(self, candidate: Candidate, ledger: Ledger) -> Int {
     }
     :between(_, most) => {
       :goods(lot) = candidate.part else return unlimited
-      most.get(Subject { line: lot.goods.line, shipment: lot.shipment }) else 0
+      most.get(LineRef { line: lot.goods.line, shipment: lot.shipment }) else 0
     }
   }
 }
 
 // Whether the notes agree with a refund of `counts` of each of the narrowed candidates.
 pub fn Clues.allow(self, narrowed: [Candidate], counts: [Int]) -> Bool {
-  var chosen = Map<Subject, Int>(), has_goods = false, deliveries = 0
+  var chosen = Map<LineRef, Int>(), has_goods = false, deliveries = 0
   for at, candidate in narrowed {
     if counts[at] == 0 { continue }
     if candidate.line() is not none { has_goods = true }
     if candidate.part is :delivery(_) { deliveries += 1 }
     if candidate.part is :goods(lot) {
       chosen.get_or_insert(
-        Subject { line: lot.goods.line, shipment: lot.shipment },
+        LineRef { line: lot.goods.line, shipment: lot.shipment },
         0,
       ) += counts[at]
     }
@@ -386,8 +381,8 @@ pub fn Clues.allow(self, narrowed: [Candidate], counts: [Int]) -> Bool {
     :any => true
     :one_or_more_of(_) => has_goods
     :between(least, most) => {
-      least.all((subject, count) => count <= (chosen.get(subject) else 0))
-        and chosen.all((subject, count) => count <= (most.get(subject) else 0))
+      least.all((goods, count) => count <= (chosen.get(goods) else 0))
+        and chosen.all((goods, count) => count <= (most.get(goods) else 0))
     }
   }
 }

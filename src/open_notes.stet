@@ -3,17 +3,17 @@
 part of notes
 
 // A line's units: those of one kind, or else any.
-data Target { line: Text, kind: Lot? }
+data LikeUnits { line: Text, kind: Lot? }
 
 // Units that were credited, or that were refunded unshipped and have no kind.
-data Gone { date: Date, target: Target, units: Int }
+data Gone { date: Date, like: LikeUnits, units: Int }
 
 // An item of a loose note, with how many of its units weren't gone before the refund's day, and how
 // many still aren't by the end of it.
-data Waiting { note: Int, date: Date, target: Target, before_its_day: Int, units: Int }
+data Waiting { note: Int, date: Date, like: LikeUnits, before_its_day: Int, units: Int }
 
 // The goods of the open notes. A text gives no quantity, so it stands for all of its lines' units.
-data OpenGoods { listed: Map<Target, Int> = Map(), named: Set<Text> = Set() }
+data OpenGoods { listed: Map<LikeUnits, Int> = Map(), named: Set<Text> = Set() }
 
 // Whether the refund has open notes, and these are sold goods beyond theirs that it has no word of
 // its own for.
@@ -29,8 +29,8 @@ pub fn Notes.rule_out(self, refund: Refund, taken: [(Lot, Int)], ledger: Ledger)
   for (lot, count) in taken {
     if open.named.has(lot.goods.line) { continue }
     var beyond = count
-    for target in target_of(lot).and_its_line() {
-      edit listed = open.listed.get(target) else continue
+    for like in LikeUnits.of(lot).and_its_line() {
+      edit listed = open.listed.get(like) else continue
       units = min(listed, beyond)
       listed -= units
       beyond -= units
@@ -44,24 +44,24 @@ pub fn Notes.rule_out(self, refund: Refund, taken: [(Lot, Int)], ledger: Ledger)
 
 fn open_goods(loose: [ReadNote], until: Date, ledger: Ledger) -> OpenGoods {
   creditable = lots.on(until, ledger, _ => false).filter(lot => lot.worth > 0)
-  left = Set.of(creditable.flat_map(lot => target_of(lot).and_its_line()))
+  left = Set.of(creditable.flat_map(lot => LikeUnits.of(lot).and_its_line()))
   gone = gone_by(until, ledger)
   var open = OpenGoods {}
 
   items = waiting_items(loose, gone, until, ledger)
   notes =
-    Set.of(items.filter(each => each.units > 0 and left.has(each.target)).map(each => each.note))
+    Set.of(items.filter(each => each.units > 0 and left.has(each.like)).map(each => each.note))
   for item in items {
     if notes.has(item.note) {
-      open.listed.get_or_insert(item.target, 0) += item.before_its_day
+      open.listed.get_or_insert(item.like, 0) += item.before_its_day
     }
   }
 
   var last_gone = Map<Text, Date>()
-  for each in gone { last_gone[each.target.line] = each.date }
+  for each in gone { last_gone[each.like.line] = each.date }
   for each in loose {
     is_closed = each.named.any(line => last_gone.get(line) is some(date) and date >= each.note.date)
-    if not is_closed and each.named.any(line => left.has(Target { line, kind: none })) {
+    if not is_closed and each.named.any(line => left.has(LikeUnits { line, kind: none })) {
       open.named.extend(each.named)
     }
   }
@@ -73,21 +73,21 @@ fn open_goods(loose: [ReadNote], until: Date, ledger: Ledger) -> OpenGoods {
 // line.
 fn waiting_items(loose: [ReadNote], gone: [Gone], until: Date, ledger: Ledger) -> List<Waiting> {
   kinds = kinds_shipped(ledger)
-  var items = List<Waiting>(), queues = Map<Target, Deque<Int>>()
+  var items = List<Waiting>(), queues = Map<LikeUnits, Deque<Int>>()
   for note, each in loose.sorted_by(each => each.note.date) {
     for item in each.note.items else [] {
-      kind = copy kinds.get(Subject { line: item.line, shipment: item.shipment })
-      target = Target { line: item.line, kind }
-      queues.get_or_insert(target, Deque()).push_back(items.size)
+      kind = copy kinds.get(LineRef { line: item.line, shipment: item.shipment })
+      like = LikeUnits { line: item.line, kind }
+      queues.get_or_insert(like, Deque()).push_back(items.size)
       units = Int(item.quantity)
-      items.push(Waiting { note, date: each.note.date, target, before_its_day: units, units })
+      items.push(Waiting { note, date: each.note.date, like, before_its_day: units, units })
     }
   }
 
   for each in gone {
     var unmatched = each.units
-    for target in each.target.and_its_line() {
-      edit queue = queues.get(target) else continue
+    for like in each.like.and_its_line() {
+      edit queue = queues.get(like) else continue
       while unmatched > 0 and not queue.is_empty() and items[queue[0]].date <= each.date {
         edit item = items[queue[0]]
         units = min(item.units, unmatched)
@@ -109,15 +109,15 @@ fn gone_by(until: Date, ledger: Ledger) -> List<Gone> {
     for credit in account.credits {
       for line in credit.lines {
         kind = lots.kind_of(account.sale, account.sale.lines[line.sale_line - 1]) else continue
-        gone.push(Gone { date: credit.date, target: target_of(kind), units: line.quantity })
+        gone.push(Gone { date: credit.date, like: LikeUnits.of(kind), units: line.quantity })
       }
     }
   }
 
   for repayment in ledger.repayments {
     for item in repayment.unshipped {
-      target = Target { line: item.line, kind: none }
-      gone.push(Gone { date: repayment.date, target, units: item.quantity })
+      like = LikeUnits { line: item.line, kind: none }
+      gone.push(Gone { date: repayment.date, like, units: item.quantity })
     }
   }
 
@@ -126,20 +126,20 @@ fn gone_by(until: Date, ledger: Ledger) -> List<Gone> {
 
 // A credit doesn't say which of several like units came back, so a note's shipment stands for them
 // all.
-fn kinds_shipped(ledger: Ledger) -> Map<Subject, Lot> {
-  var kinds = Map<Subject, Lot>()
+fn kinds_shipped(ledger: Ledger) -> Map<LineRef, Lot> {
+  var kinds = Map<LineRef, Lot>()
   for account in ledger.accounts {
     for line in account.sale.lines {
       kind = lots.kind_of(account.sale, line) else continue
-      kinds[Subject { line: kind.goods.line, shipment: account.sale.shipment }] = kind
+      kinds[LineRef { line: kind.goods.line, shipment: account.sale.shipment }] = kind
     }
   }
 
   kinds
 }
 
-fn target_of(lot: Lot) -> Target { Target { line: lot.goods.line, kind: lot.kind() } }
+fn LikeUnits.of(lot: Lot) -> LikeUnits { LikeUnits { line: lot.goods.line, kind: lot.kind() } }
 
-fn Target.and_its_line(self) -> List<Target> {
-  if @kind is none { [self] } else { [self, Target { line: @line, kind: none }] }
+fn LikeUnits.and_its_line(self) -> List<LikeUnits> {
+  if @kind is none { [self] } else { [self, LikeUnits { line: @line, kind: none }] }
 }

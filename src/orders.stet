@@ -83,6 +83,9 @@ pub data Note {
 // Money off a line whose goods the customer keeps.
 pub data Allowance { line: Id, amount: Amount, shipment: Id? = none }
 
+// The goods that an item or an allowance names: a line's in one shipment, or in all of them.
+pub data LineRef { line: Text, shipment: Text? }
+
 // Whether it gives back money without any units.
 pub fn Note.has_reductions(self) -> Bool {
   (@goodwill else 0) > 0 or (@allowances is some(all) and all.any(each => each.amount > 0))

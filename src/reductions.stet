@@ -3,14 +3,12 @@ import time { Date }
 import ./account { worth }
 import ./ledger { Deduction, Ledger, cents_in }
 import ./money { Money, Percent, Weight }
-import ./orders { Address, Note, Refund }
+import ./orders { Address, LineRef, Note, Refund }
 
-// An order line's goods in one shipment, or in all of them.
-pub data Target { line: Text, shipment: Text? }
 pub type Sum = Money where it >= 0
 
 // What the notes for one refund add up to.
-pub data Reductions { allowances: Map<Target, Sum> = Map(), goodwill: Sum = 0 }
+pub data Reductions { allowances: Map<LineRef, Sum> = Map(), goodwill: Sum = 0 }
 
 // Why they can't be taken from the sales: there's too little money left, or an allowance could come
 // from sales that differ.
@@ -20,8 +18,8 @@ pub fn Reductions.add(edit self, note: Note) {
   if note.goodwill is some(amount) { @goodwill += amount }
   for each in note.allowances else [] {
     if each.amount == 0 { continue }
-    target = Target { line: each.line, shipment: each.shipment }
-    @allowances.get_or_insert(target, 0) += each.amount
+    goods = LineRef { line: each.line, shipment: each.shipment }
+    @allowances.get_or_insert(goods, 0) += each.amount
   }
 }
 
@@ -33,7 +31,7 @@ pub fn Reductions.total(self) -> Money { @allowed() + @goodwill }
 pub fn Reductions.rest_of(self, refund: Refund) -> Money { refund.amount - @total() }
 
 pub fn Reductions.describe(self) -> List<Text> {
-  var parts = @allowances.map((target, amount) => "allowance on line {target.line} {amount}")
+  var parts = @allowances.map((goods, amount) => "allowance on line {goods.line} {amount}")
   if @goodwill > 0 { parts.push("goodwill {@goodwill}") }
   parts
 }
@@ -166,7 +164,7 @@ fn money_by_line(date: Date, left: Left, ledger: Ledger) -> Map<Text, List<Sourc
 
 // Takes it from its line's sources, or else changes nothing and says why.
 fn take_allowance(
-  target: Target,
+  goods: LineRef,
   allowed: Sum,
   edit sources: List<Source>,
   ledger: Ledger,
@@ -176,8 +174,8 @@ fn take_allowance(
     every each in result { each.units == 0 }
   }
 
-  open = sources.filter(each => each.is_open_to(target, ledger))
-  what = "the allowance of {allowed} on line {target.line}"
+  open = sources.filter(each => each.is_open_to(goods, ledger))
+  what = "the allowance of {allowed} on line {goods.line}"
   available: Money = open.sum(each => each.left)
   if available < allowed {
     fail Misfit.too_large("{what} is more than the {available} it has left")
@@ -198,13 +196,13 @@ fn take_allowance(
     invariant cents_in(taken) + needed.units == allowed.units
     invariant 0
       <= needed.units
-      <= (old sources)[at..].sum(each => if each.is_open_to(target, ledger) {
+      <= (old sources)[at..].sum(each => if each.is_open_to(goods, ledger) {
         each.left.units
       } else {
         0
       })
 
-    if needed == 0 or not source.is_open_to(target, ledger) { continue }
+    if needed == 0 or not source.is_open_to(goods, ledger) { continue }
     amount = min(source.left, needed)
     taken.push(Deduction { account: source.account, line: source.line, amount })
     source.left -= amount
@@ -214,9 +212,9 @@ fn take_allowance(
   taken
 }
 
-fn Source.is_open_to(self, target: Target, ledger: Ledger) -> Bool {
+fn Source.is_open_to(self, goods: LineRef, ledger: Ledger) -> Bool {
   shipment = ledger.accounts[@account].sale.shipment
-  @left > 0 and (target.shipment is none or target.shipment == shipment)
+  @left > 0 and (goods.shipment is none or goods.shipment == shipment)
 }
 
 // It makes no difference to the tax which of the sources of one kind is credited.
