@@ -1,8 +1,9 @@
 // What an order's return notes say about each of its refunds.
-part open_notes
+part loose_notes, deciding_notes, open_notes
 
 import time { Date }
 import ./candidates { Candidate }
+import ./documents { Cause, Sale, SaleLine }
 import ./ledger { Ledger }
 import ./lots { Lot }
 import ./money { Money }
@@ -73,7 +74,7 @@ pub fn Notes.clues(self, order: Order, refund: Refund, ledger: Ledger) -> Clues 
   } else if not named.is_empty() {
     Goods.one_or_more_of(named)
   } else {
-    @loose_goods(order, refund, ledger)
+    @deciding_goods(order, refund, ledger)
   }
 
   fees = tied.filter_map(each => each.note.fee)
@@ -122,162 +123,6 @@ fn totals(items: [Returned]) -> Map<LineRef, Int> {
   }
 
   counts
-}
-
-fn Notes.loose_until(self, date: Date) -> List<ReadNote> {
-  @all.filter(each => each.note.refund is none and each.note.date <= date)
-}
-
-// It isn't always clear whether a loose note has had its refund. It may have been written after the
-// credit, or belong to something that left no credit. So the notes limit a refund only if one of
-// them is surely waiting, and then they allow all that may be.
-fn Notes.loose_goods(self, order: Order, refund: Refund, ledger: Ledger) -> Goods {
-  var loose = @loose_until(refund.date)
-  if loose.is_empty() or has_rival_for_any_goods(order, refund, ledger) { return :any }
-  forget_shipments(edit loose, lots.pooled_lines(ledger))
-
-  exchanged = lines_in_doubt(order, ledger)
-  unclaimed = loose.filter(
-    each => not each.lines().any(line => exchanged.has(line) or ledger.cancelled.has(line))
-  )
-
-  record = Record.of(ledger, refund.date)
-  if record.surely_waiting(unclaimed, refund.date) {
-    :between(Map(), record.maybe_waiting(loose, refund.date))
-  } else {
-    :any
-  }
-}
-
-fn ReadNote.lines(self) -> List<Text> { @named + (@note.items else []).map(item => "{item.line}") }
-
-// Whether another refund, up to this one's day, may have been for any goods: it's in doubt, or it
-// paid back an overpayment, which is what goods leave when they're taken off the order.
-fn has_rival_for_any_goods(order: Order, refund: Refund, ledger: Ledger) -> Bool {
-  settled = ledger.settled()
-  is_in_doubt = order.refunds.any(other => {
-    is_rival = other.id != refund.id and other.date <= refund.date and other.amount > 0
-    is_rival and not settled.has(:refund(other.id))
-  })
-
-  is_in_doubt or ledger.repayments.any(each => {
-    each.unshipped.is_empty() and each.amount > each.delivery and each.date <= refund.date
-  })
-}
-
-// Returns the lines that came back in an exchange that's in doubt.
-fn lines_in_doubt(order: Order, ledger: Ledger) -> Set<Text> {
-  var lines = Set<Text>()
-  settled = ledger.settled()
-  for exchange in order.exchanges {
-    if settled.has(:exchange(exchange.id)) { continue }
-    for item in exchange.returned { _ = lines.add(item.line) }
-  }
-
-  lines
-}
-
-// The credits on these lines don't show which shipment's units are left, so neither can a note.
-fn forget_shipments(edit notes: List<ReadNote>, lines: Set<Text>) {
-  for edit each in notes {
-    edit items = each.note.items else continue
-    for edit item in items {
-      if lines.has(item.line) { item.shipment = none }
-    }
-  }
-}
-
-// The credits so far, and what's left to credit, both by line and by line and shipment. Goods with
-// units that count as free aren't creditable, since no credit would use up a note for those.
-data Record { credited: Map<LineRef, List<(Date, Int)>>, creditable: Set<LineRef> }
-
-fn Record.of(ledger: Ledger, date: Date) -> Record {
-  var record = Record { credited: Map(), creditable: Set() }, free = Set<LineRef>()
-  for account in ledger.accounts {
-    sale = account.sale
-    for shipment in [none, sale.shipment] {
-      for line in sale.lines {
-        goods = LineRef { line: (line.goods else continue).line, shipment }
-        if account.free_units(line.number - 1) > 0 { _ = free.add(goods) }
-        if account.units_left[line.number - 1] > 0 and sale.date <= date {
-          _ = record.creditable.add(goods)
-        }
-      }
-
-      for credit in account.credits {
-        for line in credit.lines {
-          if line.quantity == 0 { continue }
-          goods = LineRef { line: (line.goods else continue).line, shipment }
-          record.credited.get_or_insert(goods, []).push((credit.date, line.quantity))
-        }
-      }
-    }
-  }
-
-  record.creditable = record.creditable.difference(free)
-  record
-}
-
-fn Record.units_credited(self, goods: LineRef, counts: fn(Date) -> Bool) -> Int {
-  credits = @credited.get(goods) else return 0
-  credits.sum(((date, quantity)) => if counts(date) { quantity } else { 0 })
-}
-
-fn whole_line(line: Str) -> LineRef { LineRef { line, shipment: none } }
-
-// Whether one of the notes is surely waiting. Here a credit of any date uses a note up, unless
-// there are enough other items to account for it. A text gives no quantity, so one credit is
-// enough.
-fn Record.surely_waiting(self, notes: [ReadNote], until: Date) -> Bool {
-  has_items = totals(items_of(notes)).any((goods, count) => {
-    @creditable.has(goods)
-      and count > @units_credited(goods, _ => true)
-      and @units_waiting(notes, goods, until) > 0
-  })
-
-  has_items or notes.any(each => {
-    each.named.any(line => @creditable.has(whole_line(line)))
-      and not each.named.any(line => @credited.has(whole_line(line)))
-  })
-}
-
-// Of the units noted from any day on, no more are done with than were credited since then.
-fn Record.units_waiting(self, notes: [ReadNote], goods: LineRef, until: Date) -> Int {
-  var most = 0
-  for start in notes.filter(each => units_noted(each, goods) > 0).map(each => each.note.date) {
-    noted = notes.sum(each => if each.note.date >= start { units_noted(each, goods) } else { 0 })
-    most = max(most, noted - @units_credited(goods, date => start <= date < until))
-  }
-
-  most
-}
-
-// Here a note is only used up by a credit that came between it and the refund's day.
-fn Record.maybe_waiting(self, notes: [ReadNote], until: Date) -> Map<LineRef, Int> {
-  var waiting = Map<LineRef, Int>()
-  for goods, _ in totals(items_of(notes)) {
-    left = @units_waiting(notes, goods, until)
-    if left > 0 { waiting[goods] = left }
-  }
-
-  for each in notes {
-    for line in each.named {
-      if @units_credited(whole_line(line), date => each.note.date <= date < until) > 0 { continue }
-      waiting.retain((goods, _) => goods.line != line)
-      waiting[whole_line(line)] = unlimited
-    }
-  }
-
-  waiting
-}
-
-fn units_noted(each: ReadNote, goods: LineRef) -> Int {
-  items = each.note.items else return 0
-  items.sum(item => {
-    is_match =
-      item.line == goods.line and (goods.shipment is none or goods.shipment == item.shipment)
-    if is_match { Int(item.quantity) } else { 0 }
-  })
 }
 
 pub fn Clues.says_anything(self) -> Bool { self != no_clues }

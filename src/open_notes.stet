@@ -1,16 +1,13 @@
-// Finds the loose notes that are open for a refund. They count even if they're set aside, since
-// they only rule goods out and never choose any.
+// Finds the loose notes that are open for a refund, and the goods that they rule out.
+// loose_notes.stet compares this with deciding.
 part of notes
 
 // A line's units: those of one kind, or else any.
 data LikeUnits { line: Text, kind: Lot? }
 
-// Units that were credited, or that were refunded unshipped and have no kind.
-data Gone { date: Date, like: LikeUnits, units: Int }
-
 // An item of a loose note, with how many of its units weren't gone before the refund's day, and how
 // many still aren't by the end of it.
-data Waiting { note: Int, date: Date, like: LikeUnits, before_its_day: Int, units: Int }
+data NotedItem { note: Int, date: Date, goods: LikeUnits, before_its_day: Int, units: Int }
 
 // The goods of the open notes. A text gives no quantity, so it stands for all of its lines' units.
 data OpenGoods { listed: Map<LikeUnits, Int> = Map(), named: Set<Text> = Set() }
@@ -29,8 +26,8 @@ pub fn Notes.rule_out(self, refund: Refund, taken: [(Lot, Int)], ledger: Ledger)
   for (lot, count) in taken {
     if open.named.has(lot.goods.line) { continue }
     var beyond = count
-    for like in LikeUnits.of(lot).and_its_line() {
-      edit listed = open.listed.get(like) else continue
+    for goods in LikeUnits.of(lot).and_its_line() {
+      edit listed = open.listed.get(goods) else continue
       units = min(listed, beyond)
       listed -= units
       beyond -= units
@@ -45,20 +42,20 @@ pub fn Notes.rule_out(self, refund: Refund, taken: [(Lot, Int)], ledger: Ledger)
 fn open_goods(loose: [ReadNote], until: Date, ledger: Ledger) -> OpenGoods {
   creditable = lots.on(until, ledger, _ => false).filter(lot => lot.worth > 0)
   left = Set.of(creditable.flat_map(lot => LikeUnits.of(lot).and_its_line()))
-  gone = gone_by(until, ledger)
+  gone = units_gone(ledger).filter(each => each.date <= until).sorted_by(each => each.date)
   var open = OpenGoods {}
 
-  items = waiting_items(loose, gone, until, ledger)
+  items = noted_items(loose, gone, until, ledger)
   notes =
-    Set.of(items.filter(each => each.units > 0 and left.has(each.like)).map(each => each.note))
+    Set.of(items.filter(each => each.units > 0 and left.has(each.goods)).map(each => each.note))
   for item in items {
     if notes.has(item.note) {
-      open.listed.get_or_insert(item.like, 0) += item.before_its_day
+      open.listed.get_or_insert(item.goods, 0) += item.before_its_day
     }
   }
 
   var last_gone = Map<Text, Date>()
-  for each in gone { last_gone[each.like.line] = each.date }
+  for each in gone { last_gone[each.line] = each.date }
   for each in loose {
     is_closed = each.named.any(line => last_gone.get(line) is some(date) and date >= each.note.date)
     if not is_closed and each.named.any(line => left.has(LikeUnits { line, kind: none })) {
@@ -70,24 +67,24 @@ fn open_goods(loose: [ReadNote], until: Date, ledger: Ledger) -> OpenGoods {
 }
 
 // Each unit that's gone counts for one item: the earliest that names its kind, or else just its
-// line.
-fn waiting_items(loose: [ReadNote], gone: [Gone], until: Date, ledger: Ledger) -> List<Waiting> {
+// line. `gone` is in the order of its dates.
+fn noted_items(loose: [ReadNote], gone: [Gone], until: Date, ledger: Ledger) -> List<NotedItem> {
   kinds = kinds_shipped(ledger)
-  var items = List<Waiting>(), queues = Map<LikeUnits, Deque<Int>>()
+  var items = List<NotedItem>(), queues = Map<LikeUnits, Deque<Int>>()
   for note, each in loose.sorted_by(each => each.note.date) {
     for item in each.note.items else [] {
       kind = copy kinds.get(LineRef { line: item.line, shipment: item.shipment })
-      like = LikeUnits { line: item.line, kind }
-      queues.get_or_insert(like, Deque()).push_back(items.size)
+      goods = LikeUnits { line: item.line, kind }
+      queues.get_or_insert(goods, Deque()).push_back(items.size)
       units = Int(item.quantity)
-      items.push(Waiting { note, date: each.note.date, like, before_its_day: units, units })
+      items.push(NotedItem { note, date: each.note.date, goods, before_its_day: units, units })
     }
   }
 
   for each in gone {
     var unmatched = each.units
-    for like in each.like.and_its_line() {
-      edit queue = queues.get(like) else continue
+    for goods in each.goods().and_its_line() {
+      edit queue = queues.get(goods) else continue
       while unmatched > 0 and not queue.is_empty() and items[queue[0]].date <= each.date {
         edit item = items[queue[0]]
         units = min(item.units, unmatched)
@@ -100,28 +97,6 @@ fn waiting_items(loose: [ReadNote], gone: [Gone], until: Date, ledger: Ledger) -
   }
 
   items
-}
-
-// The earliest come first.
-fn gone_by(until: Date, ledger: Ledger) -> List<Gone> {
-  var gone = List<Gone>()
-  for account in ledger.accounts {
-    for credit in account.credits {
-      for line in credit.lines {
-        kind = lots.kind_of(account.sale, account.sale.lines[line.sale_line - 1]) else continue
-        gone.push(Gone { date: credit.date, like: LikeUnits.of(kind), units: line.quantity })
-      }
-    }
-  }
-
-  for repayment in ledger.repayments {
-    for item in repayment.unshipped {
-      like = LikeUnits { line: item.line, kind: none }
-      gone.push(Gone { date: repayment.date, like, units: item.quantity })
-    }
-  }
-
-  gone.filter(each => each.units > 0 and each.date <= until).sorted_by(each => each.date)
 }
 
 // A credit doesn't say which of several like units came back, so a note's shipment stands for them
@@ -139,6 +114,12 @@ fn kinds_shipped(ledger: Ledger) -> Map<LineRef, Lot> {
 }
 
 fn LikeUnits.of(lot: Lot) -> LikeUnits { LikeUnits { line: lot.goods.line, kind: lot.kind() } }
+
+// Cancelled units were never sold, so they have no kind.
+fn Gone.goods(self) -> LikeUnits {
+  kind = if @credited_on is some(sold) { lots.kind_of(sold.sale, sold.line) } else { none }
+  LikeUnits { line: @line, kind }
+}
 
 fn LikeUnits.and_its_line(self) -> List<LikeUnits> {
   if @kind is none { [self] } else { [self, LikeUnits { line: @line, kind: none }] }
