@@ -5,6 +5,7 @@ import time { Date }
 import ./account { Account, Taken }
 import ./documents { Cause, Credit, Cut, Repayment, Sale, SaleLine }
 import ./money { Money }
+import ./orders { Item }
 
 pub type Ledger {
   pub readonly accounts: List<Account> = [],
@@ -23,6 +24,14 @@ pub type Ledger {
   }
   // The sales are numbered in turn.
   claim every at, account in @accounts { account.sale.number == "{account.sale.order}-S{at + 1}" }
+  // `cancelled` is never out of date.
+  claim every line: Text {
+    (@cancelled.get(line) else 0) == @repayments.sum(each => units_of(line, each.unshipped))
+  }
+
+spec fn units_of(line: Text, items: [Item]) -> Int {
+  items.sum(item => if item.line == line { item.quantity } else { 0 })
+}
 
 pub spec fn Ledger.has_sale_for(self, shipment: Str) -> Bool {
   any account in @accounts { account.sale.shipment == shipment }
@@ -105,7 +114,15 @@ pub fn Ledger.add_repayment(edit self, take repayment: Repayment) {
   claim @only_adds(cause, old self) and @is_settled(cause)
   claim @cents_for(cause) == (old self).cents_for(cause) + (old repayment).amount.units
 
-  for item in repayment.unshipped { @cancelled.get_or_insert(item.line, 0) += item.quantity }
+  for at, item in repayment.unshipped {
+    invariant every line: Text {
+      (@cancelled.get(line) else 0)
+        == ((old @cancelled).get(line) else 0) + units_of(line, repayment.unshipped[..at])
+    }
+
+    @cancelled.get_or_insert(item.line, 0) += item.quantity
+  }
+
   @repayments.push(repayment)
 }
 
