@@ -163,6 +163,7 @@ pub fn for_refund(
     invariant every candidate in all { candidate.is_priced_in(ledger) }
 
     count = left.units_of(line.id)
+    if count == 0 { continue }
     all.push(Candidate { part: :unshipped(line), unit_price: line.unit_price, count })
   }
 

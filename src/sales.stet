@@ -83,9 +83,9 @@ pub fn issue(order: Order, rates: Rates, edit ledger: Ledger) {
 // Whether nothing more is to be shipped, and the only money that has no document is delivery. That
 // leaves aside any refunds and exchanges in doubt.
 pub fn is_just_delivery_left(order: Order, ledger: Ledger) -> Bool {
-  if order.more_to_ship { return false }
+  if order.more_to_ship or unsold.delivery_of(order, ledger) == 0 { return false }
   left = Unsold.of(order, ledger)
-  left.delivery > 0 and left.value(order) == left.delivery and unsold.overpaid(order, ledger) == 0
+  left.value(order) == left.delivery and unsold.overpaid(order, ledger) == 0
 }
 
 // Sells the delivery that's on no sale by itself, taxed like the latest sale of goods, if any.

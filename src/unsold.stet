@@ -11,11 +11,9 @@ pub type Unsold { units: Map<Text, Int>, pub readonly delivery: Money }
 pub fn Unsold.of(order: Order, ledger: Ledger) -> Unsold {
   claim result.delivery.units == max(order.delivery_charge.units - ledger.delivery_cents(), 0)
 
-  charged = ledger.accounts.sum(account => account.sale.delivery())
-    + ledger.repayments.sum(repayment => repayment.delivery)
   var unsold = Unsold {
     units: Map.of(order.lines, line => (line.id, uncut_quantity(line, ledger.cuts))),
-    delivery: if charged < order.delivery_charge { order.delivery_charge - charged } else { 0 },
+    delivery: delivery_of(order, ledger),
   }
 
   for account in ledger.accounts {
@@ -26,6 +24,15 @@ pub fn Unsold.of(order: Order, ledger: Ledger) -> Unsold {
 
   for line, units in ledger.cancelled { unsold.remove(line, units) }
   unsold
+}
+
+// Just the delivery, which is much quicker to find than the goods.
+pub fn delivery_of(order: Order, ledger: Ledger) -> Money {
+  claim result.units == max(order.delivery_charge.units - ledger.delivery_cents(), 0)
+
+  charged = ledger.accounts.sum(account => account.sale.delivery())
+    + ledger.repayments.sum(repayment => repayment.delivery)
+  if charged < order.delivery_charge { order.delivery_charge - charged } else { 0 }
 }
 
 pub fn Unsold.remove(edit self, line: Str, quantity: Int) {
