@@ -7,7 +7,7 @@ import ./unsold
 // Its return fee is 3.00, and its delivery 4.00.
 fn order_with_fee() -> Order { Order { ..mugs_and_book(9, 4), return_fee: 3 } }
 
-fn own_note(items: List<Returned>? = none, fee: money.Amount? = none) -> Note {
+fn note_for_r1(items: List<Returned>? = none, fee: money.Amount? = none) -> Note {
   Note { date: day(20), refund: "R1", items, fee }
 }
 
@@ -31,13 +31,13 @@ test "the return fee may come off goods that any kind of note limits" {
 test "it doesn't come off a refund whose goods no note limits" {
   var order = order_with_fee()
   refund(edit order, 9, 6)
-  order.return_notes = each([], [Note { ..own_note(), text: "thanks", delivery_of: [] }])
+  order.return_notes = each([], [Note { ..note_for_r1(), text: "thanks", delivery_of: [] }])
   expect doubts_of(order) == ["R1 no_explanation: "]
 }
 
 test "it needn't come off, and comes off only once" {
   var order = order_with_fee()
-  order.return_notes.push(own_note([Returned { line: "mug", quantity: 2 }]))
+  order.return_notes.push(note_for_r1([Returned { line: "mug", quantity: 2 }]))
   refund(edit order, 9, each(24, 21))
   expect credits_of(converted(order)) == ["R1 A-S1 DE: 2 mug {order.refunds[0].amount} at 19"]
   order.refunds[0].amount = 18
@@ -49,18 +49,18 @@ test "an explanation with the return fee counts like any other, until a note giv
   refund(edit order, 9, 9)
   order.return_notes.push(Note { date: day(8), items: [one("mug"), one("book")] })
   expect doubts_of(order) == ["R1 several_explanations: {book} | {mug} - fee 3.00"]
-  order.return_notes.push(own_note(fee: 0))
+  order.return_notes.push(note_for_r1(fee: 0))
   expect credits_of(converted(order)) == ["R1 A-S1 DE: 1 book 9.00 at 7"]
-  order.return_notes.push(own_note(fee: 3))
+  order.return_notes.push(note_for_r1(fee: 3))
   expect credits_of(converted(order)) == ["R1 A-S1 DE: 1 mug 9.00 at 19"]
 }
 
 test "only a note's fee comes off an explanation that has delivery, and it's borne by the goods" {
   var order = order_with_fee()
   refund(edit order, 9, 13)
-  order.return_notes.push(own_note([one("mug")]))
+  order.return_notes.push(note_for_r1([one("mug")]))
   expect credits_of(converted(order)) == []
-  order.return_notes.extend([own_note(fee: 1), own_note(fee: 2)])
+  order.return_notes.extend([note_for_r1(fee: 1), note_for_r1(fee: 2)])
   expect credits_of(converted(order))
     == ["R1 A-S1 DE: 1 mug 9.00 at 19, 1 Delivery 2.91 at 19, 1 Delivery 1.09 at 7"]
 }
@@ -68,7 +68,7 @@ test "only a note's fee comes off an explanation that has delivery, and it's bor
 test "a note's fee has to come off, and needs no items" {
   var order = order_with_fee()
   refund(edit order, 9, 10)
-  order.return_notes.push(own_note(fee: 2))
+  order.return_notes.push(note_for_r1(fee: 2))
   expect credits_of(converted(order)) == ["R1 A-S1 DE: 1 mug 10.00 at 19"]
   order.refunds[0].amount = 12
   expect doubts_of(order) == ["R1 no_explanation: the notes rule out {mug}"]
@@ -77,7 +77,7 @@ test "a note's fee has to come off, and needs no items" {
 test "the sold goods have to be worth more than the fee" {
   var order = order_with_fee()
   refund(edit order, 9, 4)
-  order.return_notes.push(own_note([one("book")], 9))
+  order.return_notes.push(note_for_r1([one("book")], 9))
   expect credits_of(converted(order)) == []
   order.return_notes[0].fee = 8.99
   order.refunds[0].amount = 4.01
@@ -88,7 +88,7 @@ test "the fee may come off with a debt, and only the fee lessens the credit" {
   var order = order_with_fee()
   order.payments[0].amount -= 5
   refund(edit order, 9, 4)
-  order.return_notes.push(own_note([one("mug")]))
+  order.return_notes.push(note_for_r1([one("mug")]))
   expect credits_of(converted(order)) == ["R1 A-S1 DE: 1 mug 9.00 at 19"]
   expect unsold.overpaid(order, converted(order)) == 0
 }
@@ -97,7 +97,7 @@ test "a fee and a debt of the same size are two explanations" {
   var order = order_with_fee()
   order.payments[0].amount -= 3
   refund(edit order, 9, 9)
-  order.return_notes.push(own_note([one("mug")]))
+  order.return_notes.push(note_for_r1([one("mug")]))
   expect doubts_of(order) == ["R1 several_explanations: {mug} - debt 3.00 | {mug} - fee 3.00"]
 }
 
@@ -106,7 +106,7 @@ test "a fee is divided by worth, in the order of the sales and their lines" {
   ship(edit order, 2, [("mug", 1), ("book", 1)])
   ship(edit order, 3, [("mug", 1)])
   refund(edit order, 9, 29)
-  order.return_notes.push(own_note(fee: 1))
+  order.return_notes.push(note_for_r1(fee: 1))
   expect credits_of(converted(order))
     == ["R1 A-S1 DE: 1 mug 9.67 at 19, 1 book 9.66 at 7", "R1 A-S2 DE: 1 mug 9.67 at 19"]
 }

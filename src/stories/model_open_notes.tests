@@ -40,14 +40,14 @@ fn units_gone(item: Returned, note: Note, refund: Refund, story: Story, books: W
 // with none a note is surely open, and with all the loose notes it may be.
 fn is_open(note: Note, rivals: [Note], refund: Refund, story: Story, books: Written) -> Bool {
   if note.refund is not none or note.date > refund.date { return false }
-  waiting = goods_of(note).filter(item => {
+  unused = goods_of(note).filter(item => {
     listed = rivals.filter(each => each.refund is none).flat_map(each => each.items else [])
     wanted = listed.sum(each => if each.line == item.line { Int(each.quantity) } else { 0 })
     most = if note.items is none { 1 } else { max(wanted, Int(item.quantity)) }
     most > units_gone(item, note, refund, story, books)
   })
 
-  (note.items is not none or waiting == goods_of(note)) and waiting.any(item => {
+  (note.items is not none or unused == goods_of(note)) and unused.any(item => {
     rows_of(item, books).any(row => {
       row.date <= refund.date
         and (books.worths(row).any(cents => cents > 0)
